@@ -1,0 +1,70 @@
+// The calls that describe what to look for in a console's memory, as in
+// `all_of([byte(0x10).equals(3), flag(0x11, 7)])`. They only build data, which a cartridge compiles.
+
+pub module
+
+pub type BitOffset = Int where 0 <= it < 32
+pub type Width = Int where 1 <= it <= 32
+
+// What a field's bits mean. `decimal` has a digit in each four bits, as scores often do. `ones`
+// counts the bits that are set, for a field that has a bit for each item that was found.
+pub type Encoding = unsigned | signed | decimal | ones
+
+// A run of bits in memory. Bits are numbered from the lowest one of the byte at `address`, and go
+// on into the following bytes, so wide fields are little-endian.
+pub data Field { address: u32, first_bit: BitOffset, width: Width, encoding: Encoding }
+
+// A number that's worked out from memory. Its arithmetic is exact, and never wraps.
+pub type Value = field(Field) | sum(Value, Value) | difference(Value, Value) | product(Value, Int)
+
+// Something that's true or false on each frame.
+pub type Condition =
+  | equal(Value, Int)
+  | minimum(Value, Int)
+  | opposite(Condition)
+  | conjunction(List<Condition>)
+
+pub fn bits(
+  address: u32,
+  first_bit: BitOffset,
+  width: Width,
+  encoding: Encoding = :unsigned,
+) -> Value {
+  :field(Field { address, first_bit, width, encoding })
+}
+
+pub fn byte(address: u32, encoding: Encoding = :unsigned) -> Value { bits(address, 0, 8, encoding) }
+
+// Two bytes, with the low one first.
+pub fn word(address: u32, encoding: Encoding = :unsigned) -> Value {
+  bits(address, 0, 16, encoding)
+}
+
+// True while one bit is set.
+pub fn flag(address: u32, bit: BitOffset) -> Condition { bits(address, bit, 1).equals(1) }
+
+pub fn Value.plus(take self, take other: Value) -> Value { :sum(self, other) }
+pub fn Value.minus(take self, take other: Value) -> Value { :difference(self, other) }
+pub fn Value.scaled(take self, factor: Int) -> Value { :product(self, factor) }
+
+pub fn Value.equals(take self, number: Int) -> Condition { :equal(self, number) }
+pub fn Value.at_least(take self, number: Int) -> Condition { :minimum(self, number) }
+pub fn Value.below(take self, number: Int) -> Condition { @at_least(number).negated() }
+
+pub fn Value.at_most(take self, number: Int) -> Condition {
+  if number == Int.max_value() { always() } else { @below(number + 1) }
+}
+
+pub fn Value.matches(take self, take other: Value) -> Condition { @minus(other).equals(0) }
+pub fn Value.exceeds(take self, take other: Value) -> Condition { @minus(other).at_least(1) }
+
+pub fn Condition.negated(take self) -> Condition { :opposite(self) }
+
+pub fn all_of(take parts: List<Condition>) -> Condition { :conjunction(parts) }
+
+pub fn any_of(parts: [Condition]) -> Condition {
+  all_of(parts.map(part => part.negated())).negated()
+}
+
+pub fn always() -> Condition { all_of([]) }
+pub fn at_no_time() -> Condition { any_of([]) }
