@@ -1,5 +1,6 @@
 // The calls that describe what to look for in a console's memory, as in
-// `all_of([byte(0x10).equals(3), flag(0x11, 7)])`. They only build data, which a cartridge compiles.
+// `all_of([byte(0x10).equals(3), flag(0x11, 7)])`. They only build data, which a cartridge
+// compiles.
 
 pub module
 

@@ -1,0 +1,118 @@
+// Turns trees of conditions into one list of nodes, where equal parts become the same node.
+import ../condition { Condition, Field, Value }
+
+// A node's value, or for a node that's 0 or 1, perhaps its opposite. The lowest bit says which, so
+// negation needs no node.
+pub type Signal = distinct u32
+
+pub fn Signal.from_node(node: Int) -> Signal { Signal(u32(node * 2)) }
+pub fn Signal.node(self) -> Size { Int(u32(self) >> 1) }
+pub fn Signal.inversion(self) -> Int { Int(u32(self) & 1) }
+pub fn Signal.negated(self) -> Signal { Signal(u32(self) ^ 1) }
+
+// Node 0 is always the constant 0.
+const off = Signal(0)
+const on = Signal(1)
+
+pub type Op =
+  | zero
+  | field(Field)
+  | sum
+  | difference
+  | product(Int)
+  | equal(Int)
+  | minimum(Int)
+  | conjunction
+  | output  // Computes nothing, but tells the graph's owner when its inputs change.
+
+// A node's inputs always come before it in the list.
+pub data Node { op: Op, inputs: List<Signal> = [] }
+
+pub type Fault = outside_memory(Field) | too_large
+
+pub type Compiler {
+  pub readonly memory_size: Size,
+  pub readonly nodes: List<Node> = [Node { op: :zero }],
+  signals: Map<Node, Signal> = Map(),
+}
+
+pub fn Compiler.new(memory_size: Size) -> Compiler { Compiler { memory_size } }
+
+pub fn Compiler.output(edit self, take inputs: List<Signal>) -> Size {
+  @append(Node { op: :output, inputs }).node()
+}
+
+pub fn Compiler.condition(edit self, condition: Condition) -> Signal {
+  match condition {
+    :equal(value, number) => @compare(value, :equal(number))
+    :minimum(value, number) => @compare(value, :minimum(number))
+    :opposite(inner) => @condition(inner).negated()
+    :conjunction(parts) => {
+      inputs = parts.map(part => @condition(part))
+      @conjunction(inputs)
+    }
+  }
+}
+
+fn Compiler.compare(edit self, value: Value, op: Op) -> Signal {
+  if largest_magnitude(value) is none { fail Fault.too_large }
+  input = @value(value)
+  @share(Node { op, inputs: [input] })
+}
+
+fn Compiler.value(edit self, value: Value) -> Signal {
+  node = match value {
+    :field(field) => {
+      if end_of(field) > @memory_size { fail Fault.outside_memory(field) }
+      Node { op: :field(field) }
+    }
+    :sum(a, b) => Node { op: :sum, inputs: [@value(a), @value(b)] }
+    :difference(a, b) => Node { op: :difference, inputs: [@value(a), @value(b)] }
+    :product(a, factor) => Node { op: :product(factor), inputs: [@value(a)] }
+  }
+
+  @share(node)
+}
+
+// The inputs are sorted, so that the order in which they were written doesn't prevent sharing.
+fn Compiler.conjunction(edit self, parts: [Signal]) -> Signal {
+  if parts.has(off) { return off }
+  var inputs = parts.filter(part => part != on).sorted_by(part => u32(part))
+  inputs.dedup()
+  match inputs {
+    [] => on
+    [only] => only
+    else => @share(Node { op: :conjunction, inputs })
+  }
+}
+
+fn Compiler.share(edit self, take node: Node) -> Signal {
+  if @signals.get(node) is some(known) { return known }
+  signal = @append(node)
+  @signals[node] = signal
+  signal
+}
+
+fn Compiler.append(edit self, take node: Node) -> Signal {
+  @nodes.push(node)
+  Signal.from_node(@nodes.size - 1)
+}
+
+// The address after a field's last byte.
+fn end_of(field: Field) -> Int {
+  Int(field.address) + (field.first_bit + field.width).ceil_div(8)
+}
+
+// Returns none if some memory could make the value, or a part of it, overflow. Refusing those here
+// means that no frame can.
+fn largest_magnitude(value: Value) -> Int? {
+  match value {
+    :field(field) => 1 << field.width
+    :sum(a, b) | :difference(a, b) =>
+      (try largest_magnitude(a)).checked_add(try largest_magnitude(b))
+    :product(a, factor) => {
+      magnitude = if factor < 0 { try factor.checked_mul(-1) } else { factor }
+      (try largest_magnitude(a)).checked_mul(magnitude)
+    }
+  }
+}
