@@ -1,0 +1,36 @@
+import ../condition { all_of, byte, flag }
+import ../engine/circuit { Circuit }
+import ../engine/compiler { Compiler }
+import ../engine/graph { Graph }
+import ./dice { Dice, memory_size }
+import ./plain { holds }
+
+test "every condition has the answer that checking it afresh gives" (seed: u32) {
+  var dice = Dice.new(seed), compiler = Compiler.new(memory_size)
+  conditions = List.filled_by(40, _ => dice.condition(3))
+  signals = conditions.map(condition => compiler.condition(condition))
+  var memory = List.filled_by(memory_size, _ => u8(dice.below(4)))
+  var circuit = Circuit.new(Graph.new(compiler.nodes), memory)
+  for _ in 0..40 {
+    expect signals.map(signal => circuit.is_on(signal)) == conditions.map(c => holds(c, memory))
+    dice.play(edit memory)
+    circuit.advance(memory)
+  }
+}
+
+test "a busy field costs nothing to conditions that are waiting on something else" {
+  var compiler = Compiler.new(2)
+  signals =
+    List.filled_by(200, i => compiler.condition(all_of([flag(0, 0), byte(1).equals(i + 1)])))
+  var circuit = Circuit.new(Graph.new(compiler.nodes), [0, 0])
+  circuit.advance([1, 0])
+  for frame in 0..10 {
+    circuit.advance([u8(frame % 2), 0])
+    expect circuit.evaluated == 1
+  }
+
+  circuit.advance([1, 130])
+  expect circuit.evaluated == 2 and signals.find_where(signal => circuit.is_on(signal)) == 129
+  circuit.advance([1, 130])
+  expect circuit.evaluated == 0
+}

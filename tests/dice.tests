@@ -1,0 +1,59 @@
+// Makes random conditions and random play. It keeps to a few addresses and small numbers, so that
+// conditions share parts and often change their answers.
+import random
+import ../condition { Condition, Encoding, Value, all_of, any_of, bits, flag }
+
+// This isn't a multiple of eight, so the last block is a short one.
+pub const memory_size = 11
+
+const addresses: [u32] = [0, 6, 7, 10]
+
+pub type Dice { rng: random.Rng }
+
+pub fn Dice.new(seed: u32) -> Dice { Dice { rng: random.new(seed) } }
+
+pub fn Dice.below(edit self, limit: Int) -> Int { @rng.below(limit) }
+pub fn Dice.one_in(edit self, odds: Int) -> Bool { @below(odds) == 0 }
+
+fn Dice.address(edit self) -> u32 { addresses[@below(addresses.size)] }
+
+fn Dice.field(edit self) -> Value {
+  address = @address()
+  if not @one_in(4) { return bits(address, 0, 2) }
+  room = min((memory_size - Int(address)) * 8, 32)
+  first_bit = @below(room)
+  widest = min((memory_size - Int(address)) * 8 - first_bit, 32)
+  bits(address, first_bit, 1 + @below(widest), Encoding.all[@below(4)])
+}
+
+pub fn Dice.value(edit self, depth: Int) -> Value {
+  if depth == 0 { return @field() }
+  match @below(8) {
+    0 => @value(depth - 1).plus(@value(depth - 1))
+    1 => @value(depth - 1).minus(@value(depth - 1))
+    2 => @value(depth - 1).scaled(@below(5) - 2)
+    else => @field()
+  }
+}
+
+pub fn Dice.condition(edit self, depth: Int) -> Condition {
+  match @below(if depth == 0 { 3 } else { 7 }) {
+    0 => @value(2).equals(@below(4))
+    1 => @value(2).at_least(@below(5) - 1)
+    2 => flag(@address(), @below(2))
+    3 => @condition(depth - 1).negated()
+    4 | 5 => all_of(List.filled_by(@below(4), _ => @condition(depth - 1)))
+    else => any_of(List.filled_by(@below(4), _ => @condition(depth - 1)))
+  }
+}
+
+// Changes a few bytes, or none.
+pub fn Dice.play(edit self, edit memory: [u8]) {
+  for _ in 0..@below(3) {
+    if @one_in(6) {
+      memory[@below(memory_size)] = u8(@below(256))
+    } else {
+      memory[@address()] = u8(@below(4))
+    }
+  }
+}
