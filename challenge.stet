@@ -1,0 +1,40 @@
+// A challenge, and the rule that decides when it's awarded.
+import ./condition { Condition, at_no_time }
+
+pub data Challenge {
+  title: Text,
+  goal: Condition,
+
+  // While this holds, the challenge can't be awarded.
+  pause_if: Condition = at_no_time(),
+
+  // Ends the attempt, even on the frame that meets the goal, and even during a pause.
+  reset_if: Condition = at_no_time(),
+}
+
+pub type Status =
+  | waiting  // The goal is met, but wasn't earned. It has to be unmet before it can be.
+  | armed
+  | awarded
+
+// What a challenge's conditions say on one frame.
+pub data Facts { is_goal_met: Bool, is_paused: Bool, is_reset: Bool }
+
+pub fn status_after(status: Status, facts: Facts) -> Status {
+  claim (result == :awarded)
+    == (status == :awarded
+      or (status == :armed and facts.is_goal_met and not facts.is_paused and not facts.is_reset))
+
+  // A success that a reset has beaten doesn't come back on the next frame.
+  claim if facts.is_goal_met and facts.is_reset { result != :armed }
+
+  // An unearned goal stays that way for as long as it's met, and no longer.
+  claim if status == :waiting { (result == :armed) == not facts.is_goal_met }
+
+  match status {
+    :awarded => :awarded
+    :waiting | :armed if not facts.is_goal_met => :armed
+    :waiting => :waiting
+    :armed => if facts.is_reset { :waiting } else if facts.is_paused { :armed } else { :awarded }
+  }
+}

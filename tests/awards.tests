@@ -1,0 +1,64 @@
+import ../condition { byte, flag, word }
+import ../trophy { Cartridge, Challenge }
+
+// Memory is one byte, with a bit for each of these.
+const goal = 1
+const pause = 2
+const reset = 4
+
+fn simple_challenge() -> Challenge {
+  Challenge { title: "Simple", goal: flag(0, 0), pause_if: flag(0, 1), reset_if: flag(0, 2) }
+}
+
+// Attaches on the first byte, plays the rest, and returns the frames that gave an award.
+pub fn award_frames(challenge: Challenge, play: [u8]) -> List<Int> {
+  var cartridge = Cartridge.new([play[0]], [challenge]), frames = List<Int>()
+  for frame in 1..play.size {
+    for _ in cartridge.frame([play[frame]]) { frames.push(frame) }
+  }
+
+  frames
+}
+
+test "a challenge is awarded once" {
+  expect award_frames(simple_challenge(), [0, 0, goal, goal, 0, goal, reset, goal]) == [2]
+}
+
+test "a reset beats a success on the same frame, which then has to be earned again" {
+  expect award_frames(simple_challenge(), [0, goal | reset, goal, 0, goal]) == [4]
+}
+
+test "a pause holds an award back, unless a reset comes first" {
+  expect award_frames(simple_challenge(), [0, goal | pause, goal]) == [2]
+  expect award_frames(simple_challenge(), [0, goal | pause, goal | pause | reset, goal]) == []
+}
+
+test "a goal that's met from the start isn't earned" {
+  expect award_frames(simple_challenge(), [goal, goal, 0, goal]) == [3]
+}
+
+test "an award from an earlier session isn't given again" {
+  var cartridge = Cartridge.new([0], List.filled(3, simple_challenge()))
+  cartridge.mark_awarded(1)
+  expect cartridge.frame([goal]) == [:awarded(0), :awarded(2)]
+}
+
+test "a challenge that can't be compiled is named" {
+  for (condition, message) in [
+    (word(15).equals(0), `"Bad" reads past the end of memory, from address 0x000f`),
+    (byte(0).scaled(1 << 60).equals(0), `"Bad" has arithmetic that could overflow 64 bits`),
+  ] {
+    challenges = [simple_challenge(), Challenge { title: "Bad", goal: condition }]
+    _ = Cartridge.new([0; 16], challenges) catch problem {
+      expect "{problem}" == message
+      continue
+    }
+
+    expect false
+  }
+}
+
+test "a cartridge can be empty" {
+  var cartridge = Cartridge.new([], [])
+  expect cartridge.frame([]) == []
+}
