@@ -16,7 +16,12 @@ pub type Encoding = unsigned | signed | decimal | ones
 pub data Field { address: u32, first_bit: BitOffset, width: Width, encoding: Encoding }
 
 // A number that's worked out from memory. Its arithmetic is exact, and never wraps.
-pub type Value = field(Field) | sum(Value, Value) | difference(Value, Value) | product(Value, Int)
+pub type Value =
+  | field(Field)
+  | sum(Value, Value)
+  | difference(Value, Value)
+  | product(Value, Int)
+  | earlier(Value)
 
 // Something that's true or false on each frame.
 pub type Condition =
@@ -24,6 +29,7 @@ pub type Condition =
   | minimum(Value, Int)
   | opposite(Condition)
   | conjunction(List<Condition>)
+  | beginning(Condition)
 
 pub fn bits(
   address: u32,
@@ -59,7 +65,21 @@ pub fn Value.at_most(take self, number: Int) -> Condition {
 pub fn Value.matches(take self, take other: Value) -> Condition { @minus(other).equals(0) }
 pub fn Value.exceeds(take self, take other: Value) -> Condition { @minus(other).at_least(1) }
 
+// The value one frame ago. Where there was no such frame, it's the same as the value now.
+pub fn Value.previous(take self) -> Value { :earlier(self) }
+
+// How much the value has gone up since the previous frame.
+pub fn Value.change(self) -> Value { @minus(@previous()) }
+
+pub fn Value.changed(self) -> Condition { @change().equals(0).negated() }
+pub fn Value.increased(self) -> Condition { @change().at_least(1) }
+pub fn Value.decreased(self) -> Condition { @change().below(0) }
+
 pub fn Condition.negated(take self) -> Condition { :opposite(self) }
+
+// True for the one frame on which a condition goes from false to true.
+pub fn Condition.begins(take self) -> Condition { :beginning(self) }
+pub fn Condition.ends(take self) -> Condition { @negated().begins() }
 
 pub fn all_of(take parts: List<Condition>) -> Condition { :conjunction(parts) }
 

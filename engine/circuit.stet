@@ -21,7 +21,8 @@ pub type Circuit {
   pub readonly evaluated: Size = 0,
 }
 
-// For a conjunction that's false, `held` is the position of the input that it's listening to.
+// For a delayed node, `held` is its next value. For a conjunction that's false, it's the position
+// of the input that it's listening to.
 data State { value: Int = 0, held: Int = 0 }
 
 pub fn Circuit.new(take graph: Graph, memory: [u8]) -> Circuit {
@@ -74,6 +75,12 @@ pub inline fn Circuit.listen(edit self, node: Size, position: Size, is_wanted: B
   word = (word & ~(u64(1) << (edge % 64))) | (u64(Int(is_wanted)) << (edge % 64))
 }
 
+// Gives a delayed node its value for the next frame.
+pub inline fn Circuit.set_next(edit self, delayed: Size, value: Int) {
+  @states[delayed].held = value
+  @agenda.add(delayed, 1)
+}
+
 inline fn Circuit.input(self, node: Size, position: Size) -> Input {
   @graph.inputs[@graph.cells[node].inputs.start + position]
 }
@@ -84,8 +91,16 @@ inline fn Circuit.operand(self, node: Size, position: Size) -> Int {
 
 fn Circuit.evaluate_all(edit self, memory: [u8]) {
   for node in 0..@states.size {
-    // A conjunction that was true is one that's listening to all its inputs.
-    if @graph.cells[node].op is :conjunction { @states[node] = State { value: 1 } }
+    match @graph.cells[node].op {
+      // A conjunction that was true is one that's listening to all its inputs.
+      :conjunction => @states[node] = State { value: 1 }
+      :delayed => {
+        @states[node].held = @operand(node, 0)
+        @listen(node, 0, false)
+      }
+      else => {}
+    }
+
     value = @evaluate(node, memory)
     @states[node].value = value
   }
@@ -113,6 +128,11 @@ inline fn Circuit.evaluate(edit self, node: Size, memory: [u8]) -> Int {
     :equal(number) => Int(@operand(node, 0) == number)
     :minimum(number) => Int(@operand(node, 0) >= number)
     :conjunction => Int(@evaluate_conjunction(node))
+    :delayed => @states[node].held
+    :latch(delayed) => {
+      @set_next(delayed, @operand(node, 0))
+      0
+    }
     :output => {
       @woken.push(node)
       0

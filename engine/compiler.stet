@@ -23,6 +23,8 @@ pub type Op =
   | equal(Int)
   | minimum(Int)
   | conjunction
+  | delayed  // Has what its latch was given on the last frame. Its input is only its first value.
+  | latch(u32)  // Passes its input to this delayed node, which has to come before it.
   | output  // Computes nothing, but tells the graph's owner when its inputs change.
 
 // A node's inputs always come before it in the list.
@@ -51,6 +53,11 @@ pub fn Compiler.condition(edit self, condition: Condition) -> Signal {
       inputs = parts.map(part => @condition(part))
       @conjunction(inputs)
     }
+    :beginning(inner) => {
+      now = @condition(inner)
+      before = @previous(now)
+      @conjunction([now, before.negated()])
+    }
   }
 }
 
@@ -69,9 +76,19 @@ fn Compiler.value(edit self, value: Value) -> Signal {
     :sum(a, b) => Node { op: :sum, inputs: [@value(a), @value(b)] }
     :difference(a, b) => Node { op: :difference, inputs: [@value(a), @value(b)] }
     :product(a, factor) => Node { op: :product(factor), inputs: [@value(a)] }
+    :earlier(a) => {
+      now = @value(a)
+      return @previous(now)
+    }
   }
 
   @share(node)
+}
+
+fn Compiler.previous(edit self, now: Signal) -> Signal {
+  delayed = @share(Node { op: :delayed, inputs: [now] })
+  _ = @share(Node { op: :latch(u32(delayed.node())), inputs: [now] })
+  delayed
 }
 
 // The inputs are sorted, so that the order in which they were written doesn't prevent sharing.
@@ -108,6 +125,7 @@ fn end_of(field: Field) -> Int {
 fn largest_magnitude(value: Value) -> Int? {
   match value {
     :field(field) => 1 << field.width
+    :earlier(a) => largest_magnitude(a)
     :sum(a, b) | :difference(a, b) =>
       (try largest_magnitude(a)).checked_add(try largest_magnitude(b))
     :product(a, factor) => {

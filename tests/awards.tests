@@ -1,4 +1,4 @@
-import ../condition { byte, flag, word }
+import ../condition { Condition, byte, flag, word }
 import ../trophy { Cartridge, Challenge }
 
 // Memory is one byte, with a bit for each of these.
@@ -61,4 +61,19 @@ test "a challenge that can't be compiled is named" {
 test "a cartridge can be empty" {
   var cartridge = Cartridge.new([], [])
   expect cartridge.frame([]) == []
+}
+
+fn frames_for(goal_condition: Condition, play: [u8]) -> List<Int> {
+  award_frames(Challenge { title: "Goal", goal: goal_condition }, play)
+}
+
+test "a goal can be about what changed" {
+  play: List<u8> = [5, 5, 4, 4, 7, 5, 5]
+  expect frames_for(byte(0).changed(), play) == [2]
+  expect frames_for(byte(0).decreased(), play) == [2]
+  expect frames_for(byte(0).increased(), play) == [4]
+  expect frames_for(byte(0).change().equals(-2), play) == [5]
+  expect frames_for(byte(0).previous().previous().equals(7), play) == [6]
+  expect frames_for(byte(0).equals(5).begins(), play) == [5]
+  expect frames_for(byte(0).equals(4).ends(), play) == [4]
 }

@@ -3,7 +3,7 @@ import ../engine/circuit { Circuit }
 import ../engine/compiler { Compiler }
 import ../engine/graph { Graph }
 import ./dice { Dice, memory_size }
-import ./plain { holds }
+import ./plain { Checker }
 
 test "every condition has the answer that checking it afresh gives" (seed: u32) {
   var dice = Dice.new(seed), compiler = Compiler.new(memory_size)
@@ -11,8 +11,10 @@ test "every condition has the answer that checking it afresh gives" (seed: u32) 
   signals = conditions.map(condition => compiler.condition(condition))
   var memory = List.filled_by(memory_size, _ => u8(dice.below(4)))
   var circuit = Circuit.new(Graph.new(compiler.nodes), memory)
+  var checkers = conditions.map(condition => Checker { condition }), history = List<List<u8>>()
   for _ in 0..40 {
-    expect signals.map(signal => circuit.is_on(signal)) == conditions.map(c => holds(c, memory))
+    history.push(memory)
+    for i, signal in signals { expect circuit.is_on(signal) == checkers[i].check(history) }
     dice.play(edit memory)
     circuit.advance(memory)
   }

@@ -1,5 +1,12 @@
-import ../condition { all_of, always, any_of, at_no_time, bits, byte, flag, word }
-import ./plain { holds, value_of }
+import ../condition { Condition, Value, all_of, always, any_of, at_no_time, bits, byte, flag, word }
+import ./plain { Checker }
+
+fn value_of(value: Value, memory: [u8]) -> Int { plain.value_of(value, [copy memory]) }
+
+fn holds(condition: Condition, memory: [u8]) -> Bool {
+  var checker = Checker { condition }
+  checker.check([copy memory])
+}
 
 test "packed fields are read in each encoding" {
   memory: List<u8> = [0x95, 0x12, 0xfe]

@@ -32,17 +32,19 @@ pub fn Dice.value(edit self, depth: Int) -> Value {
     0 => @value(depth - 1).plus(@value(depth - 1))
     1 => @value(depth - 1).minus(@value(depth - 1))
     2 => @value(depth - 1).scaled(@below(5) - 2)
+    3 | 4 => @value(depth - 1).previous()
     else => @field()
   }
 }
 
 pub fn Dice.condition(edit self, depth: Int) -> Condition {
-  match @below(if depth == 0 { 3 } else { 7 }) {
+  match @below(if depth == 0 { 3 } else { 8 }) {
     0 => @value(2).equals(@below(4))
     1 => @value(2).at_least(@below(5) - 1)
     2 => flag(@address(), @below(2))
     3 => @condition(depth - 1).negated()
     4 | 5 => all_of(List.filled_by(@below(4), _ => @condition(depth - 1)))
+    6 => @condition(depth - 1).begins()
     else => any_of(List.filled_by(@below(4), _ => @condition(depth - 1)))
   }
 }

@@ -23,20 +23,35 @@ fn read_field(field: Field, memory: [u8]) -> Int {
   total
 }
 
-pub fn value_of(value: Value, memory: [u8]) -> Int {
+// `history` has the memory after each frame so far.
+pub fn value_of(value: Value, history: [List<u8>]) -> Int {
   match value {
-    :field(field) => read_field(field, memory)
-    :sum(a, b) => value_of(a, memory) + value_of(b, memory)
-    :difference(a, b) => value_of(a, memory) - value_of(b, memory)
-    :product(a, factor) => value_of(a, memory) * factor
+    :field(field) => read_field(field, history[history.size - 1])
+    :sum(a, b) => value_of(a, history) + value_of(b, history)
+    :difference(a, b) => value_of(a, history) - value_of(b, history)
+    :product(a, factor) => value_of(a, history) * factor
+    :earlier(a) => value_of(a, history[..max(history.size - 1, 1)])
   }
 }
 
-pub fn holds(condition: Condition, memory: [u8]) -> Bool {
+// Checks a condition in full, and has to be asked once on every frame.
+pub data Checker { condition: Condition, answers: Map<Condition, Bool> = Map() }
+
+pub fn Checker.check(edit self, history: [List<u8>]) -> Bool {
+  before = copy self
+  @holds(before.condition, before, history)
+}
+
+fn Checker.holds(edit self, condition: Condition, before: Checker, history: [List<u8>]) -> Bool {
   match condition {
-    :equal(value, number) => value_of(value, memory) == number
-    :minimum(value, number) => value_of(value, memory) >= number
-    :opposite(inner) => not holds(inner, memory)
-    :conjunction(parts) => parts.all(part => holds(part, memory))
+    :equal(value, number) => value_of(value, history) == number
+    :minimum(value, number) => value_of(value, history) >= number
+    :opposite(inner) => not @holds(inner, before, history)
+    :conjunction(parts) => not parts.map(part => @holds(part, before, history)).has(false)
+    :beginning(inner) => {
+      now = @holds(inner, before, history)
+      @answers[inner] = now
+      now and before.answers.get(inner) == false
+    }
   }
 }
