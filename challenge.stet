@@ -5,11 +5,17 @@ pub data Challenge {
   title: Text,
   goal: Condition,
 
-  // While this holds, the challenge can't be awarded.
+  // While this holds, the challenge can't be awarded, and the counts in its goal and its reset
+  // stand still.
   pause_if: Condition = at_no_time(),
 
-  // Ends the attempt, even on the frame that meets the goal, and even during a pause.
+  // Ends the attempt, even on the frame that meets the goal, and even during a pause. When the
+  // frame is over, all the challenge's counts go back to zero.
   reset_if: Condition = at_no_time(),
+}
+
+pub fn Challenge.has_counts(self) -> Bool {
+  @goal.has_counts() or @pause_if.has_counts() or @reset_if.has_counts()
 }
 
 pub type Status =

@@ -30,6 +30,8 @@ pub type Condition =
   | opposite(Condition)
   | conjunction(List<Condition>)
   | beginning(Condition)
+  | tally(Condition, Size)
+  | streak(Condition, Size)
 
 pub fn bits(
   address: u32,
@@ -80,6 +82,25 @@ pub fn Condition.negated(take self) -> Condition { :opposite(self) }
 // True for the one frame on which a condition goes from false to true.
 pub fn Condition.begins(take self) -> Condition { :beginning(self) }
 pub fn Condition.ends(take self) -> Condition { @negated().begins() }
+
+// True once the condition has held on this many frames of the attempt. To count how often something
+// happens, and not how long it lasts, count a condition that `begins`.
+pub fn Condition.times(take self, frames: Size) -> Condition { :tally(self, frames) }
+
+pub fn Condition.once(take self) -> Condition { @times(1) }
+
+// True while the condition has held on each of this many of the attempt's latest frames.
+pub fn Condition.in_a_row(take self, frames: Size) -> Condition { :streak(self, frames) }
+
+// Whether the answer depends on the whole attempt, and not only on the last few frames.
+pub fn Condition.has_counts(self) -> Bool {
+  match self {
+    :equal(_, _) | :minimum(_, _) => false
+    :opposite(inner) | :beginning(inner) => inner.has_counts()
+    :conjunction(parts) => parts.any(part => part.has_counts())
+    :tally(_, _) | :streak(_, _) => true
+  }
+}
 
 pub fn all_of(take parts: List<Condition>) -> Condition { :conjunction(parts) }
 

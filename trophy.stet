@@ -5,8 +5,9 @@ pub module
 import ./challenge { Facts, status_after }
 import ./condition { Field }
 import ./engine/circuit { Circuit }
-import ./engine/compiler { Compiler, Fault, Signal }
+import ./engine/compiler { Fault }
 import ./engine/graph { Graph }
+import ./engine/wiring { Wiring, goal_input, pause_input, reset_input }
 
 pub type Challenge = challenge.Challenge
 pub type Status = challenge.Status
@@ -36,25 +37,20 @@ pub type Cartridge {
   first_output: Size,
 }
 
-// The positions of a challenge's inputs.
-const goal_input = 0
-const pause_input = 1
-const reset_input = 2
-
 // Compiles the challenges, and attaches to a console that has just been switched on.
 pub fn Cartridge.new(memory: [u8], challenges: [Challenge]) -> Cartridge fails Problem {
-  var compiler = Compiler.new(memory.size)
-  wiring = challenges.map(each => {
-    wire_challenge(edit compiler, each) catch fault { fail problem_with(each.title, fault) }
+  var wires = Wiring.new(memory.size)
+  outputs = challenges.map(each => {
+    wires.challenge(each) catch fault { fail problem_with(each.title, fault) }
   })
 
-  first_output = compiler.nodes.size
-  for inputs in wiring { _ = compiler.output(inputs) }
+  first_output = wires.compiler.nodes.size
+  for inputs in outputs { _ = wires.compiler.output(inputs) }
 
   var cartridge = Cartridge {
     memory_size: memory.size,
     statuses: List.filled(challenges.size, Status.waiting),
-    circuit: Circuit.new(Graph.new(compiler.nodes), memory),
+    circuit: Circuit.new(Graph.new(wires.compiler.nodes), memory),
     first_output,
   }
 
@@ -101,10 +97,6 @@ fn Cartridge.update_challenge(edit self, index: Size) -> Bool {
   @circuit.listen(node, pause_input, is_held_back)
   @circuit.listen(node, reset_input, is_held_back)
   after == :awarded and before != :awarded
-}
-
-fn wire_challenge(edit compiler: Compiler, source: Challenge) -> List<Signal> {
-  [source.goal, source.pause_if, source.reset_if].map(each => compiler.condition(each))
 }
 
 fn problem_with(title: Str, fault: Fault) -> Problem {

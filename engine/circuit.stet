@@ -3,13 +3,15 @@
 // A node is only woken through an edge that it's listening to, and it stops listening to inputs
 // that can't change its value.
 import ../condition { Field }
-import ./agenda { Agenda }
+import ./agenda { Agenda, longest_delay }
 import ./compiler { Signal }
+import ./count { Kind, Tick, count_after }
 import ./graph { Block, Cell, Graph, Input }
 
 pub type Circuit {
   graph: Graph,
   agenda: Agenda,
+  frame: Int = 0,
   states: List<State>,
   listening: List<u64>,  // A bit for each edge.
   seen: List<u64>,       // What each block held on the last frame.
@@ -22,8 +24,11 @@ pub type Circuit {
 }
 
 // For a delayed node, `held` is its next value. For a conjunction that's false, it's the position
-// of the input that it's listening to.
+// of the input that it's listening to. For a count, it's `stopped`, or else the frame on which
+// `value` was exact, since when it has gone up by one each frame.
 data State { value: Int = 0, held: Int = 0 }
+
+const stopped = -1
 
 pub fn Circuit.new(take graph: Graph, memory: [u8]) -> Circuit {
   var circuit = Circuit {
@@ -40,6 +45,7 @@ pub fn Circuit.new(take graph: Graph, memory: [u8]) -> Circuit {
 
 // Brings the circuit up to date after a frame of the game.
 pub fn Circuit.advance(edit self, memory: [u8]) {
+  @frame += 1
   @agenda.next_frame()
   @woken.clear()
   @wake_changed_fields(memory)
@@ -98,6 +104,12 @@ fn Circuit.evaluate_all(edit self, memory: [u8]) {
         @states[node].held = @operand(node, 0)
         @listen(node, 0, false)
       }
+      :count(_) => {
+        // The game hasn't played this frame, so counting begins with the next.
+        @states[node].held = stopped
+        @agenda.add(node, 1)
+        continue
+      }
       else => {}
     }
 
@@ -128,6 +140,7 @@ inline fn Circuit.evaluate(edit self, node: Size, memory: [u8]) -> Int {
     :equal(number) => Int(@operand(node, 0) == number)
     :minimum(number) => Int(@operand(node, 0) >= number)
     :conjunction => Int(@evaluate_conjunction(node))
+    :count(kind) => @evaluate_count(node, kind)
     :delayed => @states[node].held
     :latch(delayed) => {
       @set_next(delayed, @operand(node, 0))
@@ -162,6 +175,37 @@ inline fn Circuit.evaluate_conjunction(edit self, node: Size) -> Bool {
 
   @listen_to_all(node, true)
   true
+}
+
+// A count that's running, such as a time limit, isn't evaluated on every frame. It sleeps until the
+// next number that a condition is waiting for, unless an input changes first.
+fn Circuit.evaluate_count(edit self, node: Size, kind: Kind) -> Int {
+  tick = Tick {
+    holds: @input_is_on(node, 0),
+    is_paused: @input_is_on(node, 1),
+    is_fresh: @input_is_on(node, 2),
+  }
+
+  targets = @graph.cells[node].minimums.of(@graph.comparisons)
+  limit = targets[targets.size - 1].number
+  count = count_after(@count_on(@frame - 1, node), tick, kind, limit)
+  if tick.holds and not tick.is_paused and not tick.is_fresh and count < limit {
+    target = targets[targets.partition_point(each => each.number <= count)].number
+    @agenda.add(node, min(target - count, longest_delay))
+    @states[node].held = @frame
+  } else {
+    @states[node].held = stopped
+  }
+
+  @listen(node, 0, count < limit or kind == :streak or tick.is_fresh)
+  @listen(node, 1, tick.holds or (kind == :streak and count > 0))
+  @listen(node, 2, count > 0)
+  count
+}
+
+inline fn Circuit.count_on(self, frame: Int, node: Size) -> Int {
+  State { value, held } = @states[node]
+  if held == stopped { value } else { value + (frame - held) }
 }
 
 fn Circuit.listen_to_all(edit self, node: Size, is_wanted: Bool) {

@@ -1,5 +1,6 @@
 // Turns trees of conditions into one list of nodes, where equal parts become the same node.
 import ../condition { Condition, Field, Value }
+import ./count
 
 // A node's value, or for a node that's 0 or 1, perhaps its opposite. The lowest bit says which, so
 // negation needs no node.
@@ -23,12 +24,16 @@ pub type Op =
   | equal(Int)
   | minimum(Int)
   | conjunction
+  | count(count.Kind)  // Its inputs are the fields of a Tick, and only minimums read it.
   | delayed  // Has what its latch was given on the last frame. Its input is only its first value.
   | latch(u32)  // Passes its input to this delayed node, which has to come before it.
   | output  // Computes nothing, but tells the graph's owner when its inputs change.
 
 // A node's inputs always come before it in the list.
 pub data Node { op: Op, inputs: List<Signal> = [] }
+
+// When the counts in a condition stand still, and when they start again from zero.
+pub data Scope { is_paused: Signal = off, is_fresh: Signal = off }
 
 pub type Fault = outside_memory(Field) | too_large
 
@@ -44,21 +49,45 @@ pub fn Compiler.output(edit self, take inputs: List<Signal>) -> Size {
   @append(Node { op: :output, inputs }).node()
 }
 
-pub fn Compiler.condition(edit self, condition: Condition) -> Signal {
+// Returns a signal that's off at first, and then follows whatever is latched to it, a frame late.
+// That lets a node depend on a later one, as a reset's own counts depend on the reset.
+pub fn Compiler.feedback(edit self) -> Signal { @append(Node { op: :delayed, inputs: [off] }) }
+
+pub fn Compiler.latch(edit self, delayed: Signal, source: Signal) {
+  _ = @share(Node { op: :latch(u32(delayed.node())), inputs: [source] })
+}
+
+pub fn Compiler.condition(edit self, condition: Condition, scope: Scope = Scope {}) -> Signal {
   match condition {
     :equal(value, number) => @compare(value, :equal(number))
     :minimum(value, number) => @compare(value, :minimum(number))
-    :opposite(inner) => @condition(inner).negated()
+    :opposite(inner) => @condition(inner, scope).negated()
     :conjunction(parts) => {
-      inputs = parts.map(part => @condition(part))
+      inputs = parts.map(part => @condition(part, scope))
       @conjunction(inputs)
     }
     :beginning(inner) => {
-      now = @condition(inner)
+      now = @condition(inner, scope)
       before = @previous(now)
       @conjunction([now, before.negated()])
     }
+    :tally(inner, frames) => @reaches(:tally, inner, frames, scope)
+    :streak(inner, frames) => @reaches(:streak, inner, frames, scope)
   }
+}
+
+// Counts of one condition share a node, whatever number each is waiting for.
+fn Compiler.reaches(
+  edit self,
+  kind: count.Kind,
+  inner: Condition,
+  frames: Size,
+  scope: Scope,
+) -> Signal {
+  holds = @condition(inner, scope)
+  if frames == 0 { return on }
+  counted = @share(Node { op: :count(kind), inputs: [holds, scope.is_paused, scope.is_fresh] })
+  @share(Node { op: :minimum(frames), inputs: [counted] })
 }
 
 fn Compiler.compare(edit self, value: Value, op: Op) -> Signal {
@@ -87,7 +116,7 @@ fn Compiler.value(edit self, value: Value) -> Signal {
 
 fn Compiler.previous(edit self, now: Signal) -> Signal {
   delayed = @share(Node { op: :delayed, inputs: [now] })
-  _ = @share(Node { op: :latch(u32(delayed.node())), inputs: [now] })
+  @latch(delayed, now)
   delayed
 }
 

@@ -1,4 +1,4 @@
-import ../condition { Condition, byte, flag, word }
+import ../condition { Condition, all_of, always, byte, flag, word }
 import ../trophy { Cartridge, Challenge }
 
 // Memory is one byte, with a bit for each of these.
@@ -76,4 +76,35 @@ test "a goal can be about what changed" {
   expect frames_for(byte(0).previous().previous().equals(7), play) == [6]
   expect frames_for(byte(0).equals(5).begins(), play) == [5]
   expect frames_for(byte(0).equals(4).ends(), play) == [4]
+}
+
+test "a tally adds up, and a streak starts over" {
+  play: List<u8> = [goal, goal, goal, 0, goal, goal, goal]
+  expect frames_for(flag(0, 0).times(3), play) == [4]
+  expect frames_for(flag(0, 0).in_a_row(3), play) == [6]
+  expect frames_for(flag(0, 0).begins().times(2), play) == []
+}
+
+test "a pause holds a count, and a reset clears it" {
+  challenge = Challenge { ..simple_challenge(), goal: flag(0, 0).in_a_row(3) }
+  expect award_frames(challenge, [0, goal, goal | pause, pause, goal, goal]) == [5]
+  expect award_frames(challenge, [0, goal, goal, goal | reset, goal, goal, goal]) == [6]
+}
+
+test "a reset can have a count of its own, as a time limit does" {
+  challenge = Challenge { title: "Quick", goal: flag(0, 0).times(2), reset_if: always().times(3) }
+  expect award_frames(challenge, [0, goal, 0, goal, goal, 0, 0, goal, goal]) == [8]
+}
+
+test "a pause that has a count lasts until the next reset" {
+  challenge = Challenge { ..simple_challenge(), pause_if: flag(0, 1).once() }
+  expect award_frames(challenge, [0, pause, 0, goal, reset, goal]) == [5]
+}
+
+test "a long count ends on its exact frame" {
+  frames = each(62, 63, 64, 65, 127, 1000)
+  expect frames_for(always().times(frames), List.filled(1100, u8(0))) == [frames]
+  early = all_of([flag(0, 0), always().times(frames).negated()])
+  expect frames_for(early, List.filled(frames - 1, u8(0)) + [goal]) == [frames - 1]
+  expect frames_for(early, List.filled(frames, u8(0)) + [goal]) == []
 }

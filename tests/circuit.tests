@@ -1,4 +1,4 @@
-import ../condition { all_of, byte, flag }
+import ../condition { all_of, always, byte, flag }
 import ../engine/circuit { Circuit }
 import ../engine/compiler { Compiler }
 import ../engine/graph { Graph }
@@ -35,4 +35,16 @@ test "a busy field costs nothing to conditions that are waiting on something els
   expect circuit.evaluated == 2 and signals.find_where(signal => circuit.is_on(signal)) == 129
   circuit.advance([1, 130])
   expect circuit.evaluated == 0
+}
+
+test "a running count is seldom evaluated" {
+  var compiler = Compiler.new(0), evaluated = 0
+  signal = compiler.condition(always().times(6300))
+  var circuit = Circuit.new(Graph.new(compiler.nodes), [])
+  for _ in 0..6300 {
+    circuit.advance([])
+    evaluated += circuit.evaluated
+  }
+
+  expect circuit.is_on(signal) and evaluated == 101
 }

@@ -37,14 +37,21 @@ pub fn Dice.value(edit self, depth: Int) -> Value {
   }
 }
 
+// Some counts are long enough to go around the agenda's wheel.
+fn Dice.frames(edit self) -> Int {
+  @below(if @one_in(6) { 100 } else { 6 })
+}
+
 pub fn Dice.condition(edit self, depth: Int) -> Condition {
-  match @below(if depth == 0 { 3 } else { 8 }) {
+  match @below(if depth == 0 { 3 } else { 10 }) {
     0 => @value(2).equals(@below(4))
     1 => @value(2).at_least(@below(5) - 1)
     2 => flag(@address(), @below(2))
     3 => @condition(depth - 1).negated()
     4 | 5 => all_of(List.filled_by(@below(4), _ => @condition(depth - 1)))
     6 => @condition(depth - 1).begins()
+    7 => @condition(depth - 1).times(@frames())
+    8 => @condition(depth - 1).in_a_row(@frames())
     else => any_of(List.filled_by(@below(4), _ => @condition(depth - 1)))
   }
 }

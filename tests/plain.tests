@@ -35,23 +35,43 @@ pub fn value_of(value: Value, history: [List<u8>]) -> Int {
 }
 
 // Checks a condition in full, and has to be asked once on every frame.
-pub data Checker { condition: Condition, answers: Map<Condition, Bool> = Map() }
-
-pub fn Checker.check(edit self, history: [List<u8>]) -> Bool {
-  before = copy self
-  @holds(before.condition, before, history)
+pub data Checker {
+  condition: Condition,
+  answers: Map<Condition, Bool> = Map(),
+  counts: Map<Condition, Int> = Map(),
 }
 
-fn Checker.holds(edit self, condition: Condition, before: Checker, history: [List<u8>]) -> Bool {
+// Nothing is counted on the first frame, which the game hasn't played.
+pub fn Checker.check(edit self, history: [List<u8>], is_paused: Bool = false) -> Bool {
+  before = copy self
+  @holds(before.condition, before, history, history.size > 1 and not is_paused)
+}
+
+fn Checker.holds(
+  edit self,
+  condition: Condition,
+  before: Checker,
+  history: [List<u8>],
+  is_counting: Bool,
+) -> Bool {
   match condition {
     :equal(value, number) => value_of(value, history) == number
     :minimum(value, number) => value_of(value, history) >= number
-    :opposite(inner) => not @holds(inner, before, history)
-    :conjunction(parts) => not parts.map(part => @holds(part, before, history)).has(false)
+    :opposite(inner) => not @holds(inner, before, history, is_counting)
+    :conjunction(parts) =>
+      not parts.map(part => @holds(part, before, history, is_counting)).has(false)
     :beginning(inner) => {
-      now = @holds(inner, before, history)
+      now = @holds(inner, before, history, is_counting)
       @answers[inner] = now
       now and before.answers.get(inner) == false
+    }
+    :tally(inner, frames) | :streak(inner, frames) => {
+      now = @holds(inner, before, history, is_counting)
+      var count = before.counts.get(condition) else 0
+      if is_counting and now { count += 1 }
+      if is_counting and not now and condition is :streak(_, _) { count = 0 }
+      @counts[condition] = count
+      count >= frames
     }
   }
 }
