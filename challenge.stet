@@ -12,6 +12,10 @@ pub data Challenge {
   // Ends the attempt, even on the frame that meets the goal, and even during a pause. When the
   // frame is over, all the challenge's counts go back to zero.
   reset_if: Condition = at_no_time(),
+
+  // What `progress` reports, if that isn't the goal. A condition that ends in `times(n)`,
+  // `in_a_row(n)` or `at_least(n)` is measured out of n, and any other out of 1.
+  measure: Condition? = none,
 }
 
 pub fn Challenge.has_counts(self) -> Bool {

@@ -5,7 +5,7 @@ pub module
 import ./challenge { Facts, status_after }
 import ./condition { Field }
 import ./engine/circuit { Circuit }
-import ./engine/compiler { Fault }
+import ./engine/compiler { Fault, Meter }
 import ./engine/graph { Graph }
 import ./engine/wiring { Wiring, goal_input, pause_input, reset_input }
 
@@ -14,6 +14,8 @@ pub type Status = challenge.Status
 
 // A challenge is named by its position in the list that the cartridge was given.
 pub type Event = awarded(Size)
+
+pub data Progress { done: Int, total: Int }
 
 // Says which challenge couldn't be compiled, and why.
 pub type Problem = outside_memory(Text, Field) | too_large(Text)
@@ -31,6 +33,7 @@ Problem is Shown {
 pub type Cartridge {
   pub readonly memory_size: Size,
   pub readonly statuses: List<Status>,
+  meters: List<Meter>,
   circuit: Circuit,
 
   // Each challenge has an output node, and they follow each other from this one.
@@ -40,16 +43,17 @@ pub type Cartridge {
 // Compiles the challenges, and attaches to a console that has just been switched on.
 pub fn Cartridge.new(memory: [u8], challenges: [Challenge]) -> Cartridge fails Problem {
   var wires = Wiring.new(memory.size)
-  outputs = challenges.map(each => {
+  wired = challenges.map(each => {
     wires.challenge(each) catch fault { fail problem_with(each.title, fault) }
   })
 
   first_output = wires.compiler.nodes.size
-  for inputs in outputs { _ = wires.compiler.output(inputs) }
+  for each in wired { _ = wires.compiler.output(each.inputs) }
 
   var cartridge = Cartridge {
     memory_size: memory.size,
     statuses: List.filled(challenges.size, Status.waiting),
+    meters: wired.map(each => each.meter),
     circuit: Circuit.new(Graph.new(wires.compiler.nodes), memory),
     first_output,
   }
@@ -70,6 +74,18 @@ pub fn Cartridge.frame(edit self, memory: [u8]) -> List<Event> {
   }
 
   events
+}
+
+// How far the current attempt has come. An awarded challenge stays complete.
+pub fn Cartridge.progress(self, challenge_index: Size) -> Progress {
+  require challenge_index < @statuses.size
+
+  Meter { signal, total } = @meters[challenge_index]
+  if @statuses[challenge_index] == :awarded { return Progress { done: total, total } }
+
+  // The circuit only clears counts as the next frame begins.
+  is_reset = @circuit.input_is_on(@first_output + challenge_index, reset_input)
+  Progress { done: if is_reset { 0 } else { @circuit.measure(signal).clamp(0, total) }, total }
 }
 
 // Records an award from an earlier session, so that it isn't given again.

@@ -66,7 +66,13 @@ pub fn Circuit.advance(edit self, memory: [u8]) {
 
 pub inline fn Circuit.is_on(self, signal: Signal) -> Bool { @value_of(signal) != 0 }
 
-pub inline fn Circuit.value_of(self, signal: Signal) -> Int {
+// Unlike `value_of`, this is exact for a count that's asleep.
+pub fn Circuit.measure(self, signal: Signal) -> Int {
+  node = signal.node()
+  if @graph.cells[node].op is :count(_) { @count_on(@frame, node) } else { @value_of(signal) }
+}
+
+inline fn Circuit.value_of(self, signal: Signal) -> Int {
   @states[signal.node()].value ^ signal.inversion()
 }
 

@@ -35,6 +35,9 @@ pub data Node { op: Op, inputs: List<Signal> = [] }
 // When the counts in a condition stand still, and when they start again from zero.
 pub data Scope { is_paused: Signal = off, is_fresh: Signal = off }
 
+// A number that's on its way to a total.
+pub data Meter { signal: Signal, total: Int }
+
 pub type Fault = outside_memory(Field) | too_large
 
 pub type Compiler {
@@ -74,6 +77,18 @@ pub fn Compiler.condition(edit self, condition: Condition, scope: Scope = Scope 
     :tally(inner, frames) => @reaches(:tally, inner, frames, scope)
     :streak(inner, frames) => @reaches(:streak, inner, frames, scope)
   }
+}
+
+pub fn Compiler.meter(edit self, condition: Condition, scope: Scope) -> Meter {
+  signal = @condition(condition, scope)
+  total = match condition {
+    :minimum(_, number) => number
+    :tally(_, frames) | :streak(_, frames) => frames
+    else => 0
+  }
+
+  if total <= 0 { return Meter { signal, total: 1 } }
+  Meter { signal: @nodes[signal.node()].inputs[0], total }
 }
 
 // Counts of one condition share a node, whatever number each is waiting for.

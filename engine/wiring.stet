@@ -1,7 +1,7 @@
 // Compiles the conditions of a challenge, with each count tied to the right pause and reset.
 import ../challenge { Challenge }
 import ../condition { Condition }
-import ./compiler { Compiler, Scope, Signal }
+import ./compiler { Compiler, Meter, Scope, Signal }
 
 // The positions of a challenge's inputs.
 pub const goal_input = 0
@@ -18,17 +18,24 @@ pub type Wiring {
 
 pub fn Wiring.new(memory_size: Size) -> Wiring { Wiring { compiler: Compiler.new(memory_size) } }
 
-// Returns the inputs for the challenge's output node.
-pub fn Wiring.challenge(edit self, source: Challenge) -> List<Signal> {
+// `inputs` are for the challenge's output node.
+pub data WiredChallenge { inputs: List<Signal>, meter: Meter }
+
+pub fn Wiring.challenge(edit self, source: Challenge) -> WiredChallenge {
   Challenge { goal, pause_if, reset_if, .. } = source
-  if not source.has_counts() {
-    return [goal, pause_if, reset_if].map(each => @compiler.condition(each))
+  measure = source.measure else goal
+  has_counts = source.has_counts() or measure.has_counts()
+
+  var scope = Scope {}
+  if has_counts {
+    scope.is_fresh = @after_reset.get_or_insert_by((pause_if, reset_if), () => @compiler.feedback())
   }
 
-  is_fresh = @after_reset.get_or_insert_by((pause_if, reset_if), () => @compiler.feedback())
-  is_paused = @compiler.condition(pause_if, Scope { is_fresh })
-  scope = Scope { is_paused, is_fresh }
+  scope.is_paused = @compiler.condition(pause_if, scope)
   is_reset = @compiler.condition(reset_if, scope)
-  @compiler.latch(is_fresh, is_reset)
-  [@compiler.condition(goal, scope), is_paused, is_reset]
+  if has_counts { @compiler.latch(scope.is_fresh, is_reset) }
+  WiredChallenge {
+    inputs: [@compiler.condition(goal, scope), scope.is_paused, is_reset],
+    meter: @compiler.meter(measure, scope),
+  }
 }
