@@ -1,7 +1,8 @@
 // Makes random conditions and random play. It keeps to a few addresses and small numbers, so that
 // conditions share parts and often change their answers.
 import random
-import ../condition { Condition, Encoding, Value, all_of, any_of, bits, flag }
+import ../condition { Condition, Encoding, Value, all_of, any_of, at_no_time, bits, flag }
+import ../trophy { Challenge }
 
 // This isn't a multiple of eight, so the last block is a short one.
 pub const memory_size = 11
@@ -54,6 +55,29 @@ pub fn Dice.condition(edit self, depth: Int) -> Condition {
     8 => @condition(depth - 1).in_a_row(@frames())
     else => any_of(List.filled_by(@below(4), _ => @condition(depth - 1)))
   }
+}
+
+// The challenges draw on a few parts, so that they share gates, counts, pauses and resets.
+pub fn Dice.challenges(edit self, count: Int) -> List<Challenge> {
+  parts = List.filled_by(8, _ => @condition(2))
+  interruptions = [at_no_time()] + List.filled_by(3, _ => all_of([@condition(2), @condition(1)]))
+  List.filled_by(count, index => {
+    part = parts[@below(parts.size)]
+    goal = match @below(4) {
+      0 => @condition(3)
+      1 => part.times(@frames() * 2)
+      2 => part.in_a_row(@frames())
+      else => all_of([part, parts[@below(parts.size)].times(@frames()), @condition(1)])
+    }
+
+    Challenge {
+      title: "Challenge {index}",
+      goal,
+      pause_if: interruptions[@below(interruptions.size)],
+      reset_if: interruptions[@below(interruptions.size)],
+      measure: if @one_in(4) { @condition(2) } else { none },
+    }
+  })
 }
 
 // Changes a few bytes, or none.

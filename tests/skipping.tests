@@ -1,0 +1,19 @@
+import ../trophy { Cartridge }
+import ./dice { Dice, memory_size }
+import ./model { Model }
+
+test "skipping unchanged conditions gives the same results as checking them all" (seed: u32) {
+  set_time_limit(120s)
+  var dice = Dice.new(seed), memory = List.filled(memory_size, u8(0))
+  challenges = dice.challenges(10)
+  var cartridge = Cartridge.new(memory, challenges), model = Model.new(memory, challenges)
+
+  // Some games are busy, and others have long stretches in which nothing changes.
+  quietness = [1, 1, 4, 40][dice.below(4)]
+  for _ in 0..150 {
+    if dice.one_in(quietness) { dice.play(edit memory) }
+    expect cartridge.frame(memory) == model.frame(memory)
+    expect cartridge.statuses == model.statuses()
+    for index in 0..challenges.size { expect cartridge.progress(index) == model.progress(index) }
+  }
+}
