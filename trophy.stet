@@ -1,23 +1,37 @@
-// A cartridge that watches a console's memory, and awards challenges.
+// A cartridge that watches a console's memory, awards challenges and times runs.
 
 pub module
 
 import ./challenge { Facts, status_after }
 import ./condition { Field }
 import ./engine/circuit { Circuit }
-import ./engine/compiler { Fault, Meter }
+import ./engine/compiler { Fault, Meter, Signal }
 import ./engine/graph { Graph }
-import ./engine/wiring { Wiring, goal_input, pause_input, reset_input }
+import ./engine/wiring {
+  Wiring, first_split_input, goal_input, pause_input, reset_input, start_input,
+}
+import ./run
 
 pub type Challenge = challenge.Challenge
 pub type Status = challenge.Status
+pub type Run = run.Run
+pub type Split = run.Split
+pub type Timer = run.Timer
+pub type Phase = run.Phase
 
-// A challenge is named by its position in the list that the cartridge was given.
-pub type Event = awarded(Size)
+// A challenge or a run is named by its position in the list that the cartridge was given.
+pub type Event =
+  | awarded(Size)
+  | started(Size)
+  | split(SplitTime)
+  | finished(SplitTime)  // The last split, which isn't also reported as a `split`.
+  | abandoned(Size)
+
+pub data SplitTime { run: Size, split: Size, frames: Int }
 
 pub data Progress { done: Int, total: Int }
 
-// Says which challenge couldn't be compiled, and why.
+// Says which challenge or run couldn't be compiled, and why.
 pub type Problem = outside_memory(Text, Field) | too_large(Text)
 
 Problem is Shown {
@@ -33,36 +47,54 @@ Problem is Shown {
 pub type Cartridge {
   pub readonly memory_size: Size,
   pub readonly statuses: List<Status>,
+  pub readonly timers: List<Timer>,
   meters: List<Meter>,
+  tracks: List<Track>,
   circuit: Circuit,
 
-  // Each challenge has an output node, and they follow each other from this one.
+  // Each challenge and then each run has an output node, and they follow each other from this one.
   first_output: Size,
 }
 
-// Compiles the challenges, and attaches to a console that has just been switched on.
-pub fn Cartridge.new(memory: [u8], challenges: [Challenge]) -> Cartridge fails Problem {
+// What the cartridge needs to know about a run, beside its timer.
+data Track { split_count: Size, was_running: Signal }
+
+// Compiles the conditions, and attaches to a console that has just been switched on.
+pub fn Cartridge.new(memory: [u8], challenges: [Challenge], runs: [Run] = []) -> Cartridge
+    fails Problem {
   var wires = Wiring.new(memory.size)
   wired = challenges.map(each => {
     wires.challenge(each) catch fault { fail problem_with(each.title, fault) }
   })
 
+  wired_runs = runs.map(each => {
+    wires.run(each) catch fault { fail problem_with(each.title, fault) }
+  })
+
   first_output = wires.compiler.nodes.size
   for each in wired { _ = wires.compiler.output(each.inputs) }
+  for each in wired_runs { _ = wires.compiler.output(each.inputs) }
 
   var cartridge = Cartridge {
     memory_size: memory.size,
     statuses: List.filled(challenges.size, Status.waiting),
+    timers: List.filled(runs.size, Timer {}),
     meters: wired.map(each => each.meter),
+    tracks: List.filled_by(runs.size, index => Track {
+      split_count: runs[index].splits.size,
+      was_running: wired_runs[index].was_running,
+    }),
     circuit: Circuit.new(Graph.new(wires.compiler.nodes), memory),
     first_output,
   }
 
   for index in 0..challenges.size { _ = cartridge.update_challenge(index) }
+  for index in 0..runs.size { cartridge.follow_run(index) }
   cartridge
 }
 
-// Call this after each frame of the game. It returns what happened, in the challenges' order.
+// Call this after each frame of the game. It returns the awards, and then the runs' events, each in
+// the order of their list.
 pub fn Cartridge.frame(edit self, memory: [u8]) -> List<Event> {
   require memory.size == @memory_size
 
@@ -70,7 +102,11 @@ pub fn Cartridge.frame(edit self, memory: [u8]) -> List<Event> {
   var events = List<Event>()
   for position in 0..@circuit.woken.size {
     index = @circuit.woken[position] - @first_output
-    if @update_challenge(index) { events.push(:awarded(index)) }
+    if index < @statuses.size {
+      if @update_challenge(index) { events.push(:awarded(index)) }
+    } else if @update_run(index - @statuses.size) is some(event) {
+      events.push(event)
+    }
   }
 
   events
@@ -114,6 +150,44 @@ fn Cartridge.update_challenge(edit self, index: Size) -> Bool {
   @circuit.listen(node, reset_input, is_held_back)
   after == :awarded and before != :awarded
 }
+
+fn Cartridge.update_run(edit self, index: Size) -> Event? {
+  node = @run_output(index)
+  edit timer = @timers[index]
+  split = if timer.phase == :running { timer.splits.size } else { 0 }
+  facts = run.Facts {
+    is_starting: @circuit.input_is_on(node, start_input),
+    is_paused: @circuit.input_is_on(node, pause_input),
+    is_reset: @circuit.input_is_on(node, reset_input),
+    is_at_next_split: @circuit.input_is_on(node, first_split_input + split),
+  }
+
+  change = run.tick(edit timer, facts, @tracks[index].split_count)
+  time = SplitTime { run: index, split, frames: timer.frames }
+  if change is not none {
+    @follow_run(index)
+  } else if timer.phase == :running {
+    @circuit.wake_next_frame(node)
+  }
+
+  match try change {
+    :started => :started(index)
+    :split => :split(time)
+    :finished => :finished(time)
+    :abandoned => :abandoned(index)
+  }
+}
+
+// A timer that's running is woken on every frame, and any other only by its start.
+fn Cartridge.follow_run(edit self, index: Size) {
+  node = @run_output(index)
+  is_running = @timers[index].phase == :running
+  @circuit.listen_to_all(node, false)
+  if is_running { @circuit.wake_next_frame(node) } else { @circuit.listen(node, start_input, true) }
+  @circuit.set_next(@tracks[index].was_running.node(), Int(is_running))
+}
+
+fn Cartridge.run_output(self, index: Size) -> Size { @first_output + @statuses.size + index }
 
 fn problem_with(title: Str, fault: Fault) -> Problem {
   match fault {

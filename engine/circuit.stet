@@ -87,6 +87,8 @@ pub inline fn Circuit.listen(edit self, node: Size, position: Size, is_wanted: B
   word = (word & ~(u64(1) << (edge % 64))) | (u64(Int(is_wanted)) << (edge % 64))
 }
 
+pub fn Circuit.wake_next_frame(edit self, node: Size) { @agenda.add(node, 1) }
+
 // Gives a delayed node its value for the next frame.
 pub inline fn Circuit.set_next(edit self, delayed: Size, value: Int) {
   @states[delayed].held = value
@@ -214,7 +216,7 @@ inline fn Circuit.count_on(self, frame: Int, node: Size) -> Int {
   if held == stopped { value } else { value + (frame - held) }
 }
 
-fn Circuit.listen_to_all(edit self, node: Size, is_wanted: Bool) {
+pub fn Circuit.listen_to_all(edit self, node: Size, is_wanted: Bool) {
   inputs = @graph.cells[node].inputs
   for position in 0..Int(inputs.end - inputs.start) { @listen(node, position, is_wanted) }
 }

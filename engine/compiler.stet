@@ -136,7 +136,7 @@ fn Compiler.previous(edit self, now: Signal) -> Signal {
 }
 
 // The inputs are sorted, so that the order in which they were written doesn't prevent sharing.
-fn Compiler.conjunction(edit self, parts: [Signal]) -> Signal {
+pub fn Compiler.conjunction(edit self, parts: [Signal]) -> Signal {
   if parts.has(off) { return off }
   var inputs = parts.filter(part => part != on).sorted_by(part => u32(part))
   inputs.dedup()

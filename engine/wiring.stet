@@ -1,12 +1,16 @@
-// Compiles the conditions of a challenge, with each count tied to the right pause and reset.
+// Compiles the conditions of a challenge or a run, with each count tied to the right pause and
+// reset.
 import ../challenge { Challenge }
 import ../condition { Condition }
+import ../run { Run }
 import ./compiler { Compiler, Meter, Scope, Signal }
 
-// The positions of a challenge's inputs.
+// The positions of an output node's inputs. A run has its start where a challenge has its goal.
 pub const goal_input = 0
+pub const start_input = 0
 pub const pause_input = 1
 pub const reset_input = 2
+pub const first_split_input = 3
 
 pub type Wiring {
   pub compiler: Compiler,
@@ -38,4 +42,24 @@ pub fn Wiring.challenge(edit self, source: Challenge) -> WiredChallenge {
     inputs: [@compiler.condition(goal, scope), scope.is_paused, is_reset],
     meter: @compiler.meter(measure, scope),
   }
+}
+
+// The cartridge has to set `was_running` for the next frame whenever the run starts or stops.
+pub data WiredRun { inputs: List<Signal>, was_running: Signal }
+
+pub fn Wiring.run(edit self, source: Run) -> WiredRun {
+  was_running = @compiler.feedback()
+  was_idle = was_running.negated()
+  start = @compiler.condition(source.start_if.begins(), Scope {
+    is_paused: was_running,
+    is_fresh: was_running,
+  })
+
+  is_paused =
+    @compiler.condition(source.pause_if, Scope { is_paused: was_idle, is_fresh: was_idle })
+  is_playing = @compiler.conjunction([was_running, is_paused.negated()])
+  scope = Scope { is_paused: is_playing.negated(), is_fresh: was_idle }
+  is_reset = @compiler.condition(source.reset_if, scope)
+  splits = source.splits.map(split => @compiler.condition(split.reached_if, scope))
+  WiredRun { inputs: [start, is_paused, is_reset] + splits, was_running }
 }

@@ -2,7 +2,7 @@
 // conditions share parts and often change their answers.
 import random
 import ../condition { Condition, Encoding, Value, all_of, any_of, at_no_time, bits, flag }
-import ../trophy { Challenge }
+import ../trophy { Challenge, Run, Split }
 
 // This isn't a multiple of eight, so the last block is a short one.
 pub const memory_size = 11
@@ -77,6 +77,16 @@ pub fn Dice.challenges(edit self, count: Int) -> List<Challenge> {
       reset_if: interruptions[@below(interruptions.size)],
       measure: if @one_in(4) { @condition(2) } else { none },
     }
+  })
+}
+
+pub fn Dice.runs(edit self, count: Int) -> List<Run> {
+  List.filled_by(count, index => Run {
+    title: "Run {index}",
+    start_if: @condition(2),
+    splits: List.filled_by(1 + @below(3), _ => Split { title: "Split", reached_if: @condition(2) }),
+    pause_if: all_of([@condition(1), @condition(1)]),
+    reset_if: all_of([@condition(2), @condition(1), @condition(0)]),
   })
 }
 

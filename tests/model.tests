@@ -1,15 +1,23 @@
 // A cartridge that checks every condition on every frame. It's written from the rules in README.md,
 // and uses only the real one's data types.
-import ../trophy { Challenge, Event, Progress, Status }
+import ../trophy { Challenge, Event, Progress, Run, SplitTime, Status, Timer }
 import ./plain { Checker, value_of }
 
 data Attempt { goal: Checker, pause: Checker, reset: Checker, measure: Checker }
 
 data Entry { attempt: Attempt, status: Status = :waiting, progress: Progress }
 
-pub data Model { history: List<List<u8>> = [], entries: List<Entry> }
+data Race {
+  start: Checker,
+  pause: Checker,
+  reset: Checker,
+  splits: List<Checker>,
+  timer: Timer = Timer {},
+}
 
-pub fn Model.new(memory: [u8], challenges: [Challenge]) -> Model {
+pub data Model { history: List<List<u8>> = [], entries: List<Entry>, races: List<Race> }
+
+pub fn Model.new(memory: [u8], challenges: [Challenge], runs: [Run]) -> Model {
   var model = Model {
     entries: challenges.map(challenge => Entry {
       attempt: Attempt {
@@ -19,6 +27,12 @@ pub fn Model.new(memory: [u8], challenges: [Challenge]) -> Model {
         measure: Checker { condition: challenge.measure else challenge.goal },
       },
       progress: Progress { done: 0, total: 1 },
+    }),
+    races: runs.map(run => Race {
+      start: Checker { condition: run.start_if.begins() },
+      pause: Checker { condition: run.pause_if },
+      reset: Checker { condition: run.reset_if },
+      splits: run.splits.map(split => Checker { condition: split.reached_if }),
     }),
   }
 
@@ -33,10 +47,15 @@ pub fn Model.frame(edit self, memory: [u8]) -> List<Event> {
     if entry.frame(@history) { events.push(:awarded(index)) }
   }
 
+  for index, edit race in @races {
+    if race.frame(index, @history) is some(event) { events.push(event) }
+  }
+
   events
 }
 
 pub fn Model.statuses(self) -> List<Status> { @entries.map(entry => entry.status) }
+pub fn Model.timers(self) -> List<Timer> { @races.map(race => race.timer) }
 pub fn Model.progress(self, index: Int) -> Progress { @entries[index].progress }
 
 fn Entry.frame(edit self, history: [List<u8>]) -> Bool {
@@ -75,4 +94,41 @@ fn measure(edit checker: Checker, history: [List<u8>], is_paused: Bool) -> Progr
   }
 
   Progress { done: done.clamp(0, total), total }
+}
+
+fn Race.frame(edit self, run: Size, history: [List<u8>]) -> Event? {
+  is_running = @timer.phase == :running
+  if is_running {
+    @start.counts.clear()
+  } else {
+    @pause.counts.clear()
+    @reset.counts.clear()
+    for edit split in @splits { split.counts.clear() }
+  }
+
+  is_starting = @start.check(history, is_running)
+  is_paused = @pause.check(history, not is_running)
+  is_reset = @reset.check(history, is_paused or not is_running)
+  var reached = List<Bool>()
+  for edit split in @splits {
+    reached.push(split.check(history, is_paused or not is_running))
+  }
+
+  if not is_running and is_starting and not is_reset {
+    @timer = Timer { phase: :running }
+    return :started(run)
+  }
+
+  if is_running and is_reset {
+    @timer.phase = :idle
+    return :abandoned(run)
+  }
+
+  if not is_running or is_paused { return none }
+  @timer.frames += 1
+  time = SplitTime { run, split: @timer.splits.size, frames: @timer.frames }
+  if not reached[time.split] { return none }
+  @timer.splits.push(time.frames)
+  if @timer.splits.size == @splits.size { @timer.phase = :finished }
+  if @timer.phase == :finished { :finished(time) } else { :split(time) }
 }

@@ -6,14 +6,16 @@ test "skipping unchanged conditions gives the same results as checking them all"
   set_time_limit(120s)
   var dice = Dice.new(seed), memory = List.filled(memory_size, u8(0))
   challenges = dice.challenges(10)
-  var cartridge = Cartridge.new(memory, challenges), model = Model.new(memory, challenges)
+  runs = dice.runs(2)
+  var cartridge = Cartridge.new(memory, challenges, runs)
+  var model = Model.new(memory, challenges, runs)
 
   // Some games are busy, and others have long stretches in which nothing changes.
   quietness = [1, 1, 4, 40][dice.below(4)]
   for _ in 0..150 {
     if dice.one_in(quietness) { dice.play(edit memory) }
     expect cartridge.frame(memory) == model.frame(memory)
-    expect cartridge.statuses == model.statuses()
+    expect cartridge.statuses == model.statuses() and cartridge.timers == model.timers()
     for index in 0..challenges.size { expect cartridge.progress(index) == model.progress(index) }
   }
 }

@@ -1,0 +1,69 @@
+// A timed run, and the rule that moves its timer.
+import ./condition { Condition, at_no_time }
+
+pub data Split { title: Text, reached_if: Condition }
+
+pub data Run {
+  title: Text,
+
+  // The run starts when this goes from false to true. Its counts start again after each run.
+  start_if: Condition,
+
+  // They're reached in order, at most one on a frame, and the last one finishes the run. Their
+  // counts, and those of the pause and the reset, begin on the frame after the start.
+  splits: List<Split>,
+
+  // While this holds, the time and the counts stand still, and no split is reached.
+  pause_if: Condition = at_no_time(),
+
+  // Abandons the run, even on the frame that would finish it, and even during a pause.
+  reset_if: Condition = at_no_time(),
+} where not splits.is_empty()
+
+pub type Phase = idle | running | finished
+
+// A timer keeps the last run's times until the next one starts. All times are in frames, and are
+// measured from the start.
+pub data Timer { phase: Phase = :idle, frames: Int = 0, splits: List<Int> = [] }
+
+// What a run's conditions say on one frame.
+pub data Facts { is_starting: Bool, is_paused: Bool, is_reset: Bool, is_at_next_split: Bool }
+
+pub type Change = started | split | finished | abandoned
+
+pub fn tick(edit timer: Timer, facts: Facts, split_count: Size) -> Change? {
+  claim if facts.is_reset { timer.phase != :running and timer.splits == old timer.splits }
+  claim if facts.is_reset { result is none or result == :abandoned }
+  claim if old timer.phase == :running and not facts.is_reset {
+    if facts.is_paused {
+      timer == old timer and result is none
+    } else {
+      timer.frames == old timer.frames + 1
+        and timer.splits
+          == if facts.is_at_next_split {
+            old timer.splits + [timer.frames]
+          } else {
+            old timer.splits
+          }
+    }
+  }
+
+  if timer.phase != :running {
+    if not facts.is_starting or facts.is_reset { return none }
+    timer = Timer { phase: :running }
+    return :started
+  }
+
+  if facts.is_reset {
+    timer.phase = :idle
+    return :abandoned
+  }
+
+  if facts.is_paused { return none }
+  timer.frames += 1
+  if not facts.is_at_next_split { return none }
+  timer.splits.push(timer.frames)
+  if timer.splits.size < split_count { return :split }
+  timer.phase = :finished
+  :finished
+}
