@@ -7,9 +7,7 @@ import ./condition { Field }
 import ./engine/circuit { Circuit }
 import ./engine/compiler { Fault, Meter, Signal }
 import ./engine/graph { Graph }
-import ./engine/wiring {
-  Wiring, first_split_input, goal_input, pause_input, reset_input, start_input,
-}
+import ./engine/wiring { Wiring }
 import ./run
 
 pub type Challenge = challenge.Challenge
@@ -49,6 +47,7 @@ pub type Cartridge {
   pub readonly statuses: List<Status>,
   pub readonly timers: List<Timer>,
   meters: List<Meter>,
+  has_counts: List<Bool>,  // For each challenge.
   tracks: List<Track>,
   circuit: Circuit,
 
@@ -80,6 +79,7 @@ pub fn Cartridge.new(memory: [u8], challenges: [Challenge], runs: [Run] = []) ->
     statuses: List.filled(challenges.size, Status.waiting),
     timers: List.filled(runs.size, Timer {}),
     meters: wired.map(each => each.meter),
+    has_counts: challenges.map(each => each.has_counts()),
     tracks: List.filled_by(runs.size, index => Track {
       split_count: runs[index].splits.size,
       was_running: wired_runs[index].was_running,
@@ -88,8 +88,7 @@ pub fn Cartridge.new(memory: [u8], challenges: [Challenge], runs: [Run] = []) ->
     first_output,
   }
 
-  for index in 0..challenges.size { _ = cartridge.update_challenge(index) }
-  for index in 0..runs.size { cartridge.follow_run(index) }
+  cartridge.rearm(List.filled(challenges.size, false))
   cartridge
 }
 
@@ -112,15 +111,35 @@ pub fn Cartridge.frame(edit self, memory: [u8]) -> List<Event> {
   events
 }
 
+// Call this when the console has been switched off and on. Only the awards are kept.
+pub fn Cartridge.restart(edit self, memory: [u8]) {
+  require memory.size == @memory_size
+
+  @circuit.restart(memory)
+  @timers.fill(Timer {})
+  @rearm(List.filled(@statuses.size, false))
+}
+
+// Call this when the console has loaded a state whose history is unknown. Every run is dropped, and
+// each challenge that has a count is locked until its next reset.
+pub fn Cartridge.load(edit self, memory: [u8]) {
+  require memory.size == @memory_size
+
+  @circuit.restart(memory)
+  @timers.fill(Timer {})
+  @rearm(@has_counts)
+}
+
 // How far the current attempt has come. An awarded challenge stays complete.
 pub fn Cartridge.progress(self, challenge_index: Size) -> Progress {
   require challenge_index < @statuses.size
 
   Meter { signal, total } = @meters[challenge_index]
   if @statuses[challenge_index] == :awarded { return Progress { done: total, total } }
+  if @statuses[challenge_index] == :locked { return Progress { done: 0, total } }
 
   // The circuit only clears counts as the next frame begins.
-  is_reset = @circuit.input_is_on(@first_output + challenge_index, reset_input)
+  is_reset = @circuit.input_is_on(@first_output + challenge_index, wiring.reset_input)
   Progress { done: if is_reset { 0 } else { @circuit.measure(signal).clamp(0, total) }, total }
 }
 
@@ -131,13 +150,28 @@ pub fn Cartridge.mark_awarded(edit self, challenge_index: Size) {
   @statuses[challenge_index] = :awarded
 }
 
+// Follows a jump in the game. No challenge is armed until its goal has been seen to be unmet, so
+// this can't award one.
+fn Cartridge.rearm(edit self, is_locked: [Bool]) {
+  for index in 0..@statuses.size {
+    if @statuses[index] != :awarded {
+      @statuses[index] = if is_locked[index] { :locked } else { :waiting }
+    }
+
+    _ = @update_challenge(index)
+  }
+
+  for index in 0..@timers.size { @follow_run(index) }
+}
+
 // Returns true if this awarded the challenge.
 fn Cartridge.update_challenge(edit self, index: Size) -> Bool {
   node = @first_output + index
   facts = Facts {
-    is_goal_met: @circuit.input_is_on(node, goal_input),
-    is_paused: @circuit.input_is_on(node, pause_input),
-    is_reset: @circuit.input_is_on(node, reset_input),
+    is_goal_met: @circuit.input_is_on(node, wiring.goal_input),
+    is_paused: @circuit.input_is_on(node, wiring.pause_input),
+    is_reset: @circuit.input_is_on(node, wiring.reset_input),
+    is_reset_without_counts: @circuit.input_is_on(node, wiring.unlock_input),
   }
 
   before = @statuses[index]
@@ -145,9 +179,10 @@ fn Cartridge.update_challenge(edit self, index: Size) -> Bool {
   @statuses[index] = after
 
   is_held_back = after == :armed and facts.is_goal_met
-  @circuit.listen(node, goal_input, after != :awarded)
-  @circuit.listen(node, pause_input, is_held_back)
-  @circuit.listen(node, reset_input, is_held_back)
+  @circuit.listen(node, wiring.goal_input, after is :waiting | :armed)
+  @circuit.listen(node, wiring.pause_input, is_held_back)
+  @circuit.listen(node, wiring.reset_input, is_held_back)
+  @circuit.listen(node, wiring.unlock_input, after == :locked)
   after == :awarded and before != :awarded
 }
 
@@ -156,10 +191,10 @@ fn Cartridge.update_run(edit self, index: Size) -> Event? {
   edit timer = @timers[index]
   split = if timer.phase == :running { timer.splits.size } else { 0 }
   facts = run.Facts {
-    is_starting: @circuit.input_is_on(node, start_input),
-    is_paused: @circuit.input_is_on(node, pause_input),
-    is_reset: @circuit.input_is_on(node, reset_input),
-    is_at_next_split: @circuit.input_is_on(node, first_split_input + split),
+    is_starting: @circuit.input_is_on(node, wiring.start_input),
+    is_paused: @circuit.input_is_on(node, wiring.pause_input),
+    is_reset: @circuit.input_is_on(node, wiring.reset_input),
+    is_at_next_split: @circuit.input_is_on(node, wiring.first_split_input + split),
   }
 
   change = run.tick(edit timer, facts, @tracks[index].split_count)
@@ -183,7 +218,12 @@ fn Cartridge.follow_run(edit self, index: Size) {
   node = @run_output(index)
   is_running = @timers[index].phase == :running
   @circuit.listen_to_all(node, false)
-  if is_running { @circuit.wake_next_frame(node) } else { @circuit.listen(node, start_input, true) }
+  if is_running {
+    @circuit.wake_next_frame(node)
+  } else {
+    @circuit.listen(node, wiring.start_input, true)
+  }
+
   @circuit.set_next(@tracks[index].was_running.node(), Int(is_running))
 }
 

@@ -31,20 +31,54 @@ data State { value: Int = 0, held: Int = 0 }
 const stopped = -1
 
 pub fn Circuit.new(take graph: Graph, memory: [u8]) -> Circuit {
+  require memory.size >= graph.memory_needed
+
   var circuit = Circuit {
     agenda: Agenda.new(graph.cells.size),
     states: List.filled(graph.cells.size, State {}),
-    listening: List.filled(graph.readers.size.ceil_div(64), u64.max_value()),
-    seen: graph.blocks.map(block => read_block(block, memory)),
+    listening: List.filled(graph.readers.size.ceil_div(64), u64(0)),
+    seen: List.filled(graph.blocks.size, u64(0)),
     graph,
   }
 
-  circuit.evaluate_all(memory)
+  circuit.restart(memory)
   circuit
+}
+
+// Evaluates every node, with no history: nothing has changed, and nothing has been counted. What's
+// left on the agenda can stay, since an extra evaluation does no harm.
+pub fn Circuit.restart(edit self, memory: [u8]) {
+  require memory.size >= @graph.memory_needed
+
+  @woken.clear()
+  @listening.fill(u64.max_value())
+  for index, block in @graph.blocks { @seen[index] = read_block(block, memory) }
+  for node in 0..@states.size {
+    match @graph.cells[node].op {
+      // A conjunction that was true is one that's listening to all its inputs.
+      :conjunction => @states[node] = State { value: 1 }
+      :delayed => {
+        @states[node].held = @operand(node, 0)
+        @listen(node, 0, false)
+      }
+      :count(_) => {
+        // The game hasn't played this frame, so counting begins with the next.
+        @states[node] = State { value: 0, held: stopped }
+        @agenda.add(node, 1)
+        continue
+      }
+      else => {}
+    }
+
+    value = @evaluate(node, memory)
+    @states[node].value = value
+  }
 }
 
 // Brings the circuit up to date after a frame of the game.
 pub fn Circuit.advance(edit self, memory: [u8]) {
+  require memory.size >= @graph.memory_needed
+
   @frame += 1
   @agenda.next_frame()
   @woken.clear()
@@ -101,29 +135,6 @@ inline fn Circuit.input(self, node: Size, position: Size) -> Input {
 
 inline fn Circuit.operand(self, node: Size, position: Size) -> Int {
   @value_of(@input(node, position).signal)
-}
-
-fn Circuit.evaluate_all(edit self, memory: [u8]) {
-  for node in 0..@states.size {
-    match @graph.cells[node].op {
-      // A conjunction that was true is one that's listening to all its inputs.
-      :conjunction => @states[node] = State { value: 1 }
-      :delayed => {
-        @states[node].held = @operand(node, 0)
-        @listen(node, 0, false)
-      }
-      :count(_) => {
-        // The game hasn't played this frame, so counting begins with the next.
-        @states[node].held = stopped
-        @agenda.add(node, 1)
-        continue
-      }
-      else => {}
-    }
-
-    value = @evaluate(node, memory)
-    @states[node].value = value
-  }
 }
 
 fn Circuit.wake_changed_fields(edit self, memory: [u8]) {

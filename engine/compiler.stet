@@ -160,7 +160,7 @@ fn Compiler.append(edit self, take node: Node) -> Signal {
 }
 
 // The address after a field's last byte.
-fn end_of(field: Field) -> Int {
+pub fn end_of(field: Field) -> Int {
   Int(field.address) + (field.first_bit + field.width).ceil_div(8)
 }
 

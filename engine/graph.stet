@@ -1,7 +1,7 @@
 // Lays compiled nodes out in flat arrays, with the links that lead from a change to what it
 // affects.
 import ../condition { Field }
-import ./compiler { Node, Op, Signal }
+import ./compiler { Node, Op, Signal, end_of }
 
 // A range in one of the graph's lists.
 pub data Span { start: u32 = 0, end: u32 = 0 }
@@ -35,6 +35,7 @@ pub data Graph {
   comparisons: List<Comparison> = [],
   blocks: List<Block> = [],
   taps: List<Tap> = [],
+  memory_needed: Int = 0,
 }
 
 // What depends on one node. `uses` are positions in the graph's inputs, each with its node.
@@ -83,6 +84,7 @@ fn Graph.add_blocks(edit self, nodes: [Node]) {
   var taps_at = Map<u32, List<Tap>>()
   for index, node in nodes {
     :field(field) = node.op else continue
+    @memory_needed = max(@memory_needed, end_of(field))
     for (address, mask) in covered_bits(field) {
       taps_at.get_or_insert(address, []).push(Tap { mask, node: u32(index) })
     }

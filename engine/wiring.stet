@@ -1,15 +1,20 @@
 // Compiles the conditions of a challenge or a run, with each count tied to the right pause and
 // reset.
-import ../challenge { Challenge }
+import ../challenge { Challenge, without_counts }
 import ../condition { Condition }
 import ../run { Run }
 import ./compiler { Compiler, Meter, Scope, Signal }
 
-// The positions of an output node's inputs. A run has its start where a challenge has its goal.
-pub const goal_input = 0
-pub const start_input = 0
+// The positions of an output node's inputs.
 pub const pause_input = 1
 pub const reset_input = 2
+
+// Only a challenge has these.
+pub const goal_input = 0
+pub const unlock_input = 3
+
+// Only a run has these.
+pub const start_input = 0
 pub const first_split_input = 3
 
 pub type Wiring {
@@ -38,8 +43,9 @@ pub fn Wiring.challenge(edit self, source: Challenge) -> WiredChallenge {
   scope.is_paused = @compiler.condition(pause_if, scope)
   is_reset = @compiler.condition(reset_if, scope)
   if has_counts { @compiler.latch(scope.is_fresh, is_reset) }
+  unlocks = @compiler.condition(without_counts(reset_if))
   WiredChallenge {
-    inputs: [@compiler.condition(goal, scope), scope.is_paused, is_reset],
+    inputs: [@compiler.condition(goal, scope), scope.is_paused, is_reset, unlocks],
     meter: @compiler.meter(measure, scope),
   }
 }

@@ -57,10 +57,14 @@ pub fn Dice.condition(edit self, depth: Int) -> Condition {
   }
 }
 
+fn Dice.interruption(edit self) -> Condition {
+  any_of(List.filled_by(1 + @below(2), _ => all_of([@condition(2), @condition(1), @condition(0)])))
+}
+
 // The challenges draw on a few parts, so that they share gates, counts, pauses and resets.
 pub fn Dice.challenges(edit self, count: Int) -> List<Challenge> {
   parts = List.filled_by(8, _ => @condition(2))
-  interruptions = [at_no_time()] + List.filled_by(3, _ => all_of([@condition(2), @condition(1)]))
+  interruptions = [at_no_time()] + List.filled_by(3, _ => @interruption())
   List.filled_by(count, index => {
     part = parts[@below(parts.size)]
     goal = match @below(4) {

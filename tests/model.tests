@@ -1,9 +1,16 @@
 // A cartridge that checks every condition on every frame. It's written from the rules in README.md,
 // and uses only the real one's data types.
+import ../condition { Condition }
 import ../trophy { Challenge, Event, Progress, Run, SplitTime, Status, Timer }
 import ./plain { Checker, value_of }
 
-data Attempt { goal: Checker, pause: Checker, reset: Checker, measure: Checker }
+data Attempt {
+  goal: Checker,
+  pause: Checker,
+  reset: Checker,
+  measure: Checker,
+  unlock: List<Checker>,
+}
 
 data Entry { attempt: Attempt, status: Status = :waiting, progress: Progress }
 
@@ -18,13 +25,34 @@ data Race {
 pub data Model { history: List<List<u8>> = [], entries: List<Entry>, races: List<Race> }
 
 pub fn Model.new(memory: [u8], challenges: [Challenge], runs: [Run]) -> Model {
-  var model = Model {
+  var model = blank(challenges, runs)
+  _ = model.frame(memory)
+  model
+}
+
+// Starts again with no history, and keeps the awards.
+pub fn Model.restart(edit self, memory: [u8], challenges: [Challenge], runs: [Run], is_load: Bool) {
+  before = replace(edit self, blank(challenges, runs))
+  for index, edit entry in @entries {
+    Challenge { goal, pause_if, reset_if, .. } = challenges[index]
+    if is_load and [goal, pause_if, reset_if].any(counts_anything) { entry.status = :locked }
+    if before.entries[index].status == :awarded { entry.status = :awarded }
+  }
+
+  _ = @frame(memory)
+}
+
+fn blank(challenges: [Challenge], runs: [Run]) -> Model {
+  Model {
     entries: challenges.map(challenge => Entry {
       attempt: Attempt {
         goal: Checker { condition: challenge.goal },
         pause: Checker { condition: challenge.pause_if },
         reset: Checker { condition: challenge.reset_if },
         measure: Checker { condition: challenge.measure else challenge.goal },
+        unlock: alternatives(challenge.reset_if)
+          .filter(part => not counts_anything(part))
+          .map(condition => Checker { condition }),
       },
       progress: Progress { done: 0, total: 1 },
     }),
@@ -35,9 +63,6 @@ pub fn Model.new(memory: [u8], challenges: [Challenge], runs: [Run]) -> Model {
       splits: run.splits.map(split => Checker { condition: split.reached_if }),
     }),
   }
-
-  _ = model.frame(memory)
-  model
 }
 
 pub fn Model.frame(edit self, memory: [u8]) -> List<Event> {
@@ -64,6 +89,10 @@ fn Entry.frame(edit self, history: [List<u8>]) -> Bool {
   is_met = @attempt.goal.check(history, is_paused)
   @progress = measure(edit @attempt.measure, history, is_paused)
 
+  for edit unlock in @attempt.unlock {
+    if unlock.check(history) and @status == :locked { @status = :waiting }
+  }
+
   is_won = @status == :armed and is_met and not is_paused and not is_reset
   if is_won { @status = :awarded }
   if @status == :waiting and not is_met { @status = :armed }
@@ -74,6 +103,7 @@ fn Entry.frame(edit self, history: [List<u8>]) -> Bool {
     @progress.done = 0
   }
 
+  if @status == :locked { @progress.done = 0 }
   if @status == :awarded { @progress.done = @progress.total }
   is_won
 }
@@ -83,6 +113,17 @@ fn Attempt.clear_counts(edit self) {
   @pause.counts.clear()
   @reset.counts.clear()
   @measure.counts.clear()
+}
+
+fn counts_anything(condition: Condition) -> Bool {
+  "{condition}".contains("tally") or "{condition}".contains("streak")
+}
+
+fn alternatives(condition: Condition) -> List<Condition> {
+  :opposite(:conjunction(parts)) = condition else return [condition]
+  parts.flat_map(
+    part => alternatives(if part is :opposite(inner) { inner } else { :opposite(part) })
+  )
 }
 
 fn measure(edit checker: Checker, history: [List<u8>], is_paused: Bool) -> Progress {

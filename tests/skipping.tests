@@ -14,7 +14,19 @@ test "skipping unchanged conditions gives the same results as checking them all"
   quietness = [1, 1, 4, 40][dice.below(4)]
   for _ in 0..150 {
     if dice.one_in(quietness) { dice.play(edit memory) }
-    expect cartridge.frame(memory) == model.frame(memory)
+    match dice.below(30 * quietness) {
+      0 => {
+        cartridge.restart(memory)
+        model.restart(memory, challenges, runs, false)
+      }
+      1 => {
+        for _ in 0..5 { dice.play(edit memory) }
+        cartridge.load(memory)
+        model.restart(memory, challenges, runs, true)
+      }
+      else => expect cartridge.frame(memory) == model.frame(memory)
+    }
+
     expect cartridge.statuses == model.statuses() and cartridge.timers == model.timers()
     for index in 0..challenges.size { expect cartridge.progress(index) == model.progress(index) }
   }
