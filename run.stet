@@ -24,7 +24,21 @@ pub type Phase = idle | running | finished
 
 // A timer keeps the last run's times until the next one starts. All times are in frames, and are
 // measured from the start.
-pub data Timer { phase: Phase = :idle, frames: Int = 0, splits: List<Int> = [] }
+pub data Timer {
+  phase: Phase = :idle,
+  frames: Size = 0,
+  splits: List<Size> = [],
+
+  // Whether the run went on from a saved state, and so wasn't played in one piece.
+  is_spliced: Bool = false,
+}
+
+// A timer from a saved file needs room for its next frame and its next split. No real run comes
+// near this many frames, which is 500 years of play.
+pub fn Timer.is_possible(self, split_count: Size) -> Bool {
+  @frames < 1 << 40
+    and if @phase == :finished { @splits.size == split_count } else { @splits.size < split_count }
+}
 
 // What a run's conditions say on one frame.
 pub data Facts { is_starting: Bool, is_paused: Bool, is_reset: Bool, is_at_next_split: Bool }

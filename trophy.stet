@@ -2,6 +2,7 @@
 
 pub module
 
+import ./bookmark { Bookmark }
 import ./challenge { Facts, status_after }
 import ./condition { Field }
 import ./engine/circuit { Circuit }
@@ -25,9 +26,12 @@ pub type Event =
   | finished(SplitTime)  // The last split, which isn't also reported as a `split`.
   | abandoned(Size)
 
-pub data SplitTime { run: Size, split: Size, frames: Int }
+pub data SplitTime { run: Size, split: Size, frames: Size, is_spliced: Bool }
 
 pub data Progress { done: Int, total: Int }
+
+// With `history_lost`, the bookmark didn't fit, and the state was loaded without it.
+pub type Resumption = resumed | history_lost
 
 // Says which challenge or run couldn't be compiled, and why.
 pub type Problem = outside_memory(Text, Field) | too_large(Text)
@@ -50,6 +54,7 @@ pub type Cartridge {
   has_counts: List<Bool>,  // For each challenge.
   tracks: List<Track>,
   circuit: Circuit,
+  fingerprint: u64,
 
   // Each challenge and then each run has an output node, and they follow each other from this one.
   first_output: Size,
@@ -85,6 +90,7 @@ pub fn Cartridge.new(memory: [u8], challenges: [Challenge], runs: [Run] = []) ->
       was_running: wired_runs[index].was_running,
     }),
     circuit: Circuit.new(Graph.new(wires.compiler.nodes), memory),
+    fingerprint: bookmark.fingerprint(wires.compiler.nodes),
     first_output,
   }
 
@@ -120,7 +126,39 @@ pub fn Cartridge.restart(edit self, memory: [u8]) {
   @rearm(List.filled(@statuses.size, false))
 }
 
-// Call this when the console has loaded a state whose history is unknown. Every run is dropped, and
+// Call this when the console saves a state after a frame, and keep the bytes with it. They hold the
+// counts, the previous values and the timers.
+pub fn Cartridge.bookmark(self) -> List<u8> {
+  // Someone who doesn't have an award mustn't get it from the counts that won it.
+  is_locked = List.filled_by(@statuses.size, index => {
+    @has_counts[index] and @statuses[index] is :locked | :awarded
+  })
+
+  Bookmark { snapshot: @circuit.snapshot(), is_locked, timers: @timers }.encode(@fingerprint)
+}
+
+// Call this when the console has loaded a state, with the bookmark that was saved beside it. If
+// that's damaged, or is from another state or other conditions, this does what `load` does.
+pub fn Cartridge.resume(edit self, memory: [u8], saved: [u8]) -> Resumption {
+  require memory.size == @memory_size
+
+  if bookmark.decode(saved, @fingerprint) is some(mark)
+      and @fits(mark)
+      and @circuit.restore(memory, mark.snapshot) {
+    @timers = mark.timers.map(timer => Timer {
+      ..timer,
+      is_spliced: timer.is_spliced or timer.phase == :running,
+    })
+
+    @rearm(mark.is_locked)
+    return :resumed
+  }
+
+  @load(memory)
+  :history_lost
+}
+
+// Call this when the console has loaded a state that has no bookmark. Every run is dropped, and
 // each challenge that has a count is locked until its next reset.
 pub fn Cartridge.load(edit self, memory: [u8]) {
   require memory.size == @memory_size
@@ -148,6 +186,15 @@ pub fn Cartridge.mark_awarded(edit self, challenge_index: Size) {
   require challenge_index < @statuses.size
 
   @statuses[challenge_index] = :awarded
+}
+
+fn Cartridge.fits(self, mark: Bookmark) -> Bool {
+  if mark.is_locked.size != @statuses.size or mark.timers.size != @timers.size { return false }
+  for index, timer in mark.timers {
+    if not timer.is_possible(@tracks[index].split_count) { return false }
+  }
+
+  true
 }
 
 // Follows a jump in the game. No challenge is armed until its goal has been seen to be unmet, so
@@ -198,7 +245,7 @@ fn Cartridge.update_run(edit self, index: Size) -> Event? {
   }
 
   change = run.tick(edit timer, facts, @tracks[index].split_count)
-  time = SplitTime { run: index, split, frames: timer.frames }
+  time = SplitTime { run: index, split, frames: timer.frames, is_spliced: timer.is_spliced }
   if change is not none {
     @follow_run(index)
   } else if timer.phase == :running {

@@ -45,25 +45,60 @@ pub fn Circuit.new(take graph: Graph, memory: [u8]) -> Circuit {
   circuit
 }
 
-// Evaluates every node, with no history: nothing has changed, and nothing has been counted. What's
-// left on the agenda can stay, since an extra evaluation does no harm.
+// Starts again with no history: nothing has changed, and nothing has been counted.
 pub fn Circuit.restart(edit self, memory: [u8]) {
   require memory.size >= @graph.memory_needed
 
+  @evaluate_all(memory, none)
+}
+
+// The values of the graph's remembered nodes.
+pub fn Circuit.snapshot(self) -> List<Int> {
+  @graph.remembered.map(node => @measure(Signal.from_node(node)))
+}
+
+// Goes back to a snapshot. Returns false and changes nothing if it wasn't taken with this memory,
+// or has a value that this graph couldn't have had.
+pub fn Circuit.restore(edit self, memory: [u8], snapshot: [Int]) -> Bool {
+  require memory.size >= @graph.memory_needed
+
+  if snapshot.size != @graph.remembered.size { return false }
+  var saved = List.filled(@states.size, 0)
+  for position, node in @graph.remembered {
+    if not @could_have(node, snapshot[position], memory) { return false }
+    saved[node] = snapshot[position]
+  }
+
+  @evaluate_all(memory, saved)
+  true
+}
+
+fn Circuit.could_have(self, node: Size, value: Int, memory: [u8]) -> Bool {
+  match @graph.cells[node].op {
+    :field(field) => value == read_field(field, memory)
+    :delayed(magnitude) => -magnitude <= value <= magnitude
+    :count(_) => 0 <= value <= @limit_of(node)
+    else => false
+  }
+}
+
+// What's left on the agenda can stay, since an extra evaluation does no harm.
+fn Circuit.evaluate_all(edit self, memory: [u8], saved: [Int]?) {
   @woken.clear()
   @listening.fill(u64.max_value())
   for index, block in @graph.blocks { @seen[index] = read_block(block, memory) }
   for node in 0..@states.size {
+    remembered = saved.map(values => values[node])
     match @graph.cells[node].op {
       // A conjunction that was true is one that's listening to all its inputs.
       :conjunction => @states[node] = State { value: 1 }
-      :delayed => {
-        @states[node].held = @operand(node, 0)
+      :delayed(_) => {
+        @states[node].held = remembered else @operand(node, 0)
         @listen(node, 0, false)
       }
       :count(_) => {
-        // The game hasn't played this frame, so counting begins with the next.
-        @states[node] = State { value: 0, held: stopped }
+        // The game hasn't played this frame, so counting goes on with the next.
+        @states[node] = State { value: remembered else 0, held: stopped }
         @agenda.add(node, 1)
         continue
       }
@@ -160,7 +195,7 @@ inline fn Circuit.evaluate(edit self, node: Size, memory: [u8]) -> Int {
     :minimum(number) => Int(@operand(node, 0) >= number)
     :conjunction => Int(@evaluate_conjunction(node))
     :count(kind) => @evaluate_count(node, kind)
-    :delayed => @states[node].held
+    :delayed(_) => @states[node].held
     :latch(delayed) => {
       @set_next(delayed, @operand(node, 0))
       0
@@ -205,10 +240,10 @@ fn Circuit.evaluate_count(edit self, node: Size, kind: Kind) -> Int {
     is_fresh: @input_is_on(node, 2),
   }
 
-  targets = @graph.cells[node].minimums.of(@graph.comparisons)
-  limit = targets[targets.size - 1].number
+  limit = @limit_of(node)
   count = count_after(@count_on(@frame - 1, node), tick, kind, limit)
   if tick.holds and not tick.is_paused and not tick.is_fresh and count < limit {
+    targets = @graph.cells[node].minimums.of(@graph.comparisons)
     target = targets[targets.partition_point(each => each.number <= count)].number
     @agenda.add(node, min(target - count, longest_delay))
     @states[node].held = @frame
@@ -220,6 +255,11 @@ fn Circuit.evaluate_count(edit self, node: Size, kind: Kind) -> Int {
   @listen(node, 1, tick.holds or (kind == :streak and count > 0))
   @listen(node, 2, count > 0)
   count
+}
+
+// The highest number that any condition is waiting for a count to reach.
+inline fn Circuit.limit_of(self, node: Size) -> Int {
+  @graph.comparisons[@graph.cells[node].minimums.end - 1].number
 }
 
 inline fn Circuit.count_on(self, frame: Int, node: Size) -> Int {

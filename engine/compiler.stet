@@ -25,9 +25,11 @@ pub type Op =
   | minimum(Int)
   | conjunction
   | count(count.Kind)  // Its inputs are the fields of a Tick, and only minimums read it.
-  | delayed  // Has what its latch was given on the last frame. Its input is only its first value.
+  // Has what its latch was given on the last frame, which is no further from zero than this. Its
+  // input is only its first value.
+  | delayed(Int)
   | latch(u32)  // Passes its input to this delayed node, which has to come before it.
-  | output  // Computes nothing, but tells the graph's owner when its inputs change.
+  | output      // Computes nothing, but tells the graph's owner when its inputs change.
 
 // A node's inputs always come before it in the list.
 pub data Node { op: Op, inputs: List<Signal> = [] }
@@ -54,7 +56,7 @@ pub fn Compiler.output(edit self, take inputs: List<Signal>) -> Size {
 
 // Returns a signal that's off at first, and then follows whatever is latched to it, a frame late.
 // That lets a node depend on a later one, as a reset's own counts depend on the reset.
-pub fn Compiler.feedback(edit self) -> Signal { @append(Node { op: :delayed, inputs: [off] }) }
+pub fn Compiler.feedback(edit self) -> Signal { @append(Node { op: :delayed(1), inputs: [off] }) }
 
 pub fn Compiler.latch(edit self, delayed: Signal, source: Signal) {
   _ = @share(Node { op: :latch(u32(delayed.node())), inputs: [source] })
@@ -71,7 +73,7 @@ pub fn Compiler.condition(edit self, condition: Condition, scope: Scope = Scope 
     }
     :beginning(inner) => {
       now = @condition(inner, scope)
-      before = @previous(now)
+      before = @previous(now, 1)
       @conjunction([now, before.negated()])
     }
     :tally(inner, frames) => @reaches(:tally, inner, frames, scope)
@@ -122,15 +124,15 @@ fn Compiler.value(edit self, value: Value) -> Signal {
     :product(a, factor) => Node { op: :product(factor), inputs: [@value(a)] }
     :earlier(a) => {
       now = @value(a)
-      return @previous(now)
+      return @previous(now, largest_magnitude(a) else fail Fault.too_large)
     }
   }
 
   @share(node)
 }
 
-fn Compiler.previous(edit self, now: Signal) -> Signal {
-  delayed = @share(Node { op: :delayed, inputs: [now] })
+fn Compiler.previous(edit self, now: Signal, magnitude: Int) -> Signal {
+  delayed = @share(Node { op: :delayed(magnitude), inputs: [now] })
   @latch(delayed, now)
   delayed
 }

@@ -36,6 +36,9 @@ pub data Graph {
   blocks: List<Block> = [],
   taps: List<Tap> = [],
   memory_needed: Int = 0,
+
+  // The fields, delayed nodes and counts. Every other node's value follows from theirs.
+  remembered: List<u32> = [],
 }
 
 // What depends on one node. `uses` are positions in the graph's inputs, each with its node.
@@ -77,6 +80,7 @@ fn Graph.add_cell(edit self, op: Op, inputs: Span, dependents: Dependents) {
   for offset, (input, _) in dependents.uses { @inputs[input].edge = readers.start + u32(offset) }
   equals = append(edit @comparisons, dependents.equals.sorted_by(each => each.number))
   minimums = append(edit @comparisons, dependents.minimums.sorted_by(each => each.number))
+  if op is :field(_) | :delayed(_) | :count(_) { @remembered.push(u32(@cells.size)) }
   @cells.push(Cell { op, inputs, readers, equals, minimums })
 }
 

@@ -1,5 +1,5 @@
 import ../condition { all_of, always, any_of, byte, flag }
-import ../trophy { Cartridge, Challenge, Progress, Run, Split, Timer }
+import ../trophy { Cartridge, Challenge, Progress, Run, Split, SplitTime, Timer }
 import ./dice { Dice, memory_size }
 
 // Memory is a number of coins, and then a byte with these bits.
@@ -56,6 +56,53 @@ test "a load drops a run" {
   expect cartridge.frame([0, jumping]) == [:started(0)]
   cartridge.load([0, at_flag])
   expect cartridge.frame([0, at_flag]) == [] and cartridge.timers == [Timer {}]
+}
+
+test "a bookmark brings back the counts, good and bad" {
+  var cartridge = Cartridge.new([0, 0], [no_jumping()])
+  clean = cartridge.bookmark()
+  _ = cartridge.frame([0, jumping])
+  _ = cartridge.frame([0, 0])
+  spoiled = cartridge.bookmark()
+  expect cartridge.resume([0, 0], spoiled) == :resumed and cartridge.frame([0, at_flag]) == []
+  expect cartridge.resume([0, 0], clean) == :resumed
+  expect cartridge.frame([0, at_flag]) == [:awarded(0)]
+  expect cartridge.resume([0, 0], clean) == :resumed and cartridge.frame([0, at_flag]) == []
+}
+
+test "a friend's bookmark doesn't pass on the friend's award" {
+  challenges = [Challenge { title: "Twice", goal: all_of([flag(1, 0).times(2), flag(1, 1)]) }]
+  var friend = Cartridge.new([0, 0], challenges), mine = Cartridge.new([0, 0], challenges)
+  for state in [jumping, jumping, at_flag, 0] { _ = friend.frame([0, u8(state)]) }
+  expect friend.statuses == [:awarded]
+  expect mine.resume([0, 0], friend.bookmark()) == :resumed
+  expect mine.frame([0, at_flag]) == [] and mine.statuses == [:locked]
+}
+
+test "a run that goes on from a bookmark is marked as spliced" {
+  var cartridge = Cartridge.new([0, 0], [], [any_percent()])
+  for state in [jumping, 0] { _ = cartridge.frame([0, u8(state)]) }
+  saved = cartridge.bookmark()
+  for _ in 0..9 { _ = cartridge.frame([0, 0]) }
+  expect cartridge.resume([0, 0], saved) == :resumed
+  expect cartridge.frame([0, at_flag])
+    == [:finished(SplitTime { run: 0, split: 0, frames: 2, is_spliced: true })]
+}
+
+test "a bookmark that's damaged, or from other memory or other conditions, isn't used" {
+  var cartridge = Cartridge.new([0, 0], [no_jumping()])
+  saved = cartridge.bookmark()
+  for at in 0..saved.size {
+    var damaged = copy saved
+    damaged[at] ^= 1
+    expect cartridge.resume([0, 0], damaged) == :history_lost
+    expect cartridge.resume([0, 0], saved[..at]) == :history_lost
+  }
+
+  expect cartridge.resume([0, at_flag], saved) == :history_lost
+  other = Cartridge.new([0, 0], [Challenge { ..no_jumping(), pause_if: flag(1, 0) }])
+  expect cartridge.resume([0, 0], other.bookmark()) == :history_lost
+  expect cartridge.statuses == [:locked]
 }
 
 test "whatever is loaded, nothing is awarded while the game stands still" (seed: u32) {

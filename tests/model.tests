@@ -12,7 +12,7 @@ data Attempt {
   unlock: List<Checker>,
 }
 
-data Entry { attempt: Attempt, status: Status = :waiting, progress: Progress }
+data Entry { attempt: Attempt, status: Status = :waiting, is_met: Bool = false, progress: Progress }
 
 data Race {
   start: Checker,
@@ -40,6 +40,23 @@ pub fn Model.restart(edit self, memory: [u8], challenges: [Challenge], runs: [Ru
   }
 
   _ = @frame(memory)
+}
+
+// Goes back to an earlier copy of a model, and keeps only its own awards.
+pub fn Model.resume(edit self, saved: Model) {
+  before = replace(edit self, saved)
+  for edit race in @races {
+    race.timer.is_spliced = race.timer.is_spliced or race.timer.phase == :running
+  }
+
+  for index, edit entry in @entries {
+    if before.entries[index].status == :awarded {
+      entry.status = :awarded
+      entry.progress.done = entry.progress.total
+    } else if entry.status == :armed and entry.is_met {
+      entry.status = :waiting
+    }
+  }
 }
 
 fn blank(challenges: [Challenge], runs: [Run]) -> Model {
@@ -87,6 +104,7 @@ fn Entry.frame(edit self, history: [List<u8>]) -> Bool {
   is_paused = @attempt.pause.check(history)
   is_reset = @attempt.reset.check(history, is_paused)
   is_met = @attempt.goal.check(history, is_paused)
+  @is_met = is_met
   @progress = measure(edit @attempt.measure, history, is_paused)
 
   for edit unlock in @attempt.unlock {
@@ -167,7 +185,13 @@ fn Race.frame(edit self, run: Size, history: [List<u8>]) -> Event? {
 
   if not is_running or is_paused { return none }
   @timer.frames += 1
-  time = SplitTime { run, split: @timer.splits.size, frames: @timer.frames }
+  time = SplitTime {
+    run,
+    split: @timer.splits.size,
+    frames: @timer.frames,
+    is_spliced: @timer.is_spliced,
+  }
+
   if not reached[time.split] { return none }
   @timer.splits.push(time.frames)
   if @timer.splits.size == @splits.size { @timer.phase = :finished }

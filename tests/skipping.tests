@@ -10,6 +10,8 @@ test "skipping unchanged conditions gives the same results as checking them all"
   var cartridge = Cartridge.new(memory, challenges, runs)
   var model = Model.new(memory, challenges, runs)
 
+  var saved = (copy memory, cartridge.bookmark(), copy model)
+
   // Some games are busy, and others have long stretches in which nothing changes.
   quietness = [1, 1, 4, 40][dice.below(4)]
   for _ in 0..150 {
@@ -23,6 +25,15 @@ test "skipping unchanged conditions gives the same results as checking them all"
         for _ in 0..5 { dice.play(edit memory) }
         cartridge.load(memory)
         model.restart(memory, challenges, runs, true)
+      }
+      2 => {
+        expect cartridge.frame(memory) == model.frame(memory)
+        saved = (memory, cartridge.bookmark(), model)
+      }
+      3 => {
+        memory = saved.0
+        expect cartridge.resume(memory, saved.1) == :resumed
+        model.resume(saved.2)
       }
       else => expect cartridge.frame(memory) == model.frame(memory)
     }
