@@ -1,0 +1,82 @@
+// Assembles programs for the sample console. Each line is one of these, and `;` starts a comment.
+//
+//     width = 0x28             a constant
+//     draw:                    a label
+//     store a, b + screen + 1  an instruction
+//
+// An operand adds up numbers, names, characters such as '#', and at most one register.
+
+pub module
+
+import ./console { Instruction, Op, Register, Rom }
+
+pub data BadLine { line_number: Int }
+
+BadLine is Shown {
+  fn text(self) -> Text { "line {@line_number} can't be assembled" }
+}
+
+// `bytes` is the data that the program can read with `rom`.
+pub fn assemble(source: Str, bytes: [u8] = []) -> Rom fails BadLine {
+  var names = Map<Text, u16>(), statements = List<(Int, Str)>()
+  for index, raw in source.lines() {
+    line = raw.cut(';').0.trim()
+    line_number = index + 1
+    (name, number) = if line.strip_suffix(":") is some(label) {
+      (label, u16.of(statements.size))
+    } else if line.cut_text(" = ") is (constant, some(text)) {
+      (constant.trim(), parse_number(text.trim()))
+    } else {
+      if not line.is_empty() { statements.push((line_number, line)) }
+      continue
+    }
+
+    if names.has(name) or Register.from_name(name) is not none { fail BadLine { line_number } }
+    names[name] = number else fail BadLine { line_number }
+  }
+
+  code = statements.map(((line_number, line)) => {
+    parse_instruction(line, names) else fail BadLine { line_number }
+  })
+
+  Rom { code, bytes }
+}
+
+fn parse_instruction(line: Str, names: Map<Text, u16>) -> Instruction? {
+  (word, rest) = line.cut(' ')
+  var instruction = Instruction { op: try Op.from_name(word) }
+  if instruction.op == :wait {
+    return if rest is none { instruction } else { none }
+  }
+
+  var operand = try rest
+  if instruction.op is not (:jump | :call) {
+    (register, after) = operand.cut(',')
+    instruction.register = try Register.from_name(register.trim())
+    operand = try after
+  }
+
+  for part in operand.split('+') {
+    term = part.trim()
+    if Register.from_name(term) is some(base) {
+      if instruction.base != :zero { return none }
+      instruction.base = base
+    } else {
+      number = try (names.get(term) else parse_number(term))
+      instruction.offset = try instruction.offset.checked_add(number)
+    }
+  }
+
+  instruction
+}
+
+fn parse_number(text: Str) -> u16? {
+  if text.bytes is ['\'', character, '\''] { return character }
+  u16.of(
+    try if text.strip_prefix("0x") is some(digits) {
+      digits.parse_digits(16)
+    } else {
+      text.to_int()
+    }
+  )
+}
