@@ -1,5 +1,5 @@
 // A challenge, and the rule that decides when it's awarded.
-import ./condition { Condition, any_of, at_no_time }
+import ./condition { Condition, all_of, any_of, at_no_time }
 
 pub data Challenge {
   title: Text,
@@ -22,14 +22,21 @@ pub fn Challenge.has_counts(self) -> Bool {
   @goal.has_counts() or @pause_if.has_counts() or @reset_if.has_counts()
 }
 
-// The part of a reset that can be trusted when the counts can't: those of its alternatives that
-// don't count anything.
-pub fn without_counts(reset: Condition) -> Condition {
-  if not reset.has_counts() { return reset }
-  :opposite(:conjunction(parts)) = reset else return at_no_time()
-  any_of(
-    parts.map(part => without_counts(if part is :opposite(inner) { inner } else { part.negated() }))
-  )
+// Returns a condition with no counts, which holds when this one has this answer whatever its counts
+// say. It's the part of a reset that can be trusted when the counts can't.
+pub fn surely(condition: Condition, answer: Bool) -> Condition {
+  if not condition.has_counts() {
+    return if answer { condition } else { condition.negated() }
+  }
+
+  match condition {
+    :opposite(inner) => surely(inner, not answer)
+    :conjunction(parts) => {
+      sure_parts = parts.map(part => surely(part, answer))
+      if answer { all_of(sure_parts) } else { any_of(sure_parts) }
+    }
+    else => at_no_time()
+  }
 }
 
 pub type Status =
@@ -39,7 +46,7 @@ pub type Status =
   | awarded
 
 // What a challenge's conditions say on one frame.
-pub data Facts { is_goal_met: Bool, is_paused: Bool, is_reset: Bool, is_reset_without_counts: Bool }
+pub data Facts { is_goal_met: Bool, is_paused: Bool, is_reset: Bool, is_surely_reset: Bool }
 
 pub fn status_after(status: Status, facts: Facts) -> Status {
   claim (result == :awarded)
@@ -52,11 +59,11 @@ pub fn status_after(status: Status, facts: Facts) -> Status {
   // An unearned goal stays that way for as long as it's met, and no longer.
   claim if status == :waiting { (result == :armed) == not facts.is_goal_met }
   claim if status == :locked and facts.is_goal_met { result != :armed }
-  claim (result == :locked) == (status == :locked and not facts.is_reset_without_counts)
+  claim (result == :locked) == (status == :locked and not facts.is_surely_reset)
 
   match status {
     :awarded => :awarded
-    :locked if not facts.is_reset_without_counts => :locked
+    :locked if not facts.is_surely_reset => :locked
     :locked | :waiting | :armed if not facts.is_goal_met => :armed
     :locked | :waiting => :waiting
     :armed => if facts.is_reset { :waiting } else if facts.is_paused { :armed } else { :awarded }

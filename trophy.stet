@@ -218,7 +218,7 @@ fn Cartridge.update_challenge(edit self, index: Size) -> Bool {
     is_goal_met: @circuit.input_is_on(node, wiring.goal_input),
     is_paused: @circuit.input_is_on(node, wiring.pause_input),
     is_reset: @circuit.input_is_on(node, wiring.reset_input),
-    is_reset_without_counts: @circuit.input_is_on(node, wiring.unlock_input),
+    is_surely_reset: @circuit.input_is_on(node, wiring.unlock_input),
   }
 
   before = @statuses[index]

@@ -1,6 +1,6 @@
 // Compiles the conditions of a challenge or a run, with each count tied to the right pause and
 // reset.
-import ../challenge { Challenge, without_counts }
+import ../challenge { Challenge, surely }
 import ../condition { Condition }
 import ../run { Run }
 import ./compiler { Compiler, Meter, Scope, Signal }
@@ -37,13 +37,14 @@ pub fn Wiring.challenge(edit self, source: Challenge) -> WiredChallenge {
 
   var scope = Scope {}
   if has_counts {
-    scope.is_fresh = @after_reset.get_or_insert_by((pause_if, reset_if), () => @compiler.feedback())
+    key = (copy pause_if, copy reset_if)
+    scope.is_fresh = @after_reset.get_or_insert_by(key, () => @compiler.feedback())
   }
 
   scope.is_paused = @compiler.condition(pause_if, scope)
   is_reset = @compiler.condition(reset_if, scope)
   if has_counts { @compiler.latch(scope.is_fresh, is_reset) }
-  unlocks = @compiler.condition(without_counts(reset_if))
+  unlocks = @compiler.condition(surely(reset_if, true))
   WiredChallenge {
     inputs: [@compiler.condition(goal, scope), scope.is_paused, is_reset, unlocks],
     meter: @compiler.meter(measure, scope),

@@ -4,13 +4,7 @@ import ../condition { Condition }
 import ../trophy { Challenge, Event, Progress, Run, SplitTime, Status, Timer }
 import ./plain { Checker, value_of }
 
-data Attempt {
-  goal: Checker,
-  pause: Checker,
-  reset: Checker,
-  measure: Checker,
-  unlock: List<Checker>,
-}
+data Attempt { goal: Checker, pause: Checker, reset: Checker, measure: Checker }
 
 data Entry { attempt: Attempt, status: Status = :waiting, is_met: Bool = false, progress: Progress }
 
@@ -67,9 +61,6 @@ fn blank(challenges: [Challenge], runs: [Run]) -> Model {
         pause: Checker { condition: challenge.pause_if },
         reset: Checker { condition: challenge.reset_if },
         measure: Checker { condition: challenge.measure else challenge.goal },
-        unlock: alternatives(challenge.reset_if)
-          .filter(part => not counts_anything(part))
-          .map(condition => Checker { condition }),
       },
       progress: Progress { done: 0, total: 1 },
     }),
@@ -107,8 +98,9 @@ fn Entry.frame(edit self, history: [List<u8>]) -> Bool {
   @is_met = is_met
   @progress = measure(edit @attempt.measure, history, is_paused)
 
-  for edit unlock in @attempt.unlock {
-    if unlock.check(history) and @status == :locked { @status = :waiting }
+  if @status == :locked
+      and answer_without_counts(@attempt.reset.condition, @attempt.reset) == true {
+    @status = :waiting
   }
 
   is_won = @status == :armed and is_met and not is_paused and not is_reset
@@ -137,11 +129,16 @@ fn counts_anything(condition: Condition) -> Bool {
   "{condition}".contains("tally") or "{condition}".contains("streak")
 }
 
-fn alternatives(condition: Condition) -> List<Condition> {
-  :opposite(:conjunction(parts)) = condition else return [condition]
-  parts.flat_map(
-    part => alternatives(if part is :opposite(inner) { inner } else { :opposite(part) })
-  )
+// Logic with three values, in which every count is unknown.
+fn answer_without_counts(condition: Condition, checker: Checker) -> Bool? {
+  match condition {
+    :opposite(inner) => not try answer_without_counts(inner, checker)
+    :conjunction(parts) => {
+      answers = parts.map(part => answer_without_counts(part, checker))
+      if answers.has(false) { false } else if answers.has(none) { none } else { true }
+    }
+    else => if counts_anything(condition) { none } else { checker.answers[condition] }
+  }
 }
 
 fn measure(edit checker: Checker, history: [List<u8>], is_paused: Bool) -> Progress {

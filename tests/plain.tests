@@ -54,7 +54,7 @@ fn Checker.holds(
   history: [List<u8>],
   is_counting: Bool,
 ) -> Bool {
-  match condition {
+  answer = match condition {
     :equal(value, number) => value_of(value, history) == number
     :minimum(value, number) => value_of(value, history) >= number
     :opposite(inner) => not @holds(inner, before, history, is_counting)
@@ -62,7 +62,6 @@ fn Checker.holds(
       not parts.map(part => @holds(part, before, history, is_counting)).has(false)
     :beginning(inner) => {
       now = @holds(inner, before, history, is_counting)
-      @answers[inner] = now
       now and before.answers.get(inner) == false
     }
     :tally(inner, frames) | :streak(inner, frames) => {
@@ -74,4 +73,7 @@ fn Checker.holds(
       count >= frames
     }
   }
+
+  @answers[condition] = answer
+  answer
 }
