@@ -59,6 +59,19 @@ pub type Cartridge {
   // Each challenge and then each run has an output node, and they follow each other from this one.
   first_output: Size,
 }
+  // Nobody loses an award.
+  claim every pub method { keeps_awards(old @statuses, @statuses) }
+
+spec fn keeps_awards(before: [Status], after: [Status]) -> Bool {
+  after.size == before.size and every i in 0..before.size {
+    if before[i] == :awarded { after[i] == :awarded }
+  }
+}
+
+spec fn same_awards(before: [Status], after: [Status]) -> Bool {
+  after.size == before.size
+    and every i in 0..before.size { (after[i] == :awarded) == (before[i] == :awarded) }
+}
 
 // What the cartridge needs to know about a run, beside its timer.
 data Track { split_count: Size, was_running: Signal }
@@ -66,6 +79,10 @@ data Track { split_count: Size, was_running: Signal }
 // Compiles the conditions, and attaches to a console that has just been switched on.
 pub fn Cartridge.new(memory: [u8], challenges: [Challenge], runs: [Run] = []) -> Cartridge
     fails Problem {
+  claim if succeeds {
+    result.statuses.size == challenges.size and not result.statuses.has(:awarded)
+  }
+
   var wires = Wiring.new(memory.size)
   wired = challenges.map(each => {
     wires.challenge(each) catch fault { fail problem_with(each.title, fault) }
@@ -103,9 +120,21 @@ pub fn Cartridge.new(memory: [u8], challenges: [Challenge], runs: [Run] = []) ->
 pub fn Cartridge.frame(edit self, memory: [u8]) -> List<Event> {
   require memory.size == @memory_size
 
+  // Each new award is reported once, and no other is.
+  claim every i in 0..@statuses.size {
+    result.count(event => event == :awarded(i))
+      == Int(@statuses[i] == :awarded and old @statuses[i] != :awarded)
+  }
+
   @circuit.advance(memory)
   var events = List<Event>()
   for position in 0..@circuit.woken.size {
+    invariant keeps_awards(old @statuses, @statuses)
+    invariant every i in 0..@statuses.size {
+      events.count(event => event == :awarded(i))
+        == Int(@statuses[i] == :awarded and old @statuses[i] != :awarded)
+    }
+
     index = @circuit.woken[position] - @first_output
     if index < @statuses.size {
       if @update_challenge(index) { events.push(:awarded(index)) }
@@ -120,6 +149,8 @@ pub fn Cartridge.frame(edit self, memory: [u8]) -> List<Event> {
 // Call this when the console has been switched off and on. Only the awards are kept.
 pub fn Cartridge.restart(edit self, memory: [u8]) {
   require memory.size == @memory_size
+
+  claim same_awards(old @statuses, @statuses)
 
   @circuit.restart(memory)
   @timers.fill(Timer {})
@@ -142,6 +173,8 @@ pub fn Cartridge.bookmark(self) -> List<u8> {
 pub fn Cartridge.resume(edit self, memory: [u8], saved: [u8]) -> Resumption {
   require memory.size == @memory_size
 
+  claim same_awards(old @statuses, @statuses)
+
   if bookmark.decode(saved, @fingerprint) is some(mark)
       and @fits(mark)
       and @circuit.restore(memory, mark.snapshot) {
@@ -162,6 +195,8 @@ pub fn Cartridge.resume(edit self, memory: [u8], saved: [u8]) -> Resumption {
 // each challenge that has a count is locked until its next reset.
 pub fn Cartridge.load(edit self, memory: [u8]) {
   require memory.size == @memory_size
+
+  claim same_awards(old @statuses, @statuses)
 
   @circuit.restart(memory)
   @timers.fill(Timer {})
@@ -200,7 +235,11 @@ fn Cartridge.fits(self, mark: Bookmark) -> Bool {
 // Follows a jump in the game. No challenge is armed until its goal has been seen to be unmet, so
 // this can't award one.
 fn Cartridge.rearm(edit self, is_locked: [Bool]) {
+  claim same_awards(old @statuses, @statuses)
+
   for index in 0..@statuses.size {
+    invariant same_awards(old @statuses, @statuses)
+
     if @statuses[index] != :awarded {
       @statuses[index] = if is_locked[index] { :locked } else { :waiting }
     }
@@ -213,6 +252,17 @@ fn Cartridge.rearm(edit self, is_locked: [Bool]) {
 
 // Returns true if this awarded the challenge.
 fn Cartridge.update_challenge(edit self, index: Size) -> Bool {
+  claim result == (@statuses[index] == :awarded and old @statuses[index] != :awarded)
+  claim if result { old @statuses[index] == :armed }
+  claim keeps_awards(old @statuses, @statuses)
+  claim every i in 0..@statuses.size { i == index or @statuses[i] == old @statuses[i] }
+
+  // A reset or a pause beats a success.
+  claim if result {
+    not (old @circuit).input_is_on(@first_output + index, wiring.reset_input)
+      and not (old @circuit).input_is_on(@first_output + index, wiring.pause_input)
+  }
+
   node = @first_output + index
   facts = Facts {
     is_goal_met: @circuit.input_is_on(node, wiring.goal_input),
