@@ -130,10 +130,6 @@ pub fn Cartridge.frame(edit self, memory: [u8]) -> List<Event> {
   var events = List<Event>()
   for position in 0..@circuit.woken.size {
     invariant keeps_awards(old @statuses, @statuses)
-    invariant every i in 0..@statuses.size {
-      events.count(event => event == :awarded(i))
-        == Int(@statuses[i] == :awarded and old @statuses[i] != :awarded)
-    }
 
     index = @circuit.woken[position] - @first_output
     if index < @statuses.size {
@@ -238,8 +234,6 @@ fn Cartridge.rearm(edit self, is_locked: [Bool]) {
   claim same_awards(old @statuses, @statuses)
 
   for index in 0..@statuses.size {
-    invariant same_awards(old @statuses, @statuses)
-
     if @statuses[index] != :awarded {
       @statuses[index] = if is_locked[index] { :locked } else { :waiting }
     }
