@@ -58,3 +58,7 @@ test "a timer keeps its times after the finish" {
   for memory in [start, level, level, 2 * level, 0, 0] { _ = cartridge.frame([u8(memory)]) }
   expect cartridge.timers == [Timer { phase: :finished, frames: 3, splits: [1, 3] }]
 }
+
+test "a run that can't be compiled is named" {
+  expect Cartridge.new([0], [], [run_through([flag(1, 0)])]) fails :outside_memory("Run", _)
+}

@@ -1,4 +1,5 @@
-import ../trophy { Cartridge }
+import ../condition { flag }
+import ../trophy { Cartridge, Challenge }
 import ./dice { Dice, memory_size }
 import ./model { Model }
 
@@ -40,5 +41,26 @@ test "skipping unchanged conditions gives the same results as checking them all"
 
     expect cartridge.statuses == model.statuses() and cartridge.timers == model.timers()
     for index in 0..challenges.size { expect cartridge.progress(index) == model.progress(index) }
+  }
+}
+
+// Random play seldom lines up a count, a pause and a reset, so this tries every way for four
+// frames. The counts are in separate cartridges, since sharing a node would raise the lower one's
+// limit.
+test "every short play gives the same results as checking everything" {
+  set_time_limit(120s)
+  bit = flag(0, 0)
+  goal = each(bit, bit.once(), bit.times(3), bit.in_a_row(1), bit.in_a_row(2), bit.in_a_row(3))
+  challenges = [Challenge { title: "Short", goal, pause_if: flag(0, 1), reset_if: flag(0, 2) }]
+  compare_plays(Cartridge.new([0], challenges), Model.new([0], challenges, []), 4)
+}
+
+fn compare_plays(cartridge_before: Cartridge, model_before: Model, frames: Int) {
+  if frames == 0 { return }
+  for byte in 0..8 {
+    var cartridge = copy cartridge_before, model = copy model_before
+    expect cartridge.frame([u8(byte)]) == model.frame([u8(byte)])
+    expect cartridge.statuses == model.statuses() and cartridge.progress(0) == model.progress(0)
+    compare_plays(cartridge, model, frames - 1)
   }
 }
