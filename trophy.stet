@@ -46,7 +46,8 @@ Problem is Shown {
   }
 }
 
-pub type Cartridge {
+// It can't be copied, since going back to a copy would give its later awards again. Use `bookmark`.
+pub unique type Cartridge {
   pub readonly memory_size: Size,
   pub readonly statuses: List<Status>,
   pub readonly timers: List<Timer>,

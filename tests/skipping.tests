@@ -52,15 +52,12 @@ test "every short play gives the same results as checking everything" {
   bit = flag(0, 0)
   goal = each(bit, bit.once(), bit.times(3), bit.in_a_row(1), bit.in_a_row(2), bit.in_a_row(3))
   challenges = [Challenge { title: "Short", goal, pause_if: flag(0, 1), reset_if: flag(0, 2) }]
-  compare_plays(Cartridge.new([0], challenges), Model.new([0], challenges, []), 4)
-}
-
-fn compare_plays(cartridge_before: Cartridge, model_before: Model, frames: Int) {
-  if frames == 0 { return }
-  for byte in 0..8 {
-    var cartridge = copy cartridge_before, model = copy model_before
-    expect cartridge.frame([u8(byte)]) == model.frame([u8(byte)])
-    expect cartridge.statuses == model.statuses() and cartridge.progress(0) == model.progress(0)
-    compare_plays(cartridge, model, frames - 1)
+  for play in 0..8.pow(4) {
+    var cartridge = Cartridge.new([0], challenges), model = Model.new([0], challenges, [])
+    for frame in 0..4 {
+      memory = [u8(play / 8.pow(frame) % 8)]
+      expect cartridge.frame(memory) == model.frame(memory)
+      expect cartridge.statuses == model.statuses() and cartridge.progress(0) == model.progress(0)
+    }
   }
 }
