@@ -1,7 +1,8 @@
 # Notes
 
 ## Open questions
-- **How far does "by itself" go when a state is loaded?** We take it strictly. A goal that's already met in the loaded state isn't awarded until it has been unmet and then met again. But a state saved one frame short of a goal still earns the award when that frame is played.
+- **How far does "by itself" go when a state is loaded?** A goal that's already met in the loaded state isn't awarded until it has been unmet and then met again. But playing on from a state can earn an award, even if it was saved one frame short of the goal, or by someone else.
+- **Should a state with no bookmark lock challenges?** Its counts are unknown, and zeroing them would hide a jump in "no jumping". So we lock each challenge that has counts. One with no reset stays locked until a restart, or until a bookmark is resumed.
 - **Does a reset work during a pause?** SPEC.md doesn't say. Here it does, so quitting from a pause menu ends the attempt.
 
 ## Rules that must always hold
@@ -11,3 +12,15 @@
 4. I get exactly the awards, progress and split times that I'd get if every condition were checked on every frame.
 5. While a challenge or a run is paused, nothing counts toward it.
 6. Thousands of challenges take less time than the game does.
+
+## Other rules
+- Nothing is counted on the memory that's passed to `new`, `restart`, `load` or `resume`. Except with a bookmark, previous values start equal to the current ones, so nothing "changes" or "begins" there, and a run whose start already holds doesn't start.
+- Counts inside `pause_if` go on during the pause, so `pause_if: c.once()` lasts until the next reset. A reset clears them, and its own counts too.
+- Previous values keep moving during a pause, so a change that happens then is never counted.
+- A lock is only lifted by a reset that would hold whatever the counts were, so a time limit running out doesn't lift it.
+- A challenge with counts that was already awarded when a bookmark was made is locked for anyone who resumes it without that award.
+- A bookmark's checksum catches damage and mix-ups. It doesn't stop someone from forging counts or times.
+- Progress is 0 during a reset and while a challenge is locked, and is full once it's awarded.
+- A run reaches at most one split on a frame, and none on the frame that starts it. Its start is ignored while it's running.
+- A load or a restart drops a run with no `abandoned` event.
+- In a `:decimal` field, a digit from 10 to 15 counts at its face value.
