@@ -75,8 +75,8 @@ The cost follows what changes, so some sets do cost more than this small game. 5
 Proved, for calls that return:
 - `frame` reports each new award exactly once, and never one that's already held. No call takes an award away.
 - `new`, `load`, `resume` and `restart` award nothing.
-- A challenge isn't awarded on a frame where the graph says that it's reset or paused.
-- The rule for one step of a timer adds no time and no split during a pause, and never starts, splits or finishes on a reset. The rule for one step of a count adds nothing during a pause.
+- The step that gives an award never does so when the graph says that the challenge is reset or paused.
+- The rule for one step of a timer adds no time and no split to a run that's paused, and never starts, splits or finishes on a reset. The rule for one step of a count adds nothing during a pause.
 
 Only tested:
 - That the graph's answers are right, so that skipping gives the same awards, progress and times as checking everything. Tests compare it with a plain model, on random conditions and play with loads, and on every four-frame play of a few small challenges.

@@ -47,6 +47,7 @@ pub type Change = started | split | finished | abandoned
 
 pub fn tick(edit timer: Timer, facts: Facts, split_count: Size) -> Change? {
   claim if facts.is_reset { timer.phase != :running and timer.splits == old timer.splits }
+  claim if facts.is_reset { timer.frames == old timer.frames }
   claim if facts.is_reset { result is none or result == :abandoned }
   claim if old timer.phase == :running and not facts.is_reset {
     if facts.is_paused {
