@@ -7,23 +7,32 @@ import ../trophy { Challenge, Run, Split }
 // This isn't a multiple of eight, so the last block is a short one.
 pub const memory_size = 11
 
-const addresses: [u32] = [0, 6, 7, 10]
+// Only wide dice have levels.
+const level_address = 3
 
-pub type Dice { rng: random.Rng }
+pub type Dice { rng: random.Rng, addresses: List<u32>, pub readonly memory_size: Size }
 
-pub fn Dice.new(seed: u32) -> Dice { Dice { rng: random.new(seed) } }
+pub fn Dice.new(seed: u32) -> Dice {
+  Dice { rng: random.new(seed), addresses: [0, 6, 7, 10], memory_size }
+}
+
+// These use enough addresses that many fields are only read by one challenge.
+pub fn Dice.wide(seed: u32) -> Dice {
+  addresses = List.filled_by(100, i => u32(7 + 7 * i))
+  Dice { rng: random.new(seed), addresses, memory_size: 701 }
+}
 
 pub fn Dice.below(edit self, limit: Int) -> Int { @rng.below(limit) }
 pub fn Dice.one_in(edit self, odds: Int) -> Bool { @below(odds) == 0 }
 
-fn Dice.address(edit self) -> u32 { addresses[@below(addresses.size)] }
+fn Dice.address(edit self) -> u32 { @addresses[@below(@addresses.size)] }
 
 fn Dice.field(edit self) -> Value {
   address = @address()
   if not @one_in(4) { return bits(address, 0, 2) }
-  room = min((memory_size - Int(address)) * 8, 32)
+  room = min((@memory_size - Int(address)) * 8, 32)
   first_bit = @below(room)
-  widest = min((memory_size - Int(address)) * 8 - first_bit, 32)
+  widest = min((@memory_size - Int(address)) * 8 - first_bit, 32)
   bits(address, first_bit, 1 + @below(widest), Encoding.all[@below(4)])
 }
 
@@ -84,6 +93,46 @@ pub fn Dice.challenges(edit self, count: Int) -> List<Challenge> {
   })
 }
 
+// Each challenge is tied to some levels, by its goal, its count, its pause or its reset.
+pub fn Dice.level_challenges(edit self, count: Int) -> List<Challenge> {
+  List.filled_by(count, index => {
+    counted = if @one_in(4) { any_of([@in_levels(), @in_levels()]) } else { @in_levels() }
+    goal = match @below(5) {
+      0 => counted
+      1 => all_of([counted.begins(), @in_levels().times(@below(3)), @in_levels().once().negated()])
+      2 => counted.in_a_row(@below(5))
+      else => counted.times(@below(12))
+    }
+
+    Challenge {
+      title: "Challenge {index}",
+      goal,
+      pause_if: if @one_in(2) { @in_levels().negated() } else { at_no_time() },
+      reset_if: if @one_in(2) {
+        @levels().negated()
+      } else {
+        all_of([@in_levels(), @condition(0)])
+      },
+      measure: if @one_in(6) { @condition(1) } else { none },
+    }
+  })
+}
+
+fn Dice.levels(edit self) -> Condition {
+  level = bits(level_address, 0, 3)
+  match @below(6) {
+    0 => level.at_least(@below(4))
+    1 => any_of([level.equals(@below(4)), level.equals(@below(4))])
+    else => level.equals(@below(4))
+  }
+}
+
+fn Dice.in_levels(edit self) -> Condition {
+  if @one_in(3) { @condition(1) } else { all_of([@levels(), @condition(1)]) }
+}
+
+pub fn Dice.change_level(edit self, edit memory: [u8]) { memory[level_address] = u8(@below(5)) }
+
 pub fn Dice.runs(edit self, count: Int) -> List<Run> {
   List.filled_by(count, index => Run {
     title: "Run {index}",
@@ -96,9 +145,9 @@ pub fn Dice.runs(edit self, count: Int) -> List<Run> {
 
 // Changes a few bytes, or none.
 pub fn Dice.play(edit self, edit memory: [u8]) {
-  for _ in 0..@below(3) {
+  for _ in 0..@below(1 + @addresses.size / 2) {
     if @one_in(6) {
-      memory[@below(memory_size)] = u8(@below(256))
+      memory[@below(@memory_size)] = u8(@below(256))
     } else {
       memory[@address()] = u8(@below(4))
     }

@@ -1,47 +1,138 @@
-import ../condition { flag }
-import ../trophy { Cartridge, Challenge }
+import random
+import ../coin_hop { autopilot, coins, is_in, is_jumping, level, lives, x }
+import ../condition { all_of, always, any_of, flag }
+import ../console { Machine, left_button, start_button }
+import ../trophy { Cartridge, Challenge, Run }
 import ./dice { Dice, memory_size }
 import ./model { Model }
+
+// A cartridge and the model, which are given the same calls and have to give the same answers.
+type Pair {
+  challenges: List<Challenge>,
+  runs: List<Run>,
+  cartridge: Cartridge,
+  model: Model,
+  saved: Saved,
+}
+
+data Saved { memory: List<u8>, bookmark: List<u8>, model: Model }
+
+fn Pair.new(memory: [u8], take challenges: List<Challenge>, take runs: List<Run> = []) -> Pair {
+  cartridge = Cartridge.new(memory, challenges, runs)
+  model = Model.new(memory, challenges, runs)
+  saved = Saved { memory, bookmark: cartridge.bookmark(), model }
+  Pair { challenges, runs, cartridge, model, saved }
+}
+
+fn Pair.frame(edit self, memory: [u8]) {
+  expect @cartridge.frame(memory) == @model.frame(memory)
+  @compare()
+}
+
+// Usually plays a frame. Each of the other four calls has one chance in `odds`.
+fn Pair.take_turn(edit self, edit dice: Dice, edit memory: List<u8>, odds: Int) {
+  match dice.below(odds) {
+    0 => {
+      @cartridge.restart(memory)
+      @model.restart(memory, @challenges, @runs, false)
+    }
+    1 => {
+      for _ in 0..5 { dice.play(edit memory) }
+      @cartridge.load(memory)
+      @model.restart(memory, @challenges, @runs, true)
+    }
+    2 => {
+      @frame(memory)
+      @saved = Saved { memory, bookmark: @cartridge.bookmark(), model: @model }
+    }
+    3 => {
+      memory = copy @saved.memory
+      expect @cartridge.resume(memory, @saved.bookmark) == :resumed
+      @model.resume(@saved.model)
+    }
+    else => return @frame(memory)
+  }
+
+  @compare()
+}
+
+fn Pair.compare(self) {
+  expect @cartridge.statuses == @model.statuses() and @cartridge.timers == @model.timers()
+  for index in 0..@challenges.size { expect @cartridge.progress(index) == @model.progress(index) }
+}
 
 test "skipping unchanged conditions gives the same results as checking them all" (seed: u32) {
   set_time_limit(120s)
   var dice = Dice.new(seed), memory = List.filled(memory_size, u8(0))
-  challenges = dice.challenges(10)
-  runs = dice.runs(2)
-  var cartridge = Cartridge.new(memory, challenges, runs)
-  var model = Model.new(memory, challenges, runs)
-
-  var saved = (copy memory, cartridge.bookmark(), copy model)
+  var pair = Pair.new(memory, dice.challenges(10), dice.runs(2))
 
   // Some games are busy, and others have long stretches in which nothing changes.
   quietness = [1, 1, 4, 40][dice.below(4)]
   for _ in 0..150 {
     if dice.one_in(quietness) { dice.play(edit memory) }
-    match dice.below(30 * quietness) {
-      0 => {
-        cartridge.restart(memory)
-        model.restart(memory, challenges, runs, false)
-      }
-      1 => {
-        for _ in 0..5 { dice.play(edit memory) }
-        cartridge.load(memory)
-        model.restart(memory, challenges, runs, true)
-      }
-      2 => {
-        expect cartridge.frame(memory) == model.frame(memory)
-        saved = (memory, cartridge.bookmark(), model)
-      }
-      3 => {
-        memory = saved.0
-        expect cartridge.resume(memory, saved.1) == :resumed
-        model.resume(saved.2)
-      }
-      else => expect cartridge.frame(memory) == model.frame(memory)
+    pair.take_turn(edit dice, edit memory, 30 * quietness)
+  }
+}
+
+test "challenges that belong to levels give the same results as checking everything" (seed: u32) {
+  set_time_limit(120s)
+  var dice = Dice.wide(seed), memory = List.filled(dice.memory_size, u8(0))
+  var pair = Pair.new(memory, dice.level_challenges(8))
+  stay = [2, 5, 15][dice.below(3)]
+  for _ in 0..100 {
+    if dice.one_in(stay) { dice.change_level(edit memory) }
+    dice.play(edit memory)
+    pair.take_turn(edit dice, edit memory, 50)
+  }
+}
+
+test "many challenges with the same parts give the same results as checking everything" (
+  seed: u32,
+) {
+  set_time_limit(120s)
+  var dice = Dice.new(seed), memory = List.filled(memory_size, u8(0))
+  var pair = Pair.new(memory, dice.challenges(150))
+  for _ in 0..15 {
+    dice.play(edit memory)
+    pair.take_turn(edit dice, edit memory, 30)
+  }
+}
+
+test "a game of Coin Hop gives the same results as checking everything" {
+  set_time_limit(120s)
+  deeds = [is_jumping().begins(), coins().increased(), x().decreased()]
+  challenges = List.filled_by(32, index => {
+    here = all_of([level().equals(index % 3), x().at_least(index), x().below(2 * index + 20)])
+    deed = deeds[index % 3]
+    goal = match index % 4 {
+      0 => all_of([here, deed]).times(1 + index / 8)
+      1 => all_of([here, deed.negated()]).in_a_row(5 * index)
+      2 => all_of([here.ends(), deed.once(), coins().at_least(index)])
+      else => all_of([here.begins(), always().times(20 * index).negated()])
     }
 
-    expect cartridge.statuses == model.statuses() and cartridge.timers == model.timers()
-    for index in 0..challenges.size { expect cartridge.progress(index) == model.progress(index) }
+    Challenge {
+      title: "Hop",
+      goal,
+      pause_if: is_in(:paused),
+      reset_if: any_of([is_in(:title), lives().decreased()]),
+    }
+  })
+
+  rom = coin_hop.rom()
+  var machine = Machine.new(), player = random.new(1), pair = Pair.new(machine.memory, challenges)
+  for _ in 0..900 {
+    buttons = match player.below(100) {
+      0 => start_button
+      1..=8 => left_button
+      else => autopilot(machine)
+    }
+
+    machine.play_frame(rom, buttons)
+    pair.frame(machine.memory)
   }
+
+  expect pair.cartridge.statuses.has(:awarded) and pair.cartridge.statuses.has(:armed)
 }
 
 // Random play seldom lines up a count, a pause and a reset, so this tries every way for four

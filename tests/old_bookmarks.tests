@@ -1,0 +1,69 @@
+// Bookmarks that the first version of this package wrote still have to work.
+import codec
+import ../condition { all_of, always, any_of, at_no_time, bits, byte, flag }
+import ../trophy { Cartridge, Challenge, Run, Split }
+import ./model { Model }
+
+// Between them, these have every kind of node.
+fn challenges() -> List<Challenge> {
+  (coins, speed) = (byte(0, :decimal), bits(1, 2, 5, :signed))
+  goals = [
+    coins.increased().times(20),
+    flag(1, 0).in_a_row(300),
+    coins.plus(speed.scaled(-3)).previous().previous().equals(7).once(),
+    all_of([flag(1, 1).begins(), always().times(40).negated(), byte(2, :ones).at_least(2)]),
+    all_of([speed.changed().ends(), at_no_time()]),
+    all_of([coins.change().equals(3), coins.equals(18)]),
+    coins.at_least(18).begins(),
+    speed.exceeds(coins).times(70_000),
+  ]
+
+  List.filled_by(2 * goals.size, index => Challenge {
+    title: "Old",
+    goal: goals[index / 2],
+    pause_if: if index % 3 == 0 { flag(2, 2) } else { at_no_time() },
+    reset_if: if index % 2 == 0 { any_of([flag(2, 7), always().times(7)]) } else { flag(2, 7) },
+  })
+}
+
+fn runs() -> List<Run> {
+  splits = [2, 9].map(frames => Split { title: "Old", reached_if: flag(1, 0).times(frames) })
+  [Run { title: "Old", start_if: flag(0, 0), splits, pause_if: flag(2, 2) }]
+}
+
+fn memory_on(frame: Int) -> List<u8> {
+  [u8(3 * frame), u8.wrap(frame * frame * 5 / 3), u8(5 * frame)]
+}
+
+// The first version made this after frame 8.
+const saved = "3eaf97be1aeb803e83b956ae5c2ea15000000000000001010000010001000000a1043e4927825f8f"
+  + "78e804004103c032a3ec182100000004120f040007010100000000fa33df000001000208f40000000001000102"
+
+test "a bookmark from the first version is resumed" {
+  var model = Model.new(memory_on(0), challenges(), runs())
+  var cartridge = Cartridge.new(memory_on(0), challenges(), runs())
+  for frame in 1..=8 { _ = model.frame(memory_on(frame)) }
+  for index, status in model.statuses() {
+    if status == :awarded { cartridge.mark_awarded(index) }
+  }
+
+  model.resume(copy model)
+  bookmark = codec.from_hex(saved) else panic("it's hex")
+  expect cartridge.resume(memory_on(9), bookmark) == :history_lost
+  expect cartridge.resume(memory_on(8), bookmark) == :resumed
+  for frame in 9..50 {
+    expect cartridge.statuses == model.statuses() and cartridge.timers == model.timers()
+    for index in 0..challenges().size { expect cartridge.progress(index) == model.progress(index) }
+    expect cartridge.frame(memory_on(frame)) == model.frame(memory_on(frame))
+  }
+}
+
+test "a damaged bookmark from the first version isn't used" {
+  var cartridge = Cartridge.new(memory_on(0), challenges(), runs())
+  bookmark = codec.from_hex(saved) else panic("it's hex")
+  for at in 0..bookmark.size {
+    var damaged = copy bookmark
+    damaged[at] ^= 1
+    expect cartridge.resume(memory_on(8), damaged) == :history_lost
+  }
+}
