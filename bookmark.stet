@@ -1,7 +1,8 @@
 // What a cartridge adds to a saved state, as bytes that the host keeps beside the console's own.
 import bytes { Bytes }
 import xxh
-import ./engine/compiler { Node }
+import ./engine/listing { spell_out }
+import ./engine/program { Program }
 import ./run { Timer }
 
 // It has no awards, so loading one can neither give an award nor take one away.
@@ -10,9 +11,9 @@ pub data Bookmark { snapshot: List<Int>, is_locked: List<Bool>, timers: List<Tim
 Bookmark is Bytes
 
 // Identifies a set of compiled conditions. A snapshot means nothing to any other set.
-pub fn fingerprint(nodes: [Node]) -> u64 {
+pub fn fingerprint(source: Program) -> u64 {
   var hash = xxh.Xxh64.new()
-  for node in nodes { hash.add("{node};") }
+  for node in source.nodes { hash.add("{spell_out(node, source)};") }
   hash.digest()
 }
 

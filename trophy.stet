@@ -6,7 +6,8 @@ import ./bookmark { Bookmark }
 import ./challenge { Facts, status_after }
 import ./condition { Field }
 import ./engine/circuit { Circuit }
-import ./engine/compiler { Fault, Meter, Signal }
+import ./engine/compiler { Fault, Meter }
+import ./engine/program { Signal }
 import ./engine/graph { Graph }
 import ./engine/wiring { Wiring }
 import ./run
@@ -84,31 +85,37 @@ pub fn Cartridge.new(memory: [u8], challenges: [Challenge], runs: [Run] = []) ->
     result.statuses.size == challenges.size and not result.statuses.has(:awarded)
   }
 
-  var wires = Wiring.new(memory.size)
-  wired = challenges.map(each => {
-    wires.challenge(each) catch fault { fail problem_with(each.title, fault) }
+  var wires = Wiring.new(memory.size, challenges.size)
+  wired = List.filled_by(challenges.size, index => {
+    wires.challenge(challenges, index) catch fault {
+      fail problem_with(challenges[index].title, fault)
+    }
   })
 
   wired_runs = runs.map(each => {
     wires.run(each) catch fault { fail problem_with(each.title, fault) }
   })
 
-  first_output = wires.compiler.nodes.size
-  for each in wired { _ = wires.compiler.output(each.inputs) }
-  for each in wired_runs { _ = wires.compiler.output(each.inputs) }
+  first_output = wires.compiler.program.nodes.size
+  for each in wired {
+    rule = wires.rules[each.rule]
+    wires.compiler.output([each.goal, rule.scope.is_paused, rule.is_reset, rule.is_surely_reset])
+  }
+
+  for each in wired_runs { wires.compiler.output(each.inputs) }
 
   var cartridge = Cartridge {
     memory_size: memory.size,
     statuses: List.filled(challenges.size, Status.waiting),
     timers: List.filled(runs.size, Timer {}),
     meters: wired.map(each => each.meter),
-    has_counts: challenges.map(each => each.has_counts()),
+    has_counts: wires.has_counts,
     tracks: List.filled_by(runs.size, index => Track {
       split_count: runs[index].splits.size,
       was_running: wired_runs[index].was_running,
     }),
-    circuit: Circuit.new(Graph.new(wires.compiler.nodes), memory),
-    fingerprint: bookmark.fingerprint(wires.compiler.nodes),
+    circuit: Circuit.new(Graph.new(wires.compiler.program), memory),
+    fingerprint: bookmark.fingerprint(wires.compiler.program),
     first_output,
   }
 

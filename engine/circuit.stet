@@ -4,7 +4,7 @@
 // that can't change its value.
 import ../condition { Field }
 import ./agenda { Agenda, longest_delay }
-import ./compiler { Signal }
+import ./program { Signal }
 import ./count { Kind, Tick, count_after }
 import ./graph { Block, Cell, Graph, Input }
 

@@ -1,41 +1,10 @@
 // Turns trees of conditions into one list of nodes, where equal parts become the same node.
+//
+// Bookmarks depend on which nodes are made, and in what order.
 import ../condition { Condition, Field, Value }
 import ./count
-
-// A node's value, or for a node that's 0 or 1, perhaps its opposite. The lowest bit says which, so
-// negation needs no node.
-pub type Signal = distinct u32
-
-pub fn Signal.from_node(node: Int) -> Signal { Signal(u32(node * 2)) }
-pub fn Signal.node(self) -> Size { Int(u32(self) >> 1) }
-pub fn Signal.inversion(self) -> Int { Int(u32(self) & 1) }
-pub fn Signal.negated(self) -> Signal { Signal(u32(self) ^ 1) }
-
-// Node 0 is always the constant 0.
-const off = Signal(0)
-const on = Signal(1)
-
-pub type Op =
-  | zero
-  | field(Field)
-  | sum
-  | difference
-  | product(Int)
-  | equal(Int)
-  | minimum(Int)
-  | conjunction
-  | count(count.Kind)  // Its inputs are the fields of a Tick, and only minimums read it.
-  // Has what its latch was given on the last frame, which is no further from zero than this. Its
-  // input is only its first value.
-  | delayed(Int)
-  | latch(u32)  // Passes its input to this delayed node, which has to come before it.
-  | output      // Computes nothing, but tells the graph's owner when its inputs change.
-
-// A node's inputs always come before it in the list.
-pub data Node { op: Op, inputs: List<Signal> = [] }
-
-// When the counts in a condition stand still, and when they start again from zero.
-pub data Scope { is_paused: Signal = off, is_fresh: Signal = off }
+import ./id_table { IdTable, mix }
+import ./program { Bits, Node, Program, Scope, Signal, Span, off, on }
 
 // A number that's on its way to a total.
 pub data Meter { signal: Signal, total: Int }
@@ -43,54 +12,79 @@ pub data Meter { signal: Signal, total: Int }
 pub type Fault = outside_memory(Field) | too_large
 
 pub type Compiler {
-  pub readonly memory_size: Size,
-  pub readonly nodes: List<Node> = [Node { op: :zero }],
-  signals: Map<Node, Signal> = Map(),
+  memory_size: Size,
+  pub program: Program = Program {},
+  shared: IdTable,
+  parts: List<Signal> = [],  // A stack of the parts of the conjunctions that are being compiled.
 }
 
-pub fn Compiler.new(memory_size: Size) -> Compiler { Compiler { memory_size } }
+pub fn Compiler.new(memory_size: Size, expected_nodes: Size = 0) -> Compiler {
+  var compiler = Compiler { memory_size, shared: IdTable.new(expected_nodes / 2) }
+  compiler.program.nodes.reserve(expected_nodes)
+  compiler.program.inputs.reserve(2 * expected_nodes)
+  compiler
+}
 
-pub fn Compiler.output(edit self, take inputs: List<Signal>) -> Size {
-  @append(Node { op: :output, inputs }).node()
+pub fn Compiler.output(edit self, inputs: [Signal]) {
+  span = @add_inputs(inputs)
+  @program.nodes.push(:output(span))
 }
 
 // Returns a signal that's off at first, and then follows whatever is latched to it, a frame late.
 // That lets a node depend on a later one, as a reset's own counts depend on the reset.
-pub fn Compiler.feedback(edit self) -> Signal { @append(Node { op: :delayed(1), inputs: [off] }) }
+pub fn Compiler.feedback(edit self) -> Signal {
+  @program.nodes.push(:delayed(off, 1))
+  Signal.from_node(@program.nodes.size - 1)
+}
 
 pub fn Compiler.latch(edit self, delayed: Signal, source: Signal) {
-  _ = @share(Node { op: :latch(u32(delayed.node())), inputs: [source] })
+  @program.nodes.push(:latch(delayed, source))
 }
 
 pub fn Compiler.condition(edit self, condition: Condition, scope: Scope = Scope {}) -> Signal {
   match condition {
-    :equal(value, number) => @compare(value, :equal(number))
-    :minimum(value, number) => @compare(value, :minimum(number))
+    :equal(value, number) => {
+      input = @checked_value(value)
+      @share(:equal(input, number))
+    }
+    :minimum(value, number) => {
+      input = @checked_value(value)
+      @share(:minimum(input, number))
+    }
     :opposite(inner) => @condition(inner, scope).negated()
     :conjunction(parts) => {
-      inputs = parts.map(part => @condition(part, scope))
-      @conjunction(inputs)
+      start = @parts.size
+      for part in parts {
+        signal = @condition(part, scope)
+        @parts.push(signal)
+      }
+
+      @join_parts(start)
     }
     :beginning(inner) => {
       now = @condition(inner, scope)
       before = @previous(now, 1)
-      @conjunction([now, before.negated()])
+      @both(now, before.negated())
     }
     :tally(inner, frames) => @reaches(:tally, inner, frames, scope)
     :streak(inner, frames) => @reaches(:streak, inner, frames, scope)
   }
 }
 
-pub fn Compiler.meter(edit self, condition: Condition, scope: Scope) -> Meter {
-  signal = @condition(condition, scope)
-  total = match condition {
-    :minimum(_, number) => number
-    :tally(_, frames) | :streak(_, frames) => frames
-    else => 0
+pub fn Compiler.both(edit self, a: Signal, b: Signal) -> Signal {
+  @parts.extend([a, b])
+  @join_parts(@parts.size - 2)
+}
+
+// `signal` is what the condition was compiled to.
+pub fn Compiler.meter(self, condition: Condition, signal: Signal) -> Meter {
+  if condition is :minimum(_, _) | :tally(_, _) | :streak(_, _)
+      and @program.nodes[signal.node()] is :minimum(measured, total)
+      and total > 0 {
+    return Meter { signal: measured, total }
   }
 
-  if total <= 0 { return Meter { signal, total: 1 } }
-  Meter { signal: @nodes[signal.node()].inputs[0], total }
+  Meter { signal, total: 1 }
 }
 
 // Counts of one condition share a node, whatever number each is waiting for.
@@ -103,25 +97,28 @@ fn Compiler.reaches(
 ) -> Signal {
   holds = @condition(inner, scope)
   if frames == 0 { return on }
-  counted = @share(Node { op: :count(kind), inputs: [holds, scope.is_paused, scope.is_fresh] })
-  @share(Node { op: :minimum(frames), inputs: [counted] })
+  counted = @share(:count(kind, holds, scope))
+  @share(:minimum(counted, frames))
 }
 
-fn Compiler.compare(edit self, value: Value, op: Op) -> Signal {
+inline fn Compiler.checked_value(edit self, value: Value) -> Signal {
+  if value is :field(field) { return @field(field) }
   if largest_magnitude(value) is none { fail Fault.too_large }
-  input = @value(value)
-  @share(Node { op, inputs: [input] })
+  @value(value)
+}
+
+inline fn Compiler.field(edit self, field: Field) -> Signal {
+  bits = Bits.new(field)
+  if bits.end() > @memory_size { fail Fault.outside_memory(field) }
+  @share(:field(bits))
 }
 
 fn Compiler.value(edit self, value: Value) -> Signal {
-  node = match value {
-    :field(field) => {
-      if end_of(field) > @memory_size { fail Fault.outside_memory(field) }
-      Node { op: :field(field) }
-    }
-    :sum(a, b) => Node { op: :sum, inputs: [@value(a), @value(b)] }
-    :difference(a, b) => Node { op: :difference, inputs: [@value(a), @value(b)] }
-    :product(a, factor) => Node { op: :product(factor), inputs: [@value(a)] }
+  node: Node = match value {
+    :field(field) => return @field(field)
+    :sum(a, b) => :sum(@value(a), @value(b))
+    :difference(a, b) => :difference(@value(a), @value(b))
+    :product(a, factor) => :product(@value(a), factor)
     :earlier(a) => {
       now = @value(a)
       return @previous(now, largest_magnitude(a) else fail Fault.too_large)
@@ -132,38 +129,72 @@ fn Compiler.value(edit self, value: Value) -> Signal {
 }
 
 fn Compiler.previous(edit self, now: Signal, magnitude: Int) -> Signal {
-  delayed = @share(Node { op: :delayed(magnitude), inputs: [now] })
-  @latch(delayed, now)
+  delayed = @share(:delayed(now, magnitude))
+  is_new = delayed.node() == @program.nodes.size - 1
+  if is_new { @latch(delayed, now) }
   delayed
 }
 
-// The inputs are sorted, so that the order in which they were written doesn't prevent sharing.
-pub fn Compiler.conjunction(edit self, parts: [Signal]) -> Signal {
-  if parts.has(off) { return off }
-  var inputs = parts.filter(part => part != on).sorted_by(part => u32(part))
-  inputs.dedup()
-  match inputs {
-    [] => on
-    [only] => only
-    else => @share(Node { op: :conjunction, inputs })
+// Takes the parts from `start` on off the stack, and returns their conjunction. They're sorted, so
+// that the order in which they were written doesn't prevent sharing.
+fn Compiler.join_parts(edit self, start: Size) -> Signal {
+  sort_signals(edit @parts[start..])
+  edit inputs = @program.inputs
+  first = inputs.size
+  var last = on, hash = u64(0)
+  for part in @parts[start..] {
+    if part == last or part == on { continue }
+    inputs.push(part)
+    hash = mix(hash, u64(u32(part)))
+    last = part
+  }
+
+  @parts.truncate(start)
+  if inputs.size - first < 2 or inputs[first] == off {
+    only = inputs.get(first) else on
+    inputs.truncate(first)
+    return only
+  }
+
+  new_id = u32(@program.nodes.size)
+  id = @shared.find_or_add(hash, new_id, known => {
+    @program.nodes[known] is :conjunction(span) and span.of(inputs) == inputs[first..]
+  })
+
+  if id == new_id {
+    @program.nodes.push(:conjunction(Span { start: u32(first), end: u32(inputs.size) }))
+  } else {
+    inputs.truncate(first)
+  }
+
+  Signal.from_node(id)
+}
+
+// Most conjunctions have a few parts in no useful order, and this sorts those without comparing
+// them in a branch.
+inline fn sort_signals(edit signals: [Signal]) {
+  if signals.size > 8 { return signals.sort_by(signal => u32(signal)) }
+  for end in 1..signals.size {
+    var carried = u32(signals[end])
+    for edit earlier in signals[..end] {
+      (earlier, carried) = (Signal(min(u32(earlier), carried)), max(u32(earlier), carried))
+    }
+
+    signals[end] = Signal(carried)
   }
 }
 
-fn Compiler.share(edit self, take node: Node) -> Signal {
-  if @signals.get(node) is some(known) { return known }
-  signal = @append(node)
-  @signals[node] = signal
-  signal
+inline fn Compiler.share(edit self, node: Node) -> Signal {
+  new_id = u32(@program.nodes.size)
+  id = @shared.find_or_add(node.hash(), new_id, known => @program.nodes[known] == node)
+  if id == new_id { @program.nodes.push(node) }
+  Signal.from_node(id)
 }
 
-fn Compiler.append(edit self, take node: Node) -> Signal {
-  @nodes.push(node)
-  Signal.from_node(@nodes.size - 1)
-}
-
-// The address after a field's last byte.
-pub fn end_of(field: Field) -> Int {
-  Int(field.address) + (field.first_bit + field.width).ceil_div(8)
+fn Compiler.add_inputs(edit self, inputs: [Signal]) -> Span {
+  start = u32(@program.inputs.size)
+  @program.inputs.extend(inputs)
+  Span { start, end: u32(@program.inputs.size) }
 }
 
 // Returns none if some memory could make the value, or a part of it, overflow. Refusing those here

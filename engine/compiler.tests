@@ -3,19 +3,19 @@ import ../condition { all_of, always, any_of, at_no_time, bits, byte, flag, word
 test "conditions on one field share its read" {
   var compiler = Compiler.new(16)
   for level in 0..100 { _ = compiler.condition(byte(3).equals(level % 10)) }
-  expect compiler.nodes.count(node => node.op is :field(_)) == 1
-  expect compiler.nodes.count(node => node.op is :equal(_)) == 10
+  expect compiler.program.nodes.count(node => node is :field(_)) == 1
+  expect compiler.program.nodes.count(node => node is :equal(_, _)) == 10
 }
 
 test "order, repeats and constants don't prevent sharing" {
   var compiler = Compiler.new(16)
   (a, b) = (flag(0, 0), byte(1).below(9))
   first = compiler.condition(all_of([a, b]))
-  size = compiler.nodes.size
+  size = compiler.program.nodes.size
   expect compiler.condition(all_of([b, always(), a, b])) == first
   expect compiler.condition(any_of([a.negated(), b.negated()])) == first.negated()
   expect compiler.condition(all_of([a, at_no_time()])) == off
-  expect compiler.nodes.size == size
+  expect compiler.program.nodes.size == size
 }
 
 test "a field has to end inside memory" {

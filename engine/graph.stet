@@ -1,12 +1,8 @@
 // Lays compiled nodes out in flat arrays, with the links that lead from a change to what it
 // affects.
 import ../condition { Field }
-import ./compiler { Node, Op, Signal, end_of }
-
-// A range in one of the graph's lists.
-pub data Span { start: u32 = 0, end: u32 = 0 }
-
-pub inline fn Span.of<T>(self, items: [T]) -> [T] { items[@start..@end] }
+import ./listing { Node, Op, spell_out }
+import ./program { Bits, Program, Signal, Span }
 
 pub data Cell {
   op: Op,
@@ -48,7 +44,8 @@ data Dependents {
   minimums: List<Comparison> = [],
 }
 
-pub fn Graph.new(nodes: [Node]) -> Graph {
+pub fn Graph.new(compiled: Program) -> Graph {
+  nodes = compiled.nodes.map(node => spell_out(node, compiled))
   var graph = Graph {}, dependents = List.filled(nodes.size, Dependents {})
   var input_spans = List<Span>()
   for index, node in nodes {
@@ -88,7 +85,7 @@ fn Graph.add_blocks(edit self, nodes: [Node]) {
   var taps_at = Map<u32, List<Tap>>()
   for index, node in nodes {
     :field(field) = node.op else continue
-    @memory_needed = max(@memory_needed, end_of(field))
+    @memory_needed = max(@memory_needed, Bits.new(field).end())
     for (address, mask) in covered_bits(field) {
       taps_at.get_or_insert(address, []).push(Tap { mask, node: u32(index) })
     }
