@@ -1,0 +1,97 @@
+// A list of numbers that can be added to without a branch on the data. It writes past its end, and
+// then moves the end over just what it wants to keep.
+import hint
+
+// `add_run` copies this many at a time, so its source needs this many spare items at its end.
+pub const stride = 8
+
+pub type Queue { room: List<u32> = [], pub readonly size: Size = 0 }
+
+pub fn Queue.new() -> Queue { Queue {} }
+
+pub inline fn Queue.items(self) -> [u32] { @room[..@size] }
+pub inline fn Queue.is_empty(self) -> Bool { @size == 0 }
+pub inline fn Queue.clear(edit self) { @size = 0 }
+
+pub inline fn Queue.add(edit self, item: u32) { @add_if(true, item) }
+
+pub inline fn Queue.add_if(edit self, is_wanted: Bool, item: u32) {
+  @make_room(1)
+  @room[@size] = item
+  @size += Int(is_wanted)
+}
+
+// Adds the item that `judge` returns for each candidate, if it also returns true.
+pub inline fn Queue.add_chosen<T>(edit self, candidates: [T], judge: fn(T) -> (Bool, u32)) {
+  @make_room(candidates.size)
+  edit room = @room[..]
+  var size = Int(@size)
+  for candidate in candidates {
+    (is_wanted, item) = judge(candidate)
+    room[size] = item
+    size += Int(is_wanted)
+  }
+
+  @size = size
+}
+
+// Adds `source[start..end]`, with the bits of `toggled` flipped in each.
+pub inline fn Queue.add_run(edit self, source: [u32], start: u32, end: u32, toggled: u32 = 0) {
+  count = Int(end - start)
+  @make_room(count + stride)
+  var done = 0
+  loop {
+    from = source[start + done..start + done + stride]
+    edit to = @room[@size + done..@size + done + stride]
+    var row = [u32(0); stride]
+    for lane in 0..stride { row[lane] = from[lane] ^ toggled }
+    for lane in 0..stride { to[lane] = row[lane] }
+    done += stride
+    if done >= count { break }
+  }
+
+  @size += count
+}
+
+// Adds `first + step * k` for each bit k that's set.
+pub inline fn Queue.add_bits(edit self, bits: u64, first: u32, step: u32) {
+  @make_room(64)
+  var left = bits, at = Int(@size)
+  loop {
+    edit to = @room[at..at + 4]
+    for lane in 0..4 {
+      to[lane] = first + step * u32(left.trailing_zeros())
+      left &= left -% 1
+    }
+
+    at += 4
+    if left == 0 { break }
+  }
+
+  @size += bits.count_ones()
+}
+
+inline fn Queue.make_room(edit self, more: Size) {
+  if @size + more > @room.size {
+    hint.cold_path()
+    grow(edit @room, @size + more)
+  }
+}
+
+fn grow(edit room: List<u32>, size: Size) {
+  hint.no_inline()
+  room.grow_to(size + 64, 0)
+}
+
+test "a queue keeps only what it's asked to" (numbers: List<u32>, bits: u64) {
+  var queue = Queue.new()
+  queue.add_chosen(numbers, number => (number % 3 == 0, number))
+  queue.add_bits(bits, 5, 2)
+  queue.add_if(false, 7)
+  queue.add_run(numbers + List.filled(stride, u32(0)), 0, u32(numbers.size), 1)
+  positions = List.filled_by(64, k => k).filter(k => ((bits >> k) & 1) == 1)
+  expect queue.items()
+    == numbers.filter(number => number % 3 == 0)
+      + positions.map(k => u32(5 + 2 * k))
+      + numbers.map(number => number ^ 1)
+}
