@@ -8,12 +8,10 @@ import ./count { Kind, Tick, count_after }
 import ./logic { Logic }
 import ./program { Span }
 import ./queue { Queue }
+import ./target { Target, pass_targets }
 
 // Counts of one kind that have the same pause and reset.
 pub data Group { kind: Kind, counts: Span }
-
-// A wire that's on while a count is at least this number.
-pub data Target { number: Int, wire: u32 }
 
 // The groups of tallies come before those of streaks. A count's targets are in rising order, from
 // its entry in `first_targets` up to the next. Its limit is the most that anything asks of it.
@@ -197,7 +195,8 @@ pub fn Counters.review(edit self, edit logic: Logic) {
     edit mark = @marks[id]
     if value >= count.next or (mark & at_target_bit) != 0 {
       own = Span { start: @first_targets[id], end: @first_targets[id + 1] }
-      count.pass_targets(value, @targets, own, edit logic)
+      pass_targets(edit count.passed, value, @targets, own, edit logic)
+      count.next = if count.passed < own.end { @targets[count.passed].number } else { no_target }
       mark = (mark & running_bit) | (if count.passed > own.start { at_target_bit } else { 0 })
     }
 
@@ -209,20 +208,6 @@ pub fn Counters.review(edit self, edit logic: Logic) {
   }
 
   @in_doubt.clear()
-}
-
-fn Count.pass_targets(edit self, value: Int, targets: [Target], own: Span, edit logic: Logic) {
-  while @passed < own.end and targets[@passed].number <= value {
-    logic.set(targets[@passed].wire, true)
-    @passed += 1
-  }
-
-  while @passed > own.start and targets[@passed - 1].number > value {
-    @passed -= 1
-    logic.set(targets[@passed].wire, false)
-  }
-
-  @next = if @passed < own.end { targets[@passed].number } else { no_target }
 }
 
 // Gives every count a new value. The game hasn't played this frame, so each group is left paused,

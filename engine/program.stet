@@ -21,6 +21,12 @@ pub data Span { start: u32 = 0, end: u32 = 0 }
 
 pub inline fn Span.of<T>(self, items: [T]) -> [T] { items[@start..@end] }
 
+// Takes in the next position, or the first if the span is empty.
+pub inline fn Span.extend_to(edit self, position: Int) {
+  if @start == @end { @start = u32(position) }
+  @end = u32(position + 1)
+}
+
 // A Field in eight bytes.
 pub data Bits { address: u32, first_bit: u8, width: u8, encoding: Encoding }
 
