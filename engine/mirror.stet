@@ -1,0 +1,156 @@
+// A copy of the rows of memory that hold any field. Refreshing it finds the fields whose bytes have
+// changed, with one vector comparison for each row.
+import masks
+import ./program { Bits, Span }
+import ./queue { Queue }
+
+const row_size = 64
+
+// Where a field's bytes are in the copy.
+pub data Place { position: u32, size: u8 }
+
+pub type Mirror {
+  bytes: List<u8>,
+
+  // For each row: where it is in memory, and a bit for each byte that has a field to report.
+  addresses: List<u32>,
+  watched: List<u64>,
+
+  // Only the bytes that are in a field have a list of fields. `used` numbers them.
+  used: List<UsedBytes>,
+  lists: List<Span>,
+  fields: List<u32>,
+
+  changes: List<Change>,
+}
+
+data UsedBytes { bits: u64 = 0, first: u32 = 0 }
+
+// How many used bytes come before the one that has this bit.
+inline fn UsedBytes.rank(self, bit: u64) -> Int { @first + (@bits & (bit -% 1)).count_ones() }
+
+data Change { bits: u64 = 0, row: u32 = 0 }
+
+// Returns a mirror of zeros that watches every field, and the place of each.
+pub fn Mirror.new(fields: [Bits]) -> (Mirror, List<Place>) {
+  var addresses = List<u32>()
+  for bits in fields {
+    addresses.push(row_of(bits.start()))
+    if row_of(bits.end() - 1) > bits.start() { addresses.push(row_of(bits.end() - 1)) }
+  }
+
+  addresses.sort_by_int(address => address / row_size)
+  addresses.dedup()
+  addresses.shrink_to_fit()
+  places = fields.map(bits => {
+    row = addresses.partition_point(address => address <= bits.start()) - 1
+    position = u32(row * row_size + bits.start() % row_size)
+    Place { position, size: u8(bits.end() - bits.start()) }
+  })
+
+  var mirror = Mirror {
+    bytes: List.filled(addresses.size * row_size + 8, u8(0)),  // A field is read as eight bytes.
+    watched: List.filled(addresses.size, u64(0)),
+    used: List.filled(addresses.size, UsedBytes {}),
+    addresses,
+    lists: [],
+    fields: [],
+    changes: [],
+  }
+
+  mirror.make_lists(places)
+  for id, place in places { mirror.watch(u32(id), place) }
+  (mirror, places)
+}
+
+// The eight bytes from a field's first.
+pub inline fn Mirror.load(self, place: Place) -> u64 { @bytes.load_le64(place.position) }
+
+// Copies memory, and adds each watched field that has a changed byte to `touched`, once for each
+// such byte.
+pub inline fn Mirror.refresh(edit self, memory: [u8], edit touched: Queue) {
+  edit changes = @changes[..]
+  var whole_rows = @addresses.size, found = 0
+  if @addresses.last() is some(last) and Int(last) + row_size > memory.size {
+    whole_rows -= 1
+    bits = refresh_short_row(memory[last..], edit @bytes[whole_rows * row_size..])
+    changes[0] = Change { bits: bits & @watched[whole_rows], row: u32(whole_rows) }
+    found = Int(changes[0].bits != 0)
+  }
+
+  edit bytes = @bytes[..whole_rows * row_size]
+  watched = @watched[..whole_rows]
+  for row, address in @addresses[..whole_rows] {
+    from = memory[Int(address)..Int(address) + row_size]
+    bits = refresh_row(from, edit bytes[row * row_size..(row + 1) * row_size]) & watched[row]
+    changes[found] = Change { bits, row: u32(row) }
+    found += Int(bits != 0)
+  }
+
+  // A row with more than one changed byte goes to the back of the list.
+  var done = 0
+  while done < found {
+    Change { bits, row } = changes[done]
+    rest = bits & (bits -% 1)
+    list = @lists[@used[row].rank(bits ^ rest)]
+    touched.add_run(@fields, list.start, list.end)
+    changes[found] = Change { bits: rest, row }
+    found += Int(rest != 0)
+    done += 1
+  }
+}
+
+fn Mirror.watch(edit self, field: u32, place: Place) {
+  for position in Int(place.position)..Int(place.position) + place.size {
+    (row, bit) = (position / row_size, u64(1) << (position % row_size))
+    edit list = @lists[@used[row].rank(bit)]
+    @fields[list.end] = field
+    list.end += 1
+    @watched[row] |= bit
+  }
+}
+
+// Gives each used byte an empty list, with room for all its fields.
+fn Mirror.make_lists(edit self, places: [Place]) {
+  var sizes = List.filled(@addresses.size * row_size, u32(0)), total: u32 = 0
+  for place in places {
+    for edit size in sizes[place.position..Int(place.position) + place.size] { size += 1 }
+  }
+
+  for row, edit used in @used {
+    used.first = u32(@lists.size)
+    used.bits = masks.bitmask_x64(lane => sizes[row * row_size + lane] > 0)
+    var left = used.bits
+    while left != 0 {
+      @lists.push(Span { start: total, end: total })
+      total += sizes[row * row_size + left.trailing_zeros()]
+      left &= left - 1
+    }
+  }
+
+  @fields = List.filled(total + queue.stride, u32(0))
+  @changes = List.filled(@lists.size + 1, Change {})
+}
+
+// These return a bit for each byte that has changed.
+inline fn refresh_row(from: [u8], edit to: [u8]) -> u64 {
+  require from.size == row_size, to.size == row_size
+
+  var now = [u8(0); row_size], before = [u8(0); row_size]
+  for lane in 0..row_size { now[lane] = from[lane] }
+  for lane in 0..row_size { before[lane] = to[lane] }
+  for lane in 0..row_size { to[lane] = now[lane] }
+  masks.bitmask_x64(lane => now[lane] != before[lane])
+}
+
+fn refresh_short_row(from: [u8], edit to: [u8]) -> u64 {
+  var bits = u64(0)
+  for lane, byte in from {
+    bits |= u64(Int(byte != to[lane])) << lane
+    to[lane] = byte
+  }
+
+  bits
+}
+
+fn row_of(address: Int) -> u32 { u32(address - address % row_size) }
