@@ -53,7 +53,7 @@ pub type Node =
   | conjunction(Span)
   | count(count.Kind, Signal, Scope)  // Only minimums read it.
   // Has what its latch was given on the last frame, which is no further from zero than the number.
-  // The signal is only its first value.
+  // That is 1 for a condition, and for nothing else. The signal is only its first value.
   | delayed(Signal, Int)
   | latch(Signal, Signal)  // Passes the second to the first, which is a delayed node.
   | output(Span)           // The signals that a challenge or a run is judged by.
