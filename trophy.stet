@@ -3,13 +3,11 @@
 pub module
 
 import ./bookmark { Bookmark }
-import ./challenge { Facts, status_after }
+import ./challenge { status_after }
 import ./condition { Field }
 import ./engine/circuit { Circuit }
-import ./engine/compiler { Fault, Meter }
-import ./engine/program { Signal }
-import ./engine/graph { Graph }
-import ./engine/wiring { Wiring }
+import ./engine/snapshot { Directory }
+import ./engine/wiring { Refusal }
 import ./run
 
 pub type Challenge = challenge.Challenge
@@ -52,14 +50,12 @@ pub unique type Cartridge {
   pub readonly memory_size: Size,
   pub readonly statuses: List<Status>,
   pub readonly timers: List<Timer>,
-  meters: List<Meter>,
-  has_counts: List<Bool>,  // For each challenge.
-  tracks: List<Track>,
+  has_counts: List<Bool>,    // For each challenge.
+  split_counts: List<Size>,  // For each run.
+  ticking: List<u32> = [],   // The runs that are running, and aren't paused.
   circuit: Circuit,
+  directory: Directory,
   fingerprint: u64,
-
-  // Each challenge and then each run has an output node, and they follow each other from this one.
-  first_output: Size,
 }
   // Nobody loses an award.
   claim every pub method { keeps_awards(old @statuses, @statuses) }
@@ -75,9 +71,6 @@ spec fn same_awards(before: [Status], after: [Status]) -> Bool {
     and every i in 0..before.size { (after[i] == :awarded) == (before[i] == :awarded) }
 }
 
-// What the cartridge needs to know about a run, beside its timer.
-data Track { split_count: Size, was_running: Signal }
-
 // Compiles the conditions, and attaches to a console that has just been switched on.
 pub fn Cartridge.new(memory: [u8], challenges: [Challenge], runs: [Run] = []) -> Cartridge
     fails Problem {
@@ -85,38 +78,17 @@ pub fn Cartridge.new(memory: [u8], challenges: [Challenge], runs: [Run] = []) ->
     result.statuses.size == challenges.size and not result.statuses.has(:awarded)
   }
 
-  var wires = Wiring.new(memory.size, challenges.size)
-  wired = List.filled_by(challenges.size, index => {
-    wires.challenge(challenges, index) catch fault {
-      fail problem_with(challenges[index].title, fault)
-    }
-  })
-
-  wired_runs = runs.map(each => {
-    wires.run(each) catch fault { fail problem_with(each.title, fault) }
-  })
-
-  first_output = wires.compiler.program.nodes.size
-  for each in wired {
-    rule = wires.rules[each.rule]
-    wires.compiler.output([each.goal, rule.scope.is_paused, rule.is_reset, rule.is_surely_reset])
-  }
-
-  for each in wired_runs { wires.compiler.output(each.inputs) }
-
+  wired = wiring.wire_up(memory.size, challenges, runs) catch refusal { fail problem_with(refusal) }
+  (circuit, homes) = Circuit.new(wired, memory)
   var cartridge = Cartridge {
     memory_size: memory.size,
     statuses: List.filled(challenges.size, Status.waiting),
     timers: List.filled(runs.size, Timer {}),
-    meters: wired.map(each => each.meter),
-    has_counts: wires.has_counts,
-    tracks: List.filled_by(runs.size, index => Track {
-      split_count: runs[index].splits.size,
-      was_running: wired_runs[index].was_running,
-    }),
-    circuit: Circuit.new(Graph.new(wires.compiler.program), memory),
-    fingerprint: bookmark.fingerprint(wires.compiler.program),
-    first_output,
+    has_counts: wired.challenges.map(each => each.has_counts),
+    split_counts: runs.map(each => each.splits.size),
+    circuit,
+    fingerprint: bookmark.fingerprint(wired.program),
+    directory: Directory { program: take wired.program, homes },
   }
 
   cartridge.rearm(List.filled(challenges.size, false))
@@ -136,15 +108,22 @@ pub fn Cartridge.frame(edit self, memory: [u8]) -> List<Event> {
 
   @circuit.advance(memory)
   var events = List<Event>()
-  for position in 0..@circuit.woken.size {
+  for position in 0..@circuit.woken_challenges.size {
     invariant keeps_awards(old @statuses, @statuses)
 
-    index = @circuit.woken[position] - @first_output
-    if index < @statuses.size {
-      if @update_challenge(index) { events.push(:awarded(index)) }
-    } else if @update_run(index - @statuses.size) is some(event) {
-      events.push(event)
-    }
+    index = @circuit.woken_challenges[position]
+    if @update_challenge(index) { events.push(:awarded(index)) }
+  }
+
+  // A run that isn't woken has nothing to do but add this frame to its time.
+  if not @circuit.woken_runs.is_empty() {
+    woken = @circuit.woken_runs[..]
+    @ticking.retain(index => woken.get(woken.partition_point(other => other < index)) != index)
+  }
+
+  for index in @ticking { @timers[index].frames += 1 }
+  for position in 0..@circuit.woken_runs.size {
+    if @update_run(@circuit.woken_runs[position]) is some(event) { events.push(event) }
   }
 
   events
@@ -169,7 +148,9 @@ pub fn Cartridge.bookmark(self) -> List<u8> {
     @has_counts[index] and @statuses[index] is :locked | :awarded
   })
 
-  Bookmark { snapshot: @circuit.snapshot(), is_locked, timers: @timers }.encode(@fingerprint)
+  Bookmark { snapshot: @directory.snapshot(@circuit), is_locked, timers: @timers }.encode(
+    @fingerprint
+  )
 }
 
 // Call this when the console has loaded a state, with the bookmark that was saved beside it. If
@@ -181,7 +162,7 @@ pub fn Cartridge.resume(edit self, memory: [u8], saved: [u8]) -> Resumption {
 
   if bookmark.decode(saved, @fingerprint) is some(mark)
       and @fits(mark)
-      and @circuit.restore(memory, mark.snapshot) {
+      and @directory.restore(edit @circuit, memory, mark.snapshot) {
     @timers = mark.timers.map(timer => Timer {
       ..timer,
       is_spliced: timer.is_spliced or timer.phase == :running,
@@ -211,13 +192,16 @@ pub fn Cartridge.load(edit self, memory: [u8]) {
 pub fn Cartridge.progress(self, challenge_index: Size) -> Progress {
   require challenge_index < @statuses.size
 
-  Meter { signal, total } = @meters[challenge_index]
+  total = @circuit.total(challenge_index)
   if @statuses[challenge_index] == :awarded { return Progress { done: total, total } }
   if @statuses[challenge_index] == :locked { return Progress { done: 0, total } }
 
   // The circuit only clears counts as the next frame begins.
-  is_reset = @circuit.input_is_on(@first_output + challenge_index, wiring.reset_input)
-  Progress { done: if is_reset { 0 } else { @circuit.measure(signal).clamp(0, total) }, total }
+  is_reset = @circuit.facts(challenge_index).is_reset
+  Progress {
+    done: if is_reset { 0 } else { @circuit.measure(challenge_index).clamp(0, total) },
+    total,
+  }
 }
 
 // Records an award from an earlier session, so that it isn't given again.
@@ -230,7 +214,7 @@ pub fn Cartridge.mark_awarded(edit self, challenge_index: Size) {
 fn Cartridge.fits(self, mark: Bookmark) -> Bool {
   if mark.is_locked.size != @statuses.size or mark.timers.size != @timers.size { return false }
   for index, timer in mark.timers {
-    if not timer.is_possible(@tracks[index].split_count) { return false }
+    if not timer.is_possible(@split_counts[index]) { return false }
   }
 
   true
@@ -249,7 +233,8 @@ fn Cartridge.rearm(edit self, is_locked: [Bool]) {
     _ = @update_challenge(index)
   }
 
-  for index in 0..@timers.size { @follow_run(index) }
+  @ticking.clear()
+  for index, timer in @timers { @circuit.follow_run(index, timer.phase == :running) }
 }
 
 // Returns true if this awarded the challenge.
@@ -261,47 +246,33 @@ fn Cartridge.update_challenge(edit self, index: Size) -> Bool {
 
   // A reset or a pause beats a success.
   claim if result {
-    not (old @circuit).input_is_on(@first_output + index, wiring.reset_input)
-      and not (old @circuit).input_is_on(@first_output + index, wiring.pause_input)
+    not (old @circuit).facts(index).is_reset and not (old @circuit).facts(index).is_paused
   }
 
-  node = @first_output + index
-  facts = Facts {
-    is_goal_met: @circuit.input_is_on(node, wiring.goal_input),
-    is_paused: @circuit.input_is_on(node, wiring.pause_input),
-    is_reset: @circuit.input_is_on(node, wiring.reset_input),
-    is_surely_reset: @circuit.input_is_on(node, wiring.unlock_input),
-  }
-
+  facts = @circuit.facts(index)
   before = @statuses[index]
   after = status_after(before, facts)
   @statuses[index] = after
+  match after {
+    :awarded => @circuit.retire(index)
+    :locked => @circuit.wake_on(:sure_reset, index)
+    :armed => if facts.is_goal_met { @circuit.wake_on(:pause_or_reset, index) }
+    :waiting => {}
+  }
 
-  is_held_back = after == :armed and facts.is_goal_met
-  @circuit.listen(node, wiring.goal_input, after is :waiting | :armed)
-  @circuit.listen(node, wiring.pause_input, is_held_back)
-  @circuit.listen(node, wiring.reset_input, is_held_back)
-  @circuit.listen(node, wiring.unlock_input, after == :locked)
   after == :awarded and before != :awarded
 }
 
 fn Cartridge.update_run(edit self, index: Size) -> Event? {
-  node = @run_output(index)
   edit timer = @timers[index]
   split = if timer.phase == :running { timer.splits.size } else { 0 }
-  facts = run.Facts {
-    is_starting: @circuit.input_is_on(node, wiring.start_input),
-    is_paused: @circuit.input_is_on(node, wiring.pause_input),
-    is_reset: @circuit.input_is_on(node, wiring.reset_input),
-    is_at_next_split: @circuit.input_is_on(node, wiring.first_split_input + split),
-  }
-
-  change = run.tick(edit timer, facts, @tracks[index].split_count)
+  facts = @circuit.run_facts(index, split)
+  change = run.tick(edit timer, facts, @split_counts[index])
   time = SplitTime { run: index, split, frames: timer.frames, is_spliced: timer.is_spliced }
   if change is not none {
-    @follow_run(index)
-  } else if timer.phase == :running {
-    @circuit.wake_next_frame(node)
+    @circuit.follow_run(index, timer.phase == :running)
+  } else if timer.phase == :running and not facts.is_paused {
+    @ticking.push(u32(index))
   }
 
   match try change {
@@ -312,25 +283,9 @@ fn Cartridge.update_run(edit self, index: Size) -> Event? {
   }
 }
 
-// A timer that's running is woken on every frame, and any other only by its start.
-fn Cartridge.follow_run(edit self, index: Size) {
-  node = @run_output(index)
-  is_running = @timers[index].phase == :running
-  @circuit.listen_to_all(node, false)
-  if is_running {
-    @circuit.wake_next_frame(node)
-  } else {
-    @circuit.listen(node, wiring.start_input, true)
-  }
-
-  @circuit.set_next(@tracks[index].was_running.node(), Int(is_running))
-}
-
-fn Cartridge.run_output(self, index: Size) -> Size { @first_output + @statuses.size + index }
-
-fn problem_with(title: Str, fault: Fault) -> Problem {
-  match fault {
-    :outside_memory(field) => :outside_memory(title, field)
-    :too_large => :too_large(title)
+fn problem_with(refusal: Refusal) -> Problem {
+  match refusal.fault {
+    :outside_memory(field) => :outside_memory(refusal.title, field)
+    :too_large => :too_large(refusal.title)
   }
 }

@@ -1,341 +1,303 @@
-// Keeps every node of a graph up to date as memory changes, while evaluating as few as it can.
-//
-// A node is only woken through an edge that it's listening to, and it stops listening to inputs
-// that can't change its value.
-import ../condition { Field }
-import ./agenda { Agenda, longest_delay }
-import ./program { Signal }
-import ./count { Kind, Tick, count_after }
-import ./graph { Block, Cell, Graph, Input }
+// Keeps every condition up to date as memory changes, and says which challenges and runs need a
+// look.
+import ../challenge
+import ../run
+import ./counters { Counters }
+import ./fields { Fields }
+import ./layout { Echo, Home, Layout }
+import ./logic { Logic, Tap }
+import ./numbers { Numbers }
+import ./program { Scope, Signal }
+import ./queue { Queue }
+import ./wiring { Rule, Wired, WiredRun }
 
+// All the signals here are of wires.
 pub type Circuit {
-  graph: Graph,
-  agenda: Agenda,
-  frame: Int = 0,
-  states: List<State>,
-  listening: List<u64>,  // A bit for each edge.
-  seen: List<u64>,       // What each block held on the last frame.
+  pub readonly fields: Fields,
+  pub readonly numbers: Numbers,
+  pub readonly logic: Logic,
+  pub readonly counters: Counters,
+  scopes: List<Scope>,
+  pub readonly echoes: List<Echo>,
+  upcoming: Queue = Queue.new(),  // The echoes' signals that come on in the next frame.
 
-  // The outputs that the last frame woke, in order.
-  pub readonly woken: List<Size> = [],
+  goals: List<Goal>,
+  gauges: List<Gauge>,
+  rules: List<Rule>,
+  waiters: List<Waiters>,  // For each rule.
+  runs: List<WiredRun>,
 
-  // How many nodes the last frame evaluated.
-  pub readonly evaluated: Size = 0,
+  // Those whose facts may have changed in the last frame or jump, in order.
+  pub readonly woken_challenges: List<u32> = [],
+  pub readonly woken_runs: List<u32> = [],
 }
 
-// For a delayed node, `held` is its next value. For a conjunction that's false, it's the position
-// of the input that it's listening to. For a count, it's `stopped`, or else the frame on which
-// `value` was exact, since when it has gone up by one each frame.
-data State { value: Int = 0, held: Int = 0 }
+data Goal {
+  signal: Signal,
+  rule: u32,
+  is_retired: Bool = false,
+  is_waiting: [Bool; 2] = [false; 2],
+}
 
-const stopped = -1
+// Where a challenge's progress is read from.
+data Gauge { reading: Reading, total: Int }
 
-pub fn Circuit.new(take graph: Graph, memory: [u8]) -> Circuit {
-  require memory.size >= graph.memory_needed
+type Reading = wire(Signal) | count(u32) | number(u32)
 
+// A challenge is woken when its goal changes, and can ask to be woken by these too.
+pub type Cue = pause_or_reset | sure_reset
+
+type Waiters = [List<u32>; 2]
+
+// What a wire's flip has to be passed on to. A notice is a kind and an id.
+type Listener = goal | echo | scope | run | pause_or_reset | sure_reset
+
+inline fn notice_for(listener: Listener, id: Int) -> u32 { u32(8 * id + Int(listener)) }
+
+// Returns the circuit, and what each node became.
+pub fn Circuit.new(wired: Wired, memory: [u8]) -> (Circuit, List<Home>) {
+  var parts = Layout.new(wired.program, wired.roots())
+  goals = wired.challenges.map(each => Goal { signal: parts.wire_of(each.goal), rule: each.rule })
+  gauges = wired.challenges.map(each => Gauge {
+    reading: match parts.homes[each.meter.signal.node()] {
+      :wire(_) => :wire(parts.wire_of(each.meter.signal))
+      :count(id) => :count(id)
+      else => :number(parts.number_of(each.meter.signal))
+    },
+    total: each.meter.total,
+  })
+
+  rules = wired.rules.map(rule => rule.map(signal => parts.wire_of(signal)))
+  runs = wired.runs.map(each => each.map(signal => parts.wire_of(signal)))
+  parts.netlist.taps = taps_for(parts, goals, rules, runs)
+
+  var gates = Logic.new(parts.netlist)
   var circuit = Circuit {
-    agenda: Agenda.new(graph.cells.size),
-    states: List.filled(graph.cells.size, State {}),
-    listening: List.filled(graph.readers.size.ceil_div(64), u64(0)),
-    seen: List.filled(graph.blocks.size, u64(0)),
-    graph,
+    fields: Fields.new(parts.sources, take parts.questions, edit gates),
+    numbers: Numbers.new(parts.definitions, take parts.targets, edit gates),
+    logic: gates,
+    counters: Counters.new(take parts.plan),
+    scopes: take parts.scopes,
+    echoes: take parts.echoes,
+    goals,
+    gauges,
+    waiters: List.filled(rules.size, [List<u32>(), List<u32>()]),
+    rules,
+    runs,
   }
 
+  circuit.logic.settle()
   circuit.restart(memory)
-  circuit
+  (circuit, take parts.homes)
 }
 
-// Starts again with no history: nothing has changed, and nothing has been counted.
-pub fn Circuit.restart(edit self, memory: [u8]) {
-  require memory.size >= @graph.memory_needed
-
-  @evaluate_all(memory, none)
-}
-
-// The values of the graph's remembered nodes.
-pub fn Circuit.snapshot(self) -> List<Int> {
-  @graph.remembered.map(node => @measure(Signal.from_node(node)))
-}
-
-// Goes back to a snapshot. Returns false and changes nothing if it wasn't taken with this memory,
-// or has a value that this graph couldn't have had.
-pub fn Circuit.restore(edit self, memory: [u8], snapshot: [Int]) -> Bool {
-  require memory.size >= @graph.memory_needed
-
-  if snapshot.size != @graph.remembered.size { return false }
-  var saved = List.filled(@states.size, 0)
-  for position, node in @graph.remembered {
-    if not @could_have(node, snapshot[position], memory) { return false }
-    saved[node] = snapshot[position]
+fn taps_for(parts: Layout, goals: [Goal], rules: [Rule], runs: [WiredRun]) -> List<Tap> {
+  var taps = List<Tap>()
+  for id, goal in goals { add_taps(edit taps, [goal.signal], :goal, id) }
+  for id, echo in parts.echoes { add_taps(edit taps, [echo.source], :echo, id) }
+  for id, scope in parts.scopes {
+    add_taps(edit taps, [scope.is_paused, scope.is_fresh], :scope, id)
   }
 
-  @evaluate_all(memory, saved)
-  true
-}
-
-fn Circuit.could_have(self, node: Size, value: Int, memory: [u8]) -> Bool {
-  match @graph.cells[node].op {
-    :field(field) => value == read_field(field, memory)
-    :delayed(magnitude) => -magnitude <= value <= magnitude
-    :count(_) => 0 <= value <= @limit_of(node)
-    else => false
+  for id, rule in rules {
+    add_taps(edit taps, [rule.scope.is_paused, rule.is_reset], :pause_or_reset, id)
+    add_taps(edit taps, [rule.is_surely_reset], :sure_reset, id)
   }
+
+  for id, each in runs { add_taps(edit taps, each.inputs(), :run, id) }
+  taps
 }
 
-// What's left on the agenda can stay, since an extra evaluation does no harm.
-fn Circuit.evaluate_all(edit self, memory: [u8], saved: [Int]?) {
-  @woken.clear()
-  @listening.fill(u64.max_value())
-  for index, block in @graph.blocks { @seen[index] = read_block(block, memory) }
-  for node in 0..@states.size {
-    remembered = saved.map(values => values[node])
-    match @graph.cells[node].op {
-      // A conjunction that was true is one that's listening to all its inputs.
-      :conjunction => @states[node] = State { value: 1 }
-      :delayed(_) => {
-        @states[node].held = remembered else @operand(node, 0)
-        @listen(node, 0, false)
-      }
-      :count(_) => {
-        // The game hasn't played this frame, so counting goes on with the next.
-        @states[node] = State { value: remembered else 0, held: stopped }
-        @agenda.add(node, 1)
-        continue
-      }
-      else => {}
-    }
-
-    value = @evaluate(node, memory)
-    @states[node].value = value
+inline fn add_taps(edit taps: List<Tap>, signals: [Signal], listener: Listener, id: Int) {
+  for signal in signals {
+    taps.push(Tap { wire: signal.node(), notice: notice_for(listener, id) })
   }
 }
 
 // Brings the circuit up to date after a frame of the game.
 pub fn Circuit.advance(edit self, memory: [u8]) {
-  require memory.size >= @graph.memory_needed
+  @begin_frame()
+  @counters.next_frame()
+  @logic.set_each(@upcoming.items(), signal => (signal >> 1, (signal & 1) == 0))
+  @upcoming.clear()
+  @numbers.next_frame(edit @logic)
+  @fields.advance(memory, edit @numbers, edit @logic)
+  @numbers.settle(edit @logic)
+  if not @logic.is_settled() or not @logic.notices.is_empty() or @counters.needs_review() {
+    @settle(is_played: true)
+  }
+}
 
-  @frame += 1
-  @agenda.next_frame()
-  @woken.clear()
-  @wake_changed_fields(memory)
+// What a circuit remembers of earlier frames, apart from its counts. A field that isn't listed
+// hasn't changed, and an echo that isn't is off.
+pub data History {
+  previous_fields: List<(u32, Int)> = [],
+  previous_numbers: List<(u32, Int)> = [],
+  echoes_on: List<u32> = [],
+}
 
-  var evaluated = 0
-  while @agenda.pop() is some(node) {
-    evaluated += 1
-    (before, after) = (@states[node].value, @evaluate(node, memory))
-    if after != before {
-      @states[node].value = after
-      @wake_readers(node)
-      @update_comparisons(node, before, after)
+// Goes back to an earlier frame.
+pub inline fn Circuit.restore(
+  edit self,
+  memory: [u8],
+  history: History,
+  count_of: fn(u32) -> Size,
+) {
+  @begin_jump(memory)
+  for (id, value) in history.previous_fields { @fields.set_previous(id, value, edit @logic) }
+  for (id, value) in history.previous_numbers { @numbers.set(id, value, edit @logic) }
+  @numbers.settle(edit @logic)
+  @logic.set_each(@echoes, echo => (echo.wire, false))
+  for id in history.echoes_on { @logic.set(@echoes[id].wire, true) }
+  @counters.restore(count_of)
+  @settle(is_played: false)
+  @end_jump()
+}
+
+// Starts again with no history: nothing has changed, and nothing has been counted.
+pub fn Circuit.restart(edit self, memory: [u8]) {
+  @begin_jump(memory)
+  @counters.restore(_ => 0)
+
+  // One previous value can depend on another, so it can take several rounds for all to catch up.
+  while @numbers.has_upcoming() {
+    @numbers.next_frame(edit @logic)
+    @numbers.settle(edit @logic)
+  }
+
+  loop {
+    @settle(is_played: false)
+    for echo in @echoes { @logic.set(echo.wire, @logic.is_on(echo.first)) }
+    if @logic.is_settled() { break }
+  }
+
+  @end_jump()
+}
+
+pub fn Circuit.facts(self, challenge_index: Size) -> challenge.Facts {
+  goal = @goals[challenge_index]
+  rule = @rules[goal.rule]
+  challenge.Facts {
+    is_goal_met: @logic.is_on(goal.signal),
+    is_paused: @logic.is_on(rule.scope.is_paused),
+    is_reset: @logic.is_on(rule.is_reset),
+    is_surely_reset: @logic.is_on(rule.is_surely_reset),
+  }
+}
+
+pub fn Circuit.total(self, challenge_index: Size) -> Int { @gauges[challenge_index].total }
+
+// This can be below zero, or over the total.
+pub fn Circuit.measure(self, challenge_index: Size) -> Int {
+  match @gauges[challenge_index].reading {
+    :wire(signal) => Int(@logic.is_on(signal))
+    :count(id) => @counters.value(id)
+    :number(id) => @numbers.value(id)
+  }
+}
+
+// Wakes a challenge once, on the next change of this kind.
+pub fn Circuit.wake_on(edit self, cue: Cue, challenge_index: Size) {
+  edit goal = @goals[challenge_index]
+  if not replace(edit goal.is_waiting[Int(cue)], true) {
+    @waiters[goal.rule][Int(cue)].push(u32(challenge_index))
+  }
+}
+
+// Stops a challenge's goal from waking it.
+pub fn Circuit.retire(edit self, challenge_index: Size) {
+  @goals[challenge_index].is_retired = true
+}
+
+pub fn Circuit.run_facts(self, run_index: Size, next_split: Size) -> run.Facts {
+  signals = @runs[run_index]
+  run.Facts {
+    is_starting: @logic.is_on(signals.is_starting),
+    is_paused: @logic.is_on(signals.is_paused),
+    is_reset: @logic.is_on(signals.is_reset),
+    is_at_next_split: @logic.is_on(signals.splits[next_split]),
+  }
+}
+
+// Tells the run's counts whether it's running, and wakes it on the next frame.
+pub fn Circuit.follow_run(edit self, run_index: Size, is_running: Bool) {
+  @upcoming.add(u32(@runs[run_index].was_running) + u32(Int(not is_running)))
+  @logic.notices.add(notice_for(:run, run_index))
+}
+
+inline fn Circuit.begin_frame(edit self) {
+  @woken_challenges.clear()
+  @woken_runs.clear()
+  @logic.next_frame()
+}
+
+fn Circuit.begin_jump(edit self, memory: [u8]) {
+  @begin_frame()
+  @fields.jump(memory, edit @numbers, edit @logic)
+  @numbers.settle(edit @logic)
+}
+
+fn Circuit.end_jump(edit self) {
+  @numbers.reschedule()
+  @upcoming.clear()
+  for id in 0..@echoes.size { @schedule_echo(id) }
+  for id in 0..@scopes.size { @logic.notices.add(notice_for(:scope, id)) }
+}
+
+// Gates feed counts, and counts feed gates. Nothing is counted on a frame that the game hasn't
+// played.
+fn Circuit.settle(edit self, is_played: Bool) {
+  loop {
+    @logic.settle()
+    @pass_notices_on(is_played)
+    @counters.switch(@logic.sinks.switched.items())
+    @logic.sinks.switched.clear()
+    if @counters.needs_review() { @counters.review(edit @logic) }
+    if @logic.is_settled() { break }
+  }
+
+  put_in_order(edit @woken_challenges)
+  put_in_order(edit @woken_runs)
+}
+
+inline fn Circuit.pass_notices_on(edit self, is_played: Bool) {
+  for position in 0..@logic.notices.size {
+    notice = @logic.notices.items()[position]
+    id = notice / 8
+    match Listener.all[notice % 8] {
+      :goal => if not @goals[id].is_retired { @woken_challenges.push(id) }
+      :echo => @schedule_echo(id)
+      :scope => if is_played {
+        Scope { is_paused, is_fresh } = @scopes[id]
+        @counters.set_scope(id, @logic.is_on(is_paused), @logic.is_on(is_fresh))
+      }
+      :run => @woken_runs.push(id)
+      :pause_or_reset => @wake_waiters(:pause_or_reset, id)
+      :sure_reset => @wake_waiters(:sure_reset, id)
     }
   }
 
-  @evaluated = evaluated
+  @logic.notices.clear()
 }
 
-pub inline fn Circuit.is_on(self, signal: Signal) -> Bool { @value_of(signal) != 0 }
-
-// Unlike `value_of`, this is exact for a count that's asleep.
-pub fn Circuit.measure(self, signal: Signal) -> Int {
-  node = signal.node()
-  if @graph.cells[node].op is :count(_) { @count_on(@frame, node) } else { @value_of(signal) }
+inline fn Circuit.schedule_echo(edit self, id: Int) {
+  Echo { wire, source, .. } = @echoes[id]
+  @upcoming.add(2 * wire + u32(Int(not @logic.is_on(source))))
 }
 
-inline fn Circuit.value_of(self, signal: Signal) -> Int {
-  @states[signal.node()].value ^ signal.inversion()
-}
-
-pub inline fn Circuit.input_is_on(self, node: Size, position: Size) -> Bool {
-  @is_on(@input(node, position).signal)
-}
-
-// Chooses whether a change in one of a node's inputs wakes it. At first, all of them do.
-pub inline fn Circuit.listen(edit self, node: Size, position: Size, is_wanted: Bool) {
-  edge = @input(node, position).edge
-  edit word = @listening[edge / 64]
-  word = (word & ~(u64(1) << (edge % 64))) | (u64(Int(is_wanted)) << (edge % 64))
-}
-
-pub fn Circuit.wake_next_frame(edit self, node: Size) { @agenda.add(node, 1) }
-
-// Gives a delayed node its value for the next frame.
-pub inline fn Circuit.set_next(edit self, delayed: Size, value: Int) {
-  @states[delayed].held = value
-  @agenda.add(delayed, 1)
-}
-
-inline fn Circuit.input(self, node: Size, position: Size) -> Input {
-  @graph.inputs[@graph.cells[node].inputs.start + position]
-}
-
-inline fn Circuit.operand(self, node: Size, position: Size) -> Int {
-  @value_of(@input(node, position).signal)
-}
-
-fn Circuit.wake_changed_fields(edit self, memory: [u8]) {
-  for index, block in @graph.blocks {
-    now = read_block(block, memory)
-    changed = now ^ @seen[index]
-    if changed == 0 { continue }
-    @seen[index] = now
-    for tap in block.taps.of(@graph.taps) {
-      if (changed & tap.mask) != 0 { @agenda.add(tap.node) }
-    }
-  }
-}
-
-inline fn Circuit.evaluate(edit self, node: Size, memory: [u8]) -> Int {
-  match @graph.cells[node].op {
-    :zero => 0
-    :field(field) => read_field(field, memory)
-    :sum => @operand(node, 0) + @operand(node, 1)
-    :difference => @operand(node, 0) - @operand(node, 1)
-    :product(factor) => @operand(node, 0) * factor
-    :equal(number) => Int(@operand(node, 0) == number)
-    :minimum(number) => Int(@operand(node, 0) >= number)
-    :conjunction => Int(@evaluate_conjunction(node))
-    :count(kind) => @evaluate_count(node, kind)
-    :delayed(_) => @states[node].held
-    :latch(delayed) => {
-      @set_next(delayed, @operand(node, 0))
-      0
-    }
-    :output => {
-      @woken.push(node)
-      0
-    }
-  }
-}
-
-// A false conjunction listens to just one false input, like a watched literal in a SAT solver. The
-// search for the next one starts from the last, so it soon settles on an input that seldom changes,
-// such as "is on level 3", and then the busy inputs cost nothing.
-inline fn Circuit.evaluate_conjunction(edit self, node: Size) -> Bool {
-  inputs = @graph.cells[node].inputs
-  size = Int(inputs.end - inputs.start)
-  was_true = @states[node].value != 0
-  watched = @states[node].held
-  var position = watched
-  for _ in 0..size {
-    if not @input_is_on(node, position) {
-      if was_true { @listen_to_all(node, false) } else { @listen(node, watched, false) }
-      @listen(node, position, true)
-      @states[node].held = position
-      return false
-    }
-
-    position = if position + 1 == size { 0 } else { position + 1 }
+inline fn Circuit.wake_waiters(edit self, cue: Cue, rule: u32) {
+  edit waiting = @waiters[rule][Int(cue)]
+  for id in waiting {
+    @goals[id].is_waiting[Int(cue)] = false
+    @woken_challenges.push(id)
   }
 
-  @listen_to_all(node, true)
-  true
+  waiting.clear()
 }
 
-// A count that's running, such as a time limit, isn't evaluated on every frame. It sleeps until the
-// next number that a condition is waiting for, unless an input changes first.
-fn Circuit.evaluate_count(edit self, node: Size, kind: Kind) -> Int {
-  tick = Tick {
-    holds: @input_is_on(node, 0),
-    is_paused: @input_is_on(node, 1),
-    is_fresh: @input_is_on(node, 2),
+inline fn put_in_order(edit ids: List<u32>) {
+  if ids.size > 1 {
+    ids.sort_by_int(id => id)
+    ids.dedup()
   }
-
-  limit = @limit_of(node)
-  count = count_after(@count_on(@frame - 1, node), tick, kind, limit)
-  if tick.holds and not tick.is_paused and not tick.is_fresh and count < limit {
-    targets = @graph.cells[node].minimums.of(@graph.comparisons)
-    target = targets[targets.partition_point(each => each.number <= count)].number
-    @agenda.add(node, min(target - count, longest_delay))
-    @states[node].held = @frame
-  } else {
-    @states[node].held = stopped
-  }
-
-  @listen(node, 0, count < limit or kind == :streak or tick.is_fresh)
-  @listen(node, 1, tick.holds or (kind == :streak and count > 0))
-  @listen(node, 2, count > 0)
-  count
-}
-
-// The highest number that any condition is waiting for a count to reach.
-inline fn Circuit.limit_of(self, node: Size) -> Int {
-  @graph.comparisons[@graph.cells[node].minimums.end - 1].number
-}
-
-inline fn Circuit.count_on(self, frame: Int, node: Size) -> Int {
-  State { value, held } = @states[node]
-  if held == stopped { value } else { value + (frame - held) }
-}
-
-pub fn Circuit.listen_to_all(edit self, node: Size, is_wanted: Bool) {
-  inputs = @graph.cells[node].inputs
-  for position in 0..Int(inputs.end - inputs.start) { @listen(node, position, is_wanted) }
-}
-
-// Passes over the readers that aren't listening 64 at a time.
-inline fn Circuit.wake_readers(edit self, node: Size) {
-  readers = @graph.cells[node].readers
-  var edge = Int(readers.start)
-  while edge < readers.end {
-    ahead = @listening[edge / 64] >> (edge % 64)
-    if ahead == 0 {
-      edge = (edge | 63) + 1
-      continue
-    }
-
-    edge += ahead.trailing_zeros()
-    if edge < readers.end { @agenda.add(@graph.readers[edge]) }
-    edge += 1
-  }
-}
-
-// Changes just the comparisons that a value has left, reached or crossed.
-inline fn Circuit.update_comparisons(edit self, node: Size, before: Int, after: Int) {
-  Cell { equals, minimums, .. } = @graph.cells[node]
-  if equals.start < equals.end {
-    @set_equal(node, before, 0)
-    @set_equal(node, after, 1)
-  }
-
-  if minimums.start < minimums.end {
-    (low, high) = (min(before, after), max(before, after))
-    passed = minimums.of(@graph.comparisons).partition_point(each => each.number <= low)
-    for index in minimums.start + passed..minimums.end {
-      comparison = @graph.comparisons[index]
-      if comparison.number > high { break }
-      @set_comparison(comparison.node, Int(after > before))
-    }
-  }
-}
-
-fn Circuit.set_equal(edit self, node: Size, number: Int, answer: Int) {
-  equals = @graph.cells[node].equals.of(@graph.comparisons)
-  found = equals.get(equals.partition_point(each => each.number < number)) else return
-  if found.number == number { @set_comparison(found.node, answer) }
-}
-
-inline fn Circuit.set_comparison(edit self, node: Size, answer: Int) {
-  @states[node].value = answer
-  @wake_readers(node)
-}
-
-inline fn read_block(block: Block, memory: [u8]) -> u64 {
-  memory[block.address..].load_le64_padded()
-}
-
-fn read_field(field: Field, memory: [u8]) -> Int {
-  loaded = memory[field.address..].load_le64_padded()
-  bits = u32((loaded >> field.first_bit) & ((u64(1) << field.width) - 1))
-  match field.encoding {
-    :unsigned => Int(bits)
-    :signed => Int(bits) - ((Int(bits) >> (field.width - 1)) << field.width)
-    :decimal => from_decimal(bits)
-    :ones => bits.count_ones()
-  }
-}
-
-fn from_decimal(digits: u32) -> Int {
-  var total = 0
-  for place in reverse 0..8 { total = total * 10 + Int((digits >> (place * 4)) & 15) }
-  total
 }

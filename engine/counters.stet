@@ -28,6 +28,7 @@ pub type Counters {
   counts: List<Count>,
   banked: List<Int>,  // Each count as it was at its `since`.
   marks: List<u8>,
+  pub readonly limits: List<Int>,
   first_targets: List<u32>,
   targets: List<Target>,
 
@@ -87,6 +88,7 @@ pub fn Counters.new(take plan: Plan) -> Counters {
     banked: List.filled(counts.size, 0),
     marks: List.filled(counts.size + 64, u8(0)),  // A whole vector can be read from any of them.
     counts,
+    limits: take plan.limits,
     first_targets: take plan.first_targets,
     targets: take plan.targets,
   }

@@ -54,3 +54,16 @@ test "sleeping counts follow the rule for each frame, and reach their targets on
     }
   }
 }
+
+test "a running count is seldom reviewed" {
+  var counters = tally_and_streak(), logic = Logic.new(Netlist { wire_count: 9 }), reviews = 0
+  counters.switch([0])
+  for _ in 0..6_300 {
+    counters.next_frame()
+    counters.set_scope(0, is_paused: false, is_fresh: false)
+    reviews += counters.in_doubt.size
+    counters.review(edit logic)
+  }
+
+  expect counters.value(0) == 6_300 and reviews == 11
+}

@@ -37,11 +37,23 @@ pub inline fn Fields.value(self, id: u32) -> Int { @fields[id].read(@mirror) }
 
 pub fn Fields.previous(self, id: u32) -> Int { @value(id) - @fields[id].change }
 
-pub simd fn Fields.advance(edit self, memory: [u8], edit numbers: Numbers, edit logic: Logic) {
+pub inline fn Fields.advance(edit self, memory: [u8], edit numbers: Numbers, edit logic: Logic) {
   @forget_changes(edit logic)
-  @mirror.refresh(memory, edit @touched)
-  if @touched.is_empty() { return }
+  @read_changes(memory)
+  @pass_on_changes(edit numbers, edit logic)
+}
 
+// Like `advance`, but leaves every previous value the same as the current one.
+pub fn Fields.jump(edit self, memory: [u8], edit numbers: Numbers, edit logic: Logic) {
+  @forget_changes(edit logic)
+  @read_changes(memory)
+  for id in @moved.items() { @fields[id].change = 0 }
+  @pass_on_changes(edit numbers, edit logic)
+  @moved.clear()
+}
+
+simd fn Fields.read_changes(edit self, memory: [u8]) {
+  @mirror.refresh(memory, edit @touched)
   edit fields = @fields[..]
   @moved.add_chosen(@touched.items(), id => {
     edit field = fields[id]
@@ -52,15 +64,17 @@ pub simd fn Fields.advance(edit self, memory: [u8], edit numbers: Numbers, edit 
   })
 
   @touched.clear()
+}
+
+inline fn Fields.pass_on_changes(self, edit numbers: Numbers, edit logic: Logic) {
   for id in @moved.items() {
-    field = fields[id]
+    field = @fields[id]
     field.answer(@questions, edit logic)
     if field.source.feeds is some(number) { numbers.set(number, field.value, edit logic) }
   }
 }
 
-// Makes every previous value the same as the current one.
-pub inline fn Fields.forget_changes(edit self, edit logic: Logic) {
+inline fn Fields.forget_changes(edit self, edit logic: Logic) {
   for id in @moved.items() {
     edit field = @fields[id]
     field.change = 0

@@ -98,6 +98,9 @@ pub inline fn Logic.set_each<T>(edit self, items: [T], answer: fn(T) -> (u32, Bo
 
 pub inline fn Logic.is_settled(self) -> Bool { @spread == @flips.size }
 
+// How many times a wire has flipped in this frame.
+pub fn Logic.flip_count(self) -> Size { @flips.size }
+
 // Brings every gate up to date with the wires that were set.
 pub simd fn Logic.settle(edit self) {
   while not @is_settled() {
@@ -109,8 +112,9 @@ pub simd fn Logic.settle(edit self) {
   @sinks.apply_arriving()
 }
 
-// Call this once it has settled.
 pub inline fn Logic.next_frame(edit self) {
+  require @is_settled()
+
   edit states = @states[..]
   for signal in @flips.items() { states[signal >> 1] &= is_on_bit }
   @flips.clear()

@@ -3,53 +3,114 @@
 import ../challenge { Challenge, surely }
 import ../condition { Condition, Value }
 import ../run { Run }
-import ./compiler { Compiler, Meter }
+import ./compiler { Compiler, Fault, Meter }
 import ./id_table { IdTable, mix }
-import ./program { Bits, Node, Scope, Signal, off }
-
-// The positions of an output node's inputs.
-pub const pause_input = 1
-pub const reset_input = 2
-
-// Only a challenge has these.
-pub const goal_input = 0
-pub const unlock_input = 3
-
-// Only a run has these.
-pub const start_input = 0
-pub const first_split_input = 3
+import ./program { Bits, Node, Program, Scope, Signal, off }
 
 // A pause and a reset, for all the challenges that have the same two. `is_surely_reset` is the part
 // of the reset that lifts a lock.
 pub data Rule { scope: Scope, is_reset: Signal, is_surely_reset: Signal }
 
-pub data WiredChallenge { goal: Signal, rule: u32, meter: Meter }
+pub fn Rule.map(self, convert: fn(Signal) -> Signal) -> Rule {
+  Rule {
+    scope: Scope { is_paused: convert(@scope.is_paused), is_fresh: convert(@scope.is_fresh) },
+    is_reset: convert(@is_reset),
+    is_surely_reset: convert(@is_surely_reset),
+  }
+}
 
-pub type Wiring {
-  pub compiler: Compiler,
-  pub readonly rules: List<Rule> = [],
+// `has_counts` says whether any count decides its award.
+pub data WiredChallenge { goal: Signal, rule: u32, meter: Meter, has_counts: Bool }
+
+// The cartridge has to set `was_running` for the next frame whenever the run starts or stops.
+pub data WiredRun {
+  is_starting: Signal,
+  is_paused: Signal,
+  is_reset: Signal,
+  splits: List<Signal>,
+  was_running: Signal,
+}
+
+pub fn WiredRun.inputs(self) -> List<Signal> { [@is_starting, @is_paused, @is_reset] + @splits }
+
+pub fn WiredRun.map(self, convert: fn(Signal) -> Signal) -> WiredRun {
+  WiredRun {
+    is_starting: convert(@is_starting),
+    is_paused: convert(@is_paused),
+    is_reset: convert(@is_reset),
+    splits: @splits.map(convert),
+    was_running: convert(@was_running),
+  }
+}
+
+pub data Wired {
+  program: Program,
+  challenges: List<WiredChallenge>,
+  rules: List<Rule>,
+  runs: List<WiredRun>,
+}
+
+// Every signal that a cartridge reads.
+pub fn Wired.roots(self) -> List<Signal> {
+  var roots = List<Signal>()
+  for each in @challenges { roots.extend([each.goal, each.meter.signal]) }
+  for rule in @rules {
+    roots.extend([rule.scope.is_paused, rule.scope.is_fresh, rule.is_reset, rule.is_surely_reset])
+  }
+
+  for each in @runs { roots.extend(each.inputs() + [each.was_running]) }
+  roots
+}
+
+// The title of the challenge or run that couldn't be compiled.
+pub data Refusal { title: Text, fault: Fault }
+
+pub fn wire_up(memory_size: Size, challenges: [Challenge], runs: [Run]) -> Wired fails Refusal {
+  var wires = Wiring {
+    compiler: Compiler.new(memory_size, usual_nodes_per_challenge * challenges.size),
+  }
+
+  wired = List.filled_by(challenges.size, index => {
+    wires.challenge(challenges, index) catch fault {
+      fail Refusal { title: challenges[index].title, fault }
+    }
+  })
+
+  wired_runs = runs.map(each => {
+    wires.run(each) catch fault { fail Refusal { title: each.title, fault } }
+  })
+
+  for each in wired {
+    rule = wires.rules[each.rule]
+    wires.compiler.output([each.goal, rule.scope.is_paused, rule.is_reset, rule.is_surely_reset])
+  }
+
+  for each in wired_runs { wires.compiler.output(each.inputs()) }
+  Wired {
+    program: take wires.compiler.program,
+    challenges: wired,
+    rules: take wires.rules,
+    runs: wired_runs,
+  }
+}
+
+const usual_nodes_per_challenge = 6
+
+type Wiring {
+  compiler: Compiler,
+  rules: List<Rule> = [],
   rule_ids: IdTable = IdTable.new(0),
   rule_sources: List<RuleSource> = [],
-
-  // Whether each challenge has a count that decides its award.
-  pub readonly has_counts: List<Bool> = [],
 }
 
 // The first challenge that had a rule, and whether the rule has counts of its own.
 data RuleSource { challenge: Size, has_counts: Bool }
 
-const usual_nodes_per_challenge = 6
-
-pub fn Wiring.new(memory_size: Size, challenge_count: Size) -> Wiring {
-  Wiring { compiler: Compiler.new(memory_size, usual_nodes_per_challenge * challenge_count) }
-}
-
 // Call this for each challenge in turn.
-pub fn Wiring.challenge(edit self, challenges: [Challenge], index: Size) -> WiredChallenge {
+fn Wiring.challenge(edit self, challenges: [Challenge], index: Size) -> WiredChallenge {
   source = challenges[index]
   rule = @rule_id(challenges, index)
   has_counts = @rule_sources[rule].has_counts or source.goal.has_counts()
-  @has_counts.push(has_counts)
 
   // A rule only needs to remember the last frame's reset once it has a count to clear.
   needs_feedback = has_counts or (source.measure is some(measure) and measure.has_counts())
@@ -69,7 +130,7 @@ pub fn Wiring.challenge(edit self, challenges: [Challenge], index: Size) -> Wire
     @compiler.meter(source.goal, goal)
   }
 
-  WiredChallenge { goal, rule, meter }
+  WiredChallenge { goal, rule, meter, has_counts }
 }
 
 fn Wiring.rule_id(edit self, challenges: [Challenge], index: Size) -> u32 {
@@ -101,13 +162,10 @@ fn Wiring.compile_rule(edit self, source: Challenge, needs_feedback: Bool) -> Ru
   Rule { scope, is_reset, is_surely_reset: @compiler.condition(surely(source.reset_if, true)) }
 }
 
-// The cartridge has to set `was_running` for the next frame whenever the run starts or stops.
-pub data WiredRun { inputs: List<Signal>, was_running: Signal }
-
-pub fn Wiring.run(edit self, source: Run) -> WiredRun {
+fn Wiring.run(edit self, source: Run) -> WiredRun {
   was_running = @compiler.feedback()
   was_idle = was_running.negated()
-  start = @compiler.condition(source.start_if.begins(), Scope {
+  is_starting = @compiler.condition(source.start_if.begins(), Scope {
     is_paused: was_running,
     is_fresh: was_running,
   })
@@ -118,7 +176,7 @@ pub fn Wiring.run(edit self, source: Run) -> WiredRun {
   scope = Scope { is_paused: is_playing.negated(), is_fresh: was_idle }
   is_reset = @compiler.condition(source.reset_if, scope)
   splits = source.splits.map(split => @compiler.condition(split.reached_if, scope))
-  WiredRun { inputs: [start, is_paused, is_reset] + splits, was_running }
+  WiredRun { is_starting, is_paused, is_reset, splits, was_running }
 }
 
 fn hash_condition(condition: Condition, hash: u64) -> u64 {

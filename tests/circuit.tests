@@ -1,50 +1,65 @@
-import ../condition { all_of, always, byte, flag }
+import ../condition { Condition, all_of, always, any_of, byte, flag }
 import ../engine/circuit { Circuit }
-import ../engine/compiler { Compiler }
-import ../engine/graph { Graph }
+import ../engine/wiring
+import ../trophy { Challenge }
 import ./dice { Dice, memory_size }
 import ./plain { Checker }
 
+fn circuit_for(conditions: [Condition], memory: [u8]) -> Circuit {
+  challenges = conditions.map(goal => Challenge { title: "Condition", goal })
+  Circuit.new(wiring.wire_up(memory.size, challenges, []), memory).0
+}
+
+fn Circuit.holds(self, index: Size) -> Bool { @facts(index).is_goal_met }
+
 test "every condition has the answer that checking it afresh gives" (seed: u32) {
-  var dice = Dice.new(seed), compiler = Compiler.new(memory_size)
+  var dice = Dice.new(seed)
   conditions = List.filled_by(40, _ => dice.condition(3))
-  signals = conditions.map(condition => compiler.condition(condition))
   var memory = List.filled_by(memory_size, _ => u8(dice.below(4)))
-  var circuit = Circuit.new(Graph.new(compiler.program), memory)
+  var circuit = circuit_for(conditions, memory)
   var checkers = conditions.map(condition => Checker { condition }), history = List<List<u8>>()
   for _ in 0..40 {
     history.push(memory)
-    for i, signal in signals { expect circuit.is_on(signal) == checkers[i].check(history) }
+    for i, edit checker in checkers { expect circuit.holds(i) == checker.check(history) }
     dice.play(edit memory)
     circuit.advance(memory)
   }
 }
 
-test "a busy field costs nothing to conditions that are waiting on something else" {
-  var compiler = Compiler.new(2)
-  signals =
-    List.filled_by(200, i => compiler.condition(all_of([flag(0, 0), byte(1).equals(i + 1)])))
-  var circuit = Circuit.new(Graph.new(compiler.program), [0, 0])
+test "a busy field doesn't get past conditions that are waiting on something else" {
+  conditions = List.filled_by(200, i => all_of([flag(0, 0), byte(1).equals(i + 1)]))
+  var circuit = circuit_for(conditions, [0, 0])
   circuit.advance([1, 0])
   for frame in 0..10 {
     circuit.advance([u8(frame % 2), 0])
-    expect circuit.evaluated == 1
+    expect circuit.logic.flip_count() == 1
   }
 
   circuit.advance([1, 130])
-  expect circuit.evaluated == 2 and signals.find_where(signal => circuit.is_on(signal)) == 129
+  expect circuit.logic.flip_count() == 2 and circuit.woken_challenges == [129]
+  for i in 0..200 { expect circuit.holds(i) == (i == 129) }
   circuit.advance([1, 130])
-  expect circuit.evaluated == 0
+  expect circuit.logic.flip_count() == 0
 }
 
-test "a running count is seldom evaluated" {
-  var compiler = Compiler.new(0), evaluated = 0
-  signal = compiler.condition(always().times(6300))
-  var circuit = Circuit.new(Graph.new(compiler.program), [])
+test "a running count changes nothing until it reaches its target" {
+  var circuit = circuit_for([always().times(6300)], []), flips = 0
   for _ in 0..6300 {
     circuit.advance([])
-    evaluated += circuit.evaluated
+    flips += circuit.logic.flip_count()
   }
 
-  expect circuit.is_on(signal) and evaluated == 101
+  expect circuit.holds(0) and flips == 1
+}
+
+test "a conjunction can have more parts than a gate has inputs" {
+  size = each(255, 256, 509, 510, 700)
+  flags = List.filled_by(size, address => flag(u32(address), 0))
+  var memory = List.filled(size, u8(0))
+  var circuit = circuit_for([all_of(flags).in_a_row(1), any_of(flags)], memory)
+  for step in 0..2 * size {
+    memory[step % size] ^= 1
+    circuit.advance(memory)
+    expect circuit.holds(0) == (step == size - 1) and circuit.holds(1) == (step < 2 * size - 1)
+  }
 }
