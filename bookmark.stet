@@ -1,31 +1,73 @@
 // What a cartridge adds to a saved state, as bytes that the host keeps beside the console's own.
+//
+// It has a checksum, the locks, the timers, the circuit's history, each field's value and then the
+// counts. It has no awards, so loading one can neither give an award nor take one away.
 import bytes { Bytes }
-import xxh
-import ./engine/listing { spell_out }
+import crc
+import ./engine/circuit { Circuit, History }
+import ./engine/id_table { mix }
+import ./engine/layout { Home }
 import ./engine/program { Program }
+import ./flags { Flags }
 import ./run { Timer }
 
-// It has no awards, so loading one can neither give an award nor take one away.
-pub data Bookmark { snapshot: List<Int>, is_locked: List<Bool>, timers: List<Timer> }
+// The part that isn't the circuit's.
+pub data Contents { is_locked: Flags, timers: List<Timer> }
 
-Bookmark is Bytes
+data Head { contents: Contents, history: History }
 
-// Identifies a set of compiled conditions. A snapshot means nothing to any other set.
-pub fn fingerprint(source: Program) -> u64 {
-  var hash = xxh.Xxh64.new()
-  for node in source.nodes { hash.add("{spell_out(node, source)};") }
-  hash.digest()
+Head is Bytes
+
+const checksum_size = 8
+
+// Identifies a set of compiled conditions and their layout. A bookmark means nothing to any other.
+pub fn fingerprint(source: Program, homes: [Home]) -> u64 {
+  var hash = u64(0)
+  for index, node in source.nodes {
+    id = match homes[index] {
+      :wire(id) | :count(id) | :number(id) | :field(id) | :change_of_field(id) => id
+      :unused => u32.max_value()
+    }
+
+    hash = mix(hash, node.hash() +% u64(id))
+  }
+
+  for input in source.inputs { hash = mix(hash, u32(input)) }
+  hash
 }
 
 // The checksum is seeded with the fingerprint, so it catches both damage and a mix-up. It doesn't
 // stop a forger.
-pub fn Bookmark.encode(self, fingerprint: u64) -> List<u8> {
-  body = bytes.encode(self)
-  concat([xxh.xxh64(body, fingerprint).le_bytes(), body])
+pub fn seal(edit saved: [u8], fingerprint: u64) {
+  saved.store_le64(0, crc.crc64(fingerprint, saved[checksum_size..]))
 }
 
-pub fn decode(saved: [u8], fingerprint: u64) -> Bookmark? {
+pub fn write(circuit: Circuit, is_locked: Flags, timers: [Timer], fingerprint: u64) -> List<u8> {
+  head = bytes.encode(Head { contents: Contents { is_locked, timers }, history: circuit.history() })
+  fields_at = checksum_size + head.size
+  counts_at = fields_at + circuit.fields.saved_size()
+  var saved = List.filled(counts_at + circuit.counters.saved_size(), u8(0))
+  saved[checksum_size..fields_at].copy_from(head)
+  circuit.fields.save(edit saved[fields_at..counts_at])
+  circuit.counters.save(edit saved[counts_at..])
+  seal(edit saved, fingerprint)
+  saved
+}
+
+// Takes the circuit back to a bookmark, and returns the rest of it. Returns none and changes
+// nothing if it's damaged, or is from other memory or other conditions.
+pub fn restore(edit circuit: Circuit, memory: [u8], saved: [u8], fingerprint: u64) -> Contents? {
   checksum = try saved.le64(0)
-  if checksum != xxh.xxh64(saved[8..], fingerprint) { return none }
-  bytes.try_decode<Bookmark>(saved[8..])
+  if checksum != crc.crc64(fingerprint, saved[checksum_size..]) { return none }
+  var at = checksum_size
+  head = try bytes.try_decode_at<Head>(saved, edit at)
+  fields = try saved.slice(at, at + circuit.fields.saved_size())
+  counts = saved[at + fields.size..]
+  fits = circuit.fields.were_saved_with(memory, fields)
+    and circuit.could_have(head.history)
+    and circuit.counters.can_load(counts)
+  if not fits { return none }
+
+  circuit.restore(memory, head.history, (edit counters) => counters.load(counts))
+  take head.contents
 }

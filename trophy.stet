@@ -2,12 +2,13 @@
 
 pub module
 
-import ./bookmark { Bookmark }
+import ./bookmark { Contents }
 import ./challenge { status_after }
 import ./condition { Field }
 import ./engine/circuit { Circuit }
-import ./engine/snapshot { Directory }
 import ./engine/wiring { Refusal }
+import ./flags { Flags }
+import ./old_bookmark
 import ./run
 
 pub type Challenge = challenge.Challenge
@@ -50,12 +51,16 @@ pub unique type Cartridge {
   pub readonly memory_size: Size,
   pub readonly statuses: List<Status>,
   pub readonly timers: List<Timer>,
-  has_counts: List<Bool>,    // For each challenge.
+  has_counts: Flags,         // For each challenge.
   split_counts: List<Size>,  // For each run.
   ticking: List<u32> = [],   // The runs that are running, and aren't paused.
   circuit: Circuit,
-  directory: Directory,
   fingerprint: u64,
+  old_bookmarks: old_bookmark.Reader,
+
+  // The challenges that a bookmark locks: those that are locked, and those that were won with
+  // counts. Someone who doesn't have an award mustn't get it from the counts that won it.
+  is_spent: Flags,
 }
   // Nobody loses an award.
   claim every pub method { keeps_awards(old @statuses, @statuses) }
@@ -84,14 +89,15 @@ pub fn Cartridge.new(memory: [u8], challenges: [Challenge], runs: [Run] = []) ->
     memory_size: memory.size,
     statuses: List.filled(challenges.size, Status.waiting),
     timers: List.filled(runs.size, Timer {}),
-    has_counts: wired.challenges.map(each => each.has_counts),
+    has_counts: Flags.from_list(wired.challenges.map(each => each.has_counts)),
     split_counts: runs.map(each => each.splits.size),
     circuit,
-    fingerprint: bookmark.fingerprint(wired.program),
-    directory: Directory { program: take wired.program, homes },
+    fingerprint: bookmark.fingerprint(wired.program, homes),
+    old_bookmarks: old_bookmark.Reader.new(take wired.program, homes),
+    is_spent: Flags.new(challenges.size),
   }
 
-  cartridge.rearm(List.filled(challenges.size, false))
+  cartridge.rearm(Flags.new(challenges.size))
   cartridge
 }
 
@@ -137,20 +143,13 @@ pub fn Cartridge.restart(edit self, memory: [u8]) {
 
   @circuit.restart(memory)
   @timers.fill(Timer {})
-  @rearm(List.filled(@statuses.size, false))
+  @rearm(Flags.new(@statuses.size))
 }
 
 // Call this when the console saves a state after a frame, and keep the bytes with it. They hold the
 // counts, the previous values and the timers.
 pub fn Cartridge.bookmark(self) -> List<u8> {
-  // Someone who doesn't have an award mustn't get it from the counts that won it.
-  is_locked = List.filled_by(@statuses.size, index => {
-    @has_counts[index] and @statuses[index] is :locked | :awarded
-  })
-
-  Bookmark { snapshot: @directory.snapshot(@circuit), is_locked, timers: @timers }.encode(
-    @fingerprint
-  )
+  bookmark.write(@circuit, @is_spent, @timers, @fingerprint)
 }
 
 // Call this when the console has loaded a state, with the bookmark that was saved beside it. If
@@ -160,13 +159,13 @@ pub fn Cartridge.resume(edit self, memory: [u8], saved: [u8]) -> Resumption {
 
   claim same_awards(old @statuses, @statuses)
 
-  if bookmark.decode(saved, @fingerprint) is some(mark)
-      and @fits(mark)
-      and @directory.restore(edit @circuit, memory, mark.snapshot) {
-    @timers = mark.timers.map(timer => Timer {
-      ..timer,
-      is_spliced: timer.is_spliced or timer.phase == :running,
-    })
+  restored = bookmark.restore(edit @circuit, memory, saved, @fingerprint)
+    else @old_bookmarks.restore(edit @circuit, memory, saved)
+  if take restored is some(mark) and @fits(mark) {
+    @timers = take mark.timers
+    for edit timer in @timers {
+      timer.is_spliced = timer.is_spliced or timer.phase == :running
+    }
 
     @rearm(mark.is_locked)
     return :resumed
@@ -209,9 +208,10 @@ pub fn Cartridge.mark_awarded(edit self, challenge_index: Size) {
   require challenge_index < @statuses.size
 
   @statuses[challenge_index] = :awarded
+  _ = @update_challenge(challenge_index)
 }
 
-fn Cartridge.fits(self, mark: Bookmark) -> Bool {
+fn Cartridge.fits(self, mark: Contents) -> Bool {
   if mark.is_locked.size != @statuses.size or mark.timers.size != @timers.size { return false }
   for index, timer in mark.timers {
     if not timer.is_possible(@split_counts[index]) { return false }
@@ -222,12 +222,13 @@ fn Cartridge.fits(self, mark: Bookmark) -> Bool {
 
 // Follows a jump in the game. No challenge is armed until its goal has been seen to be unmet, so
 // this can't award one.
-fn Cartridge.rearm(edit self, is_locked: [Bool]) {
+fn Cartridge.rearm(edit self, is_locked: Flags) {
   claim same_awards(old @statuses, @statuses)
 
-  for index in 0..@statuses.size {
+  // Any other challenge would come back to the status that it has.
+  for index in @is_spent.differences(is_locked) + @circuit.woken_challenges {
     if @statuses[index] != :awarded {
-      @statuses[index] = if is_locked[index] { :locked } else { :waiting }
+      @statuses[index] = if is_locked.get(index) { :locked } else { :waiting }
     }
 
     _ = @update_challenge(index)
@@ -253,6 +254,7 @@ fn Cartridge.update_challenge(edit self, index: Size) -> Bool {
   before = @statuses[index]
   after = status_after(before, facts)
   @statuses[index] = after
+  @is_spent.set(index, after == :locked or (after == :awarded and @has_counts.get(index)))
   match after {
     :awarded => @circuit.retire(index)
     :locked => @circuit.wake_on(:sure_reset, index)

@@ -1,13 +1,58 @@
+import bytes
+import xxh
+import ./engine/program { Node }
+import ./old_bookmark { Bookmark }
 import ./tests/dice { Dice, memory_size }
 
-test "a forged bookmark can't award anything as it loads, or cause a panic" (
+fn Cartridge.expect_no_harm_from(edit self, forged: [u8], edit dice: Dice) {
+  var memory = List.filled(@memory_size, u8(0))
+  _ = @resume(memory, forged)
+  expect not @statuses.has(:awarded)
+  for _ in 0..20 {
+    dice.play(edit memory)
+    _ = @frame(memory)
+  }
+
+  _ = @bookmark()
+}
+
+test "a forged bookmark can't award anything as it loads, or cause a panic" (seed: u32) {
+  var dice = Dice.new(seed)
+  (challenges, runs) = (dice.challenges(4), dice.runs(1))
+  for _ in 0..10 {
+    var cartridge = Cartridge.new([0; memory_size], challenges, runs)
+    var forged = cartridge.bookmark()
+    for _ in 0..=dice.below(3) { forged[dice.below(forged.size)] = u8(dice.below(256)) }
+    bookmark.seal(edit forged, cartridge.fingerprint)
+    cartridge.expect_no_harm_from(forged, edit dice)
+  }
+}
+
+fn Bookmark.encode(self, fingerprint: u64) -> List<u8> {
+  body = bytes.encode(self)
+  concat([xxh.xxh64(body, fingerprint).le_bytes(), body])
+}
+
+test "nor can a forged bookmark in the first version's format" (
   seed: u32,
   number: Int,
   timer: Timer,
 ) {
-  var dice = Dice.new(seed), memory = List.filled(memory_size, u8(0))
-  var cartridge = Cartridge.new(memory, dice.challenges(4), dice.runs(1))
-  var mark = bookmark.decode(cartridge.bookmark(), cartridge.fingerprint) else panic("it's genuine")
+  var dice = Dice.new(seed)
+  (challenges, runs) = (dice.challenges(4), dice.runs(1))
+  var cartridge = Cartridge.new([0; memory_size], challenges, runs)
+  nodes: List<Node> = wiring.wire_up(memory_size, challenges, runs).program.nodes
+  var mark = Bookmark {
+    snapshot: List.filled(
+      nodes.count(node => node is :field(_) | :delayed(_, _) | :count(_, _, _)),
+      0,
+    ),
+    is_locked: List.filled(4, false),
+    timers: [Timer {}],
+  }
+
+  fingerprint = cartridge.old_bookmarks.fingerprint()
+  expect cartridge.resume([0; memory_size], mark.encode(fingerprint)) == :resumed
   match dice.below(5) {
     0 => mark.timers[0] = timer
     1 => mark.is_locked.push(false)
@@ -17,10 +62,18 @@ test "a forged bookmark can't award anything as it loads, or cause a panic" (
     }
   }
 
-  _ = cartridge.resume(memory, mark.encode(cartridge.fingerprint))
-  expect not cartridge.statuses.has(:awarded)
-  for _ in 0..20 {
-    dice.play(edit memory)
-    _ = cartridge.frame(memory)
+  cartridge.expect_no_harm_from(mark.encode(fingerprint), edit dice)
+}
+
+test "a forged bookmark can't lock a challenge that doesn't exist" {
+  var dice = Dice.new(1)
+  var cartridge = Cartridge.new([0; memory_size], dice.challenges(4))
+  genuine = cartridge.bookmark()
+  for at in 0..genuine.size {
+    var forged = copy genuine
+    forged[at] |= 0x20
+    bookmark.seal(edit forged, cartridge.fingerprint)
+    _ = cartridge.resume([0; memory_size], forged)
+    expect not cartridge.statuses.has(:awarded)
   }
 }

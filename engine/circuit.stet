@@ -14,7 +14,7 @@ import ./wiring { Rule, Wired, WiredRun }
 // All the signals here are of wires.
 pub type Circuit {
   pub readonly fields: Fields,
-  pub readonly numbers: Numbers,
+  numbers: Numbers,
   pub readonly logic: Logic,
   pub readonly counters: Counters,
   scopes: List<Scope>,
@@ -27,7 +27,7 @@ pub type Circuit {
   waiters: List<Waiters>,  // For each rule.
   runs: List<WiredRun>,
 
-  // Those whose facts may have changed in the last frame or jump, in order.
+  // Those whose facts may have changed in the last frame or jump. After a frame, they're in order.
   pub readonly woken_challenges: List<u32> = [],
   pub readonly woken_runs: List<u32> = [],
 }
@@ -88,6 +88,7 @@ pub fn Circuit.new(wired: Wired, memory: [u8]) -> (Circuit, List<Home>) {
 
   circuit.logic.settle()
   circuit.restart(memory)
+  circuit.woken_challenges = List.filled_by(circuit.goals.size, id => u32(id))
   (circuit, take parts.homes)
 }
 
@@ -116,7 +117,9 @@ inline fn add_taps(edit taps: List<Tap>, signals: [Signal], listener: Listener, 
 
 // Brings the circuit up to date after a frame of the game.
 pub fn Circuit.advance(edit self, memory: [u8]) {
-  @begin_frame()
+  @woken_challenges.clear()
+  @woken_runs.clear()
+  @logic.next_frame()
   @counters.next_frame()
   @logic.set_each(@upcoming.items(), signal => (signal >> 1, (signal & 1) == 0))
   @upcoming.clear()
@@ -136,12 +139,31 @@ pub data History {
   echoes_on: List<u32> = [],
 }
 
+pub fn Circuit.history(self) -> History {
+  var echoes_on = List<u32>()
+  for id, echo in @echoes {
+    if @logic.is_on(Signal.from_node(echo.wire)) { echoes_on.push(u32(id)) }
+  }
+
+  History {
+    previous_fields: @fields.previous_values(),
+    previous_numbers: @numbers.previous_values(),
+    echoes_on,
+  }
+}
+
+pub fn Circuit.could_have(self, history: History) -> Bool {
+  history.previous_fields.all(((id, value)) => @fields.could_have(id, value))
+    and history.previous_numbers.all(((id, value)) => @numbers.could_have_previous(id, value))
+    and history.echoes_on.all(id => id < @echoes.size)
+}
+
 // Goes back to an earlier frame.
 pub inline fn Circuit.restore(
   edit self,
   memory: [u8],
   history: History,
-  count_of: fn(u32) -> Size,
+  restore_counts: fn(edit Counters),
 ) {
   @begin_jump(memory)
   for (id, value) in history.previous_fields { @fields.set_previous(id, value, edit @logic) }
@@ -149,7 +171,7 @@ pub inline fn Circuit.restore(
   @numbers.settle(edit @logic)
   @logic.set_each(@echoes, echo => (echo.wire, false))
   for id in history.echoes_on { @logic.set(@echoes[id].wire, true) }
-  @counters.restore(count_of)
+  restore_counts(edit @counters)
   @settle(is_played: false)
   @end_jump()
 }
@@ -225,14 +247,9 @@ pub fn Circuit.follow_run(edit self, run_index: Size, is_running: Bool) {
   @logic.notices.add(notice_for(:run, run_index))
 }
 
-inline fn Circuit.begin_frame(edit self) {
-  @woken_challenges.clear()
-  @woken_runs.clear()
-  @logic.next_frame()
-}
-
+// Those that are woken stay so, in case one jump follows another before they're looked at.
 fn Circuit.begin_jump(edit self, memory: [u8]) {
-  @begin_frame()
+  @logic.next_frame()
   @fields.jump(memory, edit @numbers, edit @logic)
   @numbers.settle(edit @logic)
 }
@@ -242,6 +259,9 @@ fn Circuit.end_jump(edit self) {
   @upcoming.clear()
   for id in 0..@echoes.size { @schedule_echo(id) }
   for id in 0..@scopes.size { @logic.notices.add(notice_for(:scope, id)) }
+
+  // An award that a pause was holding back doesn't survive a jump.
+  for id in 0..@rules.size { @wake_waiters(:pause_or_reset, u32(id)) }
 }
 
 // Gates feed counts, and counts feed gates. Nothing is counted on a frame that the game hasn't

@@ -29,6 +29,7 @@ pub type Counters {
   banked: List<Int>,  // Each count as it was at its `since`.
   marks: List<u8>,
   pub readonly limits: List<Int>,
+  wide: List<u32>,  // The counts whose limits don't fit in two bytes.
   first_targets: List<u32>,
   targets: List<Target>,
 
@@ -88,6 +89,9 @@ pub fn Counters.new(take plan: Plan) -> Counters {
     banked: List.filled(counts.size, 0),
     marks: List.filled(counts.size + 64, u8(0)),  // A whole vector can be read from any of them.
     counts,
+    wide: List
+      .filled_by(plan.limits.size, id => u32(id))
+      .filter(id => plan.limits[id] > narrow_limit),
     limits: take plan.limits,
     first_targets: take plan.first_targets,
     targets: take plan.targets,
@@ -223,6 +227,61 @@ pub inline fn Counters.restore(edit self, value_of: fn(u32) -> Size) {
     banked[id] = value
     count.since = 0
     if (value >= count.next) | ((marks[id] & at_target_bit) != 0) { @in_doubt.add(u32(id)) }
+  }
+}
+
+const narrow_limit = 0xffff
+
+pub fn Counters.saved_size(self) -> Int { 2 * @counts.size + 8 * @wide.size }
+
+// Writes two bytes for each count, and then eight for each wide one. `out` has to be zeros.
+pub simd fn Counters.save(self, edit out: [u8]) {
+  require out.size == @saved_size()
+
+  // A tally that has stopped is what it banked. Such a streak is zero, unless it's paused.
+  for clock in @clocks {
+    Span { start, end } = clock.group.counts
+    if clock.group.kind == :tally {
+      narrow(@banked[start..end], edit out[2 * Int(start)..2 * Int(end)])
+    } else if clock.is_paused {
+      for id in start..end { @save_one(id, edit out) }
+    }
+  }
+
+  var running = Queue.new()
+  for start in 0..@counts.size by 64 {
+    row = row_at(@marks, start)
+    running.add_bits(masks.bitmask_x64(lane => row[lane] >= running_bit), u32(start), 1)
+  }
+
+  for id in running.items() { @save_one(id, edit out) }
+  for index, id in @wide {
+    out.store_le64(2 * @counts.size + 8 * index, u64(@value(id)))
+  }
+}
+
+inline fn Counters.save_one(self, id: u32, edit out: [u8]) {
+  out.store_le16(2 * Int(id), u16(min(@value(id), narrow_limit)))
+}
+
+inline fn narrow(values: [Int], edit out: [u8]) {
+  require out.size == 2 * values.size
+
+  for index, value in values { out.store_le16(2 * index, u16(min(value, narrow_limit))) }
+}
+
+// Whether `save` could have written these bytes.
+pub fn Counters.can_load(self, saved: [u8]) -> Bool {
+  saved.size == @saved_size()
+    and saved[2 * @counts.size..].chunks(8).all(wide => wide.load_le64(0) <= u64(Size.largest()))
+}
+
+// Does what `restore` does, from what `save` wrote.
+pub fn Counters.load(edit self, saved: [u8]) {
+  @restore(id => saved.load_le16(2 * Int(id)))
+  for index, id in @wide {
+    @banked[id] = Int(saved.load_le64(2 * @counts.size + 8 * index))
+    @in_doubt.add(id)
   }
 }
 

@@ -31,11 +31,34 @@ pub fn Fields.new(sources: [Source], take questions: List<Question>, edit logic:
   Fields { mirror: copied, fields, questions }
 }
 
-pub fn Fields.size(self) -> Size { @fields.size }
-
 pub inline fn Fields.value(self, id: u32) -> Int { @fields[id].read(@mirror) }
 
-pub fn Fields.previous(self, id: u32) -> Int { @value(id) - @fields[id].change }
+// The previous value of each field that has just changed.
+pub fn Fields.previous_values(self) -> List<(u32, Int)> {
+  @moved.items().map(id => (id, @fields[id].value - @fields[id].change))
+}
+
+pub fn Fields.could_have(self, id: u32, value: Int) -> Bool {
+  field = @fields.get(id) else return false
+  magnitude = 1 << Int(field.source.bits.width)
+  -magnitude <= value <= magnitude
+}
+
+pub fn Fields.saved_size(self) -> Int { 4 * @fields.size }
+
+// The low 32 bits are enough to tell any two values of a field apart.
+pub fn Fields.save(self, edit out: [u8]) {
+  for id, field in @fields { out.store_le32(4 * id, u32.wrap(field.read(@mirror))) }
+}
+
+// Whether every field has the value in this memory that `save` wrote.
+pub fn Fields.were_saved_with(self, memory: [u8], saved: [u8]) -> Bool {
+  for id, field in @fields {
+    if saved.load_le32(4 * id) != u32.wrap(read_from(memory, field.source.bits)) { return false }
+  }
+
+  true
+}
 
 pub inline fn Fields.advance(edit self, memory: [u8], edit numbers: Numbers, edit logic: Logic) {
   @forget_changes(edit logic)

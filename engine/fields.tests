@@ -34,7 +34,8 @@ test "fields have their plain values and changes, wherever they lie in memory" (
     fields.advance(memory, edit numbers, edit logic)
     for id, field in wanted {
       (last, now) = (value_of(:field(field), [copy before]), value_of(:field(field), [copy memory]))
-      expect fields.value(u32(id)) == now and fields.previous(u32(id)) == last
+      expect fields.value(u32(id)) == now
+      expect fields.previous_values().has((u32(id), last)) == (now != last)
       expect logic.is_on(Signal.from_node(id + 1)) == (now > last)
     }
   }

@@ -182,7 +182,7 @@ fn Layout.place_the_rest(edit self, source: Program, readers: [Readers]) {
         @netlist.wire_count += 1
         :wire(u32(@netlist.wire_count - 1))
       }
-      :delayed(a, _) => :number(@add_number(:previous(@number_of(a))))
+      :delayed(a, magnitude) => :number(@add_number(:previous(@number_of(a), magnitude)))
     }
   }
 }

@@ -6,8 +6,13 @@ import ./logic { Logic }
 import ./program { Span }
 import ./target { Target, pass_targets }
 
-// A formula only refers to earlier numbers.
-pub type Formula = given | sum(u32, u32) | difference(u32, u32) | product(u32, Int) | previous(u32)
+// A formula only refers to earlier numbers. A previous value is no further from zero than its Int.
+pub type Formula =
+  | given
+  | sum(u32, u32)
+  | difference(u32, u32)
+  | product(u32, Int)
+  | previous(u32, Int)
 
 // `equals` and `minimums` are in the list of targets, in rising order.
 pub data Definition { formula: Formula, equals: Span = Span {}, minimums: Span = Span {} }
@@ -46,7 +51,7 @@ pub fn Numbers.new(
     match definition.formula {
       :given => {}
       :sum(a, b) | :difference(a, b) => uses.extend([(a, u32(reader)), (b, u32(reader))])
-      :product(a, _) | :previous(a) => uses.push((a, u32(reader)))
+      :product(a, _) | :previous(a, _) => uses.push((a, u32(reader)))
     }
   }
 
@@ -67,6 +72,21 @@ pub fn Numbers.new(
 }
 
 pub inline fn Numbers.value(self, id: u32) -> Int { @numbers[id].value }
+
+pub fn Numbers.previous_values(self) -> List<(u32, Int)> {
+  var values = List<(u32, Int)>()
+  for id, number in @numbers {
+    if number.definition.formula is :previous(_, _) { values.push((u32(id), number.value)) }
+  }
+
+  values
+}
+
+pub fn Numbers.could_have_previous(self, id: u32, value: Int) -> Bool {
+  @numbers.get(id) is some(number)
+    and number.definition.formula is :previous(_, magnitude)
+    and -magnitude <= value <= magnitude
+}
 
 // Sets a given number or a previous value. The others follow on the next `settle`.
 pub fn Numbers.set(edit self, id: u32, value: Int, edit logic: Logic) {
@@ -101,7 +121,7 @@ pub inline fn Numbers.next_frame(edit self, edit logic: Logic) {
 pub fn Numbers.reschedule(edit self) {
   @upcoming.clear()
   for id, number in @numbers {
-    if number.definition.formula is :previous(input) { @upcoming.push((u32(id), @value(input))) }
+    if number.definition.formula is :previous(input, _) { @upcoming.push((u32(id), @value(input))) }
   }
 }
 
@@ -120,7 +140,7 @@ fn Numbers.recompute_stale(edit self, edit logic: Logic) {
       :sum(a, b) => @set(id, @value(a) + @value(b), edit logic)
       :difference(a, b) => @set(id, @value(a) - @value(b), edit logic)
       :product(a, factor) => @set(id, @value(a) * factor, edit logic)
-      :previous(a) => @upcoming.push((id, @value(a)))
+      :previous(a, _) => @upcoming.push((id, @value(a)))
     }
   }
 

@@ -4,7 +4,7 @@ import ./program { Signal }
 test "comparisons follow a number that's worked out from this frame and the last" (play: List<i8>) {
   wanted = [-9, 0, 1, 3, 100]
   targets = List.filled_by(10, at => Target { number: wanted[at % 5], wire: u32(at + 1) })
-  formulas: List<Formula> = [:given, :previous(0), :product(0, 2), :sum(0, 2)]
+  formulas: List<Formula> = [:given, :previous(0, 256), :product(0, 2), :sum(0, 2)]
   compared = Definition {
     formula: :difference(3, 1),
     equals: Span { start: 0, end: 5 },

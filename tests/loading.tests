@@ -70,6 +70,15 @@ test "a bookmark brings back the counts, good and bad" {
   expect cartridge.resume([0, 0], clean) == :resumed and cartridge.frame([0, at_flag]) == []
 }
 
+test "a bookmark brings back a count that needs more than two bytes" {
+  var cartridge = Cartridge.new([], [Challenge { title: "Patient", goal: always().times(66_002) }])
+  for _ in 0..66_000 { _ = cartridge.frame([]) }
+  saved = cartridge.bookmark()
+  cartridge.restart([])
+  expect cartridge.resume([], saved) == :resumed and cartridge.progress(0).done == 66_000
+  expect cartridge.frame([]) == [] and cartridge.frame([]) == [:awarded(0)]
+}
+
 test "a friend's bookmark doesn't pass on the friend's award" {
   challenges = [Challenge { title: "Twice", goal: all_of([flag(1, 0).times(2), flag(1, 1)]) }]
   var friend = Cartridge.new([0, 0], challenges), mine = Cartridge.new([0, 0], challenges)
