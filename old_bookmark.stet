@@ -19,7 +19,9 @@ pub Bookmark is Bytes
 // A program, and what each of its nodes became.
 pub type Reader { program: Program, homes: List<Home>, known_fingerprint: u64? = none }
 
-pub fn Reader.new(take source: Program, take homes: List<Home>) -> Reader {
+// The circuit adds nodes of its own after the `compiled_size` that the compiler made.
+pub fn Reader.new(take source: Program, take homes: List<Home>, compiled_size: Size) -> Reader {
+  source.nodes.truncate(compiled_size)
   Reader { program: source, homes }
 }
 
@@ -53,6 +55,9 @@ fn Reader.restore_snapshot(self, edit circuit: Circuit, memory: [u8], snapshot: 
     if node is :delayed(input, magnitude) {
       if not (-magnitude <= value <= magnitude) { return false }
       if @homes[input.node()] is :field(id) { history.previous_fields.push((id, value)) }
+      if @homes[input.node()] is :wire(wire) and value == 0 {
+        history.newly_on.push(2 * wire + input.inversion())
+      }
     }
 
     match @homes[index] {

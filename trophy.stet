@@ -83,8 +83,12 @@ pub fn Cartridge.new(memory: [u8], challenges: [Challenge], runs: [Run] = []) ->
     result.statuses.size == challenges.size and not result.statuses.has(:awarded)
   }
 
-  wired = wiring.wire_up(memory.size, challenges, runs) catch refusal { fail problem_with(refusal) }
-  (circuit, homes) = Circuit.new(wired, memory)
+  var wired = wiring.wire_up(memory.size, challenges, runs) catch refusal {
+    fail problem_with(refusal)
+  }
+
+  compiled_size = wired.program.nodes.size
+  (circuit, homes) = Circuit.new(edit wired, memory)
   var cartridge = Cartridge {
     memory_size: memory.size,
     statuses: List.filled(challenges.size, Status.waiting),
@@ -93,7 +97,7 @@ pub fn Cartridge.new(memory: [u8], challenges: [Challenge], runs: [Run] = []) ->
     split_counts: runs.map(each => each.splits.size),
     circuit,
     fingerprint: bookmark.fingerprint(wired.program, homes),
-    old_bookmarks: old_bookmark.Reader.new(take wired.program, homes),
+    old_bookmarks: old_bookmark.Reader.new(take wired.program, homes, compiled_size),
     is_spent: Flags.new(challenges.size),
   }
 
@@ -196,7 +200,7 @@ pub fn Cartridge.progress(self, challenge_index: Size) -> Progress {
   if @statuses[challenge_index] == :locked { return Progress { done: 0, total } }
 
   // The circuit only clears counts as the next frame begins.
-  is_reset = @circuit.facts(challenge_index).is_reset
+  is_reset = @circuit.is_reset(challenge_index)
   Progress {
     done: if is_reset { 0 } else { @circuit.measure(challenge_index).clamp(0, total) },
     total,

@@ -2,12 +2,14 @@
 // look.
 import ../challenge
 import ../run
+import ./compiler { Meter }
 import ./counters { Counters }
 import ./fields { Fields }
 import ./layout { Echo, Home, Layout }
 import ./logic { Logic, Tap }
 import ./numbers { Numbers }
 import ./program { Scope, Signal }
+import ./pulses { Check, Pulse }
 import ./queue { Queue }
 import ./wiring { Rule, Wired, WiredRun }
 
@@ -22,6 +24,10 @@ pub type Circuit {
   upcoming: Queue = Queue.new(),  // The echoes' signals that come on in the next frame.
 
   goals: List<Goal>,
+  pulses: List<Pulse>,
+  checks: List<Check>,
+  pulses_to_check: Queue = Queue.new(),
+  met_by_pulse: List<u32> = [],  // These challenges' goals will be unmet again on the next frame.
   gauges: List<Gauge>,
   rules: List<Rule>,
   waiters: List<Waiters>,  // For each rule.
@@ -34,6 +40,7 @@ pub type Circuit {
 
 data Goal {
   signal: Signal,
+  pulse: u32? = none,
   rule: u32,
   is_retired: Bool = false,
   is_waiting: [Bool; 2] = [false; 2],
@@ -42,7 +49,7 @@ data Goal {
 // Where a challenge's progress is read from.
 data Gauge { reading: Reading, total: Int }
 
-type Reading = wire(Signal) | count(u32) | number(u32)
+type Reading = goal | wire(Signal) | count(u32) | number(u32)
 
 // A challenge is woken when its goal changes, and can ask to be woken by these too.
 pub type Cue = pause_or_reset | sure_reset
@@ -50,22 +57,26 @@ pub type Cue = pause_or_reset | sure_reset
 type Waiters = [List<u32>; 2]
 
 // What a wire's flip has to be passed on to. A notice is a kind and an id.
-type Listener = goal | echo | scope | run | pause_or_reset | sure_reset
+type Listener = goal | pulse | echo | scope | run | pause_or_reset | sure_reset
 
 inline fn notice_for(listener: Listener, id: Int) -> u32 { u32(8 * id + Int(listener)) }
 
 // Returns the circuit, and what each node became.
-pub fn Circuit.new(wired: Wired, memory: [u8]) -> (Circuit, List<Home>) {
+pub fn Circuit.new(edit wired: Wired, memory: [u8]) -> (Circuit, List<Home>) {
+  var found = pulses.take_from(edit wired)
   var parts = Layout.new(wired.program, wired.roots())
-  goals = wired.challenges.map(each => Goal { signal: parts.wire_of(each.goal), rule: each.rule })
-  gauges = wired.challenges.map(each => Gauge {
-    reading: match parts.homes[each.meter.signal.node()] {
-      :wire(_) => :wire(parts.wire_of(each.meter.signal))
-      :count(id) => :count(id)
-      else => :number(parts.number_of(each.meter.signal))
-    },
-    total: each.meter.total,
-  })
+  var goals =
+    wired.challenges.map(each => Goal { signal: parts.wire_of(each.goal), rule: each.rule })
+  gauges = wired.challenges.map(each => gauge_for(each.meter, parts))
+  for id, edit pulse in found.pulses {
+    (pulse.rest, pulse.begun) = (parts.wire_of(pulse.rest), parts.wire_of(pulse.begun))
+    goals[pulse.challenge].pulse = u32(id)
+  }
+
+  for edit check in found.checks {
+    :count(id) = parts.homes[check.count] else panic("every count has a home")
+    check.count = id
+  }
 
   rules = wired.rules.map(rule => rule.map(signal => parts.wire_of(signal)))
   runs = wired.runs.map(each => each.map(signal => parts.wire_of(signal)))
@@ -80,6 +91,8 @@ pub fn Circuit.new(wired: Wired, memory: [u8]) -> (Circuit, List<Home>) {
     scopes: take parts.scopes,
     echoes: take parts.echoes,
     goals,
+    pulses: take found.pulses,
+    checks: take found.checks,
     gauges,
     waiters: List.filled(rules.size, [List<u32>(), List<u32>()]),
     rules,
@@ -92,9 +105,27 @@ pub fn Circuit.new(wired: Wired, memory: [u8]) -> (Circuit, List<Home>) {
   (circuit, take parts.homes)
 }
 
+fn gauge_for(meter: Meter?, parts: Layout) -> Gauge {
+  Meter { signal, total } = meter else return Gauge { reading: :goal, total: 1 }
+  reading: Reading = match parts.homes[signal.node()] {
+    :wire(_) => :wire(parts.wire_of(signal))
+    :count(id) => :count(id)
+    else => :number(parts.number_of(signal))
+  }
+
+  Gauge { reading, total }
+}
+
 fn taps_for(parts: Layout, goals: [Goal], rules: [Rule], runs: [WiredRun]) -> List<Tap> {
   var taps = List<Tap>()
-  for id, goal in goals { add_taps(edit taps, [goal.signal], :goal, id) }
+  for id, goal in goals {
+    if goal.pulse is some(pulse) {
+      add_taps(edit taps, [goal.signal], :pulse, pulse)
+    } else {
+      add_taps(edit taps, [goal.signal], :goal, id)
+    }
+  }
+
   for id, echo in parts.echoes { add_taps(edit taps, [echo.source], :echo, id) }
   for id, scope in parts.scopes {
     add_taps(edit taps, [scope.is_paused, scope.is_fresh], :scope, id)
@@ -119,6 +150,7 @@ inline fn add_taps(edit taps: List<Tap>, signals: [Signal], listener: Listener, 
 pub fn Circuit.advance(edit self, memory: [u8]) {
   @woken_challenges.clear()
   @woken_runs.clear()
+  swap(edit @woken_challenges, edit @met_by_pulse)
   @logic.next_frame()
   @counters.next_frame()
   @logic.set_each(@upcoming.items(), signal => (signal >> 1, (signal & 1) == 0))
@@ -128,7 +160,11 @@ pub fn Circuit.advance(edit self, memory: [u8]) {
   @numbers.settle(edit @logic)
   if not @logic.is_settled() or not @logic.notices.is_empty() or @counters.needs_review() {
     @settle(is_played: true)
+    @check_pulses()
   }
+
+  put_in_order(edit @woken_challenges)
+  put_in_order(edit @woken_runs)
 }
 
 // What a circuit remembers of earlier frames, apart from its counts. A field that isn't listed
@@ -137,6 +173,7 @@ pub data History {
   previous_fields: List<(u32, Int)> = [],
   previous_numbers: List<(u32, Int)> = [],
   echoes_on: List<u32> = [],
+  newly_on: List<u32> = [],  // The signals that were off on the frame before.
 }
 
 pub fn Circuit.history(self) -> History {
@@ -149,6 +186,7 @@ pub fn Circuit.history(self) -> History {
     previous_fields: @fields.previous_values(),
     previous_numbers: @numbers.previous_values(),
     echoes_on,
+    newly_on: @logic.newly_on(),
   }
 }
 
@@ -156,6 +194,7 @@ pub fn Circuit.could_have(self, history: History) -> Bool {
   history.previous_fields.all(((id, value)) => @fields.could_have(id, value))
     and history.previous_numbers.all(((id, value)) => @numbers.could_have_previous(id, value))
     and history.echoes_on.all(id => id < @echoes.size)
+    and history.newly_on.all(signal => Signal(signal).node() < @logic.wire_count())
 }
 
 // Goes back to an earlier frame.
@@ -174,6 +213,13 @@ pub inline fn Circuit.restore(
   restore_counts(edit @counters)
   @settle(is_played: false)
   @end_jump()
+
+  for signal in history.newly_on { @logic.mark_newly_on(Signal(signal)) }
+  for id, pulse in @pulses {
+    if @logic.has_flipped(pulse.begun.node()) { @pulses_to_check.add(u32(id)) }
+  }
+
+  @check_pulses()
 }
 
 // Starts again with no history: nothing has changed, and nothing has been counted.
@@ -200,11 +246,19 @@ pub fn Circuit.facts(self, challenge_index: Size) -> challenge.Facts {
   goal = @goals[challenge_index]
   rule = @rules[goal.rule]
   challenge.Facts {
-    is_goal_met: @logic.is_on(goal.signal),
+    is_goal_met: @is_goal_met(goal),
     is_paused: @logic.is_on(rule.scope.is_paused),
     is_reset: @logic.is_on(rule.is_reset),
     is_surely_reset: @logic.is_on(rule.is_surely_reset),
   }
+}
+
+fn Circuit.is_goal_met(self, goal: Goal) -> Bool {
+  @logic.is_on(goal.signal) and if goal.pulse is some(id) { @is_met(@pulses[id]) } else { true }
+}
+
+pub fn Circuit.is_reset(self, challenge_index: Size) -> Bool {
+  @logic.is_on(@rules[@goals[challenge_index].rule].is_reset)
 }
 
 pub fn Circuit.total(self, challenge_index: Size) -> Int { @gauges[challenge_index].total }
@@ -212,6 +266,7 @@ pub fn Circuit.total(self, challenge_index: Size) -> Int { @gauges[challenge_ind
 // This can be below zero, or over the total.
 pub fn Circuit.measure(self, challenge_index: Size) -> Int {
   match @gauges[challenge_index].reading {
+    :goal => Int(@is_goal_met(@goals[challenge_index]))
     :wire(signal) => Int(@logic.is_on(signal))
     :count(id) => @counters.value(id)
     :number(id) => @numbers.value(id)
@@ -255,6 +310,8 @@ fn Circuit.begin_jump(edit self, memory: [u8]) {
 }
 
 fn Circuit.end_jump(edit self) {
+  @logic.next_frame()
+  @pulses_to_check.clear()
   @numbers.reschedule()
   @upcoming.clear()
   for id in 0..@echoes.size { @schedule_echo(id) }
@@ -262,6 +319,9 @@ fn Circuit.end_jump(edit self) {
 
   // An award that a pause was holding back doesn't survive a jump.
   for id in 0..@rules.size { @wake_waiters(:pause_or_reset, u32(id)) }
+  @woken_challenges.append(@met_by_pulse.take())
+  put_in_order(edit @woken_challenges)
+  @woken_runs.clear()
 }
 
 // Gates feed counts, and counts feed gates. Nothing is counted on a frame that the game hasn't
@@ -275,9 +335,25 @@ fn Circuit.settle(edit self, is_played: Bool) {
     if @counters.needs_review() { @counters.review(edit @logic) }
     if @logic.is_settled() { break }
   }
+}
 
-  put_in_order(edit @woken_challenges)
-  put_in_order(edit @woken_runs)
+fn Circuit.check_pulses(edit self) {
+  for id in @pulses_to_check.items() {
+    pulse = @pulses[id]
+    if @is_met(pulse) and not @goals[pulse.challenge].is_retired {
+      @woken_challenges.push(pulse.challenge)
+      @met_by_pulse.push(pulse.challenge)
+    }
+  }
+
+  @pulses_to_check.clear()
+}
+
+inline fn Circuit.is_met(self, pulse: Pulse) -> Bool {
+  @logic.is_on(pulse.rest)
+    and pulse.checks.of(@checks)
+      .all(check => (@counters.value(check.count) >= check.number) == check.is_reached)
+    and @logic.has_flipped(pulse.begun.node())
 }
 
 inline fn Circuit.pass_notices_on(edit self, is_played: Bool) {
@@ -286,6 +362,7 @@ inline fn Circuit.pass_notices_on(edit self, is_played: Bool) {
     id = notice / 8
     match Listener.all[notice % 8] {
       :goal => if not @goals[id].is_retired { @woken_challenges.push(id) }
+      :pulse => @pulses_to_check.add_if(@logic.is_on(@pulses[id].rest), id)
       :echo => @schedule_echo(id)
       :scope => if is_played {
         Scope { is_paused, is_fresh } = @scopes[id]

@@ -81,6 +81,26 @@ pub inline fn Logic.is_on(self, signal: Signal) -> Bool {
   u32(@states[signal.node()] & is_on_bit) != signal.inversion()
 }
 
+// Whether a wire differs from how the last frame left it.
+pub inline fn Logic.has_flipped(self, wire: u32) -> Bool { @states[wire] >= has_flipped_bit }
+
+// The signals that are on, and weren't on the last frame. Some may be there twice.
+pub fn Logic.newly_on(self) -> List<u32> {
+  @flips.items().filter(signal => @is_on(Signal(signal)) and @has_flipped(signal >> 1))
+}
+
+// Takes a signal to have been off on the last frame.
+pub fn Logic.mark_newly_on(edit self, signal: Signal) {
+  require @is_settled()
+
+  if not @is_on(signal) { return }
+  @states[signal.node()] |= has_flipped_bit
+  @flips.add(u32(signal))
+  @spread = @flips.size
+}
+
+pub fn Logic.wire_count(self) -> Size { @states.size }
+
 // Sets a wire that isn't a gate's.
 pub inline fn Logic.set(edit self, wire: u32, is_on: Bool) {
   (has_flipped, signal) = set_state(edit @states, wire, is_on)

@@ -19,8 +19,9 @@ pub fn Rule.map(self, convert: fn(Signal) -> Signal) -> Rule {
   }
 }
 
-// `has_counts` says whether any count decides its award.
-pub data WiredChallenge { goal: Signal, rule: u32, meter: Meter, has_counts: Bool }
+// With no meter, its progress is just whether the goal is met. `has_counts` says whether any count
+// decides its award.
+pub data WiredChallenge { goal: Signal, rule: u32, meter: Meter?, has_counts: Bool }
 
 // The cartridge has to set `was_running` for the next frame whenever the run starts or stops.
 pub data WiredRun {
@@ -53,7 +54,11 @@ pub data Wired {
 // Every signal that a cartridge reads.
 pub fn Wired.roots(self) -> List<Signal> {
   var roots = List<Signal>()
-  for each in @challenges { roots.extend([each.goal, each.meter.signal]) }
+  for each in @challenges {
+    roots.push(each.goal)
+    if each.meter is some(meter) { roots.push(meter.signal) }
+  }
+
   for rule in @rules {
     roots.extend([rule.scope.is_paused, rule.scope.is_fresh, rule.is_reset, rule.is_surely_reset])
   }
@@ -130,7 +135,7 @@ fn Wiring.challenge(edit self, challenges: [Challenge], index: Size) -> WiredCha
     @compiler.meter(source.goal, goal)
   }
 
-  WiredChallenge { goal, rule, meter, has_counts }
+  WiredChallenge { goal, rule, meter: if meter.signal == goal { none } else { meter }, has_counts }
 }
 
 fn Wiring.rule_id(edit self, challenges: [Challenge], index: Size) -> u32 {

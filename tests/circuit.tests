@@ -7,7 +7,8 @@ import ./plain { Checker }
 
 fn circuit_for(conditions: [Condition], memory: [u8]) -> Circuit {
   challenges = conditions.map(goal => Challenge { title: "Condition", goal })
-  Circuit.new(wiring.wire_up(memory.size, challenges, []), memory).0
+  var wired = wiring.wire_up(memory.size, challenges, [])
+  Circuit.new(edit wired, memory).0
 }
 
 fn Circuit.holds(self, index: Size) -> Bool { @facts(index).is_goal_met }
@@ -61,5 +62,20 @@ test "a conjunction can have more parts than a gate has inputs" {
     memory[step % size] ^= 1
     circuit.advance(memory)
     expect circuit.holds(0) == (step == size - 1) and circuit.holds(1) == (step < 2 * size - 1)
+  }
+}
+
+test "a time limit on a beginning is only looked up when that begins" {
+  conditions =
+    List.filled_by(20, i => all_of([flag(0, 0).begins(), always().times(i + 1).negated()]))
+  var circuit = circuit_for(conditions, [0])
+  for _ in 0..17 {
+    circuit.advance([0])
+    expect circuit.logic.flip_count() == 0
+  }
+
+  for is_met in [true, false] {
+    circuit.advance([1])
+    expect circuit.woken_challenges == [18, 19] and circuit.holds(19) == is_met
   }
 }

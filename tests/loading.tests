@@ -79,6 +79,15 @@ test "a bookmark brings back a count that needs more than two bytes" {
   expect cartridge.frame([]) == [] and cartridge.frame([]) == [:awarded(0)]
 }
 
+test "a bookmark remembers what began on its frame" {
+  challenges = [Challenge { title: "Jump", goal: flag(1, 0).begins() }]
+  var friend = Cartridge.new([0, 0], challenges), mine = Cartridge.new([0, jumping], challenges)
+  expect friend.frame([0, jumping]) == [:awarded(0)]
+  expect mine.resume([0, jumping], friend.bookmark()) == :resumed
+  expect mine.resume([0, jumping], mine.bookmark()) == :resumed and mine.statuses == [:waiting]
+  expect mine.frame([0, jumping]) == [] and mine.statuses == [:armed]
+}
+
 test "a friend's bookmark doesn't pass on the friend's award" {
   challenges = [Challenge { title: "Twice", goal: all_of([flag(1, 0).times(2), flag(1, 1)]) }]
   var friend = Cartridge.new([0, 0], challenges), mine = Cartridge.new([0, 0], challenges)
