@@ -11,6 +11,7 @@ import ./numbers { Numbers }
 import ./program { Scope, Signal }
 import ./pulses { Check, Pulse }
 import ./queue { Queue }
+import ./scenes
 import ./wiring { Rule, Wired, WiredRun }
 
 // All the signals here are of wires.
@@ -64,6 +65,7 @@ inline fn notice_for(listener: Listener, id: Int) -> u32 { u32(8 * id + Int(list
 // Returns the circuit, and what each node became.
 pub fn Circuit.new(edit wired: Wired, memory: [u8]) -> (Circuit, List<Home>) {
   var found = pulses.take_from(edit wired)
+  levels = scenes.find(wired, found.pulses)
   var parts = Layout.new(wired.program, wired.roots())
   var goals =
     wired.challenges.map(each => Goal { signal: parts.wire_of(each.goal), rule: each.rule })
@@ -84,7 +86,7 @@ pub fn Circuit.new(edit wired: Wired, memory: [u8]) -> (Circuit, List<Home>) {
 
   var gates = Logic.new(parts.netlist)
   var circuit = Circuit {
-    fields: Fields.new(parts.sources, take parts.questions, edit gates),
+    fields: Fields.new(parts.sources, take parts.questions, levels, edit gates),
     numbers: Numbers.new(parts.definitions, take parts.targets, edit gates),
     logic: gates,
     counters: Counters.new(take parts.plan),
@@ -148,6 +150,7 @@ inline fn add_taps(edit taps: List<Tap>, signals: [Signal], listener: Listener, 
 
 // Brings the circuit up to date after a frame of the game.
 pub fn Circuit.advance(edit self, memory: [u8]) {
+  if @fields.follow_scene(memory, edit @numbers, edit @logic) { @amend_last_frame() }
   @woken_challenges.clear()
   @woken_runs.clear()
   swap(edit @woken_challenges, edit @met_by_pulse)
@@ -165,6 +168,17 @@ pub fn Circuit.advance(edit self, memory: [u8]) {
 
   put_in_order(edit @woken_challenges)
   put_in_order(edit @woken_runs)
+}
+
+// Gives the previous values what they missed while their fields were asleep. Nothing else depended
+// on those, so the other notices and the counts can wait for the new frame.
+fn Circuit.amend_last_frame(edit self) {
+  @numbers.settle(edit @logic)
+  @logic.settle()
+  for position in 0..@logic.notices.size {
+    notice = @logic.notices.items()[position]
+    if Listener.all[notice % 8] == :echo { @schedule_echo(notice / 8) }
+  }
 }
 
 // What a circuit remembers of earlier frames, apart from its counts. A field that isn't listed

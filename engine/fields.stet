@@ -7,6 +7,7 @@ import ./mirror { Mirror, Place }
 import ./numbers { Numbers }
 import ./program { Bits, Span }
 import ./queue { Queue }
+import ./scenes { Scenes, Selector }
 
 // Whether a field's value, or its change since the last frame, equals a number or is at least that.
 pub data Question { number: Int, wire: u32, is_equality: Bool, is_about_change: Bool }
@@ -19,16 +20,45 @@ pub type Fields {
   questions: List<Question>,
   touched: Queue = Queue.new(),
   moved: Queue = Queue.new(),  // Those whose change isn't zero.
+  stage: Stage?,
+}
+
+// `level` is the selector's value on the last frame, and `scene` is that value's.
+data Stage {
+  selector: Selector,
+  sleepers: List<Sleeper>,
+  level: Int? = none,
+  scene: u64 = 0,
+  open_scenes: u64 = u64.max_value(),
+}
+
+// A field that only these scenes need.
+data Sleeper { field: u32, scenes: u64, is_awake: Bool = true }
+
+fn Stage.new(take found: Scenes) -> Stage {
+  var sleepers = List<Sleeper>()
+  for field, needs in found.needs {
+    if needs != found.selector.every_scene() {
+      sleepers.push(Sleeper { field: u32(field), scenes: needs })
+    }
+  }
+
+  Stage { selector: take found.selector, sleepers }
 }
 
 data Field { source: Source, place: Place, value: Int = 0, change: Int = 0 }
 
 // Every field starts at zero.
-pub fn Fields.new(sources: [Source], take questions: List<Question>, edit logic: Logic) -> Fields {
+pub fn Fields.new(
+  sources: [Source],
+  take questions: List<Question>,
+  take found: Scenes?,
+  edit logic: Logic,
+) -> Fields {
   (copied, places) = Mirror.new(sources.map(source => source.bits))
   fields = List.filled_by(sources.size, id => Field { source: sources[id], place: places[id] })
   for field in fields { field.answer(questions, edit logic) }
-  Fields { mirror: copied, fields, questions }
+  Fields { mirror: copied, fields, questions, stage: found.map(each => Stage.new(each)) }
 }
 
 pub inline fn Fields.value(self, id: u32) -> Int { @fields[id].read(@mirror) }
@@ -60,15 +90,61 @@ pub fn Fields.were_saved_with(self, memory: [u8], saved: [u8]) -> Bool {
   true
 }
 
+// Call this before `advance`. Any fields that wake are given the values that they had on the last
+// frame, and then it returns true.
+pub inline fn Fields.follow_scene(
+  edit self,
+  memory: [u8],
+  edit numbers: Numbers,
+  edit logic: Logic,
+) -> Bool {
+  stage = @stage else return false
+  level = read_from(memory, stage.selector.bits)
+  if stage.level == level and stage.open_scenes == stage.scene { return false }
+  @change_scene(level, edit numbers, edit logic)
+}
+
+fn Fields.change_scene(edit self, level: Int, edit numbers: Numbers, edit logic: Logic) -> Bool {
+  edit stage = @stage else return false
+  scene = stage.selector.scene_of(level)
+  open_scenes = scene | stage.scene
+  (stage.level, stage.scene) = (level, scene)
+  if replace(edit stage.open_scenes, open_scenes) == open_scenes { return false }
+
+  var any_woke = false
+  for edit sleeper in stage.sleepers {
+    is_needed = (sleeper.scenes & open_scenes) != 0
+    if is_needed == sleeper.is_awake { continue }
+    sleeper.is_awake = is_needed
+    edit field = @fields[sleeper.field]
+    if is_needed {
+      @mirror.watch(sleeper.field, field.place)
+      field.value = field.read(@mirror)
+      field.pass_on(@questions, edit numbers, edit logic)
+      any_woke = true
+    } else {
+      @mirror.stop_watching(sleeper.field, field.place)
+    }
+  }
+
+  any_woke
+}
+
 pub inline fn Fields.advance(edit self, memory: [u8], edit numbers: Numbers, edit logic: Logic) {
   @forget_changes(edit logic)
   @read_changes(memory)
   @pass_on_changes(edit numbers, edit logic)
 }
 
-// Like `advance`, but leaves every previous value the same as the current one.
+// Like `advance`, but reads the fields that are asleep too, and leaves every previous value the
+// same as the current one.
 pub fn Fields.jump(edit self, memory: [u8], edit numbers: Numbers, edit logic: Logic) {
+  _ = @follow_scene(memory, edit numbers, edit logic)
   @forget_changes(edit logic)
+  if @stage is some(stage) {
+    @touched.add_chosen(stage.sleepers, sleeper => (true, sleeper.field))
+  }
+
   @read_changes(memory)
   for id in @moved.items() { @fields[id].change = 0 }
   @pass_on_changes(edit numbers, edit logic)
@@ -90,11 +166,12 @@ simd fn Fields.read_changes(edit self, memory: [u8]) {
 }
 
 inline fn Fields.pass_on_changes(self, edit numbers: Numbers, edit logic: Logic) {
-  for id in @moved.items() {
-    field = @fields[id]
-    field.answer(@questions, edit logic)
-    if field.source.feeds is some(number) { numbers.set(number, field.value, edit logic) }
-  }
+  for id in @moved.items() { @fields[id].pass_on(@questions, edit numbers, edit logic) }
+}
+
+inline fn Field.pass_on(self, questions: [Question], edit numbers: Numbers, edit logic: Logic) {
+  @answer(questions, edit logic)
+  if @source.feeds is some(number) { numbers.set(number, @value, edit logic) }
 }
 
 inline fn Fields.forget_changes(edit self, edit logic: Logic) {

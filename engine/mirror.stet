@@ -100,13 +100,25 @@ pub inline fn Mirror.refresh(edit self, memory: [u8], edit touched: Queue) {
   }
 }
 
-fn Mirror.watch(edit self, field: u32, place: Place) {
+pub fn Mirror.watch(edit self, field: u32, place: Place) {
   for position in Int(place.position)..Int(place.position) + place.size {
     (row, bit) = (position / row_size, u64(1) << (position % row_size))
     edit list = @lists[@used[row].rank(bit)]
     @fields[list.end] = field
     list.end += 1
     @watched[row] |= bit
+  }
+}
+
+// The field's bytes are still copied.
+pub fn Mirror.stop_watching(edit self, field: u32, place: Place) {
+  for position in Int(place.position)..Int(place.position) + place.size {
+    (row, bit) = (position / row_size, u64(1) << (position % row_size))
+    edit list = @lists[@used[row].rank(bit)]
+    at = list.of(@fields).find(field) else panic("the field was being watched")
+    list.end -= 1
+    @fields[list.start + at] = @fields[list.end]
+    if list.start == list.end { @watched[row] &= ~bit }
   }
 }
 

@@ -79,3 +79,16 @@ test "a time limit on a beginning is only looked up when that begins" {
     expect circuit.woken_challenges == [18, 19] and circuit.holds(19) == is_met
   }
 }
+
+test "a field sleeps outside its level, and knows its previous value when it wakes" {
+  conditions = [1, 2].map(level => all_of([byte(0).equals(level), byte(u32(level)).increased()]))
+  var circuit = circuit_for(conditions, [1, 0, 0])
+  for value in [9, 3, 8, 5] {
+    circuit.advance([1, 0, u8(value)])
+    expect circuit.logic.flip_count() == 0
+  }
+
+  value = each(4, 5, 6)
+  circuit.advance([2, 0, u8(value)])
+  expect circuit.holds(1) == (value == 6)
+}
