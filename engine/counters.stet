@@ -203,7 +203,13 @@ pub fn Counters.review(edit self, edit logic: Logic) {
       own = Span { start: @first_targets[id], end: @first_targets[id + 1] }
       pass_targets(edit count.passed, value, @targets, own, edit logic)
       count.next = if count.passed < own.end { @targets[count.passed].number } else { no_target }
-      mark = (mark & running_bit) | (if count.passed > own.start { at_target_bit } else { 0 })
+
+      // A streak that has just lost its target gets it back if a pause begins later in this frame.
+      if count.passed > own.start {
+        mark |= at_target_bit
+      } else if @banked[id] < count.next or count.since != @clocks[count.group].time(@frame) {
+        mark &= ~at_target_bit
+      }
     }
 
     if mark < running_bit { continue }

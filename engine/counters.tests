@@ -25,7 +25,6 @@ test "sleeping counts follow the rule for each frame, and reach their targets on
   odds = [3, 20, 5_000][rng.below(3)]
   for _ in 0..min(20 * odds, 2_300) {
     counters.next_frame()
-    tick.is_paused = rng.below(if tick.is_paused { 2 } else { odds }) == 0
     tick.is_fresh = rng.below(if tick.is_fresh { 2 } else { 3 * odds }) == 0
     for group in 0..2 {
       counters.set_scope(u32(group), tick.is_paused, tick.is_fresh)
@@ -36,6 +35,12 @@ test "sleeping counts follow the rule for each frame, and reach their targets on
       counters.switch([u32(Int(tick.holds)), 2 + u32(Int(tick.holds))])
       counters.review(edit logic)
       tick.holds = not tick.holds
+    }
+
+    // A pause that has counts of its own settles last.
+    tick.is_paused = rng.below(if tick.is_paused { 2 } else { odds }) == 0
+    for group in 0..2 {
+      counters.set_scope(u32(group), tick.is_paused, tick.is_fresh)
     }
 
     counters.review(edit logic)

@@ -101,6 +101,18 @@ test "a pause that has a count lasts until the next reset" {
   expect award_frames(challenge, [0, pause, 0, goal, reset, goal]) == [5]
 }
 
+test "a streak survives a pause that a count begins on the frame when the streak fails" {
+  challenge = Challenge {
+    title: "Don't let go",
+    goal: flag(0, 0).in_a_row(1).ends(),
+    pause_if: flag(0, 1).in_a_row(1),
+  }
+
+  var cartridge = Cartridge.new([0], [challenge])
+  for state in [goal, pause] { _ = cartridge.frame([u8(state)]) }
+  expect cartridge.progress(0).done == 0
+}
+
 test "a long count ends on its exact frame" {
   frames = each(62, 63, 64, 65, 127, 1000)
   expect frames_for(always().times(frames), List.filled(1100, u8(0))) == [frames]
