@@ -3,6 +3,7 @@
 // A gate only keeps the number of its inputs that are off. A change spreads in waves: the edges of
 // the wires that flipped are copied into one list, a flat loop applies them, and the gates that
 // went to or from zero flip in the next wave. So there's hardly a branch to mispredict.
+import hint
 import masks
 import ./program { Signal, Span }
 import ./queue { Queue }
@@ -123,11 +124,22 @@ pub fn Logic.flip_count(self) -> Size { @flips.size }
 
 // Brings every gate up to date with the wires that were set.
 pub simd fn Logic.settle(edit self) {
+  first_flip = @spread
   while not @is_settled() {
     @spread_flips()
     @gates.apply_arriving()
     @flip_switched_gates()
   }
+
+  flips = @flips.items()[first_flip..]
+  fans = @fans[..]
+  @sinks.arriving.add_runs(@edges, flips, signal => {
+    (Span { start: fans[signal >> 1].sinks, end: fans[signal >> 1].notices }, signal & 1)
+  })
+
+  @notices.add_runs(@edges, flips, signal => {
+    (Span { start: fans[signal >> 1].notices, end: fans[(signal >> 1) + 1].gates }, 0)
+  })
 
   @sinks.apply_arriving()
 }
@@ -150,20 +162,20 @@ inline fn set_state(edit states: [u8], wire: u32, is_on: Bool) -> (Bool, u32) {
 }
 
 inline fn Logic.spread_flips(edit self) {
-  for signal in @flips.items()[@spread..] {
-    (wire, went_off) = (signal >> 1, signal & 1)
-    (fan, next) = (@fans[wire], @fans[wire + 1])
-    @gates.arriving.add_run(@edges, fan.gates, fan.sinks, went_off)
-    @sinks.arriving.add_run(@edges, fan.sinks, fan.notices, went_off)
-    @notices.add_run(@edges, fan.notices, next.gates)
-    for index in fan.stretches..next.stretches {
+  flips = @flips.items()[@spread..]
+  @spread = @flips.size
+  fans = @fans[..]
+  @gates.arriving.add_runs(@edges, flips, signal => {
+    (Span { start: fans[signal >> 1].gates, end: fans[signal >> 1].sinks }, signal & 1)
+  })
+
+  for signal in flips {
+    for index in fans[signal >> 1].stretches..fans[(signal >> 1) + 1].stretches {
       stretch = @stretches[index]
       edit readers = if stretch.is_to_sinks { @sinks } else { @gates }
-      readers.apply_stretch(stretch.first_edge ^ went_off, stretch.size)
+      readers.apply_stretch(stretch.first_edge ^ (signal & 1), stretch.size)
     }
   }
-
-  @spread = @flips.size
 }
 
 inline fn Logic.flip_switched_gates(edit self) {
@@ -201,7 +213,8 @@ inline fn Gates.apply_arriving(edit self) {
   @arriving.clear()
 }
 
-inline fn Gates.apply_stretch(edit self, first_entry: u32, size: u32) {
+simd fn Gates.apply_stretch(edit self, first_entry: u32, size: u32) {
+  hint.no_inline()
   went_off = (first_entry & 1) == 1
   step: u8 = if went_off { 1 } else { 255 }  // Adding 255 to a byte takes one away.
   switches_at: u8 = if went_off { 0 } else { 1 }

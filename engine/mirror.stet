@@ -21,15 +21,15 @@ pub type Mirror {
   lists: List<Span>,
   fields: List<u32>,
 
-  changes: List<Change>,
+  // During a refresh, the watched bytes that have changed in each row, and the rows that have any.
+  changes: List<u64>,
+  changed_rows: Queue = Queue.new(),
 }
 
 data UsedBytes { bits: u64 = 0, first: u32 = 0 }
 
 // How many used bytes come before the one that has this bit.
 inline fn UsedBytes.rank(self, bit: u64) -> Int { @first + (@bits & (bit -% 1)).count_ones() }
-
-data Change { bits: u64 = 0, row: u32 = 0 }
 
 // Returns a mirror of zeros that watches every field, and the place of each.
 pub fn Mirror.new(fields: [Bits]) -> (Mirror, List<Place>) {
@@ -52,10 +52,10 @@ pub fn Mirror.new(fields: [Bits]) -> (Mirror, List<Place>) {
     bytes: List.filled(addresses.size * row_size + 8, u8(0)),  // A field is read as eight bytes.
     watched: List.filled(addresses.size, u64(0)),
     used: List.filled(addresses.size, UsedBytes {}),
+    changes: List.filled(addresses.size, u64(0)),
     addresses,
     lists: [],
     fields: [],
-    changes: [],
   }
 
   mirror.make_lists(places)
@@ -69,34 +69,39 @@ pub inline fn Mirror.load(self, place: Place) -> u64 { @bytes.load_le64(place.po
 // Copies memory, and adds each watched field that has a changed byte to `touched`, once for each
 // such byte.
 pub inline fn Mirror.refresh(edit self, memory: [u8], edit touched: Queue) {
-  edit changes = @changes[..]
-  var whole_rows = @addresses.size, found = 0
+  var whole_rows = @addresses.size
   if @addresses.last() is some(last) and Int(last) + row_size > memory.size {
     whole_rows -= 1
     bits = refresh_short_row(memory[last..], edit @bytes[whole_rows * row_size..])
-    changes[0] = Change { bits: bits & @watched[whole_rows], row: u32(whole_rows) }
-    found = Int(changes[0].bits != 0)
+    @changes[whole_rows] = bits & @watched[whole_rows]
+    @changed_rows.add_if(@changes[whole_rows] != 0, u32(whole_rows))
   }
 
   edit bytes = @bytes[..whole_rows * row_size]
-  watched = @watched[..whole_rows]
-  for row, address in @addresses[..whole_rows] {
-    from = memory[Int(address)..Int(address) + row_size]
-    bits = refresh_row(from, edit bytes[row * row_size..(row + 1) * row_size]) & watched[row]
-    changes[found] = Change { bits, row: u32(row) }
-    found += Int(bits != 0)
+  edit changes = @changes[..whole_rows]
+  (addresses, watched) = (@addresses[..whole_rows], @watched[..whole_rows])
+  for first in 0..whole_rows by 64 {
+    var changed = u64(0)
+    for row in first..min(first + 64, whole_rows) {
+      from = memory[Int(addresses[row])..Int(addresses[row]) + row_size]
+      bits = refresh_row(from, edit bytes[row * row_size..(row + 1) * row_size]) & watched[row]
+      changes[row] = bits
+      changed |= u64(Int(bits != 0)) << (row & 63)
+    }
+
+    if changed != 0 { @changed_rows.add_bits(changed, u32(first), 1) }
   }
 
-  // A row with more than one changed byte goes to the back of the list.
-  var done = 0
-  while done < found {
-    Change { bits, row } = changes[done]
-    rest = bits & (bits -% 1)
-    list = @lists[@used[row].rank(bits ^ rest)]
-    touched.add_run(@fields, list.start, list.end)
-    changes[found] = Change { bits: rest, row }
-    found += Int(rest != 0)
-    done += 1
+  // Each round takes one changed byte from every row that has any left.
+  while not @changed_rows.is_empty() {
+    touched.add_runs(@fields, @changed_rows.items(), row => {
+      (@lists[@used[row].rank(@changes[row] & (0 -% @changes[row]))], 0)
+    })
+
+    @changed_rows.retain(row => {
+      @changes[row] &= @changes[row] - 1
+      @changes[row] != 0
+    })
   }
 }
 
@@ -141,7 +146,6 @@ fn Mirror.make_lists(edit self, places: [Place]) {
   }
 
   @fields = List.filled(total + queue.stride, u32(0))
-  @changes = List.filled(@lists.size + 1, Change {})
 }
 
 // These return a bit for each byte that has changed.

@@ -21,6 +21,8 @@ pub data Span { start: u32 = 0, end: u32 = 0 }
 
 pub inline fn Span.of<T>(self, items: [T]) -> [T] { items[@start..@end] }
 
+pub inline fn Span.size(self) -> Int { Int(@end) - @start }
+
 // Takes in the next position, or the first if the span is empty.
 pub inline fn Span.extend_to(edit self, position: Int) {
   if @start == @end { @start = u32(position) }

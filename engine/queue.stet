@@ -1,9 +1,10 @@
 // A list of numbers that can be added to without a branch on the data. It writes past its end, and
 // then moves the end over just what it wants to keep.
 import hint
+import ./program { Span }
 
-// `add_run` copies this many at a time, so its source needs this many spare items at its end.
-pub const stride = 8
+// `add_runs` copies this many at a time, so its source needs this many spare items at its end.
+pub const stride = 16
 
 pub type Queue { room: List<u32> = [], pub readonly size: Size = 0 }
 
@@ -35,22 +36,56 @@ pub inline fn Queue.add_chosen<T>(edit self, candidates: [T], judge: fn(T) -> (B
   @size = size
 }
 
-// Adds `source[start..end]`, with the bits of `toggled` flipped in each.
-pub inline fn Queue.add_run(edit self, source: [u32], start: u32, end: u32, toggled: u32 = 0) {
-  count = Int(end - start)
-  @make_room(count + stride)
-  var done = 0
-  loop {
-    from = source[start + done..start + done + stride]
-    edit to = @room[@size + done..@size + done + stride]
-    var row = [u32(0); stride]
-    for lane in 0..stride { row[lane] = from[lane] ^ toggled }
-    for lane in 0..stride { to[lane] = row[lane] }
-    done += stride
-    if done >= count { break }
+pub inline fn Queue.retain(edit self, is_kept: fn(u32) -> Bool) {
+  edit items = @room[..@size]
+  var size = 0
+  for at in 0..items.size {
+    item = items[at]
+    items[size] = item
+    size += Int(is_kept(item))
   }
 
-  @size += count
+  @size = size
+}
+
+// For each item, adds a span of `source`, with some bits flipped in each of its numbers.
+pub inline fn Queue.add_runs<T>(
+  edit self,
+  source: [u32],
+  items: [T],
+  run_of: fn(T) -> (Span, u32),
+) {
+  var next = 0
+  while next < items.size {
+    batch_end = min(next + 64, items.size)
+    @make_room(64 * stride)
+    edit room = @room[..]
+    var size = Int(@size)
+    while next < batch_end {
+      (span, toggled) = run_of(items[next])
+      if span.size() > stride { break }
+      copy_stride(source, span.start, edit room, size, toggled)
+      (size, next) = (size + span.size(), next + 1)
+    }
+
+    @size = size
+    if next == batch_end { continue }
+    (span, toggled) = run_of(items[next])
+    @make_room(span.size() + stride)
+    for done in 0..span.size() by stride {
+      copy_stride(source, span.start + done, edit @room, @size + done, toggled)
+    }
+
+    (@size, next) = (@size + span.size(), next + 1)
+  }
+}
+
+inline fn copy_stride(source: [u32], from: Int, edit room: [u32], to: Int, toggled: u32) {
+  part = source[from..from + stride]
+  edit place = room[to..to + stride]
+  var row = [u32(0); stride]
+  for lane in 0..stride { row[lane] = part[lane] ^ toggled }
+  for lane in 0..stride { place[lane] = row[lane] }
 }
 
 // Adds `first + step * k` for each bit k that's set.
@@ -88,7 +123,11 @@ test "a queue keeps only what it's asked to" (numbers: List<u32>, bits: u64) {
   queue.add_chosen(numbers, number => (number % 3 == 0, number))
   queue.add_bits(bits, 5, 2)
   queue.add_if(false, 7)
-  queue.add_run(numbers + List.filled(stride, u32(0)), 0, u32(numbers.size), 1)
+  queue.add_runs(
+    numbers + List.filled(stride, u32(0)),
+    [numbers.size, 0],
+    end => (Span { end: u32(end) }, 1),
+  )
   positions = List.filled_by(64, k => k).filter(k => ((bits >> k) & 1) == 1)
   expect queue.items()
     == numbers.filter(number => number % 3 == 0)
