@@ -65,9 +65,9 @@ pub fn restore(edit circuit: Circuit, memory: [u8], saved: [u8], fingerprint: u6
   counts = saved[at + fields.size..]
   fits = circuit.fields.were_saved_with(memory, fields)
     and circuit.could_have(head.history)
-    and circuit.counters.can_load(counts)
+    and circuit.counters.could_have_saved(counts)
   if not fits { return none }
 
-  circuit.restore(memory, head.history, (edit counters) => counters.load(counts))
+  circuit.restore(memory, head.history, counts)
   take head.contents
 }

@@ -46,7 +46,13 @@ pub fn Reader.restore(edit self, edit circuit: Circuit, memory: [u8], saved: [u8
 // Returns false and changes nothing if the snapshot wasn't taken with this memory, or has a value
 // that this program couldn't have had.
 fn Reader.restore_snapshot(self, edit circuit: Circuit, memory: [u8], snapshot: [Int]) -> Bool {
-  var history = History {}, counts = List.filled(circuit.counters.limits.size, 0), position = 0
+  // The first version stopped each count at the most that anything asked of it.
+  var limits = List.filled(@program.nodes.size, 0)
+  for node in @program.nodes {
+    if node is :minimum(input, number) { limits[input.node()] = max(limits[input.node()], number) }
+  }
+
+  var history = History {}, position = 0
   for index, node in @program.nodes {
     if node is not :field(_) | :delayed(_, _) | :count(_, _, _) { continue }
     value = snapshot.get(position) else return false
@@ -61,8 +67,8 @@ fn Reader.restore_snapshot(self, edit circuit: Circuit, memory: [u8], snapshot: 
     }
 
     match @homes[index] {
-      :count(id) => if 0 <= value <= circuit.counters.limits[id] {
-        counts[id] = value
+      :count(id) => if value <= limits[index] {
+        history.other_counts.push((id, value))
       } else {
         return false
       }
@@ -74,8 +80,8 @@ fn Reader.restore_snapshot(self, edit circuit: Circuit, memory: [u8], snapshot: 
     }
   }
 
-  if position != snapshot.size { return false }
-  circuit.restore(memory, history, (edit counters) => counters.restore(id => counts[id]))
+  if position != snapshot.size or not circuit.could_have(history) { return false }
+  circuit.restore(memory, history, circuit.zero_counts())
   true
 }
 

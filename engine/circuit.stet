@@ -161,7 +161,7 @@ pub fn Circuit.advance(edit self, memory: [u8]) {
   @numbers.next_frame(edit @logic)
   @fields.advance(memory, edit @numbers, edit @logic)
   @numbers.settle(edit @logic)
-  if not @logic.is_settled() or not @logic.notices.is_empty() or @counters.needs_review() {
+  if not @logic.is_settled() or not @logic.notices.is_empty() or not @counters.is_settled() {
     @settle(is_played: true)
     @check_pulses()
   }
@@ -181,13 +181,14 @@ fn Circuit.amend_last_frame(edit self) {
   }
 }
 
-// What a circuit remembers of earlier frames, apart from its counts. A field that isn't listed
-// hasn't changed, and an echo that isn't is off.
+// What a circuit remembers of earlier frames, apart from the counts that fit in two bytes. A field
+// that isn't listed hasn't changed, and an echo that isn't is off.
 pub data History {
   previous_fields: List<(u32, Int)> = [],
   previous_numbers: List<(u32, Int)> = [],
   echoes_on: List<u32> = [],
   newly_on: List<u32> = [],  // The signals that were off on the frame before.
+  other_counts: List<(u32, Int)> = [],
 }
 
 pub fn Circuit.history(self) -> History {
@@ -201,6 +202,7 @@ pub fn Circuit.history(self) -> History {
     previous_numbers: @numbers.previous_values(),
     echoes_on,
     newly_on: @logic.newly_on(),
+    other_counts: @counters.large_counts(),
   }
 }
 
@@ -209,22 +211,20 @@ pub fn Circuit.could_have(self, history: History) -> Bool {
     and history.previous_numbers.all(((id, value)) => @numbers.could_have_previous(id, value))
     and history.echoes_on.all(id => id < @echoes.size)
     and history.newly_on.all(signal => Signal(signal).node() < @logic.wire_count())
+    and history.other_counts.all(((id, value)) => @counters.could_have(id, value))
 }
 
-// Goes back to an earlier frame.
-pub inline fn Circuit.restore(
-  edit self,
-  memory: [u8],
-  history: History,
-  restore_counts: fn(edit Counters),
-) {
+pub fn Circuit.zero_counts(self) -> List<u8> { List.filled(@counters.saved_size(), u8(0)) }
+
+// Goes back to an earlier frame. `counts` is what the counters saved.
+pub fn Circuit.restore(edit self, memory: [u8], history: History, counts: [u8]) {
   @begin_jump(memory)
   for (id, value) in history.previous_fields { @fields.set_previous(id, value, edit @logic) }
   for (id, value) in history.previous_numbers { @numbers.set(id, value, edit @logic) }
   @numbers.settle(edit @logic)
   @logic.set_each(@echoes, echo => (echo.wire, false))
   for id in history.echoes_on { @logic.set(@echoes[id].wire, true) }
-  restore_counts(edit @counters)
+  @counters.load(counts, history.other_counts)
   @settle(is_played: false)
   @end_jump()
 
@@ -239,7 +239,7 @@ pub inline fn Circuit.restore(
 // Starts again with no history: nothing has changed, and nothing has been counted.
 pub fn Circuit.restart(edit self, memory: [u8]) {
   @begin_jump(memory)
-  @counters.restore(_ => 0)
+  @counters.load(@zero_counts(), [])
 
   // One previous value can depend on another, so it can take several rounds for all to catch up.
   while @numbers.has_upcoming() {
@@ -344,9 +344,7 @@ fn Circuit.settle(edit self, is_played: Bool) {
   loop {
     @logic.settle()
     @pass_notices_on(is_played)
-    @counters.switch(@logic.sinks.switched.items())
-    @logic.sinks.switched.clear()
-    if @counters.needs_review() { @counters.review(edit @logic) }
+    @counters.settle(edit @logic)
     if @logic.is_settled() { break }
   }
 }

@@ -1,305 +1,311 @@
-// All of a circuit's tallies and streaks.
+// All of a circuit's tallies and streaks, in rows that are each one vector.
 //
-// None is touched on an ordinary frame. A count notes the time when its condition starts or stops
-// holding, by a clock that stands still during its pause, and is worked out from that when it's
-// needed. One that's running is only reviewed on the frame when it could reach a target.
+// A row keeps its values as of some frame, and how each is moving, so a count can be worked out
+// when it's needed. The row is only updated when one of its conditions, pauses or resets changes,
+// or on the frame when one of its counts reaches a target.
+import hint
 import masks
-import ./count { Kind, Tick, count_after }
-import ./logic { Logic }
+import ./count { Kind }
+import ./logic { Logic, row_size }
 import ./program { Span }
 import ./queue { Queue }
 import ./target { Target, pass_targets }
 
-// Counts of one kind that have the same pause and reset.
-pub data Group { kind: Kind, counts: Span }
-
-// The groups of tallies come before those of streaks. A count's targets are in rising order, from
-// its entry in `first_targets` up to the next. Its limit is the most that anything asks of it.
+// A group is the counts that have one pause and reset. A count's targets are in rising order, from
+// its entry in `first_targets` up to the next.
 pub data Plan {
-  groups: List<Group> = [],
-  limits: List<Int> = [],
+  kinds: List<Kind> = [],
+  groups: List<Span> = [],
   first_targets: List<u32> = [0],
   targets: List<Target> = [],
 }
 
+// Each count's condition is the logic's sink with the same id.
 pub type Counters {
   frame: Int = 0,
-  clocks: List<GroupClock>,
-  counts: List<Count>,
-  banked: List<Int>,  // Each count as it was at its `since`.
-  marks: List<u8>,
-  pub readonly limits: List<Int>,
-  wide: List<u32>,  // The counts whose limits don't fit in two bytes.
+  rows: List<Row>,
+  groups: List<Span>,
   first_targets: List<u32>,
   targets: List<Target>,
+  passed: List<u32>,  // The position of each count's first target that's off.
+  excess: Map<u32, Size> = Map(),
 
-  // The counts to review on each frame of this epoch, and those to review now.
-  alarms: List<List<u32>> = List.filled(epoch_size, List<u32>()),
-  in_doubt: Queue = Queue.new(),
+  alarms: List<Int>,    // The frame on which each row has to be updated.
+  next_alarm: Int = 0,  // No alarm is earlier than this.
+  touched: Queue = Queue.new(),
+  stale: Queue = Queue.new(),
 }
 
-// `since` is when it last started or stopped. `passed` is the position of its first target that's
-// off, and `next` is that target's number.
-data Count { since: Int = 0, next: Int, group: u32, passed: u32 }
+type Lane = Int where 0 <= it < row_size
+type Lanes = [u16; row_size]
 
-const no_target = Int.max_value()
+// A count of any size fits in its lane. When the lane reaches `full`, `spill` is moved to the
+// count's excess, which is only added back while the lane is over `half`. So a count that starts
+// again from zero loses its excess.
+const half: u16 = 0x8000
+const full: u16 = 0xfffe
+const spill: u16 = 0x7000
 
-// Tells how many frames a group could count before this one. It also stands still while one reset
-// follows another, since the counts are then zero as each frame begins.
-data GroupClock {
-  group: Group,
-  is_paused: Bool = true,
-  is_fresh: Bool = false,
-  frame_mask: Int = 0,  // All ones while it runs.
-  offset: Int = 0,
+// Each u32 has a bit for each lane. A count's targets are right while it's from its floor to just
+// below its ceiling.
+data Row {
+  values: Lanes = [0; row_size],  // As the frame `since` left them.
+  floors: Lanes = [0; row_size],
+  ceilings: Lanes = [half; row_size],
+  since: Int = -1,
+  motion: Motion = Motion {},
+  holding: u32 = 0,
+  paused: u32 = u32.max_value(),
+  fresh: u32 = 0,
+  streaks: u32 = 0,
 }
 
-inline fn GroupClock.time(self, frame: Int) -> Int { (frame & @frame_mask) + @offset }
+// What each frame does: it sets some counts to zero, and then adds one to some.
+data Motion { cleared: u32 = 0, counted: u32 = 0 }
 
-// A count's mark has these two bits. While it's running, the others give the epoch in which it has
-// to be reviewed, so one pass over the marks finds all the alarms for an epoch.
-const running_bit: u8 = 128
-const at_target_bit: u8 = 64
-const epoch_bits: u8 = 63
+inline fn Motion.new(holding: u32, paused: u32, fresh: u32, streaks: u32) -> Motion {
+  Motion { cleared: fresh | (streaks & ~holding & ~paused), counted: holding & ~paused }
+}
 
-const epoch_size = 32
-const longest_sleep = (Int(epoch_bits) - 1) * epoch_size
+// An alarm goes off before a count that's climbing can overflow its lane.
+inline fn Motion.apply(self, value: u16, lane: Lane, frames: u16) -> u16 {
+  if has_bit(@cleared, lane) and frames > 0 {
+    u16(Int(has_bit(@counted, lane)))
+  } else {
+    value + frames * u16(Int(has_bit(@counted, lane)))
+  }
+}
 
-inline fn epoch_of(frame: Int) -> u8 { u8.wrap(frame >> 5) & epoch_bits }
-
-// They start as `restore` leaves them, with no condition holding.
-pub fn Counters.new(take plan: Plan) -> Counters {
-  var counts = List<Count>()
-  counts.reserve_exact(plan.limits.size)
-  for index, group in plan.groups {
-    for id in group.counts.start..group.counts.end {
-      passed = plan.first_targets[id]
-      next = if passed < plan.first_targets[id + 1] {
-        plan.targets[passed].number
-      } else {
-        no_target
-      }
-
-      counts.push(Count { next, group: u32(index), passed })
-    }
+// The same for a whole row.
+inline fn Motion.apply_to_all(self, values: Lanes, frames: u16) -> Lanes {
+  cleared = @cleared * u32(Int(frames > 0))
+  var moved = [u16(0); row_size], steps = [u16(0); row_size]
+  for lane in 0..row_size {
+    moved[lane] = if has_bit(cleared, lane) { 0 } else { values[lane] }
   }
 
-  Counters {
-    clocks: plan.groups.map(group => GroupClock { group }),
-    banked: List.filled(counts.size, 0),
-    marks: List.filled(counts.size + 64, u8(0)),  // A whole vector can be read from any of them.
-    counts,
-    wide: List
-      .filled_by(plan.limits.size, id => u32(id))
-      .filter(id => plan.limits[id] > narrow_limit),
-    limits: take plan.limits,
+  for lane in 0..row_size {
+    steps[lane] = if has_bit(cleared, lane) { 1 } else { frames }
+  }
+
+  for lane in 0..row_size {
+    moved[lane] = moved[lane] +% (if has_bit(@counted, lane) { steps[lane] } else { 0 })
+  }
+
+  moved
+}
+
+inline fn has_bit(bits: u32, lane: Lane) -> Bool { ((bits >> lane) & 1) == 1 }
+
+// A row can only sleep for longer than a lane holds if none of its counts is climbing.
+inline fn Row.frames_until(self, frame: Int) -> u16 { u16(min(frame - @since, Int(full))) }
+
+// They start as `load` leaves them, with no condition holding.
+pub fn Counters.new(take plan: Plan) -> Counters {
+  row_count = plan.kinds.size.ceil_div(row_size)
+  var counters = Counters {
+    rows: List.filled(row_count, Row {}),
+    groups: take plan.groups,
+    passed: copy plan.first_targets[..plan.kinds.size],
     first_targets: take plan.first_targets,
     targets: take plan.targets,
+    alarms: List.filled(row_count, 0),
   }
+
+  for id, kind in plan.kinds {
+    counters.rows[id / row_size].streaks |= u32(Int(kind == :streak)) << (id % row_size)
+    counters.set_bounds(u32(id), 0)
+  }
+
+  counters
 }
 
-// This can be over the count's limit.
+pub fn Counters.size(self) -> Size { @passed.size }
+
 pub inline fn Counters.value(self, id: u32) -> Int {
-  count = @counts[id]
-  clock = @clocks[count.group]
-  elapsed = clock.time(@frame) - count.since
-  holds = @marks[id] >= running_bit
-  is_broken = (clock.group.kind == :streak) & (not holds) & (elapsed != 0)
-  before = (@banked[id] + elapsed * Int(holds)) * Int(not is_broken)
-  tick = Tick { holds, is_paused: clock.is_paused, is_fresh: clock.is_fresh }
-  count_after(min(before, Size.largest()), tick, clock.group.kind, Size.largest())
+  in_lane = @in_lane(id)
+  Int(in_lane) + @excess_of(id, in_lane)
+}
+
+inline fn Counters.in_lane(self, id: u32) -> u16 {
+  row = @rows[id / row_size]
+  row.motion.apply(row.values[id % row_size], id % row_size, row.frames_until(@frame))
+}
+
+inline fn Counters.excess_of(self, id: u32, in_lane: u16) -> Int {
+  if in_lane > half { @excess.get(id) else 0 } else { 0 }
 }
 
 pub inline fn Counters.next_frame(edit self) {
   @frame += 1
-  edit alarms = @alarms[@frame & (epoch_size - 1)]
-  for id in alarms { @in_doubt.add(id) }
-  alarms.clear()
-  if (@frame & (epoch_size - 1)) == 0 { @start_epoch() }
+  if @frame >= @next_alarm { @ring_alarms() }
 }
 
-simd fn Counters.start_epoch(edit self) {
-  wanted = running_bit | at_target_bit | epoch_of(@frame)
-  for start in 0..@counts.size by 64 {
-    row = row_at(@marks, start)
-    due = masks.bitmask_x64(lane => (row[lane] | at_target_bit) == wanted)
-    if due != 0 { @in_doubt.add_bits(due, u32(start), 1) }
+fn Counters.ring_alarms(edit self) {
+  var next = Int.max_value()
+  for index, alarm in @alarms {
+    if alarm <= @frame { @stale.add(u32(index)) } else { next = min(next, alarm) }
   }
+
+  @next_alarm = next
 }
 
-// On a frame when `is_fresh` changes, this has to come before any `switch`.
 pub inline fn Counters.set_scope(edit self, group: u32, is_paused: Bool, is_fresh: Bool) {
-  clock = @clocks[group]
-  if clock.is_paused != is_paused or clock.is_fresh != is_fresh {
-    @change_scope(group, is_paused, is_fresh)
+  Span { start, end } = @groups[group]
+  for index in start / row_size..end.ceil_div(row_size) {
+    edit row = @rows[index]
+    first = index * row_size
+    lanes = (u32.max_value() <<% Int(max(start, first) - first))
+      & (u32.max_value() >> Int(first + row_size - min(end, first + row_size)))
+    (pauses, resets) =
+      ((row.paused ^ all_or_none(is_paused)) & lanes, (row.fresh ^ all_or_none(is_fresh)) & lanes)
+    row.paused ^= pauses
+    row.fresh ^= resets
+    @stale.add_if((pauses | resets) != 0, index)
   }
 }
 
-simd fn Counters.change_scope(edit self, group: u32, is_paused: Bool, is_fresh: Bool) {
-  edit clock = @clocks[group]
-  Span { start, end } = clock.group.counts
+inline fn all_or_none(is_set: Bool) -> u32 { u32.wrap(-Int(is_set)) }
 
-  // The last frame that started from zero has counted.
-  now = clock.time(@frame) + Int(clock.is_fresh and not is_fresh and not clock.is_paused)
-  is_clearing = is_fresh and not clock.is_fresh
-  frame_mask = if is_paused or is_fresh { 0 } else { -1 }
-  clock = GroupClock {
-    ..clock,
-    is_paused,
-    is_fresh,
-    frame_mask,
-    offset: now - (@frame & frame_mask),
-  }
+pub inline fn Counters.is_settled(self) -> Bool { @stale.is_empty() }
 
-  first_marked = @in_doubt.size
-  for at in Int(start)..Int(end) by 64 {
-    @in_doubt.add_bits(marked_from(@marks, at, end), u32(at), 1)
-  }
-
-  if is_clearing {
-    @banked[start..end].fill(0)
-    for id in @in_doubt.items()[first_marked..] { @counts[id].since = now }
-  }
-}
-
-// Starts and stops counts. Each entry is twice a count's id, plus one if it stops. Switching one
-// back in the same frame undoes it, and a streak is only broken if its clock moves while it's
-// stopped.
-pub fn Counters.switch(edit self, entries: [u32]) {
-  (frame, clocks) = (@frame, @clocks[..])
-  edit counts = @counts[..]
-  edit banked = @banked[..counts.size]
-  edit marks = @marks[..counts.size]
-  frames_left = epoch_size - (frame & (epoch_size - 1))
-  @in_doubt.add_chosen(entries, entry => {
-    id = entry >> 1
-    stopping = -Int(entry & 1)  // All ones, or zero.
-    edit count = counts[id]
-    clock = clocks[count.group]
-    now = clock.time(frame)
-    elapsed = now - count.since
-    count.since = now
-    kept = stopping | -Int((clock.group.kind == :tally) | (elapsed == 0))
-    value = (banked[id] + (elapsed & stopping)) & kept
-    banked[id] = value
-
-    // This frame is the first of those that it still needs.
-    needed = min(count.next - value, longest_sleep)
-    at_target = marks[id] & at_target_bit
-    marks[id] = at_target | ((running_bit | epoch_of(frame + needed - 1)) & u8.wrap(~stopping))
-    ((at_target != 0) | ((stopping == 0) & (needed <= frames_left)), id)
+// Follows the logic's sinks, and sets the wires of the targets that have been reached or lost. It
+// can be called again in the same frame, and then only the last answers count.
+pub simd fn Counters.settle(edit self, edit logic: Logic) {
+  logic.sinks.take_touched_rows(edit @touched)
+  @stale.add_chosen(@touched.items(), index => {
+    holding = logic.sinks.row(index)
+    (replace(edit @rows[index].holding, holding) != holding, index)
   })
+
+  @touched.clear()
+  while not @stale.is_empty() {
+    @update_stale_rows()
+    swap(edit @stale, edit @touched)
+    for position in 0..@stale.size { @follow_targets(@stale.items()[position], edit logic) }
+  }
 }
 
-pub inline fn Counters.needs_review(self) -> Bool { not @in_doubt.is_empty() }
+// Moves the rows that have a count outside its bounds to `touched`, and drops the others.
+inline fn Counters.update_stale_rows(edit self) {
+  frame = @frame
+  edit rows = @rows[..]
+  edit alarms = @alarms[..rows.size]
+  var next_alarm = @next_alarm
+  for index in @stale.items() {
+    edit row = rows[index]
+    before = row.motion.apply_to_all(row.values, row.frames_until(frame - 1))
+    motion = Motion.new(row.holding, row.paused, row.fresh, row.streaks)
+    now = motion.apply_to_all(before, 1)
+    for lane in 0..row_size { row.values[lane] = before[lane] }
+    (row.since, row.motion) = (frame - 1, motion)
 
-// Sets the wires of the targets that may have been reached or lost, and sets new alarms.
-pub fn Counters.review(edit self, edit logic: Logic) {
-  for id in @in_doubt.items() {
+    climbing = motion.counted & ~motion.cleared
+    var gaps = [u16(0); row_size], least_gap = full
+    for lane in 0..row_size {
+      gaps[lane] = if has_bit(climbing, lane) { row.ceilings[lane] -% now[lane] } else { full }
+    }
+
+    for lane in 0..row_size { least_gap = min(least_gap, gaps[lane]) }
+    alarms[index] = frame + least_gap
+    next_alarm = min(next_alarm, frame + least_gap)
+    if row.out_of_bounds(now) != 0 { @touched.add(index) }
+  }
+
+  @stale.clear()
+  @next_alarm = next_alarm
+}
+
+inline fn Row.out_of_bounds(self, now: Lanes) -> u32 {
+  masks.bitmask_x32(lane => now[lane] >= @ceilings[lane])
+    | masks.bitmask_x32(lane => now[lane] < @floors[lane])
+}
+
+simd fn Counters.follow_targets(edit self, index: u32, edit logic: Logic) {
+  hint.no_inline()
+  var lanes = @rows[index].out_of_bounds(@rows[index].motion.apply_to_all(@rows[index].values, 1))
+  while lanes != 0 {
+    lane = lanes.trailing_zeros()
+    lanes &= lanes - 1
+    id = index * row_size + u32(lane)
+    if @in_lane(id) == half { _ = @excess.swap_remove(id) }
+    if @in_lane(id) == full {
+      @rows[index].values[lane] -= spill
+      @excess.get_or_insert(id, 0) += spill
+    }
+
+    own = Span { start: @first_targets[id], end: @first_targets[id + 1] }
     value = @value(id)
-    edit count = @counts[id]
-    edit mark = @marks[id]
-    if value >= count.next or (mark & at_target_bit) != 0 {
-      own = Span { start: @first_targets[id], end: @first_targets[id + 1] }
-      pass_targets(edit count.passed, value, @targets, own, edit logic)
-      count.next = if count.passed < own.end { @targets[count.passed].number } else { no_target }
-
-      // A streak that has just lost its target gets it back if a pause begins later in this frame.
-      if count.passed > own.start {
-        mark |= at_target_bit
-      } else if @banked[id] < count.next or count.since != @clocks[count.group].time(@frame) {
-        mark &= ~at_target_bit
-      }
-    }
-
-    if mark < running_bit { continue }
-    is_rising = @clocks[count.group].frame_mask != 0
-    due = @frame + (if is_rising { min(count.next - value, longest_sleep) } else { longest_sleep })
-    mark = (mark & ~epoch_bits) | epoch_of(due)
-    if epoch_of(due) == epoch_of(@frame) { @alarms[due & (epoch_size - 1)].push(id) }
-  }
-
-  @in_doubt.clear()
-}
-
-// Gives every count a new value. The game hasn't played this frame, so each group is left paused,
-// and needs `set_scope` on the next one.
-pub inline fn Counters.restore(edit self, value_of: fn(u32) -> Size) {
-  for edit clock in @clocks { clock = GroupClock { group: clock.group } }
-  edit banked = @banked[..@counts.size]
-  marks = @marks[..@counts.size]
-  for id, edit count in @counts {
-    value = value_of(u32(id))
-    banked[id] = value
-    count.since = 0
-    if (value >= count.next) | ((marks[id] & at_target_bit) != 0) { @in_doubt.add(u32(id)) }
+    pass_targets(edit @passed[id], value, @targets, own, edit logic)
+    @set_bounds(id, @in_lane(id))
   }
 }
 
-const narrow_limit = 0xffff
+// A count is looked at when it leaves the gap between two targets, or its half of the lane.
+fn Counters.set_bounds(edit self, id: u32, in_lane: u16) {
+  (passed, excess) = (@passed[id], @excess_of(id, in_lane))
+  var floor = if in_lane < half { 0 } else { Int(half) }
+  var ceiling = Int(if in_lane < half { half } else { full })
+  if passed > @first_targets[id] { floor = max(floor, @targets[passed - 1].number - excess) }
+  if passed < @first_targets[id + 1] { ceiling = min(ceiling, @targets[passed].number - excess) }
+  edit row = @rows[id / row_size]
+  row.floors[id % row_size] = u16(floor)
+  row.ceilings[id % row_size] = u16(ceiling)
+}
 
-pub fn Counters.saved_size(self) -> Int { 2 * @counts.size + 8 * @wide.size }
+const saved_row_size = 2 * row_size
 
-// Writes two bytes for each count, and then eight for each wide one. `out` has to be zeros.
+pub fn Counters.saved_size(self) -> Int { saved_row_size * @rows.size }
+
+// Writes two bytes for each lane.
 pub simd fn Counters.save(self, edit out: [u8]) {
-  require out.size == @saved_size()
+  for index, row in @rows {
+    now = row.motion.apply_to_all(row.values, row.frames_until(@frame))
+    edit part = out[index * saved_row_size..(index + 1) * saved_row_size]
+    for lane in 0..row_size { part.store_le16(2 * lane, now[lane]) }
+  }
+}
 
-  // A tally that has stopped is what it banked. Such a streak is zero, unless it's paused.
-  for clock in @clocks {
-    Span { start, end } = clock.group.counts
-    if clock.group.kind == :tally {
-      narrow(@banked[start..end], edit out[2 * Int(start)..2 * Int(end)])
-    } else if clock.is_paused {
-      for id in start..end { @save_one(id, edit out) }
+// The counts that `save` has no room for.
+pub fn Counters.large_counts(self) -> List<(u32, Int)> {
+  @excess.keys().map(id => (id, @value(id)))
+}
+
+// No real count comes near this many frames, which is 500 years of play.
+const longest_play = 1 << 40
+
+pub fn Counters.could_have(self, id: u32, value: Int) -> Bool {
+  id < @size() and 0 <= value < longest_play
+}
+
+pub simd fn Counters.could_have_saved(self, saved: [u8]) -> Bool {
+  if saved.size != @saved_size() { return false }
+  var largest: u16 = 0
+  for lane in 0..saved.size / 2 { largest = max(largest, saved.load_le16(2 * lane)) }
+  largest < full and saved[2 * @size()..].all(spare => spare == 0)
+}
+
+// Gives each count its value in `others`, or else in `saved`. The game hasn't played this frame, so
+// each group is left paused, and needs `set_scope` on the next one.
+pub simd fn Counters.load(edit self, saved: [u8], others: [(u32, Int)]) {
+  for index, edit row in @rows {
+    part = saved[index * saved_row_size..(index + 1) * saved_row_size]
+    for lane in 0..row_size { row.values[lane] = part.load_le16(2 * lane) }
+    (row.since, row.motion, row.paused, row.fresh) = (@frame - 1, Motion {}, u32.max_value(), 0)
+    @stale.add(u32(index))
+  }
+
+  @excess.clear()
+  for (id, value) in others {
+    in_lane = min(value, Int(full) - 1)
+    @rows[id / row_size].values[id % row_size] = u16(in_lane)
+    if value > in_lane { @excess[id] = value - in_lane }
+  }
+
+  // The bounds in the upper half of a lane were worked out with the old excess.
+  for edit row in @rows {
+    for lane in 0..row_size {
+      row.ceilings[lane] = if row.floors[lane] >= half { 0 } else { row.ceilings[lane] }
     }
   }
-
-  var running = Queue.new()
-  for start in 0..@counts.size by 64 {
-    row = row_at(@marks, start)
-    running.add_bits(masks.bitmask_x64(lane => row[lane] >= running_bit), u32(start), 1)
-  }
-
-  for id in running.items() { @save_one(id, edit out) }
-  for index, id in @wide {
-    out.store_le64(2 * @counts.size + 8 * index, u64(@value(id)))
-  }
-}
-
-inline fn Counters.save_one(self, id: u32, edit out: [u8]) {
-  out.store_le16(2 * Int(id), u16(min(@value(id), narrow_limit)))
-}
-
-inline fn narrow(values: [Int], edit out: [u8]) {
-  require out.size == 2 * values.size
-
-  for index, value in values { out.store_le16(2 * index, u16(min(value, narrow_limit))) }
-}
-
-// Whether `save` could have written these bytes.
-pub fn Counters.can_load(self, saved: [u8]) -> Bool {
-  saved.size == @saved_size()
-    and saved[2 * @counts.size..].chunks(8).all(wide => wide.load_le64(0) <= u64(Size.largest()))
-}
-
-// Does what `restore` does, from what `save` wrote.
-pub fn Counters.load(edit self, saved: [u8]) {
-  @restore(id => saved.load_le16(2 * Int(id)))
-  for index, id in @wide {
-    @banked[id] = Int(saved.load_le64(2 * @counts.size + 8 * index))
-    @in_doubt.add(id)
-  }
-}
-
-// A bit for each of up to 64 counts that's running or at a target.
-inline fn marked_from(marks: [u8], start: Int, end: Int) -> u64 {
-  row = row_at(marks, start)
-  masks.bitmask_x64(lane => row[lane] != 0) & (u64.max_value() >> max(64 - (end - start), 0))
-}
-
-inline fn row_at(marks: [u8], start: Int) -> [u8; 64] {
-  part = marks[start..start + 64]
-  var row = [u8(0); 64]
-  for lane in 0..64 { row[lane] = part[lane] }
-  row
 }

@@ -1,7 +1,7 @@
 // Shares a program's nodes out among the parts of a circuit, and leaves out those that nothing
 // reads.
 import ./count { Kind }
-import ./counters { Group, Plan }
+import ./counters { Plan }
 import ./fields { Question, Source }
 import ./logic { Netlist, first_gate, max_inputs }
 import ./numbers { Definition, Formula }
@@ -37,8 +37,9 @@ const most_questions = 4
 pub fn Layout.new(source: Program, roots: [Signal]) -> Layout {
   readers = count_readers(source, roots)
   var layout = Layout { homes: List.filled(source.nodes.size, Home.unused) }
-  counts = layout.place_counts(source, readers)
-  gates = layout.place_gates(source, readers)
+  areas = areas_of(source, readers)
+  counts = layout.place_counts(source, readers, areas)
+  gates = layout.place_gates(source, readers, areas)
   layout.place_the_rest(source, readers)
   layout.connect_counts(source, counts)
   layout.connect_gates(source, gates)
@@ -99,7 +100,12 @@ fn is_simple_change(source: Program, index: Int, readers: Readers) -> Bool {
 // `parts` has the inputs of a conjunction that only this count reads, which then needs no wire.
 data PlacedCount { node: u32, kind: Kind, scope: Scope, holds: Signal, parts: Span?, order: Int }
 
-fn Layout.place_counts(edit self, source: Program, readers: [Readers]) -> List<PlacedCount> {
+fn Layout.place_counts(
+  edit self,
+  source: Program,
+  readers: [Readers],
+  areas: [u16],
+) -> List<PlacedCount> {
   var counts = List<PlacedCount>()
   for index, node in source.nodes {
     :count(kind, holds, scope) = node else continue
@@ -117,9 +123,10 @@ fn Layout.place_counts(edit self, source: Program, readers: [Readers]) -> List<P
     counts.push(count)
   }
 
+  counts.sort_by_int(count => areas[count.holds.node()])
   counts.sort_by_int(count => count.order)
   counts.sort_by_int(count => u32(count.scope.is_paused))
-  counts.sort_by_int(count => (Int(count.kind) << 32) + u32(count.scope.is_fresh))
+  counts.sort_by_int(count => u32(count.scope.is_fresh))
   for id, count in counts {
     @homes[count.node] = :count(u32(id))
     if count.parts is not none { @homes[count.holds.node()] = :count(u32(id)) }
@@ -130,7 +137,12 @@ fn Layout.place_counts(edit self, source: Program, readers: [Readers]) -> List<P
 
 data PlacedGate { node: u32, parts: Span, order: Int }
 
-fn Layout.place_gates(edit self, source: Program, readers: [Readers]) -> List<PlacedGate> {
+fn Layout.place_gates(
+  edit self,
+  source: Program,
+  readers: [Readers],
+  areas: [u16],
+) -> List<PlacedGate> {
   var gates = List<PlacedGate>(), helpers = 0
   for index, node in source.nodes {
     :conjunction(parts) = node else continue
@@ -140,6 +152,7 @@ fn Layout.place_gates(edit self, source: Program, readers: [Readers]) -> List<Pl
     helpers += (inputs.size - 2) / (max_inputs - 1)
   }
 
+  gates.sort_by_int(gate => areas[gate.node])
   gates.sort_by_int(gate => gate.order)
   for index, gate in gates { @homes[gate.node] = :wire(u32(first_gate + index)) }
   @netlist.wire_count = first_gate + gates.size + helpers
@@ -155,8 +168,30 @@ inline fn order_of(inputs: [Signal], readers: [Readers]) -> Int {
     (first, second) = (max(first, rank), max(second, min(first, rank)))
   }
 
+  if (first >> 32) < logic.shortest_stretch { return 0 }
   is_second_popular = (second >> 32) >= 256
   (Int(u32.wrap(first)) << 31) ^ (Int(u32.wrap(second)) * Int(is_second_popular))
+}
+
+// Conditions in nearby areas tend to flip together, or soon after each other. A comparison's area
+// goes by its value and its number, and a conjunction's is that of its least popular part.
+fn areas_of(source: Program, readers: [Readers]) -> List<u16> {
+  var areas = List.filled(source.nodes.size, u16(0))
+  for index, node in source.nodes {
+    if node is :equal(input, number) | :minimum(input, number) {
+      areas[index] = u16.wrap(Int(input.node()) << 8) +% u16.wrap(number)
+    } else if node is :conjunction(parts) {
+      var rarest = u64.max_value()
+      for part in parts.of(source.inputs) {
+        rarest =
+          min(rarest, (u64(readers[part.node()].others.bit_width() / 2) << 16) | areas[part.node()])
+      }
+
+      areas[index] = u16.wrap(rarest)
+    }
+  }
+
+  areas
 }
 
 fn Layout.place_the_rest(edit self, source: Program, readers: [Readers]) {
@@ -194,13 +229,13 @@ fn Layout.add_number(edit self, formula: Formula) -> u32 {
 
 fn Layout.connect_counts(edit self, source: Program, counts: [PlacedCount]) {
   for id, count in counts {
-    if id == 0 or count.kind != counts[id - 1].kind or count.scope != counts[id - 1].scope {
+    if id == 0 or count.scope != counts[id - 1].scope {
       Scope { is_paused, is_fresh } = count.scope
       @scopes.push(Scope { is_paused: @wire_of(is_paused), is_fresh: @wire_of(is_fresh) })
-      @plan.groups.push(Group { kind: count.kind, counts: Span {} })
+      @plan.groups.push(Span {})
     }
 
-    @plan.groups[@plan.groups.size - 1].counts.extend_to(id)
+    @plan.groups[@plan.groups.size - 1].extend_to(id)
     inputs = if count.parts is some(parts) {
       @add_inputs(parts.of(source.inputs))
     } else {
@@ -210,7 +245,7 @@ fn Layout.connect_counts(edit self, source: Program, counts: [PlacedCount]) {
     @netlist.sinks.push(inputs)
   }
 
-  @plan.limits = List.filled(counts.size, 0)
+  @plan.kinds = counts.map(count => count.kind)
 }
 
 // A gate with too many inputs hands some to a helper gate, which becomes its last input.
@@ -249,7 +284,6 @@ fn Layout.connect_comparisons(edit self, source: Program) {
       else => continue
     }
 
-    if input is :count(id) { @plan.limits[id] = max(@plan.limits[id], number) }
     :wire(wire) = @homes[index] else continue
     question = Question {
       number,
@@ -285,9 +319,9 @@ fn Layout.connect_comparisons(edit self, source: Program) {
   }
 
   @plan.targets = sort_targets(edit of_counts)
-  @plan.first_targets = List.filled(@plan.limits.size + 1, u32(0))
+  @plan.first_targets = List.filled(@plan.kinds.size + 1, u32(0))
   for comparison in of_counts { @plan.first_targets[comparison.owner + 1] += 1 }
-  for id in 0..@plan.limits.size { @plan.first_targets[id + 1] += @plan.first_targets[id] }
+  for id in 0..@plan.kinds.size { @plan.first_targets[id + 1] += @plan.first_targets[id] }
 }
 
 fn sort_targets(edit comparisons: [Comparison]) -> List<Target> {

@@ -13,7 +13,7 @@ pub const first_gate = 1
 
 pub const max_inputs = 255
 
-// A sink is a gate with no wire, whose changes go to the owner. A gate's Span is in `inputs`.
+// A sink is a gate with no wire, which the owner reads. A gate's Span is in `inputs`.
 pub data Netlist {
   wire_count: Size = first_gate,
   inputs: List<Signal> = [],
@@ -31,7 +31,7 @@ pub type Logic {
   edges: List<u32>,
   stretches: List<Stretch>,
   gates: Gates,
-  pub sinks: Gates,
+  pub sinks: Sinks,
 
   // The signals that have come on in this frame, and how many of them have been passed on.
   flips: Queue = Queue.new(),
@@ -52,13 +52,18 @@ data Fan { gates: u32, sinks: u32, notices: u32, stretches: u32 }
 // Edges to gates that are next to each other, which are applied 64 at a time.
 data Stretch { first_edge: u32, size: u32, is_to_sinks: Bool }
 
-const shortest_stretch = 12
+pub const shortest_stretch = 16
 
 // The queues hold twice a gate's number, plus one if the input, or the gate, has gone off.
-pub type Gates {
+type Gates { inputs_off: List<u8>, arriving: Queue = Queue.new(), switched: Queue = Queue.new() }
+
+// The owner reads the sinks in rows of this many.
+pub const row_size = 32
+
+pub type Sinks {
   inputs_off: List<u8>,
   arriving: Queue = Queue.new(),
-  pub switched: Queue = Queue.new(),
+  is_touched: List<u8>,  // 1 for each row that an edge has reached.
 }
 
 // Every wire that isn't a gate's starts off. Gates that share a busy input should be next to each
@@ -69,8 +74,8 @@ pub fn Logic.new(netlist: Netlist) -> Logic {
     fans: [],
     edges: [],
     stretches: [],
-    gates: Gates.new(first_gate, netlist.gates, netlist.inputs),
-    sinks: Gates.new(0, netlist.sinks, netlist.inputs),
+    gates: Gates.new(netlist),
+    sinks: Sinks.new(netlist),
   }
 
   logic.lay_out_edges(netlist)
@@ -172,8 +177,12 @@ inline fn Logic.spread_flips(edit self) {
   for signal in flips {
     for index in fans[signal >> 1].stretches..fans[(signal >> 1) + 1].stretches {
       stretch = @stretches[index]
-      edit readers = if stretch.is_to_sinks { @sinks } else { @gates }
-      readers.apply_stretch(stretch.first_edge ^ (signal & 1), stretch.size)
+      first_entry = stretch.first_edge ^ (signal & 1)
+      if stretch.is_to_sinks {
+        @sinks.apply_stretch(first_entry, stretch.size)
+      } else {
+        @gates.apply_stretch(first_entry, stretch.size)
+      }
     }
   }
 }
@@ -188,17 +197,20 @@ inline fn Logic.flip_switched_gates(edit self) {
   @gates.switched.clear()
 }
 
-fn Gates.new(first: Size, gates: [Span], inputs: [Signal]) -> Gates {
-  // A stretch can read a whole vector from the last gate.
-  var all = Gates { inputs_off: List.filled(first + gates.size + 64, u8(0)) }
+// At first every wire is off. A stretch can read a whole vector from the last gate.
+fn count_inputs_off(first: Size, gates: [Span], inputs: [Signal]) -> List<u8> {
+  var inputs_off = List.filled(first + gates.size + 64, u8(1))
   for index, gate in gates {
-    var inputs_off = 0
-    for input in gate.of(inputs) { inputs_off += 1 - input.inversion() }
-    all.inputs_off[first + index] = u8(inputs_off)
-    all.switched.add_if(inputs_off == 0, u32(2 * (first + index)))
+    inputs_off[first + index] = u8(gate.of(inputs).sum(input => 1 - input.inversion()))
   }
 
-  all
+  inputs_off
+}
+
+fn Gates.new(netlist: Netlist) -> Gates {
+  var gates = Gates { inputs_off: count_inputs_off(first_gate, netlist.gates, netlist.inputs) }
+  for wire, count in gates.inputs_off { gates.switched.add_if(count == 0, u32(2 * wire)) }
+  gates
 }
 
 inline fn Gates.apply_arriving(edit self) {
@@ -215,26 +227,71 @@ inline fn Gates.apply_arriving(edit self) {
 
 simd fn Gates.apply_stretch(edit self, first_entry: u32, size: u32) {
   hint.no_inline()
-  went_off = (first_entry & 1) == 1
-  step: u8 = if went_off { 1 } else { 255 }  // Adding 255 to a byte takes one away.
-  switches_at: u8 = if went_off { 0 } else { 1 }
+  switches_at = u8(1 - (first_entry & 1))
   for done in 0..Int(size) by 64 {
-    start = Int(first_entry >> 1) + done
-    lanes = min(size - done, 64)
-    edit counters = @inputs_off[start..start + 64]
-    used = lane_masks[64 - lanes..128 - lanes]
-    var row = [u8(0); 64]
-    for lane in 0..64 { row[lane] = counters[lane] }
-    switching = masks.bitmask_x64(lane => row[lane] == switches_at)
-    for lane in 0..64 { row[lane] = row[lane] +% (step & used[lane]) }
-    for lane in 0..64 { counters[lane] = row[lane] }
-    @switched.add_bits(
-      switching & (u64.max_value() >> (64 - lanes)),
-      first_entry + u32(2 * done),
-      2,
-    )
+    (entry, lanes) = (first_entry + u32(2 * done), min(size - done, 64))
+    before = apply_to_neighbors(edit @inputs_off, entry, lanes)
+    switching = masks.bitmask_x64(lane => before[lane] == switches_at)
+    @switched.add_bits(switching & (u64.max_value() >> (64 - lanes)), entry, 2)
   }
 }
+
+fn Sinks.new(netlist: Netlist) -> Sinks {
+  rows = netlist.sinks.size.ceil_div(row_size)
+  Sinks {
+    inputs_off: count_inputs_off(0, netlist.sinks, netlist.inputs),
+    is_touched: List.filled_by(rows.round_up(64), row => u8(Int(row < rows))),
+  }
+}
+
+// A bit for each sink in a row that's on.
+pub inline fn Sinks.row(self, index: u32) -> u32 {
+  row = @inputs_off[Int(index) * row_size..(Int(index) + 1) * row_size]
+  masks.bitmask_x32(lane => row[lane] == 0)
+}
+
+// Adds the rows that may have changed since the last call.
+pub inline fn Sinks.take_touched_rows(edit self, edit rows: Queue) {
+  for first in 0..@is_touched.size by 64 {
+    edit part = @is_touched[first..first + 64]
+    rows.add_bits(masks.bitmask_x64(lane => part[lane] != 0), u32(first), 1)
+    for lane in 0..64 { part[lane] = 0 }
+  }
+}
+
+inline fn Sinks.apply_arriving(edit self) {
+  edit inputs_off = @inputs_off[..]
+  edit is_touched = @is_touched[..]
+  for entry in @arriving.items() {
+    inputs_off[entry >> 1] = inputs_off[entry >> 1] +% step_for(entry)
+    is_touched[entry / (2 * row_size)] = 1
+  }
+
+  @arriving.clear()
+}
+
+inline fn Sinks.apply_stretch(edit self, first_entry: u32, size: u32) {
+  for done in 0..Int(size) by 64 {
+    (entry, lanes) = (first_entry + u32(2 * done), min(size - done, 64))
+    _ = apply_to_neighbors(edit @inputs_off, entry, lanes)
+    for lane in [0, lanes >> 1, lanes - 1] { @is_touched[u32((entry >> 1) + lane) / row_size] = 1 }
+  }
+}
+
+// Applies an entry to its gate and the next few, and returns what 64 of them were before.
+inline fn apply_to_neighbors(edit inputs_off: [u8], entry: u32, lanes: Int) -> [u8; 64] {
+  edit counters = inputs_off[Int(entry >> 1)..Int(entry >> 1) + 64]
+  used = lane_masks[64 - lanes..128 - lanes]
+  var before = [u8(0); 64], after = [u8(0); 64]
+  for lane in 0..64 { before[lane] = counters[lane] }
+  step = step_for(entry)
+  for lane in 0..64 { after[lane] = before[lane] +% (step & used[lane]) }
+  for lane in 0..64 { counters[lane] = after[lane] }
+  before
+}
+
+// 1 or 255, which takes one away when it's added to a byte.
+inline fn step_for(entry: u32) -> u8 { u8.wrap(2 * Int(entry & 1) - 1) }
 
 const lane_masks: List<u8> = List.filled(64, u8(255)) + List.filled(64, u8(0))
 

@@ -40,9 +40,13 @@ test "each gate and sink is on when all its inputs are, and each flip is noticed
     }
 
     logic.settle()
-    for entry in logic.sinks.switched.items() {
-      expect sinks_on[entry / 2] == (entry % 2 == 1)
-      sinks_on[entry / 2] = entry % 2 == 0
+    var rows = Queue.new()
+    logic.sinks.take_touched_rows(edit rows)
+    for index, edit is_on in sinks_on {
+      row = u32(index / row_size)
+      if rows.items().has(row) {
+        is_on = ((logic.sinks.row(row) >> (index % row_size)) & 1) == 1
+      }
     }
 
     noticed = Set.of(logic.notices.items())
@@ -55,7 +59,6 @@ test "each gate and sink is on when all its inputs are, and each flip is noticed
       gates_on[index] = is_on
     }
 
-    logic.sinks.switched.clear()
     logic.notices.clear()
     logic.next_frame()
   }
