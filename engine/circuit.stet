@@ -86,7 +86,7 @@ pub fn Circuit.new(edit wired: Wired, memory: [u8]) -> (Circuit, List<Home>) {
 
   var gates = Logic.new(parts.netlist)
   var circuit = Circuit {
-    fields: Fields.new(parts.sources, take parts.questions, levels, edit gates),
+    fields: Fields.new(memory.size, parts.sources, take parts.questions, levels, edit gates),
     numbers: Numbers.new(parts.definitions, take parts.targets, edit gates),
     logic: gates,
     counters: Counters.new(take parts.plan),

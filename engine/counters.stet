@@ -30,7 +30,7 @@ pub type Counters {
   passed: List<u32>,  // The position of each count's first target that's off.
   excess: Map<u32, Size> = Map(),
 
-  alarms: List<Int>,    // The frame on which each row has to be updated.
+  alarms: List<u16>,    // The low bits of the frame on which each row has to be updated.
   next_alarm: Int = 0,  // No alarm is earlier than this.
   touched: Queue = Queue.new(),
   stale: Queue = Queue.new(),
@@ -89,7 +89,7 @@ inline fn Motion.apply_to_all(self, values: Lanes, frames: u16) -> Lanes {
   }
 
   for lane in 0..row_size {
-    moved[lane] = moved[lane] +% (if has_bit(@counted, lane) { steps[lane] } else { 0 })
+    moved[lane] = moved[lane] + (if has_bit(@counted, lane) { steps[lane] } else { 0 })
   }
 
   moved
@@ -109,7 +109,7 @@ pub fn Counters.new(take plan: Plan) -> Counters {
     passed: copy plan.first_targets[..plan.kinds.size],
     first_targets: take plan.first_targets,
     targets: take plan.targets,
-    alarms: List.filled(row_count, 0),
+    alarms: List.filled(row_count, u16(0)),
   }
 
   for id, kind in plan.kinds {
@@ -141,13 +141,17 @@ pub inline fn Counters.next_frame(edit self) {
   if @frame >= @next_alarm { @ring_alarms() }
 }
 
-fn Counters.ring_alarms(edit self) {
-  var next = Int.max_value()
-  for index, alarm in @alarms {
-    if alarm <= @frame { @stale.add(u32(index)) } else { next = min(next, alarm) }
-  }
+simd fn Counters.ring_alarms(edit self) {
+  now = u16.wrap(@frame)
+  var shortest_wait = full
+  for alarm in @alarms { shortest_wait = min(shortest_wait, alarm -% now -% 1) }
 
-  @next_alarm = next
+  @next_alarm = @frame + shortest_wait + 1
+  var index = 0
+  while @alarms[index..].find_unit(now) is some(offset) {
+    @stale.add(u32(index + offset))
+    index += offset + 1
+  }
 }
 
 pub inline fn Counters.set_scope(edit self, group: u32, is_paused: Bool, is_fresh: Bool) {
@@ -207,7 +211,7 @@ inline fn Counters.update_stale_rows(edit self) {
     }
 
     for lane in 0..row_size { least_gap = min(least_gap, gaps[lane]) }
-    alarms[index] = frame + least_gap
+    alarms[index] = u16.wrap(frame + least_gap)
     next_alarm = min(next_alarm, frame + least_gap)
     if row.out_of_bounds(now) != 0 { @touched.add(index) }
   }

@@ -87,6 +87,6 @@ test "a running count is seldom updated, and starts again with no excess" {
     }
   }
 
-  // Once to begin, and then for each later target and each spill.
-  expect updates == 1 + 2 * (7 + 1)
+  // Once for each target after the first, and once for each spill.
+  expect updates == 2 * (7 + 1)
 }

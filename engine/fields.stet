@@ -46,17 +46,29 @@ fn Stage.new(take found: Scenes) -> Stage {
   Stage { selector: take found.selector, sleepers }
 }
 
-data Field { source: Source, place: Place, value: Int = 0, change: Int = 0 }
+data Field {
+  source: Source,
+  place: Place,
+  is_asked_about_change: Bool,
+  value: Int = 0,
+  change: Int = 0,
+}
 
 // Every field starts at zero.
 pub fn Fields.new(
+  memory_size: Size,
   sources: [Source],
   take questions: List<Question>,
   take found: Scenes?,
   edit logic: Logic,
 ) -> Fields {
-  (copied, places) = Mirror.new(sources.map(source => source.bits))
-  fields = List.filled_by(sources.size, id => Field { source: sources[id], place: places[id] })
+  (copied, places) = Mirror.new(sources.map(source => source.bits), memory_size)
+  fields = List.filled_by(sources.size, id => Field {
+    source: sources[id],
+    place: places[id],
+    is_asked_about_change: sources[id].questions.of(questions).any(each => each.is_about_change),
+  })
+
   for field in fields { field.answer(questions, edit logic) }
   Fields { mirror: copied, fields, questions, stage: found.map(each => Stage.new(each)) }
 }
@@ -132,7 +144,8 @@ fn Fields.change_scene(edit self, level: Int, edit numbers: Numbers, edit logic:
 
 pub inline fn Fields.advance(edit self, memory: [u8], edit numbers: Numbers, edit logic: Logic) {
   @forget_changes(edit logic)
-  @read_changes(memory)
+  if not @mirror.refresh(memory) { return }
+  @read_changes()
   @pass_on_changes(edit numbers, edit logic)
 }
 
@@ -145,14 +158,15 @@ pub fn Fields.jump(edit self, memory: [u8], edit numbers: Numbers, edit logic: L
     @touched.add_chosen(stage.sleepers, sleeper => (true, sleeper.field))
   }
 
-  @read_changes(memory)
+  _ = @mirror.refresh(memory)
+  @read_changes()
   for id in @moved.items() { @fields[id].change = 0 }
   @pass_on_changes(edit numbers, edit logic)
   @moved.clear()
 }
 
-simd fn Fields.read_changes(edit self, memory: [u8]) {
-  @mirror.refresh(memory, edit @touched)
+simd fn Fields.read_changes(edit self) {
+  @mirror.take_touched(edit @touched)
   edit fields = @fields[..]
   @moved.add_chosen(@touched.items(), id => {
     edit field = fields[id]
@@ -175,12 +189,13 @@ inline fn Field.pass_on(self, questions: [Question], edit numbers: Numbers, edit
 }
 
 inline fn Fields.forget_changes(edit self, edit logic: Logic) {
-  for id in @moved.items() {
-    edit field = @fields[id]
-    field.change = 0
-    field.answer(@questions, edit logic)
-  }
+  edit fields = @fields[..]
+  @moved.retain(id => {
+    fields[id].change = 0
+    fields[id].is_asked_about_change
+  })
 
+  for id in @moved.items() { fields[id].answer(@questions, edit logic) }
   @moved.clear()
 }
 

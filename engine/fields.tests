@@ -26,7 +26,7 @@ test "fields have their plain values and changes, wherever they lie in memory" (
   })
 
   var logic = Logic.new(Netlist { wire_count: 21 })
-  var fields = Fields.new(sources, has_increased, none, edit logic)
+  var fields = Fields.new(memory.size, sources, has_increased, none, edit logic)
   var numbers = Numbers.new([], [], edit logic)
   for _ in 0..20 {
     before = copy memory

@@ -168,7 +168,7 @@ inline fn order_of(inputs: [Signal], readers: [Readers]) -> Int {
     (first, second) = (max(first, rank), max(second, min(first, rank)))
   }
 
-  if (first >> 32) < logic.shortest_stretch { return 0 }
+  if (first >> 32) < 2 * logic.shortest_stretch { return 0 }
   is_second_popular = (second >> 32) >= 256
   (Int(u32.wrap(first)) << 31) ^ (Int(u32.wrap(second)) * Int(is_second_popular))
 }

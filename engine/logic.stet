@@ -52,7 +52,7 @@ data Fan { gates: u32, sinks: u32, notices: u32, stretches: u32 }
 // Edges to gates that are next to each other, which are applied 64 at a time.
 data Stretch { first_edge: u32, size: u32, is_to_sinks: Bool }
 
-pub const shortest_stretch = 16
+pub const shortest_stretch = 8
 
 // The queues hold twice a gate's number, plus one if the input, or the gate, has gone off.
 type Gates { inputs_off: List<u8>, arriving: Queue = Queue.new(), switched: Queue = Queue.new() }
@@ -263,7 +263,7 @@ inline fn Sinks.apply_arriving(edit self) {
   edit inputs_off = @inputs_off[..]
   edit is_touched = @is_touched[..]
   for entry in @arriving.items() {
-    inputs_off[entry >> 1] = inputs_off[entry >> 1] +% step_for(entry)
+    inputs_off[entry >> 1] = u8(inputs_off[entry >> 1] + 2 * Int(entry & 1) - 1)
     is_touched[entry / (2 * row_size)] = 1
   }
 

@@ -4,7 +4,7 @@ import hint
 import ./program { Span }
 
 // `add_runs` copies this many at a time, so its source needs this many spare items at its end.
-pub const stride = 16
+pub const stride = 8
 
 pub type Queue { room: List<u32> = [], pub readonly size: Size = 0 }
 
