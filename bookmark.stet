@@ -7,7 +7,7 @@ import crc
 import ./engine/circuit { Circuit, History }
 import ./engine/id_table { mix }
 import ./engine/layout { Home }
-import ./engine/program { Program }
+import ./engine/listing { Listing }
 import ./flags { Flags }
 import ./run { Timer }
 
@@ -21,18 +21,17 @@ Head is Bytes
 const checksum_size = 8
 
 // Identifies a set of compiled conditions and their layout. A bookmark means nothing to any other.
-pub fn fingerprint(source: Program, homes: [Home]) -> u64 {
-  var hash = u64(0)
-  for index, node in source.nodes {
-    id = match homes[index] {
+pub fn fingerprint(listed: Listing, homes: [Home]) -> u64 {
+  var hash = crc.crc64(0, listed.bytes)
+  for home in homes {
+    id = match home {
       :wire(id) | :count(id) | :number(id) | :field(id) | :change_of_field(id) => id
       :unused => u32.max_value()
     }
 
-    hash = mix(hash, node.hash() +% u64(id))
+    hash = mix(hash, id)
   }
 
-  for input in source.inputs { hash = mix(hash, u32(input)) }
   hash
 }
 

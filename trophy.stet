@@ -6,6 +6,7 @@ import ./bookmark { Contents }
 import ./challenge { status_after }
 import ./condition { Field }
 import ./engine/circuit { Circuit }
+import ./engine/listing { Listing }
 import ./engine/wiring { Refusal }
 import ./flags { Flags }
 import ./old_bookmark
@@ -87,7 +88,7 @@ pub fn Cartridge.new(memory: [u8], challenges: [Challenge], runs: [Run] = []) ->
     fail problem_with(refusal)
   }
 
-  compiled_size = wired.program.nodes.size
+  listed = Listing.new(wired)  // This comes first, since the circuit adds nodes of its own.
   (circuit, homes) = Circuit.new(edit wired, memory)
   var cartridge = Cartridge {
     memory_size: memory.size,
@@ -96,8 +97,8 @@ pub fn Cartridge.new(memory: [u8], challenges: [Challenge], runs: [Run] = []) ->
     has_counts: Flags.from_list(wired.challenges.map(each => each.has_counts)),
     split_counts: runs.map(each => each.splits.size),
     circuit,
-    fingerprint: bookmark.fingerprint(wired.program, homes),
-    old_bookmarks: old_bookmark.Reader.new(take wired.program, homes, compiled_size),
+    fingerprint: bookmark.fingerprint(listed, homes),
+    old_bookmarks: old_bookmark.Reader.new(listed, wired.program, homes),
     is_spent: Flags.new(challenges.size),
   }
 

@@ -84,7 +84,7 @@ pub fn Circuit.new(edit wired: Wired, memory: [u8]) -> (Circuit, List<Home>) {
   runs = wired.runs.map(each => each.map(signal => parts.wire_of(signal)))
   parts.netlist.taps = taps_for(parts, goals, rules, runs)
 
-  var gates = Logic.new(parts.netlist)
+  var gates = Logic.new(take parts.netlist)
   var circuit = Circuit {
     fields: Fields.new(memory.size, parts.sources, take parts.questions, levels, edit gates),
     numbers: Numbers.new(parts.definitions, take parts.targets, edit gates),

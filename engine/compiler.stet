@@ -25,11 +25,6 @@ pub fn Compiler.new(memory_size: Size, expected_nodes: Size = 0) -> Compiler {
   compiler
 }
 
-pub fn Compiler.output(edit self, inputs: [Signal]) {
-  span = @add_inputs(inputs)
-  @program.nodes.push(:output(span))
-}
-
 // Returns a signal that's off at first, and then follows whatever is latched to it, a frame late.
 // That lets a node depend on a later one, as a reset's own counts depend on the reset.
 pub fn Compiler.feedback(edit self) -> Signal {
@@ -189,12 +184,6 @@ inline fn Compiler.share(edit self, node: Node) -> Signal {
   id = @shared.find_or_add(node.hash(), new_id, known => @program.nodes[known] == node)
   if id == new_id { @program.nodes.push(node) }
   Signal.from_node(id)
-}
-
-fn Compiler.add_inputs(edit self, inputs: [Signal]) -> Span {
-  start = u32(@program.inputs.size)
-  @program.inputs.extend(inputs)
-  Span { start, end: u32(@program.inputs.size) }
 }
 
 // Returns none if some memory could make the value, or a part of it, overflow. Refusing those here

@@ -69,7 +69,7 @@ fn count_readers(source: Program, roots: [Signal]) -> List<Readers> {
   for index, node in reverse source.nodes {
     if readers[index] == Readers {} and node is not :count(_, _, _) { continue }
     match node {
-      :zero | :field(_) | :latch(_, _) | :output(_) => {}
+      :zero | :field(_) | :latch(_, _) => {}
       :equal(a, _) | :minimum(a, _) => readers[a.node()].comparisons += 1
       :product(a, _) | :delayed(a, _) => readers[a.node()].others += 1
       :sum(a, b) | :difference(a, b) => if not is_simple_change(source, index, readers[index]) {
@@ -198,7 +198,7 @@ fn Layout.place_the_rest(edit self, source: Program, readers: [Readers]) {
   for index, node in source.nodes {
     if readers[index] == Readers {} and node is not :zero | :field(_) { continue }
     @homes[index] = match node {
-      :conjunction(_) | :count(_, _, _) | :latch(_, _) | :output(_) => continue
+      :conjunction(_) | :count(_, _, _) | :latch(_, _) => continue
       :zero => :wire(0)
       :field(bits) => {
         is_simple = readers[index].others == 0 and readers[index].comparisons <= most_questions

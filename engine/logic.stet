@@ -68,7 +68,7 @@ pub type Sinks {
 
 // Every wire that isn't a gate's starts off. Gates that share a busy input should be next to each
 // other.
-pub fn Logic.new(netlist: Netlist) -> Logic {
+pub fn Logic.new(take netlist: Netlist) -> Logic {
   var logic = Logic {
     states: List.filled(netlist.wire_count, u8(0)),
     fans: [],

@@ -58,7 +58,6 @@ pub type Node =
   // That is 1 for a condition, and for nothing else. The signal is only its first value.
   | delayed(Signal, Int)
   | latch(Signal, Signal)  // Passes the second to the first, which is a delayed node.
-  | output(Span)           // The signals that a challenge or a run is judged by.
 
 // This doesn't look at what's in a Span.
 pub inline fn Node.hash(self) -> u64 {
@@ -76,7 +75,6 @@ pub inline fn Node.hash(self) -> u64 {
       mix(hash_of(8 + u8(Int(kind)), u32(holds), u32(scope.is_paused)), u32(scope.is_fresh))
     :delayed(first, magnitude) => hash_of(10, u32(first), magnitude)
     :latch(delayed, source) => hash_of(11, u32(delayed), u32(source))
-    :output(parts) => hash_of(12, parts.start, parts.end)
   }
 }
 

@@ -42,7 +42,7 @@ pub fn find(wired: Wired, pulses: [Pulse]) -> Scenes? {
   nodes = wired.program.nodes[..]
   if 32 * nodes.count(node => node is :field(_)) < nodes.size { return none }
   var best: Scenes? = none, best_sleep = 0
-  for (field, bits) in candidates(wired.program).first_items(most_candidates) {
+  for (field, bits) in candidates(wired).first_items(most_candidates) {
     var numbers = nodes.filter_map(node => compared_with(node, field)).sorted()
     numbers.dedup()
     selector = Selector { bits, numbers }
@@ -59,9 +59,15 @@ pub fn find(wired: Wired, pulses: [Pulse]) -> Scenes? {
 data Popularity { total: u32 = 0, top: u32 = 0 }
 
 // A level is compared with several numbers, each by many conditions. The likeliest come first.
-fn candidates(source: Program) -> List<(Signal, Bits)> {
+fn candidates(wired: Wired) -> List<(Signal, Bits)> {
+  source = wired.program
   var uses = List.filled(source.nodes.size, Popularity {}), found = List<(Signal, Bits)>()
   for input in source.inputs { uses[input.node()].total += 1 }
+  for challenge in wired.challenges {
+    rule = wired.rules[challenge.rule]
+    for input in [rule.scope.is_paused, rule.is_reset] { uses[input.node()].total += 1 }
+  }
+
   for index, node in reverse source.nodes {
     Popularity { total, top } = uses[index]
     if node is :equal(input, _) | :minimum(input, _) {
@@ -145,7 +151,7 @@ fn needs_of_fields(wired: Wired, pulses: [Pulse], field: Signal, selector: Selec
     scenes = needs[index].scenes
     is_looked_back_on = needs[index].is_looked_back_on and scenes != every_scene
     match node {
-      :zero | :latch(_, _) | :output(_) => {}
+      :zero | :latch(_, _) => {}
       :field(_) => of_fields.push(scenes)
       :sum(a, b) | :difference(a, b) => for input in [a, b] {
         add_need(edit needs, input, scenes, is_looked_back_on)

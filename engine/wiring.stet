@@ -85,12 +85,6 @@ pub fn wire_up(memory_size: Size, challenges: [Challenge], runs: [Run]) -> Wired
     wires.run(each) catch fault { fail Refusal { title: each.title, fault } }
   })
 
-  for each in wired {
-    rule = wires.rules[each.rule]
-    wires.compiler.output([each.goal, rule.scope.is_paused, rule.is_reset, rule.is_surely_reset])
-  }
-
-  for each in wired_runs { wires.compiler.output(each.inputs()) }
   Wired {
     program: take wires.compiler.program,
     challenges: wired,
@@ -99,7 +93,7 @@ pub fn wire_up(memory_size: Size, challenges: [Challenge], runs: [Run]) -> Wired
   }
 }
 
-const usual_nodes_per_challenge = 6
+const usual_nodes_per_challenge = 5
 
 type Wiring {
   compiler: Compiler,
