@@ -5,7 +5,7 @@
 // or on the frame when one of its counts reaches a target.
 import hint
 import masks
-import ./count { Kind }
+import ./count { Kind, Tick, count_after }
 import ./logic { Logic, row_size }
 import ./program { Span }
 import ./queue { Queue }
@@ -64,6 +64,20 @@ data Row {
 data Motion { cleared: u32 = 0, counted: u32 = 0 }
 
 inline fn Motion.new(holding: u32, paused: u32, fresh: u32, streaks: u32) -> Motion {
+  // One frame of this motion is one step of the plain rule.
+  claim every lane: Lane, value: u16 {
+    tick = Tick {
+      holds: has_bit(holding, lane),
+      is_paused: has_bit(paused, lane),
+      is_fresh: has_bit(fresh, lane),
+    }
+
+    kind: Kind = if has_bit(streaks, lane) { :streak } else { :tally }
+    if value < full {
+      result.apply(value, lane, 1) == count_after(value, tick, kind, full)
+    }
+  }
+
   Motion { cleared: fresh | (streaks & ~holding & ~paused), counted: holding & ~paused }
 }
 

@@ -1,5 +1,4 @@
 import random
-import ./count { Tick, count_after }
 import ./logic { Netlist }
 import ./program { Signal }
 
