@@ -3,10 +3,9 @@
 // A row keeps its values as of some frame, and how each is moving, so a count can be worked out
 // when it's needed. The row is only updated when one of its conditions, pauses or resets changes,
 // or on the frame when one of its counts reaches a target.
-import hint
 import masks
 import ./count { Kind, Tick, count_after }
-import ./logic { Logic, row_size }
+import ./logic { Logic, Sinks, row_size }
 import ./program { Span }
 import ./queue { Queue }
 import ./target { Target, pass_targets }
@@ -189,28 +188,31 @@ pub inline fn Counters.is_settled(self) -> Bool { @stale.is_empty() }
 
 // Follows the logic's sinks, and sets the wires of the targets that have been reached or lost. It
 // can be called again in the same frame, and then only the last answers count.
-pub simd fn Counters.settle(edit self, edit logic: Logic) {
-  logic.sinks.take_touched_rows(edit @touched)
-  @stale.add_chosen(@touched.items(), index => {
-    holding = logic.sinks.row(index)
-    (replace(edit @rows[index].holding, holding) != holding, index)
-  })
-
-  @touched.clear()
+pub fn Counters.settle(edit self, edit logic: Logic) {
+  @follow_sinks(edit logic.sinks)
   while not @stale.is_empty() {
     @update_stale_rows()
-    swap(edit @stale, edit @touched)
     for position in 0..@stale.size { @follow_targets(@stale.items()[position], edit logic) }
   }
 }
 
-// Moves the rows that have a count outside its bounds to `touched`, and drops the others.
-inline fn Counters.update_stale_rows(edit self) {
+simd fn Counters.follow_sinks(edit self, edit sinks: Sinks) {
+  sinks.take_touched_rows(edit @touched)
+  @stale.add_chosen(@touched.items(), index => {
+    holding = sinks.row(index)
+    (replace(edit @rows[index].holding, holding) != holding, index)
+  })
+
+  @touched.clear()
+}
+
+// Only the rows that have a count outside its bounds stay stale.
+simd fn Counters.update_stale_rows(edit self) {
   frame = @frame
   edit rows = @rows[..]
   edit alarms = @alarms[..rows.size]
   var next_alarm = @next_alarm
-  for index in @stale.items() {
+  @stale.retain(index => {
     edit row = rows[index]
     before = row.motion.apply_to_all(row.values, row.frames_until(frame - 1))
     motion = Motion.new(row.holding, row.paused, row.fresh, row.streaks)
@@ -218,6 +220,7 @@ inline fn Counters.update_stale_rows(edit self) {
     for lane in 0..row_size { row.values[lane] = before[lane] }
     (row.since, row.motion) = (frame - 1, motion)
 
+    // A gap only wraps if its count is out of bounds, and then the row is updated again.
     climbing = motion.counted & ~motion.cleared
     var gaps = [u16(0); row_size], least_gap = full
     for lane in 0..row_size {
@@ -227,10 +230,9 @@ inline fn Counters.update_stale_rows(edit self) {
     for lane in 0..row_size { least_gap = min(least_gap, gaps[lane]) }
     alarms[index] = u16.wrap(frame + least_gap)
     next_alarm = min(next_alarm, frame + least_gap)
-    if row.out_of_bounds(now) != 0 { @touched.add(index) }
-  }
+    row.out_of_bounds(now) != 0
+  })
 
-  @stale.clear()
   @next_alarm = next_alarm
 }
 
@@ -240,7 +242,6 @@ inline fn Row.out_of_bounds(self, now: Lanes) -> u32 {
 }
 
 simd fn Counters.follow_targets(edit self, index: u32, edit logic: Logic) {
-  hint.no_inline()
   var lanes = @rows[index].out_of_bounds(@rows[index].motion.apply_to_all(@rows[index].values, 1))
   while lanes != 0 {
     lane = lanes.trailing_zeros()

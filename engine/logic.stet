@@ -3,7 +3,6 @@
 // A gate only keeps the number of its inputs that are off. A change spreads in waves: the edges of
 // the wires that flipped are copied into one list, a flat loop applies them, and the gates that
 // went to or from zero flip in the next wave. So there's hardly a branch to mispredict.
-import hint
 import masks
 import ./program { Signal, Span }
 import ./queue { Queue }
@@ -226,7 +225,6 @@ inline fn Gates.apply_arriving(edit self) {
 }
 
 simd fn Gates.apply_stretch(edit self, first_entry: u32, size: u32) {
-  hint.no_inline()
   switches_at = u8(1 - (first_entry & 1))
   for done in 0..Int(size) by 64 {
     (entry, lanes) = (first_entry + u32(2 * done), min(size - done, 64))

@@ -1,6 +1,5 @@
 // A list of numbers that can be added to without a branch on the data. It writes past its end, and
 // then moves the end over just what it wants to keep.
-import hint
 import ./program { Span }
 
 // `add_runs` copies this many at a time, so its source needs this many spare items at its end.
@@ -107,16 +106,10 @@ pub inline fn Queue.add_bits(edit self, bits: u64, first: u32, step: u32) {
 }
 
 inline fn Queue.make_room(edit self, more: Size) {
-  if @size + more > @room.size {
-    hint.cold_path()
-    grow(edit @room, @size + more)
-  }
+  if @size + more > @room.size { grow(edit @room, @size + more) }
 }
 
-fn grow(edit room: List<u32>, size: Size) {
-  hint.no_inline()
-  room.grow_to(size + 64, 0)
-}
+fn grow(edit room: List<u32>, size: Size) { room.grow_to(size + 64, 0) }
 
 test "a queue keeps only what it's asked to" (numbers: List<u32>, bits: u64) {
   var queue = Queue.new()
