@@ -92,3 +92,24 @@ test "a field sleeps outside its level, and knows its previous value when it wak
   circuit.advance([2, 0, u8(value)])
   expect circuit.holds(1) == (value == 6)
 }
+
+test "a count's fields also sleep if only its pause or its reset names the level" {
+  is_by_pause = each(true, false)
+  challenges = [1, 2].map(level => {
+    away = byte(0).equals(level).negated()
+    counting = Challenge { title: "Count", goal: flag(u32(level), 0).times(9) }
+    if is_by_pause {
+      Challenge { ..counting, pause_if: away }
+    } else {
+      Challenge { ..counting, reset_if: away }
+    }
+  })
+
+  var wired = wiring.wire_up(3, challenges, [])
+  var circuit = Circuit.new(edit wired, [1, 0, 0]).0
+  circuit.advance([1, 0, 0])
+  circuit.advance([1, 0, 1])
+  expect circuit.logic.flip_count() == 0
+  circuit.advance([2, 0, 1])
+  expect circuit.measure(1) == 1
+}

@@ -47,7 +47,7 @@ pub fn Dice.value(edit self, depth: Int) -> Value {
   }
 }
 
-// Some counts are long enough to go around the agenda's wheel.
+// Some counts are long enough to sleep for a while.
 fn Dice.frames(edit self) -> Int {
   @below(if @one_in(6) { 100 } else { 6 })
 }

@@ -1,4 +1,4 @@
-// Bookmarks that the first version of this package wrote still have to work.
+// Bookmarks that earlier builds of this package wrote still have to work.
 import codec
 import ../condition { all_of, always, any_of, at_no_time, bits, byte, flag }
 import ../trophy { Cartridge, Challenge, Run, Split }
@@ -39,7 +39,15 @@ fn memory_on(frame: Int) -> List<u8> {
 const saved = "3eaf97be1aeb803e83b956ae5c2ea15000000000000001010000010001000000a1043e4927825f8f"
   + "78e804004103c032a3ec182100000004120f040007010100000000fa33df000001000208f40000000001000102"
 
-test "a bookmark from the first version is resumed" {
+// The same moment in today's format, which depends on how the engine lays a program out.
+const saved_in_rows =
+  "4f77c6c9932bc5c182ed82aecb82b956ae5c823df6fcfae901c01410a1043e4927825f8f78e804004103c032a3"
+    + "859b1825425f781aa572ae6662020f62070162030162042b6205006206034d4620383a45253203080c0e230a62"
+    + "6204183362053820430204056000000000000000001200000000000000faffffff010000000200000000000000"
+    + "040004000700000008000000000000000100000000000200000000000000000000000000000000000000000000"
+    + "00000000000000000000000000000000000000"
+
+test "a bookmark in each format is resumed" {
   var model = Model.new(memory_on(0), challenges(), runs())
   var cartridge = Cartridge.new(memory_on(0), challenges(), runs())
   for frame in 1..=8 { _ = model.frame(memory_on(frame)) }
@@ -48,7 +56,7 @@ test "a bookmark from the first version is resumed" {
   }
 
   model.resume(copy model)
-  bookmark = codec.from_hex(saved) else panic("it's hex")
+  bookmark = codec.from_hex(each(saved, saved_in_rows)) else panic("it's hex")
   expect cartridge.resume(memory_on(9), bookmark) == :history_lost
   expect cartridge.resume(memory_on(8), bookmark) == :resumed
   for frame in 9..50 {
