@@ -12,6 +12,7 @@
 4. I get exactly the awards, progress and split times that I'd get if every condition were checked on every frame.
 5. While a challenge or a run is paused, nothing counts toward it.
 6. Thousands of challenges take less time than the game does.
+7. A bookmark that an earlier version made still works.
 
 ## Other rules
 - Nothing is counted on the memory that's passed to `new`, `restart`, `load` or `resume`. Except with a bookmark, previous values start equal to the current ones, so nothing "changes" or "begins" there, and a run whose start already holds doesn't start.

@@ -58,28 +58,45 @@ A **Run** starts when `start_if` becomes true, reaches its `splits` in order, an
 | `load(memory)` | When it loads a state with no bookmark. Runs are dropped, and a challenge that has counts is `:locked` until its next reset |
 | `restart(memory)` | When it's switched off and on |
 
-A bookmark only fits the conditions that it was made with. If it doesn't fit, `resume` does a `load` and returns `:history_lost`.
+A bookmark only fits the conditions that it was made with. If it doesn't fit, `resume` does a `load` and returns `:history_lost`. Bookmarks from the first version of this package still work, but that version can't read today's.
 
 ## Speed
-test/speed.stet plays ten minutes of Coin Hop with generated challenges and ten runs. On one core of a Xeon, where the game takes 3.2 µs a frame:
+bench/main.stet times the cartridge's calls, compiling included, on long spells of play. On one core of an AMD EPYC, where Coin Hop itself takes 2.5 µs a frame:
 
-| Challenges | To compile | An average frame |
-|-:|-:|-:|
-| 1,000 | 4 ms | 0.4 µs |
-| 5,000 | 20 ms | 1.0 µs |
-| 20,000 | 90 ms | 3.2 µs |
+| Spell | What it is | In all | A frame |
+|-|-|-:|-:|
+| `coin_hop` | Four hours with 20,000 challenges and 50 runs, and progress, bookmarks and resumes | 0.5 s | 0.5 µs |
+| `large` | An hour of a game with 64 KB and 30 levels, whose 5,000 challenges read 10,000 scattered fields | 0.3 s | 1.4 µs |
+| `no_levels` | The same, but every challenge counts in every level | 2.4 s | 11 µs |
+| `flicker` | 10,000 frames, on each of which 5,000 counts start or stop | 15 ms | 1.3 µs |
+| `tiny` | Four hours with five challenges and a run | 55 ms | 0.06 µs |
 
-The cost follows what changes, so some sets do cost more than this small game. 5,000 different counts that all start or stop on every frame take about 0.3 ms, and 10,000 fields scattered over 64 KB take about 20 µs.
+In `coin_hop`, compiling takes about 20 ms, a bookmark 4 µs and a resume 20 µs, and the cartridge holds 3.5 MB. You can drop the challenges once they're compiled. Without AVX-512, the first two spells take 0.6 s and 0.5 s.
+
+The cost follows what changes, so some sets do cost more than this small game. A field sleeps through the levels that don't need it, so tie a challenge to its level inside what it counts, or by its pause or its reset. The cartridge works out which field is the level. It still copies every field on every frame, for previous values and bookmarks.
+
+## The engine
+| In engine/ | Its job |
+|-|-|
+| compiler, wiring | Turn conditions into one list of shared nodes |
+| pulses, scenes | Find the goals that can only be met as something begins, and the fields that can sleep |
+| layout | Shares the nodes out among the next three |
+| mirror, fields, numbers | Find the bytes that changed, and the comparisons that they flip |
+| logic | Spreads those flips through AND gates |
+| counters | Keeps counts in rows of 32, which sleep until something changes |
+| circuit | Runs them all, and says which challenges and runs need a look |
 
 ## What's proved and what's tested
 Proved, for calls that return:
 - `frame` reports each new award exactly once, and never one that's already held. No call takes an award away.
 - `new`, `load`, `resume` and `restart` award nothing.
 - The step that gives an award never does so when the graph says that the challenge is reset or paused.
-- The rule for one step of a timer adds no time and no split to a run that's paused, and never starts, splits or finishes on a reset. The rule for one step of a count adds nothing during a pause.
+- The rule for one step of a timer adds no time and no split to a run that's paused, and never starts, splits or finishes on a reset.
+- The rule for one step of a count adds nothing during a pause, and the masks that move a row of counts take that same step.
 
 Only tested:
-- That the graph's answers are right, so that skipping gives the same awards, progress and times as checking everything. Tests compare it with a plain model, on random conditions and play with loads, and on every four-frame play of a few small challenges.
+- That the graph's answers are right, so that skipping gives the same awards, progress and times as checking everything. Tests compare it with a plain model, on random conditions and play with loads and levels, on Coin Hop, and on every four-frame play of a few small challenges. A script checks that the long spells give the answers that the first version gave.
+- That counts and timers keep to those rules on the frames when they aren't looked at.
 - That nothing is awarded on the frames after a `load` while memory stands still, and that a damaged or forged bookmark causes no panic.
 - The speed, the console, the assembler and the game.
 
