@@ -92,11 +92,11 @@ Proved, for calls that return:
 - `new`, `load`, `resume` and `restart` award nothing.
 - The step that gives an award never does so when the graph says that the challenge is reset or paused.
 - The rule for one step of a timer adds no time and no split to a run that's paused, and never starts, splits or finishes on a reset.
-- The rule for one step of a count adds nothing during a pause, and the masks that move a row of counts take that same step.
+- The rule for one step of a count adds nothing during a pause, and the engine's choice of which counts to clear and which to add to follows that rule.
 
 Only tested:
 - That the graph's answers are right, so that skipping gives the same awards, progress and times as checking everything. Tests compare it with a plain model, on random conditions and play with loads and levels, on Coin Hop, and on every four-frame play of a few small challenges. A script checks that the long spells give the answers that the first version gave.
-- That counts and timers keep to those rules on the frames when they aren't looked at.
+- That the engine carries that choice out, and that counts and timers keep to their rules on the frames when they aren't looked at.
 - That nothing is awarded on the frames after a `load` while memory stands still, and that a damaged or forged bookmark causes no panic.
 - The speed, the console, the assembler and the game.
 

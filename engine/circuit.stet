@@ -16,6 +16,7 @@ import ./wiring { Rule, Wired, WiredRun }
 
 // All the signals here are of wires.
 pub type Circuit {
+  pub readonly memory_size: Size,
   pub readonly fields: Fields,
   numbers: Numbers,
   pub readonly logic: Logic,
@@ -64,6 +65,8 @@ inline fn notice_for(listener: Listener, id: Int) -> u32 { u32(8 * id + Int(list
 
 // Returns the circuit, and what each node became.
 pub fn Circuit.new(edit wired: Wired, memory: [u8]) -> (Circuit, List<Home>) {
+  require memory.size == wired.memory_size
+
   var found = pulses.take_from(edit wired)
   levels = scenes.find(wired, found.pulses)
   var parts = Layout.new(wired.program, wired.roots())
@@ -86,6 +89,7 @@ pub fn Circuit.new(edit wired: Wired, memory: [u8]) -> (Circuit, List<Home>) {
 
   var gates = Logic.new(take parts.netlist)
   var circuit = Circuit {
+    memory_size: memory.size,
     fields: Fields.new(memory.size, parts.sources, take parts.questions, levels, edit gates),
     numbers: Numbers.new(parts.definitions, take parts.targets, edit gates),
     logic: gates,
@@ -150,6 +154,8 @@ inline fn add_taps(edit taps: List<Tap>, signals: [Signal], listener: Listener, 
 
 // Brings the circuit up to date after a frame of the game.
 pub fn Circuit.advance(edit self, memory: [u8]) {
+  require memory.size == @memory_size
+
   if @fields.follow_scene(memory, edit @numbers, edit @logic) { @amend_last_frame() }
   @woken_challenges.clear()
   @woken_runs.clear()
@@ -218,6 +224,8 @@ pub fn Circuit.zero_counts(self) -> List<u8> { List.filled(@counters.saved_size(
 
 // Goes back to an earlier frame. `counts` is what the counters saved.
 pub fn Circuit.restore(edit self, memory: [u8], history: History, counts: [u8]) {
+  require memory.size == @memory_size
+
   @begin_jump(memory)
   for (id, value) in history.previous_fields { @fields.set_previous(id, value, edit @logic) }
   for (id, value) in history.previous_numbers { @numbers.set(id, value, edit @logic) }
@@ -238,6 +246,8 @@ pub fn Circuit.restore(edit self, memory: [u8], history: History, counts: [u8]) 
 
 // Starts again with no history: nothing has changed, and nothing has been counted.
 pub fn Circuit.restart(edit self, memory: [u8]) {
+  require memory.size == @memory_size
+
   @begin_jump(memory)
   @counters.load(@zero_counts(), [])
 

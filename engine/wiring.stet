@@ -45,6 +45,7 @@ pub fn WiredRun.map(self, convert: fn(Signal) -> Signal) -> WiredRun {
 }
 
 pub data Wired {
+  memory_size: Size,
   program: Program,
   challenges: List<WiredChallenge>,
   rules: List<Rule>,
@@ -86,6 +87,7 @@ pub fn wire_up(memory_size: Size, challenges: [Challenge], runs: [Run]) -> Wired
   })
 
   Wired {
+    memory_size,
     program: take wires.compiler.program,
     challenges: wired,
     rules: take wires.rules,
