@@ -6,7 +6,13 @@ import ./plain { Checker, value_of }
 
 data Attempt { goal: Checker, pause: Checker, reset: Checker, measure: Checker }
 
-data Entry { attempt: Attempt, status: Status = :waiting, is_met: Bool = false, progress: Progress }
+data Entry {
+  attempt: Attempt,
+  status: Status = :waiting,
+  is_met: Bool = false,
+  is_surely_reset: Bool = false,
+  progress: Progress,
+}
 
 data Race {
   start: Checker,
@@ -28,8 +34,7 @@ pub fn Model.new(memory: [u8], challenges: [Challenge], runs: [Run]) -> Model {
 pub fn Model.restart(edit self, memory: [u8], challenges: [Challenge], runs: [Run], is_load: Bool) {
   before = replace(edit self, blank(challenges, runs))
   for index, edit entry in @entries {
-    Challenge { goal, pause_if, reset_if, .. } = challenges[index]
-    if is_load and [goal, pause_if, reset_if].any(counts_anything) { entry.status = :locked }
+    if is_load and entry.attempt.has_counts() { entry.status = :locked }
     if before.entries[index].status == :awarded { entry.status = :awarded }
   }
 
@@ -46,12 +51,17 @@ pub fn Model.resume(edit self, saved: Model) {
   for index, edit entry in @entries {
     if before.entries[index].status == :awarded {
       entry.status = :awarded
-      entry.progress.done = entry.progress.total
-    } else if entry.status == :armed and entry.is_met {
-      entry.status = :waiting
+    } else if entry.status == :awarded
+        and entry.attempt.has_counts()
+        and not entry.is_surely_reset {
+      entry.status = :locked
+    } else if entry.status != :locked {
+      entry.status = if entry.is_met { :waiting } else { :armed }
     }
   }
 }
+
+pub fn Model.mark_awarded(edit self, index: Int) { @entries[index].status = :awarded }
 
 fn blank(challenges: [Challenge], runs: [Run]) -> Model {
   Model {
@@ -89,7 +99,16 @@ pub fn Model.frame(edit self, memory: [u8]) -> List<Event> {
 
 pub fn Model.statuses(self) -> List<Status> { @entries.map(entry => entry.status) }
 pub fn Model.timers(self) -> List<Timer> { @races.map(race => race.timer) }
-pub fn Model.progress(self, index: Int) -> Progress { @entries[index].progress }
+pub fn Model.memory(self) -> List<u8> { @history[@history.size - 1] }
+
+pub fn Model.progress(self, index: Int) -> Progress {
+  Entry { status, progress, .. } = @entries[index]
+  match status {
+    :locked => Progress { ..progress, done: 0 }
+    :awarded => Progress { ..progress, done: progress.total }
+    :waiting | :armed => progress
+  }
+}
 
 fn Entry.frame(edit self, history: [List<u8>]) -> Bool {
   is_paused = @attempt.pause.check(history)
@@ -97,12 +116,9 @@ fn Entry.frame(edit self, history: [List<u8>]) -> Bool {
   is_met = @attempt.goal.check(history, is_paused)
   @is_met = is_met
   @progress = measure(edit @attempt.measure, history, is_paused)
+  @is_surely_reset = answer_without_counts(@attempt.reset.condition, @attempt.reset) == true
 
-  if @status == :locked
-      and answer_without_counts(@attempt.reset.condition, @attempt.reset) == true {
-    @status = :waiting
-  }
-
+  if @status == :locked and @is_surely_reset { @status = :waiting }
   is_won = @status == :armed and is_met and not is_paused and not is_reset
   if is_won { @status = :awarded }
   if @status == :waiting and not is_met { @status = :armed }
@@ -113,9 +129,11 @@ fn Entry.frame(edit self, history: [List<u8>]) -> Bool {
     @progress.done = 0
   }
 
-  if @status == :locked { @progress.done = 0 }
-  if @status == :awarded { @progress.done = @progress.total }
   is_won
+}
+
+fn Attempt.has_counts(self) -> Bool {
+  [@goal.condition, @pause.condition, @reset.condition].any(counts_anything)
 }
 
 fn Attempt.clear_counts(edit self) {

@@ -2,64 +2,10 @@ import random
 import ../coin_hop { autopilot, coins, is_in, is_jumping, level, lives, x }
 import ../condition { all_of, always, any_of, flag }
 import ../console { Machine, left_button, start_button }
-import ../trophy { Cartridge, Challenge, Run }
+import ../trophy { Cartridge, Challenge }
 import ./dice { Dice, memory_size }
 import ./model { Model }
-
-// A cartridge and the model, which are given the same calls and have to give the same answers.
-type Pair {
-  challenges: List<Challenge>,
-  runs: List<Run>,
-  cartridge: Cartridge,
-  model: Model,
-  saved: Saved,
-}
-
-data Saved { memory: List<u8>, bookmark: List<u8>, model: Model }
-
-fn Pair.new(memory: [u8], take challenges: List<Challenge>, take runs: List<Run> = []) -> Pair {
-  cartridge = Cartridge.new(memory, challenges, runs)
-  model = Model.new(memory, challenges, runs)
-  saved = Saved { memory, bookmark: cartridge.bookmark(), model }
-  Pair { challenges, runs, cartridge, model, saved }
-}
-
-fn Pair.frame(edit self, memory: [u8]) {
-  expect @cartridge.frame(memory) == @model.frame(memory)
-  @compare()
-}
-
-// Usually plays a frame. Each of the other four calls has one chance in `odds`.
-fn Pair.take_turn(edit self, edit dice: Dice, edit memory: List<u8>, odds: Int) {
-  match dice.below(odds) {
-    0 => {
-      @cartridge.restart(memory)
-      @model.restart(memory, @challenges, @runs, false)
-    }
-    1 => {
-      for _ in 0..5 { dice.play(edit memory) }
-      @cartridge.load(memory)
-      @model.restart(memory, @challenges, @runs, true)
-    }
-    2 => {
-      @frame(memory)
-      @saved = Saved { memory, bookmark: @cartridge.bookmark(), model: @model }
-    }
-    3 => {
-      memory = copy @saved.memory
-      expect @cartridge.resume(memory, @saved.bookmark) == :resumed
-      @model.resume(@saved.model)
-    }
-    else => return @frame(memory)
-  }
-
-  @compare()
-}
-
-fn Pair.compare(self) {
-  expect @cartridge.statuses == @model.statuses() and @cartridge.timers == @model.timers()
-  for index in 0..@challenges.size { expect @cartridge.progress(index) == @model.progress(index) }
-}
+import ./pair { Pair }
 
 test "skipping unchanged conditions gives the same results as checking them all" (seed: u32) {
   set_time_limit(120s)
