@@ -27,6 +27,29 @@ test "every condition has the answer that checking it afresh gives" (seed: u32) 
   }
 }
 
+// A cartridge stops looking at a challenge once it's awarded, so this sees more than one would.
+test "so does every condition whose fields sleep, and its challenge is woken when it changes" (
+  seed: u32,
+) {
+  set_time_limit(120s)
+  var dice = Dice.wide(seed), memory = List.filled(dice.memory_size, u8(0))
+  conditions = List.filled_by(10, _ => dice.tangle(1 + dice.below(4)))
+  var circuit = circuit_for(conditions, memory), before = List<Bool>()
+  var checkers = conditions.map(condition => Checker { condition }), history = List<List<u8>>()
+  for _ in 0..60 {
+    history.push(memory)
+    for i, edit checker in checkers {
+      expect circuit.holds(i) == checker.check(history)
+      expect before.get(i) == circuit.holds(i) or circuit.woken_challenges.has(u32(i))
+    }
+
+    before = List.filled_by(conditions.size, i => circuit.holds(i))
+    if dice.one_in(3) { dice.change_level(edit memory) }
+    for _ in 0..3 { dice.play(edit memory) }
+    circuit.advance(memory)
+  }
+}
+
 test "a busy field doesn't get past conditions that are waiting on something else" {
   conditions = List.filled_by(200, i => all_of([flag(0, 0), byte(1).equals(i + 1)]))
   var circuit = circuit_for(conditions, [0, 0])

@@ -119,17 +119,63 @@ pub fn Dice.level_challenges(edit self, count: Int) -> List<Challenge> {
 }
 
 fn Dice.levels(edit self) -> Condition {
-  level = bits(level_address, 0, 3)
   match @below(6) {
-    0 => level.at_least(@below(4))
-    1 => any_of([level.equals(@below(4)), level.equals(@below(4))])
-    else => level.equals(@below(4))
+    0 => level().at_least(@below(4))
+    1 => any_of([level().equals(@below(4)), level().equals(@below(4))])
+    else => level().equals(@below(4))
   }
 }
 
 fn Dice.in_levels(edit self) -> Condition {
   if @one_in(3) { @condition(1) } else { all_of([@levels(), @condition(1)]) }
 }
+
+// The level can be named anywhere in these: under a count or a beginning, or by how it has changed.
+pub fn Dice.tangled_challenges(edit self, count: Int) -> List<Challenge> {
+  List.filled_by(count, index => Challenge {
+    title: "Challenge {index}",
+    goal: @tangle(3),
+    pause_if: if @one_in(2) { @tangle(2) } else { at_no_time() },
+    reset_if: if @one_in(3) { @tangle(2) } else { @levels() },
+    measure: if @one_in(2) { @tangle(2).times(1_000) } else { none },
+  })
+}
+
+pub fn Dice.tangled_run(edit self) -> Run {
+  Run {
+    title: "Run",
+    start_if: @tangle(2),
+    splits: List.filled_by(2, _ => Split { title: "Split", reached_if: @tangle(2) }),
+    pause_if: @tangle(1),
+    reset_if: all_of([@tangle(1), @tangle(1), @tangle(0)]),
+  }
+}
+
+pub fn Dice.tangle(edit self, depth: Int) -> Condition {
+  if depth == 0 { return @condition(0) }
+  inner = @tangle(depth - 1)
+  match @below(12) {
+    0 | 1 | 2 => all_of([@levels(), inner])
+    3 => any_of([@levels(), inner])
+    4 => all_of([@levels().begins(), inner])
+    5 => all_of([level().previous().equals(@below(4)), inner])
+    6 => all_of([@levels(), inner.begins(), @tangle(depth - 1).negated()])
+    7 => inner.begins()
+    8 => inner.ends()
+    9 => inner.times(1 + @below(3))
+    10 => inner.in_a_row(1 + @below(3))
+    else => inner.negated()
+  }
+}
+
+// Names levels on each side of those that are played, and often more than there are scenes.
+pub fn Dice.distant_levels(edit self) -> Challenge {
+  first = -@below(70)
+  goal = any_of(List.filled_by(@below(140), step => level().equals(first + step)))
+  Challenge { title: "Distant", goal }
+}
+
+fn level() -> Value { bits(level_address, 0, 3) }
 
 pub fn Dice.change_level(edit self, edit memory: [u8]) { memory[level_address] = u8(@below(5)) }
 

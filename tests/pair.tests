@@ -36,6 +36,7 @@ pub fn Pair.take_turn(edit self, edit dice: Dice, edit memory: List<u8>, odds: I
     }
     1 => {
       for _ in 0..5 { dice.play(edit memory) }
+      dice.change_level(edit memory)
       @cartridge.load(memory)
       @model.restart(memory, @challenges, @runs, true)
     }

@@ -32,6 +32,52 @@ test "challenges that belong to levels give the same results as checking everyth
   }
 }
 
+test "wherever the level is named, and however many there are, the results are the same" (
+  seed: u32,
+) {
+  set_time_limit(120s)
+  var dice = Dice.wide(seed), memory = List.filled(dice.memory_size, u8(0))
+  var challenges = dice.tangled_challenges(6)
+  if dice.one_in(4) { challenges.push(dice.distant_levels()) }
+  var pair = Pair.new(memory, challenges, [dice.tangled_run()])
+  for _ in 0..100 {
+    if dice.one_in(3) { dice.change_level(edit memory) }
+    for _ in 0..3 { dice.play(edit memory) }
+    pair.take_turn(edit dice, edit memory, 25)
+  }
+}
+
+// Up to 64 such goals are looked up as it begins, and any more are left to gates.
+test "a crowd of goals that begin together gives the same results as checking everything" {
+  set_time_limit(120s)
+  challenges = List.filled_by(each(64, 65), index => {
+    limit = flag(6, 0).times(index / 2)
+    Challenge {
+      title: "Crowd",
+      goal: all_of([flag(0, 0).begins(), if index % 2 == 0 { limit } else { limit.negated() }]),
+      pause_if: all_of([flag(7, 0), flag(7, 1)]),
+      reset_if: all_of([flag(10, 0), flag(10, 1), flag(0, 1)]),
+    }
+  })
+
+  var dice = Dice.new(1), memory = List.filled(memory_size, u8(0))
+  var pair = Pair.new(memory, challenges)
+  for _ in 0..400 {
+    for _ in 0..3 { dice.play(edit memory) }
+    pair.take_turn(edit dice, edit memory, 20)
+  }
+}
+
+test "loads that follow each other give the same results as checking everything" (seed: u32) {
+  set_time_limit(120s)
+  var dice = Dice.new(seed), memory = List.filled(memory_size, u8(0))
+  var pair = Pair.new(memory, dice.challenges(6), dice.runs(1))
+  for _ in 0..60 {
+    for _ in 0..3 { dice.play(edit memory) }
+    pair.take_turn(edit dice, edit memory, 10)
+  }
+}
+
 test "many challenges with the same parts give the same results as checking everything" (
   seed: u32,
 ) {
