@@ -1,5 +1,9 @@
 import bytes
+import random
 import xxh
+import ./bench/hop_fans
+import ./bench/large_game { LargeGame }
+import ./console { Machine }
 import ./engine/program { Node }
 import ./old_bookmark { Bookmark }
 import ./tests/dice { Dice, memory_size }
@@ -76,4 +80,17 @@ test "a forged bookmark can't lock a challenge that doesn't exist" {
     _ = cartridge.resume([0; memory_size], forged)
     expect not cartridge.statuses.has(:awarded)
   }
+}
+
+// If this fails, players' bookmarks no longer open. Don't change the numbers: keep the layout, or
+// add a reader for this one beside old_bookmark.stet.
+test "the benchmark's sets keep the fingerprints that their bookmarks are sealed with" {
+  set_time_limit(120s)
+  var rng = random.new(1)
+  game = LargeGame.new()
+  in_levels = List.filled_by(5_000, _ => game.challenge(edit rng, true))
+  hops = List.filled_by(20_000, _ => hop_fans.challenge(edit rng))
+  runs = List.filled_by(50, _ => hop_fans.run(edit rng))
+  expect Cartridge.new(game.memory, in_levels).fingerprint.hex(16) == "14f396b77eb0cda4"
+  expect Cartridge.new(Machine.new().memory, hops, runs).fingerprint.hex(16) == "81dfbdf598928b71"
 }
