@@ -169,7 +169,21 @@ pub fn Counters.new(take plan: Plan) -> Counters {
 
 pub fn Counters.size(self) -> Size { @passed.size }
 
+spec fn Counters.lane_on(self, frame: Int, id: u32) -> Int {
+  row = @rows.get(id / row_size) else return 0
+  row.lane_on(frame, id % row_size)
+}
+
+// The count that a value in its lane stands for.
+spec fn Counters.whole(self, id: u32, in_lane: Int) -> Int {
+  if in_lane > half { in_lane + (@excess.get(id) else 0) } else { in_lane }
+}
+
+spec fn Counters.count_on(self, frame: Int, id: u32) -> Int { @whole(id, @lane_on(frame, id)) }
+
 pub inline fn Counters.value(self, id: u32) -> Int {
+  claim if @lane_on(@frame, id) <= full { result == @count_on(@frame, id) }
+
   in_lane = @in_lane(id)
   Int(in_lane) + @excess_of(id, in_lane)
 }
@@ -318,12 +332,7 @@ simd fn Counters.follow_targets(edit self, index: u32, edit logic: Logic) {
     lane = lanes.trailing_zeros()
     lanes &= lanes - 1
     id = index * row_size + u32(lane)
-    if @in_lane(id) == half { _ = @excess.swap_remove(id) }
-    if @in_lane(id) == full {
-      @rows[index].values[lane] -= spill
-      @excess.get_or_insert(id, 0) += spill
-    }
-
+    @keep_in_lane(id)
     own = Span { start: @first_targets[id], end: @first_targets[id + 1] }
     value = @value(id)
     pass_targets(edit @passed[id], value, @targets, own, edit logic)
@@ -331,8 +340,48 @@ simd fn Counters.follow_targets(edit self, index: u32, edit logic: Logic) {
   }
 }
 
+inline fn Counters.keep_in_lane(edit self, id: u32) {
+  spec was = old self
+  spec lane = was.lane_on(was.frame, id)
+
+  // A spill changes no count. That includes the last frame's, which a late pause goes back to.
+  claim if 0 <= lane <= full {
+    @count_on(@frame, id) == was.count_on(@frame, id)
+      and if lane > half + 1 and was.rows[id / row_size].since < @frame {
+        @count_on(@frame - 1, id) == was.count_on(@frame - 1, id)
+      }
+  }
+
+  claim every other: u32, frame: Int {
+    other == id or @count_on(frame, other) == was.count_on(frame, other)
+  }
+
+  // The lane has room for one more frame, which adds just one to the count.
+  claim if 0 <= lane <= full {
+    @lane_on(@frame, id) < full
+      and @whole(id, @lane_on(@frame, id) + 1) == @count_on(@frame, id) + 1
+  }
+
+  if @in_lane(id) == half { _ = @excess.swap_remove(id) }
+  if @in_lane(id) == full {
+    @rows[id / row_size].values[id % row_size] -= spill
+    @excess.get_or_insert(id, 0) += spill
+  }
+}
+
 // A count is looked at when it leaves the gap between two targets, or its half of the lane.
 fn Counters.set_bounds(edit self, id: u32, in_lane: u16) {
+  claim {
+    row = @rows[id / row_size]
+    (passed, excess) = (@passed[id], @whole(id, in_lane) - in_lane)
+    every value in Int(row.floors[id % row_size])..row.ceilings[id % row_size] {
+      value < full
+        and (value < half) == (in_lane < half)
+        and (passed <= @first_targets[id] or @targets[passed - 1].number <= value + excess)
+        and (passed >= @first_targets[id + 1] or value + excess < @targets[passed].number)
+    }
+  }
+
   (passed, excess) = (@passed[id], @excess_of(id, in_lane))
   var floor = if in_lane < half { 0 } else { Int(half) }
   var ceiling = Int(if in_lane < half { half } else { full })

@@ -82,7 +82,13 @@ pub fn Logic.new(take netlist: Netlist) -> Logic {
   logic
 }
 
+pub spec fn Logic.is_high(self, wire: Int) -> Bool { is_high(@states, wire) }
+
+spec fn is_high(states: [u8], wire: Int) -> Bool { ((states.get(wire) else 0) & is_on_bit) != 0 }
+
 pub inline fn Logic.is_on(self, signal: Signal) -> Bool {
+  claim result == (@is_high(signal.node()) == (signal.inversion() == 0))
+
   u32(@states[signal.node()] & is_on_bit) != signal.inversion()
 }
 
@@ -108,6 +114,11 @@ pub fn Logic.wire_count(self) -> Size { @states.size }
 
 // Sets a wire that isn't a gate's.
 pub inline fn Logic.set(edit self, wire: u32, is_on: Bool) {
+  claim @is_high(wire) == is_on
+  claim every other: u32 {
+    other == wire or @is_high(other) == (old self).is_high(other)
+  }
+
   (has_flipped, signal) = set_state(edit @states, wire, is_on)
   @flips.add_if(has_flipped, signal)
 }
