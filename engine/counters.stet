@@ -10,6 +10,8 @@ import ./program { Span }
 import ./queue { Queue }
 import ./target { Target, pass_targets }
 
+part count_row
+
 // A group is the counts that have one pause and reset. A count's targets are in rising order, from
 // its entry in `first_targets` up to the next.
 pub data Plan {
@@ -33,118 +35,6 @@ pub type Counters {
   next_alarm: Int = 0,  // No alarm is earlier than this.
   touched: Queue = Queue.new(),
   stale: Queue = Queue.new(),
-}
-
-type Lane = Int where 0 <= it < row_size
-type Lanes = [u16; row_size]
-
-// A count of any size fits in its lane. When the lane reaches `full`, `spill` is moved to the
-// count's excess, which is only added back while the lane is over `half`. So a count that starts
-// again from zero loses its excess.
-const half: u16 = 0x8000
-const full: u16 = 0xfffe
-const spill: u16 = 0x7000
-
-// Each u32 has a bit for each lane. A count's targets are right while it's from its floor to just
-// below its ceiling.
-data Row {
-  values: Lanes = [0; row_size],  // As the frame `since` left them.
-  floors: Lanes = [0; row_size],
-  ceilings: Lanes = [half; row_size],
-  since: Int = -1,
-  motion: Motion = Motion {},
-  holding: u32 = 0,
-  paused: u32 = u32.max_value(),
-  fresh: u32 = 0,
-  streaks: u32 = 0,
-}
-
-// What each frame does: it sets some counts to zero, and then adds one to some.
-data Motion { cleared: u32 = 0, counted: u32 = 0 }
-
-inline fn Motion.new(holding: u32, paused: u32, fresh: u32, streaks: u32) -> Motion {
-  // One frame of this motion is one step of the plain rule.
-  claim every lane: Lane, value: u16 {
-    tick = Tick {
-      holds: has_bit(holding, lane),
-      is_paused: has_bit(paused, lane),
-      is_fresh: has_bit(fresh, lane),
-    }
-
-    kind: Kind = if has_bit(streaks, lane) { :streak } else { :tally }
-    if value < full {
-      result.apply(value, lane, 1) == count_after(value, tick, kind, full)
-    }
-  }
-
-  Motion { cleared: fresh | (streaks & ~holding & ~paused), counted: holding & ~paused }
-}
-
-// Where a lane would be after some frames, if it had no limit.
-spec fn Motion.moved(self, value: Int, lane: Lane, frames: Int) -> Int {
-  if has_bit(@cleared, lane) and frames > 0 { return Int(has_bit(@counted, lane)) }
-  if has_bit(@counted, lane) { value + frames } else { value }
-}
-
-// An alarm goes off before a count that's climbing can overflow its lane.
-inline fn Motion.apply(self, value: u16, lane: Lane, frames: u16) -> u16 {
-  claim result == @moved(value, lane, frames)
-
-  if has_bit(@cleared, lane) and frames > 0 {
-    u16(Int(has_bit(@counted, lane)))
-  } else {
-    value + frames * u16(Int(has_bit(@counted, lane)))
-  }
-}
-
-// The same for a whole row.
-inline fn Motion.apply_to_all(self, values: Lanes, frames: u16) -> Lanes {
-  claim every lane: Lane { result[lane] == @moved(values[lane], lane, frames) }
-
-  cleared = @cleared * u32(Int(frames > 0))
-  var moved = [u16(0); row_size], steps = [u16(0); row_size]
-  for lane in 0..row_size {
-    moved[lane] = if has_bit(cleared, lane) { 0 } else { values[lane] }
-  }
-
-  for lane in 0..row_size {
-    steps[lane] = if has_bit(cleared, lane) { 1 } else { frames }
-  }
-
-  for lane in 0..row_size {
-    moved[lane] = moved[lane] + (if has_bit(@counted, lane) { steps[lane] } else { 0 })
-  }
-
-  moved
-}
-
-inline fn has_bit(bits: u32, lane: Lane) -> Bool { ((bits >> lane) & 1) == 1 }
-
-// A row can only sleep for longer than a lane holds if none of its counts is climbing.
-inline fn Row.frames_until(self, frame: Int) -> u16 { u16(min(frame - @since, Int(full))) }
-
-spec fn Row.lane_on(self, frame: Int, lane: Lane) -> Int {
-  @motion.moved(@values[lane], lane, frame - @since)
-}
-
-spec fn Row.is_in_bounds(self, frame: Int, lane: Lane) -> Bool {
-  @floors[lane] <= @lane_on(frame, lane) < @ceilings[lane]
-}
-
-// Whether a lane moves on this frame as the plain rule says, for the row's present inputs.
-spec fn Row.follows_rule(self, frame: Int, lane: Lane) -> Bool {
-  tick = Tick {
-    holds: has_bit(@holding, lane),
-    is_paused: has_bit(@paused, lane),
-    is_fresh: has_bit(@fresh, lane),
-  }
-
-  kind: Kind = if has_bit(@streaks, lane) { :streak } else { :tally }
-  before = @lane_on(frame - 1, lane)
-  0 <= before
-    and if before < full {
-      @lane_on(frame, lane) == count_after(before, tick, kind, full)
-    }
 }
 
 // They start as `load` leaves them, with no condition holding.
@@ -268,62 +158,6 @@ simd fn Counters.update_stale_rows(edit self) {
   })
 
   @next_alarm = next_alarm
-}
-
-// Makes the row follow its inputs from this frame on. Returns how many frames it can sleep for, and
-// whether all its counts are in bounds.
-inline fn Row.update(edit self, frame: Int) -> (u16, Bool) {
-  claim self == Row { ..old self, values: @values, since: frame - 1, motion: @motion }
-
-  // The last frame's counts are kept, however often this one is updated.
-  claim every lane: Lane {
-    before = (old self).lane_on(frame - 1, lane)
-    if before <= full { @lane_on(frame - 1, lane) == before }
-  }
-
-  // This frame follows the rule, and so does each frame of a sleep of any length.
-  claim every lane: Lane, later: Int {
-    if later >= frame { @follows_rule(later, lane) }
-  }
-
-  // No count sleeps through a target, or climbs out of its lane.
-  claim if result.1 {
-    result.0 > 0 and every lane: Lane {
-      @lane_on(frame + result.0, lane) <= @ceilings[lane]
-        and every later in frame..frame + result.0 { @is_in_bounds(later, lane) }
-    }
-  }
-
-  before = @motion.apply_to_all(@values, @frames_until(frame - 1))
-  motion = Motion.new(@holding, @paused, @fresh, @streaks)
-  now = motion.apply_to_all(before, 1)
-  for lane in 0..row_size { @values[lane] = before[lane] }
-  (@since, @motion) = (frame - 1, motion)
-
-  // A gap only wraps if its count is out of bounds, and then the row is updated again.
-  climbing = motion.counted & ~motion.cleared
-  var gaps = [u16(0); row_size], least_gap = full
-  for lane in 0..row_size {
-    gaps[lane] = if has_bit(climbing, lane) { @ceilings[lane] -% now[lane] } else { full }
-  }
-
-  for lane in 0..row_size {
-    invariant every done in 0..lane { least_gap <= gaps[done] }
-    invariant least_gap > 0 or any done in 0..lane { gaps[done] == 0 }
-
-    least_gap = min(least_gap, gaps[lane])
-  }
-
-  (least_gap, @out_of_bounds(now) == 0)
-}
-
-inline fn Row.out_of_bounds(self, now: Lanes) -> u32 {
-  claim every lane: Lane {
-    has_bit(result, lane) != (@floors[lane] <= now[lane] < @ceilings[lane])
-  }
-
-  masks.bitmask_x32(lane => now[lane] >= @ceilings[lane])
-    | masks.bitmask_x32(lane => now[lane] < @floors[lane])
 }
 
 simd fn Counters.follow_targets(edit self, index: u32, edit logic: Logic) {
