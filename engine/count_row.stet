@@ -97,45 +97,47 @@ spec fn Row.is_in_bounds(self, frame: Int, lane: Lane) -> Bool {
   @floors[lane] <= @lane_on(frame, lane) < @ceilings[lane]
 }
 
-// Whether a lane moves on this frame as the plain rule says, for the row's present inputs.
-spec fn Row.follows_rule(self, frame: Int, lane: Lane) -> Bool {
-  tick = Tick {
+spec fn Row.tick(self, lane: Lane) -> Tick {
+  Tick {
     holds: has_bit(@holding, lane),
     is_paused: has_bit(@paused, lane),
     is_fresh: has_bit(@fresh, lane),
   }
-
-  kind: Kind = if has_bit(@streaks, lane) { :streak } else { :tally }
-  before = @lane_on(frame - 1, lane)
-  0 <= before
-    and if before < full {
-      @lane_on(frame, lane) == count_after(before, tick, kind, full)
-    }
 }
 
-// Makes the row follow its inputs from this frame on. Returns how many frames it can sleep for, and
-// whether all its counts are in bounds.
-inline fn Row.update(edit self, frame: Int) -> (u16, Bool) {
+spec fn Row.kind(self, lane: Lane) -> Kind {
+  if has_bit(@streaks, lane) { :streak } else { :tally }
+}
+
+// Its motion is the one for its inputs, and no count passes a bound before the sleep is over.
+spec fn Row.can_sleep(self, frame: Int, sleep: Int) -> Bool {
+  sleep > 0 and @motion == Motion.new(@holding, @paused, @fresh, @streaks) and every lane: Lane {
+    @is_in_bounds(frame, lane) and @lane_on(frame + sleep, lane) <= @ceilings[lane]
+  }
+}
+
+// Makes the row follow its inputs from this frame on. Returns how many frames it can sleep for,
+// which is 0 if a count is out of bounds.
+inline fn Row.update(edit self, frame: Int) -> u16 {
   claim self == Row { ..old self, values: @values, since: frame - 1, motion: @motion }
+  claim if result > 0 { @can_sleep(frame, result) }
 
   // The last frame's counts are kept, however often this one is updated.
   claim every lane: Lane {
     before = (old self).lane_on(frame - 1, lane)
-    if before <= full { @lane_on(frame - 1, lane) == before }
+    if before <= full { @values[lane] == before }
   }
 
   // This frame follows the rule, and so does each frame of a sleep of any length.
   claim every lane: Lane, later: Int {
-    if later >= frame { @follows_rule(later, lane) }
-  }
-
-  // No count sleeps through a target, or climbs out of its lane.
-  claim if result.1 {
-    result.0 > 0 and every lane: Lane {
-      @lane_on(frame + result.0, lane) <= @ceilings[lane]
-        and every later in frame..frame + result.0 { @is_in_bounds(later, lane) }
+    before = @lane_on(later - 1, lane)
+    if later >= frame and before < full {
+      @lane_on(later, lane) == count_after(before, @tick(lane), @kind(lane), full)
     }
   }
+
+  // No count sleeps through a target.
+  claim every lane in 0..row_size, later in frame..frame + result { @is_in_bounds(later, lane) }
 
   before = @motion.apply_to_all(@values, @frames_until(frame - 1))
   motion = Motion.new(@holding, @paused, @fresh, @streaks)
@@ -157,7 +159,7 @@ inline fn Row.update(edit self, frame: Int) -> (u16, Bool) {
     least_gap = min(least_gap, gaps[lane])
   }
 
-  (least_gap, @out_of_bounds(now) == 0)
+  least_gap * u16(Int(@out_of_bounds(now) == 0))
 }
 
 inline fn Row.out_of_bounds(self, now: Lanes) -> u32 {

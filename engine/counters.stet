@@ -35,12 +35,31 @@ pub type Counters {
   next_alarm: Int = 0,  // No alarm is earlier than this.
   touched: Queue = Queue.new(),
   stale: Queue = Queue.new(),
+} where alarms.size == rows.size
+  claim every row in @rows { row.since < @frame }
+
+  // No row is skipped when it needs an update.
+  claim are_on_time(@rows, @alarms, @stale, @frame, @next_alarm)
+
+spec fn are_on_time(rows: [Row], alarms: [u16], stale: Queue, frame: Int, next_alarm: Int) -> Bool {
+  alarms.size == rows.size and every index in 0..rows.size {
+    stale.has(index) or is_asleep(rows[index], alarms[index], frame, next_alarm)
+  }
 }
 
-// They start as `load` leaves them, with no condition holding.
+spec fn frames_to(alarm: u16, frame: Int) -> Int { (alarm - frame).floor_mod(1 << 16) }
+
+spec fn is_asleep(row: Row, alarm: u16, frame: Int, next_alarm: Int) -> Bool {
+  row.can_sleep(frame, frames_to(alarm, frame)) and next_alarm <= frame + frames_to(alarm, frame)
+}
+
+// They start as `load` leaves them, with no condition holding, and have to be settled.
 pub fn Counters.new(take plan: Plan) -> Counters {
   row_count = plan.kinds.size.ceil_div(row_size)
+  var stale = Queue.new()
+  for index in 0..row_count { stale.add(u32(index)) }
   var counters = Counters {
+    stale,
     rows: List.filled(row_count, Row {}),
     groups: take plan.groups,
     passed: copy plan.first_targets[..plan.kinds.size],
@@ -89,25 +108,48 @@ inline fn Counters.excess_of(self, id: u32, in_lane: u16) -> Int {
 
 pub inline fn Counters.next_frame(edit self) {
   @frame += 1
-  if @frame >= @next_alarm { @ring_alarms() }
+  if @frame >= @next_alarm { @next_alarm = ring_alarms(@alarms, @frame, edit @stale) }
 }
 
-simd fn Counters.ring_alarms(edit self) {
-  now = u16.wrap(@frame)
-  var shortest_wait = full
-  for alarm in @alarms { shortest_wait = min(shortest_wait, alarm -% now -% 1) }
+// Adds the rows whose alarms are for this frame, and returns the frame of the next one.
+simd fn ring_alarms(alarms: [u16], frame: Int, edit stale: Queue) -> Int {
+  claim every index: u32 {
+    if (old stale).has(index) { stale.has(index) }
+  }
 
-  @next_alarm = @frame + shortest_wait + 1
+  claim every index in 0..alarms.size {
+    sleep = frames_to(alarms[index], frame)
+    if sleep == 0 { stale.has(index) } else { result <= frame + sleep }
+  }
+
+  now = u16.wrap(frame)
+  var shortest_wait = full
+  for at, alarm in alarms {
+    invariant every done in 0..at { shortest_wait <= alarms[done] -% now -% 1 }
+
+    shortest_wait = min(shortest_wait, alarm -% now -% 1)
+  }
+
   var index = 0
-  while @alarms[index..].find_unit(now) is some(offset) {
-    @stale.add(u32(index + offset))
+  while alarms[index..].find_unit(now) is some(offset) {
+    invariant every other: u32 {
+      if (old stale).has(other) { stale.has(other) }
+    }
+
+    invariant every done in 0..index { alarms[done] != now or stale.has(done) }
+
+    stale.add(u32(index + offset))
     index += offset + 1
   }
+
+  frame + shortest_wait + 1
 }
 
 pub inline fn Counters.set_scope(edit self, group: u32, is_paused: Bool, is_fresh: Bool) {
   Span { start, end } = @groups[group]
   for index in start / row_size..end.ceil_div(row_size) {
+    invariant are_on_time(@rows, @alarms, @stale, @frame, @next_alarm)
+
     edit row = @rows[index]
     first = index * row_size
     lanes = (u32.max_value() <<% Int(max(start, first) - first))
@@ -136,10 +178,12 @@ pub fn Counters.settle(edit self, edit logic: Logic) {
 
 simd fn Counters.follow_sinks(edit self, edit sinks: Sinks) {
   sinks.take_touched_rows(edit @touched)
-  @stale.add_chosen(@touched.items(), index => {
+  for index in @touched.items() {
+    invariant are_on_time(@rows, @alarms, @stale, @frame, @next_alarm)
+
     holding = sinks.row(index)
-    (replace(edit @rows[index].holding, holding) != holding, index)
-  })
+    @stale.add_if(replace(edit @rows[index].holding, holding) != holding, index)
+  }
 
   @touched.clear()
 }
@@ -149,21 +193,29 @@ simd fn Counters.update_stale_rows(edit self) {
   frame = @frame
   edit rows = @rows[..]
   edit alarms = @alarms[..rows.size]
-  var next_alarm = @next_alarm
-  @stale.retain(index => {
-    (sleep, is_in_bounds) = rows[index].update(frame)
-    alarms[index] = u16.wrap(frame + sleep)
-    next_alarm = min(next_alarm, frame + sleep)
-    not is_in_bounds
-  })
+  var shortest_sleep = full
+  for at, index in @stale.items() {
+    invariant every other in 0..rows.size {
+      @stale.items()[at..].any(each => each == other)
+        or (@stale.has(other) and alarms[other] == u16.wrap(frame) and shortest_sleep == 0)
+        or is_asleep(rows[other], alarms[other], frame, min(@next_alarm, frame + shortest_sleep))
+    }
 
-  @next_alarm = next_alarm
+    sleep = rows[index].update(frame)
+    alarms[index] = u16.wrap(frame + sleep)
+    shortest_sleep = min(shortest_sleep, sleep)
+  }
+
+  @next_alarm = min(@next_alarm, frame + shortest_sleep)
+  if shortest_sleep > 0 { @stale.clear() } else { @stale.retain_marked(@alarms, u16.wrap(frame)) }
 }
 
 simd fn Counters.follow_targets(edit self, index: u32, edit logic: Logic) {
+  proved require @stale.has(index)
+
   var lanes = @rows[index].out_of_bounds(@rows[index].motion.apply_to_all(@rows[index].values, 1))
   while lanes != 0 {
-    lane = lanes.trailing_zeros()
+    lane: Lane = lanes.trailing_zeros()
     lanes &= lanes - 1
     id = index * row_size + u32(lane)
     @keep_in_lane(id)
@@ -175,6 +227,8 @@ simd fn Counters.follow_targets(edit self, index: u32, edit logic: Logic) {
 }
 
 inline fn Counters.keep_in_lane(edit self, id: u32) {
+  proved require @stale.has(id / row_size)
+
   spec was = old self
   spec lane = was.lane_on(was.frame, id)
 
@@ -205,6 +259,8 @@ inline fn Counters.keep_in_lane(edit self, id: u32) {
 
 // A count is looked at when it leaves the gap between two targets, or its half of the lane.
 fn Counters.set_bounds(edit self, id: u32, in_lane: u16) {
+  proved require @stale.has(id / row_size)
+
   claim {
     row = @rows[id / row_size]
     (passed, excess) = (@passed[id], @whole(id, in_lane) - in_lane)

@@ -10,7 +10,7 @@ const condition_wire = 17
 type Rig { counters: Counters, logic: Logic }
 
 fn Rig.new() -> Rig {
-  Rig {
+  var rig = Rig {
     counters: Counters.new(Plan {
       kinds: [:tally, :streak],
       groups: [Span { end: 2 }],
@@ -23,6 +23,9 @@ fn Rig.new() -> Rig {
       sinks: List.filled(2, Span { end: 1 }),
     }),
   }
+
+  rig.counters.settle(edit rig.logic)
+  rig
 }
 
 fn Rig.settle(edit self, tick: Tick) {

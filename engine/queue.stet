@@ -5,17 +5,27 @@ import ./program { Span }
 // `add_runs` copies this many at a time, so its source needs this many spare items at its end.
 pub const stride = 8
 
-pub type Queue { room: List<u32> = [], pub readonly size: Size = 0 }
+pub type Queue { room: List<u32> = [], pub readonly size: Size = 0 } where size <= room.size
 
 pub fn Queue.new() -> Queue { Queue {} }
 
 pub inline fn Queue.items(self) -> [u32] { @room[..@size] }
+
+pub spec fn Queue.has(self, item: Int) -> Bool {
+  any at in 0..@size { @room[at] == item }
+}
+
 pub inline fn Queue.is_empty(self) -> Bool { @size == 0 }
 pub inline fn Queue.clear(edit self) { @size = 0 }
 
 pub inline fn Queue.add(edit self, item: u32) { @add_if(true, item) }
 
 pub inline fn Queue.add_if(edit self, is_wanted: Bool, item: u32) {
+  claim @items() == if is_wanted { (old self).items() + [item] } else { (old self).items() }
+  claim every other: u32 {
+    @has(other) == ((old self).has(other) or (is_wanted and other == item))
+  }
+
   @make_room(1)
   @room[@size] = item
   @size += Int(is_wanted)
@@ -42,6 +52,28 @@ pub inline fn Queue.retain(edit self, is_kept: fn(u32) -> Bool) {
     item = items[at]
     items[size] = item
     size += Int(is_kept(item))
+  }
+
+  @size = size
+}
+
+// Keeps the items that have this mark. Unlike `retain`, it can claim what it keeps.
+pub inline fn Queue.retain_marked(edit self, marks: [u16], mark: u16) {
+  claim every item in 0..marks.size {
+    if (old self).has(item) and marks[item] == mark { @has(item) }
+  }
+
+  var size = 0
+  for at in 0..@size {
+    invariant size <= at and @room[at..] == (old @room)[at..]
+    invariant every done in 0..at {
+      item = (old @room)[done]
+      marks.get(item) != mark or any kept in 0..size { @room[kept] == item }
+    }
+
+    item = @room[at]
+    @room[size] = item
+    size += Int(marks[item] == mark)
   }
 
   @size = size
@@ -106,10 +138,17 @@ pub inline fn Queue.add_bits(edit self, bits: u64, first: u32, step: u32) {
 }
 
 inline fn Queue.make_room(edit self, more: Size) {
+  claim @size + more <= @room.size
+  claim @items() == (old self).items()
+
   if @size + more > @room.size { grow(edit @room, @size + more) }
 }
 
-fn grow(edit room: List<u32>, size: Size) { room.grow_to(size + 64, 0) }
+fn grow(edit room: List<u32>, size: Size) {
+  claim room.size >= size
+
+  room.grow_to(size + 64, 0)
+}
 
 test "a queue keeps only what it's asked to" (numbers: List<u32>, bits: u64) {
   var queue = Queue.new()
