@@ -225,6 +225,7 @@ pub fn Circuit.zero_counts(self) -> List<u8> { List.filled(@counters.saved_size(
 // Goes back to an earlier frame. `counts` is what the counters saved.
 pub fn Circuit.restore(edit self, memory: [u8], history: History, counts: [u8]) {
   require memory.size == @memory_size
+  proved require counters.has_no_full_lane(counts)
 
   @begin_jump(memory)
   for (id, value) in history.previous_fields { @fields.set_previous(id, value, edit @logic) }

@@ -170,3 +170,46 @@ inline fn Row.out_of_bounds(self, now: Lanes) -> u32 {
   masks.bitmask_x32(lane => now[lane] >= @ceilings[lane])
     | masks.bitmask_x32(lane => now[lane] < @floors[lane])
 }
+
+// Whether each row has the bounds that it had, and the same counts for the last frame.
+spec fn keep_their_past(before: [Row], after: [Row], frame: Int) -> Bool {
+  after.size == before.size and every index in 0..before.size {
+    (was, row) = (before[index], after[index])
+    row.since < frame
+      and row.floors == was.floors
+      and row.ceilings == was.ceilings
+      and every lane: Lane {
+        last = was.lane_on(frame - 1, lane)
+        last > full or row.lane_on(frame - 1, lane) == last
+      }
+  }
+}
+
+spec fn Row.is_loaded_over(self, before: Row, frame: Int) -> Bool {
+  @since == frame - 1 and @motion == Motion {} and @floors == before.floors and every lane: Lane {
+    @values[lane] < full
+      and @ceilings[lane] == if @floors[lane] >= half { 0 } else { before.ceilings[lane] }
+  }
+}
+
+// `first` is the id of the row's first count.
+inline fn Row.load(edit self, saved: [u8], first: Size, frame: Int) {
+  claim if has_no_full_lane(saved) { @is_loaded_over(old self, frame) }
+
+  part = saved[2 * first..2 * first + saved_row_size]
+  for lane in 0..row_size {
+    invariant if has_no_full_lane(saved) {
+      every done in 0..lane { @values[done] < full }
+    }
+
+    @values[lane] = part.load_le16(2 * lane)
+    prove @values[lane] == saved[2 * (first + lane)] + 256 * saved[2 * (first + lane) + 1]
+  }
+
+  (@since, @motion, @paused, @fresh) = (frame - 1, Motion {}, u32.max_value(), 0)
+
+  // The bounds in the upper half of a lane were worked out with the old excess.
+  for lane in 0..row_size {
+    @ceilings[lane] = if @floors[lane] >= half { 0 } else { @ceilings[lane] }
+  }
+}

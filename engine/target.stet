@@ -31,6 +31,9 @@ pub inline fn pass_targets(
       and every at in own.start..own.end { (at < passed) == (targets[at].number <= value) }
   }
 
+  claim passed <= own.start or targets[passed - 1].number <= value
+  claim passed >= own.end or value < targets[passed].number
+
   spec was_right = are_in_order(targets, own) and are_on_below(passed, targets, own, logic)
   while passed < own.end and targets[passed].number <= value {
     invariant if was_right { are_on_below(passed, targets, own, logic) }
@@ -41,7 +44,7 @@ pub inline fn pass_targets(
 
   while passed > own.start and targets[passed - 1].number > value {
     invariant if was_right { are_on_below(passed, targets, own, logic) }
-    invariant if was_right { passed == own.end or targets[passed].number > value }
+    invariant passed >= own.end or (passed < targets.size and targets[passed].number > value)
 
     passed -= 1
     logic.set(targets[passed].wire, false)
