@@ -324,7 +324,7 @@ pub fn Circuit.run_facts(self, run_index: Size, next_split: Size) -> run.Facts {
 // Tells the run's counts whether it's running, and wakes it on the next frame.
 pub fn Circuit.follow_run(edit self, run_index: Size, is_running: Bool) {
   @upcoming.add(u32(@runs[run_index].was_running) + u32(Int(not is_running)))
-  @logic.notices.add(notice_for(:run, run_index))
+  @logic.add_notice(notice_for(:run, run_index))
 }
 
 // Those that are woken stay so, in case one jump follows another before they're looked at.
@@ -340,7 +340,7 @@ fn Circuit.end_jump(edit self) {
   @numbers.reschedule()
   @upcoming.clear()
   for id in 0..@echoes.size { @schedule_echo(id) }
-  for id in 0..@scopes.size { @logic.notices.add(notice_for(:scope, id)) }
+  for id in 0..@scopes.size { @logic.add_notice(notice_for(:scope, id)) }
 
   // An award that a pause was holding back doesn't survive a jump.
   for id in 0..@rules.size { @wake_waiters(:pause_or_reset, u32(id)) }
@@ -397,7 +397,7 @@ inline fn Circuit.pass_notices_on(edit self, is_played: Bool) {
     }
   }
 
-  @logic.notices.clear()
+  @logic.clear_notices()
 }
 
 inline fn Circuit.schedule_echo(edit self, id: Int) {

@@ -37,7 +37,42 @@ pub type Logic {
   spread: Size = 0,
 
   // A wire can flip and flip back before it settles, so these may repeat. The owner clears them.
-  pub notices: Queue = Queue.new(),
+  pub readonly notices: Queue = Queue.new(),
+
+  heard: ProofOnly<List<u8>> = proof_only([]),  // The states that the owner last caught up with.
+}
+  // No change goes unnoticed.
+  claim every wire: u32 {
+    is_high(@states, wire) == is_high(@heard, wire)
+      or has_flip_of(wire, @flips, @spread)
+      or are_all_sent(wire, @fans, @edges, @notices)
+  }
+  claim @spread <= @flips.size
+
+spec fn has_flip_of(wire: Int, flips: Queue, first: Size) -> Bool {
+  any at in first..flips.size { flips.item(at) >> 1 == wire }
+}
+
+spec fn is_tapped(wire: Int, notice: Int, fans: [Fan], edges: [u32]) -> Bool {
+  0 <= wire < fans.size - 1 and any at in Int(fans[wire].notices)..fans[wire + 1].gates {
+    at < edges.size and edges[at] == notice
+  }
+}
+
+spec fn are_all_sent(wire: Int, fans: [Fan], edges: [u32], notices: Queue) -> Bool {
+  every notice: u32 {
+    if is_tapped(wire, notice, fans, edges) { notices.has(notice) }
+  }
+}
+
+pub spec fn Logic.has_tap(self, wire: Int, notice: Int) -> Bool {
+  is_tapped(wire, notice, @fans, @edges)
+}
+
+pub spec fn Logic.was_heard_high(self, wire: Int) -> Bool { is_high(@heard, wire) }
+
+pub spec fn Logic.is_all_heard(self) -> Bool {
+  every wire: u32 { @was_heard_high(wire) == @is_high(wire) }
 }
 
 // The bits of a wire's state.
@@ -68,6 +103,8 @@ pub type Sinks {
 // Every wire that isn't a gate's starts off. Gates that share a busy input should be next to each
 // other.
 pub fn Logic.new(take netlist: Netlist) -> Logic {
+  claim every tap in netlist.taps { result.has_tap(tap.wire, tap.notice) }
+
   var logic = Logic {
     states: List.filled(netlist.wire_count, u8(0)),
     fans: [],
@@ -78,9 +115,42 @@ pub fn Logic.new(take netlist: Netlist) -> Logic {
   }
 
   logic.lay_out_edges(netlist)
+  logic.check_taps(netlist.taps)
   logic.flip_switched_gates()
   logic
 }
+
+// Laying out the edges isn't proved, so this checks the part that the claims rely on.
+fn Logic.check_taps(self, taps: [Tap]) {
+  claim every tap in taps { @has_tap(tap.wire, tap.notice) }
+
+  var next = @fans.map(fan => fan.notices)
+  for done, tap in taps {
+    invariant every wire, fan in @fans { next[wire] >= fan.notices }
+    invariant every earlier in taps[..done] { @has_tap(earlier.wire, earlier.notice) }
+
+    at = next[tap.wire]
+    if at >= @fans[Int(tap.wire) + 1].gates or @edges[at] != tap.notice {
+      panic("a wire's notices are laid out in the order of its taps")
+    }
+
+    next[tap.wire] = at + 1
+  }
+}
+
+// Says that the owner knows how the wires are now. This is only for the proofs.
+pub inline fn Logic.mark_heard(edit self) {
+  claim @is_all_heard()
+
+  @heard = proof_only(@states)
+}
+
+pub inline fn Logic.clear_notices(edit self) {
+  @mark_heard()
+  @notices.clear()
+}
+
+pub inline fn Logic.add_notice(edit self, notice: u32) { @notices.add(notice) }
 
 pub spec fn Logic.is_high(self, wire: Int) -> Bool { is_high(@states, wire) }
 
@@ -104,6 +174,8 @@ pub fn Logic.newly_on(self) -> List<u32> {
 pub fn Logic.mark_newly_on(edit self, signal: Signal) {
   require @is_settled()
 
+  claim every wire: u32 { @is_high(wire) == (old self).is_high(wire) }
+
   if not @is_on(signal) { return }
   @states[signal.node()] |= has_flipped_bit
   @flips.add(u32(signal))
@@ -125,11 +197,10 @@ pub inline fn Logic.set(edit self, wire: u32, is_on: Bool) {
 
 // Sets the wire that `answer` returns for each item.
 pub inline fn Logic.set_each<T>(edit self, items: [T], answer: fn(T) -> (u32, Bool)) {
-  edit states = @states[..]
-  @flips.add_chosen(items, item => {
+  for item in items {
     (wire, is_on) = answer(item)
-    set_state(edit states, wire, is_on)
-  })
+    @set(wire, is_on)
+  }
 }
 
 pub inline fn Logic.is_settled(self) -> Bool { @spread == @flips.size }
@@ -139,14 +210,19 @@ pub fn Logic.flip_count(self) -> Size { @flips.size }
 
 // Brings every gate up to date with the wires that were set.
 pub simd fn Logic.settle(edit self) {
-  first_flip = @spread
-  while not @is_settled() {
-    @spread_flips()
+  claim @is_settled()
+  claim every notice: u32 {
+    if (old @notices).has(notice) { @notices.has(notice) }
+  }
+
+  var wave_start = @spread
+  while wave_start < @flips.size {
+    @spread_flips(replace(edit wave_start, @flips.size))
     @gates.apply_arriving()
     @flip_switched_gates()
   }
 
-  flips = @flips.items()[first_flip..]
+  flips = @flips.items()[@spread..]
   fans = @fans[..]
   @sinks.arriving.add_runs(@edges, flips, signal => {
     (Span { start: fans[signal >> 1].sinks, end: fans[signal >> 1].notices }, signal & 1)
@@ -157,13 +233,21 @@ pub simd fn Logic.settle(edit self) {
   })
 
   @sinks.apply_arriving()
+  @spread = @flips.size
 }
 
 pub inline fn Logic.next_frame(edit self) {
   require @is_settled()
 
+  claim every wire: u32 { @is_high(wire) == (old self).is_high(wire) }
+
   edit states = @states[..]
-  for signal in @flips.items() { states[signal >> 1] &= is_on_bit }
+  for signal in @flips.items() {
+    invariant every wire: u32 { is_high(states, wire) == (old self).is_high(wire) }
+
+    states[signal >> 1] &= is_on_bit
+  }
+
   @flips.clear()
   @spread = 0
 }
@@ -176,9 +260,8 @@ inline fn set_state(edit states: [u8], wire: u32, is_on: Bool) -> (Bool, u32) {
   (flip != 0, wire * 2 + u32(Int(not is_on)))
 }
 
-inline fn Logic.spread_flips(edit self) {
-  flips = @flips.items()[@spread..]
-  @spread = @flips.size
+inline fn Logic.spread_flips(edit self, first: Size) {
+  flips = @flips.items()[first..]
   fans = @fans[..]
   @gates.arriving.add_runs(@edges, flips, signal => {
     (Span { start: fans[signal >> 1].gates, end: fans[signal >> 1].sinks }, signal & 1)
@@ -198,11 +281,10 @@ inline fn Logic.spread_flips(edit self) {
 }
 
 inline fn Logic.flip_switched_gates(edit self) {
-  edit states = @states[..]
-  inputs_off = @gates.inputs_off[..]
-  @flips.add_chosen(@gates.switched.items(), entry => {
-    set_state(edit states, entry >> 1, inputs_off[entry >> 1] == 0)
-  })
+  for position in 0..@gates.switched.size {
+    gate = @gates.switched.items()[position] >> 1
+    @set(gate, @gates.inputs_off[gate] == 0)
+  }
 
   @gates.switched.clear()
 }
@@ -306,6 +388,8 @@ const lane_masks: List<u8> = List.filled(64, u8(255)) + List.filled(64, u8(0))
 
 // Sorts the edges by their wires and kinds, and then takes the stretches out.
 fn Logic.lay_out_edges(edit self, netlist: Netlist) {
+  proved require @is_all_heard()
+
   var ends = List.filled(3 * netlist.wire_count, u32(0)), total: u32 = 0
   netlist.each_edge((bucket, _) => { ends[bucket] += 1 })
   for edit end in ends { (end, total) = (total, total + end) }
@@ -358,6 +442,8 @@ inline fn Netlist.each_edge(self, visit: fn(Int, u32)) {
 
 // Moves a bucket's edges that aren't in a stretch down to `to`, and returns where they end.
 inline fn Logic.keep_lone_edges(edit self, bucket: Span, kind: Int, to: u32) -> u32 {
+  proved require @is_all_heard()
+
   var at = bucket.start, kept = to
   while at < bucket.end {
     first_edge = @edges[at]

@@ -59,7 +59,7 @@ test "each gate and sink is on when all its inputs are, and each flip is noticed
       gates_on[index] = is_on
     }
 
-    logic.notices.clear()
+    logic.clear_notices()
     logic.next_frame()
   }
 }

@@ -11,6 +11,8 @@ pub fn Queue.new() -> Queue { Queue {} }
 
 pub inline fn Queue.items(self) -> [u32] { @room[..@size] }
 
+pub spec fn Queue.item(self, at: Int) -> u32 { @room.get(at) else 0 }
+
 pub spec fn Queue.has(self, item: Int) -> Bool {
   any at in 0..@size { @room[at] == item }
 }
@@ -86,32 +88,76 @@ pub inline fn Queue.add_runs<T>(
   items: [T],
   run_of: fn(T) -> (Span, u32),
 ) {
+  claim @starts_with(old self)
+  claim every item in items { has_run(@room, @size, source, run_of(item)) }
+
   var next = 0
   while next < items.size {
+    invariant @starts_with(old self)
+    invariant every done in 0..next { has_run(@room, @size, source, run_of(items[done])) }
+
     batch_end = min(next + 64, items.size)
     @make_room(64 * stride)
     edit room = @room[..]
     var size = Int(@size)
     while next < batch_end {
+      invariant old @size <= size and every at in 0..old @size { room[at] == old @room[at] }
+      invariant every done in 0..next { has_run(room, size, source, run_of(items[done])) }
+
       (span, toggled) = run_of(items[next])
-      if span.size() > stride { break }
+      if not 0 <= span.size() <= stride { break }
       copy_stride(source, span.start, edit room, size, toggled)
+      prove every from in Int(span.start)..span.end {
+        room[size + from - span.start] == source[from] ^ toggled
+      }
+
       (size, next) = (size + span.size(), next + 1)
     }
 
     @size = size
     if next == batch_end { continue }
     (span, toggled) = run_of(items[next])
-    @make_room(span.size() + stride)
-    for done in 0..span.size() by stride {
-      copy_stride(source, span.start + done, edit @room, @size + done, toggled)
+    @add_long_run(source, span, toggled)
+    next += 1
+  }
+}
+
+inline fn Queue.add_long_run(edit self, source: [u32], span: Span, toggled: u32) {
+  require span.start <= span.end
+
+  claim @starts_with(old self) and has_run(@room, @size, source, (span, toggled))
+
+  @make_room(span.size() + stride)
+  var done = 0
+  while done < span.size() {
+    invariant every at in 0..@size { @room[at] == old @room[at] }
+    invariant every from in Int(span.start)..span.start + done {
+      from < source.size and @room[@size + from - span.start] == source[from] ^ toggled
     }
 
-    (@size, next) = (@size + span.size(), next + 1)
+    copy_stride(source, span.start + done, edit @room, @size + done, toggled)
+    done += stride
+  }
+
+  @size += span.size()
+}
+
+spec fn Queue.starts_with(self, other: Queue) -> Bool {
+  other.size <= @size and every at in 0..other.size { @room[at] == other.room[at] }
+}
+
+spec fn has_run(room: [u32], size: Int, source: [u32], run: (Span, u32)) -> Bool {
+  size <= room.size and every from in Int(run.0.start)..run.0.end {
+    from < source.size and any at in 0..size { room[at] == source[from] ^ run.1 }
   }
 }
 
 inline fn copy_stride(source: [u32], from: Int, edit room: [u32], to: Int, toggled: u32) {
+  claim from + stride <= source.size and to + stride <= room.size
+  claim every at in 0..room.size {
+    room[at] == if to <= at < to + stride { source[from + at - to] ^ toggled } else { old room[at] }
+  }
+
   part = source[from..from + stride]
   edit place = room[to..to + stride]
   var row = [u32(0); stride]
