@@ -14,6 +14,8 @@ import ./queue { Queue }
 import ./scenes
 import ./wiring { Rule, Wired, WiredRun }
 
+part waking
+
 // All the signals here are of wires.
 pub type Circuit {
   pub readonly memory_size: Size,
@@ -39,6 +41,7 @@ pub type Circuit {
   pub readonly woken_challenges: List<u32> = [],
   pub readonly woken_runs: List<u32> = [],
 }
+  claim are_runs_tapped(@runs, @logic)
 
 data Goal {
   signal: Signal,
@@ -123,6 +126,8 @@ fn gauge_for(meter: Meter?, parts: Layout) -> Gauge {
 }
 
 fn taps_for(parts: Layout, goals: [Goal], rules: [Rule], runs: [WiredRun]) -> List<Tap> {
+  claim every id in 0..runs.size { has_taps_for_run(result, runs[id], id) }
+
   var taps = List<Tap>()
   for id, goal in goals {
     if goal.pulse is some(pulse) {
@@ -142,12 +147,35 @@ fn taps_for(parts: Layout, goals: [Goal], rules: [Rule], runs: [WiredRun]) -> Li
     add_taps(edit taps, [rule.is_surely_reset], :sure_reset, id)
   }
 
-  for id, each in runs { add_taps(edit taps, each.inputs(), :run, id) }
+  for id, each in runs {
+    invariant every done in 0..id { has_taps_for_run(taps, runs[done], done) }
+
+    add_taps(edit taps, each.inputs(), :run, id)
+  }
+
   taps
 }
 
+spec fn has_tap(taps: [Tap], signal: Signal, listener: Listener, id: Int) -> Bool {
+  any tap in taps {
+    tap.wire == signal.node() and tap.notice == notice_of(listener, id)
+  }
+}
+
+spec fn has_taps_for_run(taps: [Tap], signals: WiredRun, id: Int) -> Bool {
+  every signal: Signal {
+    if is_input(signals, signal) { has_tap(taps, signal, :run, id) }
+  }
+}
+
 inline fn add_taps(edit taps: List<Tap>, signals: [Signal], listener: Listener, id: Int) {
-  for signal in signals {
+  claim (old taps).is_prefix_of(taps)
+  claim every signal in signals { has_tap(taps, signal, listener, id) }
+
+  for at, signal in signals {
+    invariant (old taps).is_prefix_of(taps)
+    invariant every done in signals[..at] { has_tap(taps, done, listener, id) }
+
     taps.push(Tap { wire: signal.node(), notice: notice_for(listener, id) })
   }
 }
@@ -156,6 +184,15 @@ inline fn add_taps(edit taps: List<Tap>, signals: [Signal], listener: Listener, 
 pub fn Circuit.advance(edit self, memory: [u8]) {
   require memory.size == @memory_size
 
+  // A run is only left asleep if nobody asked to follow it, and all its facts are as they were.
+  claim is_rising(@woken_runs)
+  claim every index: Size, split: Size {
+    if not is_among(@woken_runs, index) and @says_of_run(index, split) is some(facts) {
+      not (old self).will_wake_run(index) and (old self).says_of_run(index, split) == facts
+    }
+  }
+
+  @logic.mark_heard()
   if @fields.follow_scene(memory, edit @numbers, edit @logic) { @amend_last_frame() }
   @woken_challenges.clear()
   @woken_runs.clear()
@@ -179,6 +216,8 @@ pub fn Circuit.advance(edit self, memory: [u8]) {
 // Gives the previous values what they missed while their fields were asleep. Nothing else depended
 // on those, so the other notices and the counts can wait for the new frame.
 fn Circuit.amend_last_frame(edit self) {
+  claim every index: Size { @will_wake_run(index) or not (old self).will_wake_run(index) }
+
   @numbers.settle(edit @logic)
   @logic.settle()
   for position in 0..@logic.notices.size {
@@ -312,6 +351,8 @@ pub fn Circuit.retire(edit self, challenge_index: Size) {
 }
 
 pub fn Circuit.run_facts(self, run_index: Size, next_split: Size) -> run.Facts {
+  claim @says_of_run(run_index, next_split) == result
+
   signals = @runs[run_index]
   run.Facts {
     is_starting: @logic.is_on(signals.is_starting),
@@ -352,7 +393,12 @@ fn Circuit.end_jump(edit self) {
 // Gates feed counts, and counts feed gates. Nothing is counted on a frame that the game hasn't
 // played.
 fn Circuit.settle(edit self, is_played: Bool) {
+  claim @logic.is_settled() and @logic.notices.is_empty()
+  claim @has_woken_runs_since(old self)
+
   loop {
+    invariant @has_woken_runs_since(old self)
+
     @logic.settle()
     @pass_notices_on(is_played)
     @counters.settle(edit @logic)
@@ -380,7 +426,17 @@ inline fn Circuit.is_met(self, pulse: Pulse) -> Bool {
 }
 
 inline fn Circuit.pass_notices_on(edit self, is_played: Bool) {
+  proved require @logic.is_settled()
+
+  claim @has_woken_runs_since(old self) and @logic.notices.is_empty()
+
   for position in 0..@logic.notices.size {
+    invariant (old @woken_runs).is_prefix_of(@woken_runs)
+    invariant every done in 0..position {
+      notice = @logic.notices.item(done)
+      if notice % 8 == Int(Listener.run) { is_among(@woken_runs, notice / 8) }
+    }
+
     notice = @logic.notices.items()[position]
     id = notice / 8
     match Listener.all[notice % 8] {
@@ -416,6 +472,9 @@ inline fn Circuit.wake_waiters(edit self, cue: Cue, rule: u32) {
 }
 
 inline fn put_in_order(edit ids: List<u32>) {
+  claim is_rising(ids)
+  claim every id: Int { is_among(ids, id) == is_among(old ids, id) }
+
   if ids.size > 1 {
     ids.sort_by_int(id => id)
     ids.dedup()

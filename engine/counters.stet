@@ -124,6 +124,8 @@ spec fn Counters.whole(self, id: u32, in_lane: Int) -> Int {
 
 spec fn Counters.count_on(self, frame: Int, id: u32) -> Int { @whole(id, @lane_on(frame, id)) }
 
+pub spec fn Counters.count(self, id: u32) -> Int { @count_on(@frame, id) }
+
 // Whether the last frame's counts are the same in both.
 spec fn Counters.has_past_of(self, other: Counters) -> Bool {
   @frame == other.frame
@@ -131,7 +133,7 @@ spec fn Counters.has_past_of(self, other: Counters) -> Bool {
 }
 
 pub inline fn Counters.value(self, id: u32) -> Int {
-  claim if @lane_on(@frame, id) <= full { result == @count_on(@frame, id) }
+  claim result == @count(id)
 
   in_lane = @in_lane(id)
   Int(in_lane) + @excess_of(id, in_lane)

@@ -162,6 +162,10 @@ pub inline fn Logic.is_on(self, signal: Signal) -> Bool {
   u32(@states[signal.node()] & is_on_bit) != signal.inversion()
 }
 
+pub spec fn Logic.is_flipped(self, wire: Int) -> Bool {
+  (@states.get(wire) else 0) >= has_flipped_bit
+}
+
 // Whether a wire differs from how the last frame left it.
 pub inline fn Logic.has_flipped(self, wire: u32) -> Bool { @states[wire] >= has_flipped_bit }
 
