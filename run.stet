@@ -45,7 +45,46 @@ pub data Facts { is_starting: Bool, is_paused: Bool, is_reset: Bool, is_at_next_
 
 pub type Change = started | split | finished | abandoned
 
+pub spec fn Timer.next_split(self) -> Int {
+  if @phase == :running { @splits.size } else { 0 }
+}
+
+pub spec fn change_for(timer: Timer, facts: Facts, split_count: Int) -> Change? {
+  is_running = timer.phase == :running
+  if facts.is_reset {
+    return if is_running { :abandoned } else { none }
+  }
+
+  if not is_running {
+    return if facts.is_starting { :started } else { none }
+  }
+
+  if facts.is_paused or not facts.is_at_next_split { return none }
+  if timer.splits.size + 1 < split_count { :split } else { :finished }
+}
+
+pub spec fn is_step(before: Timer, after: Timer, facts: Facts, split_count: Int) -> Bool {
+  change = change_for(before, facts, split_count)
+  if change == :started { return after == Timer { phase: :running } }
+  is_timed = before.phase == :running and not facts.is_reset and not facts.is_paused
+  is_split = change == :split or change == :finished
+  phase: Phase = if change == :abandoned {
+    :idle
+  } else if change == :finished {
+    :finished
+  } else {
+    before.phase
+  }
+
+  after.phase == phase
+    and after.frames == before.frames + Int(is_timed)
+    and after.splits == (if is_split { before.splits + [after.frames] } else { before.splits })
+    and after.is_spliced == before.is_spliced
+}
+
 pub fn tick(edit timer: Timer, facts: Facts, split_count: Size) -> Change? {
+  claim result == change_for(old timer, facts, split_count)
+  claim is_step(old timer, timer, facts, split_count)
   claim if facts.is_reset { timer.phase != :running and timer.splits == old timer.splits }
   claim if facts.is_reset { timer.frames == old timer.frames }
   claim if facts.is_reset { result is none or result == :abandoned }

@@ -5,12 +5,14 @@ pub module
 import ./bookmark { Contents }
 import ./challenge { status_after }
 import ./condition { Field }
-import ./engine/circuit { Circuit }
+import ./engine/circuit { Circuit, is_among, is_rising }
 import ./engine/listing { Listing }
 import ./engine/wiring { Refusal }
 import ./flags { Flags }
 import ./old_bookmark
 import ./run
+
+part timing
 
 pub type Challenge = challenge.Challenge
 pub type Status = challenge.Status
@@ -66,6 +68,11 @@ pub unique type Cartridge {
   // Nobody loses an award.
   claim every pub method { keeps_awards(old @statuses, @statuses) }
 
+  // `new` starts this off, so it's true of every cartridge.
+  claim every pub method {
+    if (old self).are_runs_followed() { @are_runs_followed() }
+  }
+
 spec fn keeps_awards(before: [Status], after: [Status]) -> Bool {
   after.size == before.size and every i in 0..before.size {
     if before[i] == :awarded { after[i] == :awarded }
@@ -83,6 +90,8 @@ pub fn Cartridge.new(memory: [u8], challenges: [Challenge], runs: [Run] = []) ->
   claim if succeeds {
     result.statuses.size == challenges.size and not result.statuses.has(:awarded)
   }
+
+  claim if succeeds { result.are_runs_followed() }
 
   var wired = wiring.wire_up(memory.size, challenges, runs) catch refusal {
     fail problem_with(refusal)
@@ -117,6 +126,10 @@ pub fn Cartridge.frame(edit self, memory: [u8]) -> List<Event> {
       == Int(@statuses[i] == :awarded and old @statuses[i] != :awarded)
   }
 
+  // Every timer takes one step of the rule, whether or not its run was woken, and there's one event
+  // for each that changes.
+  claim if (old self).are_runs_followed() { @has_timed_runs(old @timers, result) }
+
   @circuit.advance(memory)
   var events = List<Event>()
   for position in 0..@circuit.woken_challenges.size {
@@ -126,17 +139,7 @@ pub fn Cartridge.frame(edit self, memory: [u8]) -> List<Event> {
     if @update_challenge(index) { events.push(:awarded(index)) }
   }
 
-  // A run that isn't woken has nothing to do but add this frame to its time.
-  if not @circuit.woken_runs.is_empty() {
-    woken = @circuit.woken_runs[..]
-    @ticking.retain(index => woken.get(woken.partition_point(other => other < index)) != index)
-  }
-
-  for index in @ticking { @timers[index].frames += 1 }
-  for position in 0..@circuit.woken_runs.size {
-    if @update_run(@circuit.woken_runs[position]) is some(event) { events.push(event) }
-  }
-
+  @time_runs(edit events)
   events
 }
 
@@ -229,6 +232,7 @@ fn Cartridge.fits(self, mark: Contents) -> Bool {
 // this can't award one.
 fn Cartridge.rearm(edit self, is_locked: Flags) {
   claim same_awards(old @statuses, @statuses)
+  claim @are_runs_followed()
 
   // Any other challenge would come back to the status that it has.
   for index in @is_spent.differences(is_locked) + @circuit.woken_challenges {
@@ -240,7 +244,13 @@ fn Cartridge.rearm(edit self, is_locked: Flags) {
   }
 
   @ticking.clear()
-  for index, timer in @timers { @circuit.follow_run(index, timer.phase == :running) }
+  for index, timer in @timers {
+    invariant every done in 0..index {
+      @circuit.will_wake_run(done) and @circuit.says_of_run(done, 0) is not none
+    }
+
+    @circuit.follow_run(index, timer.phase == :running)
+  }
 }
 
 // Returns true if this awarded the challenge.
@@ -268,26 +278,6 @@ fn Cartridge.update_challenge(edit self, index: Size) -> Bool {
   }
 
   after == :awarded and before != :awarded
-}
-
-fn Cartridge.update_run(edit self, index: Size) -> Event? {
-  edit timer = @timers[index]
-  split = if timer.phase == :running { timer.splits.size } else { 0 }
-  facts = @circuit.run_facts(index, split)
-  change = run.tick(edit timer, facts, @split_counts[index])
-  time = SplitTime { run: index, split, frames: timer.frames, is_spliced: timer.is_spliced }
-  if change is not none {
-    @circuit.follow_run(index, timer.phase == :running)
-  } else if timer.phase == :running and not facts.is_paused {
-    @ticking.push(u32(index))
-  }
-
-  match try change {
-    :started => :started(index)
-    :split => :split(time)
-    :finished => :finished(time)
-    :abandoned => :abandoned(index)
-  }
 }
 
 fn problem_with(refusal: Refusal) -> Problem {
