@@ -41,7 +41,8 @@ pub type Circuit {
   pub readonly woken_challenges: List<u32> = [],
   pub readonly woken_runs: List<u32> = [],
 }
-  claim are_runs_tapped(@runs, @logic)
+  claim are_runs_tapped(@runs, @logic) and are_challenges_tapped(@goals, @rules, @logic)
+  claim are_waiters_listed(@goals, @waiters)
 
 data Goal {
   signal: Signal,
@@ -69,6 +70,10 @@ inline fn notice_for(listener: Listener, id: Int) -> u32 { u32(8 * id + Int(list
 // Returns the circuit, and what each node became.
 pub fn Circuit.new(edit wired: Wired, memory: [u8]) -> (Circuit, List<Home>) {
   require memory.size == wired.memory_size
+
+  claim every index in 0..old wired.challenges.size {
+    result.0.is_in_play(index) and is_among(result.0.woken_challenges, index)
+  }
 
   var found = pulses.take_from(edit wired)
   levels = scenes.find(wired, found.pulses)
@@ -127,9 +132,12 @@ fn gauge_for(meter: Meter?, parts: Layout) -> Gauge {
 
 fn taps_for(parts: Layout, goals: [Goal], rules: [Rule], runs: [WiredRun]) -> List<Tap> {
   claim every id in 0..runs.size { has_taps_for_run(result, runs[id], id) }
+  claim has_taps_for_goals(result, goals) and has_taps_for_rules(result, rules)
 
   var taps = List<Tap>()
   for id, goal in goals {
+    invariant has_taps_for_goals(taps, goals[..id])
+
     if goal.pulse is some(pulse) {
       add_taps(edit taps, [goal.signal], :pulse, pulse)
     } else {
@@ -137,35 +145,33 @@ fn taps_for(parts: Layout, goals: [Goal], rules: [Rule], runs: [WiredRun]) -> Li
     }
   }
 
-  for id, echo in parts.echoes { add_taps(edit taps, [echo.source], :echo, id) }
+  for id, echo in parts.echoes {
+    invariant has_taps_for_goals(taps, goals)
+
+    add_taps(edit taps, [echo.source], :echo, id)
+  }
+
   for id, scope in parts.scopes {
+    invariant has_taps_for_goals(taps, goals)
+
     add_taps(edit taps, [scope.is_paused, scope.is_fresh], :scope, id)
   }
 
   for id, rule in rules {
+    invariant has_taps_for_goals(taps, goals) and has_taps_for_rules(taps, rules[..id])
+
     add_taps(edit taps, [rule.scope.is_paused, rule.is_reset], :pause_or_reset, id)
     add_taps(edit taps, [rule.is_surely_reset], :sure_reset, id)
   }
 
   for id, each in runs {
+    invariant has_taps_for_goals(taps, goals) and has_taps_for_rules(taps, rules)
     invariant every done in 0..id { has_taps_for_run(taps, runs[done], done) }
 
     add_taps(edit taps, each.inputs(), :run, id)
   }
 
   taps
-}
-
-spec fn has_tap(taps: [Tap], signal: Signal, listener: Listener, id: Int) -> Bool {
-  any tap in taps {
-    tap.wire == signal.node() and tap.notice == notice_of(listener, id)
-  }
-}
-
-spec fn has_taps_for_run(taps: [Tap], signals: WiredRun, id: Int) -> Bool {
-  every signal: Signal {
-    if is_input(signals, signal) { has_tap(taps, signal, :run, id) }
-  }
 }
 
 inline fn add_taps(edit taps: List<Tap>, signals: [Signal], listener: Listener, id: Int) {
@@ -183,6 +189,8 @@ inline fn add_taps(edit taps: List<Tap>, signals: [Signal], listener: Listener, 
 // Brings the circuit up to date after a frame of the game.
 pub fn Circuit.advance(edit self, memory: [u8]) {
   require memory.size == @memory_size
+
+  claim @has_woken_all_changes(old self)
 
   // A run is only left asleep if nobody asked to follow it, and all its facts are as they were.
   claim is_rising(@woken_runs)
@@ -266,6 +274,8 @@ pub fn Circuit.restore(edit self, memory: [u8], history: History, counts: [u8]) 
   require memory.size == @memory_size
   proved require counters.has_no_full_lane(counts)
 
+  claim @has_jumped_from(old self)
+
   @begin_jump(memory)
   for (id, value) in history.previous_fields { @fields.set_previous(id, value, edit @logic) }
   for (id, value) in history.previous_numbers { @numbers.set(id, value, edit @logic) }
@@ -276,7 +286,13 @@ pub fn Circuit.restore(edit self, memory: [u8], history: History, counts: [u8]) 
   @settle(is_played: false)
   @end_jump()
 
-  for signal in history.newly_on { @logic.mark_newly_on(Signal(signal)) }
+  spec settled = @logic
+  for signal in history.newly_on {
+    invariant every wire: u32 { @logic.is_high(wire) == settled.is_high(wire) }
+
+    @logic.mark_newly_on(Signal(signal))
+  }
+
   for id, pulse in @pulses {
     if @logic.has_flipped(pulse.begun.node()) { @pulses_to_check.add(u32(id)) }
   }
@@ -288,7 +304,10 @@ pub fn Circuit.restore(edit self, memory: [u8], history: History, counts: [u8]) 
 pub fn Circuit.restart(edit self, memory: [u8]) {
   require memory.size == @memory_size
 
+  claim @has_jumped_from(old self)
+
   @begin_jump(memory)
+  spec start = self
   @counters.load(@zero_counts(), [])
 
   // One previous value can depend on another, so it can take several rounds for all to catch up.
@@ -298,6 +317,8 @@ pub fn Circuit.restart(edit self, memory: [u8]) {
   }
 
   loop {
+    invariant @has_woken_challenges_since(start)
+
     @settle(is_played: false)
     for echo in @echoes { @logic.set(echo.wire, @logic.is_on(echo.first)) }
     if @logic.is_settled() { break }
@@ -370,12 +391,19 @@ pub fn Circuit.follow_run(edit self, run_index: Size, is_running: Bool) {
 
 // Those that are woken stay so, in case one jump follows another before they're looked at.
 fn Circuit.begin_jump(edit self, memory: [u8]) {
+  claim every wire: u32 { @logic.was_heard_high(wire) == (old @logic).is_high(wire) }
+
+  @logic.mark_heard()
   @logic.next_frame()
   @fields.jump(memory, edit @numbers, edit @logic)
   @numbers.settle(edit @logic)
 }
 
 fn Circuit.end_jump(edit self) {
+  claim @keeps_waiters_of(old self)
+  claim every rule in 0..@rules.size { @has_no_waiters(:pause_or_reset, rule) }
+  claim every wire: u32 { @logic.is_high(wire) == (old @logic).is_high(wire) }
+
   @logic.next_frame()
   @pulses_to_check.clear()
   @numbers.reschedule()
@@ -384,7 +412,13 @@ fn Circuit.end_jump(edit self) {
   for id in 0..@scopes.size { @logic.add_notice(notice_for(:scope, id)) }
 
   // An award that a pause was holding back doesn't survive a jump.
-  for id in 0..@rules.size { @wake_waiters(:pause_or_reset, u32(id)) }
+  for id in 0..@rules.size {
+    invariant @keeps_waiters_of(old self)
+    invariant every done in 0..id { @has_no_waiters(:pause_or_reset, done) }
+
+    @wake_waiters(:pause_or_reset, u32(id))
+  }
+
   @woken_challenges.append(@met_by_pulse.take())
   put_in_order(edit @woken_challenges)
   @woken_runs.clear()
@@ -394,10 +428,10 @@ fn Circuit.end_jump(edit self) {
 // played.
 fn Circuit.settle(edit self, is_played: Bool) {
   claim @logic.is_settled() and @logic.notices.is_empty()
-  claim @has_woken_runs_since(old self)
+  claim @has_woken_runs_since(old self) and @has_woken_challenges_since(old self)
 
   loop {
-    invariant @has_woken_runs_since(old self)
+    invariant @has_woken_runs_since(old self) and @has_woken_challenges_since(old self)
 
     @logic.settle()
     @pass_notices_on(is_played)
@@ -407,7 +441,11 @@ fn Circuit.settle(edit self, is_played: Bool) {
 }
 
 fn Circuit.check_pulses(edit self) {
+  claim @keeps_waiters_of(old self)
+
   for id in @pulses_to_check.items() {
+    invariant @keeps_waiters_of(old self)
+
     pulse = @pulses[id]
     if @is_met(pulse) and not @goals[pulse.challenge].is_retired {
       @woken_challenges.push(pulse.challenge)
@@ -429,13 +467,12 @@ inline fn Circuit.pass_notices_on(edit self, is_played: Bool) {
   proved require @logic.is_settled()
 
   claim @has_woken_runs_since(old self) and @logic.notices.is_empty()
+  claim @has_woken_challenges_since(old self)
 
   for position in 0..@logic.notices.size {
     invariant (old @woken_runs).is_prefix_of(@woken_runs)
-    invariant every done in 0..position {
-      notice = @logic.notices.item(done)
-      if notice % 8 == Int(Listener.run) { is_among(@woken_runs, notice / 8) }
-    }
+    invariant @keeps_waiters_of(old self)
+    invariant every done in 0..position { @has_acted_on(@logic.notices.item(done)) }
 
     notice = @logic.notices.items()[position]
     id = notice / 8
@@ -462,8 +499,19 @@ inline fn Circuit.schedule_echo(edit self, id: Int) {
 }
 
 inline fn Circuit.wake_waiters(edit self, cue: Cue, rule: u32) {
+  claim @keeps_waiters_of(old self) and @has_no_waiters(cue, rule)
+  claim every other: u32, kind: Cue {
+    if (old self).has_no_waiters(kind, other) { @has_no_waiters(kind, other) }
+  }
+
   edit waiting = @waiters[rule][Int(cue)]
-  for id in waiting {
+  for at, id in waiting {
+    invariant @woken_challenges == old @woken_challenges + waiting[..at]
+    invariant are_waiters_listed(@goals, old @waiters) and are_same_goals(@goals, old @goals)
+    invariant every done in waiting[..at] {
+      done < @goals.size and not @goals[done].is_waiting[Int(cue)]
+    }
+
     @goals[id].is_waiting[Int(cue)] = false
     @woken_challenges.push(id)
   }

@@ -47,6 +47,32 @@ spec fn is_input(signals: WiredRun, signal: Signal) -> Bool {
 
 spec fn notice_of(listener: Listener, id: Int) -> Int { 8 * id + Int(listener) }
 
+spec fn has_tap(taps: [Tap], signal: Signal, listener: Listener, id: Int) -> Bool {
+  any tap in taps {
+    tap.wire == signal.node() and tap.notice == notice_of(listener, id)
+  }
+}
+
+spec fn has_taps_for_run(taps: [Tap], signals: WiredRun, id: Int) -> Bool {
+  every signal: Signal {
+    if is_input(signals, signal) { has_tap(taps, signal, :run, id) }
+  }
+}
+
+spec fn has_taps_for_goals(taps: [Tap], goals: [Goal]) -> Bool {
+  every id, goal in goals {
+    goal.pulse is not none or has_tap(taps, goal.signal, :goal, id)
+  }
+}
+
+spec fn has_taps_for_rules(taps: [Tap], rules: [Rule]) -> Bool {
+  every id, rule in rules {
+    has_tap(taps, rule.scope.is_paused, :pause_or_reset, id)
+      and has_tap(taps, rule.is_reset, :pause_or_reset, id)
+      and has_tap(taps, rule.is_surely_reset, :sure_reset, id)
+  }
+}
+
 spec fn are_runs_tapped(runs: [WiredRun], gates: Logic) -> Bool {
   every id in 0..runs.size {
     every signal: Signal {
@@ -82,4 +108,105 @@ spec fn Circuit.has_woken_runs_since(self, before: Circuit) -> Bool {
         }
     }
   }
+}
+
+spec fn are_challenges_tapped(goals: [Goal], rules: [Rule], gates: Logic) -> Bool {
+  (every id, goal in goals {
+    goal.pulse is not none or gates.has_tap(goal.signal.node(), notice_of(:goal, id))
+  })
+    and every id, rule in rules {
+      gates.has_tap(rule.scope.is_paused.node(), notice_of(:pause_or_reset, id))
+        and gates.has_tap(rule.is_reset.node(), notice_of(:pause_or_reset, id))
+        and gates.has_tap(rule.is_surely_reset.node(), notice_of(:sure_reset, id))
+    }
+}
+
+spec fn is_listed(waiters: [Waiters], rule: u32, cue: Cue, id: Int) -> Bool {
+  waiters.get(rule) is some(lists) and is_among(lists[Int(cue)], id)
+}
+
+spec fn are_waiters_listed(goals: [Goal], waiters: [Waiters]) -> Bool {
+  every id, goal in goals {
+    every cue: Cue {
+      if goal.is_waiting[Int(cue)] { is_listed(waiters, goal.rule, cue, id) }
+    }
+  }
+}
+
+pub spec fn Circuit.waits_for(self, cue: Cue, index: Int) -> Bool {
+  @goals.get(index) is some(goal) and is_listed(@waiters, goal.rule, cue, index)
+}
+
+// That a pulse is woken depends on what the gates mean, which isn't proved.
+pub spec fn Circuit.is_pulse(self, index: Int) -> Bool {
+  @goals.get(index) is some(goal) and goal.pulse is not none
+}
+
+pub spec fn Circuit.is_in_play(self, index: Int) -> Bool {
+  @goals.get(index) is some(goal) and not goal.is_retired
+}
+
+spec fn are_same_goals(goals: [Goal], before: [Goal]) -> Bool {
+  goals.size == before.size
+    and every id, goal in goals { goal == Goal { ..before[id], is_waiting: goal.is_waiting } }
+}
+
+// Nobody is forgotten who had been woken, or was waiting to be.
+spec fn Circuit.keeps_waiters_of(self, before: Circuit) -> Bool {
+  are_same_goals(@goals, before.goals) and every id in 0..@goals.size {
+    if not is_among(@woken_challenges, id) {
+      not is_among(before.woken_challenges, id)
+        and every cue: Cue { @waits_for(cue, id) == before.waits_for(cue, id) }
+    }
+  }
+}
+
+spec fn Circuit.has_woken_challenges_since(self, before: Circuit) -> Bool {
+  @keeps_waiters_of(before) and every id, goal in @goals {
+    if not is_among(@woken_challenges, id) and @rules.get(goal.rule) is some(rule) {
+      (goal.is_retired or goal.pulse is not none or @has_not_heard(before, goal.signal))
+        and (not @waits_for(:sure_reset, id) or @has_not_heard(before, rule.is_surely_reset))
+        and if @waits_for(:pause_or_reset, id) {
+          @has_not_heard(before, rule.scope.is_paused) and @has_not_heard(before, rule.is_reset)
+        }
+    }
+  }
+}
+
+spec fn Circuit.has_acted_on(self, notice: u32) -> Bool {
+  id = notice / 8
+  listener = Listener.all.get(notice % 8) else return true
+  match listener {
+    :goal => not @is_in_play(id) or is_among(@woken_challenges, id)
+    :run => is_among(@woken_runs, id)
+    :pause_or_reset => @has_no_waiters(:pause_or_reset, id)
+    :sure_reset => @has_no_waiters(:sure_reset, id)
+    :pulse | :echo | :scope => true
+  }
+}
+
+spec fn Circuit.has_no_waiters(self, cue: Cue, rule: Int) -> Bool {
+  @waiters.get(rule) is some(lists) and lists[Int(cue)].size == 0
+}
+
+// A challenge is only left asleep if its goal is as it was, and so is all that it's waiting for.
+pub spec fn Circuit.has_woken_all_changes(self, before: Circuit) -> Bool {
+  are_same_goals(@goals, before.goals) and every index: Size {
+    if not is_among(@woken_challenges, index) and before.says_of_challenge(index) is some(was) {
+      @says_of_challenge(index) is some(now)
+        and (now.is_goal_met == was.is_goal_met or @is_pulse(index) or not @is_in_play(index))
+        and (every cue: Cue { @waits_for(cue, index) == before.waits_for(cue, index) })
+        and (now.is_surely_reset == was.is_surely_reset or not @waits_for(:sure_reset, index))
+        and if @waits_for(:pause_or_reset, index) {
+          now.is_paused == was.is_paused and now.is_reset == was.is_reset
+        }
+    }
+  }
+}
+
+// A jump also wakes those that a pause was holding back, and puts none to sleep.
+pub spec fn Circuit.has_jumped_from(self, before: Circuit) -> Bool {
+  @has_woken_all_changes(before)
+    and @keeps_waiters_of(before)
+    and every rule in 0..@rules.size { @has_no_waiters(:pause_or_reset, rule) }
 }
