@@ -56,6 +56,12 @@ pub fn write(circuit: Circuit, is_locked: Flags, timers: [Timer], fingerprint: u
 // Takes the circuit back to a bookmark, and returns the rest of it. Returns none and changes
 // nothing if it's damaged, or is from other memory or other conditions.
 pub fn restore(edit circuit: Circuit, memory: [u8], saved: [u8], fingerprint: u64) -> Contents? {
+  claim if result is none {
+    identical(circuit, old circuit)
+  } else {
+    circuit.has_jumped_from(old circuit)
+  }
+
   checksum = try saved.le64(0)
   if checksum != crc.crc64(fingerprint, saved[checksum_size..]) { return none }
   var at = checksum_size

@@ -7,6 +7,8 @@ fn has_no_spare_bits(words: [u64], size: Size) -> Bool {
 }
 
 pub fn Flags.new(size: Size) -> Flags {
+  claim result.size == size and every index: Size { not result.has(index) }
+
   Flags { size, words: List.filled(size.ceil_div(64), u64(0)) }
 }
 
@@ -16,9 +18,23 @@ pub fn Flags.from_list(values: [Bool]) -> Flags {
   flags
 }
 
-pub fn Flags.get(self, index: Size) -> Bool { ((@words[index / 64] >> (index % 64)) & 1) == 1 }
+spec fn is_set(word: u64, bit: Int) -> Bool { 0 <= bit < 64 and ((word >> bit) & 1) == 1 }
+
+pub spec fn Flags.has(self, index: Int) -> Bool {
+  index >= 0 and is_set(@words.get(index / 64) else 0, index % 64)
+}
+
+pub fn Flags.get(self, index: Size) -> Bool {
+  claim result == @has(index)
+
+  ((@words[index / 64] >> (index % 64)) & 1) == 1
+}
 
 pub fn Flags.set(edit self, index: Size, value: Bool) {
+  claim every other: Size {
+    @has(other) == if other == index { value } else { (old self).has(other) }
+  }
+
   @words[index / 64] ^= u64(Int(value != @get(index))) << (index % 64)
 }
 
@@ -26,10 +42,30 @@ pub fn Flags.set(edit self, index: Size, value: Bool) {
 pub fn Flags.differences(self, other: Flags) -> List<u32> {
   require other.size == @size
 
+  claim every at: Size {
+    @has(at) == other.has(at) or any found in result { found == at }
+  }
+
   var positions = List<u32>()
   for index, word in @words {
+    invariant every at in 0..64 * index {
+      @has(at) == other.has(at) or any found in positions { found == at }
+    }
+
     var left = word ^ other.words[index]
     while left != 0 {
+      invariant every at in 0..64 * index + 64 {
+        @has(at) == other.has(at)
+          or is_set(left, at - 64 * index)
+          or any found in positions { found == at }
+      }
+
+      prove every bit in 0..64 {
+        if is_set(left, bit) {
+          bit == left.trailing_zeros() or is_set(left & (left - 1), bit)
+        }
+      }
+
       positions.push(u32(64 * index + left.trailing_zeros()))
       left &= left - 1
     }

@@ -48,6 +48,12 @@ pub fn Reader.fingerprint(edit self) -> u64 { @format_now().fingerprint }
 
 // Like `bookmark.restore`.
 pub fn Reader.restore(edit self, edit circuit: Circuit, memory: [u8], saved: [u8]) -> Contents? {
+  claim if result is none {
+    identical(circuit, old circuit)
+  } else {
+    circuit.has_jumped_from(old circuit)
+  }
+
   checksum = try saved.le64(0)
   mark = try bytes.try_decode<Bookmark>(saved[8..])
   format = @format_now()

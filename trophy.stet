@@ -12,7 +12,7 @@ import ./flags { Flags }
 import ./old_bookmark
 import ./run
 
-part timing
+part awarding, timing
 
 pub type Challenge = challenge.Challenge
 pub type Status = challenge.Status
@@ -72,17 +72,9 @@ pub unique type Cartridge {
   claim every pub method {
     if (old self).are_runs_followed() { @are_runs_followed() }
   }
-
-spec fn keeps_awards(before: [Status], after: [Status]) -> Bool {
-  after.size == before.size and every i in 0..before.size {
-    if before[i] == :awarded { after[i] == :awarded }
+  claim every pub method {
+    if (old self).are_challenges_followed() { @are_challenges_followed() }
   }
-}
-
-spec fn same_awards(before: [Status], after: [Status]) -> Bool {
-  after.size == before.size
-    and every i in 0..before.size { (after[i] == :awarded) == (before[i] == :awarded) }
-}
 
 // Compiles the conditions, and attaches to a console that has just been switched on.
 pub fn Cartridge.new(memory: [u8], challenges: [Challenge], runs: [Run] = []) -> Cartridge
@@ -91,7 +83,9 @@ pub fn Cartridge.new(memory: [u8], challenges: [Challenge], runs: [Run] = []) ->
     result.statuses.size == challenges.size and not result.statuses.has(:awarded)
   }
 
-  claim if succeeds { result.are_runs_followed() }
+  claim if succeeds {
+    result.are_runs_followed() and result.are_challenges_followed()
+  }
 
   var wired = wiring.wire_up(memory.size, challenges, runs) catch refusal {
     fail problem_with(refusal)
@@ -126,19 +120,25 @@ pub fn Cartridge.frame(edit self, memory: [u8]) -> List<Event> {
       == Int(@statuses[i] == :awarded and old @statuses[i] != :awarded)
   }
 
+  // An award needs its goal, and a reset or a pause on the same frame beats it.
+  claim every event in result {
+    if event is :awarded(index) {
+      @circuit.says_of_challenge(index) is some(facts)
+        and facts.is_goal_met
+        and not facts.is_reset
+        and not facts.is_paused
+    }
+  }
+
+  // Every status takes one step of the rule, whether or not its challenge was woken.
+  claim if (old self).are_challenges_followed() { @have_stepped_from(old @statuses) }
+
   // Every timer takes one step of the rule, whether or not its run was woken, and there's one event
   // for each that changes.
   claim if (old self).are_runs_followed() { @has_timed_runs(old @timers, result) }
 
   @circuit.advance(memory)
-  var events = List<Event>()
-  for position in 0..@circuit.woken_challenges.size {
-    invariant keeps_awards(old @statuses, @statuses)
-
-    index = @circuit.woken_challenges[position]
-    if @update_challenge(index) { events.push(:awarded(index)) }
-  }
-
+  var events = @give_awards()
   @time_runs(edit events)
   events
 }
@@ -148,6 +148,9 @@ pub fn Cartridge.restart(edit self, memory: [u8]) {
   require memory.size == @memory_size
 
   claim same_awards(old @statuses, @statuses)
+  claim if (old self).are_challenges_followed() {
+    every index in 0..@statuses.size { @is_rearmed(index, is_locked: false) }
+  }
 
   @circuit.restart(memory)
   @timers.fill(Timer {})
@@ -166,6 +169,15 @@ pub fn Cartridge.resume(edit self, memory: [u8], saved: [u8]) -> Resumption {
   require memory.size == @memory_size
 
   claim same_awards(old @statuses, @statuses)
+
+  // A goal that the loaded state meets has to be unmet before it can be earned.
+  claim if (old self).are_challenges_followed() {
+    every index, status in @statuses {
+      if status == :armed and not @circuit.is_pulse(index) {
+        @circuit.says_of_challenge(index) is some(facts) and not facts.is_goal_met
+      }
+    }
+  }
 
   restored = bookmark.restore(edit @circuit, memory, saved, @fingerprint)
     else @old_bookmarks.restore(edit @circuit, memory, saved)
@@ -189,6 +201,9 @@ pub fn Cartridge.load(edit self, memory: [u8]) {
   require memory.size == @memory_size
 
   claim same_awards(old @statuses, @statuses)
+  claim if (old self).are_challenges_ready() {
+    @are_challenges_followed() and @are_rearmed(@has_counts)
+  }
 
   @circuit.restart(memory)
   @timers.fill(Timer {})
@@ -215,6 +230,14 @@ pub fn Cartridge.progress(self, challenge_index: Size) -> Progress {
 pub fn Cartridge.mark_awarded(edit self, challenge_index: Size) {
   require challenge_index < @statuses.size
 
+  claim @statuses == (old @statuses).with_item_at(challenge_index, :awarded)
+  claim @timers == old @timers and @circuit.says_the_same_as(old @circuit)
+
+  // No other challenge is retired.
+  claim every other: Size {
+    other == challenge_index or @circuit.is_in_play(other) == (old @circuit).is_in_play(other)
+  }
+
   @statuses[challenge_index] = :awarded
   _ = @update_challenge(challenge_index)
 }
@@ -226,58 +249,6 @@ fn Cartridge.fits(self, mark: Contents) -> Bool {
   }
 
   true
-}
-
-// Follows a jump in the game. No challenge is armed until its goal has been seen to be unmet, so
-// this can't award one.
-fn Cartridge.rearm(edit self, is_locked: Flags) {
-  claim same_awards(old @statuses, @statuses)
-  claim @are_runs_followed()
-
-  // Any other challenge would come back to the status that it has.
-  for index in @is_spent.differences(is_locked) + @circuit.woken_challenges {
-    if @statuses[index] != :awarded {
-      @statuses[index] = if is_locked.get(index) { :locked } else { :waiting }
-    }
-
-    _ = @update_challenge(index)
-  }
-
-  @ticking.clear()
-  for index, timer in @timers {
-    invariant every done in 0..index {
-      @circuit.will_wake_run(done) and @circuit.says_of_run(done, 0) is not none
-    }
-
-    @circuit.follow_run(index, timer.phase == :running)
-  }
-}
-
-// Returns true if this awarded the challenge.
-fn Cartridge.update_challenge(edit self, index: Size) -> Bool {
-  claim result == (@statuses[index] == :awarded and old @statuses[index] != :awarded)
-  claim if result { old @statuses[index] == :armed }
-  claim keeps_awards(old @statuses, @statuses)
-  claim every i in 0..@statuses.size { i == index or @statuses[i] == old @statuses[i] }
-
-  // A reset or a pause beats a success.
-  claim if result {
-    not (old @circuit).facts(index).is_reset and not (old @circuit).facts(index).is_paused
-  }
-
-  facts = @circuit.facts(index)
-  before = @statuses[index]
-  after = status_after(before, facts)
-  @statuses[index] = after
-  @is_spent.set(index, after == :locked or (after == :awarded and @has_counts.get(index)))
-  match after {
-    :awarded => @circuit.retire(index)
-    :locked => @circuit.wake_on(:sure_reset, index)
-    :armed => if facts.is_goal_met { @circuit.wake_on(:pause_or_reset, index) }
-    :waiting => {}
-  }
-
-  after == :awarded and before != :awarded
 }
 
 fn problem_with(refusal: Refusal) -> Problem {

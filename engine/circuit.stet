@@ -75,6 +75,8 @@ pub fn Circuit.new(edit wired: Wired, memory: [u8]) -> (Circuit, List<Home>) {
     result.0.is_in_play(index) and is_among(result.0.woken_challenges, index)
   }
 
+  claim result.0.holds_nobody_back()
+
   var found = pulses.take_from(edit wired)
   levels = scenes.find(wired, found.pulses)
   var parts = Layout.new(wired.program, wired.roots())
@@ -328,6 +330,8 @@ pub fn Circuit.restart(edit self, memory: [u8]) {
 }
 
 pub fn Circuit.facts(self, challenge_index: Size) -> challenge.Facts {
+  claim @says_of_challenge(challenge_index) == result
+
   goal = @goals[challenge_index]
   rule = @rules[goal.rule]
   challenge.Facts {

@@ -153,7 +153,7 @@ spec fn are_same_goals(goals: [Goal], before: [Goal]) -> Bool {
 
 // Nobody is forgotten who had been woken, or was waiting to be.
 spec fn Circuit.keeps_waiters_of(self, before: Circuit) -> Bool {
-  are_same_goals(@goals, before.goals) and every id in 0..@goals.size {
+  are_same_goals(@goals, before.goals) and every id: Size {
     if not is_among(@woken_challenges, id) {
       not is_among(before.woken_challenges, id)
         and every cue: Cue { @waits_for(cue, id) == before.waits_for(cue, id) }
@@ -206,7 +206,28 @@ pub spec fn Circuit.has_woken_all_changes(self, before: Circuit) -> Bool {
 
 // A jump also wakes those that a pause was holding back, and puts none to sleep.
 pub spec fn Circuit.has_jumped_from(self, before: Circuit) -> Bool {
-  @has_woken_all_changes(before)
-    and @keeps_waiters_of(before)
-    and every rule in 0..@rules.size { @has_no_waiters(:pause_or_reset, rule) }
+  @has_woken_all_changes(before) and @keeps_waiters_of(before) and @holds_nobody_back()
+}
+
+pub spec fn Circuit.holds_nobody_back(self) -> Bool {
+  every index, goal in @goals {
+    goal.rule >= @rules.size or not @waits_for(:pause_or_reset, index)
+  }
+}
+
+pub spec fn Circuit.says_the_same_as(self, before: Circuit) -> Bool {
+  every index: Size {
+    @says_of_challenge(index) == before.says_of_challenge(index)
+      and @is_pulse(index) == before.is_pulse(index)
+  }
+}
+
+// Whether every other challenge would be woken just as it was before.
+pub spec fn Circuit.differs_only_in(self, index: Int, before: Circuit) -> Bool {
+  every other: Size {
+    if other != index {
+      @is_in_play(other) == before.is_in_play(other)
+        and every cue: Cue { @waits_for(cue, other) == before.waits_for(cue, other) }
+    }
+  }
 }

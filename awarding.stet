@@ -1,0 +1,182 @@
+// Keeps the statuses up to date, looking only at the challenges that were woken.
+part of trophy
+
+inline fn Cartridge.give_awards(edit self) -> List<Event> {
+  claim keeps_awards(old @statuses, @statuses) and @has_earned_awards(old @statuses)
+  claim every event in result { event is :awarded(i) and i < @statuses.size }
+  claim reports_awards(result, old @statuses, @statuses)
+  claim @circuit.says_the_same_as(old @circuit)
+  claim if (old self).are_challenges_ready() {
+    @are_challenges_followed() and @have_stepped_from(old @statuses)
+  }
+
+  var events = List<Event>()
+  for position in 0..@circuit.woken_challenges.size {
+    invariant keeps_awards(old @statuses, @statuses) and @has_earned_awards(old @statuses)
+    invariant every event in events { event is :awarded(i) and i < @statuses.size }
+    invariant reports_awards(events, old @statuses, @statuses)
+    invariant @circuit.says_the_same_as(old @circuit)
+    invariant if (old self).are_challenges_ready() {
+      every i in 0..@statuses.size {
+        @is_recorded(i)
+          and ((@can_skip(i) and @has_stepped_from(i, old @statuses[i]))
+            or (is_among(@circuit.woken_challenges[position..], i)
+              and @statuses[i] == old @statuses[i]))
+      }
+    }
+
+    index = @circuit.woken_challenges[position]
+    if @update_challenge(index) { events.push(:awarded(index)) }
+  }
+
+  events
+}
+
+// Follows a jump in the game. No challenge is armed until its goal has been seen to be unmet, so
+// this can't award one.
+fn Cartridge.rearm(edit self, is_locked: Flags) {
+  spec was_ready = (old self).are_challenges_ready() and (old @circuit).holds_nobody_back()
+
+  claim same_awards(old @statuses, @statuses)
+  claim @are_runs_followed()
+  claim if was_ready { @are_challenges_followed() and @are_rearmed(is_locked) }
+
+  // Any other challenge would come back to the status that it has.
+  affected = @is_spent.differences(is_locked) + @circuit.woken_challenges
+  for position, index in affected {
+    invariant same_awards(old @statuses, @statuses) and @circuit.says_the_same_as(old @circuit)
+    invariant if was_ready {
+      every i in 0..@statuses.size {
+        @is_recorded(i)
+          and (is_among(affected[position..], i)
+            or (@can_skip(i) and @is_rearmed(i, is_locked.has(i))))
+      }
+    }
+
+    if @statuses[index] != :awarded {
+      @statuses[index] = if is_locked.get(index) { :locked } else { :waiting }
+    }
+
+    _ = @update_challenge(index)
+  }
+
+  @ticking.clear()
+  for index, timer in @timers {
+    invariant every done in 0..index {
+      @circuit.will_wake_run(done) and @circuit.says_of_run(done, 0) is not none
+    }
+
+    @circuit.follow_run(index, timer.phase == :running)
+  }
+}
+
+// Returns true if this awarded the challenge.
+fn Cartridge.update_challenge(edit self, index: Size) -> Bool {
+  claim result == (@statuses[index] == :awarded and old @statuses[index] != :awarded)
+  claim if result { old @statuses[index] == :armed }
+  claim keeps_awards(old @statuses, @statuses)
+  claim every i in 0..@statuses.size { i == index or @statuses[i] == old @statuses[i] }
+  claim @circuit.says_of_challenge(index) is some(said)
+    and @statuses[index] == status_after(old @statuses[index], said)
+  claim @circuit.says_the_same_as(old @circuit) and @circuit.differs_only_in(index, old @circuit)
+  claim every other: Size {
+    other == index or @is_spent.has(other) == (old @is_spent).has(other)
+  }
+
+  claim @can_skip(index)
+  claim if old @statuses[index] == :awarded or (old @circuit).is_in_play(index) {
+    @is_recorded(index)
+  }
+
+  facts = @circuit.facts(index)
+  before = @statuses[index]
+  after = status_after(before, facts)
+  @statuses[index] = after
+  @is_spent.set(index, after == :locked or (after == :awarded and @has_counts.get(index)))
+  match after {
+    :awarded => @circuit.retire(index)
+    :locked => @circuit.wake_on(:sure_reset, index)
+    :armed => if facts.is_goal_met { @circuit.wake_on(:pause_or_reset, index) }
+    :waiting => {}
+  }
+
+  after == :awarded and before != :awarded
+}
+
+spec fn keeps_awards(before: [Status], after: [Status]) -> Bool {
+  after.size == before.size and every i in 0..before.size {
+    if before[i] == :awarded { after[i] == :awarded }
+  }
+}
+
+spec fn same_awards(before: [Status], after: [Status]) -> Bool {
+  after.size == before.size
+    and every i in 0..before.size { (after[i] == :awarded) == (before[i] == :awarded) }
+}
+
+spec fn reports_awards(events: [Event], before: [Status], after: [Status]) -> Bool {
+  after.size == before.size and every i in 0..before.size {
+    events.count(event => event == :awarded(i))
+      == Int(after[i] == :awarded and before[i] != :awarded)
+  }
+}
+
+spec fn Cartridge.has_earned_awards(self, before: [Status]) -> Bool {
+  every i, status in before {
+    if status != :awarded and @statuses.get(i) == :awarded {
+      @circuit.says_of_challenge(i) is some(facts)
+        and facts.is_goal_met
+        and not facts.is_reset
+        and not facts.is_paused
+    }
+  }
+}
+
+// Whether the bookmarks and the circuit agree with a challenge's status.
+spec fn Cartridge.is_recorded(self, index: Int) -> Bool {
+  status = @statuses.get(index) else return false
+  @is_spent.has(index) == (status == :locked or (status == :awarded and @has_counts.has(index)))
+    and (status == :awarded or @circuit.is_in_play(index))
+}
+
+// The rule would leave its status alone, and it's waiting for anything that could change that. This
+// and `has_stepped_from` say nothing about a pulse.
+spec fn Cartridge.can_skip(self, index: Int) -> Bool {
+  status = @statuses.get(index) else return false
+  if @circuit.is_pulse(index) { return true }
+  facts = @circuit.says_of_challenge(index) else return false
+  status_after(status, facts) == status
+    and (status != :locked or @circuit.waits_for(:sure_reset, index))
+    and if status == :armed and facts.is_goal_met { @circuit.waits_for(:pause_or_reset, index) }
+}
+
+spec fn Cartridge.has_stepped_from(self, index: Int, before: Status) -> Bool {
+  @circuit.is_pulse(index)
+    or (@circuit.says_of_challenge(index) is some(facts)
+      and @statuses.get(index) == status_after(before, facts))
+}
+
+spec fn Cartridge.have_stepped_from(self, before: [Status]) -> Bool {
+  every index, status in before { @has_stepped_from(index, status) }
+}
+
+// The statuses are those that looking at every challenge afresh would give.
+spec fn Cartridge.are_rearmed(self, is_locked: Flags) -> Bool {
+  every index in 0..@statuses.size { @is_rearmed(index, is_locked.has(index)) }
+}
+
+spec fn Cartridge.is_rearmed(self, index: Int, is_locked: Bool) -> Bool {
+  @statuses.get(index) == :awarded
+    or @has_stepped_from(index, if is_locked { :locked } else { :waiting })
+}
+
+spec fn Cartridge.are_challenges_followed(self) -> Bool {
+  every index in 0..@statuses.size { @is_recorded(index) and @can_skip(index) }
+}
+
+// How the challenges stand once the circuit has moved.
+spec fn Cartridge.are_challenges_ready(self) -> Bool {
+  every index in 0..@statuses.size {
+    @is_recorded(index) and (is_among(@circuit.woken_challenges, index) or @can_skip(index))
+  }
+}
