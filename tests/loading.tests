@@ -137,3 +137,11 @@ test "whatever is loaded, nothing is awarded while the game stands still" (seed:
   for _ in 0..250 { expect cartridge.frame(memory) == [] }
   expect cartridge.statuses.map(status => status == :awarded) == awarded
 }
+
+test "a load forgets that something had just begun" {
+  challenge = Challenge { title: "Jump", goal: flag(1, 0).begins(), reset_if: flag(1, 2) }
+  var cartridge = Cartridge.new([0, 0], [challenge])
+  expect cartridge.frame([0, jumping | at_title]) == [] and cartridge.statuses == [:waiting]
+  cartridge.load([0, jumping])
+  expect cartridge.statuses == [:armed]
+}
