@@ -274,6 +274,7 @@ pub fn Circuit.zero_counts(self) -> List<u8> { List.filled(@counters.saved_size(
 // Goes back to an earlier frame. `counts` is what the counters saved.
 pub fn Circuit.restore(edit self, memory: [u8], history: History, counts: [u8]) {
   require memory.size == @memory_size
+  require @counters.could_have_saved(counts)
   proved require counters.has_no_full_lane(counts)
 
   claim @has_jumped_from(old self)

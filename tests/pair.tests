@@ -40,7 +40,7 @@ pub fn Pair.take_turn(edit self, edit dice: Dice, edit memory: List<u8>, odds: I
       @cartridge.load(memory)
       @model.restart(memory, @challenges, @runs, true)
     }
-    2 => @saved = Saved { memory: @model.memory(), bookmark: @cartridge.bookmark(), model: @model }
+    2 => @save()
     3 => memory = @resume()
     4 => {
       index = dice.below(@challenges.size)
@@ -60,8 +60,12 @@ pub fn Pair.take_turn(edit self, edit dice: Dice, edit memory: List<u8>, odds: I
   @compare()
 }
 
+pub fn Pair.save(edit self) {
+  @saved = Saved { memory: @model.memory(), bookmark: @cartridge.bookmark(), model: @model }
+}
+
 // Returns the memory that was saved.
-fn Pair.resume(edit self) -> List<u8> {
+pub fn Pair.resume(edit self) -> List<u8> {
   expect @cartridge.resume(@saved.memory, @saved.bookmark) == :resumed
   @model.resume(@saved.model)
   @saved.memory
