@@ -7,6 +7,7 @@ import ../engine/circuit { Circuit }
 import ../engine/wiring
 import ../flags { Flags }
 import ../trophy { Challenge }
+import ./pair { Pair }
 
 // Memory is the level, and then a flag for each of these.
 const deed = 1
@@ -28,7 +29,7 @@ fn wrappings(inner: Condition) -> List<Condition> {
 }
 
 fn small_goals() -> List<Condition> {
-  var layer: List<Condition> = [flag(deed, 0), bits(deed, 0, 1).increased()]
+  var layer: List<Condition> = [flag(deed, 0), bits(deed, 0, 1).changed()]
   var goals = List<Condition>()
   for _ in 0..3 {
     layer = layer.flat_map(wrappings)
@@ -109,4 +110,34 @@ test "nor of one whose reset has a count" {
   set_time_limit(120s)
   reset = all_of([in_level(0), any_of([flag(interruption, 0), in_level(2).times(3)])])
   for pause in pauses() { expect_sleep_changes_nothing(pause, reset) }
+}
+
+// The next two plays are too unlikely to leave to chance.
+fn expect_model_agrees(challenge: Challenge, play: [[u8; 4]]) {
+  levels = Challenge { title: "Levels", goal: any_of([in_level(0), in_level(1), in_level(2)]) }
+  var pair = Pair.new([0; 4], [challenge, levels])
+  for memory in play { pair.frame(memory) }
+}
+
+test "a streak's pause stays awake in the levels where the streak can only fail" {
+  streak = all_of([in_level(1), flag(deed, 0)]).in_a_row(2)
+  challenge = Challenge {
+    title: "Streak",
+    goal: all_of([in_level(1), streak]),
+    pause_if: flag(interruption, 0),
+  }
+
+  expect_model_agrees(challenge, [[1, 1, 0, 0], [2, 1, 0, 1], [2, 1, 0, 0], [1, 1, 0, 0]])
+}
+
+test "a tally's pause is awake on the frame that enters a level that resets it" {
+  tally = all_of([byte(0).at_least(1), flag(deed, 0)]).times(2)
+  challenge = Challenge {
+    title: "Tally",
+    goal: all_of([in_level(2), tally.ends()]),
+    pause_if: flag(interruption, 0),
+    reset_if: in_level(1),
+  }
+
+  expect_model_agrees(challenge, [[2, 1, 0, 0], [0, 1, 0, 0], [1, 1, 0, 1], [2, 0, 0, 0]])
 }
