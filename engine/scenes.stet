@@ -7,6 +7,8 @@ import ./program { Bits, Node, Program, Signal }
 import ./pulses { Pulse }
 import ./wiring { Wired }
 
+part scene_claims
+
 // `numbers` are those that the field is compared with, in rising order.
 pub data Selector { bits: Bits, numbers: List<Int> }
 
@@ -14,6 +16,8 @@ pub data Selector { bits: Bits, numbers: List<Int> }
 pub data Scenes { selector: Selector, needs: List<u64> }
 
 pub fn Selector.scene_of(self, value: Int) -> u64 {
+  claim result == 1 << @scene_at(@step_of(value))
+
   step = @step_of(value)
   @scenes_between(step, step + 1)
 }
@@ -22,14 +26,27 @@ pub fn Selector.scene_of(self, value: Int) -> u64 {
 fn Selector.step_count(self) -> Int { 2 * @numbers.size + 1 }
 
 fn Selector.step_of(self, value: Int) -> Int {
+  claim 0 <= result <= 2 * @numbers.size
+  claim if @is_in_order() { @is_step_of(value, result) }
+
   below = @numbers.partition_point(number => number < value)
   2 * below + Int(@numbers.get(below) == value)
 }
 
 fn Selector.scenes_between(self, first_step: Int, end_step: Int) -> u64 {
+  require 0 <= first_step <= end_step <= @step_count()
+
+  claim every step in first_step..end_step { has_scene(result, @scene_at(step)) }
+
   if first_step == end_step { return 0 }
   steps = max(@step_count(), 64)
   (first, last) = (first_step * 64 / steps, (end_step - 1) * 64 / steps)
+  prove 0 <= first <= last < 64
+  prove every step in first_step..end_step { first <= @scene_at(step) <= last }
+  prove every scene in first..last + 1 {
+    has_scene((u64.max_value() >> (63 - last + first)) <<% first, scene)
+  }
+
   (u64.max_value() >> (63 - last + first)) << first
 }
 
@@ -91,14 +108,38 @@ inline fn compared_with(node: Node, field: Signal) -> Int? {
 
 // For each signal, the scenes in which it can be on, whatever the other fields hold.
 fn possibilities(source: Program, field: Signal, selector: Selector) -> List<u64> {
+  proved require selector.fits(source, field)
+
+  // No signal is ruled out of a scene in which it can be on.
+  claim selector.misses_nothing(result, source, field)
+
   every_scene = selector.every_scene()
   var possible = List.filled(2 * source.nodes.size, every_scene)
   for index, node in source.nodes {
+    invariant selector.misses_nothing(possible, source, field)
+
     if node is :conjunction(parts) {
       var can_hold = every_scene, can_fail = u64(0)
-      for part in parts.of(source.inputs) {
-        can_hold &= possible[u32(part)]
-        can_fail |= possible[u32(part.negated())]
+      for done, part in parts.of(source.inputs) {
+        invariant every answers: List<Bool>, level: Int, step: Int {
+          if could_be(answers, level, source, field) and selector.is_step_of(level, step) {
+            holds = are_all_on(answers, source.inputs, parts.start, parts.start + done)
+            has_scene(if holds { can_hold } else { can_fail }, selector.scene_at(step))
+          }
+        }
+
+        (if_on, if_off) = (possible[u32(part)], possible[u32(part.negated())])
+        prove every answers: List<Bool>, level: Int {
+          if could_be(answers, level, source, field) {
+            answers[2 * part.node() + 1] != answers[2 * part.node()]
+              and answers[u32(part)] != answers[u32(part.negated())]
+          }
+        }
+
+        proof combine_scenes(can_hold, if_on)
+        proof combine_scenes(can_fail, if_off)
+        can_hold &= if_on
+        can_fail |= if_off
       }
 
       (possible[2 * index], possible[2 * index + 1]) = (can_hold, can_fail)
@@ -131,6 +172,8 @@ inline fn add_need(
 }
 
 fn needs_of_fields(wired: Wired, pulses: [Pulse], field: Signal, selector: Selector) -> List<u64> {
+  proved require selector.fits(wired.program, field)
+
   source = wired.program
   every_scene = selector.every_scene()
   possible = possibilities(source, field, selector)
