@@ -5,6 +5,7 @@
 import bytes { Bytes }
 import crc
 import ./engine/circuit { Circuit, History }
+import ./engine/counters
 import ./engine/id_table { mix }
 import ./engine/layout { Home }
 import ./engine/listing { Listing }
@@ -56,11 +57,26 @@ pub fn write(circuit: Circuit, is_locked: Flags, timers: [Timer], fingerprint: u
 // Takes the circuit back to a bookmark, and returns the rest of it. Returns none and changes
 // nothing if it's damaged, or is from other memory or other conditions.
 pub fn restore(edit circuit: Circuit, memory: [u8], saved: [u8], fingerprint: u64) -> Contents? {
+  require memory.size == circuit.fields.memory_size
+
   claim if result is none {
     identical(circuit, old circuit)
   } else {
     circuit.has_jumped_from(old circuit)
   }
+
+  (head, counts) = try unpack(circuit, memory, saved, fingerprint)
+  circuit.restore(memory, head.history, counts)
+  take head.contents
+}
+
+// Returns the head and the counts, if the bookmark fits.
+fn unpack(circuit: Circuit, memory: [u8], saved: [u8], fingerprint: u64) -> (Head, [u8])? {
+  from saved
+  require memory.size == circuit.fields.memory_size
+
+  claim never panics
+  claim if result is some((_, counts)) { counters.has_no_full_lane(counts) }
 
   checksum = try saved.le64(0)
   if checksum != crc.crc64(fingerprint, saved[checksum_size..]) { return none }
@@ -71,8 +87,5 @@ pub fn restore(edit circuit: Circuit, memory: [u8], saved: [u8], fingerprint: u6
   fits = circuit.fields.were_saved_with(memory, fields)
     and circuit.could_have(head.history)
     and circuit.counters.could_have_saved(counts)
-  if not fits { return none }
-
-  circuit.restore(memory, head.history, counts)
-  take head.contents
+  if fits { (head, counts) } else { none }
 }

@@ -48,6 +48,8 @@ pub fn Reader.fingerprint(edit self) -> u64 { @format_now().fingerprint }
 
 // Like `bookmark.restore`.
 pub fn Reader.restore(edit self, edit circuit: Circuit, memory: [u8], saved: [u8]) -> Contents? {
+  require memory.size == circuit.fields.memory_size
+
   claim if result is none {
     identical(circuit, old circuit)
   } else {

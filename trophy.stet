@@ -64,7 +64,7 @@ pub unique type Cartridge {
   // The challenges that a bookmark locks: those that are locked, and those that were won with
   // counts. Someone who doesn't have an award mustn't get it from the counts that won it.
   is_spent: Flags,
-}
+} where circuit.fields.memory_size == memory_size
   // Nobody loses an award.
   claim every pub method { keeps_awards(old @statuses, @statuses) }
 

@@ -18,7 +18,6 @@ part waking
 
 // All the signals here are of wires.
 pub type Circuit {
-  pub readonly memory_size: Size,
   pub readonly fields: Fields,
   numbers: Numbers,
   pub readonly logic: Logic,
@@ -99,7 +98,6 @@ pub fn Circuit.new(edit wired: Wired, memory: [u8]) -> (Circuit, List<Home>) {
 
   var gates = Logic.new(take parts.netlist)
   var circuit = Circuit {
-    memory_size: memory.size,
     fields: Fields.new(memory.size, parts.sources, take parts.questions, levels, edit gates),
     numbers: Numbers.new(parts.definitions, take parts.targets, edit gates),
     logic: gates,
@@ -190,7 +188,7 @@ inline fn add_taps(edit taps: List<Tap>, signals: [Signal], listener: Listener, 
 
 // Brings the circuit up to date after a frame of the game.
 pub fn Circuit.advance(edit self, memory: [u8]) {
-  require memory.size == @memory_size
+  require memory.size == @fields.memory_size
 
   claim @has_woken_all_changes(old self)
 
@@ -273,7 +271,7 @@ pub fn Circuit.zero_counts(self) -> List<u8> { List.filled(@counters.saved_size(
 
 // Goes back to an earlier frame. `counts` is what the counters saved.
 pub fn Circuit.restore(edit self, memory: [u8], history: History, counts: [u8]) {
-  require memory.size == @memory_size
+  require memory.size == @fields.memory_size
   require @counters.could_have_saved(counts)
   proved require counters.has_no_full_lane(counts)
 
@@ -305,7 +303,7 @@ pub fn Circuit.restore(edit self, memory: [u8], history: History, counts: [u8]) 
 
 // Starts again with no history: nothing has changed, and nothing has been counted.
 pub fn Circuit.restart(edit self, memory: [u8]) {
-  require memory.size == @memory_size
+  require memory.size == @fields.memory_size
 
   claim @has_jumped_from(old self)
 

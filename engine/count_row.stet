@@ -119,6 +119,9 @@ spec fn Row.can_sleep(self, frame: Int, sleep: Int) -> Bool {
 // Makes the row follow its inputs from this frame on. Returns how many frames it can sleep for,
 // which is 0 if a count is out of bounds.
 inline fn Row.update(edit self, frame: Int) -> u16 {
+  proved require -1 <= @since < frame and every lane: Lane { @lane_on(frame - 1, lane) < full }
+
+  claim never panics
   claim self == Row { ..old self, values: @values, since: frame - 1, motion: @motion }
   claim if result > 0 { @can_sleep(frame, result) }
 
@@ -175,7 +178,7 @@ inline fn Row.out_of_bounds(self, now: Lanes) -> u32 {
 spec fn keep_their_past(before: [Row], after: [Row], frame: Int) -> Bool {
   after.size == before.size and every index in 0..before.size {
     (was, row) = (before[index], after[index])
-    row.since < frame
+    -1 <= row.since < frame
       and row.floors == was.floors
       and row.ceilings == was.ceilings
       and every lane: Lane {

@@ -35,8 +35,8 @@ pub type Counters {
   next_alarm: Int = 0,  // No alarm is earlier than this.
   touched: Queue = Queue.new(),
   stale: Queue = Queue.new(),
-} where alarms.size == rows.size and passed.size <= row_size * rows.size
-  claim every row in @rows { row.since < @frame }
+} where alarms.size == rows.size and passed.size <= row_size * rows.size <= 1 << 32
+  claim every row in @rows { -1 <= row.since < @frame }
   claim every id: u32 { @is_lane_sound(id) }
   claim every id: u32 { id >= @passed.size or @are_bounds_right(id) }
 
@@ -267,6 +267,10 @@ simd fn Counters.follow_sinks(edit self, edit sinks: Sinks) {
 // Only the rows that have a count outside its bounds stay stale.
 simd fn Counters.update_stale_rows(edit self) {
   claim @has_past_of(old self)
+
+  prove every index in 0..@rows.size, lane in 0..row_size {
+    @is_lane_sound(u32(row_size * index + lane)) and @rows[index].lane_on(@frame - 1, lane) < full
+  }
 
   frame = @frame
   edit rows = @rows[..]

@@ -15,12 +15,18 @@ pub data Question { number: Int, wire: u32, is_equality: Bool, is_about_change: 
 pub data Source { bits: Bits, questions: Span = Span {}, feeds: u32? = none }
 
 pub type Fields {
+  pub readonly memory_size: Size,
   mirror: Mirror,
   fields: List<Field>,
   questions: List<Question>,
   touched: Queue = Queue.new(),
   moved: Queue = Queue.new(),  // Those whose change isn't zero.
   stage: Stage?,
+}
+  claim are_inside(@fields, @memory_size)
+
+spec fn are_inside(fields: [Field], memory_size: Size) -> Bool {
+  every field in fields { field.source.bits.end() <= memory_size }
 }
 
 // `level` is the selector's value on the last frame, and `scene` is that value's.
@@ -62,6 +68,8 @@ pub fn Fields.new(
   take found: Scenes?,
   edit logic: Logic,
 ) -> Fields {
+  require sources.all(source => source.bits.end() <= memory_size)
+
   (copied, places) = Mirror.new(sources.map(source => source.bits), memory_size)
   fields = List.filled_by(sources.size, id => Field {
     source: sources[id],
@@ -70,7 +78,13 @@ pub fn Fields.new(
   })
 
   for field in fields { field.answer(questions, edit logic) }
-  Fields { mirror: copied, fields, questions, stage: found.map(each => Stage.new(each)) }
+  Fields {
+    memory_size,
+    mirror: copied,
+    fields,
+    questions,
+    stage: found.map(each => Stage.new(each)),
+  }
 }
 
 pub inline fn Fields.value(self, id: u32) -> Int { @fields[id].read(@mirror) }
@@ -90,11 +104,15 @@ pub fn Fields.saved_size(self) -> Int { 4 * @fields.size }
 
 // The low 32 bits are enough to tell any two values of a field apart.
 pub fn Fields.save(self, edit out: [u8]) {
+  require out.size == @saved_size()
+
   for id, field in @fields { out.store_le32(4 * id, u32.wrap(field.read(@mirror))) }
 }
 
 // Whether every field has the value in this memory that `save` wrote.
 pub fn Fields.were_saved_with(self, memory: [u8], saved: [u8]) -> Bool {
+  require memory.size == @memory_size and saved.size == @saved_size()
+
   for id, field in @fields {
     if saved.load_le32(4 * id) != u32.wrap(read_from(memory, field.source.bits)) { return false }
   }
@@ -224,6 +242,10 @@ pub inline fn read_from(memory: [u8], bits: Bits) -> Int {
 
 // `loaded` starts at the first byte that has any of the field's bits.
 inline fn decode(field: Bits, loaded: u64) -> Int {
+  // The compiler relies on this when it rules out an overflow.
+  claim -(1 << field.width) <= result <= 1 << field.width
+  claim never panics
+
   bits = Int((loaded >> Int(field.first_bit % 8)) & ((u64(1) << Int(field.width)) - 1))
   match field.encoding {
     :unsigned => bits

@@ -6,13 +6,16 @@ import ./logic { Logic }
 import ./program { Span }
 import ./target { Target, pass_targets }
 
-// A formula only refers to earlier numbers. A previous value is no further from zero than its Int.
+// A formula only refers to earlier numbers. A previous value is no further from zero than its
+// Magnitude.
 pub type Formula =
   | given
   | sum(u32, u32)
   | difference(u32, u32)
   | product(u32, Int)
-  | previous(u32, Int)
+  | previous(u32, Magnitude)
+
+pub type Magnitude = Int where it >= 0
 
 // `equals` and `minimums` are in the list of targets, in rising order.
 pub data Definition { formula: Formula, equals: Span = Span {}, minimums: Span = Span {} }

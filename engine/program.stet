@@ -31,6 +31,7 @@ pub inline fn Span.extend_to(edit self, position: Int) {
 
 // A Field in eight bytes.
 pub data Bits { address: u32, first_bit: u8, width: u8, encoding: Encoding }
+  where first_bit < 32 and 1 <= width <= 32
 
 pub fn Bits.new(field: Field) -> Bits {
   Field { address, first_bit, width, encoding } = field
