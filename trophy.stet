@@ -187,10 +187,14 @@ pub fn Cartridge.resume(edit self, memory: [u8], saved: [u8]) -> Resumption {
       timer.is_spliced = timer.is_spliced or timer.phase == :running
     }
 
+    // This step makes the proof quicker and steadier.
+    prove if (old self).are_challenges_followed() { @are_challenges_ready() }
     @rearm(mark.is_locked)
     return :resumed
   }
 
+  // So does this one.
+  prove if (old self).are_challenges_followed() { @are_challenges_ready() }
   @load(memory)
   :history_lost
 }

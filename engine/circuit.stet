@@ -285,7 +285,9 @@ pub fn Circuit.restore(edit self, memory: [u8], history: History, counts: [u8]) 
   for id in history.echoes_on { @logic.set(@echoes[id].wire, true) }
   @counters.load(counts, history.other_counts)
   @settle(is_played: false)
+  prove @has_woken_all_changes(old self) and @keeps_waiters_of(old self)
   @end_jump()
+  prove @has_jumped_from(old self)
 
   spec settled = @logic
   for signal in history.newly_on {
@@ -325,6 +327,7 @@ pub fn Circuit.restart(edit self, memory: [u8]) {
     if @logic.is_settled() { break }
   }
 
+  prove @has_woken_all_changes(old self) and @keeps_waiters_of(old self)
   @end_jump()
 }
 

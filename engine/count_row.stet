@@ -39,7 +39,7 @@ inline fn Motion.new(holding: u32, paused: u32, fresh: u32, streaks: u32) -> Mot
 
     kind: Kind = if has_bit(streaks, lane) { :streak } else { :tally }
     if value < full {
-      result.apply(value, lane, 1) == count_after(value, tick, kind, full)
+      result.moved(value, lane, 1) == count_after(value, tick, kind, full)
     }
   }
 
