@@ -12,10 +12,7 @@ inline fn Cartridge.give_awards(edit self) -> List<Event> {
 
   var events = List<Event>()
   for position in 0..@circuit.woken_challenges.size {
-    invariant keeps_awards(old @statuses, @statuses) and @has_earned_awards(old @statuses)
-    invariant every event in events { event is :awarded(i) and i < @statuses.size }
-    invariant reports_awards(events, old @statuses, @statuses)
-    invariant @circuit.says_the_same_as(old @circuit)
+    // Each challenge has either taken its step, or is still to come.
     invariant if (old self).are_challenges_ready() {
       every i in 0..@statuses.size {
         @is_recorded(i)
@@ -44,7 +41,6 @@ fn Cartridge.rearm(edit self, is_locked: Flags) {
   // Any other challenge would come back to the status that it has.
   affected = @is_spent.differences(is_locked) + @circuit.woken_challenges
   for position, index in affected {
-    invariant same_awards(old @statuses, @statuses) and @circuit.says_the_same_as(old @circuit)
     invariant if was_ready {
       every i in 0..@statuses.size {
         @is_recorded(i)

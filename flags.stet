@@ -48,10 +48,6 @@ pub fn Flags.differences(self, other: Flags) -> List<u32> {
 
   var positions = List<u32>()
   for index, word in @words {
-    invariant every at in 0..64 * index {
-      @has(at) == other.has(at) or any found in positions { found == at }
-    }
-
     var left = word ^ other.words[index]
     while left != 0 {
       invariant every at in 0..64 * index + 64 {

@@ -16,11 +16,6 @@ inline fn Cartridge.time_runs(edit self, edit events: List<Event>) {
   @tick_sleeping_runs()
   spec woken = @circuit.woken_runs
   for position in 0..@circuit.woken_runs.size {
-    invariant every i: Size {
-      events.count(event => event == :awarded(i))
-        == (old events).count(event => event == :awarded(i))
-    }
-
     invariant if was_ready {
       has_no_repeats(@ticking) and @are_all_due(events, old @timers)
     }

@@ -136,8 +136,6 @@ fn taps_for(parts: Layout, goals: [Goal], rules: [Rule], runs: [WiredRun]) -> Li
 
   var taps = List<Tap>()
   for id, goal in goals {
-    invariant has_taps_for_goals(taps, goals[..id])
-
     if goal.pulse is some(pulse) {
       add_taps(edit taps, [goal.signal], :pulse, pulse)
     } else {
@@ -145,15 +143,9 @@ fn taps_for(parts: Layout, goals: [Goal], rules: [Rule], runs: [WiredRun]) -> Li
     }
   }
 
-  for id, echo in parts.echoes {
-    invariant has_taps_for_goals(taps, goals)
-
-    add_taps(edit taps, [echo.source], :echo, id)
-  }
+  for id, echo in parts.echoes { add_taps(edit taps, [echo.source], :echo, id) }
 
   for id, scope in parts.scopes {
-    invariant has_taps_for_goals(taps, goals)
-
     add_taps(edit taps, [scope.is_paused, scope.is_fresh], :scope, id)
   }
 
@@ -165,7 +157,6 @@ fn taps_for(parts: Layout, goals: [Goal], rules: [Rule], runs: [WiredRun]) -> Li
   }
 
   for id, each in runs {
-    invariant has_taps_for_goals(taps, goals) and has_taps_for_rules(taps, rules)
     invariant every done in 0..id { has_taps_for_run(taps, runs[done], done) }
 
     add_taps(edit taps, each.inputs(), :run, id)
@@ -178,10 +169,7 @@ inline fn add_taps(edit taps: List<Tap>, signals: [Signal], listener: Listener, 
   claim (old taps).is_prefix_of(taps)
   claim every signal in signals { has_tap(taps, signal, listener, id) }
 
-  for at, signal in signals {
-    invariant (old taps).is_prefix_of(taps)
-    invariant every done in signals[..at] { has_tap(taps, done, listener, id) }
-
+  for signal in signals {
     taps.push(Tap { wire: signal.node(), notice: notice_for(listener, id) })
   }
 }
@@ -420,7 +408,6 @@ fn Circuit.end_jump(edit self) {
   // An award that a pause was holding back doesn't survive a jump.
   for id in 0..@rules.size {
     invariant @keeps_waiters_of(old self)
-    invariant every done in 0..id { @has_no_waiters(:pause_or_reset, done) }
 
     @wake_waiters(:pause_or_reset, u32(id))
   }
@@ -437,8 +424,6 @@ fn Circuit.settle(edit self, is_played: Bool) {
   claim @has_woken_runs_since(old self) and @has_woken_challenges_since(old self)
 
   loop {
-    invariant @has_woken_runs_since(old self) and @has_woken_challenges_since(old self)
-
     @logic.settle()
     @pass_notices_on(is_played)
     @counters.settle(edit @logic)
@@ -450,8 +435,6 @@ fn Circuit.check_pulses(edit self) {
   claim @keeps_waiters_of(old self)
 
   for id in @pulses_to_check.items() {
-    invariant @keeps_waiters_of(old self)
-
     pulse = @pulses[id]
     if @is_met(pulse) and not @goals[pulse.challenge].is_retired {
       @woken_challenges.push(pulse.challenge)
@@ -476,7 +459,6 @@ inline fn Circuit.pass_notices_on(edit self, is_played: Bool) {
   claim @has_woken_challenges_since(old self)
 
   for position in 0..@logic.notices.size {
-    invariant (old @woken_runs).is_prefix_of(@woken_runs)
     invariant @keeps_waiters_of(old self)
     invariant every done in 0..position { @has_acted_on(@logic.notices.item(done)) }
 
@@ -512,8 +494,6 @@ inline fn Circuit.wake_waiters(edit self, cue: Cue, rule: u32) {
 
   edit waiting = @waiters[rule][Int(cue)]
   for at, id in waiting {
-    invariant @woken_challenges == old @woken_challenges + waiting[..at]
-    invariant are_waiters_listed(@goals, old @waiters) and are_same_goals(@goals, old @goals)
     invariant every done in waiting[..at] {
       done < @goals.size and not @goals[done].is_waiting[Int(cue)]
     }

@@ -157,7 +157,6 @@ inline fn Row.update(edit self, frame: Int) -> u16 {
 
   for lane in 0..row_size {
     invariant every done in 0..lane { least_gap <= gaps[done] }
-    invariant least_gap > 0 or any done in 0..lane { gaps[done] == 0 }
 
     least_gap = min(least_gap, gaps[lane])
   }
@@ -200,14 +199,7 @@ inline fn Row.load(edit self, saved: [u8], first: Size, frame: Int) {
   claim if has_no_full_lane(saved) { @is_loaded_over(old self, frame) }
 
   part = saved[2 * first..2 * first + saved_row_size]
-  for lane in 0..row_size {
-    invariant if has_no_full_lane(saved) {
-      every done in 0..lane { @values[done] < full }
-    }
-
-    @values[lane] = part.load_le16(2 * lane)
-    prove @values[lane] == saved[2 * (first + lane)] + 256 * saved[2 * (first + lane) + 1]
-  }
+  for lane in 0..row_size { @values[lane] = part.load_le16(2 * lane) }
 
   (@since, @motion, @paused, @fresh) = (frame - 1, Motion {}, u32.max_value(), 0)
 

@@ -88,7 +88,6 @@ spec fn Counters.is_passed_right(self, id: u32, low: Int, high: Int) -> Bool {
 pub fn Counters.new(take plan: Plan) -> Counters {
   var rows = List.filled(plan.kinds.size.ceil_div(row_size), Row {}), stale = Queue.new()
   for id, kind in plan.kinds {
-    invariant every row in rows { row == Row { ceilings: row.ceilings, streaks: row.streaks } }
     invariant every other in 0..row_size * rows.size {
       rows[other / row_size].ceilings[other % row_size] == if other < id { 0 } else { half }
     }
@@ -180,10 +179,6 @@ simd fn ring_alarms(alarms: [u16], frame: Int, edit stale: Queue) -> Int {
 
   var index = 0
   while alarms[index..].find_unit(now) is some(offset) {
-    invariant every other: u32 {
-      if (old stale).has(other) { stale.has(other) }
-    }
-
     invariant every done in 0..index { alarms[done] != now or stale.has(done) }
 
     stale.add(u32(index + offset))
@@ -198,7 +193,6 @@ pub inline fn Counters.set_scope(edit self, group: u32, is_paused: Bool, is_fres
 
   Span { start, end } = @groups[group]
   for index in start / row_size..end.ceil_div(row_size) {
-    invariant keep_their_past(old @rows, @rows, @frame)
     invariant are_on_time(@rows, @alarms, @stale, @frame, @next_alarm)
 
     edit row = @rows[index]
@@ -238,14 +232,8 @@ pub fn Counters.settle(edit self, edit logic: Logic) {
 
   @follow_sinks(edit logic.sinks)
   while not @stale.is_empty() {
-    invariant @has_past_of(old self)
-
     @update_stale_rows()
-    for position in 0..@stale.size {
-      invariant @has_past_of(old self)
-
-      @follow_targets(@stale.items()[position], edit logic)
-    }
+    for position in 0..@stale.size { @follow_targets(@stale.items()[position], edit logic) }
   }
 }
 
@@ -300,8 +288,6 @@ simd fn Counters.follow_targets(edit self, index: u32, edit logic: Logic) {
 
   var lanes = @rows[index].out_of_bounds(@rows[index].motion.apply_to_all(@rows[index].values, 1))
   while lanes != 0 {
-    invariant @has_past_of(old self)
-
     lane: Lane = lanes.trailing_zeros()
     lanes &= lanes - 1
     @follow_count(index * row_size + u32(lane), edit logic)
@@ -425,15 +411,8 @@ pub simd fn Counters.load(edit self, saved: [u8], others: [(u32, Int)]) {
 
   @excess.clear()
   prove every id: u32 { @is_lane_sound(id) } by { prove (old self).is_lane_sound(id) }
-  prove every id: u32 { id >= @passed.size or @are_bounds_right(id) } by {
-    prove (old self).is_lane_sound(id) and (old self).are_bounds_right(id)
-  }
 
-  for (id, value) in others {
-    invariant @is_just_loaded()
-
-    @load_count(id, value)
-  }
+  for (id, value) in others { @load_count(id, value) }
 }
 
 spec fn Counters.is_just_loaded(self) -> Bool {

@@ -125,9 +125,8 @@ fn Logic.check_taps(self, taps: [Tap]) {
   claim every tap in taps { @has_tap(tap.wire, tap.notice) }
 
   var next = @fans.map(fan => fan.notices)
-  for done, tap in taps {
+  for tap in taps {
     invariant every wire, fan in @fans { next[wire] >= fan.notices }
-    invariant every earlier in taps[..done] { @has_tap(earlier.wire, earlier.notice) }
 
     at = next[tap.wire]
     if at >= @fans[Int(tap.wire) + 1].gates or @edges[at] != tap.notice {
@@ -246,11 +245,7 @@ pub inline fn Logic.next_frame(edit self) {
   claim every wire: u32 { @is_high(wire) == (old self).is_high(wire) }
 
   edit states = @states[..]
-  for signal in @flips.items() {
-    invariant every wire: u32 { is_high(states, wire) == (old self).is_high(wire) }
-
-    states[signal >> 1] &= is_on_bit
-  }
+  for signal in @flips.items() { states[signal >> 1] &= is_on_bit }
 
   @flips.clear()
   @spread = 0

@@ -67,12 +67,6 @@ pub inline fn Queue.retain_marked(edit self, marks: [u16], mark: u16) {
 
   var size = 0
   for at in 0..@size {
-    invariant size <= at and @room[at..] == (old @room)[at..]
-    invariant every done in 0..at {
-      item = (old @room)[done]
-      marks.get(item) != mark or any kept in 0..size { @room[kept] == item }
-    }
-
     item = @room[at]
     @room[size] = item
     size += Int(marks[item] == mark)
@@ -130,7 +124,6 @@ inline fn Queue.add_long_run(edit self, source: [u32], span: Span, toggled: u32)
   @make_room(span.size() + stride)
   var done = 0
   while done < span.size() {
-    invariant every at in 0..@size { @room[at] == old @room[at] }
     invariant every from in Int(span.start)..span.start + done {
       from < source.size and @room[@size + from - span.start] == source[from] ^ toggled
     }

@@ -52,13 +52,3 @@ spec fn Selector.misses_nothing(self, possible: [u64], source: Program, field: S
     }
   }
 }
-
-proof fn combine_scenes(a: u64, b: u64) {
-  claim every scene: Int {
-    has_scene(a & b, scene) == (has_scene(a, scene) and has_scene(b, scene))
-  }
-
-  claim every scene: Int {
-    has_scene(a | b, scene) == (has_scene(a, scene) or has_scene(b, scene))
-  }
-}

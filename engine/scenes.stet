@@ -41,11 +41,6 @@ fn Selector.scenes_between(self, first_step: Int, end_step: Int) -> u64 {
   if first_step == end_step { return 0 }
   steps = max(@step_count(), 64)
   (first, last) = (first_step * 64 / steps, (end_step - 1) * 64 / steps)
-  prove 0 <= first <= last < 64
-  prove every step in first_step..end_step { first <= @scene_at(step) <= last }
-  prove every scene in first..last + 1 {
-    has_scene((u64.max_value() >> (63 - last + first)) <<% first, scene)
-  }
 
   (u64.max_value() >> (63 - last + first)) << first
 }
@@ -136,8 +131,6 @@ fn possibilities(source: Program, field: Signal, selector: Selector) -> List<u64
           }
         }
 
-        proof combine_scenes(can_hold, if_on)
-        proof combine_scenes(can_fail, if_off)
         can_hold &= if_on
         can_fail |= if_off
       }

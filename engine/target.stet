@@ -43,7 +43,6 @@ pub inline fn pass_targets(
   }
 
   while passed > own.start and targets[passed - 1].number > value {
-    invariant if was_right { are_on_below(passed, targets, own, logic) }
     invariant passed >= own.end or (passed < targets.size and targets[passed].number > value)
 
     passed -= 1
