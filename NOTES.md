@@ -13,6 +13,7 @@
 5. While a challenge or a run is paused, nothing counts toward it.
 6. Thousands of challenges take less time than the game does.
 7. A bookmark that an earlier version made still works.
+8. Nothing in the console's memory or in a bookmark can make the cartridge stop the game.
 
 ## Other rules
 - Nothing is counted on the memory that's passed to `new`, `restart`, `load` or `resume`. Except with a bookmark, previous values start equal to the current ones, so nothing "changes" or "begins" there, and a run whose start already holds doesn't start.

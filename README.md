@@ -87,17 +87,31 @@ The cost follows what changes, so some sets do cost more than this small game. A
 | circuit | Runs them all, and says which challenges and runs need a look |
 
 ## What's proved and what's tested
-Proved, for calls that return:
+The circuit says whether each goal, pause, reset and split holds. Most of the proofs start from those answers. That they're the right answers for the console's memory is only tested.
+
+Proved of the cartridge, for calls that return:
 - `frame` reports each new award exactly once, and never one that's already held. No call takes an award away.
+- `frame` only gives an award if the circuit says that its goal is met, and that it's neither reset nor paused on that frame.
 - `new`, `load`, `resume` and `restart` award nothing.
-- The step that gives an award never does so when the graph says that the challenge is reset or paused.
-- The rule for one step of a timer adds no time and no split to a run that's paused, and never starts, splits or finishes on a reset.
-- The rule for one step of a count adds nothing during a pause, and the engine's choice of which counts to clear and which to add to follows that rule.
+- `mark_awarded` awards that one challenge. It changes no other status and no timer, and retires no other challenge.
+- Skipping a run changes nothing. On each frame, every timer takes one step of the rule, and each start, split, finish or abandoned run is reported once, with the right time. A pause adds no time and no split, and a reset beats a start, a split and a finish.
+- Skipping a challenge changes nothing. After `frame`, `load` or `restart`, its status is the one that looking at it would give. After any load, a goal that's already met isn't armed. **This leaves out the goals that are only looked up as something begins,** which are most of those that are a `begins()` or an `ends()`, or an `all_of` with one as a part.
+
+Proved of the engine's parts, for calls that return:
+- Every count takes one step of the rule on each frame, through any sleep or spill, and keeps its place among its targets. So it gains nothing during a pause. Telling it the right condition, pause and reset is only tested.
+- No condition is ruled out of a level in which it can hold. Choosing from that which fields may sleep is only tested.
+
+It's also proved that no bytes can make the check of a bookmark in today's format panic. Playing on from a forged one is only tested, and so is reading the first version's format.
 
 Only tested:
-- That the graph's answers are right, so that skipping gives the same awards, progress and times as checking everything. Tests compare it with a plain model, on random conditions and play with loads and levels, on Coin Hop, and on every four-frame play of a few small challenges. A script checks that the long spells give the answers that the first version gave.
-- That the engine carries that choice out, and that counts and timers keep to their rules on the frames when they aren't looked at.
-- That nothing is awarded on the frames after a `load` while memory stands still, and that a damaged or forged bookmark causes no panic.
+- That the circuit's answers and the progress are right, and that a goal is looked up when its beginning happens. Tests compare every public call with a plain model: on random conditions and play with levels, loads and friends' bookmarks, on Coin Hop, and on every four-frame play of a few small challenges. A script checks that the long spells give the first version's answers.
+- That sleeping fields change no answer. Beside the model, about 800 small goals are each played with and without sleep, under nine pairs of a pause and a reset.
+- That a bookmark brings back the counts and timers, and that earlier versions' bookmarks still work. The tests keep each version's bookmark of a small set and of a large one with levels, and pin the layout of sets of 5,000 and 20,000 challenges.
+- That nothing is awarded on the frames after a `load` while memory stands still.
 - The speed, the console, the assembler and the game.
 
-Indexes, arithmetic and the size of the memory that you pass are checked at run time.
+Checked at run time, with a panic:
+- The size of the memory and the index of the challenge that you pass.
+- How deeply a condition is nested. Tens of thousands of levels compile, but `new` runs out of stack on a million.
+- That each wire is laid out to notify its challenges and runs. `new` checks this once, and the proofs about skipping rely on it.
+- About 370 indexes, sums and conversions inside the package, most of them on ids that the engine made itself. No input is known to fail one. Tests try the largest numbers, the ends of memory and each kind of forged number.
