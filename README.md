@@ -95,7 +95,7 @@ Proved of the cartridge, for calls that return:
 - `new`, `load`, `resume` and `restart` award nothing.
 - `mark_awarded` awards that one challenge. It changes no other status and no timer, and retires no other challenge.
 - Skipping a run changes nothing. On each frame, every timer takes one step of the rule, and each start, split, finish or abandoned run is reported once, with the right time. A pause adds no time and no split, and a reset beats a start, a split and a finish.
-- Skipping a challenge changes nothing. After `frame`, `load` or `restart`, its status is the one that looking at it would give. After any load, a goal that's already met isn't armed. **This leaves out the goals that are only looked up as something begins,** which are most of those that are a `begins()` or an `ends()`, or an `all_of` with one as a part.
+- Skipping a challenge changes no status. After `frame`, `load` or `restart`, its status is the one that looking at it would give. After any load, a goal that's already met isn't armed. **This leaves out the goals that are only looked up as something begins,** which are most of those that are a `begins()` or an `ends()`, or an `all_of` with one as a part.
 
 Proved of the engine's parts, for calls that return:
 - Every count takes one step of the rule on each frame, through any sleep or spill, and keeps its place among its targets. So it gains nothing during a pause. Telling it the right condition, pause and reset is only tested.
@@ -107,7 +107,7 @@ Only tested:
 - That the circuit's answers and the progress are right, and that a goal is looked up when its beginning happens. Tests compare every public call with a plain model: on random conditions and play with levels, loads and friends' bookmarks, on Coin Hop, and on every four-frame play of a few small challenges. A script checks that the long spells give the first version's answers.
 - That sleeping fields change no answer. Beside the model, about 800 small goals are each played with and without sleep, under nine pairs of a pause and a reset.
 - That a bookmark brings back the counts and timers, and that earlier versions' bookmarks still work. The tests keep each version's bookmark of a small set and of a large one with levels, and pin the layout of sets of 5,000 and 20,000 challenges.
-- That nothing is awarded on the frames after a `load` while memory stands still.
+- That a `load` knows which challenges have counts, and that nothing is awarded on the frames after it while memory stands still.
 - The speed, the console, the assembler and the game.
 
 Checked at run time, with a panic:

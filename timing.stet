@@ -20,6 +20,7 @@ inline fn Cartridge.time_runs(edit self, edit events: List<Event>) {
       has_no_repeats(@ticking) and @are_all_due(events, old @timers)
     }
 
+    // Each run has either taken its step, or is still to come.
     invariant if was_ready {
       every index in 0..@timers.size {
         if is_among(woken[position..], index) {
