@@ -1,10 +1,10 @@
 // Times Coin Hop and a cartridge side by side, for ten minutes of clumsy play. It fails unless
-// 5,000 challenges cost less than the game.
+// 20,000 challenges cost less than the game.
 import random
 import trophy { Cartridge }
 import trophy/coin_hop { autopilot }
 import trophy/console { Machine, left_button }
-import ../bench/hop_fans { challenge, run }
+import ./hop_fans { challenge, run }
 
 const frames = 36_000
 
@@ -45,9 +45,9 @@ fn per_frame(total: Duration) -> Text {
 
 fn main() -> u8 {
   _ = measure(1_000)
-  _ = measure(20_000)
+  _ = measure(5_000)
 
   // A busy machine can stall either side, so this takes the middle of three tries.
-  shares = List.filled_by(3, _ => measure(5_000)).sorted_by(share => share)
+  shares = List.filled_by(3, _ => measure(20_000)).sorted_by(share => share)
   if shares[1] < 1.0 { 0 } else { 1 }
 }
