@@ -145,3 +145,28 @@ test "a load forgets that something had just begun" {
   cartridge.load([0, jumping])
   expect cartridge.statuses == [:armed]
 }
+
+// In these, the first byte is a clock that ticks on every frame of play.
+test "a load doesn't arm a goal that the state meets by something that keeps changing" {
+  goal = all_of([flag(1, 1), byte(0).changed()])
+  var cartridge = Cartridge.new([0, 0], [Challenge { title: "At the flag", goal }])
+  cartridge.load([7, at_flag])
+  expect cartridge.frame([8, at_flag]) == [] and cartridge.frame([9, 0]) == []
+  expect cartridge.frame([10, at_flag]) == [:awarded(0)]
+}
+
+test "a load isn't mistaken for a reset that waits for something to stop changing" {
+  challenge = Challenge { ..no_jumping(), reset_if: byte(0).changed().negated() }
+  var cartridge = Cartridge.new([0, 0], [challenge])
+  for memory in [[u8(1), jumping], [2, 0]] { _ = cartridge.frame(memory) }
+  cartridge.load([2, 0])
+  expect cartridge.frame([3, at_flag]) == [] and cartridge.statuses == [:locked]
+  expect cartridge.frame([3, 0]) == [] and cartridge.frame([4, at_flag]) == [:awarded(0)]
+}
+
+test "a load doesn't start a run that waits for something to start changing" {
+  var cartridge = Cartridge.new([0, 0], [], [Run { ..any_percent(), start_if: byte(0).changed() }])
+  cartridge.load([7, 0])
+  expect cartridge.frame([8, 0]) == [] and cartridge.frame([8, 0]) == []
+  expect cartridge.frame([9, 0]) == [:started(0)]
+}
