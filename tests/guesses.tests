@@ -1,0 +1,76 @@
+// A load has to guess what came before its state. These tests know, and don't use the model, which
+// guesses too.
+import ../condition { Condition, all_of, always, byte }
+import ../trophy { Cartridge, Challenge, Run, Split }
+import ./dice { Dice, memory_size }
+import ./plain { Checker }
+
+fn without_counts(edit dice: Dice) -> Condition {
+  condition = match dice.below(6) {
+    0 => byte(0).change().equals(dice.below(3) - 1)
+    1 => dice.value(1).change().at_least(dice.below(3) - 1)
+    2 => without_counts(edit dice).begins()
+    3 => all_of([without_counts(edit dice), without_counts(edit dice)])
+    else => dice.condition(0)
+  }
+
+  if dice.one_in(2) { condition } else { condition.negated() }
+}
+
+// The condition's answer on each frame of the whole play.
+fn truth_of(condition: Condition, play: [List<u8>]) -> List<Bool> {
+  var checker = Checker { condition }
+  List.filled_by(play.size, frame => checker.check(play[..frame + 1]))
+}
+
+const loaded_frame = 6
+
+fn expect_no_guess_is_believed(edit dice: Dice) {
+  play = List.filled_by(12, _ => List.filled_by(memory_size, _ => u8(dice.below(3))))
+  (goal, pause_if, reset_if) =
+    (without_counts(edit dice), without_counts(edit dice), without_counts(edit dice))
+  (is_met, is_paused, is_reset) =
+    (truth_of(goal, play), truth_of(pause_if, play), truth_of(reset_if, play))
+  var cartridge = Cartridge.new(
+    play[dice.below(play.size)],
+    [
+      Challenge { title: "No counts", goal, pause_if, reset_if },
+      Challenge { title: "Counts", goal: always().times(99), reset_if },
+    ],
+    [
+      Run {
+        title: "Run",
+        start_if: goal,
+        splits: [Split { title: "End", reached_if: pause_if }],
+        reset_if,
+      },
+    ],
+  )
+
+  cartridge.load(play[loaded_frame])
+  for frame in loaded_frame..play.size {
+    if frame > loaded_frame {
+      for event in cartridge.frame(play[frame]) {
+        expect match event {
+          :awarded(_) => is_met[frame] and not is_paused[frame] and not is_reset[frame]
+          :started(_) => is_met[frame] and not is_met[frame - 1] and not is_reset[frame]
+          :split(_) | :finished(_) => is_paused[frame] and not is_reset[frame]
+          :abandoned(_) => is_reset[frame]
+        }
+      }
+    }
+
+    // A guess is still a guess after a trip through a bookmark.
+    if dice.one_in(3) {
+      expect cartridge.resume(play[frame], cartridge.bookmark()) == :resumed
+    }
+
+    expect cartridge.statuses[0] != :awarded or is_met[loaded_frame..frame].has(false)
+    expect cartridge.statuses[1] == :locked or is_reset[loaded_frame..frame + 1].has(true)
+  }
+}
+
+test "after a load, only what really happens can unlock, award or time anything" (seed: u32) {
+  var dice = Dice.new(seed)
+  for _ in 0..20 { expect_no_guess_is_believed(edit dice) }
+}
