@@ -17,6 +17,7 @@
 
 ## Other rules
 - Nothing is counted on the memory that's passed to `new`, `restart`, `load` or `resume`. Except with a bookmark, previous values start equal to the current ones, so nothing "changes" or "begins" there, and a run whose start already holds doesn't start.
+- After a `load` those previous values are only a guess. So a challenge whose conditions look back n frames isn't armed or unlocked until n frames have been played, and such a run doesn't start. A challenge that looks back just one frame doesn't wait, unless the guess could fake its reset, or hide a goal that can stay met.
 - Counts inside `pause_if` go on during the pause, so `pause_if: c.once()` lasts until the next reset. A reset clears them, and its own counts too.
 - Previous values keep moving during a pause, so a change that happens then is never counted.
 - A lock is only lifted by a reset that would hold whatever the counts were, so a time limit running out doesn't lift it.

@@ -55,7 +55,7 @@ A **Run** starts when `start_if` becomes true, reaches its `splits` in order, an
 | `mark_awarded(index)` | For an award from an earlier session. Keeping those is up to you |
 | `bookmark()` | When the console saves a state. Keep these bytes with it |
 | `resume(memory, bookmark)` | When the console loads that state. Counts and timers go back to what they were, and a run under way is marked `is_spliced` |
-| `load(memory)` | When it loads a state with no bookmark. Runs are dropped, and a challenge that has counts is `:locked` until its next reset |
+| `load(memory)` | When it loads a state with no bookmark. Runs are dropped, and a challenge that has counts is `:locked` until its next reset. One that needs previous values waits for real ones, usually for a frame |
 | `restart(memory)` | When it's switched off and on |
 
 A bookmark only fits the conditions that it was made with. If it doesn't fit, `resume` does a `load` and returns `:history_lost`. Bookmarks from the first version of this package still work, but that version can't read today's.

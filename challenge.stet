@@ -41,29 +41,45 @@ pub fn surely(condition: Condition, answer: Bool) -> Condition {
 
 pub type Status =
   | locked   // A state was loaded without its counts, so this attempt can't be judged.
-  | waiting  // The goal is met, but wasn't earned. It has to be unmet before it can be.
+  | waiting  // The goal has to be seen to be unmet before it can be earned.
   | armed
   | awarded
 
-// What a challenge's conditions say on one frame.
-pub data Facts { is_goal_met: Bool, is_paused: Bool, is_reset: Bool, is_surely_reset: Bool }
+// What a challenge's conditions say on one frame. With `is_in_doubt`, they may be reading previous
+// values that a load had to guess.
+pub data Facts {
+  is_goal_met: Bool,
+  is_paused: Bool,
+  is_reset: Bool,
+  is_surely_reset: Bool,
+  is_in_doubt: Bool,
+}
 
 pub fn status_after(status: Status, facts: Facts) -> Status {
   claim (result == :awarded)
     == (status == :awarded
-      or (status == :armed and facts.is_goal_met and not facts.is_paused and not facts.is_reset))
+      or (status == :armed
+        and facts.is_goal_met
+        and not facts.is_paused
+        and not facts.is_reset
+        and not facts.is_in_doubt))
 
   // A success that a reset has beaten doesn't come back on the next frame.
   claim if facts.is_goal_met and facts.is_reset { result != :armed }
 
-  // An unearned goal stays that way for as long as it's met, and no longer.
-  claim if status == :waiting { (result == :armed) == not facts.is_goal_met }
+  // An unearned goal stays that way for as long as it's met or in doubt, and no longer.
+  claim if status == :waiting {
+    (result == :armed) == not (facts.is_goal_met or facts.is_in_doubt)
+  }
+
   claim if status == :locked and facts.is_goal_met { result != :armed }
-  claim (result == :locked) == (status == :locked and not facts.is_surely_reset)
+  claim (result == :locked)
+    == (status == :locked and (facts.is_in_doubt or not facts.is_surely_reset))
 
   match status {
     :awarded => :awarded
-    :locked if not facts.is_surely_reset => :locked
+    :locked if facts.is_in_doubt or not facts.is_surely_reset => :locked
+    :waiting | :armed if facts.is_in_doubt => :waiting
     :locked | :waiting | :armed if not facts.is_goal_met => :armed
     :locked | :waiting => :waiting
     :armed => if facts.is_reset { :waiting } else if facts.is_paused { :armed } else { :awarded }

@@ -200,7 +200,8 @@ pub fn Cartridge.resume(edit self, memory: [u8], saved: [u8]) -> Resumption {
 }
 
 // Call this when the console has loaded a state that has no bookmark. Every run is dropped, and
-// each challenge that has a count is locked until its next reset.
+// each challenge that has a count is locked until its next reset. Those that need previous values
+// wait until they have real ones.
 pub fn Cartridge.load(edit self, memory: [u8]) {
   require memory.size == @memory_size
 
@@ -209,7 +210,7 @@ pub fn Cartridge.load(edit self, memory: [u8]) {
     @are_challenges_followed() and @are_rearmed(@has_counts)
   }
 
-  @circuit.restart(memory)
+  @circuit.restart(memory, is_load: true)
   @timers.fill(Timer {})
   @rearm(@has_counts)
 }

@@ -36,6 +36,10 @@ pub type Circuit {
   waiters: List<Waiters>,  // For each rule.
   runs: List<WiredRun>,
 
+  // The frames since a load had to guess the previous values, or `longest_doubt` if that's fewer.
+  known_frames: u32,
+  longest_doubt: u32,
+
   // Those whose facts may have changed in the last frame or jump. After a frame, they're in order.
   pub readonly woken_challenges: List<u32> = [],
   pub readonly woken_runs: List<u32> = [],
@@ -47,6 +51,7 @@ data Goal {
   signal: Signal,
   pulse: u32? = none,
   rule: u32,
+  doubt: u32,
   is_retired: Bool = false,
   is_waiting: [Bool; 2] = [false; 2],
 }
@@ -79,8 +84,12 @@ pub fn Circuit.new(edit wired: Wired, memory: [u8]) -> (Circuit, List<Home>) {
   var found = pulses.take_from(edit wired)
   levels = scenes.find(wired, found.pulses)
   var parts = Layout.new(wired.program, wired.roots())
-  var goals =
-    wired.challenges.map(each => Goal { signal: parts.wire_of(each.goal), rule: each.rule })
+  var goals = wired.challenges.map(each => Goal {
+    signal: parts.wire_of(each.goal),
+    rule: each.rule,
+    doubt: each.doubt,
+  })
+
   gauges = wired.challenges.map(each => gauge_for(each.meter, parts))
   for id, edit pulse in found.pulses {
     (pulse.rest, pulse.begun) = (parts.wire_of(pulse.rest), parts.wire_of(pulse.begun))
@@ -96,6 +105,7 @@ pub fn Circuit.new(edit wired: Wired, memory: [u8]) -> (Circuit, List<Home>) {
   runs = wired.runs.map(each => each.map(signal => parts.wire_of(signal)))
   parts.netlist.taps = taps_for(parts, goals, rules, runs)
 
+  longest_doubt = (goals.map(goal => goal.doubt) + runs.map(each => each.doubt)).max() else 0
   var gates = Logic.new(take parts.netlist)
   var circuit = Circuit {
     fields: Fields.new(memory.size, parts.sources, take parts.questions, levels, edit gates),
@@ -111,6 +121,8 @@ pub fn Circuit.new(edit wired: Wired, memory: [u8]) -> (Circuit, List<Home>) {
     waiters: List.filled(rules.size, [List<u32>(), List<u32>()]),
     rules,
     runs,
+    known_frames: longest_doubt,
+    longest_doubt,
   }
 
   circuit.logic.settle()
@@ -205,8 +217,35 @@ pub fn Circuit.advance(edit self, memory: [u8]) {
     @check_pulses()
   }
 
+  prove every id in 0..@runs.size, signal: Signal {
+    if is_input(@runs[id], signal) and not is_among(@woken_runs, id) {
+      @is_signal_on(signal) == (old self).is_signal_on(signal)
+    }
+  }
+
+  if @known_frames < @longest_doubt { @set_known_frames(@known_frames + 1) }
   put_in_order(edit @woken_challenges)
   put_in_order(edit @woken_runs)
+}
+
+// Wakes those that this brings into doubt, or out of it.
+fn Circuit.set_known_frames(edit self, frames: u32) {
+  claim @keeps_waiters_of(old self) and @has_woken_doubts_since(old self)
+  claim every id, each in @runs {
+    is_among(@woken_runs, id)
+      or (not is_among(old @woken_runs, id)
+        and (@known_frames < each.doubt) == (old @known_frames < each.doubt))
+  }
+
+  before = replace(edit @known_frames, frames)
+  if before == frames { return }
+  for id, goal in @goals {
+    if (before < goal.doubt) != (frames < goal.doubt) { @woken_challenges.push(u32(id)) }
+  }
+
+  for id, each in @runs {
+    if (before < each.doubt) != (frames < each.doubt) { @woken_runs.push(u32(id)) }
+  }
 }
 
 // Gives the previous values what they missed while their fields were asleep. Nothing else depended
@@ -230,6 +269,7 @@ pub data History {
   echoes_on: List<u32> = [],
   newly_on: List<u32> = [],  // The signals that were off on the frame before.
   other_counts: List<(u32, Int)> = [],
+  frames_since_load: u32? = none,  // While its guess still matters.
 }
 
 pub fn Circuit.history(self) -> History {
@@ -244,6 +284,7 @@ pub fn Circuit.history(self) -> History {
     echoes_on,
     newly_on: @logic.newly_on(),
     other_counts: @counters.large_counts(),
+    frames_since_load: if @known_frames < @longest_doubt { @known_frames } else { none },
   }
 }
 
@@ -274,7 +315,7 @@ pub fn Circuit.restore(edit self, memory: [u8], history: History, counts: [u8]) 
   @counters.load(counts, history.other_counts)
   @settle(is_played: false)
   prove @has_woken_all_changes(old self) and @keeps_waiters_of(old self)
-  @end_jump()
+  @end_jump(history.frames_since_load else @longest_doubt)
   prove @has_jumped_from(old self)
 
   spec settled = @logic
@@ -291,8 +332,9 @@ pub fn Circuit.restore(edit self, memory: [u8], history: History, counts: [u8]) 
   @check_pulses()
 }
 
-// Starts again with no history: nothing has changed, and nothing has been counted.
-pub fn Circuit.restart(edit self, memory: [u8]) {
+// Starts again with no history: nothing has changed, and nothing has been counted. For a load,
+// that's only a guess.
+pub fn Circuit.restart(edit self, memory: [u8], is_load: Bool = false) {
   require memory.size == @fields.memory_size
 
   claim @has_jumped_from(old self)
@@ -316,7 +358,7 @@ pub fn Circuit.restart(edit self, memory: [u8]) {
   }
 
   prove @has_woken_all_changes(old self) and @keeps_waiters_of(old self)
-  @end_jump()
+  @end_jump(if is_load { 0 } else { @longest_doubt })
 }
 
 pub fn Circuit.facts(self, challenge_index: Size) -> challenge.Facts {
@@ -329,6 +371,7 @@ pub fn Circuit.facts(self, challenge_index: Size) -> challenge.Facts {
     is_paused: @logic.is_on(rule.scope.is_paused),
     is_reset: @logic.is_on(rule.is_reset),
     is_surely_reset: @logic.is_on(rule.is_surely_reset),
+    is_in_doubt: @known_frames < goal.doubt,
   }
 }
 
@@ -370,7 +413,7 @@ pub fn Circuit.run_facts(self, run_index: Size, next_split: Size) -> run.Facts {
 
   signals = @runs[run_index]
   run.Facts {
-    is_starting: @logic.is_on(signals.is_starting),
+    is_starting: @logic.is_on(signals.is_starting) and @known_frames >= signals.doubt,
     is_paused: @logic.is_on(signals.is_paused),
     is_reset: @logic.is_on(signals.is_reset),
     is_at_next_split: @logic.is_on(signals.splits[next_split]),
@@ -393,8 +436,8 @@ fn Circuit.begin_jump(edit self, memory: [u8]) {
   @numbers.settle(edit @logic)
 }
 
-fn Circuit.end_jump(edit self) {
-  claim @keeps_waiters_of(old self)
+fn Circuit.end_jump(edit self, known_frames: u32) {
+  claim @keeps_waiters_of(old self) and @has_woken_doubts_since(old self)
   claim every rule in 0..@rules.size { @has_no_waiters(:pause_or_reset, rule) }
   claim every wire: u32 { @logic.is_high(wire) == (old @logic).is_high(wire) }
 
@@ -412,6 +455,7 @@ fn Circuit.end_jump(edit self) {
     @wake_waiters(:pause_or_reset, u32(id))
   }
 
+  @set_known_frames(known_frames)
   @woken_challenges.append(@met_by_pulse.take())
   put_in_order(edit @woken_challenges)
   @woken_runs.clear()

@@ -14,6 +14,7 @@ pub spec fn Circuit.says_of_challenge(self, index: Int) -> challenge.Facts? {
     is_paused: @is_signal_on(rule.scope.is_paused),
     is_reset: @is_signal_on(rule.is_reset),
     is_surely_reset: @is_signal_on(rule.is_surely_reset),
+    is_in_doubt: @known_frames < goal.doubt,
   }
 }
 
@@ -31,7 +32,7 @@ spec fn Circuit.says_of_pulse(self, id: u32) -> Bool {
 pub spec fn Circuit.says_of_run(self, index: Int, next_split: Int) -> run.Facts? {
   signals = try @runs.get(index)
   run.Facts {
-    is_starting: @is_signal_on(signals.is_starting),
+    is_starting: @is_signal_on(signals.is_starting) and @known_frames >= signals.doubt,
     is_paused: @is_signal_on(signals.is_paused),
     is_reset: @is_signal_on(signals.is_reset),
     is_at_next_split: signals.splits.get(next_split) is some(split) and @is_signal_on(split),
@@ -173,6 +174,13 @@ spec fn Circuit.has_woken_challenges_since(self, before: Circuit) -> Bool {
   }
 }
 
+spec fn Circuit.has_woken_doubts_since(self, before: Circuit) -> Bool {
+  every id, goal in @goals {
+    is_among(@woken_challenges, id)
+      or (@known_frames < goal.doubt) == (before.known_frames < goal.doubt)
+  }
+}
+
 spec fn Circuit.has_acted_on(self, notice: u32) -> Bool {
   id = notice / 8
   listener = Listener.all.get(notice % 8) else return true
@@ -194,6 +202,7 @@ pub spec fn Circuit.has_woken_all_changes(self, before: Circuit) -> Bool {
   are_same_goals(@goals, before.goals) and every index: Size {
     if not is_among(@woken_challenges, index) and before.says_of_challenge(index) is some(was) {
       @says_of_challenge(index) is some(now)
+        and now.is_in_doubt == was.is_in_doubt
         and (now.is_goal_met == was.is_goal_met or @is_pulse(index) or not @is_in_play(index))
         and (every cue: Cue { @waits_for(cue, index) == before.waits_for(cue, index) })
         and (now.is_surely_reset == was.is_surely_reset or not @waits_for(:sure_reset, index))

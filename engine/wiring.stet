@@ -4,6 +4,7 @@ import ../challenge { Challenge, surely }
 import ../condition { Condition, Value }
 import ../run { Run }
 import ./compiler { Compiler, Fault, Meter }
+import ./doubt { RuleDoubt }
 import ./id_table { IdTable, mix }
 import ./program { Bits, Node, Program, Scope, Signal, off }
 
@@ -21,7 +22,7 @@ pub fn Rule.map(self, convert: fn(Signal) -> Signal) -> Rule {
 
 // With no meter, its progress is just whether the goal is met. `has_counts` says whether any count
 // decides its award.
-pub data WiredChallenge { goal: Signal, rule: u32, meter: Meter?, has_counts: Bool }
+pub data WiredChallenge { goal: Signal, rule: u32, meter: Meter?, has_counts: Bool, doubt: u32 }
 
 // The cartridge has to set `was_running` for the next frame whenever the run starts or stops.
 pub data WiredRun {
@@ -30,6 +31,7 @@ pub data WiredRun {
   is_reset: Signal,
   splits: List<Signal>,
   was_running: Signal,
+  doubt: u32,
 }
 
 pub fn WiredRun.inputs(self) -> List<Signal> { [@is_starting, @is_paused, @is_reset] + @splits }
@@ -41,6 +43,7 @@ pub fn WiredRun.map(self, convert: fn(Signal) -> Signal) -> WiredRun {
     is_reset: convert(@is_reset),
     splits: @splits.map(convert),
     was_running: convert(@was_running),
+    doubt: @doubt,
   }
 }
 
@@ -105,7 +108,7 @@ type Wiring {
 }
 
 // The first challenge that had a rule, and whether the rule has counts of its own.
-data RuleSource { challenge: Size, has_counts: Bool }
+data RuleSource { challenge: Size, has_counts: Bool, doubt: RuleDoubt }
 
 // Call this for each challenge in turn.
 fn Wiring.challenge(edit self, challenges: [Challenge], index: Size) -> WiredChallenge {
@@ -131,7 +134,13 @@ fn Wiring.challenge(edit self, challenges: [Challenge], index: Size) -> WiredCha
     @compiler.meter(source.goal, goal)
   }
 
-  WiredChallenge { goal, rule, meter: if meter.signal == goal { none } else { meter }, has_counts }
+  WiredChallenge {
+    goal,
+    rule,
+    meter: if meter.signal == goal { none } else { meter },
+    has_counts,
+    doubt: u32(doubt.about_challenge(source.goal, @rule_sources[rule].doubt)),
+  }
 }
 
 fn Wiring.rule_id(edit self, challenges: [Challenge], index: Size) -> u32 {
@@ -148,7 +157,11 @@ fn Wiring.rule_id(edit self, challenges: [Challenge], index: Size) -> u32 {
 
   if id == new_id {
     has_counts = pause_if.has_counts() or reset_if.has_counts()
-    @rule_sources.push(RuleSource { challenge: index, has_counts })
+    @rule_sources.push(RuleSource {
+      challenge: index,
+      has_counts,
+      doubt: doubt.about_rule(pause_if, reset_if),
+    })
   }
 
   id
@@ -177,7 +190,14 @@ fn Wiring.run(edit self, source: Run) -> WiredRun {
   scope = Scope { is_paused: is_playing.negated(), is_fresh: was_idle }
   is_reset = @compiler.condition(source.reset_if, scope)
   splits = source.splits.map(split => @compiler.condition(split.reached_if, scope))
-  WiredRun { is_starting, is_paused, is_reset, splits, was_running }
+  WiredRun {
+    is_starting,
+    is_paused,
+    is_reset,
+    splits,
+    was_running,
+    doubt: u32(doubt.about_run(source)),
+  }
 }
 
 fn hash_condition(condition: Condition, hash: u64) -> u64 {

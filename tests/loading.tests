@@ -170,3 +170,10 @@ test "a load doesn't start a run that waits for something to start changing" {
   expect cartridge.frame([8, 0]) == [] and cartridge.frame([8, 0]) == []
   expect cartridge.frame([9, 0]) == [:started(0)]
 }
+
+test "a load on the title screen lifts the lock at once, if its guess can't fake the reset" {
+  challenge = Challenge { ..no_jumping(), reset_if: any_of([flag(1, 2), byte(0).decreased()]) }
+  var cartridge = Cartridge.new([0, 0], [challenge])
+  cartridge.load([0, at_title])
+  expect cartridge.frame([0, at_flag]) == [:awarded(0)]
+}

@@ -1,6 +1,6 @@
 // A cartridge that checks every condition on every frame. It's written from the rules in README.md,
 // and uses only the real one's data types.
-import ../condition { Condition }
+import ../condition { Condition, Value }
 import ../trophy { Challenge, Event, Progress, Run, SplitTime, Status, Timer }
 import ./plain { Checker, value_of }
 
@@ -11,6 +11,7 @@ data Entry {
   status: Status = :waiting,
   is_met: Bool = false,
   is_surely_reset: Bool = false,
+  doubt: Int = 0,  // It can't be armed or unlocked on this many frames at the start of the history.
   progress: Progress,
 }
 
@@ -20,6 +21,7 @@ data Race {
   reset: Checker,
   splits: List<Checker>,
   timer: Timer = Timer {},
+  doubt: Int = 0,
 }
 
 pub data Model { history: List<List<u8>> = [], entries: List<Entry>, races: List<Race> }
@@ -38,6 +40,14 @@ pub fn Model.restart(edit self, memory: [u8], challenges: [Challenge], runs: [Ru
     if before.entries[index].status == :awarded { entry.status = :awarded }
   }
 
+  if is_load {
+    for edit entry in @entries { entry.doubt = entry.attempt.doubt() }
+    for edit race in @races {
+      race.doubt =
+        deepest(([race.start, race.pause, race.reset] + race.splits).map(each => each.condition))
+    }
+  }
+
   _ = @frame(memory)
 }
 
@@ -49,6 +59,7 @@ pub fn Model.resume(edit self, saved: Model) {
   }
 
   for index, edit entry in @entries {
+    is_known = @history.size > entry.doubt
     if before.entries[index].status == :awarded {
       entry.status = :awarded
     } else if entry.status == :awarded
@@ -56,7 +67,7 @@ pub fn Model.resume(edit self, saved: Model) {
         and not entry.is_surely_reset {
       entry.status = :locked
     } else if entry.status != :locked {
-      entry.status = if entry.is_met { :waiting } else { :armed }
+      entry.status = if entry.is_met or not is_known { :waiting } else { :armed }
     }
   }
 }
@@ -116,12 +127,14 @@ fn Entry.frame(edit self, history: [List<u8>]) -> Bool {
   is_met = @attempt.goal.check(history, is_paused)
   @is_met = is_met
   @progress = measure(edit @attempt.measure, history, is_paused)
-  @is_surely_reset = answer_without_counts(@attempt.reset.condition, @attempt.reset) == true
+  is_known = history.size > @doubt
+  @is_surely_reset =
+    is_known and answer_without_counts(@attempt.reset.condition, @attempt.reset) == true
 
   if @status == :locked and @is_surely_reset { @status = :waiting }
   is_won = @status == :armed and is_met and not is_paused and not is_reset
   if is_won { @status = :awarded }
-  if @status == :waiting and not is_met { @status = :armed }
+  if @status == :waiting and is_known and not is_met { @status = :armed }
   if @status == :armed and is_met and is_reset { @status = :waiting }
 
   if is_reset {
@@ -134,6 +147,58 @@ fn Entry.frame(edit self, history: [List<u8>]) -> Bool {
 
 fn Attempt.has_counts(self) -> Bool {
   [@goal.condition, @pause.condition, @reset.condition].any(counts_anything)
+}
+
+fn Attempt.doubt(self) -> Int {
+  frames = deepest([@goal.condition, @pause.condition, @reset.condition])
+  is_harmless = not wrong_guesses(@reset.condition).has(true)
+    and (needs_a_beginning(@goal.condition) or not wrong_guesses(@goal.condition).has(false))
+  if frames == 1 and is_harmless { 0 } else { frames }
+}
+
+// How far back the conditions look.
+fn deepest(conditions: [Condition]) -> Int {
+  depths = conditions.map(condition => match condition {
+    :equal(value, _) | :minimum(value, _) => age(value)
+    :conjunction(parts) => deepest(parts)
+    :beginning(inner) => 1 + deepest([inner])
+    :opposite(inner) | :tally(inner, _) | :streak(inner, _) => deepest([inner])
+  })
+
+  depths.max() else 0
+}
+
+fn age(value: Value) -> Int {
+  match value {
+    :field(_) => 0
+    :earlier(a) => 1 + age(a)
+    :product(a, _) => age(a)
+    :sum(a, b) | :difference(a, b) => max(age(a), age(b))
+  }
+}
+
+// The answers that a load might give on its own frame, only because it takes nothing to have
+// changed.
+fn wrong_guesses(condition: Condition) -> List<Bool> {
+  match condition {
+    :equal(value, number) | :minimum(value, number) => match value {
+      :difference(a, _) if value == a.change() => [
+        number == 0 or (number < 0 and condition is :minimum(_, _)),
+      ]
+      else => if age(value) == 0 { [] } else { [false, true] }
+    }
+    :opposite(inner) => wrong_guesses(inner).map(answer => not answer)
+    :conjunction(parts) => parts.flat_map(wrong_guesses)
+    :beginning(_) => [false]
+    :tally(_, _) | :streak(_, _) => []
+  }
+}
+
+fn needs_a_beginning(condition: Condition) -> Bool {
+  match condition {
+    :conjunction(parts) => parts.any(needs_a_beginning)
+    else => condition is :beginning(_)
+  }
 }
 
 fn Attempt.clear_counts(edit self) {
@@ -180,7 +245,7 @@ fn Race.frame(edit self, run: Size, history: [List<u8>]) -> Event? {
     for edit split in @splits { split.counts.clear() }
   }
 
-  is_starting = @start.check(history, is_running)
+  is_starting = @start.check(history, is_running) and history.size > @doubt
   is_paused = @pause.check(history, not is_running)
   is_reset = @reset.check(history, is_paused or not is_running)
   var reached = List<Bool>()
