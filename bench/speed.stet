@@ -1,8 +1,9 @@
 // Times Coin Hop and a cartridge side by side, for ten minutes of clumsy play. It fails unless
-// 20,000 challenges cost less than the game.
+// 20,000 challenges cost less than the game, and so do 5,000 whose level keeps changing.
 import random
-import trophy { Cartridge }
+import trophy { Cartridge, Challenge }
 import trophy/coin_hop { autopilot }
+import trophy/condition { all_of, byte, flag }
 import trophy/console { Machine, left_button }
 import ./hop_fans { challenge, run }
 
@@ -39,15 +40,46 @@ fn measure(count: Size) -> F64 {
   cartridge_time.float_seconds() / game_time.float_seconds()
 }
 
+// Each challenge waits for one of the player's poses, and for a flag of its own that's never set.
+// So the pose looks like a level, but only lasts for `stay` frames.
+fn measure_poses(poses: Int, stay: Int) -> F64 {
+  challenges = List.filled_by(5_000, index => Challenge {
+    title: "Generated",
+    goal: all_of([byte(0).equals(index % poses), flag(u32(1 + index / 8), index % 8)]),
+  })
+
+  var memory = List.filled(console.memory_size, u8(0)), machine = Machine.new()
+  var cartridge = Cartridge.new(memory, challenges)
+  rom = coin_hop.rom()
+  start = Clock.monotonic()
+  for _ in 0..frames { machine.play_frame(rom, autopilot(machine)) }
+  between = Clock.monotonic()
+  for frame in 0..frames {
+    memory[0] = u8(frame / stay % poses)
+    _ = cartridge.frame(memory)
+  }
+
+  (game_time, cartridge_time) = (between - start, Clock.monotonic() - between)
+  Console.print(
+    "5000 challenges in {poses} poses, which each last for {stay.with_noun("frame", "frames")}:"
+  )
+  Console.print("  game {per_frame(game_time)}, cartridge {per_frame(cartridge_time)}")
+  cartridge_time.float_seconds() / game_time.float_seconds()
+}
+
 fn per_frame(total: Duration) -> Text {
   "{(F64(total.micros()) / F64(frames)).to_fixed(2)}us a frame"
+}
+
+// A busy machine can stall either side, so this takes the middle of three tries.
+fn is_cheaper<E>(share_of_game: fn() -> F64 fails E) -> Bool fails E {
+  List.filled_by(3, _ => share_of_game()).sorted_by(share => share)[1] < 1.0
 }
 
 fn main() -> u8 {
   _ = measure(1_000)
   _ = measure(5_000)
-
-  // A busy machine can stall either side, so this takes the middle of three tries.
-  shares = List.filled_by(3, _ => measure(20_000)).sorted_by(share => share)
-  if shares[1] < 1.0 { 0 } else { 1 }
+  if not is_cheaper(() => measure(20_000)) { return 1 }
+  if not is_cheaper(() => measure_poses(4, 1)) { return 1 }
+  0
 }
