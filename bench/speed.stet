@@ -79,7 +79,12 @@ fn is_cheaper<E>(share_of_game: fn() -> F64 fails E) -> Bool fails E {
 fn main() -> u8 {
   _ = measure(1_000)
   _ = measure(5_000)
-  if not is_cheaper(() => measure(20_000)) { return 1 }
-  if not is_cheaper(() => measure_poses(4, 1)) { return 1 }
-  0
+  var is_too_slow = not is_cheaper(() => measure(20_000))
+  for poses in [2, 4, 30, 200] {
+    for stay in [1, 4, 60] {
+      if not is_cheaper(() => measure_poses(poses, stay)) { is_too_slow = true }
+    }
+  }
+
+  if is_too_slow { 1 } else { 0 }
 }
