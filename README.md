@@ -73,7 +73,7 @@ bench/main.stet times the cartridge's calls, compiling included, on long spells 
 
 In `coin_hop`, compiling takes about 20 ms, a bookmark 4 µs and a resume 20 µs, and the cartridge holds 3.5 MB. You can drop the challenges once they're compiled. Without AVX-512, the first two spells take 0.6 s and 0.5 s.
 
-The cost follows what changes, so some sets do cost more than this small game. A field sleeps through the levels that don't need it, so tie a challenge to its level inside what it counts, or by its pause or its reset. The cartridge works out which field is the level. It still copies every field on every frame, for previous values and bookmarks.
+The cost follows what changes, so some sets do cost more than this small game. A field sleeps through the levels that don't need it, so tie a challenge to its level inside what it counts, or by its pause or its reset. The cartridge works out which field is the level, and leaves fields awake while that keeps changing. It still copies every field on every frame, for previous values and bookmarks.
 
 ## The engine
 | In engine/ | Its job |

@@ -29,14 +29,20 @@ spec fn are_inside(fields: [Field], memory_size: Size) -> Bool {
   every field in fields { field.source.bits.end() <= memory_size }
 }
 
-// `level` is the selector's value on the last frame, and `scene` is that value's.
+// `level` is the selector's value on the last frame, and `scene` is that value's. The open scenes
+// include that one and the one before. None can be closed until `frames_to_closing` is 0.
 data Stage {
   selector: Selector,
   sleepers: List<Sleeper>,
   level: Int? = none,
   scene: u64 = 0,
   open_scenes: u64 = u64.max_value(),
+  frames_to_closing: Size = 0,
 }
+
+// Closing a scene and opening it again costs more than a short sleep saves. So closings are a frame
+// apart for each this many sleepers, which keeps their cost small however often the level changes.
+const sleepers_per_frame = 8
 
 // A field that only these scenes need.
 data Sleeper { field: u32, scenes: u64, is_awake: Bool = true }
@@ -128,7 +134,8 @@ pub inline fn Fields.follow_scene(
   edit numbers: Numbers,
   edit logic: Logic,
 ) -> Bool {
-  stage = @stage else return false
+  edit stage = @stage else return false
+  if stage.frames_to_closing > 0 { stage.frames_to_closing -= 1 }
   level = read_from(memory, stage.selector.bits)
   if stage.level == level and stage.open_scenes == stage.scene { return false }
   @change_scene(level, edit numbers, edit logic)
@@ -137,7 +144,13 @@ pub inline fn Fields.follow_scene(
 fn Fields.change_scene(edit self, level: Int, edit numbers: Numbers, edit logic: Logic) -> Bool {
   edit stage = @stage else return false
   scene = stage.selector.scene_of(level)
-  open_scenes = scene | stage.scene
+  var open_scenes = scene | stage.scene
+  if stage.frames_to_closing > 0 {
+    open_scenes |= stage.open_scenes
+  } else if (stage.open_scenes & ~open_scenes) != 0 {
+    stage.frames_to_closing = stage.sleepers.size / sleepers_per_frame
+  }
+
   (stage.level, stage.scene) = (level, scene)
   if replace(edit stage.open_scenes, open_scenes) == open_scenes { return false }
 

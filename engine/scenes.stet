@@ -1,8 +1,8 @@
 // Finds the fields that only matter in some levels, so that they can sleep through the others.
 //
 // One field is chosen to play the part of the level. Its values are divided into at most 64 scenes,
-// and a set of scenes is a mask. A field is awake if this frame's scene or the last one's needs it.
-// Asleep, it keeps a stale value, which can't change any answer.
+// and a set of scenes is a mask. A field has to be awake if this frame's scene or the last one's
+// needs it. Asleep, it keeps a stale value, which can't change any answer.
 import ./program { Bits, Node, Program, Signal }
 import ./pulses { Pulse }
 import ./wiring { Wired }

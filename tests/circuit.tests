@@ -136,3 +136,15 @@ test "a count's fields also sleep if only its pause or its reset names the level
   circuit.advance([2, 0, 1])
   expect circuit.measure(1) == 1
 }
+
+test "many fields stay awake while the level keeps changing, and sleep again once it has settled" {
+  conditions = List.filled_by(400, i => all_of([byte(0).equals(i % 4), flag(u32(1 + i), 0)]))
+  var memory = List.filled(401, u8(0)), circuit = circuit_for(conditions, memory)
+  for frame in 0..200 {
+    memory[0] = u8(if frame < 20 { frame % 4 } else { 3 })
+    memory[1] = u8(frame % 2)  // Only level 0 needs this.
+    circuit.advance(memory)
+    if frame == 30 { expect circuit.logic.flip_count() == 1 }
+    if frame >= 100 { expect circuit.logic.flip_count() == 0 }
+  }
+}
