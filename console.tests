@@ -65,3 +65,11 @@ test "a bad line is reported by its number" {
   )
   expect assemble("top:\n{line}") fails BadLine { line_number: 2 }
 }
+
+test "an instruction with a stray colon isn't taken for a label" {
+  expect assemble("top:\njump top:") fails BadLine { line_number: 2 }
+}
+
+test "a label can't change what a number means" {
+  expect assemble("5:\nset a, 5") fails BadLine { line_number: 1 }
+}
