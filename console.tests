@@ -73,3 +73,15 @@ test "an instruction with a stray colon isn't taken for a label" {
 test "a label can't change what a number means" {
   expect assemble("5:\nset a, 5") fails BadLine { line_number: 1 }
 }
+
+test "only a word that means nothing else can name a label or a constant" {
+  alphabet = ["q", "_", "7", " ", ",", "+", "'", ""]
+  name = "{alphabet[each(0..8)]}{alphabet[each(0..8)]}{alphabet[each(0..8)]}"
+  source = "wait\n{name.trim()}{each(":", " = 1")}\njump {name}"
+  is_word = name.trim().trim_chars(ascii_set("q_7")).is_empty()
+  if is_word and (name.has('q') or name.has('_')) {
+    expect assemble(source).code[1] == Instruction { op: :jump, offset: 1 }
+  } else {
+    expect assemble(source) fails BadLine { line_number: 2 }
+  }
+}
