@@ -31,7 +31,7 @@ pub fn assemble(source: Str, bytes: [u8] = []) -> Rom fails BadLine {
       continue
     }
 
-    if names.has(name) or Register.from_name(name) is not none { fail BadLine { line_number } }
+    if names.has(name) or not is_name(name) { fail BadLine { line_number } }
     names[name] = number else fail BadLine { line_number }
   }
 
@@ -40,6 +40,16 @@ pub fn assemble(source: Str, bytes: [u8] = []) -> Rom fails BadLine {
   })
 
   Rom { code, bytes }
+}
+
+const separators = ascii_set(" \t,+'")
+
+// Anything else is likely a mistyped instruction, or would change what an operand means.
+fn is_name(text: Str) -> Bool {
+  not text.is_empty()
+    and text.find_in(separators) is none
+    and parse_number(text) is none
+    and Register.from_name(text) is none
 }
 
 fn parse_instruction(line: Str, names: Map<Text, u16>) -> Instruction? {
