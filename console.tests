@@ -85,3 +85,8 @@ test "only a word that means nothing else can name a label or a constant" {
     expect assemble(source) fails BadLine { line_number: 2 }
   }
 }
+
+test "a semicolon or a plus sign can be a character" {
+  expect memory_after("set a, ';'\nstore a, 1\nset a, '+'\nstore a, 2")
+    == [jump_button, ';', '+', 0]
+}
