@@ -90,3 +90,13 @@ test "a semicolon or a plus sign can be a character" {
   expect memory_after("set a, ';'\nstore a, 1\nset a, '+'\nstore a, 2")
     == [jump_button, ';', '+', 0]
 }
+
+test "any two printable characters can be added, before any comment" {
+  (plus, comment) = (each("+", " + "), each("", ";';'", " ; it's 1 + 'x'"))
+  for first in u8(32)..u8(127) {
+    for second in u8(32)..u8(127) {
+      expect assemble("set a, '{Char(first)}'{plus}'{Char(second)}'{comment}").code
+        == [Instruction { op: :set, register: :a, offset: u16(first) + second }]
+    }
+  }
+}
