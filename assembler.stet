@@ -20,7 +20,7 @@ BadLine is Shown {
 pub fn assemble(source: Str, bytes: [u8] = []) -> Rom fails BadLine {
   var names = Map<Text, u16>(), statements = List<(Int, Str)>()
   for index, raw in source.lines() {
-    line = raw.cut(';').0.trim()
+    line = split_outside_quotes(raw, ';')[0].trim()
     line_number = index + 1
     (name, number) = if line.strip_suffix(":") is some(label) {
       (label, u16.of(statements.size))
@@ -66,7 +66,7 @@ fn parse_instruction(line: Str, names: Map<Text, u16>) -> Instruction? {
     operand = try after
   }
 
-  for part in operand.split('+') {
+  for part in split_outside_quotes(operand, '+') {
     term = part.trim()
     if Register.from_name(term) is some(base) {
       if instruction.base != :zero { return none }
@@ -78,6 +78,21 @@ fn parse_instruction(line: Str, names: Map<Text, u16>) -> Instruction? {
   }
 
   instruction
+}
+
+fn split_outside_quotes(text: Str, separator: Ascii) -> List<Str> {
+  var parts = List<Str>(), start = 0, at = 0
+  while at < text.size {
+    if text[at] == separator {
+      parts.push(text[start..at])
+      start = at + 1
+    }
+
+    at += if text.bytes[at..] is ['\'', _, '\'', ..] { 3 } else { 1 }
+  }
+
+  parts.push(text[start..])
+  parts
 }
 
 fn parse_number(text: Str) -> u16? {

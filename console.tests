@@ -100,3 +100,8 @@ test "any two printable characters can be added, before any comment" {
     }
   }
 }
+
+test "any text can be a comment, and none in an operand can crash the assembler" (text: Text) {
+  expect assemble("wait ;{text.cut('\n').0}").code == [Instruction { op: :wait }]
+  _ = assemble("set a, '{text}") catch _ { return }
+}
