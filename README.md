@@ -91,11 +91,11 @@ The circuit says whether each goal, pause, reset and split holds. Most of the pr
 
 Proved of the cartridge, for calls that return:
 - `frame` reports each new award exactly once, and never one that's already held. No call takes an award away.
-- `frame` only gives an award if the circuit says that its goal is met, and that it's neither reset nor paused on that frame.
+- `frame` only awards a challenge that was armed, and only if the circuit says that its goal is met, and that it's neither reset nor paused on that frame.
 - `new`, `load`, `resume` and `restart` award nothing.
 - `mark_awarded` awards that one challenge. It changes no other status and no timer, and retires no other challenge.
 - Skipping a run changes nothing. On each frame, every timer takes one step of the rule, and each start, split, finish or abandoned run is reported once, with the right time. A pause adds no time and no split, and a reset beats a start, a split and a finish.
-- Skipping a challenge changes no status. After `frame`, `load` or `restart`, its status is the one that looking at it would give. After any load, a goal that's already met isn't armed. **This leaves out the goals that are only looked up as something begins,** which are most of those that are a `begins()` or an `ends()`, or an `all_of` with one as a part.
+- Skipping a challenge changes no status. After `frame`, `load` or `restart`, its status is the one that looking at it would give. After any load, a goal that's already met isn't armed. **This leaves out the goals that are only looked up as something begins,** which are most of those that are a `begins()` or an `ends()`, or an `all_of` with one as a part. Of those it's only proved that they're locked exactly when the rule says so.
 
 Proved of the engine's parts, for calls that return:
 - Every count takes one step of the rule on each frame, through any sleep or spill, and keeps its place among its targets. So it gains nothing during a pause. Telling it the right condition, pause and reset is only tested.

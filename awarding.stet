@@ -22,6 +22,13 @@ inline fn Cartridge.give_awards(edit self) -> List<Event> {
       }
     }
 
+    // One that has only just been armed can't be awarded as well.
+    invariant every i, status in @statuses {
+      if status == :armed and old @statuses[i] != :armed {
+        @circuit.says_of_challenge(i) is some(facts) and not facts.is_goal_met
+      }
+    }
+
     index = @circuit.woken_challenges[position]
     if @update_challenge(index) { events.push(:awarded(index)) }
   }
@@ -120,7 +127,8 @@ spec fn reports_awards(events: [Event], before: [Status], after: [Status]) -> Bo
 spec fn Cartridge.has_earned_awards(self, before: [Status]) -> Bool {
   every i, status in before {
     if status != :awarded and @statuses.get(i) == :awarded {
-      @circuit.says_of_challenge(i) is some(facts)
+      status == :armed
+        and @circuit.says_of_challenge(i) is some(facts)
         and facts.is_goal_met
         and not facts.is_reset
         and not facts.is_paused
@@ -135,21 +143,23 @@ spec fn Cartridge.is_recorded(self, index: Int) -> Bool {
     and (status == :awarded or @circuit.is_in_play(index))
 }
 
-// The rule would leave its status alone, and it's waiting for anything that could change that. This
-// and `has_stepped_from` say nothing about a pulse.
+// The rule would leave its status alone, and it's waiting for anything that could change that.
 spec fn Cartridge.can_skip(self, index: Int) -> Bool {
   status = @statuses.get(index) else return false
-  if @circuit.is_pulse(index) { return true }
   facts = @circuit.says_of_challenge(index) else return false
-  status_after(status, facts) == status
+  @has_stepped_from(index, status)
     and (status != :locked or @circuit.waits_for(:sure_reset, index))
-    and if status == :armed and facts.is_goal_met { @circuit.waits_for(:pause_or_reset, index) }
+    and if status == :armed and facts.is_goal_met and not @circuit.is_pulse(index) {
+      @circuit.waits_for(:pause_or_reset, index)
+    }
 }
 
+// For a pulse, this only says whether it's locked.
 spec fn Cartridge.has_stepped_from(self, index: Int, before: Status) -> Bool {
-  @circuit.is_pulse(index)
-    or (@circuit.says_of_challenge(index) is some(facts)
-      and @statuses.get(index) == status_after(before, facts))
+  status = @statuses.get(index) else return false
+  facts = @circuit.says_of_challenge(index) else return false
+  due = status_after(before, facts)
+  if @circuit.is_pulse(index) { (status == :locked) == (due == :locked) } else { status == due }
 }
 
 spec fn Cartridge.have_stepped_from(self, before: [Status]) -> Bool {

@@ -120,10 +120,12 @@ pub fn Cartridge.frame(edit self, memory: [u8]) -> List<Event> {
       == Int(@statuses[i] == :awarded and old @statuses[i] != :awarded)
   }
 
-  // An award needs its goal, and a reset or a pause on the same frame beats it.
+  // An award needs its goal, and a reset or a pause on the same frame beats it. A challenge that's
+  // locked or waiting can't have one.
   claim every event in result {
     if event is :awarded(index) {
-      @circuit.says_of_challenge(index) is some(facts)
+      (old @statuses).get(index) == :armed
+        and @circuit.says_of_challenge(index) is some(facts)
         and facts.is_goal_met
         and not facts.is_reset
         and not facts.is_paused
