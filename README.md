@@ -58,7 +58,7 @@ A **Run** starts when `start_if` becomes true, reaches its `splits` in order, an
 | `load(memory)` | When it loads a state with no bookmark. Runs are dropped, and a challenge that has counts is `:locked` until its next reset. One that needs previous values waits for real ones, usually for a frame |
 | `restart(memory)` | When it's switched off and on |
 
-A bookmark only fits the conditions that it was made with. If it doesn't fit, `resume` does a `load` and returns `:history_lost`. Bookmarks from the first version of this package still work, but that version can't read today's.
+A bookmark only fits the conditions that it was made with. If it doesn't fit, `resume` does a `load` and returns `:history_lost`. Bookmarks from earlier versions of this package still work, but those versions can't read today's.
 
 ## Speed
 bench/main.stet times the cartridge's calls, compiling included, on long spells of play. On one core of an AMD EPYC, where Coin Hop itself takes 2.5 µs a frame:
@@ -108,6 +108,7 @@ Only tested:
 - That sleeping fields change no answer. Beside the model, about 800 small goals are each played with and without sleep, under nine pairs of a pause and a reset.
 - That a bookmark brings back the counts and timers, and that earlier versions' bookmarks still work. The tests keep each version's bookmark of a small set and of a large one with levels, and pin the layout of sets of 5,000 and 20,000 challenges.
 - That a `load` knows which challenges have counts, and that nothing is awarded on the frames after it while memory stands still.
+- That nothing is awarded, unlocked or timed because of the previous values that a `load` has to guess.
 - The speed, the console, the assembler and the game.
 
 Checked at run time, with a panic:

@@ -111,6 +111,7 @@ test "each number in a forged history is either refused or harmless" {
         History { echoes_on: [id] },
         History { newly_on: [id, id] },
         History { other_counts: [(id, 1 << 20), (id, value)] },
+        History { frames_since_load: u32.of(value) },
       ] {
         circuit.play_on_from(history, circuit.zero_counts())
       }

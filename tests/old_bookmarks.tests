@@ -39,13 +39,22 @@ fn memory_on(frame: Int) -> List<u8> {
 const saved = "3eaf97be1aeb803e83b956ae5c2ea15000000000000001010000010001000000a1043e4927825f8f"
   + "78e804004103c032a3ec182100000004120f040007010100000000fa33df000001000208f40000000001000102"
 
-// The same moment in today's format, which depends on how the engine lays a program out.
+// The same moment in the second version's format, which depends on how the engine lays a program
+// out.
 const saved_in_rows =
   "4f77c6c9932bc5c182ed82aecb82b956ae5c823df6fcfae901c01410a1043e4927825f8f78e804004103c032a3"
     + "859b1825425f781aa572ae6662020f62070162030162042b6205006206034d4620383a45253203080c0e230a62"
     + "6204183362053820430204056000000000000000001200000000000000faffffff010000000200000000000000"
     + "040004000700000008000000000000000100000000000200000000000000000000000000000000000000000000"
     + "00000000000000000000000000000000000000"
+
+// Today's format adds the frames since a load.
+const saved_with_doubts =
+  "28a6dba4944021e582ed82aecb82b956ae5c823df6fcfae901c01410a1043e4927825f8f78e804004103c032a3"
+    + "869b1825425f781aa572ae56ce6662020f62070162030162042b6205006206034d4620383a45253203080c0e23"
+    + "0a6262041833620538204302040560e000000000000000001200000000000000faffffff010000000200000000"
+    + "000000040004000700000008000000000000000100000000000200000000000000000000000000000000000000"
+    + "00000000000000000000000000000000000000000000"
 
 test "a bookmark in each format is resumed" {
   var model = Model.new(memory_on(0), challenges(), runs())
@@ -56,7 +65,7 @@ test "a bookmark in each format is resumed" {
   }
 
   model.resume(copy model)
-  bookmark = codec.from_hex(each(saved, saved_in_rows)) else panic("it's hex")
+  bookmark = codec.from_hex(each(saved, saved_in_rows, saved_with_doubts)) else panic("it's hex")
   expect cartridge.resume(memory_on(9), bookmark) == :history_lost
   expect cartridge.resume(memory_on(8), bookmark) == :resumed
   for frame in 9..50 {
