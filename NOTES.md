@@ -4,6 +4,11 @@
 - **How far does "by itself" go when a state is loaded?** A goal that's already met in the loaded state isn't awarded until it has been unmet and then met again. But playing on from a state can earn an award, even if it was saved one frame short of the goal, or by someone else.
 - **Should a state with no bookmark lock challenges?** Its counts are unknown, and zeroing them would hide a jump in "no jumping". So we lock each challenge that has counts. One with no reset stays locked until a restart, or until a bookmark is resumed.
 - **Does a reset work during a pause?** SPEC.md doesn't say. Here it does, so quitting from a pause menu ends the attempt.
+- **Should a bookmark be tied to all of a state's memory?** It's only compared with the fields that the conditions read. So one from before a jump fits a later state in the same level, and earns "no jumping". To catch that, `bookmark` would have to be passed the memory, which changes every host.
+- **Should a run whose start has a count be able to start after a `load`?** It can, since the count begins at zero. With `start_if: is_in(:playing).once()`, a state near the end gives a 50-frame run that isn't marked as spliced. We could lock such a run until its reset, as we do a challenge.
+- **Should a run's reset clear the counts in its start?** Only a run that starts clears them. So if `c.times(2)` is reached on a frame when the run can't start, as during a reset, it doesn't start until after a restart or a load.
+- **Does every set of challenges have to cost less than the game?** 5,000 that all count at once, in a game that changes 200 of their bytes on each frame, cost four times what Coin Hop does. That's `no_levels` in README.md.
+- **Should `new` refuse a condition that's nested too deeply?** It has no limit, since any would be arbitrary. It panics at a million levels, and takes seconds over a reset or a chain of `previous()` that's 40,000 deep.
 
 ## Rules that must always hold
 1. Nobody gets the same award twice, and nobody loses one.
@@ -22,7 +27,7 @@
 - Previous values keep moving during a pause, so a change that happens then is never counted.
 - A lock is only lifted by a reset that would hold whatever the counts were, so a time limit running out doesn't lift it.
 - A challenge with counts that was already awarded when a bookmark was made is locked for anyone who resumes it without that award.
-- A bookmark's checksum catches damage and mix-ups. It doesn't stop someone from forging counts or times.
+- A bookmark's checksum catches damage, and a mix-up with other conditions. It doesn't stop someone from forging counts or times.
 - Progress is 0 during a reset and while a challenge is locked, and is full once it's awarded.
 - A run reaches at most one split on a frame, and none on the frame that starts it. Its start is ignored while it's running.
 - A load or a restart drops a run with no `abandoned` event.

@@ -58,7 +58,7 @@ A **Run** starts when `start_if` becomes true, reaches its `splits` in order, an
 | `load(memory)` | When it loads a state with no bookmark. Runs are dropped, and a challenge that has counts is `:locked` until its next reset. One that needs previous values waits for real ones, usually for a frame |
 | `restart(memory)` | When it's switched off and on |
 
-A bookmark only fits the conditions that it was made with. If it doesn't fit, `resume` does a `load` and returns `:history_lost`. Bookmarks from earlier versions of this package still work, but those versions can't read today's.
+A bookmark only fits the conditions that it was made with, and memory in which their fields have the same values. If it doesn't fit, `resume` does a `load` and returns `:history_lost`. The rest of memory isn't compared, so replace a state and its bookmark together. Bookmarks from earlier versions of this package still work, but those versions can't read today's.
 
 ## Speed
 bench/main.stet times the cartridge's calls, compiling included, on long spells of play. On one core of an AMD EPYC, where Coin Hop itself takes 2.5 µs a frame:
@@ -113,6 +113,7 @@ Only tested:
 
 Checked at run time, with a panic:
 - The size of the memory and the index of the challenge that you pass.
+- That `coin_hop.autopilot` is given a machine whose player is on the map, which another ROM's may not be.
 - How deeply a condition is nested. Tens of thousands of levels compile, but `new` runs out of stack on a million.
 - That each wire is laid out to notify its challenges and runs. `new` checks this once, and the proofs about skipping rely on it.
 - About 370 indexes, sums and conversions inside the package, most of them on ids that the engine made itself. No input is known to fail one. Tests try the largest numbers, the ends of memory and each kind of forged number.

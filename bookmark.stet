@@ -55,7 +55,7 @@ pub fn write(circuit: Circuit, is_locked: Flags, timers: [Timer], fingerprint: u
 }
 
 // Takes the circuit back to a bookmark, and returns the rest of it. Returns none and changes
-// nothing if it's damaged, or is from other memory or other conditions.
+// nothing if it's damaged, or is from other conditions or other values of their fields.
 pub fn restore(edit circuit: Circuit, memory: [u8], saved: [u8], fingerprint: u64) -> Contents? {
   require memory.size == circuit.fields.memory_size
 

@@ -29,14 +29,15 @@ pub fn y() -> Value { byte(y_address) }  // The top row is 0.
 pub fn lives() -> Value { bits(5, 0, 2) }
 pub fn coins() -> Value { byte(6, :decimal) }
 
-// From the player's own jump until the landing. A spring doesn't count.
+// From the player's own jump until the landing. A spring doesn't count. If the player jumps again
+// as they land, it stays true.
 pub fn is_jumping() -> Condition { flag(5, 2) }
 
 // The character at a place in the current level.
 pub fn tile(x: u8, y: u8) -> Value { byte(u32(tile_address(x, y))) }
 
 // The buttons that a simple player would press. It starts a game, runs right, and jumps over what's
-// in its way.
+// in its way. The machine has to be running this game.
 pub fn autopilot(machine: Machine) -> u8 {
   memory = machine.memory
   if memory[mode_address] != Int(Mode.playing) {

@@ -166,7 +166,8 @@ pub fn Cartridge.bookmark(self) -> List<u8> {
 }
 
 // Call this when the console has loaded a state, with the bookmark that was saved beside it. If
-// that's damaged, or is from another state or other conditions, this does what `load` does.
+// that's damaged, is from other conditions, or has other values for their fields, this does what
+// `load` does. It can't tell apart two states that only differ elsewhere.
 pub fn Cartridge.resume(edit self, memory: [u8], saved: [u8]) -> Resumption {
   require memory.size == @memory_size
 
