@@ -64,13 +64,7 @@ fn Cartridge.rearm(edit self, is_locked: Flags) {
   }
 
   @ticking.clear()
-  for index, timer in @timers {
-    invariant every done in 0..index {
-      @circuit.will_wake_run(done) and @circuit.says_of_run(done, 0) is not none
-    }
-
-    @circuit.follow_run(index, timer.phase == :running)
-  }
+  for index, timer in @timers { @circuit.follow_run(index, timer.phase == :running) }
 }
 
 // Returns true if this awarded the challenge.

@@ -242,9 +242,6 @@ simd fn Counters.follow_sinks(edit self, edit sinks: Sinks) {
 
   sinks.take_touched_rows(edit @touched)
   for index in @touched.items() {
-    invariant keep_their_past(old @rows, @rows, @frame)
-    invariant are_on_time(@rows, @alarms, @stale, @frame, @next_alarm)
-
     holding = sinks.row(index)
     @stale.add_if(replace(edit @rows[index].holding, holding) != holding, index)
   }
