@@ -79,6 +79,7 @@ The cost follows what changes, so some sets do cost more than this small game. A
 | In engine/ | Its job |
 |-|-|
 | compiler, wiring | Turn conditions into one list of shared nodes |
+| doubt | Says how long each challenge and run has to wait after a `load` |
 | pulses, scenes | Find the goals that can only be met as something begins, and the fields that can sleep |
 | layout | Shares the nodes out among the next three |
 | mirror, fields, numbers | Find the bytes that changed, and the comparisons that they flip |
@@ -108,7 +109,7 @@ Only tested:
 - That sleeping fields change no answer. Beside the model, about 800 small goals are each played with and without sleep, under nine pairs of a pause and a reset.
 - That a bookmark brings back the counts and timers, and that earlier versions' bookmarks still work. The tests keep each version's bookmark of a small set and of a large one with levels, and pin the layout of sets of 5,000 and 20,000 challenges.
 - That a `load` knows which challenges have counts, and that nothing is awarded on the frames after it while memory stands still.
-- That nothing is awarded, unlocked or timed because of the previous values that a `load` has to guess.
+- That nothing is awarded, unlocked or timed because of the previous values that a `load` has to guess. Random conditions without counts are held against what really happened.
 - The speed, the console, the assembler and the game.
 
 Checked at run time, with a panic:
