@@ -1,0 +1,97 @@
+// Runs whose start has a count. Memory is three bytes, written like "100". The first is what the
+// start counts, the second is the reset, and the third is the finish.
+import codec
+import ../condition { Condition, byte }
+import ../trophy { Cartridge, Run, Split }
+
+fn is_set(address: u32) -> Condition { byte(address).equals(1) }
+fn once() -> Run { run_from(is_set(0).once()) }
+fn twice() -> Run { run_from(is_set(0).times(2)) }
+
+fn run_from(start_if: Condition) -> Run {
+  Run {
+    title: "Run",
+    start_if,
+    splits: [Split { title: "End", reached_if: is_set(2) }],
+    reset_if: is_set(1),
+  }
+}
+
+fn memory(digits: Str) -> List<u8> { digits.bytes.map(digit => digit - '0') }
+fn cartridge_for(run: Run) -> Cartridge { Cartridge.new(memory("000"), [], [run]) }
+
+// Plays the frames and tells their events. The first frame is 1.
+fn Cartridge.play(edit self, frames: Str) -> Text {
+  var lines = List<Text>()
+  for index, digits in frames.words().list() {
+    for event in @frame(memory(digits)) {
+      what = match event {
+        :started(_) => "start"
+        :finished(time) => "{if time.is_spliced { "spliced " } else { "" }}time of {time.frames}"
+        else => "{event}"
+      }
+
+      lines.push("{what} on {index + 1}")
+    }
+  }
+
+  lines.join(", ")
+}
+
+fn story(run: Run, frames: Str) -> Text {
+  var cartridge = cartridge_for(run)
+  cartridge.play(frames)
+}
+
+test "a count that a reset beats doesn't stop the next attempt from starting" {
+  expect story(twice(), "100 110 000 100 100") == "start on 5"
+}
+
+test "each attempt needs its own counts" {
+  expect story(twice(), "100 010 100 100") == "start on 4"
+}
+
+test "a start counts nothing during its reset, but can count the reset's end" {
+  expect story(once(), "110 110 100") == "start on 3"
+  expect story(run_from(is_set(1).once()), "010 010 000 000") == ""
+  expect story(run_from(is_set(1).ends().once()), "010 010 000 000") == "start on 3"
+}
+
+// Each of the first three versions made these for `twice`, after "100", and then after "110".
+const after_one_count: List<Text> = [
+  "2a1de76c3f7e125083b956ae5c2ea140a1043e4927825f8f78e8000040c0920c46000101000000",
+  "6ee8a5e3d29b4e9582ed82aecb82b956ae5c823df6fcfa4000a1043e4927825f8f78e8000040c0920c859b1825"
+    + "425f781aa572ae6162000041066040600100000000000000000000000100000000000000000000000000000000"
+    + "000000000000000000000000000000000000000000000000000000000000000000000000000000000000000000"
+    + "0000",
+  "bfe84adf7c9452f182ed82aecb82b956ae5c823df6fcfa4000a1043e4927825f8f78e8000040c0920c869b1825"
+    + "425f781aa572ae56ce616200004106604060e00100000000000000000000000100000000000000000000000000"
+    + "000000000000000000000000000000000000000000000000000000000000000000000000000000000000000000"
+    + "0000000000",
+]
+
+const during_a_reset: List<Text> = [
+  "f2292e65b400a2a583b956ae5c2ea140a1043e4927825f8f78e8000040c0920c46000102000100",
+  "bc0b9bdb577fbc1882ed82aecb82b956ae5c823df6fcfa4000a1043e4927825f8f78e8000040c0920c859b1825"
+    + "425f781aa572ae61620100430c0802604060010000000100000000000000020000000000000000000000000000"
+    + "000000000000000000000000000000000000000000000000000000000000000000000000000000000000000000"
+    + "00000000",
+  "ce84eaf23ccb85e382ed82aecb82b956ae5c823df6fcfa4000a1043e4927825f8f78e8000040c0920c869b1825"
+    + "425f781aa572ae56ce61620100430c0802604060e0010000000100000000000000020000000000000000000000"
+    + "000000000000000000000000000000000000000000000000000000000000000000000000000000000000000000"
+    + "00000000000000",
+]
+
+fn unhex(text: Str) -> List<u8> { codec.from_hex(text) else panic("it's hex") }
+
+test "an earlier version's bookmark keeps a start's count" {
+  var cartridge = cartridge_for(twice())
+  expect cartridge.resume(memory("100"), unhex(after_one_count[each(0..3)])) == :resumed
+  expect cartridge.play("100") == "start on 1"
+}
+
+test "but not a count that it held during a reset" {
+  var cartridge = cartridge_for(twice())
+  expect cartridge.resume(memory("110"), unhex(during_a_reset[each(0..3)])) == :resumed
+  expect cartridge.play("100 100") == "start on 2"
+}
