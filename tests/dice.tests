@@ -189,6 +189,26 @@ pub fn Dice.runs(edit self, count: Int) -> List<Run> {
   })
 }
 
+// Their starts have counts, and their resets often hold, in ways that may need counts of their own.
+pub fn Dice.counted_runs(edit self, count: Int) -> List<Run> {
+  List.filled_by(count, index => {
+    counted = @tangle(@below(3))
+    start_if = match @below(4) {
+      0 => counted.in_a_row(1 + @below(3))
+      1 => all_of([@tangle(1), counted.once().negated()])
+      else => counted.times(1 + @below(3))
+    }
+
+    Run {
+      title: "Run {index}",
+      start_if,
+      splits: [Split { title: "Split", reached_if: @tangle(1) }],
+      pause_if: all_of([@condition(1), @condition(1)]),
+      reset_if: any_of(List.filled_by(1 + @below(2), _ => all_of([@tangle(2), @condition(1)]))),
+    }
+  })
+}
+
 // Changes a few bytes, or none.
 pub fn Dice.play(edit self, edit memory: [u8]) {
   for _ in 0..@below(1 + @addresses.size / 2) {

@@ -237,17 +237,17 @@ fn measure(edit checker: Checker, history: [List<u8>], is_paused: Bool) -> Progr
 
 fn Race.frame(edit self, run: Size, history: [List<u8>]) -> Event? {
   is_running = @timer.phase == :running
-  if is_running {
-    @start.counts.clear()
-  } else {
+  if not is_running {
     @pause.counts.clear()
     @reset.counts.clear()
     for edit split in @splits { split.counts.clear() }
   }
 
-  is_starting = @start.check(history, is_running) and history.size > @doubt
   is_paused = @pause.check(history, not is_running)
   is_reset = @reset.check(history, is_paused or not is_running)
+  is_at_zero = is_running or is_reset
+  if is_at_zero { @start.counts.clear() }
+  is_starting = @start.check(history, is_at_zero) and history.size > @doubt
   var reached = List<Bool>()
   for edit split in @splits {
     reached.push(split.check(history, is_paused or not is_running))

@@ -78,6 +78,18 @@ test "loads that follow each other give the same results as checking everything"
   }
 }
 
+test "runs whose starts have counts give the same results as checking everything" (seed: u32) {
+  set_time_limit(120s)
+  var dice = if seed % 2 == 0 { Dice.new(seed) } else { Dice.wide(seed) }
+  var memory = List.filled(dice.memory_size, u8(0))
+  var pair = Pair.new(memory, dice.level_challenges(2), dice.counted_runs(4))
+  for _ in 0..80 {
+    if dice.one_in(3) { dice.change_level(edit memory) }
+    for _ in 0..3 { dice.play(edit memory) }
+    pair.take_turn(edit dice, edit memory, 25)
+  }
+}
+
 test "many challenges with the same parts give the same results as checking everything" (
   seed: u32,
 ) {

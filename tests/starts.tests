@@ -1,8 +1,9 @@
 // Runs whose start has a count. Memory is three bytes, written like "100". The first is what the
 // start counts, the second is the reset, and the third is the finish.
 import codec
-import ../condition { Condition, byte }
+import ../condition { Condition, all_of, byte, flag }
 import ../trophy { Cartridge, Run, Split }
+import ./dice { Dice }
 
 fn is_set(address: u32) -> Condition { byte(address).equals(1) }
 fn once() -> Run { run_from(is_set(0).once()) }
@@ -55,6 +56,43 @@ test "a start counts nothing during its reset, but can count the reset's end" {
   expect story(once(), "110 110 100") == "start on 3"
   expect story(run_from(is_set(1).once()), "010 010 000 000") == ""
   expect story(run_from(is_set(1).ends().once()), "010 010 000 000") == "start on 3"
+}
+
+// Any mix of counts that reads no previous values. It may count the reset or the finish.
+fn any_start(edit dice: Dice, depth: Int) -> Condition {
+  if depth == 0 {
+    return if dice.one_in(4) { is_set(u32(dice.below(3))) } else { flag(0, dice.below(2)) }
+  }
+
+  inner = any_start(edit dice, dice.below(depth))
+  match dice.below(4) {
+    0 => inner.times(1 + dice.below(3))
+    1 => inner.in_a_row(1 + dice.below(3))
+    2 => inner.once().negated()
+    else => all_of([inner, any_start(edit dice, depth)])
+  }
+}
+
+fn any_frames(edit dice: Dice, count: Int) -> Text {
+  List.filled_by(count, _ => "{dice.below(4)}{Int(dice.one_in(6))}{Int(dice.one_in(4))}").join(" ")
+}
+
+test "after a reset, a run does what it would on a new cartridge, whatever came before" (
+  seed: u32,
+) {
+  var dice = Dice.new(seed)
+  for _ in 0..20 {
+    run = run_from(any_start(edit dice, 3))
+    reset = "{dice.below(4)}1{dice.below(2)}"
+    var used = cartridge_for(run), fresh = Cartridge.new(memory(reset), [], [run])
+    _ = used.play("{any_frames(edit dice, dice.below(10))} {reset}")
+    if dice.one_in(3) {
+      expect used.resume(memory(reset), used.bookmark()) == :resumed
+    }
+
+    attempt = any_frames(edit dice, 10)
+    expect used.play(attempt) == fresh.play(attempt)
+  }
 }
 
 // Each of the first three versions made these for `twice`, after "100", and then after "110".
