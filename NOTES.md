@@ -6,7 +6,6 @@
 - **Does a reset work during a pause?** SPEC.md doesn't say. Here it does, so quitting from a pause menu ends the attempt.
 - **Should a bookmark be tied to all of a state's memory?** It's only compared with the fields that the conditions read. So one from before a jump fits a later state in the same level, and earns "no jumping". To catch that, `bookmark` would have to be passed the memory, which changes every host.
 - **Should a run whose start has a count be able to start after a `load`?** It can, since the count begins at zero. With `start_if: is_in(:playing).once()`, a state near the end gives a 50-frame run that isn't marked as spliced. We could lock such a run until its reset, as we do a challenge.
-- **Should a run's reset clear the counts in its start?** Only a run that starts clears them. So if `c.times(2)` is reached on a frame when the run can't start, as during a reset, it doesn't start until after a restart or a load.
 - **Does every set of challenges have to cost less than the game?** 5,000 that all count at once, in a game that changes 200 of their bytes on each frame, cost four times what Coin Hop does. That's `no_levels` in README.md.
 - **Should `new` refuse a condition that's nested too deeply?** It has no limit, since any would be arbitrary. It panics at a million levels, and takes seconds over a reset or a chain of `previous()` that's 40,000 deep.
 
@@ -19,6 +18,7 @@
 6. Thousands of challenges take less time than the game does.
 7. A bookmark that an earlier version made still works.
 8. Nothing in the console's memory or in a bookmark can make the cartridge stop the game.
+9. Nothing from before a run's reset counts toward its next start.
 
 ## Other rules
 - Nothing is counted on the memory that's passed to `new`, `restart`, `load` or `resume`. Except with a bookmark, previous values start equal to the current ones, so nothing "changes" or "begins" there, and a run whose start already holds doesn't start.
@@ -30,5 +30,6 @@
 - A bookmark's checksum catches damage, and a mix-up with other conditions. It doesn't stop someone from forging counts or times.
 - Progress is 0 during a reset and while a challenge is locked, and is full once it's awarded.
 - A run reaches at most one split on a frame, and none on the frame that starts it. Its start is ignored while it's running.
+- A reset clears the counts in a run's start, and not its previous values. So `begins()` and `changed()` still compare each frame with the one before.
 - A load or a restart drops a run with no `abandoned` event.
 - In a `:decimal` field, a digit from 10 to 15 counts at its face value.

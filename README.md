@@ -44,7 +44,7 @@ That prints `Frame 296: Cross level 1 without jumping`. For a longer tour, with 
 
 A **Challenge** is awarded on the first frame that meets its `goal` with no pause and no reset. `pause_if` holds its counts still. `reset_if` ends the attempt and clears them. A goal that's met as the cartridge starts, as a state loads, or during a reset is `:waiting`, and has to be unmet before it can be earned.
 
-A **Run** starts when `start_if` becomes true, reaches its `splits` in order, and has a pause and a reset too. Its times are in frames.
+A **Run** starts when `start_if` becomes true, reaches its `splits` in order, and has a pause and a reset too. Its times are in frames. The counts in its start are zero on every frame of its reset, whether or not it's running, so each attempt needs its own. To start after a reset, count its `ends()`.
 
 ## The cartridge
 | Call | When |

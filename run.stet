@@ -6,7 +6,8 @@ pub data Split { title: Text, reached_if: Condition }
 pub data Run {
   title: Text,
 
-  // The run starts when this goes from false to true. Its counts start again after each run.
+  // The run starts when this goes from false to true. Its counts start again after each run, and
+  // are zero on every frame of a reset, whether or not it's running.
   start_if: Condition,
 
   // They're reached in order, at most one on a frame, and the last one finishes the run. Their

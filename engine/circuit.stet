@@ -8,7 +8,7 @@ import ./fields { Fields }
 import ./layout { Echo, Home, Layout }
 import ./logic { Logic, Tap }
 import ./numbers { Numbers }
-import ./program { Scope, Signal }
+import ./program { Scope, Signal, off }
 import ./pulses { Check, Pulse }
 import ./queue { Queue }
 import ./scenes
@@ -22,7 +22,7 @@ pub type Circuit {
   numbers: Numbers,
   pub readonly logic: Logic,
   pub readonly counters: Counters,
-  scopes: List<Scope>,
+  groups: List<Group>,
   pub readonly echoes: List<Echo>,
   upcoming: Queue = Queue.new(),  // The echoes' signals that come on in the next frame.
 
@@ -55,6 +55,10 @@ data Goal {
   is_retired: Bool = false,
   is_waiting: [Bool; 2] = [false; 2],
 }
+
+// What moves one of the counters' groups. The counts in a run's start are also kept at zero while
+// `cleared_by` is on. That isn't in the program, since bookmarks depend on its nodes.
+data Group { scope: Scope, cleared_by: Signal = off }
 
 // Where a challenge's progress is read from.
 data Gauge { reading: Reading, total: Int }
@@ -103,7 +107,8 @@ pub fn Circuit.new(edit wired: Wired, memory: [u8]) -> (Circuit, List<Home>) {
 
   rules = wired.rules.map(rule => rule.map(signal => parts.wire_of(signal)))
   runs = wired.runs.map(each => each.map(signal => parts.wire_of(signal)))
-  parts.netlist.taps = taps_for(parts, goals, rules, runs)
+  groups = groups_for(parts.scopes, runs)
+  parts.netlist.taps = taps_for(parts, goals, groups, rules, runs)
 
   longest_doubt = (goals.map(goal => goal.doubt) + runs.map(each => each.doubt)).max() else 0
   var gates = Logic.new(take parts.netlist)
@@ -112,7 +117,7 @@ pub fn Circuit.new(edit wired: Wired, memory: [u8]) -> (Circuit, List<Home>) {
     numbers: Numbers.new(parts.definitions, take parts.targets, edit gates),
     logic: gates,
     counters: Counters.new(take parts.plan),
-    scopes: take parts.scopes,
+    groups,
     echoes: take parts.echoes,
     goals,
     pulses: take found.pulses,
@@ -142,7 +147,18 @@ fn gauge_for(meter: Meter?, parts: Layout) -> Gauge {
   Gauge { reading, total }
 }
 
-fn taps_for(parts: Layout, goals: [Goal], rules: [Rule], runs: [WiredRun]) -> List<Tap> {
+fn groups_for(scopes: [Scope], runs: [WiredRun]) -> List<Group> {
+  starts = Map.of(runs, each => (wiring.scope_of_start(each.was_running), each.is_reset))
+  scopes.map(scope => Group { scope, cleared_by: starts.get(scope) else off })
+}
+
+fn taps_for(
+  parts: Layout,
+  goals: [Goal],
+  groups: [Group],
+  rules: [Rule],
+  runs: [WiredRun],
+) -> List<Tap> {
   claim every id in 0..runs.size { has_taps_for_run(result, runs[id], id) }
   claim has_taps_for_goals(result, goals) and has_taps_for_rules(result, rules)
 
@@ -157,8 +173,8 @@ fn taps_for(parts: Layout, goals: [Goal], rules: [Rule], runs: [WiredRun]) -> Li
 
   for id, echo in parts.echoes { add_taps(edit taps, [echo.source], :echo, id) }
 
-  for id, scope in parts.scopes {
-    add_taps(edit taps, [scope.is_paused, scope.is_fresh], :scope, id)
+  for id, group in groups {
+    add_taps(edit taps, [group.scope.is_paused, group.scope.is_fresh, group.cleared_by], :scope, id)
   }
 
   for id, rule in rules {
@@ -314,6 +330,13 @@ pub fn Circuit.restore(edit self, memory: [u8], history: History, counts: [u8]) 
   for id in history.echoes_on { @logic.set(@echoes[id].wire, true) }
   @counters.load(counts, history.other_counts)
   @settle(is_played: false)
+
+  // Earlier versions let a run's start keep its counts during a reset.
+  for id, group in @groups {
+    if @logic.is_on(group.cleared_by) { @counters.set_scope(u32(id), true, true) }
+  }
+
+  @settle(is_played: false)
   prove @has_woken_all_changes(old self) and @keeps_waiters_of(old self)
   @end_jump(history.frames_since_load else @longest_doubt)
   prove @has_jumped_from(old self)
@@ -446,7 +469,7 @@ fn Circuit.end_jump(edit self, known_frames: u32) {
   @numbers.reschedule()
   @upcoming.clear()
   for id in 0..@echoes.size { @schedule_echo(id) }
-  for id in 0..@scopes.size { @logic.add_notice(notice_for(:scope, id)) }
+  for id in 0..@groups.size { @logic.add_notice(notice_for(:scope, id)) }
 
   // An award that a pause was holding back doesn't survive a jump.
   for id in 0..@rules.size {
@@ -512,10 +535,7 @@ inline fn Circuit.pass_notices_on(edit self, is_played: Bool) {
       :goal => if not @goals[id].is_retired { @woken_challenges.push(id) }
       :pulse => @pulses_to_check.add_if(@logic.is_on(@pulses[id].rest), id)
       :echo => @schedule_echo(id)
-      :scope => if is_played {
-        Scope { is_paused, is_fresh } = @scopes[id]
-        @counters.set_scope(id, @logic.is_on(is_paused), @logic.is_on(is_fresh))
-      }
+      :scope => if is_played { @follow_scope(id) }
       :run => @woken_runs.push(id)
       :pause_or_reset => @wake_waiters(:pause_or_reset, id)
       :sure_reset => @wake_waiters(:sure_reset, id)
@@ -523,6 +543,16 @@ inline fn Circuit.pass_notices_on(edit self, is_played: Bool) {
   }
 
   @logic.clear_notices()
+}
+
+inline fn Circuit.follow_scope(edit self, id: u32) {
+  Group { scope, cleared_by } = @groups[id]
+  is_at_zero = @logic.is_on(cleared_by)
+  @counters.set_scope(
+    id,
+    is_at_zero or @logic.is_on(scope.is_paused),
+    is_at_zero or @logic.is_on(scope.is_fresh),
+  )
 }
 
 inline fn Circuit.schedule_echo(edit self, id: Int) {

@@ -34,6 +34,11 @@ pub data WiredRun {
   doubt: u32,
 }
 
+// Only the counts in this run's start have this scope.
+pub fn scope_of_start(was_running: Signal) -> Scope {
+  Scope { is_paused: was_running, is_fresh: was_running }
+}
+
 pub fn WiredRun.inputs(self) -> List<Signal> { [@is_starting, @is_paused, @is_reset] + @splits }
 
 pub fn WiredRun.map(self, convert: fn(Signal) -> Signal) -> WiredRun {
@@ -179,11 +184,7 @@ fn Wiring.compile_rule(edit self, source: Challenge, needs_feedback: Bool) -> Ru
 fn Wiring.run(edit self, source: Run) -> WiredRun {
   was_running = @compiler.feedback()
   was_idle = was_running.negated()
-  is_starting = @compiler.condition(source.start_if.begins(), Scope {
-    is_paused: was_running,
-    is_fresh: was_running,
-  })
-
+  is_starting = @compiler.condition(source.start_if.begins(), scope_of_start(was_running))
   is_paused =
     @compiler.condition(source.pause_if, Scope { is_paused: was_idle, is_fresh: was_idle })
   is_playing = @compiler.both(was_running, is_paused.negated())
