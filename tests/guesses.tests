@@ -1,6 +1,6 @@
 // A load has to guess what came before its state. These tests know, and don't use the model, which
 // guesses too.
-import ../condition { Condition, all_of, always, byte }
+import ../condition { Condition, all_of, always, any_of, byte }
 import ../trophy { Cartridge, Challenge, Run, Split }
 import ./dice { Dice, memory_size }
 import ./plain { Checker }
@@ -73,4 +73,45 @@ fn expect_no_guess_is_believed(edit dice: Dice) {
 test "after a load, only what really happens can unlock, award or time anything" (seed: u32) {
   var dice = Dice.new(seed)
   for _ in 0..20 { expect_no_guess_is_believed(edit dice) }
+}
+
+// Part of the reset only holds early in a run, and a load can't know how long that has lasted.
+fn expect_every_start_is_played(edit dice: Dice) {
+  play = List.filled_by(16, _ => List.filled_by(memory_size, _ => u8(dice.below(3))))
+  (deed, quit, times) = (without_counts(edit dice), without_counts(edit dice), 1 + dice.below(3))
+  (is_done, is_quit) = (truth_of(deed, play), truth_of(quit, play))
+  run = Run {
+    title: "Run",
+    start_if: if dice.one_in(2) { deed.times(times) } else { deed.in_a_row(times) },
+    splits: [Split { title: "End", reached_if: always() }],
+    reset_if: any_of([quit, all_of([dice.condition(0), always().times(5).negated()])]),
+  }
+
+  var cartridge = Cartridge.new(play[0], [], [run])
+  for frame in 1..=dice.below(play.size - 1) { _ = cartridge.frame(play[frame]) }
+  if dice.one_in(2) {
+    cartridge.load(play[loaded_frame])
+  } else {
+    expect cartridge.resume(play[loaded_frame], []) == :history_lost
+  }
+
+  for frame in loaded_frame + 1..play.size {
+    if dice.one_in(3) {
+      saved = cartridge.bookmark()
+      cartridge.restart(play[0])
+      expect cartridge.resume(play[frame - 1], saved) == :resumed
+    }
+
+    if cartridge.frame(play[frame]) == [] { continue }
+    first_quit = loaded_frame + (is_quit[loaded_frame..].find(true) else play.size)
+    expect first_quit < frame
+    expect is_done[first_quit + 1..frame + 1].count(was_done => was_done) >= times
+  }
+}
+
+test "after a load, a start needs a reset that really happens, and then all its counts" (
+  seed: u32,
+) {
+  var dice = Dice.new(seed)
+  for _ in 0..20 { expect_every_start_is_played(edit dice) }
 }

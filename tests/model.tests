@@ -22,6 +22,8 @@ data Race {
   splits: List<Checker>,
   timer: Timer = Timer {},
   doubt: Int = 0,
+  counting_doubt: Int = 0,  // Its start counts nothing on this many frames of the history.
+  is_locked: Bool = false,
 }
 
 pub data Model { history: List<List<u8>> = [], entries: List<Entry>, races: List<Race> }
@@ -45,6 +47,8 @@ pub fn Model.restart(edit self, memory: [u8], challenges: [Challenge], runs: [Ru
     for edit race in @races {
       race.doubt =
         deepest(([race.start, race.pause, race.reset] + race.splits).map(each => each.condition))
+      race.counting_doubt = deepest(counts_in(race.start.condition))
+      race.is_locked = counts_anything(race.start.condition)
     }
   }
 
@@ -216,11 +220,54 @@ fn counts_anything(condition: Condition) -> Bool {
 fn answer_without_counts(condition: Condition, checker: Checker) -> Bool? {
   match condition {
     :opposite(inner) => not try answer_without_counts(inner, checker)
-    :conjunction(parts) => {
-      answers = parts.map(part => answer_without_counts(part, checker))
-      if answers.has(false) { false } else if answers.has(none) { none } else { true }
-    }
+    :conjunction(parts) => answer_of_all(parts.map(part => answer_without_counts(part, checker)))
     else => if counts_anything(condition) { none } else { checker.answers[condition] }
+  }
+}
+
+fn answer_of_all(answers: [Bool?]) -> Bool? {
+  if answers.has(false) { false } else if answers.has(none) { none } else { true }
+}
+
+// The same, but all that came before the last few frames is unknown too.
+fn sure_answer(condition: Condition, checker: Checker, frames: Int) -> Bool? {
+  match condition {
+    :opposite(inner) => not try sure_answer(inner, checker, frames)
+    :conjunction(parts) => answer_of_all(parts.map(part => sure_answer(part, checker, frames)))
+    :beginning(inner) if sure_answer(inner, checker, frames) == false => false
+    else => if is_known(condition, frames) { checker.answers[condition] } else { none }
+  }
+}
+
+// Whether a condition reads no count, and no more than this many frames.
+fn is_known(condition: Condition, frames: Int) -> Bool {
+  if fixed_answer(condition) is not none { return frames > 0 }
+  match condition {
+    :equal(value, _) | :minimum(value, _) => age(value) < frames
+    :opposite(inner) => is_known(inner, frames)
+    :conjunction(parts) => parts.all(part => is_known(part, frames))
+    :beginning(inner) => is_known(inner, frames - 1)
+    :tally(_, _) | :streak(_, _) => false
+  }
+}
+
+// The answer of a condition such as `always()`, which needn't read anything.
+fn fixed_answer(condition: Condition) -> Bool? {
+  match condition {
+    :opposite(inner) => not try fixed_answer(inner)
+    :conjunction(parts) => answer_of_all(parts.map(fixed_answer))
+    :beginning(inner) if fixed_answer(inner) == false => false
+    :tally(_, 0) | :streak(_, 0) => true
+    else => none
+  }
+}
+
+fn counts_in(condition: Condition) -> List<Condition> {
+  match condition {
+    :equal(_, _) | :minimum(_, _) => []
+    :opposite(inner) | :beginning(inner) => counts_in(inner)
+    :conjunction(parts) => parts.flat_map(counts_in)
+    :tally(_, _) | :streak(_, _) => [condition]
   }
 }
 
@@ -245,9 +292,10 @@ fn Race.frame(edit self, run: Size, history: [List<u8>]) -> Event? {
 
   is_paused = @pause.check(history, not is_running)
   is_reset = @reset.check(history, is_paused or not is_running)
-  is_at_zero = is_running or is_reset
+  if sure_answer(@reset.condition, @reset, history.size) == true { @is_locked = false }
+  is_at_zero = is_running or is_reset or history.size <= @counting_doubt
   if is_at_zero { @start.counts.clear() }
-  is_starting = @start.check(history, is_at_zero) and history.size > @doubt
+  is_starting = @start.check(history, is_at_zero) and history.size > @doubt and not @is_locked
   var reached = List<Bool>()
   for edit split in @splits {
     reached.push(split.check(history, is_paused or not is_running))
