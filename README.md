@@ -46,6 +46,8 @@ A **Challenge** is awarded on the first frame that meets its `goal` with no paus
 
 A **Run** starts when `start_if` becomes true, reaches its `splits` in order, and has a pause and a reset too. Its times are in frames. The counts in its start are zero on every frame of its reset, whether or not it's running, so each attempt needs its own. To start after a reset, count its `ends()`.
 
+A `load` loses those counts, so it locks a run whose start has any. The timer stays idle, and there are no events, until a restart, or a reset that would hold whatever the counts were and whatever previous values the load had to guess. The loaded state can itself meet that reset, as on a title screen. A bookmark keeps the lock.
+
 ## The cartridge
 | Call | When |
 |-|-|
@@ -54,8 +56,8 @@ A **Run** starts when `start_if` becomes true, reaches its `splits` in order, an
 | `progress(index)`, `statuses`, `timers` | At any time |
 | `mark_awarded(index)` | For an award from an earlier session. Keeping those is up to you |
 | `bookmark()` | When the console saves a state. Keep these bytes with it |
-| `resume(memory, bookmark)` | When the console loads that state. Counts and timers go back to what they were, and a run under way is marked `is_spliced` |
-| `load(memory)` | When it loads a state with no bookmark. Runs are dropped, and a challenge that has counts is `:locked` until its next reset. One that needs previous values waits for real ones, usually for a frame |
+| `resume(memory, bookmark)` | When the console loads that state. Counts, locks and timers go back to what they were, and a run under way is marked `is_spliced` |
+| `load(memory)` | When it loads a state with no bookmark. Runs are dropped, and a challenge that has counts is `:locked` until its next reset, as is a run whose start has them. One that needs previous values waits for real ones, usually for a frame |
 | `restart(memory)` | When it's switched off and on |
 
 A bookmark only fits the conditions that it was made with, and memory in which their fields have the same values. If it doesn't fit, `resume` does a `load` and returns `:history_lost`. The rest of memory isn't compared, so replace a state and its bookmark together. Bookmarks from earlier versions of this package still work, but those versions can't read today's.
@@ -80,6 +82,7 @@ The cost follows what changes, so some sets do cost more than this small game. A
 |-|-|
 | compiler, wiring | Turn conditions into one list of shared nodes |
 | doubt | Says how long each challenge and run has to wait after a `load` |
+| evidence | Says whether a locked run's reset is sure to hold |
 | pulses, scenes | Find the goals that can only be met as something begins, and the fields that can sleep |
 | layout | Shares the nodes out among the next three |
 | mirror, fields, numbers | Find the bytes that changed, and the comparisons that they flip |

@@ -1,4 +1,4 @@
-// A bit for each challenge.
+// A bit for each challenge, or for each run.
 
 pub data Flags { size: Size, words: List<u64> } where has_no_spare_bits(words, size)
 

@@ -160,7 +160,7 @@ pub fn Cartridge.restart(edit self, memory: [u8]) {
 }
 
 // Call this when the console saves a state after a frame, and keep the bytes with it. They hold the
-// counts, the previous values and the timers.
+// counts, the previous values, the locks and the timers.
 pub fn Cartridge.bookmark(self) -> List<u8> {
   bookmark.write(@circuit, @is_spent, @timers, @fingerprint)
 }
@@ -202,9 +202,9 @@ pub fn Cartridge.resume(edit self, memory: [u8], saved: [u8]) -> Resumption {
   :history_lost
 }
 
-// Call this when the console has loaded a state that has no bookmark. Every run is dropped, and
-// each challenge that has a count is locked until its next reset. Those that need previous values
-// wait until they have real ones.
+// Call this when the console has loaded a state that has no bookmark. Every run is dropped. Each
+// challenge that has a count, and each run whose start has one, is locked until its next reset.
+// Those that need previous values wait until they have real ones.
 pub fn Cartridge.load(edit self, memory: [u8]) {
   require memory.size == @memory_size
 

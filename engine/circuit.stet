@@ -1,9 +1,11 @@
 // Keeps every condition up to date as memory changes, and says which challenges and runs need a
 // look.
 import ../challenge
+import ../flags { Flags }
 import ../run
 import ./compiler { Meter }
 import ./counters { Counters }
+import ./evidence { Evidence }
 import ./fields { Fields }
 import ./layout { Echo, Home, Layout }
 import ./logic { Logic, Tap }
@@ -35,6 +37,8 @@ pub type Circuit {
   rules: List<Rule>,
   waiters: List<Waiters>,  // For each rule.
   runs: List<WiredRun>,
+  resets: List<Evidence>,  // For each run.
+  locked_runs: Flags,      // A load lost the counts in their starts, so they can't start.
 
   // The frames since a load had to guess the previous values, or `longest_doubt` if that's fewer.
   known_frames: u32,
@@ -57,8 +61,9 @@ data Goal {
 }
 
 // What moves one of the counters' groups. The counts in a run's start are also kept at zero while
-// `cleared_by` is on. That isn't in the program, since bookmarks depend on its nodes.
-data Group { scope: Scope, cleared_by: Signal = off }
+// `cleared_by` is on, and while they're in doubt after a load. That isn't in the program, since
+// bookmarks depend on its nodes.
+data Group { scope: Scope, cleared_by: Signal = off, doubt: u32 = 0 }
 
 // Where a challenge's progress is read from.
 data Gauge { reading: Reading, total: Int }
@@ -107,6 +112,7 @@ pub fn Circuit.new(edit wired: Wired, memory: [u8]) -> (Circuit, List<Home>) {
 
   rules = wired.rules.map(rule => rule.map(signal => parts.wire_of(signal)))
   runs = wired.runs.map(each => each.map(signal => parts.wire_of(signal)))
+  resets = evidence.of_resets(wired.runs, wired.program, parts)
   groups = groups_for(parts.scopes, runs)
   parts.netlist.taps = taps_for(parts, goals, groups, rules, runs)
 
@@ -125,7 +131,9 @@ pub fn Circuit.new(edit wired: Wired, memory: [u8]) -> (Circuit, List<Home>) {
     gauges,
     waiters: List.filled(rules.size, [List<u32>(), List<u32>()]),
     rules,
+    locked_runs: Flags.new(runs.size),
     runs,
+    resets,
     known_frames: longest_doubt,
     longest_doubt,
   }
@@ -148,8 +156,12 @@ fn gauge_for(meter: Meter?, parts: Layout) -> Gauge {
 }
 
 fn groups_for(scopes: [Scope], runs: [WiredRun]) -> List<Group> {
-  starts = Map.of(runs, each => (wiring.scope_of_start(each.was_running), each.is_reset))
-  scopes.map(scope => Group { scope, cleared_by: starts.get(scope) else off })
+  starts = Map.of(runs, each => {
+    scope = wiring.scope_of_start(each.was_running)
+    (scope, Group { scope, cleared_by: each.is_reset, doubt: each.counting_doubt })
+  })
+
+  scopes.map(scope => starts.get(scope) else Group { scope })
 }
 
 fn taps_for(
@@ -242,6 +254,18 @@ pub fn Circuit.advance(edit self, memory: [u8]) {
   if @known_frames < @longest_doubt { @set_known_frames(@known_frames + 1) }
   put_in_order(edit @woken_challenges)
   put_in_order(edit @woken_runs)
+  for position in 0..@woken_runs.size { @check_lock(@woken_runs[position]) }
+}
+
+// Lifts a run's lock if its reset is sure to hold. A reset can become sure while it stays on, so
+// until then the run is woken on each of its frames.
+inline fn Circuit.check_lock(edit self, id: u32) {
+  if not @locked_runs.get(id) or not @logic.is_on(@runs[id].is_reset) { return }
+  if @resets[id].is_sure_to_hold(@logic, @known_frames) {
+    @locked_runs.set(id, false)
+  } else {
+    @logic.add_notice(notice_for(:run, id))
+  }
 }
 
 // Wakes those that this brings into doubt, or out of it.
@@ -261,6 +285,11 @@ fn Circuit.set_known_frames(edit self, frames: u32) {
 
   for id, each in @runs {
     if (before < each.doubt) != (frames < each.doubt) { @woken_runs.push(u32(id)) }
+  }
+
+  // These begin to count on the next frame.
+  for id, group in @groups {
+    if group.doubt == Int(frames) + 1 { @logic.add_notice(notice_for(:scope, id)) }
   }
 }
 
@@ -286,6 +315,7 @@ pub data History {
   newly_on: List<u32> = [],  // The signals that were off on the frame before.
   other_counts: List<(u32, Int)> = [],
   frames_since_load: u32? = none,  // While its guess still matters.
+  locked_runs: List<u32> = [],
 }
 
 pub fn Circuit.history(self) -> History {
@@ -301,6 +331,7 @@ pub fn Circuit.history(self) -> History {
     newly_on: @logic.newly_on(),
     other_counts: @counters.large_counts(),
     frames_since_load: if @known_frames < @longest_doubt { @known_frames } else { none },
+    locked_runs: @locked_runs.differences(Flags.new(@runs.size)),
   }
 }
 
@@ -310,6 +341,7 @@ pub fn Circuit.could_have(self, history: History) -> Bool {
     and history.echoes_on.all(id => id < @echoes.size)
     and history.newly_on.all(signal => Signal(signal).node() < @logic.wire_count())
     and history.other_counts.all(((id, value)) => @counters.could_have(id, value))
+    and history.locked_runs.all(id => @runs.get(id)?.has_counted_start == true)
 }
 
 pub fn Circuit.zero_counts(self) -> List<u8> { List.filled(@counters.saved_size(), u8(0)) }
@@ -322,6 +354,8 @@ pub fn Circuit.restore(edit self, memory: [u8], history: History, counts: [u8]) 
 
   claim @has_jumped_from(old self)
 
+  @locked_runs = Flags.new(@runs.size)
+  for id in history.locked_runs { @locked_runs.set(id, true) }
   @begin_jump(memory)
   for (id, value) in history.previous_fields { @fields.set_previous(id, value, edit @logic) }
   for (id, value) in history.previous_numbers { @numbers.set(id, value, edit @logic) }
@@ -356,7 +390,7 @@ pub fn Circuit.restore(edit self, memory: [u8], history: History, counts: [u8]) 
 }
 
 // Starts again with no history: nothing has changed, and nothing has been counted. For a load,
-// that's only a guess.
+// that's only a guess, so it locks the runs whose starts have counts.
 pub fn Circuit.restart(edit self, memory: [u8], is_load: Bool = false) {
   require memory.size == @fields.memory_size
 
@@ -382,6 +416,10 @@ pub fn Circuit.restart(edit self, memory: [u8], is_load: Bool = false) {
 
   prove @has_woken_all_changes(old self) and @keeps_waiters_of(old self)
   @end_jump(if is_load { 0 } else { @longest_doubt })
+  for id in 0..@runs.size {
+    @locked_runs.set(id, is_load and @runs[id].has_counted_start)
+    @check_lock(u32(id))
+  }
 }
 
 pub fn Circuit.facts(self, challenge_index: Size) -> challenge.Facts {
@@ -436,7 +474,9 @@ pub fn Circuit.run_facts(self, run_index: Size, next_split: Size) -> run.Facts {
 
   signals = @runs[run_index]
   run.Facts {
-    is_starting: @logic.is_on(signals.is_starting) and @known_frames >= signals.doubt,
+    is_starting: @logic.is_on(signals.is_starting)
+      and @known_frames >= signals.doubt
+      and not @locked_runs.get(run_index),
     is_paused: @logic.is_on(signals.is_paused),
     is_reset: @logic.is_on(signals.is_reset),
     is_at_next_split: @logic.is_on(signals.splits[next_split]),
@@ -546,8 +586,10 @@ inline fn Circuit.pass_notices_on(edit self, is_played: Bool) {
 }
 
 inline fn Circuit.follow_scope(edit self, id: u32) {
-  Group { scope, cleared_by } = @groups[id]
-  is_at_zero = @logic.is_on(cleared_by)
+  Group { scope, cleared_by, doubt } = @groups[id]
+
+  // `known_frames` doesn't include this frame yet.
+  is_at_zero = @logic.is_on(cleared_by) or Int(@known_frames) + 1 < doubt
   @counters.set_scope(
     id,
     is_at_zero or @logic.is_on(scope.is_paused),

@@ -29,6 +29,16 @@ pub fn about_run(source: Run) -> Size {
   frames
 }
 
+// The doubt about just what a condition counts.
+pub fn about_counts(condition: Condition) -> Size {
+  match condition {
+    :equal(_, _) | :minimum(_, _) => 0
+    :opposite(inner) | :beginning(inner) => about_counts(inner)
+    :conjunction(parts) => parts.map(about_counts).max() else 0
+    :tally(inner, _) | :streak(inner, _) => lookback(inner)
+  }
+}
+
 // How many earlier frames a condition reads, apart from what it has counted.
 fn lookback(condition: Condition) -> Size {
   match condition {

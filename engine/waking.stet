@@ -32,7 +32,9 @@ spec fn Circuit.says_of_pulse(self, id: u32) -> Bool {
 pub spec fn Circuit.says_of_run(self, index: Int, next_split: Int) -> run.Facts? {
   signals = try @runs.get(index)
   run.Facts {
-    is_starting: @is_signal_on(signals.is_starting) and @known_frames >= signals.doubt,
+    is_starting: @is_signal_on(signals.is_starting)
+      and @known_frames >= signals.doubt
+      and not @locked_runs.has(index),
     is_paused: @is_signal_on(signals.is_paused),
     is_reset: @is_signal_on(signals.is_reset),
     is_at_next_split: signals.splits.get(next_split) is some(split) and @is_signal_on(split),

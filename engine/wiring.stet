@@ -32,6 +32,8 @@ pub data WiredRun {
   splits: List<Signal>,
   was_running: Signal,
   doubt: u32,
+  has_counted_start: Bool,
+  counting_doubt: u32,  // About what its start counts.
 }
 
 // Only the counts in this run's start have this scope.
@@ -49,6 +51,8 @@ pub fn WiredRun.map(self, convert: fn(Signal) -> Signal) -> WiredRun {
     splits: @splits.map(convert),
     was_running: convert(@was_running),
     doubt: @doubt,
+    has_counted_start: @has_counted_start,
+    counting_doubt: @counting_doubt,
   }
 }
 
@@ -198,6 +202,8 @@ fn Wiring.run(edit self, source: Run) -> WiredRun {
     splits,
     was_running,
     doubt: u32(doubt.about_run(source)),
+    has_counted_start: source.start_if.has_counts(),
+    counting_doubt: u32(doubt.about_counts(source.start_if)),
   }
 }
 
