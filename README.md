@@ -99,6 +99,7 @@ Proved of the cartridge, for calls that return:
 - `new`, `load`, `resume` and `restart` award nothing.
 - `mark_awarded` awards that one challenge. It changes no other status and no timer, and retires no other challenge.
 - Skipping a run changes nothing. On each frame, every timer takes one step of the rule, and each start, split, finish or abandoned run is reported once, with the right time. A pause adds no time and no split, and a reset beats a start, a split and a finish.
+- `load`, and a `resume` that returns `:history_lost`, leave every timer idle. They lock each run that was compiled as having a count in its start, unless the circuit says that it's reset, and they lock no other. A locked run that's idle gets no event and no time. `frame` locks no run, and only lifts a lock on a frame of its reset. `restart` lifts them all. **Which resets lift a lock is only tested,** and so is finding the counts in a start.
 - Skipping a challenge changes no status. After `frame`, `load` or `restart`, its status is the one that looking at it would give. After any load, a goal that's already met isn't armed. **This leaves out the goals that are only looked up as something begins,** which are most of those that are a `begins()` or an `ends()`, or an `all_of` with one as a part. Of those it's only proved that they're locked exactly when the rule says so.
 
 Proved of the engine's parts, for calls that return:
@@ -110,9 +111,10 @@ It's also proved that no bytes can make the check of a bookmark in today's forma
 Only tested:
 - That the circuit's answers and the progress are right, and that a goal is looked up when its beginning happens. Tests compare every public call with a plain model: on random conditions and play with levels, loads and friends' bookmarks, on Coin Hop, and on every four-frame play of a few small challenges. A script checks that the long spells give the first version's answers.
 - That sleeping fields change no answer. Beside the model, about 800 small goals are each played with and without sleep, under nine pairs of a pause and a reset.
-- That a bookmark brings back the counts and timers, and that earlier versions' bookmarks still work. The tests keep each version's bookmark of a small set and of a large one with levels, and pin the layout of sets of 5,000 and 20,000 challenges.
+- That a reset clears the counts in a run's start. After one, random starts have to do what they would on a new cartridge.
+- That a bookmark brings back the counts, locks and timers, and that earlier versions' bookmarks still work. The tests keep each version's bookmark of a small set and of a large one with levels, and pin the layout of sets of 5,000 and 20,000 challenges.
 - That a `load` knows which challenges have counts, and that nothing is awarded on the frames after it while memory stands still.
-- That nothing is awarded, unlocked or timed because of the previous values that a `load` has to guess. Random conditions without counts are held against what really happened.
+- That nothing is awarded, unlocked or timed because of the previous values that a `load` has to guess. Random conditions without counts, and runs whose starts count them, are held against what really happened.
 - The speed, the console, the assembler and the game.
 
 Checked at run time, with a panic:

@@ -147,6 +147,11 @@ spec fn Cartridge.are_runs_followed(self) -> Bool {
   }
 }
 
+// How a load leaves the runs.
+spec fn Cartridge.has_dropped_runs(self) -> Bool {
+  @circuit.has_locked_counted_starts() and every timer in @timers { timer == Timer {} }
+}
+
 // How the runs stand once the circuit has advanced.
 spec fn Cartridge.is_ready_to_time(self) -> Bool {
   has_no_repeats(@ticking) and is_rising(@circuit.woken_runs) and every index in 0..@timers.size {

@@ -139,6 +139,17 @@ pub fn Cartridge.frame(edit self, memory: [u8]) -> List<Event> {
   // for each that changes.
   claim if (old self).are_runs_followed() { @has_timed_runs(old @timers, result) }
 
+  // A run that a load has dropped and locked gets no event and no time, up to and including the
+  // frame of its reset.
+  claim @circuit.keeps_run_locks_of(old @circuit)
+  claim if (old self).are_runs_followed() {
+    every index, before in old @timers {
+      if (old @circuit).is_run_locked(index) and before.phase == :idle {
+        @timers[index] == before and result.count(event => run_of(event) == index) == 0
+      }
+    }
+  }
+
   @circuit.advance(memory)
   var events = @give_awards()
   @time_runs(edit events)
@@ -153,6 +164,8 @@ pub fn Cartridge.restart(edit self, memory: [u8]) {
   claim if (old self).are_challenges_followed() {
     every index in 0..@statuses.size { @is_rearmed(index, is_locked: false) }
   }
+
+  claim @circuit.has_no_locked_runs()
 
   @circuit.restart(memory)
   @timers.fill(Timer {})
@@ -181,6 +194,8 @@ pub fn Cartridge.resume(edit self, memory: [u8], saved: [u8]) -> Resumption {
       }
     }
   }
+
+  claim if result == :history_lost { @has_dropped_runs() }
 
   restored = bookmark.restore(edit @circuit, memory, saved, @fingerprint)
     else @old_bookmarks.restore(edit @circuit, memory, saved)
@@ -212,6 +227,8 @@ pub fn Cartridge.load(edit self, memory: [u8]) {
   claim if (old self).are_challenges_ready() {
     @are_challenges_followed() and @are_rearmed(@has_counts)
   }
+
+  claim @has_dropped_runs()
 
   @circuit.restart(memory, is_load: true)
   @timers.fill(Timer {})

@@ -219,6 +219,7 @@ pub fn Circuit.advance(edit self, memory: [u8]) {
   require memory.size == @fields.memory_size
 
   claim @has_woken_all_changes(old self)
+  claim @keeps_run_locks_of(old self)
 
   // A run is only left asleep if nobody asked to follow it, and all its facts are as they were.
   claim is_rising(@woken_runs)
@@ -395,6 +396,7 @@ pub fn Circuit.restart(edit self, memory: [u8], is_load: Bool = false) {
   require memory.size == @fields.memory_size
 
   claim @has_jumped_from(old self)
+  claim if is_load { @has_locked_counted_starts() } else { @has_no_locked_runs() }
 
   @begin_jump(memory)
   spec start = self
@@ -416,8 +418,18 @@ pub fn Circuit.restart(edit self, memory: [u8], is_load: Bool = false) {
 
   prove @has_woken_all_changes(old self) and @keeps_waiters_of(old self)
   @end_jump(if is_load { 0 } else { @longest_doubt })
+  @locked_runs = Flags.new(@runs.size)
+  if is_load { @lock_counted_starts() }
+}
+
+fn Circuit.lock_counted_starts(edit self) {
+  claim @has_locked_counted_starts()
+  claim every wire: u32 { @logic.is_high(wire) == (old @logic).is_high(wire) }
+
   for id in 0..@runs.size {
-    @locked_runs.set(id, is_load and @runs[id].has_counted_start)
+    invariant every done in 0..id { @is_locked_by_load(done) }
+
+    @locked_runs.set(id, @runs[id].has_counted_start)
     @check_lock(u32(id))
   }
 }

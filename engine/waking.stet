@@ -41,6 +41,35 @@ pub spec fn Circuit.says_of_run(self, index: Int, next_split: Int) -> run.Facts?
   }
 }
 
+pub spec fn Circuit.is_run_locked(self, index: Int) -> Bool { @locked_runs.has(index) }
+
+spec fn Circuit.is_run_reset(self, index: Int) -> Bool {
+  @runs.get(index) is some(signals) and @is_signal_on(signals.is_reset)
+}
+
+pub spec fn Circuit.has_no_locked_runs(self) -> Bool {
+  every index in 0..@runs.size { not @is_run_locked(index) }
+}
+
+pub spec fn Circuit.has_locked_counted_starts(self) -> Bool {
+  every index in 0..@runs.size { @is_locked_by_load(index) }
+}
+
+// A run is locked just if its start has a count, though it may not be if its reset holds.
+spec fn Circuit.is_locked_by_load(self, index: Int) -> Bool {
+  signals = @runs.get(index) else return false
+  @is_run_locked(index) == signals.has_counted_start
+    or (signals.has_counted_start and @is_run_reset(index))
+}
+
+// No lock is new, and none has been lifted without its run's reset.
+pub spec fn Circuit.keeps_run_locks_of(self, before: Circuit) -> Bool {
+  every index: Size {
+    @is_run_locked(index) == before.is_run_locked(index)
+      or (before.is_run_locked(index) and @is_run_reset(index))
+  }
+}
+
 spec fn is_input(signals: WiredRun, signal: Signal) -> Bool {
   signal == signals.is_starting
     or signal == signals.is_paused
