@@ -3,7 +3,7 @@ import random { Rng }
 import ../condition { Condition, Encoding, Value, all_of, always, bits, byte, flag, word }
 import ../engine/circuit { Circuit, History }
 import ../engine/wiring
-import ../trophy { Cartridge, Challenge }
+import ../trophy { Cartridge, Challenge, Run, Split }
 import ./pair { Pair }
 
 const extremes: List<Int> = [
@@ -88,7 +88,14 @@ fn circuit_to_forge_for() -> Circuit {
     byte(0).decreased().negated().in_a_row(0xffff),
   ]
 
-  var wired = wiring.wire_up(2, goals.map(goal => Challenge { title: "Forged", goal }), [])
+  runs = [flag(0, 0), flag(0, 0).once()].map(start_if => Run {
+    title: "Forged",
+    start_if,
+    splits: [Split { title: "End", reached_if: flag(1, 0) }],
+    reset_if: flag(0, 0).negated(),
+  })
+
+  var wired = wiring.wire_up(2, goals.map(goal => Challenge { title: "Forged", goal }), runs)
   Circuit.new(edit wired, [255, 255]).0
 }
 
@@ -112,6 +119,7 @@ test "each number in a forged history is either refused or harmless" {
         History { newly_on: [id, id] },
         History { other_counts: [(id, 1 << 20), (id, value)] },
         History { frames_since_load: u32.of(value) },
+        History { locked_runs: [id, id] },
       ] {
         circuit.play_on_from(history, circuit.zero_counts())
       }

@@ -48,13 +48,21 @@ const saved_in_rows =
     + "040004000700000008000000000000000100000000000200000000000000000000000000000000000000000000"
     + "00000000000000000000000000000000000000"
 
-// Today's format adds the frames since a load.
+// The third version's format adds the frames since a load.
 const saved_with_doubts =
   "28a6dba4944021e582ed82aecb82b956ae5c823df6fcfae901c01410a1043e4927825f8f78e804004103c032a3"
     + "869b1825425f781aa572ae56ce6662020f62070162030162042b6205006206034d4620383a45253203080c0e23"
     + "0a6262041833620538204302040560e000000000000000001200000000000000faffffff010000000200000000"
     + "000000040004000700000008000000000000000100000000000200000000000000000000000000000000000000"
     + "00000000000000000000000000000000000000000000"
+
+// Today's adds the runs that are locked.
+const saved_with_locks =
+  "cb2f23b5c31f5e1482ed82aecb82b956ae5c823df6fcfae901c01410a1043e4927825f8f78e804004103c032a3"
+    + "879b1825425f781aa572aeddc956ce6662020f62070162030162042b6205006206034d4620383a45253203080c"
+    + "0e230a626204183362053820430204056040e000000000000000001200000000000000faffffff010000000200"
+    + "000000000000040004000700000008000000000000000100000000000200000000000000000000000000000000"
+    + "00000000000000000000000000000000000000000000000000"
 
 test "a bookmark in each format is resumed" {
   var model = Model.new(memory_on(0), challenges(), runs())
@@ -65,7 +73,8 @@ test "a bookmark in each format is resumed" {
   }
 
   model.resume(copy model)
-  bookmark = codec.from_hex(each(saved, saved_in_rows, saved_with_doubts)) else panic("it's hex")
+  bookmark = codec.from_hex(each(saved, saved_in_rows, saved_with_doubts, saved_with_locks))
+    else panic("it's hex")
   expect cartridge.resume(memory_on(9), bookmark) == :history_lost
   expect cartridge.resume(memory_on(8), bookmark) == :resumed
   for frame in 9..50 {

@@ -238,3 +238,16 @@ test "but not a count that it held during a reset" {
   expect cartridge.resume(memory("110"), unhex(during_a_reset[each(0..3)])) == :resumed
   expect cartridge.play("100 100") == "start on 2"
 }
+
+// The fourth version made this for `once`, just after a load of "000".
+const while_locked =
+  "e843edf25d60cb9482ed82aecb82b956ae5c823df6fcfa4000a1043e4927825f8f78e8000040c0920c879b1825"
+    + "425f781aa572aeddc956ce60406040604100000000000000000000000000000000000000000000000000000000"
+    + "000000000000000000000000000000000000000000000000000000000000000000000000000000000000000000"
+    + "0000000000"
+
+test "a bookmark that was kept while the run was locked still locks it" {
+  var cartridge = cartridge_for(once())
+  expect cartridge.resume(memory("000"), unhex(while_locked)) == :resumed
+  expect cartridge.play("100 010 100") == "start on 3"
+}
