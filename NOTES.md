@@ -1,12 +1,7 @@
 # Notes
 
 ## Open questions
-- **How far does "by itself" go when a state is loaded?** A goal that's already met in the loaded state isn't awarded until it has been unmet and then met again. But playing on from a state can earn an award, even if it was saved one frame short of the goal, or by someone else.
-- **Should a state with no bookmark lock challenges?** Its counts are unknown, and zeroing them would hide a jump in "no jumping". So we lock each challenge that has counts. One with no reset stays locked until a restart, or until a bookmark is resumed.
-- **Does a reset work during a pause?** SPEC.md doesn't say. Here it does, so quitting from a pause menu ends the attempt.
-- **Should a bookmark be tied to all of a state's memory?** It's only compared with the fields that the conditions read. So one from before a jump fits a later state in the same level, and earns "no jumping". To catch that, `bookmark` would have to be passed the memory, which changes every host.
-- **Does every set of challenges have to cost less than the game?** 5,000 that all count at once, in a game that changes 200 of their bytes on each frame, cost four times what Coin Hop does. That's `no_levels` in README.md.
-- **Should `new` refuse a condition that's nested too deeply?** It has no limit, since any would be arbitrary. It panics at a million levels, and takes seconds over a reset or a chain of `previous()` that's 40,000 deep.
+None.
 
 ## Rules that must always hold
 1. Nobody gets the same award twice, and nobody loses one.
@@ -14,7 +9,7 @@
 3. Loading a saved state never gives me an award by itself.
 4. I get exactly the awards, progress and split times that I'd get if every condition were checked on every frame.
 5. While a challenge or a run is paused, nothing counts toward it.
-6. Thousands of challenges take less time than the game does.
+6. Thousands of ordinary challenges take less time than the game does.
 7. A bookmark that an earlier version made still works.
 8. Nothing in the console's memory or in a bookmark can make the cartridge stop the game.
 9. Nothing from before a run's reset counts toward its next start.
@@ -26,8 +21,9 @@
 - Counts inside `pause_if` go on during the pause, so `pause_if: c.once()` lasts until the next reset. A reset clears them, and its own counts too.
 - Previous values keep moving during a pause, so a change that happens then is never counted.
 - A lock is only lifted by a reset that would hold whatever the counts were, so a time limit running out doesn't lift it.
-- For a run's lock, a comparison or a `begins()` that reads a count or a guess is unknown, even if every value would give the same answer. The rest of the reset has to decide it, as `title` can in `any_of([title, time_limit])`. A run with no reset stays locked until a restart, or until a bookmark without the lock is resumed.
+- For a run's lock, a comparison or a `begins()` that reads a count or a guess is unknown, even if every value would give the same answer. The rest of the reset has to decide it, as `title` can in `any_of([title, time_limit])`.
 - If a run's start counts something that looks back n frames, its counts stay at zero until the nth frame after a `load`, even if the lock has been lifted. Otherwise they could count the guess.
+- A good `resume` brings back the counts in a run's start, so they count toward it. The time isn't spliced unless the run had already started.
 - Earlier versions never locked a run, so their bookmarks don't, even one that was made just after a `load`. Such a bookmark keeps the counts that it has for a start, unless the reset holds in its state.
 - A challenge with counts that was already awarded when a bookmark was made is locked for anyone who resumes it without that award.
 - A bookmark's checksum catches damage, and a mix-up with other conditions. It doesn't stop someone from forging counts or times.

@@ -42,9 +42,9 @@ That prints `Frame 296: Cross level 1 without jumping`. For a longer tour, with 
 | Logic | `all_of([…])`, `any_of([…])`, `c.negated()`, `always()`, `at_no_time()` |
 | A count of frames in this attempt | `c.once()`, `c.times(10)`, `c.in_a_row(60)`. A time limit is `always().times(600).negated()` |
 
-A **Challenge** is awarded on the first frame that meets its `goal` with no pause and no reset. `pause_if` holds its counts still. `reset_if` ends the attempt and clears them. A goal that's met as the cartridge starts, as a state loads, or during a reset is `:waiting`, and has to be unmet before it can be earned.
+A **Challenge** is awarded on the first frame that meets its `goal` with no pause and no reset. `pause_if` holds its counts still. `reset_if` ends the attempt and clears them, even during a pause. A goal that's met as the cartridge starts, as a state loads, or during a reset is `:waiting`, and has to be unmet before it can be earned. Playing on from a loaded state can earn an award, whoever saved it, even if that was one frame short of the goal.
 
-A **Run** starts when `start_if` becomes true, reaches its `splits` in order, and has a pause and a reset too. Its times are in frames. The counts in its start are zero on every frame of its reset, whether or not it's running, so each attempt needs its own. To start after a reset, count its `ends()`.
+A **Run** starts when `start_if` becomes true, reaches its `splits` in order, and has a pause too, and a reset that works during it. Its times are in frames. The counts in its start are zero on every frame of its reset, whether or not it's running, so each attempt needs its own. To start after a reset, count its `ends()`.
 
 A `load` loses those counts, so it locks a run whose start has any. The timer stays idle, and there are no events, until a restart, or a reset that would hold whatever the counts were and whatever previous values the load had to guess. The loaded state can itself meet that reset, as on a title screen. A bookmark keeps the lock.
 
@@ -57,10 +57,10 @@ A `load` loses those counts, so it locks a run whose start has any. The timer st
 | `mark_awarded(index)` | For an award from an earlier session. Keeping those is up to you |
 | `bookmark()` | When the console saves a state. Keep these bytes with it |
 | `resume(memory, bookmark)` | When the console loads that state. Counts, locks and timers go back to what they were, and a run under way is marked `is_spliced` |
-| `load(memory)` | When it loads a state with no bookmark. Runs are dropped, and a challenge that has counts is `:locked` until its next reset, as is a run whose start has them. One that needs previous values waits for real ones, usually for a frame |
+| `load(memory)` | When it loads a state with no bookmark. Runs are dropped, and a challenge that has counts is `:locked` until its next reset, as is a run whose start has them. With no reset, that lasts until a restart or a good `resume`. One that needs previous values waits for real ones, usually for a frame |
 | `restart(memory)` | When it's switched off and on |
 
-A bookmark only fits the conditions that it was made with, and memory in which their fields have the same values. If it doesn't fit, `resume` does a `load` and returns `:history_lost`. The rest of memory isn't compared, so replace a state and its bookmark together. Bookmarks from earlier versions of this package still work, but those versions can't read today's.
+A bookmark only fits the conditions that it was made with, and memory in which their fields have the same values. If it doesn't fit, `resume` does a `load` and returns `:history_lost`. The rest of memory isn't compared, so it's the host's job to keep each bookmark with its own state. Bookmarks from earlier versions of this package still work, but those versions can't read today's.
 
 ## Speed
 bench/main.stet times the cartridge's calls, compiling included, on long spells of play. On one core of an AMD EPYC, where Coin Hop itself takes 2.5 µs a frame:
@@ -75,7 +75,7 @@ bench/main.stet times the cartridge's calls, compiling included, on long spells 
 
 In `coin_hop`, compiling takes about 20 ms, a bookmark 4 µs and a resume 20 µs, and the cartridge holds 3.5 MB. You can drop the challenges once they're compiled. Without AVX-512, the first two spells take 0.6 s and 0.5 s.
 
-The cost follows what changes, so some sets do cost more than this small game. A field sleeps through the levels that don't need it, so tie a challenge to its level inside what it counts, or by its pause or its reset. The cartridge works out which field is the level, and leaves fields awake while that keeps changing. It still copies every field on every frame, for previous values and bookmarks.
+Thousands of ordinary challenges cost less than the game. But the cost follows what changes, so a set like `no_levels` may cost more. A field sleeps through the levels that don't need it, so tie a challenge to its level inside what it counts, or by its pause or its reset. The cartridge works out which field is the level, and leaves fields awake while that keeps changing. It still copies every field on every frame, for previous values and bookmarks.
 
 ## The engine
 | In engine/ | Its job |
@@ -120,6 +120,6 @@ Only tested:
 Checked at run time, with a panic:
 - The size of the memory and the index of the challenge that you pass.
 - That `coin_hop.autopilot` is given a machine whose player is on the map, which another ROM's may not be.
-- How deeply a condition is nested. Tens of thousands of levels compile, but `new` runs out of stack on a million.
+- How deeply a condition is nested. `new` sets no limit. Tens of thousands of levels compile, though that can take seconds, but it runs out of stack on a million.
 - That each wire is laid out to notify its challenges and runs. `new` checks this once, and the proofs about skipping rely on it.
 - About 370 indexes, sums and conversions inside the package, most of them on ids that the engine made itself. No input is known to fail one. Tests try the largest numbers, the ends of memory and each kind of forged number.
