@@ -174,7 +174,8 @@ test "and whatever previous values the load had to guess" {
 }
 
 test "a reset that looks further back has to wait for longer" {
-  run = Run { ..once(), reset_if: byte(2).matches(byte(2).previous().previous()) }
+  (now, earlier) = (byte(2), byte(2).previous().previous())
+  run = Run { ..once(), reset_if: each(now.matches(earlier), earlier.matches(now)) }
   expect story_after_load(run, "002", "002 103 104") == ""
   expect story_after_load(run, "002", "002 002 103") == "start on 3"
 }
@@ -193,6 +194,8 @@ test "a start doesn't count what only the load's guess says has happened" {
   run = run_from(all_of([is_set(0), byte(2).changed().begins().once()]))
   expect story_after_load(run, "012", "003 004 105") == ""
   expect story_after_load(run, "012", "003 003 104") == "start on 3"
+  expect story_after_load(run, "012", "002 003 104") == "start on 3"
+  expect story_after_load(run_from(run.start_if.begins()), "012", "003 004 005 106") == ""
 }
 
 test "but it counts from the first frame if what it counts is real" {
