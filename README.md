@@ -44,7 +44,7 @@ That prints `Frame 296: Cross level 1 without jumping`. For a longer tour, with 
 
 A **Challenge** is awarded on the first frame that meets its `goal` with no pause and no reset. `pause_if` holds its counts still. `reset_if` ends the attempt and clears them, even during a pause. A goal that's met as the cartridge starts, as a state loads, or during a reset is `:waiting`, and has to be unmet before it can be earned. Playing on from a loaded state can earn an award, whoever saved it, even if that was one frame short of the goal.
 
-A **Run** starts when `start_if` becomes true, reaches its `splits` in order, and has a pause too, and a reset that works during it. Its times are in frames. The counts in its start are zero on every frame of its reset, whether or not it's running, so each attempt needs its own. To start after a reset, count its `ends()`.
+A **Run** starts when `start_if` becomes true, reaches its `splits` in order, and has a pause too, and a reset that works during it. Its times are in frames. The counts in its start are zero on every frame of its reset, whether or not it's running, so each attempt needs its own. It can't count what happens during that reset, but it can count the reset's `ends()`.
 
 A `load` loses those counts, so it locks a run whose start has any. The timer stays idle, and there are no events, until a restart, or a reset that would hold whatever the counts were and whatever previous values the load had to guess. The loaded state can itself meet that reset, as on a title screen. A bookmark keeps the lock.
 
@@ -57,7 +57,7 @@ A `load` loses those counts, so it locks a run whose start has any. The timer st
 | `mark_awarded(index)` | For an award from an earlier session. Keeping those is up to you |
 | `bookmark()` | When the console saves a state. Keep these bytes with it |
 | `resume(memory, bookmark)` | When the console loads that state. Counts, locks and timers go back to what they were, and a run under way is marked `is_spliced` |
-| `load(memory)` | When it loads a state with no bookmark. Runs are dropped, and a challenge that has counts is `:locked` until its next reset, as is a run whose start has them. With no reset, that lasts until a restart or a good `resume`. One that needs previous values waits for real ones, usually for a frame |
+| `load(memory)` | When it loads a state with no bookmark. Runs are dropped, and a challenge that has counts is `:locked` until its next reset, as is a run whose start has them. With no reset, that lasts until a restart, or until a bookmark without the lock is resumed. Whatever needs previous values waits for real ones, usually for a frame |
 | `restart(memory)` | When it's switched off and on |
 
 A bookmark only fits the conditions that it was made with, and memory in which their fields have the same values. If it doesn't fit, `resume` does a `load` and returns `:history_lost`. The rest of memory isn't compared, so it's the host's job to keep each bookmark with its own state. Bookmarks from earlier versions of this package still work, but those versions can't read today's.
@@ -122,4 +122,4 @@ Checked at run time, with a panic:
 - That `coin_hop.autopilot` is given a machine whose player is on the map, which another ROM's may not be.
 - How deeply a condition is nested. `new` sets no limit. Tens of thousands of levels compile, though that can take seconds, but it runs out of stack on a million.
 - That each wire is laid out to notify its challenges and runs. `new` checks this once, and the proofs about skipping rely on it.
-- About 370 indexes, sums and conversions inside the package, most of them on ids that the engine made itself. No input is known to fail one. Tests try the largest numbers, the ends of memory and each kind of forged number.
+- About 390 indexes, sums and conversions inside the package, most of them on ids that the engine made itself. No input is known to fail one. Tests try the largest numbers, the ends of memory and each kind of forged number.
