@@ -1,7 +1,8 @@
 # Notes
 
 ## Open questions
-None.
+- Should a kept or mended challenge get a removed one's award too? Only new ones do, as the ticket says. So if an awarded challenge is removed, and one that I haven't earned is later renamed or mended into a copy of it, I can earn that copy.
+- Should a bookmark be refused by its own conditions on another size of memory? It has always fitted them, so it still does. Any other set needs the same size.
 
 ## Rules that must always hold
 1. Nobody gets the same award twice, and nobody loses one.
@@ -14,6 +15,8 @@ None.
 8. Nothing in the console's memory or in a bookmark can make the cartridge stop the game.
 9. Nothing from before a run's reset counts toward its next start.
 10. Loading a state never gives me an unspliced time for a start that I didn't play.
+11. A kept challenge or run gives me the same awards, progress and times as if the set had never changed.
+12. Changing the set never gives me an award by itself, never loses one, and never lets me earn one twice.
 
 ## Other rules
 - Nothing is counted on the memory that's passed to `new`, `restart`, `load` or `resume`. Except with a bookmark, previous values start equal to the current ones, so nothing "changes" or "begins" there, and a run whose start already holds doesn't start.
@@ -26,7 +29,12 @@ None.
 - A good `resume` brings back the counts in a run's start, so they count toward it. The time isn't spliced unless the run had already started.
 - Earlier versions never locked a run, so their bookmarks don't, even one that was made just after a `load`. Such a bookmark keeps the counts that it has for a start, unless the reset holds in its state.
 - A challenge with counts that was already awarded when a bookmark was made is locked for anyone who resumes it without that award.
-- A bookmark's checksum catches damage, and a mix-up with other conditions. It doesn't stop someone from forging counts or times.
+- A bookmark's checksum catches damage. It doesn't stop someone from forging counts or times.
+- After a `revise`, or a `resume` from another set, a mended or new one uses the counts and previous values that it shares with a kept one. So it can show progress at once, and a reset that has really just happened can lift a challenge's lock. It waits as long as after a `load`, and takes nothing from one that was mended or removed.
+- Two challenges share a count if they count the same condition in the same way, up to any number, and have the same pause and reset. A run's counts are its own. Any two share the `previous()` of the same value, or the `begins()` of the same condition.
+- Where the old set had no use for a shared count or previous value just then, as when it belongs to another level, a mended or new one may get the load's zero or guess after all.
+- Removed challenges' awards are paired in the order of their removal, and each is handed to one challenge. They last through loads and restarts, but aren't in a bookmark.
+- A cartridge with no challenges and no runs gets `:resumed` from any bookmark that fits.
 - Progress is 0 during a reset and while a challenge is locked, and is full once it's awarded.
 - A run reaches at most one split on a frame, and none on the frame that starts it. Its start is ignored while it's running.
 - A reset clears the counts in a run's start, and not its previous values. So `begins()` and `changed()` still compare each frame with the one before.
