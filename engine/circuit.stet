@@ -14,6 +14,7 @@ import ./program { Scope, Signal, off }
 import ./pulses { Check, Pulse }
 import ./queue { Queue }
 import ./scenes
+import ./waits { Waits }
 import ./wiring { Rule, Wired, WiredRun }
 
 part waking
@@ -40,9 +41,8 @@ pub type Circuit {
   resets: List<Evidence>,  // For each run.
   locked_runs: Flags,      // A load lost the counts in their starts, so they can't start.
 
-  // The frames since a load had to guess the previous values, or `longest_doubt` if that's fewer.
-  known_frames: u32,
-  longest_doubt: u32,
+  doubts: Waits,  // The waits that a load starts, since it has to guess the previous values.
+  waits: Waits = Waits {},
 
   // Those whose facts may have changed in the last frame or jump. After a frame, they're in order.
   pub readonly woken_challenges: List<u32> = [],
@@ -55,15 +55,14 @@ data Goal {
   signal: Signal,
   pulse: u32? = none,
   rule: u32,
-  doubt: u32,
   is_retired: Bool = false,
   is_waiting: [Bool; 2] = [false; 2],
 }
 
-// What moves one of the counters' groups. The counts in a run's start are also kept at zero while
+// What moves one of the counters' groups. The counts in a `run`'s start are also kept at zero while
 // `cleared_by` is on, and while they're in doubt after a load. That isn't in the program, since
 // bookmarks depend on its nodes.
-data Group { scope: Scope, cleared_by: Signal = off, doubt: u32 = 0 }
+data Group { scope: Scope, cleared_by: Signal = off, run: u32? = none }
 
 // Where a challenge's progress is read from.
 data Gauge { reading: Reading, total: Int }
@@ -93,12 +92,8 @@ pub fn Circuit.new(edit wired: Wired, memory: [u8]) -> (Circuit, List<Home>) {
   var found = pulses.take_from(edit wired)
   levels = scenes.find(wired, found.pulses)
   var parts = Layout.new(wired.program, wired.roots())
-  var goals = wired.challenges.map(each => Goal {
-    signal: parts.wire_of(each.goal),
-    rule: each.rule,
-    doubt: each.doubt,
-  })
-
+  var goals =
+    wired.challenges.map(each => Goal { signal: parts.wire_of(each.goal), rule: each.rule })
   gauges = wired.challenges.map(each => gauge_for(each.meter, parts))
   for id, edit pulse in found.pulses {
     (pulse.rest, pulse.begun) = (parts.wire_of(pulse.rest), parts.wire_of(pulse.begun))
@@ -116,7 +111,11 @@ pub fn Circuit.new(edit wired: Wired, memory: [u8]) -> (Circuit, List<Home>) {
   groups = groups_for(parts.scopes, runs)
   parts.netlist.taps = taps_for(parts, goals, groups, rules, runs)
 
-  longest_doubt = (goals.map(goal => goal.doubt) + runs.map(each => each.doubt)).max() else 0
+  doubts = Waits {
+    challenges: wired.challenges.map(each => each.doubt),
+    runs: runs.map(each => each.doubt),
+  }
+
   var gates = Logic.new(take parts.netlist)
   var circuit = Circuit {
     fields: Fields.new(memory.size, parts.sources, take parts.questions, levels, edit gates),
@@ -134,8 +133,7 @@ pub fn Circuit.new(edit wired: Wired, memory: [u8]) -> (Circuit, List<Home>) {
     locked_runs: Flags.new(runs.size),
     runs,
     resets,
-    known_frames: longest_doubt,
-    longest_doubt,
+    doubts,
   }
 
   circuit.logic.settle()
@@ -156,10 +154,11 @@ fn gauge_for(meter: Meter?, parts: Layout) -> Gauge {
 }
 
 fn groups_for(scopes: [Scope], runs: [WiredRun]) -> List<Group> {
-  starts = Map.of(runs, each => {
+  var starts = Map<Scope, Group>()
+  for id, each in runs {
     scope = wiring.scope_of_start(each.was_running)
-    (scope, Group { scope, cleared_by: each.is_reset, doubt: each.counting_doubt })
-  })
+    starts[scope] = Group { scope, cleared_by: each.is_reset, run: u32(id) }
+  }
 
   scopes.map(scope => starts.get(scope) else Group { scope })
 }
@@ -252,7 +251,7 @@ pub fn Circuit.advance(edit self, memory: [u8]) {
     }
   }
 
-  if @known_frames < @longest_doubt { @set_known_frames(@known_frames + 1) }
+  if not @waits.is_empty() { @set_waits(@waits.after(1)) }
   put_in_order(edit @woken_challenges)
   put_in_order(edit @woken_runs)
   for position in 0..@woken_runs.size { @check_lock(@woken_runs[position]) }
@@ -262,35 +261,44 @@ pub fn Circuit.advance(edit self, memory: [u8]) {
 // until then the run is woken on each of its frames.
 inline fn Circuit.check_lock(edit self, id: u32) {
   if not @locked_runs.get(id) or not @logic.is_on(@runs[id].is_reset) { return }
-  if @resets[id].is_sure_to_hold(@logic, @known_frames) {
+  if @resets[id].is_sure_to_hold(@logic, @known_frames(id)) {
     @locked_runs.set(id, false)
   } else {
     @logic.add_notice(notice_for(:run, id))
   }
 }
 
+// The frames since a run's previous values were guessed, or its whole doubt if that's fewer.
+inline fn Circuit.known_frames(self, run_id: u32) -> u32 {
+  @runs[run_id].doubt - @waits.of_run(run_id)
+}
+
 // Wakes those that this brings into doubt, or out of it.
-fn Circuit.set_known_frames(edit self, frames: u32) {
+fn Circuit.set_waits(edit self, take remaining: Waits) {
   claim @keeps_waiters_of(old self) and @has_woken_doubts_since(old self)
-  claim every id, each in @runs {
+  claim every id in 0..@runs.size {
     is_among(@woken_runs, id)
       or (not is_among(old @woken_runs, id)
-        and (@known_frames < each.doubt) == (old @known_frames < each.doubt))
+        and (@waits.of_run(id) > 0) == ((old @waits).of_run(id) > 0))
   }
 
-  before = replace(edit @known_frames, frames)
-  if before == frames { return }
-  for id, goal in @goals {
-    if (before < goal.doubt) != (frames < goal.doubt) { @woken_challenges.push(u32(id)) }
+  before = replace(edit @waits, remaining)
+  if before.is_empty() and @waits.is_empty() { return }
+  for id in 0..@goals.size {
+    if (before.of_challenge(id) > 0) != (@waits.of_challenge(id) > 0) {
+      @woken_challenges.push(u32(id))
+    }
   }
 
-  for id, each in @runs {
-    if (before < each.doubt) != (frames < each.doubt) { @woken_runs.push(u32(id)) }
+  for id in 0..@runs.size {
+    if (before.of_run(id) > 0) != (@waits.of_run(id) > 0) { @woken_runs.push(u32(id)) }
   }
 
-  // These begin to count on the next frame.
+  // These may begin to count on the next frame.
   for id, group in @groups {
-    if group.doubt == Int(frames) + 1 { @logic.add_notice(notice_for(:scope, id)) }
+    if group.run is some(run_id) and @waits.of_run(run_id) > 0 {
+      @logic.add_notice(notice_for(:scope, id))
+    }
   }
 }
 
@@ -315,8 +323,9 @@ pub data History {
   echoes_on: List<u32> = [],
   newly_on: List<u32> = [],  // The signals that were off on the frame before.
   other_counts: List<(u32, Int)> = [],
-  frames_since_load: u32? = none,  // While its guess still matters.
+  frames_since_load: u32? = none,  // Earlier versions wrote this in place of the waits.
   locked_runs: List<u32> = [],
+  waits: Waits = Waits {},
 }
 
 pub fn Circuit.history(self) -> History {
@@ -331,8 +340,8 @@ pub fn Circuit.history(self) -> History {
     echoes_on,
     newly_on: @logic.newly_on(),
     other_counts: @counters.large_counts(),
-    frames_since_load: if @known_frames < @longest_doubt { @known_frames } else { none },
     locked_runs: @locked_runs.differences(Flags.new(@runs.size)),
+    waits: @waits,
   }
 }
 
@@ -343,6 +352,7 @@ pub fn Circuit.could_have(self, history: History) -> Bool {
     and history.newly_on.all(signal => Signal(signal).node() < @logic.wire_count())
     and history.other_counts.all(((id, value)) => @counters.could_have(id, value))
     and history.locked_runs.all(id => @runs.get(id)?.has_counted_start == true)
+    and history.waits.is_within(@doubts)
 }
 
 pub fn Circuit.zero_counts(self) -> List<u8> { List.filled(@counters.saved_size(), u8(0)) }
@@ -354,6 +364,12 @@ pub fn Circuit.restore(edit self, memory: [u8], history: History, counts: [u8]) 
   proved require counters.has_no_full_lane(counts)
 
   claim @has_jumped_from(old self)
+
+  remaining = if history.frames_since_load is some(frames) {
+    @doubts.after(frames)
+  } else {
+    history.waits
+  }
 
   @locked_runs = Flags.new(@runs.size)
   for id in history.locked_runs { @locked_runs.set(id, true) }
@@ -373,7 +389,7 @@ pub fn Circuit.restore(edit self, memory: [u8], history: History, counts: [u8]) 
 
   @settle(is_played: false)
   prove @has_woken_all_changes(old self) and @keeps_waiters_of(old self)
-  @end_jump(history.frames_since_load else @longest_doubt)
+  @end_jump(remaining)
   prove @has_jumped_from(old self)
 
   spec settled = @logic
@@ -417,7 +433,7 @@ pub fn Circuit.restart(edit self, memory: [u8], is_load: Bool = false) {
   }
 
   prove @has_woken_all_changes(old self) and @keeps_waiters_of(old self)
-  @end_jump(if is_load { 0 } else { @longest_doubt })
+  @end_jump(if is_load { @doubts.after(0) } else { Waits {} })
   @locked_runs = Flags.new(@runs.size)
   if is_load { @lock_counted_starts() }
 }
@@ -444,7 +460,7 @@ pub fn Circuit.facts(self, challenge_index: Size) -> challenge.Facts {
     is_paused: @logic.is_on(rule.scope.is_paused),
     is_reset: @logic.is_on(rule.is_reset),
     is_surely_reset: @logic.is_on(rule.is_surely_reset),
-    is_in_doubt: @known_frames < goal.doubt,
+    is_in_doubt: @waits.of_challenge(challenge_index) > 0,
   }
 }
 
@@ -487,7 +503,7 @@ pub fn Circuit.run_facts(self, run_index: Size, next_split: Size) -> run.Facts {
   signals = @runs[run_index]
   run.Facts {
     is_starting: @logic.is_on(signals.is_starting)
-      and @known_frames >= signals.doubt
+      and @waits.of_run(run_index) == 0
       and not @locked_runs.get(run_index),
     is_paused: @logic.is_on(signals.is_paused),
     is_reset: @logic.is_on(signals.is_reset),
@@ -511,7 +527,7 @@ fn Circuit.begin_jump(edit self, memory: [u8]) {
   @numbers.settle(edit @logic)
 }
 
-fn Circuit.end_jump(edit self, known_frames: u32) {
+fn Circuit.end_jump(edit self, take remaining: Waits) {
   claim @keeps_waiters_of(old self) and @has_woken_doubts_since(old self)
   claim every rule in 0..@rules.size { @has_no_waiters(:pause_or_reset, rule) }
   claim every wire: u32 { @logic.is_high(wire) == (old @logic).is_high(wire) }
@@ -530,7 +546,7 @@ fn Circuit.end_jump(edit self, known_frames: u32) {
     @wake_waiters(:pause_or_reset, u32(id))
   }
 
-  @set_known_frames(known_frames)
+  @set_waits(remaining)
   @woken_challenges.append(@met_by_pulse.take())
   put_in_order(edit @woken_challenges)
   @woken_runs.clear()
@@ -598,10 +614,11 @@ inline fn Circuit.pass_notices_on(edit self, is_played: Bool) {
 }
 
 inline fn Circuit.follow_scope(edit self, id: u32) {
-  Group { scope, cleared_by, doubt } = @groups[id]
+  Group { scope, cleared_by, run: owner } = @groups[id]
 
   // `known_frames` doesn't include this frame yet.
-  is_at_zero = @logic.is_on(cleared_by) or Int(@known_frames) + 1 < doubt
+  is_at_zero = @logic.is_on(cleared_by)
+    or (owner is some(run_id) and Int(@known_frames(run_id)) + 1 < @runs[run_id].counting_doubt)
   @counters.set_scope(
     id,
     is_at_zero or @logic.is_on(scope.is_paused),

@@ -14,7 +14,7 @@ pub spec fn Circuit.says_of_challenge(self, index: Int) -> challenge.Facts? {
     is_paused: @is_signal_on(rule.scope.is_paused),
     is_reset: @is_signal_on(rule.is_reset),
     is_surely_reset: @is_signal_on(rule.is_surely_reset),
-    is_in_doubt: @known_frames < goal.doubt,
+    is_in_doubt: @waits.of_challenge(index) > 0,
   }
 }
 
@@ -33,7 +33,7 @@ pub spec fn Circuit.says_of_run(self, index: Int, next_split: Int) -> run.Facts?
   signals = try @runs.get(index)
   run.Facts {
     is_starting: @is_signal_on(signals.is_starting)
-      and @known_frames >= signals.doubt
+      and @waits.of_run(index) == 0
       and not @locked_runs.has(index),
     is_paused: @is_signal_on(signals.is_paused),
     is_reset: @is_signal_on(signals.is_reset),
@@ -206,9 +206,9 @@ spec fn Circuit.has_woken_challenges_since(self, before: Circuit) -> Bool {
 }
 
 spec fn Circuit.has_woken_doubts_since(self, before: Circuit) -> Bool {
-  every id, goal in @goals {
+  every id in 0..@goals.size {
     is_among(@woken_challenges, id)
-      or (@known_frames < goal.doubt) == (before.known_frames < goal.doubt)
+      or (@waits.of_challenge(id) > 0) == (before.waits.of_challenge(id) > 0)
   }
 }
 

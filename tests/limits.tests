@@ -2,6 +2,7 @@
 import random { Rng }
 import ../condition { Condition, Encoding, Value, all_of, always, bits, byte, flag, word }
 import ../engine/circuit { Circuit, History }
+import ../engine/waits { Waits }
 import ../engine/wiring
 import ../trophy { Cartridge, Challenge, Run, Split }
 import ./pair { Pair }
@@ -120,6 +121,8 @@ test "each number in a forged history is either refused or harmless" {
         History { other_counts: [(id, 1 << 20), (id, value)] },
         History { frames_since_load: u32.of(value) },
         History { locked_runs: [id, id] },
+        History { waits: Waits { challenges: [id, u32.wrap(value)] } },
+        History { waits: Waits { runs: [id, u32.wrap(value)] }, locked_runs: [1] },
       ] {
         circuit.play_on_from(history, circuit.zero_counts())
       }

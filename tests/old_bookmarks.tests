@@ -93,3 +93,16 @@ test "a damaged bookmark from the first version isn't used" {
     expect cartridge.resume(memory_on(8), damaged) == :history_lost
   }
 }
+
+// The fourth version made this one frame after a load.
+const while_waiting =
+  "5db7e38f438b9b3d82ed82aecb82b956ae5c823df6fcfa41000160879b1825425f781aa572aeddc956ce604063"
+    + "6201006202006203004060400100000000"
+
+test "an earlier version's bookmark keeps the rest of a load's wait" {
+  goal = byte(0).previous().previous().previous().equals(1)
+  var cartridge = Cartridge.new([0], [Challenge { title: "Late", goal }])
+  expect cartridge.resume([0], codec.from_hex(while_waiting) else panic("it's hex")) == :resumed
+  expect cartridge.frame([0]) == [] and cartridge.statuses == [:waiting]
+  expect cartridge.frame([0]) == [] and cartridge.statuses == [:armed]
+}
