@@ -1,7 +1,8 @@
 // What a cartridge adds to a saved state, as bytes that the host keeps beside the console's own.
 //
-// It has a checksum, the locks, the timers, the circuit's history, each field's value and then the
-// counts. It has no awards, so loading one can neither give an award nor take one away.
+// After its set's label, it has a checksum, the locks, the timers, the circuit's history, each
+// field's value and then the counts. It has no awards, so loading one can neither give an award nor
+// take one away.
 import bytes { Bytes }
 import crc
 import ./engine/circuit { Circuit, History }
@@ -21,7 +22,7 @@ Head is Bytes
 
 const checksum_size = 8
 
-// Identifies a set of compiled conditions and their layout. A bookmark means nothing to any other.
+// Identifies a set of compiled conditions and their layout.
 pub fn fingerprint(listed: Listing, homes: [Home]) -> u64 {
   var hash = crc.crc64(0, listed.bytes)
   for home in homes {
@@ -36,13 +37,13 @@ pub fn fingerprint(listed: Listing, homes: [Home]) -> u64 {
   hash
 }
 
-// The checksum is seeded with the fingerprint, so it catches both damage and a mix-up. It doesn't
-// stop a forger.
-pub fn seal(edit saved: [u8], fingerprint: u64) {
-  saved.store_le64(0, crc.crc64(fingerprint, saved[checksum_size..]))
+// The seed stands for the set, so the checksum catches both damage and a mix-up. It doesn't stop a
+// forger.
+pub fn seal(edit saved: [u8], seed: u64) {
+  saved.store_le64(0, crc.crc64(seed, saved[checksum_size..]))
 }
 
-pub fn write(circuit: Circuit, is_locked: Flags, timers: [Timer], fingerprint: u64) -> List<u8> {
+pub fn write(circuit: Circuit, is_locked: Flags, timers: [Timer], seed: u64) -> List<u8> {
   head = bytes.encode(Head { contents: Contents { is_locked, timers }, history: circuit.history() })
   fields_at = checksum_size + head.size
   counts_at = fields_at + circuit.fields.saved_size()
@@ -50,13 +51,13 @@ pub fn write(circuit: Circuit, is_locked: Flags, timers: [Timer], fingerprint: u
   saved[checksum_size..fields_at].copy_from(head)
   circuit.fields.save(edit saved[fields_at..counts_at])
   circuit.counters.save(edit saved[counts_at..])
-  seal(edit saved, fingerprint)
+  seal(edit saved, seed)
   saved
 }
 
 // Takes the circuit back to a bookmark, and returns the rest of it. Returns none and changes
 // nothing if it's damaged, or is from other conditions or other values of their fields.
-pub fn restore(edit circuit: Circuit, memory: [u8], saved: [u8], fingerprint: u64) -> Contents? {
+pub fn restore(edit circuit: Circuit, memory: [u8], saved: [u8], seed: u64) -> Contents? {
   require memory.size == circuit.fields.memory_size
 
   claim if result is none {
@@ -65,13 +66,13 @@ pub fn restore(edit circuit: Circuit, memory: [u8], saved: [u8], fingerprint: u6
     circuit.has_jumped_from(old circuit)
   }
 
-  (head, counts) = try unpack(circuit, memory, saved, fingerprint)
+  (head, counts) = try unpack(circuit, memory, saved, seed)
   circuit.restore(memory, head.history, counts)
   take head.contents
 }
 
 // Returns the head and the counts, if the bookmark fits.
-fn unpack(circuit: Circuit, memory: [u8], saved: [u8], fingerprint: u64) -> (Head, [u8])? {
+fn unpack(circuit: Circuit, memory: [u8], saved: [u8], seed: u64) -> (Head, [u8])? {
   from saved
   require memory.size == circuit.fields.memory_size
 
@@ -79,7 +80,7 @@ fn unpack(circuit: Circuit, memory: [u8], saved: [u8], fingerprint: u64) -> (Hea
   claim if result is some((_, counts)) { counters.has_no_full_lane(counts) }
 
   checksum = try saved.le64(0)
-  if checksum != crc.crc64(fingerprint, saved[checksum_size..]) { return none }
+  if checksum != crc.crc64(seed, saved[checksum_size..]) { return none }
   var at = checksum_size
   head = try bytes.try_decode_at<Head>(saved, edit at)
   fields = try saved.slice(at, at + circuit.fields.saved_size())

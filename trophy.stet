@@ -10,6 +10,7 @@ import ./engine/listing { Listing }
 import ./engine/wiring { Refusal }
 import ./flags { Flags }
 import ./old_bookmark
+import ./roster { Label, Roster }
 import ./run
 
 part awarding, timing
@@ -58,7 +59,8 @@ pub unique type Cartridge {
   split_counts: List<Size>,  // For each run.
   ticking: List<u32> = [],   // The runs that are running, and aren't paused.
   circuit: Circuit,
-  fingerprint: u64,
+  label: Label,
+  fingerprint: u64,  // Earlier versions' bookmarks have no label, and are sealed with this.
   old_bookmarks: old_bookmark.Reader,
 
   // The challenges that a bookmark locks: those that are locked, and those that were won with
@@ -93,6 +95,7 @@ pub fn Cartridge.new(memory: [u8], challenges: [Challenge], runs: [Run] = []) ->
 
   listed = Listing.new(wired)  // This comes first, since the circuit adds nodes of its own.
   (circuit, homes) = Circuit.new(edit wired, memory)
+  fingerprint = bookmark.fingerprint(listed, homes)
   var cartridge = Cartridge {
     memory_size: memory.size,
     statuses: List.filled(challenges.size, Status.waiting),
@@ -100,7 +103,8 @@ pub fn Cartridge.new(memory: [u8], challenges: [Challenge], runs: [Run] = []) ->
     has_counts: Flags.from_list(wired.challenges.map(each => each.has_counts)),
     split_counts: runs.map(each => each.splits.size),
     circuit,
-    fingerprint: bookmark.fingerprint(listed, homes),
+    label: Label.new(Roster.new(challenges, runs, wired, homes, fingerprint)),
+    fingerprint,
     old_bookmarks: old_bookmark.Reader.new(listed, wired.program, homes),
     is_spent: Flags.new(challenges.size),
   }
@@ -175,7 +179,7 @@ pub fn Cartridge.restart(edit self, memory: [u8]) {
 // Call this when the console saves a state after a frame, and keep the bytes with it. They hold the
 // counts, the previous values, the locks and the timers.
 pub fn Cartridge.bookmark(self) -> List<u8> {
-  bookmark.write(@circuit, @is_spent, @timers, @fingerprint)
+  concat([@label.bytes, bookmark.write(@circuit, @is_spent, @timers, @label.checksum)])
 }
 
 // Call this when the console has loaded a state, with the bookmark that was saved beside it. If
@@ -197,8 +201,13 @@ pub fn Cartridge.resume(edit self, memory: [u8], saved: [u8]) -> Resumption {
 
   claim if result == :history_lost { @has_dropped_runs() }
 
-  restored = bookmark.restore(edit @circuit, memory, saved, @fingerprint)
-    else @old_bookmarks.restore(edit @circuit, memory, saved)
+  restored = if saved.strip_prefix(@label.bytes) is some(rest) {
+    bookmark.restore(edit @circuit, memory, rest, @label.checksum)
+  } else {
+    bookmark.restore(edit @circuit, memory, saved, @fingerprint)
+      else @old_bookmarks.restore(edit @circuit, memory, saved)
+  }
+
   if take restored is some(mark) and @fits(mark) {
     @timers = take mark.timers
     for edit timer in @timers {

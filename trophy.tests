@@ -1,4 +1,5 @@
 import bytes
+import crc
 import random
 import xxh
 import ./bench/hop_fans
@@ -20,14 +21,20 @@ fn Cartridge.expect_no_harm_from(edit self, forged: [u8], edit dice: Dice) {
   _ = @bookmark()
 }
 
+fn Cartridge.reseal(self, edit forged: [u8]) {
+  size = @label.bytes.size
+  bookmark.seal(edit forged[size..], crc.crc64(0, forged[..size]))
+}
+
 test "a forged bookmark can't award anything as it loads, or cause a panic" (seed: u32) {
   var dice = Dice.new(seed)
   (challenges, runs) = (dice.challenges(4), dice.runs(1))
   for _ in 0..10 {
     var cartridge = Cartridge.new([0; memory_size], challenges, runs)
     var forged = cartridge.bookmark()
-    for _ in 0..=dice.below(3) { forged[dice.below(forged.size)] = u8(dice.below(256)) }
-    bookmark.seal(edit forged, cartridge.fingerprint)
+    edit part = forged[cartridge.label.bytes.size..]
+    for _ in 0..=dice.below(3) { part[dice.below(part.size)] = u8(dice.below(256)) }
+    cartridge.reseal(edit forged)
     cartridge.expect_no_harm_from(forged, edit dice)
   }
 }
@@ -76,7 +83,7 @@ test "a forged bookmark can't lock a challenge that doesn't exist" {
   for at in 0..genuine.size {
     var forged = copy genuine
     forged[at] |= 0x20
-    bookmark.seal(edit forged, cartridge.fingerprint)
+    cartridge.reseal(edit forged)
     _ = cartridge.resume([0; memory_size], forged)
     expect not cartridge.statuses.has(:awarded)
   }
@@ -92,5 +99,7 @@ test "the benchmark's sets keep the fingerprints that their bookmarks are sealed
   hops = List.filled_by(20_000, _ => hop_fans.challenge(edit rng))
   runs = List.filled_by(50, _ => hop_fans.run(edit rng))
   expect Cartridge.new(game.memory, in_levels).fingerprint.hex(16) == "14f396b77eb0cda4"
-  expect Cartridge.new(Machine.new().memory, hops, runs).fingerprint.hex(16) == "81dfbdf598928b71"
+  hopper = Cartridge.new(Machine.new().memory, hops, runs)
+  expect hopper.fingerprint.hex(16) == "81dfbdf598928b71"
+  expect hopper.bookmark().size < 1_000_000
 }

@@ -16,6 +16,9 @@ pub type Compiler {
   pub program: Program = Program {},
   shared: IdTable,
   parts: List<Signal> = [],  // A stack of the parts of the conjunctions that are being compiled.
+
+  // The node for each count, `previous` and `begins` that it has met, until the owner takes them.
+  pub remembered: List<u32> = [],
 }
 
 pub fn Compiler.new(memory_size: Size, expected_nodes: Size = 0) -> Compiler {
@@ -93,6 +96,7 @@ fn Compiler.reaches(
   holds = @condition(inner, scope)
   if frames == 0 { return on }
   counted = @share(:count(kind, holds, scope))
+  @remembered.push(counted.node())
   @share(:minimum(counted, frames))
 }
 
@@ -127,6 +131,7 @@ fn Compiler.previous(edit self, now: Signal, magnitude: Int) -> Signal {
   delayed = @share(:delayed(now, magnitude))
   is_new = delayed.node() == @program.nodes.size - 1
   if is_new { @latch(delayed, now) }
+  @remembered.push(delayed.node())
   delayed
 }
 

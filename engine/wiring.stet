@@ -62,6 +62,8 @@ pub data Wired {
   challenges: List<WiredChallenge>,
   rules: List<Rule>,
   runs: List<WiredRun>,
+  // The counts and delayed nodes of each challenge, and then each run.
+  remembered: List<List<u32>>,
 }
 
 // Every signal that a cartridge reads.
@@ -104,6 +106,7 @@ pub fn wire_up(memory_size: Size, challenges: [Challenge], runs: [Run]) -> Wired
     challenges: wired,
     rules: take wires.rules,
     runs: wired_runs,
+    remembered: take wires.remembered,
   }
 }
 
@@ -114,10 +117,11 @@ type Wiring {
   rules: List<Rule> = [],
   rule_ids: IdTable = IdTable.new(0),
   rule_sources: List<RuleSource> = [],
+  remembered: List<List<u32>> = [],
 }
 
 // The first challenge that had a rule, and whether the rule has counts of its own.
-data RuleSource { challenge: Size, has_counts: Bool, doubt: RuleDoubt }
+data RuleSource { challenge: Size, has_counts: Bool, doubt: RuleDoubt, remembered: List<u32> = [] }
 
 // Call this for each challenge in turn.
 fn Wiring.challenge(edit self, challenges: [Challenge], index: Size) -> WiredChallenge {
@@ -128,10 +132,10 @@ fn Wiring.challenge(edit self, challenges: [Challenge], index: Size) -> WiredCha
   // A rule only needs to remember the last frame's reset once it has a count to clear.
   needs_feedback = has_counts or (source.measure is some(measure) and measure.has_counts())
   if rule == @rules.size {
-    compiled = @compile_rule(source, needs_feedback)
+    compiled = @compile_rule(rule, source, needs_feedback)
     @rules.push(compiled)
   } else if needs_feedback and @rules[rule].scope.is_fresh == off {
-    @rules[rule] = @compile_rule(source, true)
+    @rules[rule] = @compile_rule(rule, source, true)
   }
 
   scope = @rules[rule].scope
@@ -143,6 +147,7 @@ fn Wiring.challenge(edit self, challenges: [Challenge], index: Size) -> WiredCha
     @compiler.meter(source.goal, goal)
   }
 
+  @remembered.push(@compiler.remembered.take() + @rule_sources[rule].remembered)
   WiredChallenge {
     goal,
     rule,
@@ -176,13 +181,16 @@ fn Wiring.rule_id(edit self, challenges: [Challenge], index: Size) -> u32 {
   id
 }
 
-fn Wiring.compile_rule(edit self, source: Challenge, needs_feedback: Bool) -> Rule {
+fn Wiring.compile_rule(edit self, id: u32, source: Challenge, needs_feedback: Bool) -> Rule {
   var scope = Scope {}
   if needs_feedback { scope.is_fresh = @compiler.feedback() }
   scope.is_paused = @compiler.condition(source.pause_if, scope)
   is_reset = @compiler.condition(source.reset_if, scope)
   if needs_feedback { @compiler.latch(scope.is_fresh, is_reset) }
-  Rule { scope, is_reset, is_surely_reset: @compiler.condition(surely(source.reset_if, true)) }
+  @rule_sources[id].remembered = @compiler.remembered.take()
+  is_surely_reset = @compiler.condition(surely(source.reset_if, true))
+  @compiler.remembered.clear()  // The reset has all of those.
+  Rule { scope, is_reset, is_surely_reset }
 }
 
 fn Wiring.run(edit self, source: Run) -> WiredRun {
@@ -195,6 +203,7 @@ fn Wiring.run(edit self, source: Run) -> WiredRun {
   scope = Scope { is_paused: is_playing.negated(), is_fresh: was_idle }
   is_reset = @compiler.condition(source.reset_if, scope)
   splits = source.splits.map(split => @compiler.condition(split.reached_if, scope))
+  @remembered.push(@compiler.remembered.take())
   WiredRun {
     is_starting,
     is_paused,
