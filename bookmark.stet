@@ -7,14 +7,23 @@ import bytes { Bytes }
 import crc
 import ./engine/circuit { Circuit, History }
 import ./engine/counters
+import ./engine/fields { read_from }
 import ./engine/id_table { mix }
 import ./engine/layout { Home }
 import ./engine/listing { Listing }
+import ./engine/slot { Slot }
 import ./flags { Flags }
+import ./roster { Roster }
 import ./run { Timer }
 
 // The part that isn't the circuit's.
 pub data Contents { is_locked: Flags, timers: List<Timer> }
+
+pub fn Contents.splice_runs(edit self) {
+  for edit timer in @timers {
+    timer.is_spliced = timer.is_spliced or timer.phase == :running
+  }
+}
 
 data Head { contents: Contents, history: History }
 
@@ -79,14 +88,58 @@ fn unpack(circuit: Circuit, memory: [u8], saved: [u8], seed: u64) -> (Head, [u8]
   claim never panics
   claim if result is some((_, counts)) { counters.has_no_full_lane(counts) }
 
+  (head, field_values, counts) = try unseal(saved, seed, circuit.fields.saved_size())
+  fits = circuit.fields.were_saved_with(memory, field_values)
+    and circuit.could_have(head.history)
+    and circuit.counters.could_have_saved(counts)
+  if fits { (head, counts) } else { none }
+}
+
+// Returns the head, the fields' values and the counts, unless the bookmark is damaged.
+fn unseal(saved: [u8], seed: u64, fields_size: Size) -> (Head, [u8], [u8])? {
   checksum = try saved.le64(0)
   if checksum != crc.crc64(seed, saved[checksum_size..]) { return none }
   var at = checksum_size
   head = try bytes.try_decode_at<Head>(saved, edit at)
-  fields = try saved.slice(at, at + circuit.fields.saved_size())
-  counts = saved[at + fields.size..]
-  fits = circuit.fields.were_saved_with(memory, fields)
-    and circuit.could_have(head.history)
-    and circuit.counters.could_have_saved(counts)
-  if fits { (head, counts) } else { none }
+  field_values = try saved.slice(at, at + fields_size)
+  (head, field_values, saved[at + fields_size..])
+}
+
+// A bookmark as any set can read it. Its positions and its slots are those of its own roster.
+pub data Mark {
+  roster: Roster,
+  contents: Contents,
+  history: History,
+  field_values: List<u8>,
+  values: Map<Slot, Int>,
+}
+
+// Returns none if it's damaged, or has no label.
+pub fn read(saved: [u8]) -> Mark? {
+  (listed, seed, rest) = try roster.cut_label(saved)
+  (head, field_values, counts) = try unseal(rest, seed, 4 * listed.fields.size)
+  Head { contents, history } = take head
+  if contents.is_locked.size != listed.challenges.size or contents.timers.size != listed.runs.size {
+    return none
+  }
+
+  Mark { roster: listed, contents, values: history.by_slot(counts), history, field_values }
+}
+
+// Whether each field that both sets read has the value that was saved. Only the very same
+// conditions can do with another size of memory.
+pub fn Mark.fits(self, other: Roster, memory: [u8]) -> Bool {
+  if @roster.memory_size != memory.size and @roster.fingerprint != other.fingerprint {
+    return false
+  }
+
+  still_read = Set.of(other.fields)
+  for id, bits in @roster.fields {
+    if still_read.has(bits)
+        and @field_values.load_le32(4 * id) != u32.wrap(read_from(memory, bits)) {
+      return false
+    }
+  }
+
+  true
 }

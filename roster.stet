@@ -7,6 +7,7 @@ import ./engine/program { Bits }
 import ./engine/slot { Slot }
 import ./engine/wiring { Wired }
 import ./identity { Identity }
+import ./pairing { Origin }
 import ./run { Run }
 
 pub data Roster {
@@ -42,6 +43,20 @@ pub fn Roster.new(
   Roster { memory_size: wired.memory_size, fingerprint, fields, challenges: entries, runs: of_runs }
 }
 
+// Where each challenge and each run of a new set comes from.
+pub data Revision { challenges: List<Origin>, runs: List<Origin> }
+
+pub fn Roster.revision_of(self, before: Roster) -> Revision {
+  Revision {
+    challenges: pairing.pair(identities_of(before.challenges), identities_of(@challenges)),
+    runs: pairing.pair(identities_of(before.runs), identities_of(@runs)),
+  }
+}
+
+pub fn identities_of(entries: [Entry]) -> List<Identity> {
+  entries.map(entry => Identity { title: entry.title, conditions: entry.conditions })
+}
+
 // A roster as each of its bookmarks begins with it. The rest of one is sealed with its checksum.
 pub type Label { pub readonly bytes: List<u8>, pub readonly checksum: u64 }
 
@@ -49,4 +64,15 @@ pub fn Label.new(listed: Roster) -> Label {
   var encoded = bytes.encode(listed)
   encoded.shrink_to_fit()
   Label { checksum: crc.crc64(0, encoded), bytes: encoded }
+}
+
+pub fn Label.roster(self) -> Roster {
+  bytes.try_decode<Roster>(@bytes) else panic("`Label.new` wrote it")
+}
+
+// Returns a bookmark's roster, that label's checksum, and the rest of the bookmark.
+pub fn cut_label(saved: [u8]) -> (Roster, u64, [u8])? {
+  var size = 0
+  listed = try bytes.try_decode_at<Roster>(saved, edit size)
+  (listed, crc.crc64(0, saved[..size]), saved[size..])
 }

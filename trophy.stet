@@ -2,7 +2,7 @@
 
 pub module
 
-import ./bookmark { Contents }
+import ./bookmark { Contents, Mark }
 import ./challenge { status_after }
 import ./condition { Field }
 import ./engine/circuit { Circuit, is_among, is_rising }
@@ -10,10 +10,12 @@ import ./engine/listing { Listing }
 import ./engine/wiring { Refusal }
 import ./flags { Flags }
 import ./old_bookmark
+import ./pairing
 import ./roster { Label, Roster }
 import ./run
+import ./transfer
 
-part awarding, timing
+part awarding, revising, timing
 
 pub type Challenge = challenge.Challenge
 pub type Status = challenge.Status
@@ -21,6 +23,8 @@ pub type Run = run.Run
 pub type Split = run.Split
 pub type Timer = run.Timer
 pub type Phase = run.Phase
+pub type Revision = roster.Revision
+pub type Origin = pairing.Origin
 
 // A challenge or a run is named by its position in the list that the cartridge was given.
 pub type Event =
@@ -34,8 +38,9 @@ pub data SplitTime { run: Size, split: Size, frames: Size, is_spliced: Bool }
 
 pub data Progress { done: Int, total: Int }
 
-// With `history_lost`, the bookmark didn't fit, and the state was loaded without it.
-pub type Resumption = resumed | history_lost
+// With `partly_resumed`, the bookmark's set only had some of the challenges and runs. With
+// `history_lost`, it had none or didn't fit, and the state was loaded without it.
+pub type Resumption = resumed | partly_resumed | history_lost
 
 // Says which challenge or run couldn't be compiled, and why.
 pub type Problem = outside_memory(Text, Field) | too_large(Text)
@@ -182,9 +187,10 @@ pub fn Cartridge.bookmark(self) -> List<u8> {
   concat([@label.bytes, bookmark.write(@circuit, @is_spent, @timers, @label.checksum)])
 }
 
-// Call this when the console has loaded a state, with the bookmark that was saved beside it. If
-// that's damaged, is from other conditions, or has other values for their fields, this does what
-// `load` does. It can't tell apart two states that only differ elsewhere.
+// Call this when the console has loaded a state, with the bookmark that was saved beside it. It
+// does what `load` does for the challenges and runs that the bookmark's set didn't have, and for
+// all of them if it's damaged or has another value for a field that both sets read. It can't tell
+// apart two states that only differ elsewhere.
 pub fn Cartridge.resume(edit self, memory: [u8], saved: [u8]) -> Resumption {
   require memory.size == @memory_size
 
@@ -201,29 +207,17 @@ pub fn Cartridge.resume(edit self, memory: [u8], saved: [u8]) -> Resumption {
 
   claim if result == :history_lost { @has_dropped_runs() }
 
-  restored = if saved.strip_prefix(@label.bytes) is some(rest) {
+  own = saved.strip_prefix(@label.bytes)
+  var restored = if own is some(rest) {
     bookmark.restore(edit @circuit, memory, rest, @label.checksum)
   } else {
     bookmark.restore(edit @circuit, memory, saved, @fingerprint)
       else @old_bookmarks.restore(edit @circuit, memory, saved)
   }
 
-  if take restored is some(mark) and @fits(mark) {
-    @timers = take mark.timers
-    for edit timer in @timers {
-      timer.is_spliced = timer.is_spliced or timer.phase == :running
-    }
-
-    // This step makes the proof quicker and steadier.
-    prove if (old self).are_challenges_followed() { @are_challenges_ready() }
-    @rearm(mark.is_locked)
-    return :resumed
-  }
-
-  // So does this one.
-  prove if (old self).are_challenges_followed() { @are_challenges_ready() }
-  @load(memory)
-  :history_lost
+  if edit restored is some(contents) { contents.splice_runs() }
+  if @follow_or_load(memory, restored) { return :resumed }
+  if own is none { @resume_from_other_set(memory, saved) } else { :history_lost }
 }
 
 // Call this when the console has loaded a state that has no bookmark. Every run is dropped. Each
@@ -274,6 +268,19 @@ pub fn Cartridge.mark_awarded(edit self, challenge_index: Size) {
 
   @statuses[challenge_index] = :awarded
   _ = @update_challenge(challenge_index)
+}
+
+// Follows the circuit back to a bookmark, and returns true. If there's none that fits, it does a
+// load.
+fn Cartridge.follow_or_load(edit self, memory: [u8], take restored: Contents?) -> Bool {
+  if take restored is some(mark) and @fits(mark) {
+    @timers = take mark.timers
+    @rearm(mark.is_locked)
+    return true
+  }
+
+  @load(memory)
+  false
 }
 
 fn Cartridge.fits(self, mark: Contents) -> Bool {

@@ -14,10 +14,11 @@ import ./program { Scope, Signal, off }
 import ./pulses { Check, Pulse }
 import ./queue { Queue }
 import ./scenes
+import ./slot { Slot }
 import ./waits { Waits }
 import ./wiring { Rule, Wired, WiredRun }
 
-part waking
+part by_slot, waking
 
 // All the signals here are of wires.
 pub type Circuit {

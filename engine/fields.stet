@@ -95,6 +95,8 @@ pub fn Fields.new(
 
 pub inline fn Fields.value(self, id: u32) -> Int { @fields[id].read(@mirror) }
 
+pub fn Fields.number_fed_by(self, id: u32) -> u32? { @fields[id].source.feeds }
+
 // The previous value of each field that has just changed.
 pub fn Fields.previous_values(self) -> List<(u32, Int)> {
   @moved.items().map(id => (id, @fields[id].value - @fields[id].change))

@@ -85,6 +85,12 @@ pub fn Numbers.previous_values(self) -> List<(u32, Int)> {
   values
 }
 
+// The number that has this one's previous value.
+pub fn Numbers.previous_of(self, id: u32) -> u32? {
+  readers = @numbers[id].readers.of(@readers)
+  readers.first_where(reader => @numbers[reader].definition.formula is :previous(_, _))
+}
+
 pub fn Numbers.could_have_previous(self, id: u32, value: Int) -> Bool {
   @numbers.get(id) is some(number)
     and number.definition.formula is :previous(_, magnitude)

@@ -8,6 +8,14 @@ pub inline fn Waits.of_challenge(self, index: Int) -> u32 { @challenges.get(inde
 pub inline fn Waits.of_run(self, index: Int) -> u32 { @runs.get(index) else 0 }
 pub inline fn Waits.is_empty(self) -> Bool { @challenges.is_empty() and @runs.is_empty() }
 
+pub fn Waits.set_challenge(edit self, index: Size, wait: u32) { put(edit @challenges, index, wait) }
+pub fn Waits.set_run(edit self, index: Size, wait: u32) { put(edit @runs, index, wait) }
+
+fn put(edit waits: List<u32>, index: Size, wait: u32) {
+  waits.grow_to(index + 1, 0)
+  waits[index] = wait
+}
+
 // This is empty once they're all over.
 pub fn Waits.after(self, frames: u32) -> Waits {
   Waits { challenges: shortened(@challenges, frames), runs: shortened(@runs, frames) }

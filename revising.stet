@@ -1,0 +1,30 @@
+// Takes over what another set's cartridge knew.
+part of trophy
+
+// Call this just after a load, which is all that's left if the bookmark doesn't fit.
+fn Cartridge.resume_from_other_set(edit self, memory: [u8], saved: [u8]) -> Resumption {
+  var mark = bookmark.read(saved) else return :history_lost
+  mark.contents.splice_runs()
+  listed = @label.roster()
+  revision = listed.revision_of(mark.roster)
+  outcome = resumption_for(revision.challenges + revision.runs)
+  is_any_kept = outcome != :history_lost
+  if is_any_kept and @take_over(memory, mark, listed, revision) { outcome } else { :history_lost }
+}
+
+fn resumption_for(origins: [Origin]) -> Resumption {
+  kept = origins.count(origin => origin is :kept(_))
+  if kept == origins.size { :resumed } else if kept > 0 { :partly_resumed } else { :history_lost }
+}
+
+// Call this just after a load. It brings back the kept challenges and runs, if the bookmark fits.
+fn Cartridge.take_over(
+  edit self,
+  memory: [u8],
+  mark: Mark,
+  listed: Roster,
+  revision: Revision,
+) -> Bool {
+  restored = transfer.restore(edit @circuit, memory, mark, listed, revision, @has_counts)
+  @follow_or_load(memory, restored)
+}

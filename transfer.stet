@@ -1,0 +1,72 @@
+// Carries the kept challenges and runs over from another set's bookmark.
+import ./bookmark { Contents, Mark }
+import ./engine/circuit { Circuit, History }
+import ./engine/slot { Slot }
+import ./flags { Flags }
+import ./roster { Entry, Revision, Roster }
+import ./run { Timer }
+
+// Like `bookmark.restore`, for the set in `listed`. The circuit has just loaded this memory, which
+// locks `locked_by_load`. Whatever isn't kept stays as that left it.
+pub fn restore(
+  edit circuit: Circuit,
+  memory: [u8],
+  mark: Mark,
+  listed: Roster,
+  revision: Revision,
+  locked_by_load: Flags,
+) -> Contents? {
+  require memory.size == circuit.fields.memory_size
+
+  claim if result is none {
+    identical(circuit, old circuit)
+  } else {
+    circuit.has_jumped_from(old circuit)
+  }
+
+  if not mark.fits(listed, memory) { return none }
+  var history = circuit.history_with(try kept_values(mark, listed, revision))
+  var contents = Contents {
+    is_locked: locked_by_load,
+    timers: List.filled(listed.runs.size, Timer {}),
+  }
+
+  for index, origin in revision.challenges {
+    :kept(position) = origin else continue
+    contents.is_locked.set(index, mark.contents.is_locked.get(position))
+    history.waits.set_challenge(index, mark.history.waits.of_challenge(position))
+  }
+
+  locked_runs = Set.of(mark.history.locked_runs)
+  history.locked_runs.retain(index => revision.runs[index] is not :kept(_))
+  for index, origin in revision.runs {
+    :kept(position) = origin else continue
+    contents.timers[index] = mark.contents.timers[position]
+    history.waits.set_run(index, mark.history.waits.of_run(position))
+    if locked_runs.has(u32(position)) { history.locked_runs.push(u32(index)) }
+  }
+
+  if not circuit.could_have(history) { return none }
+  circuit.restore(memory, history, circuit.zero_counts())
+  contents
+}
+
+// The kept ones' counts and previous values, by their new slots. Returns none if a pair's slots
+// don't line up, as in a forgery.
+fn kept_values(mark: Mark, listed: Roster, revision: Revision) -> Map<Slot, Int>? {
+  var values = Map<Slot, Int>()
+  for (origins, before, after) in [
+    (revision.challenges[..], mark.roster.challenges[..], listed.challenges[..]),
+    (revision.runs[..], mark.roster.runs[..], listed.runs[..]),
+  ] {
+    for index, origin in origins {
+      :kept(position) = origin else continue
+      if before[position].slots.size != after[index].slots.size { return none }
+      for at, place in before[position].slots {
+        if mark.values.get(place) is some(value) { values[after[index].slots[at]] = value }
+      }
+    }
+  }
+
+  values
+}
