@@ -28,3 +28,24 @@ fn Cartridge.take_over(
   restored = transfer.restore(edit @circuit, memory, mark, listed, revision, @has_counts)
   @follow_or_load(memory, restored)
 }
+
+fn Cartridge.inherit_awards(edit self, origins: [Origin], before: [Status]) {
+  for index, origin in origins {
+    if origin.old_position() is some(position) and before[position] == :awarded {
+      @mark_awarded(index)
+    }
+  }
+}
+
+// A jump disarms a challenge whose award a pause was holding back, but a change of set mustn't.
+fn Cartridge.keep_armed(edit self, origins: [Origin], before: [Status]) {
+  for index, origin in origins {
+    :kept(position) = origin else continue
+    if before[position] == :armed
+        and @statuses[index] == :waiting
+        and status_after(:armed, @circuit.facts(index)) == :armed {
+      @statuses[index] = :armed
+      _ = @update_challenge(index)
+    }
+  }
+}

@@ -72,8 +72,8 @@ pub unique type Cartridge {
   // counts. Someone who doesn't have an award mustn't get it from the counts that won it.
   is_spent: Flags,
 } where circuit.fields.memory_size == memory_size
-  // Nobody loses an award.
-  claim every pub method { keeps_awards(old @statuses, @statuses) }
+  // Nobody loses an award. `revise` moves them to new positions, so it has claims of its own.
+  claim every pub method except [revise] { keeps_awards(old @statuses, @statuses) }
 
   // `new` starts this off, so it's true of every cartridge.
   claim every pub method {
@@ -236,6 +236,31 @@ pub fn Cartridge.load(edit self, memory: [u8]) {
   @circuit.restart(memory, is_load: true)
   @timers.fill(Timer {})
   @rearm(@has_counts)
+}
+
+// Changes the set between two frames, given the memory as it was last passed. From then on,
+// positions are those of the new lists. The kept challenges and runs go on as they were, and the
+// others start as after a `load`. So do they all, if a field that both sets read has changed.
+pub fn Cartridge.revise(
+  edit self,
+  memory: [u8],
+  challenges: [Challenge],
+  runs: [Run] = [],
+) -> Revision fails Problem {
+  require memory.size == @memory_size
+
+  var revised = Cartridge.new(memory, challenges, runs)
+  mark = bookmark.read(@bookmark()) else panic("a cartridge can read its own bookmark")
+  listed = revised.label.roster()
+  revision = listed.revision_of(mark.roster)
+  revised.inherit_awards(revision.challenges, @statuses)
+  revised.load(memory)
+  if revised.take_over(memory, mark, listed, revision) {
+    revised.keep_armed(revision.challenges, @statuses)
+  }
+
+  self = revised
+  revision
 }
 
 // How far the current attempt has come. An awarded challenge stays complete.

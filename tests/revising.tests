@@ -1,0 +1,87 @@
+// Changing the set during play.
+import ../condition { all_of, byte }
+import ../trophy { Challenge, Progress, Revision, Run, Split, Timer }
+import ./opening { after_opening, clean, dash, flag, is_set, memory, play, switched_on, three }
+
+test "what's kept goes on at its new position, and its old bookmarks still work" {
+  var cartridge = after_opening()
+  saved = cartridge.bookmark()
+  expect cartridge.revise(memory("100"), [clean(), three()], [dash()])
+    == Revision { challenges: [:new, :kept(0)], runs: [:kept(0)] }
+  expect play(edit cartridge, "101") == "award 1 on 1, finish 0 in 2 on 1"
+  expect cartridge.resume(memory("100"), saved) == :partly_resumed
+  expect cartridge.statuses[1] == :awarded
+  expect cartridge.timers == [Timer { phase: :running, frames: 1, is_spliced: true }]
+}
+
+test "what's mended starts as after a load" {
+  var cartridge = after_opening()
+  two = Challenge { ..three(), goal: is_set(0).times(2) }
+  longer = Run { ..dash(), splits: [Split { title: "End", reached_if: byte(2).equals(2) }] }
+  expect cartridge.revise(memory("100"), [two], [longer])
+    == Revision { challenges: [:mended(0)], runs: [:mended(0)] }
+  expect cartridge.statuses == [:locked] and cartridge.timers == [Timer {}]
+  expect cartridge.progress(0) == Progress { done: 0, total: 2 }
+  expect play(edit cartridge, "100 010 100 100") == "start 0 on 3, award 0 on 4"
+}
+
+test "an award that a pause is holding back survives, but a new goal that's met has to wait" {
+  held = Challenge { ..flag(), title: "Held", pause_if: is_set(0) }
+  var cartridge = switched_on([held])
+  expect play(edit cartridge, "101") == ""
+  _ = cartridge.revise(memory("101"), [flag(), held])
+  expect cartridge.statuses == [:waiting, :armed]
+  expect play(edit cartridge, "001") == "award 1 on 1"
+  expect play(edit cartridge, "000 001") == "award 0 on 2"
+}
+
+test "a set that can't be compiled changes nothing" {
+  var cartridge = after_opening()
+  outside = Challenge { title: "Outside", goal: is_set(3) }
+  expect cartridge.revise(memory("100"), [three(), outside], [dash()]) fails :outside_memory(_, _)
+  expect play(edit cartridge, "100") == "award 0 on 1"
+}
+
+test "if a field that both sets read has changed, only the awards carry over" {
+  var cartridge = after_opening()
+  expect cartridge.revise(memory("000"), [three()], [dash()])
+    == Revision { challenges: [:kept(0)], runs: [:kept(0)] }
+  expect cartridge.statuses == [:locked] and cartridge.timers == [Timer {}]
+  expect play(edit cartridge, "010 100 100 100") == "start 0 on 2, award 0 on 4"
+  _ = cartridge.revise(memory("000"), [clean(), three()])
+  expect cartridge.statuses == [:locked, :awarded]
+}
+
+test "a field that only one of the sets reads may change" {
+  var cartridge = after_opening()
+  _ = cartridge.revise(memory("107"), [three()])
+  _ = cartridge.revise(memory("101"), [three(), flag()])
+  expect play(edit cartridge, "101") == "award 0 on 1"
+}
+
+test "a new challenge waits by itself, and a later change neither ends nor extends its wait" {
+  late = byte(0).previous().previous().equals(1)
+  first = Challenge { title: "First", goal: late }
+  second = Challenge { title: "Second", goal: all_of([late]) }
+  var cartridge = switched_on([first])
+  _ = cartridge.revise(memory("000"), [first, second])
+  expect play(edit cartridge, "000") == "" and cartridge.statuses == [:armed, :waiting]
+  _ = cartridge.revise(memory("000"), [Challenge { ..first, title: "Third" }, second, first])
+  expect cartridge.resume(memory("000"), cartridge.bookmark()) == :resumed
+  expect cartridge.statuses == [:waiting, :waiting, :armed]
+  expect play(edit cartridge, "000") == "" and cartridge.statuses == [:waiting, :armed, :armed]
+  expect play(edit cartridge, "000") == "" and cartridge.statuses == [:armed, :armed, :armed]
+}
+
+test "runs with the same conditions each keep their own counts, lock and timer" {
+  first = Run { ..dash(), start_if: is_set(0).times(2) }
+  second = Run { ..first, title: "Second" }
+  var cartridge = switched_on([], [first])
+  expect play(edit cartridge, "100") == ""
+  _ = cartridge.revise(memory("100"), [], [first, second])
+  saved = cartridge.bookmark()
+  expect cartridge.revise(memory("100"), [], [second, first]).runs == [:kept(1), :kept(0)]
+  if each(false, true) { expect cartridge.resume(memory("100"), saved) == :resumed }
+  expect play(edit cartridge, "100 100 001") == "start 1 on 1, finish 1 in 2 on 3"
+  expect play(edit cartridge, "010 100 100") == "start 0 on 3, start 1 on 3"
+}
