@@ -24,11 +24,16 @@ fn Likeness.key(self, identity: Identity) -> Identity {
 }
 
 pub fn pair(before: [Identity], after: [Identity]) -> List<Origin> {
+  pair_some(before, after, List.filled(after.size, true))
+}
+
+// Those that aren't wanted are left as `:new`.
+pub fn pair_some(before: [Identity], after: [Identity], is_wanted: [Bool]) -> List<Origin> {
   var origins = List.filled(after.size, Origin.new), is_paired = List.filled(before.size, false)
   for likeness in Likeness.all {
     var candidates = unpaired(before, is_paired, likeness)
     for index, identity in after {
-      if origins[index] != :new { continue }
+      if origins[index] != :new or not is_wanted[index] { continue }
       edit alike = candidates.get(likeness.key(identity)) else continue
       position = alike.pop() else continue
       is_paired[position] = true
@@ -37,6 +42,20 @@ pub fn pair(before: [Identity], after: [Identity]) -> List<Origin> {
   }
 
   origins
+}
+
+// The old positions that nothing was paired with.
+pub fn left_over(old_size: Size, origins: [Origin]) -> List<Size> {
+  var is_paired = List.filled(old_size, false), positions = List<Size>()
+  for origin in origins {
+    if origin.old_position() is some(position) { is_paired[position] = true }
+  }
+
+  for position in 0..old_size {
+    if not is_paired[position] { positions.push(position) }
+  }
+
+  positions
 }
 
 // The positions that have each key, from last to first.

@@ -29,11 +29,24 @@ fn Cartridge.take_over(
   @follow_or_load(memory, restored)
 }
 
-fn Cartridge.inherit_awards(edit self, origins: [Origin], before: [Status]) {
+// Pairs the new challenges with the awarded ones that were removed earlier. The others stay `:new`.
+fn returning(removed: [Identity], entries: [Entry], origins: [Origin]) -> List<Origin> {
+  pairing.pair_some(
+    removed,
+    entries.map(entry => entry.identity()),
+    origins.map(origin => origin == :new),
+  )
+}
+
+fn newly_removed(entries: [Entry], statuses: [Status], origins: [Origin]) -> List<Identity> {
+  removed = pairing.left_over(statuses.size, origins)
+  removed.filter(at => statuses[at] == :awarded).map(at => entries[at].identity())
+}
+
+fn Cartridge.inherit_awards(edit self, before: [Status], origins: [Origin], returns: [Origin]) {
   for index, origin in origins {
-    if origin.old_position() is some(position) and before[position] == :awarded {
-      @mark_awarded(index)
-    }
+    was_awarded = origin.old_position() is some(position) and before[position] == :awarded
+    if was_awarded or returns[index] != :new { @mark_awarded(index) }
   }
 }
 

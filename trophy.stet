@@ -9,9 +9,10 @@ import ./engine/circuit { Circuit, is_among, is_rising }
 import ./engine/listing { Listing }
 import ./engine/wiring { Refusal }
 import ./flags { Flags }
+import ./identity { Identity }
 import ./old_bookmark
 import ./pairing
-import ./roster { Label, Roster }
+import ./roster { Entry, Label, Roster }
 import ./run
 import ./transfer
 
@@ -67,6 +68,7 @@ pub unique type Cartridge {
   label: Label,
   fingerprint: u64,  // Earlier versions' bookmarks have no label, and are sealed with this.
   old_bookmarks: old_bookmark.Reader,
+  removed_awards: List<Identity> = [],  // In the order in which their challenges were removed.
 
   // The challenges that a bookmark locks: those that are locked, and those that were won with
   // counts. Someone who doesn't have an award mustn't get it from the counts that won it.
@@ -253,7 +255,11 @@ pub fn Cartridge.revise(
   mark = bookmark.read(@bookmark()) else panic("a cartridge can read its own bookmark")
   listed = revised.label.roster()
   revision = listed.revision_of(mark.roster)
-  revised.inherit_awards(revision.challenges, @statuses)
+  returns = returning(@removed_awards, listed.challenges, revision.challenges)
+  revised.inherit_awards(@statuses, revision.challenges, returns)
+  revised.removed_awards = pairing.left_over(@removed_awards.size, returns)
+      .map(at => @removed_awards[at])
+    + newly_removed(mark.roster.challenges, @statuses, revision.challenges)
   revised.load(memory)
   if revised.take_over(memory, mark, listed, revision) {
     revised.keep_armed(revision.challenges, @statuses)

@@ -85,3 +85,38 @@ test "runs with the same conditions each keep their own counts, lock and timer" 
   expect play(edit cartridge, "100 100 001") == "start 1 on 1, finish 1 in 2 on 3"
   expect play(edit cartridge, "010 100 100") == "start 0 on 3, start 1 on 3"
 }
+
+test "a mended challenge keeps its award, and a removed one gets it back" {
+  var cartridge = switched_on([flag()])
+  expect play(edit cartridge, "001") == "award 0 on 1"
+  mended = Challenge { ..flag(), goal: byte(2).equals(2) }
+  expect cartridge.revise(memory("001"), [mended]).challenges == [:mended(0)]
+  expect cartridge.statuses == [:awarded]
+  _ = cartridge.revise(memory("001"), [])
+  expect cartridge.revise(memory("001"), [three(), flag()]).challenges == [:new, :new]
+  expect cartridge.statuses == [:locked, :awarded] and play(edit cartridge, "000 001") == ""
+}
+
+test "a removed award outlasts restarts and other sets, and goes to just its closest match" {
+  renamed = Challenge { ..flag(), title: "Pole" }
+  namesake = Challenge { ..flag(), goal: byte(2).equals(2) }
+  var cartridge = switched_on([flag()])
+  cartridge.mark_awarded(0)
+  _ = cartridge.revise(memory("000"), [three()])
+  cartridge.restart(memory("000"))
+  _ = cartridge.revise(memory("100"), [clean()])
+  _ = cartridge.revise(memory("100"), [namesake, renamed])
+  expect cartridge.statuses == [:armed, :awarded]
+  _ = cartridge.revise(memory("100"), [namesake, renamed, Challenge { ..flag(), title: "Mast" }])
+  expect cartridge.statuses == [:armed, :awarded, :armed]
+}
+
+test "it doesn't go to a challenge that was there all along" {
+  twin = Challenge { ..flag(), title: "Twin" }
+  var cartridge = switched_on([flag(), twin])
+  cartridge.mark_awarded(0)
+  for _ in 0..2 { _ = cartridge.revise(memory("000"), [twin]) }
+  expect cartridge.statuses == [:armed]
+  _ = cartridge.revise(memory("000"), [twin, flag()])
+  expect cartridge.statuses == [:armed, :awarded]
+}
