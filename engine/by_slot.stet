@@ -2,6 +2,22 @@
 // slot with no number has a load's zero or guess.
 part of circuit
 
+// It's only sure to be right in these scenes, since its fields may sleep through the others.
+data SleepySlot { place: Slot, scenes: u64 }
+
+fn sleepy_slots_in(levels: Scenes?, source: Program, homes: [Home]) -> List<SleepySlot> {
+  found = levels else return []
+  sleepy = found.remembered.filter(((_, needs)) => needs != found.selector.every_scene())
+  sleepy.map(((node, needs)) => SleepySlot {
+    place: slot.of_node(node, source, homes),
+    scenes: needs,
+  })
+}
+
+fn Circuit.stale_slots(self) -> List<Slot> {
+  @sleepy_slots.filter(each => @fields.is_outside(each.scenes)).map(each => each.place)
+}
+
 // `counts` is what the counters saved.
 pub fn History.by_slot(self, counts: [u8]) -> Map<Slot, Int> {
   var values = Map<Slot, Int>()
@@ -10,6 +26,13 @@ pub fn History.by_slot(self, counts: [u8]) -> Map<Slot, Int> {
   for (id, value) in @previous_fields { values[Slot.new(:field, id)] = value }
   for (id, value) in @previous_numbers { values[Slot.new(:number, id)] = value }
   for signal in @newly_on { values[Slot.new(:beginning, signal)] = 1 }
+
+  // A new challenge could depend on one of these. A count is only stale while one reset after
+  // another keeps it below 2.
+  for place in @stale {
+    if place.kind() != :count or values.get(place) == 1 { _ = values.swap_remove(place) }
+  }
+
   values
 }
 

@@ -10,10 +10,10 @@ import ./fields { Fields }
 import ./layout { Echo, Home, Layout }
 import ./logic { Logic, Tap }
 import ./numbers { Numbers }
-import ./program { Scope, Signal, off }
+import ./program { Program, Scope, Signal, off }
 import ./pulses { Check, Pulse }
 import ./queue { Queue }
-import ./scenes
+import ./scenes { Scenes }
 import ./slot { Slot }
 import ./waits { Waits }
 import ./wiring { Rule, Wired, WiredRun }
@@ -29,6 +29,7 @@ pub type Circuit {
   groups: List<Group>,
   pub readonly echoes: List<Echo>,
   upcoming: Queue = Queue.new(),  // The echoes' signals that come on in the next frame.
+  sleepy_slots: List<SleepySlot>,
 
   goals: List<Goal>,
   pulses: List<Pulse>,
@@ -117,6 +118,7 @@ pub fn Circuit.new(edit wired: Wired, memory: [u8]) -> (Circuit, List<Home>) {
     runs: runs.map(each => each.doubt),
   }
 
+  sleepy_slots = sleepy_slots_in(levels, wired.program, parts.homes)
   var gates = Logic.new(take parts.netlist)
   var circuit = Circuit {
     fields: Fields.new(memory.size, parts.sources, take parts.questions, levels, edit gates),
@@ -125,6 +127,7 @@ pub fn Circuit.new(edit wired: Wired, memory: [u8]) -> (Circuit, List<Home>) {
     counters: Counters.new(take parts.plan),
     groups,
     echoes: take parts.echoes,
+    sleepy_slots,
     goals,
     pulses: take found.pulses,
     checks: take found.checks,
@@ -327,6 +330,7 @@ pub data History {
   frames_since_load: u32? = none,  // Earlier versions wrote this in place of the waits.
   locked_runs: List<u32> = [],
   waits: Waits = Waits {},
+  stale: List<Slot> = [],  // Nothing in this circuit depends on these, and they may be wrong.
 }
 
 pub fn Circuit.history(self) -> History {
@@ -343,6 +347,7 @@ pub fn Circuit.history(self) -> History {
     other_counts: @counters.large_counts(),
     locked_runs: @locked_runs.differences(Flags.new(@runs.size)),
     waits: @waits,
+    stale: @stale_slots(),
   }
 }
 

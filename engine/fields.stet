@@ -95,6 +95,10 @@ pub fn Fields.new(
 
 pub inline fn Fields.value(self, id: u32) -> Int { @fields[id].read(@mirror) }
 
+pub fn Fields.is_outside(self, some_scenes: u64) -> Bool {
+  @stage is some(stage) and (stage.scene & some_scenes) == 0
+}
+
 pub fn Fields.number_fed_by(self, id: u32) -> u32? { @fields[id].source.feeds }
 
 // The previous value of each field that has just changed.

@@ -12,8 +12,9 @@ part scene_claims
 // `numbers` are those that the field is compared with, in rising order.
 pub data Selector { bits: Bits, numbers: List<Int> }
 
-// `needs` has the scenes that need each of the program's fields.
-pub data Scenes { selector: Selector, needs: List<u64> }
+// `needs` has the scenes that need each of the program's fields. `remembered` has each count and
+// delayed node, with the scenes in which it's sure to be right.
+pub data Scenes { selector: Selector, needs: List<u64>, remembered: List<(u32, u64)> }
 
 pub fn Selector.scene_of(self, value: Int) -> u64 {
   claim result == 1 << @scene_at(@step_of(value))
@@ -58,11 +59,11 @@ pub fn find(wired: Wired, pulses: [Pulse]) -> Scenes? {
     var numbers = nodes.filter_map(node => compared_with(node, field)).sorted()
     numbers.dedup()
     selector = Selector { bits, numbers }
-    needs = needs_of_fields(wired, pulses, field, selector)
+    found = scenes_for(wired, pulses, field, selector)
     every_scene = selector.every_scene()
-    sleep = 64 * needs.sum(need => (every_scene & ~need).count_ones() * Int(need != 0))
+    sleep = 64 * found.needs.sum(need => (every_scene & ~need).count_ones() * Int(need != 0))
       / every_scene.count_ones()
-    if sleep > best_sleep { (best, best_sleep) = (Scenes { selector, needs }, sleep) }
+    if sleep > best_sleep { (best, best_sleep) = (found, sleep) }
   }
 
   best
@@ -164,7 +165,7 @@ inline fn add_need(
   need.is_looked_back_on |= is_looked_back_on
 }
 
-fn needs_of_fields(wired: Wired, pulses: [Pulse], field: Signal, selector: Selector) -> List<u64> {
+fn scenes_for(wired: Wired, pulses: [Pulse], field: Signal, selector: Selector) -> Scenes {
   proved require selector.fits(wired.program, field)
 
   source = wired.program
@@ -182,7 +183,7 @@ fn needs_of_fields(wired: Wired, pulses: [Pulse], field: Signal, selector: Selec
     }
   }
 
-  var of_fields = List<u64>()
+  var of_fields = List<u64>(), remembered = List<(u32, u64)>()
   for index, node in reverse source.nodes {
     scenes = needs[index].scenes
     is_looked_back_on = needs[index].is_looked_back_on and scenes != every_scene
@@ -210,6 +211,7 @@ fn needs_of_fields(wired: Wired, pulses: [Pulse], field: Signal, selector: Selec
           lasting[scope.is_fresh.node()]
         }
 
+        remembered.push((u32(index), counted))
         moving = if kind == :tally { possible[u32(holds)] } else { every_scene }
         add_need(edit needs, holds, fewer(counted, possible[u32(scope.is_paused.negated())]))
         add_need(edit needs, scope.is_paused, fewer(counted, moving))
@@ -217,8 +219,13 @@ fn needs_of_fields(wired: Wired, pulses: [Pulse], field: Signal, selector: Selec
     }
   }
 
+  // Whatever is looked back on is right on the last frame too, wherever it's needed.
+  for index, node in source.nodes {
+    if node is :delayed(input, _) { remembered.push((u32(index), needs[input.node()].scenes)) }
+  }
+
   of_fields.reverse()
-  of_fields
+  Scenes { selector, needs: of_fields, remembered }
 }
 
 fn needs_of_roots(wired: Wired, pulses: [Pulse], possible: [u64], every_scene: u64) -> List<Need> {
