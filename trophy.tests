@@ -6,6 +6,7 @@ import ./bench/hop_fans
 import ./bench/large_game { LargeGame }
 import ./console { Machine }
 import ./engine/program { Node }
+import ./engine/slot { Slot }
 import ./old_bookmark { Bookmark }
 import ./tests/dice { Dice, memory_size }
 
@@ -37,6 +38,45 @@ test "a forged bookmark can't award anything as it loads, or cause a panic" (see
     cartridge.reseal(edit forged)
     cartridge.expect_no_harm_from(forged, edit dice)
   }
+}
+
+test "nor can one from another set, even if its label is forged and the set changes again" (
+  seed: u32,
+) {
+  var dice = Dice.new(seed), memory = List.filled(memory_size, u8(0))
+  (challenges, runs) = (dice.challenges(4), dice.counted_runs(2))
+  var maker = Cartridge.new(memory, challenges, runs)
+  for _ in 0..5 {
+    dice.play(edit memory)
+    if dice.one_in(5) { maker.load(memory) } else { _ = maker.frame(memory) }
+  }
+
+  _ = maker.frame([0; memory_size])
+  for _ in 0..30 {
+    var cartridge = Cartridge.new(memory, challenges[1..], runs[1..]), forged = maker.bookmark()
+    for _ in 0..=dice.below(3) { forged[dice.below(forged.size)] = u8(dice.below(256)) }
+    maker.reseal(edit forged)
+    _ = cartridge.resume([0; memory_size], forged)
+    _ = cartridge.revise([0; memory_size], challenges[..3], runs)
+    cartridge.expect_no_harm_from(forged, edit dice)
+  }
+}
+
+test "a label that doesn't agree with the rest of its bookmark is refused" {
+  var dice = Dice.new(1)
+  var cartridge = Cartridge.new([0; memory_size], dice.challenges(2), dice.runs(1))
+  var listed = cartridge.label.roster()
+  stranger = Entry { title: 0, conditions: 0, slots: [] }
+  match each(0..4) {
+    0 => listed.challenges.insert(0, stranger)
+    1 => listed.runs.insert(0, stranger)
+    2 => listed.runs[0].slots.push(Slot(u64.max_value()))
+    else => listed.fields.grow_by(1_000, listed.fields[0])
+  }
+
+  label = Label.new(listed)
+  rest = bookmark.write(cartridge.circuit, cartridge.is_spent, cartridge.timers, label.checksum)
+  expect cartridge.resume([0; memory_size], concat([label.bytes, rest])) == :history_lost
 }
 
 fn Bookmark.encode(self, fingerprint: u64) -> List<u8> {

@@ -114,3 +114,28 @@ test "each version's bookmark of a large set with levels is resumed" {
     expect resumed.frame(memory_on(frame)) == played.frame(memory_on(frame))
   }
 }
+
+const labeled: [u8] = embed "bookmarks/labeled.bin"
+
+// If this fails, the digests or the order of the slots have changed, and players' bookmarks no
+// longer fit other sets.
+test "one with a label is resumed by a set that has dropped its first challenges" {
+  set_time_limit(120s)
+  dropped = 300
+  var played = played_to_saved_frame()
+  var resumed = Cartridge.new(memory_on(0), challenges()[dropped..], runs())
+  for index, status in played.statuses[dropped..] {
+    if status == :awarded { resumed.mark_awarded(index) }
+  }
+
+  expect played.resume(memory_on(saved_frame), played.bookmark()) == :resumed
+  expect resumed.resume(memory_on(saved_frame), labeled) == :resumed
+  for frame in saved_frame + 1..250 {
+    expect resumed.statuses == played.statuses[dropped..] and resumed.timers == played.timers
+    for index in 0..resumed.statuses.size {
+      expect resumed.progress(index) == played.progress(dropped + index)
+    }
+
+    _ = (resumed.frame(memory_on(frame)), played.frame(memory_on(frame)))
+  }
+}

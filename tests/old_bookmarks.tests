@@ -56,7 +56,7 @@ const saved_with_doubts =
     + "000000040004000700000008000000000000000100000000000200000000000000000000000000000000000000"
     + "00000000000000000000000000000000000000000000"
 
-// Today's adds the runs that are locked.
+// The fourth's adds the runs that are locked.
 const saved_with_locks =
   "cb2f23b5c31f5e1482ed82aecb82b956ae5c823df6fcfae901c01410a1043e4927825f8f78e804004103c032a3"
     + "879b1825425f781aa572aeddc956ce6662020f62070162030162042b6205006206034d4620383a45253203080c"

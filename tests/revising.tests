@@ -1,4 +1,5 @@
 // Changing the set during play.
+import random
 import ../condition { all_of, byte }
 import ../trophy { Challenge, Progress, Revision, Run, Split, Timer }
 import ./opening { after_opening, clean, dash, flag, is_set, memory, play, switched_on, three }
@@ -119,4 +120,20 @@ test "it doesn't go to a challenge that was there all along" {
   expect cartridge.statuses == [:armed]
   _ = cartridge.revise(memory("000"), [twin, flag()])
   expect cartridge.statuses == [:armed, :awarded]
+}
+
+test "however titles and goals are shuffled, each award that was won can be held again" (
+  seed: u32,
+) {
+  var rng = random.new(seed), cartridge = switched_on([]), now = memory("000"), won = 0
+  kinds = List.filled_by(16, i => Challenge { title: "{i / 4}", goal: byte(0).equals(i % 4) })
+  for _ in 0..20 {
+    _ = cartridge.revise(now, List.filled_by(rng.below(5), _ => kinds[rng.below(kinds.size)]))
+    expect cartridge.frame(now) == []
+    now[0] = u8(rng.below(4))
+    won += cartridge.frame(now).size
+  }
+
+  _ = cartridge.revise(now, kinds.flat_map(kind => List.filled(won + 4, kind)))
+  expect cartridge.statuses.count(status => status == :awarded) == won
 }
