@@ -170,6 +170,14 @@ spec fn Cartridge.is_rearmed(self, index: Int, is_locked: Bool) -> Bool {
     or @has_stepped_from(index, if is_locked { :locked } else { :waiting })
 }
 
+spec fn Cartridge.has_no_met_goal_armed(self) -> Bool {
+  every index, status in @statuses {
+    if status == :armed and not @circuit.is_pulse(index) {
+      @circuit.says_of_challenge(index) is some(facts) and not facts.is_goal_met
+    }
+  }
+}
+
 spec fn Cartridge.are_challenges_followed(self) -> Bool {
   every index in 0..@statuses.size { @is_recorded(index) and @can_skip(index) }
 }

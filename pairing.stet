@@ -23,16 +23,50 @@ fn Likeness.key(self, identity: Identity) -> Identity {
   }
 }
 
+// Each pair has what it should in common, and no old position is in two.
+pub spec fn is_pairing(origins: [Origin], before: [Identity], after: [Identity]) -> Bool {
+  origins.size == after.size and has_no_repeats(origins) and every index, origin in origins {
+    match origin {
+      :kept(position) =>
+        position < before.size and before[position].conditions == after[index].conditions
+      :mended(position) => position < before.size and before[position].title == after[index].title
+      :new => true
+    }
+  }
+}
+
+pub spec fn has_no_repeats(origins: [Origin]) -> Bool {
+  every later in 0..origins.size, at in 0..later {
+    origins[at] == :new or origins[at].old_position() != origins[later].old_position()
+  }
+}
+
+pub spec fn is_paired_in(origins: [Origin], position: Int) -> Bool {
+  any origin in origins { origin.old_position() is some(paired) and paired == position }
+}
+
 pub fn pair(before: [Identity], after: [Identity]) -> List<Origin> {
   pair_some(before, after, List.filled(after.size, true))
 }
 
 // Those that aren't wanted are left as `:new`.
 pub fn pair_some(before: [Identity], after: [Identity], is_wanted: [Bool]) -> List<Origin> {
+  claim is_pairing(result, before, after)
+  claim every index, origin in result { origin == :new or is_wanted.get(index) == true }
+
   var origins = List.filled(after.size, Origin.new), is_paired = List.filled(before.size, false)
   for likeness in Likeness.all {
+    invariant every origin in origins {
+      if origin.old_position() is some(position) { is_paired.get(position) == true }
+    }
+
     var candidates = unpaired(before, is_paired, likeness)
     for index, identity in after {
+      invariant are_candidates(candidates, before, is_paired, likeness)
+      invariant every origin in origins {
+        if origin.old_position() is some(position) { is_paired.get(position) == true }
+      }
+
       if origins[index] != :new or not is_wanted[index] { continue }
       edit alike = candidates.get(likeness.key(identity)) else continue
       position = alike.pop() else continue
@@ -46,12 +80,24 @@ pub fn pair_some(before: [Identity], after: [Identity], is_wanted: [Bool]) -> Li
 
 // The old positions that nothing was paired with.
 pub fn left_over(old_size: Size, origins: [Origin]) -> List<Size> {
+  claim every position: Size {
+    result.has(position) == (position < old_size and not is_paired_in(origins, position))
+  }
+
   var is_paired = List.filled(old_size, false), positions = List<Size>()
-  for origin in origins {
+  for index, origin in origins {
+    invariant every position in 0..old_size {
+      is_paired[position] == is_paired_in(origins[..index], position)
+    }
+
     if origin.old_position() is some(position) { is_paired[position] = true }
   }
 
   for position in 0..old_size {
+    invariant every other: Size {
+      positions.has(other) == (other < position and not is_paired[other])
+    }
+
     if not is_paired[position] { positions.push(position) }
   }
 
@@ -64,12 +110,34 @@ fn unpaired(
   is_paired: [Bool],
   likeness: Likeness,
 ) -> Map<Identity, List<Size>> {
+  claim are_candidates(result, before, is_paired, likeness)
+
   var positions = Map<Identity, List<Size>>()
   for position, identity in reverse before {
+    invariant every _, alike in positions {
+      every other in alike { other >= position }
+    }
+
     if not is_paired[position] {
       positions.get_or_insert(likeness.key(identity), []).push(position)
     }
   }
 
   positions
+}
+
+spec fn are_candidates(
+  positions: Map<Identity, List<Size>>,
+  before: [Identity],
+  is_paired: [Bool],
+  likeness: Likeness,
+) -> Bool {
+  every key, alike in positions {
+    every at, position in alike {
+      position < before.size
+        and is_paired.get(position) == false
+        and likeness.key(before[position]) == key
+        and every earlier in 0..at { alike[earlier] > position }
+    }
+  }
 }

@@ -3,6 +3,14 @@ part of trophy
 
 // Call this just after a load, which is all that's left if the bookmark doesn't fit.
 fn Cartridge.resume_from_other_set(edit self, memory: [u8], saved: [u8]) -> Resumption {
+  claim same_awards(old @statuses, @statuses)
+  claim if (old self).are_runs_followed() { @are_runs_followed() }
+  claim if (old self).are_challenges_followed() and (old self).has_no_met_goal_armed() {
+    @are_challenges_followed() and @has_no_met_goal_armed()
+  }
+
+  claim if result == :history_lost and (old self).has_dropped_runs() { @has_dropped_runs() }
+
   var mark = bookmark.read(saved) else return :history_lost
   mark.contents.splice_runs()
   listed = @label.roster()
@@ -25,33 +33,90 @@ fn Cartridge.take_over(
   listed: Roster,
   revision: Revision,
 ) -> Bool {
+  claim same_awards(old @statuses, @statuses) and @are_runs_followed()
+  claim if (old self).are_challenges_followed() {
+    @are_challenges_followed() and @has_no_met_goal_armed()
+  }
+
+  claim result or @has_dropped_runs()
+
   restored = transfer.restore(edit @circuit, memory, mark, listed, revision, @has_counts)
+  prove if (old self).are_challenges_followed() { @are_challenges_ready() }
   @follow_or_load(memory, restored)
 }
 
-// Pairs the new challenges with the awarded ones that were removed earlier. The others stay `:new`.
-fn returning(removed: [Identity], entries: [Entry], origins: [Origin]) -> List<Origin> {
-  pairing.pair_some(
-    removed,
-    entries.map(entry => entry.identity()),
-    origins.map(origin => origin == :new),
-  )
-}
+// Takes the awards from the cartridge that this one replaces, whose challenges are in `before`.
+fn Cartridge.inherit_awards(
+  edit self,
+  last: Cartridge,
+  before: [Identity],
+  after: [Identity],
+  origins: [Origin],
+) {
+  require origins.size == after.size and after.size == @statuses.size
 
-fn newly_removed(entries: [Entry], statuses: [Status], origins: [Origin]) -> List<Identity> {
-  removed = pairing.left_over(statuses.size, origins)
-  removed.filter(at => statuses[at] == :awarded).map(at => entries[at].identity())
-}
+  claim if (old self).are_challenges_followed() { @are_challenges_followed() }
+  claim if not (old @statuses).has(:awarded) { are_awards_moved(last.statuses, @statuses, origins) }
 
-fn Cartridge.inherit_awards(edit self, before: [Status], origins: [Origin], returns: [Origin]) {
-  for index, origin in origins {
-    was_awarded = origin.old_position() is some(position) and before[position] == :awarded
-    if was_awarded or returns[index] != :new { @mark_awarded(index) }
+  // A new challenge can only have the award of a removed one with its title or its conditions.
+  claim every index, origin in origins {
+    if origin == :new and @statuses.get(index) == :awarded and not (old @statuses).has(:awarded) {
+      any removed in last.removed_awards { is_like(after.get(index), removed) }
+    }
   }
+
+  // No award is forgotten.
+  claim every position, status in last.statuses {
+    if status == :awarded and not pairing.is_paired_in(origins, position) {
+      before.get(position) is some(removed) and @removed_awards.has(removed)
+    }
+  }
+
+  claim every removed in last.removed_awards {
+    @removed_awards.has(removed) or any index, status in @statuses {
+      status == :awarded and is_like(after.get(index), removed)
+    }
+  }
+
+  returns = pairing.pair_some(last.removed_awards, after, origins.map(origin => origin == :new))
+  for index, returned in returns {
+    invariant every other, status in @statuses {
+      (status == :awarded)
+        == (old @statuses[other] == :awarded
+          or (other < index and (last.has_award_of(origins[other]) or returns[other] != :new)))
+    }
+
+    if last.has_award_of(origins[index]) or returned != :new { @mark_awarded(index) }
+  }
+
+  still_out = pairing.left_over(last.removed_awards.size, returns)
+  just_removed = pairing.left_over(last.statuses.size, origins)
+  @removed_awards = still_out.map(at => last.removed_awards[at])
+    + just_removed.filter(at => last.statuses[at] == :awarded).map(at => before[at])
+}
+
+fn Cartridge.has_award_of(self, origin: Origin) -> Bool {
+  origin.old_position() is some(position) and @statuses.get(position) == :awarded
+}
+
+// A kept or mended challenge has an award just if it had one.
+spec fn are_awards_moved(before: [Status], after: [Status], origins: [Origin]) -> Bool {
+  every index, origin in origins {
+    if origin.old_position() is some(position) {
+      (after.get(index) == :awarded) == (before.get(position) == :awarded)
+    }
+  }
+}
+
+spec fn is_like(found: Identity?, removed: Identity) -> Bool {
+  found is some(known) and (known.title == removed.title or known.conditions == removed.conditions)
 }
 
 // A jump disarms a challenge whose award a pause was holding back, but a change of set mustn't.
 fn Cartridge.keep_armed(edit self, origins: [Origin], before: [Status]) {
+  claim same_awards(old @statuses, @statuses)
+  claim if (old self).are_challenges_followed() { @are_challenges_followed() }
+
   for index, origin in origins {
     :kept(position) = origin else continue
     if before[position] == :armed

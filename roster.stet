@@ -24,8 +24,6 @@ Roster is Bytes
 // So two entries with the same conditions line up, whatever else is in their sets.
 pub data Entry { title: u64, conditions: u64, slots: List<Slot> }
 
-pub fn Entry.identity(self) -> Identity { Identity { title: @title, conditions: @conditions } }
-
 pub fn Roster.new(
   challenges: [Challenge],
   runs: [Run],
@@ -55,7 +53,9 @@ pub fn Roster.revision_of(self, before: Roster) -> Revision {
   }
 }
 
-fn identities_of(entries: [Entry]) -> List<Identity> { entries.map(entry => entry.identity()) }
+pub fn identities_of(entries: [Entry]) -> List<Identity> {
+  entries.map(entry => Identity { title: entry.title, conditions: entry.conditions })
+}
 
 // A roster as each of its bookmarks begins with it. The rest of one is sealed with its checksum.
 pub type Label { pub readonly bytes: List<u8>, pub readonly checksum: u64 }

@@ -12,7 +12,7 @@ import ./flags { Flags }
 import ./identity { Identity }
 import ./old_bookmark
 import ./pairing
-import ./roster { Entry, Label, Roster }
+import ./roster { Label, Roster, identities_of }
 import ./run
 import ./transfer
 
@@ -199,13 +199,7 @@ pub fn Cartridge.resume(edit self, memory: [u8], saved: [u8]) -> Resumption {
   claim same_awards(old @statuses, @statuses)
 
   // A goal that the loaded state meets has to be unmet before it can be earned.
-  claim if (old self).are_challenges_followed() {
-    every index, status in @statuses {
-      if status == :armed and not @circuit.is_pulse(index) {
-        @circuit.says_of_challenge(index) is some(facts) and not facts.is_goal_met
-      }
-    }
-  }
+  claim if (old self).are_challenges_followed() { @has_no_met_goal_armed() }
 
   claim if result == :history_lost { @has_dropped_runs() }
 
@@ -218,6 +212,9 @@ pub fn Cartridge.resume(edit self, memory: [u8], saved: [u8]) -> Resumption {
   }
 
   if edit restored is some(contents) { contents.splice_runs() }
+
+  // This step makes the proof quicker and steadier.
+  prove if (old self).are_challenges_followed() { @are_challenges_ready() }
   if @follow_or_load(memory, restored) { return :resumed }
   if own is none { @resume_from_other_set(memory, saved) } else { :history_lost }
 }
@@ -251,15 +248,22 @@ pub fn Cartridge.revise(
 ) -> Revision fails Problem {
   require memory.size == @memory_size
 
+  claim if fails { identical(self, old self) }
+  claim if succeeds {
+    pairing.has_no_repeats(result.challenges) and pairing.has_no_repeats(result.runs)
+  }
+
+  claim if succeeds {
+    result.challenges.size == challenges.size
+      and are_awards_moved(old @statuses, @statuses, result.challenges)
+  }
+
   var revised = Cartridge.new(memory, challenges, runs)
   mark = bookmark.read(@bookmark()) else panic("a cartridge can read its own bookmark")
   listed = revised.label.roster()
   revision = listed.revision_of(mark.roster)
-  returns = returning(@removed_awards, listed.challenges, revision.challenges)
-  revised.inherit_awards(@statuses, revision.challenges, returns)
-  revised.removed_awards = pairing.left_over(@removed_awards.size, returns)
-      .map(at => @removed_awards[at])
-    + newly_removed(mark.roster.challenges, @statuses, revision.challenges)
+  (before, after) = (identities_of(mark.roster.challenges), identities_of(listed.challenges))
+  revised.inherit_awards(self, before, after, revision.challenges)
   revised.load(memory)
   if revised.take_over(memory, mark, listed, revision) {
     revised.keep_armed(revision.challenges, @statuses)
@@ -304,6 +308,13 @@ pub fn Cartridge.mark_awarded(edit self, challenge_index: Size) {
 // Follows the circuit back to a bookmark, and returns true. If there's none that fits, it does a
 // load.
 fn Cartridge.follow_or_load(edit self, memory: [u8], take restored: Contents?) -> Bool {
+  spec was_ready = (old self).are_challenges_ready()
+    and ((old restored) is none or (old @circuit).holds_nobody_back())
+
+  claim same_awards(old @statuses, @statuses) and @are_runs_followed()
+  claim if was_ready { @are_challenges_followed() and @has_no_met_goal_armed() }
+  claim result or @has_dropped_runs()
+
   if take restored is some(mark) and @fits(mark) {
     @timers = take mark.timers
     @rearm(mark.is_locked)

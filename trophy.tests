@@ -8,6 +8,7 @@ import ./console { Machine }
 import ./engine/program { Node }
 import ./engine/slot { Slot }
 import ./old_bookmark { Bookmark }
+import ./roster { Entry }
 import ./tests/dice { Dice, memory_size }
 
 fn Cartridge.expect_no_harm_from(edit self, forged: [u8], edit dice: Dice) {
