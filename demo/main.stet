@@ -1,4 +1,5 @@
-// Plays Coin Hop with a cartridge attached, and then tries to cheat with a saved state.
+// Plays Coin Hop with a cartridge attached, changes its set on the way, and then tries to cheat
+// with a saved state.
 import trophy { Cartridge, Challenge, Event, Run, Split }
 import trophy/coin_hop { autopilot, coins, is_in, is_jumping, level, lives, y }
 import trophy/condition { all_of, always, any_of }
@@ -27,6 +28,23 @@ fn challenges() -> List<Challenge> {
   ]
 }
 
+// The fans add two challenges, rename one, mend one and remove one.
+fn second_edition() -> List<Challenge> {
+  [no_jumping, _, clouds, some_coins, all_coins] = challenges() else panic("there are five")
+  [
+    Challenge { title: "Win the game", goal: is_in(:won) },
+    Challenge {
+      title: "Win without losing a life",
+      goal: all_of([is_in(:won), lives().decreased().once().negated()]),
+      reset_if: is_in(:title),
+    },
+    no_jumping,
+    Challenge { ..clouds, title: "Head in the clouds" },
+    Challenge { ..some_coins, reset_if: is_in(:title) },
+    all_coins,
+  ]
+}
+
 fn any_percent() -> Run {
   Run {
     title: "Any%",
@@ -43,9 +61,9 @@ fn any_percent() -> Run {
 
 fn seconds(frames: Int) -> Text { "{(F64(frames) / 60.0).to_fixed(2)} s" }
 
-fn describe(event: Event) -> Text {
+fn describe(event: Event, set: [Challenge]) -> Text {
   match event {
-    :awarded(index) => "*** Trophy: {challenges()[index].title}"
+    :awarded(index) => "*** Trophy: {set[index].title}"
     :started(_) => "The timer starts."
     :split(time) => "{any_percent().splits[time.split].title}: {seconds(time.frames)}"
     :finished(time) =>
@@ -55,21 +73,21 @@ fn describe(event: Event) -> Text {
 }
 
 // Lets the autopilot play, and shows the screen at each award.
-fn play(edit machine: Machine, edit cartridge: Cartridge, frames: Int) {
+fn play(edit machine: Machine, edit cartridge: Cartridge, set: [Challenge], frames: Int) {
   rom = coin_hop.rom()
   for _ in 0..frames {
     machine.play_frame(rom, autopilot(machine))
     for event in cartridge.frame(machine.memory) {
       if event is :awarded(_) { Console.print("\n{machine.screen()}") }
-      Console.print(describe(event))
+      Console.print(describe(event, set))
       if event is :finished(_) { return }
     }
   }
 }
 
-fn print_progress(cartridge: Cartridge) {
+fn print_progress(cartridge: Cartridge, set: [Challenge]) {
   Console.print("")
-  for index, challenge in challenges() {
+  for index, challenge in set {
     progress = cartridge.progress(index)
     filled = progress.done * 20 / progress.total
     bar =
@@ -83,20 +101,32 @@ fn main() {
   var cartridge = Cartridge.new(machine.memory, challenges(), [any_percent()])
   machine.play_frame(coin_hop.rom(), 0)
   _ = cartridge.frame(machine.memory)
-  play(edit machine, edit cartridge, 700)
+  play(edit machine, edit cartridge, challenges(), 700)
 
   // A saved state is the console's own, and the cartridge's bookmark.
   (saved_machine, bookmark) = (copy machine, cartridge.bookmark())
-  play(edit machine, edit cartridge, 700)
-  print_progress(cartridge)
 
-  Console.print("\nA friend with a new cartridge loads a state from level 3, and plays on.")
-  var friend = Cartridge.new(Machine.new().memory, challenges(), [any_percent()])
-  machine = copy saved_machine
-  if friend.resume(machine.memory, bookmark) == :history_lost {
-    Console.print("The bookmark didn't fit, so some challenges are locked until a new game.")
+  Console.print("\nA second edition of the set arrives during level 3.")
+  set = second_edition()
+  revision = cartridge.revise(machine.memory, set, [any_percent()])
+  for index, origin in revision.challenges {
+    Console.print("{"{origin}".pad_end(9)}  {set[index].title}")
   }
 
-  play(edit machine, edit friend, 700)
-  print_progress(friend)
+  play(edit machine, edit cartridge, set, 700)
+  print_progress(cartridge, set)
+
+  Console.print(
+    "\nA friend with the second edition loads a state that the first one saved, and plays on."
+  )
+  var friend = Cartridge.new(Machine.new().memory, set, [any_percent()])
+  machine = copy saved_machine
+  if friend.resume(machine.memory, bookmark) != :resumed {
+    Console.print(
+      "The bookmark doesn't cover every challenge, so some are locked until a new game."
+    )
+  }
+
+  play(edit machine, edit friend, set, 700)
+  print_progress(friend, set)
 }
