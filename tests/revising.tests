@@ -26,6 +26,12 @@ test "what's mended starts as after a load" {
   expect play(edit cartridge, "100 010 100 100") == "start 0 on 3, award 0 on 4"
 }
 
+test "so a mended run whose start has a count is locked" {
+  var cartridge = after_opening()
+  _ = cartridge.revise(memory("100"), [], [Run { ..dash(), start_if: is_set(0).once() }])
+  expect play(edit cartridge, "000 100 010 100") == "start 0 on 4"
+}
+
 test "an award that a pause is holding back survives, but a new goal that's met has to wait" {
   held = Challenge { ..flag(), title: "Held", pause_if: is_set(0) }
   var cartridge = switched_on([held])
