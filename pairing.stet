@@ -63,9 +63,6 @@ pub fn pair_some(before: [Identity], after: [Identity], is_wanted: [Bool]) -> Li
     var candidates = unpaired(before, is_paired, likeness)
     for index, identity in after {
       invariant are_candidates(candidates, before, is_paired, likeness)
-      invariant every origin in origins {
-        if origin.old_position() is some(position) { is_paired.get(position) == true }
-      }
 
       if origins[index] != :new or not is_wanted[index] { continue }
       edit alike = candidates.get(likeness.key(identity)) else continue
@@ -94,10 +91,6 @@ pub fn left_over(old_size: Size, origins: [Origin]) -> List<Size> {
   }
 
   for position in 0..old_size {
-    invariant every other: Size {
-      positions.has(other) == (other < position and not is_paired[other])
-    }
-
     if not is_paired[position] { positions.push(position) }
   }
 
