@@ -30,7 +30,7 @@
 - Earlier versions never locked a run, so their bookmarks don't, even one that was made just after a `load`. Such a bookmark keeps the counts that it has for a start, unless the reset holds in its state.
 - A challenge with counts that was already awarded when a bookmark was made is locked for anyone who resumes it without that award.
 - A bookmark's checksum catches damage. It doesn't stop someone from forging counts or times.
-- After a `revise`, or a `resume` from another set, a mended or new one uses the counts and previous values that it shares with a kept one. So it can show progress at once, and a reset that has really just happened can lift a challenge's lock. It waits as long as after a `load`, and takes nothing from one that was mended or removed.
+- After a `revise`, or a `resume` from another set, a mended or new one uses the counts and previous values that it shares with a kept one. So a challenge can show progress at once, and be armed or unlocked by something that has really just happened. It waits as long as after a `load`, and takes nothing from one that was mended or removed.
 - Two challenges share a count if they count the same condition in the same way, up to any number, and have the same pause and reset. A run's counts are its own. Any two share the `previous()` of the same value, or the `begins()` of the same condition.
 - Where the old set had no use for a shared count or previous value just then, as when it belongs to another level, a mended or new one may get the load's zero or guess after all.
 - Removed challenges' awards are paired in the order of their removal, and each is handed to one challenge. They last through loads and restarts, but aren't in a bookmark.

@@ -30,7 +30,7 @@ fn main() {
 }
 ```
 
-That prints `Frame 296: Cross level 1 without jumping`. For a longer tour, with screens, progress bars, split times and a saved state, run `stet run demo/main.stet`.
+That prints `Frame 296: Cross level 1 without jumping`. For a longer tour, with screens, progress bars, split times, a change of set and a saved state, run `stet run demo/main.stet`.
 
 ## Conditions
 | For | Write |
@@ -59,8 +59,31 @@ A `load` loses those counts, so it locks a run whose start has any. The timer st
 | `resume(memory, bookmark)` | When the console loads that state. Counts, locks and timers go back to what they were, and a run under way is marked `is_spliced` |
 | `load(memory)` | When it loads a state with no bookmark. Runs are dropped, and a challenge that has counts is `:locked` until its next reset, as is a run whose start has them. With no reset, that lasts until a restart, or until a bookmark without the lock is resumed. Whatever needs previous values waits for real ones, usually for a frame |
 | `restart(memory)` | When it's switched off and on |
+| `revise(memory, challenges, runs)` | Between frames, to change the set |
 
-A bookmark only fits the conditions that it was made with, and memory in which their fields have the same values. If it doesn't fit, `resume` does a `load` and returns `:history_lost`. The rest of memory isn't compared, so it's the host's job to keep each bookmark with its own state. Bookmarks from earlier versions of this package still work, but those versions can't read today's.
+If a bookmark is damaged, or has another value for a field that both its set and this one read, `resume` does a `load` and returns `:history_lost`. The rest of memory isn't compared, so it's the host's job to keep each bookmark with its own state. Bookmarks from earlier versions of this package still work, though only with the conditions that made them, and those versions can't read today's.
+
+## Changing the set
+Call `revise` between frames, with the memory as you last passed it. It plays no frame, and from then on positions are those of the new lists. It fails as `new` does, and then changes nothing.
+
+```stet
+added = Challenge { title: "Reach level 3", goal: byte(2).equals(2) }
+renamed = Challenge { ..challenges[0], title: "Feet on the ground" }
+revision = cartridge.revise(machine.memory, [added, renamed])
+Console.print("{revision.challenges}")  // [new, kept(0)]
+```
+
+Each challenge is paired with at most one of the old set: first those with the same title and conditions, then the same conditions, and then the same title, each time in list order. Conditions are the same if the goal, pause, reset and measure are all equal as data, so reordering an `all_of` changes them. Runs pair likewise, ignoring their splits' titles. Titles and conditions are compared by 64-bit digests, so someone who set out to could make two pass for the same.
+
+| It returns | If it's paired | A challenge | A run |
+|-|-|-|-|
+| `:kept(old_position)` | With the same conditions | Goes on as if nothing had happened | The same, and isn't spliced |
+| `:mended(old_position)` | Only by title | Keeps its award, or starts as after a `load` | Is dropped, as by a `load` |
+| `:new` | With none | Starts as after a `load` | The same |
+
+A mended or new one can use the counts and previous values that it shares with a kept one, as NOTES.md says. The cartridge remembers the awarded challenges that were removed. At a later `revise`, the new ones are paired with those in the same three steps, and get their awards back. If a field that both sets read has another value than before, the set changes and the awards carry over, but the rest is a `load`.
+
+A bookmark fits other sets too, given the same size of memory, so you needn't keep the set that made it. The kept challenges and runs come back, and the others start as after a `load`. `resume` returns `:resumed` if all of this cartridge's are kept, `:partly_resumed` if only some are, and otherwise `:history_lost`.
 
 ## Speed
 bench/main.stet times the cartridge's calls, compiling included, on long spells of play. On one core of an AMD EPYC, where Coin Hop itself takes 2.5 µs a frame:
@@ -73,7 +96,7 @@ bench/main.stet times the cartridge's calls, compiling included, on long spells 
 | `flicker` | 10,000 frames, on each of which 5,000 counts start or stop | 15 ms | 1.3 µs |
 | `tiny` | Four hours with five challenges and a run | 55 ms | 0.06 µs |
 
-In `coin_hop`, compiling takes about 20 ms, a bookmark 4 µs and a resume 20 µs, and the cartridge holds 3.5 MB. You can drop the challenges once they're compiled. Without AVX-512, the first two spells take 0.6 s and 0.5 s.
+In `coin_hop`, compiling takes about 30 ms, a bookmark 20 µs and a resume 40 µs, or 0.3 ms just after a `load`. A `revise` takes 30 to 50 ms, and a resume from another set 5 ms. A bookmark has about 560 KB, and the cartridge holds about 4 MB. You can drop the challenges once they're compiled. Without AVX-512, the first two spells take 0.6 s and 0.5 s.
 
 Thousands of ordinary challenges cost less than the game. But the cost follows what changes, so a set like `no_levels` may cost more. A field sleeps through the levels that don't need it, so tie a challenge to its level inside what it counts, or by its pause or its reset. The cartridge works out which field is the level, and leaves fields awake while that keeps changing. It still copies every field on every frame, for previous values and bookmarks.
 
@@ -94,9 +117,10 @@ Thousands of ordinary challenges cost less than the game. But the cost follows w
 The circuit says whether each goal, pause, reset and split holds. Most of the proofs start from those answers. That they're the right answers for the console's memory is only tested.
 
 Proved of the cartridge, for calls that return:
-- `frame` reports each new award exactly once, and never one that's already held. No call takes an award away.
+- `frame` reports each new award exactly once, and never one that's already held. No call takes an award away, though `revise` moves them.
 - `frame` only awards a challenge that was armed, and only if the circuit says that its goal is met, and that it's neither reset nor paused on that frame.
 - `new`, `load`, `resume` and `restart` award nothing.
+- After `revise`, a kept or mended challenge is awarded just if it was before, and no old challenge or run is paired twice. A new challenge is only awarded if a removed award has the digest of its title or its conditions. An awarded challenge that's removed is remembered until such a challenge holds an award. A `revise` that fails changes nothing. **Making the digests, choosing among the possible pairs and giving each removed award back just once are only tested.**
 - `mark_awarded` awards that one challenge. It changes no other status and no timer, and retires no other challenge.
 - Skipping a run changes nothing. On each frame, every timer takes one step of the rule, and each start, split, finish or abandoned run is reported once, with the right time. A pause adds no time and no split, and a reset beats a start, a split and a finish.
 - `load`, and a `resume` that returns `:history_lost`, leave every timer idle. They lock each run that was compiled as having a count in its start, unless the circuit says that it's reset, and they lock no other. A locked run that's idle gets no event and no time. `frame` locks no run, and only lifts a lock on a frame of its reset. `restart` lifts them all. **Which resets lift a lock is only tested,** and so is finding the counts in a start.
@@ -106,13 +130,14 @@ Proved of the engine's parts, for calls that return:
 - Every count takes one step of the rule on each frame, through any sleep or spill, and keeps its place among its targets. So it gains nothing during a pause. Telling it the right condition, pause and reset is only tested.
 - No condition is ruled out of a level in which it can hold. Choosing from that which fields may sleep is only tested.
 
-It's also proved that no bytes can make the check of a bookmark in today's format panic. Playing on from a forged one is only tested, and so is reading the first version's format.
+It's also proved that no bytes can make the check of the set's own bookmark panic. Playing on from a forged one is only tested, and so is reading another set's, or the first version's format.
 
 Only tested:
 - That the circuit's answers and the progress are right, and that a goal is looked up when its beginning happens. Tests compare every public call with a plain model: on random conditions and play with levels, loads and friends' bookmarks, on Coin Hop, and on every four-frame play of a few small challenges. A script checks that the long spells give the first version's answers.
 - That sleeping fields change no answer. Beside the model, about 800 small goals are each played with and without sleep, under nine pairs of a pause and a reset.
 - That a reset clears the counts in a run's start. After one, random starts have to do what they would on a new cartridge.
 - That a bookmark brings back the counts, locks and timers, and that earlier versions' bookmarks still work. The tests keep each version's bookmark of a small set and of a large one with levels, and pin the layout of sets of 5,000 and 20,000 challenges.
+- That a kept challenge or run goes on as if the set had never changed, and a new one starts as after a load. Random packs of them come and go, through `revise` and bookmarks, and each is compared with a model of its own. What a new challenge shares has to be what really happened, or the load's guess, however the fields sleep. A script checks a change to 20,000 challenges, and its speed.
 - That a `load` knows which challenges have counts, and that nothing is awarded on the frames after it while memory stands still.
 - That nothing is awarded, unlocked or timed because of the previous values that a `load` has to guess. Random conditions without counts, and runs whose starts count them, are held against what really happened.
 - The speed, the console, the assembler and the game.
@@ -122,4 +147,4 @@ Checked at run time, with a panic:
 - That `coin_hop.autopilot` is given a machine whose player is on the map, which another ROM's may not be.
 - How deeply a condition is nested. `new` sets no limit. Tens of thousands of levels compile, though that can take seconds, but it runs out of stack on a million.
 - That each wire is laid out to notify its challenges and runs. `new` checks this once, and the proofs about skipping rely on it.
-- About 390 indexes, sums and conversions inside the package, most of them on ids that the engine made itself. No input is known to fail one. Tests try the largest numbers, the ends of memory and each kind of forged number.
+- About 440 indexes, sums and conversions inside the package, most of them on ids that the engine made itself. No input is known to fail one. Tests try the largest numbers, the ends of memory and each kind of forged number.

@@ -47,6 +47,8 @@ pub fn restore(
   }
 
   if not circuit.could_have(history) { return none }
+
+  // allow(slow-guard): it's one pass over the counts, once in a resume.
   circuit.restore(memory, history, circuit.zero_counts())
   contents
 }
