@@ -120,7 +120,7 @@ Proved of the cartridge, for calls that return:
 - `frame` reports each new award exactly once, and never one that's already held. No call takes an award away, though `revise` moves them.
 - `frame` only awards a challenge that was armed, and only if the circuit says that its goal is met, and that it's neither reset nor paused on that frame.
 - `new`, `load`, `resume` and `restart` award nothing.
-- After `revise`, a kept or mended challenge is awarded just if it was before, and no old challenge or run is paired twice. A new challenge is only awarded if a removed award has the digest of its title or its conditions. An awarded challenge that's removed is remembered until such a challenge holds an award. A `revise` that fails changes nothing. **Making the digests, choosing among the possible pairs and giving each removed award back just once are only tested.**
+- After `revise`, a kept or mended challenge is awarded just if it was before, and no old challenge or run is paired twice. A `revise` that fails changes nothing. Its step that moves the awards only gives one to a new challenge if a removed award has the digest of its title or its conditions. That step remembers each award that it removes, and only forgets one once such a challenge holds an award. **Giving it the right digests, choosing among the possible pairs and giving each removed award back just once are only tested.**
 - `mark_awarded` awards that one challenge. It changes no other status and no timer, and retires no other challenge.
 - Skipping a run changes nothing. On each frame, every timer takes one step of the rule, and each start, split, finish or abandoned run is reported once, with the right time. A pause adds no time and no split, and a reset beats a start, a split and a finish.
 - `load`, and a `resume` that returns `:history_lost`, leave every timer idle. They lock each run that was compiled as having a count in its start, unless the circuit says that it's reset, and they lock no other. A locked run that's idle gets no event and no time. `frame` locks no run, and only lifts a lock on a frame of its reset. `restart` lifts them all. **Which resets lift a lock is only tested,** and so is finding the counts in a start.
