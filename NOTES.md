@@ -1,8 +1,8 @@
 # Notes
 
 ## Open questions
-- Should a kept or mended challenge get a removed one's award too? Only new ones do, as the ticket says. So if an awarded challenge is removed, and one that I haven't earned is later renamed or mended into a copy of it, I can earn that copy.
-- Should a bookmark be refused by its own conditions on another size of memory? It has always fitted them, so it still does. Any other set needs the same size.
+- Should a retroactive challenge be awarded after a reset, if its goal became met on a frame of that reset? The ticket's words say yes, but rule 2 says no, so it waits until its goal is unmet or the next restart. A game that only copies its battery into memory during its title screen looks just the same, so there the title screen mustn't be the reset.
+- Should a retroactive challenge be awarded for a goal that's met as a state loads, or as `revise` adds, mends or marks it? Rules 3 and 12 say no, so it waits in the same way. A host that resumes a state as soon as it starts has to let the player restart.
 
 ## Rules that must always hold
 1. Nobody gets the same award twice, and nobody loses one.
@@ -17,6 +17,8 @@
 10. Loading a state never gives me an unspliced time for a start that I didn't play.
 11. A kept challenge or run gives me the same awards, progress and times as if the set had never changed.
 12. Changing the set never gives me an award by itself, never loses one, and never lets me earn one twice.
+13. If my game already meets a retroactive challenge's goal when I switch on, I don't have to undo anything to earn it.
+14. A challenge without the mark behaves just the same, whatever is marked beside it.
 
 ## Other rules
 - Nothing is counted on the memory that's passed to `new`, `restart`, `load` or `resume`. Except with a bookmark, previous values start equal to the current ones, so nothing "changes" or "begins" there, and a run whose start already holds doesn't start.
@@ -35,6 +37,10 @@
 - Where the old set had no use for a shared count or previous value just then, as when it belongs to another level, a mended or new one may get the load's zero or guess after all.
 - Removed challenges' awards are paired in the order of their removal, and each is handed to one challenge. They last through loads and restarts, but aren't in a bookmark.
 - A cartridge with no challenges and no runs gets `:resumed` from any bookmark that fits.
+- A removed challenge's award only goes to a new one. One that's renamed or mended into a copy of it is still another challenge, with an award of its own to earn.
+- A bookmark fits its own conditions on another size of memory. Any other set needs the same size.
+- An armed retroactive challenge banks its goal if that's met at switch-on, or on a paused frame with no reset. A reset then only holds the award back. The goal stays banked until it's unmet, or a state is loaded, even the player's own.
+- A kept challenge that gains or loses the mark keeps its status, and any goal that it has banked. The change counts from the next frame.
 - Progress is 0 during a reset and while a challenge is locked, and is full once it's awarded.
 - A run reaches at most one split on a frame, and none on the frame that starts it. Its start is ignored while it's running.
 - A reset clears the counts in a run's start, and not its previous values. So `begins()` and `changed()` still compare each frame with the one before.
