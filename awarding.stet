@@ -36,6 +36,22 @@ inline fn Cartridge.give_awards(edit self) -> List<Event> {
   events
 }
 
+// Follows the circuit to a fresh start, where a retroactive challenge needn't wait.
+fn Cartridge.switch_on(edit self) {
+  nobody = Flags.new(@statuses.size)
+  @rearm(nobody)
+  for index in @is_retroactive.differences(nobody) {
+    if @statuses[index] == :waiting { @bank(index) }
+  }
+}
+
+// Arms a challenge whose goal is met. Only a frame can award it, so this leaves it for the next.
+fn Cartridge.bank(edit self, index: Size) {
+  @statuses[index] = :armed
+  @is_banked.set(index, true)
+  @circuit.wake_next(index)
+}
+
 // Follows a jump in the game. No challenge is armed until its goal has been seen to be unmet, so
 // this can't award one.
 fn Cartridge.rearm(edit self, is_locked: Flags) {
@@ -87,13 +103,16 @@ fn Cartridge.update_challenge(edit self, index: Size) -> Bool {
 
   facts = @circuit.facts(index)
   before = @statuses[index]
-  after = status_after(before, facts)
+  was_banked = @is_banked.get(index)
+  after = status_after(before, facts, was_banked)
+  is_held_back = after == :armed and facts.is_goal_met
   @statuses[index] = after
+  @is_banked.set(index, is_held_back and (was_banked or @is_retroactive.get(index)))
   @is_spent.set(index, after == :locked or (after == :awarded and @has_counts.get(index)))
   match after {
     :awarded => @circuit.retire(index)
     :locked => @circuit.wake_on(:sure_reset, index)
-    :armed => if facts.is_goal_met { @circuit.wake_on(:pause_or_reset, index) }
+    :armed => if is_held_back { @circuit.wake_on(:pause_or_reset, index) }
     :waiting => {}
   }
 

@@ -16,6 +16,10 @@ pub data Challenge {
   // What `progress` reports, if that isn't the goal. A condition that ends in `times(n)`,
   // `in_a_row(n)` or `at_least(n)` is measured out of n, and any other out of 1.
   measure: Condition? = none,
+
+  // Lets it be earned by a goal that's already met when the console is switched on. This isn't one
+  // of its conditions.
+  is_retroactive: Bool = false,
 }
 
 pub fn Challenge.has_counts(self) -> Bool {
@@ -55,7 +59,9 @@ pub data Facts {
   is_in_doubt: Bool,
 }
 
-pub fn status_after(status: Status, facts: Facts) -> Status {
+// A retroactive challenge's goal is banked if it was already met before this frame, and no reset
+// beat it as it was. So a reset now only holds the award back.
+pub fn status_after(status: Status, facts: Facts, is_banked: Bool = false) -> Status {
   claim (result == :awarded)
     == (status == :awarded
       or (status == :armed
@@ -65,7 +71,12 @@ pub fn status_after(status: Status, facts: Facts) -> Status {
         and not facts.is_in_doubt))
 
   // A success that a reset has beaten doesn't come back on the next frame.
-  claim if facts.is_goal_met and facts.is_reset { result != :armed }
+  claim if facts.is_goal_met and facts.is_reset and not is_banked { result != :armed }
+
+  // Nothing has to be undone to earn a goal that's banked.
+  claim if status == :armed and is_banked and not facts.is_in_doubt {
+    result == :armed or result == :awarded
+  }
 
   // An unearned goal stays that way for as long as it's met or in doubt, and no longer.
   claim if status == :waiting {
@@ -82,6 +93,7 @@ pub fn status_after(status: Status, facts: Facts) -> Status {
     :waiting | :armed if facts.is_in_doubt => :waiting
     :locked | :waiting | :armed if not facts.is_goal_met => :armed
     :locked | :waiting => :waiting
-    :armed => if facts.is_reset { :waiting } else if facts.is_paused { :armed } else { :awarded }
+    :armed if facts.is_reset and not is_banked => :waiting
+    :armed => if facts.is_reset or facts.is_paused { :armed } else { :awarded }
   }
 }

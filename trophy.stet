@@ -62,6 +62,7 @@ pub unique type Cartridge {
   pub readonly statuses: List<Status>,
   pub readonly timers: List<Timer>,
   has_counts: Flags,         // For each challenge.
+  is_retroactive: Flags,     // For each challenge.
   split_counts: List<Size>,  // For each run.
   ticking: List<u32> = [],   // The runs that are running, and aren't paused.
   circuit: Circuit,
@@ -73,6 +74,10 @@ pub unique type Cartridge {
   // The challenges that a bookmark locks: those that are locked, and those that were won with
   // counts. Someone who doesn't have an award mustn't get it from the counts that won it.
   is_spent: Flags,
+
+  // The armed challenges whose goals are met, and which a reset won't disarm. A bookmark doesn't
+  // have these, since loading one mustn't give an award.
+  is_banked: Flags,
 } where circuit.fields.memory_size == memory_size
   // Nobody loses an award. `revise` moves them to new positions, so it has claims of its own.
   claim every pub method except [revise] { keeps_awards(old @statuses, @statuses) }
@@ -108,15 +113,17 @@ pub fn Cartridge.new(memory: [u8], challenges: [Challenge], runs: [Run] = []) ->
     statuses: List.filled(challenges.size, Status.waiting),
     timers: List.filled(runs.size, Timer {}),
     has_counts: Flags.from_list(wired.challenges.map(each => each.has_counts)),
+    is_retroactive: Flags.from_list(challenges.map(each => each.is_retroactive)),
     split_counts: runs.map(each => each.splits.size),
     circuit,
     label: Label.new(Roster.new(challenges, runs, wired, homes, fingerprint)),
     fingerprint,
     old_bookmarks: old_bookmark.Reader.new(listed, wired.program, homes),
     is_spent: Flags.new(challenges.size),
+    is_banked: Flags.new(challenges.size),
   }
 
-  cartridge.rearm(Flags.new(challenges.size))
+  cartridge.switch_on()
   cartridge
 }
 
@@ -180,7 +187,7 @@ pub fn Cartridge.restart(edit self, memory: [u8]) {
 
   @circuit.restart(memory)
   @timers.fill(Timer {})
-  @rearm(Flags.new(@statuses.size))
+  @switch_on()
 }
 
 // Call this when the console saves a state after a frame, and keep the bytes with it. They hold the

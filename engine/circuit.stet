@@ -35,7 +35,7 @@ pub type Circuit {
   pulses: List<Pulse>,
   checks: List<Check>,
   pulses_to_check: Queue = Queue.new(),
-  met_by_pulse: List<u32> = [],  // These challenges' goals will be unmet again on the next frame.
+  due_next: List<u32> = [],  // The next frame or jump wakes these challenges, whatever changes.
   gauges: List<Gauge>,
   rules: List<Rule>,
   waiters: List<Waiters>,  // For each rule.
@@ -236,7 +236,7 @@ pub fn Circuit.advance(edit self, memory: [u8]) {
   if @fields.follow_scene(memory, edit @numbers, edit @logic) { @amend_last_frame() }
   @woken_challenges.clear()
   @woken_runs.clear()
-  swap(edit @woken_challenges, edit @met_by_pulse)
+  swap(edit @woken_challenges, edit @due_next)
   @logic.next_frame()
   @counters.next_frame()
   @logic.set_each(@upcoming.items(), signal => (signal >> 1, (signal & 1) == 0))
@@ -498,6 +498,9 @@ pub fn Circuit.wake_on(edit self, cue: Cue, challenge_index: Size) {
   }
 }
 
+// Wakes a challenge on the next frame or jump, even if nothing changes.
+pub fn Circuit.wake_next(edit self, challenge_index: Size) { @due_next.push(u32(challenge_index)) }
+
 // Stops a challenge's goal from waking it.
 pub fn Circuit.retire(edit self, challenge_index: Size) {
   @goals[challenge_index].is_retired = true
@@ -553,7 +556,7 @@ fn Circuit.end_jump(edit self, take remaining: Waits) {
   }
 
   @set_waits(remaining)
-  @woken_challenges.append(@met_by_pulse.take())
+  @woken_challenges.append(@due_next.take())
   put_in_order(edit @woken_challenges)
   @woken_runs.clear()
 }
@@ -579,7 +582,7 @@ fn Circuit.check_pulses(edit self) {
     pulse = @pulses[id]
     if @is_met(pulse) and not @goals[pulse.challenge].is_retired {
       @woken_challenges.push(pulse.challenge)
-      @met_by_pulse.push(pulse.challenge)
+      @due_next.push(pulse.challenge)  // Its goal will be unmet again.
     }
   }
 

@@ -1,4 +1,4 @@
-// A small set for the tests of a change of set. Memory is three bytes, written like "100".
+// A small set for the tests that tell a story. Memory is three bytes, written like "100".
 import ../condition { Condition, all_of, byte }
 import ../trophy { Cartridge, Challenge, Run, Split }
 
@@ -15,6 +15,15 @@ pub fn clean() -> Challenge {
 }
 
 pub fn flag() -> Challenge { Challenge { title: "Flag", goal: is_set(2) } }
+pub fn held() -> Challenge { Challenge { ..flag(), title: "Held", pause_if: is_set(0) } }
+
+pub fn guarded() -> Challenge {
+  Challenge { ..flag(), title: "Guarded", reset_if: is_set(1) }
+}
+
+pub fn marked(plain: Challenge) -> Challenge {
+  Challenge { ..plain, title: "{plain.title}+", is_retroactive: true }
+}
 
 pub fn dash() -> Run {
   splits = [Split { title: "End", reached_if: is_set(2) }]
