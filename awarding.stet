@@ -41,14 +41,14 @@ fn Cartridge.switch_on(edit self) {
   nobody = Flags.new(@statuses.size)
   @rearm(nobody)
   for index in @is_retroactive.differences(nobody) {
-    if @statuses[index] == :waiting { @bank(index) }
+    if @statuses[index] == :waiting { @arm(index, is_banked: true) }
   }
 }
 
 // Arms a challenge whose goal is met. Only a frame can award it, so this leaves it for the next.
-fn Cartridge.bank(edit self, index: Size) {
+fn Cartridge.arm(edit self, index: Size, is_banked: Bool) {
   @statuses[index] = :armed
-  @is_banked.set(index, true)
+  @is_banked.set(index, is_banked)
   @circuit.wake_next(index)
 }
 

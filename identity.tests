@@ -28,6 +28,7 @@ test "challenges have the same conditions just if they're equal as data" {
   renamed = of_challenge(Challenge { ..plain, title: "Renamed" })
   expect renamed.conditions == of_challenge(plain).conditions
   expect renamed.title != of_challenge(plain).title
+  expect of_challenge(Challenge { ..plain, is_retroactive: true }) == of_challenge(plain)
 }
 
 test "so do runs, whatever their splits are called" {

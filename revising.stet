@@ -112,18 +112,16 @@ spec fn is_like(found: Identity?, removed: Identity) -> Bool {
   found is some(known) and (known.title == removed.title or known.conditions == removed.conditions)
 }
 
-// A jump disarms a challenge whose award a pause was holding back, but a change of set mustn't.
-fn Cartridge.keep_armed(edit self, origins: [Origin], before: [Status]) {
+// A jump disarms a challenge whose goal is banked, or whose award a pause was holding back. A
+// change of set mustn't, even if it takes the mark away.
+fn Cartridge.keep_armed(edit self, origins: [Origin], last: Cartridge) {
   claim same_awards(old @statuses, @statuses)
   claim if (old self).are_challenges_followed() { @are_challenges_followed() }
 
   for index, origin in origins {
     :kept(position) = origin else continue
-    if before[position] == :armed
-        and @statuses[index] == :waiting
-        and status_after(:armed, @circuit.facts(index)) == :armed {
-      @statuses[index] = :armed
-      _ = @update_challenge(index)
-    }
+    if last.statuses[position] != :armed or @statuses[index] != :waiting { continue }
+    is_banked = last.is_banked.get(position)
+    if is_banked or status_after(:armed, @circuit.facts(index)) == :armed { @arm(index, is_banked) }
   }
 }

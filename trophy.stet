@@ -273,7 +273,7 @@ pub fn Cartridge.revise(
   revised.inherit_awards(self, before, after, revision.challenges)
   revised.load(memory)
   if revised.take_over(memory, mark, listed, revision) {
-    revised.keep_armed(revision.challenges, @statuses)
+    revised.keep_armed(revision.challenges, self)
   }
 
   self = revised

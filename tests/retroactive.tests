@@ -1,4 +1,5 @@
 // Challenges that reward what a player has already done.
+import codec
 import ../trophy { Cartridge, Challenge, Progress }
 import ./opening { clean, flag, guarded, held, is_set, marked, memory, play, switched_on, three }
 
@@ -93,4 +94,64 @@ test "a load still locks one that has counts" {
   cartridge.load(memory("001"))
   expect play(edit cartridge, "001") == "" and cartridge.statuses == [:locked]
   expect play(edit cartridge, "010 001") == "award 0 on 2"
+}
+
+// The last version without the mark made this, after Three had played "100 100".
+const before_marks =
+  "852e633c63bf9009f7f7fe03a20439050b6f199f98fb01c0727b000800c0727b0008a1036c2d5750d8f41f7962"
+    + "4a427e63bbe81fd56c325c2892cf534101601fcace94357b36c050af2c99f1814b814f82ed82aecb82b956ae5c"
+    + "823df6fcfa41000160899b18cb3625425f781aa572ae3ac9ddc956ce6082bf9009f74040406040604040e00000"
+    + "000001000000020000000000000000000000000000000000000000000000000000000000000000000000000000"
+    + "00000000000000000000000000000000000000000000000000"
+
+test "one that gains the mark is kept, and the same bookmarks fit" {
+  var first = switched_on([three()]), second = switched_on([marked(three())])
+  expect play(edit first, "100 100") == ""
+  saved = each(first.bookmark(), codec.from_hex(before_marks) else panic("it's hex"))
+  expect second.resume(memory("100"), saved) == :resumed
+  expect first.revise(memory("100"), [marked(three())]).challenges == [:kept(0)]
+  expect [first.progress(0), second.progress(0)] == [Progress { done: 2, total: 3 }; 2]
+  expect play(edit first, "100") == "award 0 on 1" and play(edit second, "100") == "award 0 on 1"
+}
+
+test "a change of set keeps a banked goal, even if it takes the mark away" {
+  (first, frames, due) = each(("001", "001", "award 1 on 1"), ("011", "011 001", "award 1 on 2"))
+  var cartridge = new_on(first, [marked(guarded())])
+  kept = each(marked(guarded()), guarded())
+  for position in 0..2 {
+    expect cartridge.revise(memory(first), [three(), kept]).challenges[1] == :kept(position)
+    expect cartridge.statuses[1] == :armed
+  }
+
+  expect play(edit cartridge, frames) == due
+}
+
+test "but not if a field has changed, which makes it a load" {
+  var cartridge = new_on("011", [marked(guarded())])
+  _ = cartridge.revise(memory("001"), [marked(guarded())])
+  expect play(edit cartridge, "001") == ""
+}
+
+test "a goal that's met as a change of set adds, mends or marks it waits for a restart" {
+  mendable = Challenge { ..marked(flag()), goal: is_set(0) }
+  var cartridge = new_on("001", [each(three(), mendable, flag())])
+  _ = cartridge.revise(memory("001"), [marked(flag())])
+  expect cartridge.statuses == [:waiting] and play(edit cartridge, "001") == ""
+  cartridge.restart(memory("001"))
+  expect play(edit cartridge, "001") == "award 0 on 1"
+}
+
+test "one that has lost the mark waits after a restart" {
+  var cartridge = new_on("011", [marked(guarded())])
+  _ = cartridge.revise(memory("011"), [guarded()])
+  cartridge.restart(memory("011"))
+  expect cartridge.statuses == [:waiting] and play(edit cartridge, "001") == ""
+}
+
+test "a change of set doesn't bank a goal that a pause is holding back" {
+  both = Challenge { ..held(), reset_if: is_set(1) }
+  var cartridge = switched_on([both])
+  expect play(edit cartridge, "101") == ""
+  _ = cartridge.revise(memory("101"), [each(both, marked(both))])
+  expect play(edit cartridge, "111 001") == ""
 }

@@ -128,6 +128,14 @@ test "it doesn't go to a challenge that was there all along" {
   expect cartridge.statuses == [:armed, :awarded]
 }
 
+test "nor to one that's renamed or mended into a copy of it" {
+  other = each(Challenge { ..flag(), title: "Twin" }, Challenge { ..flag(), goal: is_set(0) })
+  var cartridge = switched_on([flag(), other])
+  cartridge.mark_awarded(0)
+  for left in [other, flag()] { _ = cartridge.revise(memory("000"), [left]) }
+  expect play(edit cartridge, "001") == "award 0 on 1"
+}
+
 test "however titles and goals are shuffled, each award that was won can be held again" (
   seed: u32,
 ) {
