@@ -89,6 +89,7 @@ pub fn Dice.challenges(edit self, count: Int) -> List<Challenge> {
       pause_if: interruptions[@below(interruptions.size)],
       reset_if: interruptions[@below(interruptions.size)],
       measure: if @one_in(4) { @condition(2) } else { none },
+      is_retroactive: @one_in(3),
     }
   })
 }
@@ -114,6 +115,7 @@ pub fn Dice.level_challenges(edit self, count: Int) -> List<Challenge> {
         all_of([@in_levels(), @condition(0)])
       },
       measure: if @one_in(6) { @condition(1) } else { none },
+      is_retroactive: @one_in(3),
     }
   })
 }
@@ -138,6 +140,7 @@ pub fn Dice.tangled_challenges(edit self, count: Int) -> List<Challenge> {
     pause_if: if @one_in(2) { @tangle(2) } else { at_no_time() },
     reset_if: if @one_in(3) { @tangle(2) } else { @levels() },
     measure: if @one_in(2) { @tangle(2).times(1_000) } else { none },
+    is_retroactive: @one_in(3),
   })
 }
 

@@ -8,6 +8,7 @@ data Attempt { goal: Checker, pause: Checker, reset: Checker, measure: Checker }
 
 data Entry {
   attempt: Attempt,
+  is_retroactive: Bool,
   status: Status = :waiting,
   is_met: Bool = false,
   is_surely_reset: Bool = false,
@@ -31,6 +32,7 @@ pub data Model { history: List<List<u8>> = [], entries: List<Entry>, races: List
 pub fn Model.new(memory: [u8], challenges: [Challenge], runs: [Run]) -> Model {
   var model = blank(challenges, runs)
   _ = model.frame(memory)
+  model.arm_retroactive()
   model
 }
 
@@ -53,6 +55,13 @@ pub fn Model.restart(edit self, memory: [u8], challenges: [Challenge], runs: [Ru
   }
 
   _ = @frame(memory)
+  if not is_load { @arm_retroactive() }
+}
+
+fn Model.arm_retroactive(edit self) {
+  for edit entry in @entries {
+    if entry.is_retroactive and entry.status != :awarded { entry.status = :armed }
+  }
 }
 
 // Goes back to an earlier copy of a model, and keeps only its own awards.
@@ -87,6 +96,7 @@ fn blank(challenges: [Challenge], runs: [Run]) -> Model {
         reset: Checker { condition: challenge.reset_if },
         measure: Checker { condition: challenge.measure else challenge.goal },
       },
+      is_retroactive: challenge.is_retroactive,
       progress: Progress { done: 0, total: 1 },
     }),
     races: runs.map(run => Race {
@@ -129,7 +139,7 @@ fn Entry.frame(edit self, history: [List<u8>]) -> Bool {
   is_paused = @attempt.pause.check(history)
   is_reset = @attempt.reset.check(history, is_paused)
   is_met = @attempt.goal.check(history, is_paused)
-  @is_met = is_met
+  was_met = replace(edit @is_met, is_met)
   @progress = measure(edit @attempt.measure, history, is_paused)
   is_known = history.size > @doubt
   @is_surely_reset =
@@ -139,7 +149,8 @@ fn Entry.frame(edit self, history: [List<u8>]) -> Bool {
   is_won = @status == :armed and is_met and not is_paused and not is_reset
   if is_won { @status = :awarded }
   if @status == :waiting and is_known and not is_met { @status = :armed }
-  if @status == :armed and is_met and is_reset { @status = :waiting }
+  was_done_before = @is_retroactive and was_met
+  if @status == :armed and is_met and is_reset and not was_done_before { @status = :waiting }
 
   if is_reset {
     @attempt.clear_counts()

@@ -40,6 +40,7 @@ fn moved_challenges(sources: [Challenge], name: Str, offset: u32) -> List<Challe
     pause_if: moved_pause(sources[index].pause_if, offset),
     reset_if: moved(sources[index].reset_if, offset),
     measure: sources[index].measure.map(measure => moved(measure, offset)),
+    is_retroactive: sources[index].is_retroactive,
   })
 }
 
@@ -136,9 +137,9 @@ fn Session.save(edit self) {
   }
 }
 
-// Each challenge and run, without its title.
+// Each challenge and run, without its title or its mark.
 fn Session.untitled(self) -> List<Text> {
-  @challenges.map(each => "{Challenge { ..each, title: "" }}")
+  @challenges.map(each => "{Challenge { ..each, title: "", is_retroactive: false }}")
     + @runs.map(each => "{Run { ..each, title: "" }}")
 }
 
@@ -160,6 +161,13 @@ fn Session.resume(edit self) {
 fn Session.load(edit self) {
   @cartridge.load(@memory)
   for edit pack in @packs { pack.load(@memory) }
+}
+
+fn Session.restart(edit self) {
+  @cartridge.restart(@memory)
+  for edit pack in @packs {
+    pack.model.restart(@memory, pack.challenges, pack.runs, false)
+  }
 }
 
 fn Session.frame(edit self) {
@@ -210,11 +218,12 @@ test "however the set changes, each pack gives the results that it would give al
   var session = Session.new(if seed % 2 == 0 { Dice.new(seed) } else { Dice.wide(seed) })
   session.save()
   for _ in 0..80 {
-    match session.dice.below(40) {
+    match session.dice.below(42) {
       0..=7 => session.revise()
       8..=10 => session.save()
       11..=13 => session.resume()
       14 => session.load()
+      15 | 16 => session.restart()
       else => session.frame()
     }
 

@@ -1,6 +1,7 @@
 // Challenges that reward what a player has already done.
 import codec
 import ../trophy { Cartridge, Challenge, Progress }
+import ./dice { Dice }
 import ./opening { clean, flag, guarded, held, is_set, marked, memory, play, switched_on, three }
 
 fn new_on(digits: Str, challenges: [Challenge]) -> Cartridge {
@@ -154,4 +155,30 @@ test "a change of set doesn't bank a goal that a pause is holding back" {
   expect play(edit cartridge, "101") == ""
   _ = cartridge.revise(memory("101"), [each(both, marked(both))])
   expect play(edit cartridge, "111 001") == ""
+}
+
+// This doesn't use the model.
+test "marks change no bookmark, nothing about the others, and only bring awards sooner" (
+  seed: u32,
+) {
+  var dice = Dice.wide(seed), now = List.filled(dice.memory_size, u8(0))
+  mixed = dice.challenges(8) + dice.level_challenges(8)
+  var cartridge = Cartridge.new(now, mixed)
+  var plain = Cartridge.new(now, mixed.map(each => Challenge { ..each, is_retroactive: false }))
+  expect cartridge.bookmark() == plain.bookmark()
+  for _ in 0..100 {
+    if dice.one_in(5) { dice.change_level(edit now) }
+    dice.play(edit now)
+    match dice.below(15) {
+      0 => _ = (cartridge.restart(now), plain.restart(now))
+      1 => _ = (cartridge.load(now), plain.load(now))
+      else => _ = (cartridge.frame(now), plain.frame(now))
+    }
+
+    for index, status in plain.statuses {
+      if mixed[index].is_retroactive and status != :awarded { continue }
+      expect cartridge.statuses[index] == status
+      expect cartridge.progress(index) == plain.progress(index)
+    }
+  }
 }

@@ -57,6 +57,7 @@ test "a crowd of goals that begin together gives the same results as checking ev
       goal: all_of([flag(0, 0).begins(), if index % 2 == 0 { limit } else { limit.negated() }]),
       pause_if: all_of([flag(7, 0), flag(7, 1)]),
       reset_if: all_of([flag(10, 0), flag(10, 1), flag(0, 1)]),
+      is_retroactive: index % 3 == 0,
     }
   })
 
@@ -154,5 +155,17 @@ test "every short play gives the same results as checking everything" {
       expect cartridge.frame(memory) == model.frame(memory)
       expect cartridge.statuses == model.statuses() and cartridge.progress(0) == model.progress(0)
     }
+  }
+}
+
+test "so does every short play of a retroactive challenge, whatever it's switched on with" {
+  set_time_limit(120s)
+  bit = flag(0, 0)
+  goal = each(bit, bit.begins(), bit.times(2), bit.once().negated())
+  plain = Challenge { title: "Short", goal, pause_if: flag(0, 1), reset_if: flag(0, 2) }
+  challenges = [plain, Challenge { ..plain, is_retroactive: true }]
+  for play in 0..8.pow(4) {
+    var pair = Pair.new([u8(play % 8)], challenges)
+    for frame in 1..4 { pair.frame([u8(play / 8.pow(frame) % 8)]) }
   }
 }
