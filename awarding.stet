@@ -7,7 +7,7 @@ inline fn Cartridge.give_awards(edit self) -> List<Event> {
   claim reports_awards(result, old @statuses, @statuses)
   claim @circuit.says_the_same_as(old @circuit)
   claim if (old self).are_challenges_ready() {
-    @are_challenges_followed() and @have_stepped_from(old @statuses)
+    @are_challenges_followed() and @have_stepped_from(old @statuses, old @is_banked)
   }
 
   var events = List<Event>()
@@ -16,9 +16,10 @@ inline fn Cartridge.give_awards(edit self) -> List<Event> {
     invariant if (old self).are_challenges_ready() {
       every i in 0..@statuses.size {
         @is_recorded(i)
-          and ((@can_skip(i) and @has_stepped_from(i, old @statuses[i]))
+          and ((@can_skip(i) and @has_stepped_from(i, old @statuses[i], (old @is_banked).has(i)))
             or (is_among(@circuit.woken_challenges[position..], i)
-              and @statuses[i] == old @statuses[i]))
+              and @statuses[i] == old @statuses[i]
+              and @is_banked.has(i) == (old @is_banked).has(i)))
       }
     }
 
@@ -38,15 +39,37 @@ inline fn Cartridge.give_awards(edit self) -> List<Event> {
 
 // Follows the circuit to a fresh start, where a retroactive challenge needn't wait.
 fn Cartridge.switch_on(edit self) {
+  spec was_ready = (old self).are_challenges_ready() and (old @circuit).holds_nobody_back()
+
+  claim same_awards(old @statuses, @statuses) and @are_runs_followed()
+  claim if was_ready { @are_challenges_followed() and @are_switched_on() }
+
   nobody = Flags.new(@statuses.size)
   @rearm(nobody)
-  for index in @is_retroactive.differences(nobody) {
+  marked = @is_retroactive.differences(nobody)
+  for position, index in marked {
+    invariant if was_ready {
+      @are_challenges_followed() and every i in 0..@statuses.size {
+        @is_switched_on(i) or (is_among(marked[position..], i) and @is_rearmed(i, is_locked: false))
+      }
+    }
+
     if @statuses[index] == :waiting { @arm(index, is_banked: true) }
   }
 }
 
 // Arms a challenge whose goal is met. Only a frame can award it, so this leaves it for the next.
 fn Cartridge.arm(edit self, index: Size, is_banked: Bool) {
+  proved require @statuses.get(index) == :waiting
+
+  claim @statuses == (old @statuses).with_item_at(index, :armed)
+  claim every other: Size {
+    @is_banked.has(other) == if other == index { is_banked } else { (old @is_banked).has(other) }
+  }
+
+  claim @circuit.says_the_same_as(old @circuit)
+  claim if (old self).are_challenges_followed() { @are_challenges_followed() }
+
   @statuses[index] = :armed
   @is_banked.set(index, is_banked)
   @circuit.wake_next(index)
@@ -85,15 +108,20 @@ fn Cartridge.rearm(edit self, is_locked: Flags) {
 
 // Returns true if this awarded the challenge.
 fn Cartridge.update_challenge(edit self, index: Size) -> Bool {
+  spec had_banked = (old @is_banked).has(index)
+
   claim result == (@statuses[index] == :awarded and old @statuses[index] != :awarded)
   claim if result { old @statuses[index] == :armed }
   claim keeps_awards(old @statuses, @statuses)
   claim every i in 0..@statuses.size { i == index or @statuses[i] == old @statuses[i] }
   claim @circuit.says_of_challenge(index) is some(said)
-    and @statuses[index] == status_after(old @statuses[index], said)
+    and @statuses[index] == status_after(old @statuses[index], said, had_banked)
+  claim @has_stepped_from(index, old @statuses[index], had_banked)
   claim @circuit.says_the_same_as(old @circuit) and @circuit.differs_only_in(index, old @circuit)
   claim every other: Size {
-    other == index or @is_spent.has(other) == (old @is_spent).has(other)
+    other == index
+      or (@is_spent.has(other) == (old @is_spent).has(other)
+        and @is_banked.has(other) == (old @is_banked).has(other))
   }
 
   claim @can_skip(index)
@@ -160,7 +188,7 @@ spec fn Cartridge.is_recorded(self, index: Int) -> Bool {
 spec fn Cartridge.can_skip(self, index: Int) -> Bool {
   status = @statuses.get(index) else return false
   facts = @circuit.says_of_challenge(index) else return false
-  @has_stepped_from(index, status)
+  @has_stepped_from(index, status, @is_banked.has(index))
     and (status != :locked or @circuit.waits_for(:sure_reset, index))
     and if status == :armed and facts.is_goal_met and not @circuit.is_pulse(index) {
       @circuit.waits_for(:pause_or_reset, index)
@@ -168,15 +196,17 @@ spec fn Cartridge.can_skip(self, index: Int) -> Bool {
 }
 
 // For a pulse, this only says whether it's locked.
-spec fn Cartridge.has_stepped_from(self, index: Int, before: Status) -> Bool {
+spec fn Cartridge.has_stepped_from(self, index: Int, before: Status, was_banked: Bool) -> Bool {
   status = @statuses.get(index) else return false
   facts = @circuit.says_of_challenge(index) else return false
-  due = status_after(before, facts)
-  if @circuit.is_pulse(index) { (status == :locked) == (due == :locked) } else { status == due }
+  due = status_after(before, facts, was_banked)
+  if @circuit.is_pulse(index) { return (status == :locked) == (due == :locked) }
+  may_bank = was_banked or @is_retroactive.has(index)
+  status == due and @is_banked.has(index) == (may_bank and due == :armed and facts.is_goal_met)
 }
 
-spec fn Cartridge.have_stepped_from(self, before: [Status]) -> Bool {
-  every index, status in before { @has_stepped_from(index, status) }
+spec fn Cartridge.have_stepped_from(self, before: [Status], was_banked: Flags) -> Bool {
+  every index, status in before { @has_stepped_from(index, status, was_banked.has(index)) }
 }
 
 // The statuses are those that looking at every challenge afresh would give.
@@ -186,7 +216,27 @@ spec fn Cartridge.are_rearmed(self, is_locked: Flags) -> Bool {
 
 spec fn Cartridge.is_rearmed(self, index: Int, is_locked: Bool) -> Bool {
   @statuses.get(index) == :awarded
-    or @has_stepped_from(index, if is_locked { :locked } else { :waiting })
+    or @has_stepped_from(index, if is_locked { :locked } else { :waiting }, was_banked: false)
+}
+
+spec fn Cartridge.are_switched_on(self) -> Bool {
+  every index in 0..@statuses.size { @is_switched_on(index) }
+}
+
+// A retroactive challenge is awarded or armed, and if its goal is met, that's banked.
+spec fn Cartridge.is_switched_on(self, index: Int) -> Bool {
+  if not @is_retroactive.has(index) { return @is_rearmed(index, is_locked: false) }
+  status = @statuses.get(index) else return false
+  status == :awarded
+    or (status == :armed and (@is_banked.has(index) or not @is_met_and_armed(index)))
+}
+
+// This leaves out the pulses.
+spec fn Cartridge.is_met_and_armed(self, index: Int) -> Bool {
+  @statuses.get(index) == :armed
+    and not @circuit.is_pulse(index)
+    and @circuit.says_of_challenge(index) is some(facts)
+    and facts.is_goal_met
 }
 
 spec fn Cartridge.has_no_met_goal_armed(self) -> Bool {
@@ -198,7 +248,9 @@ spec fn Cartridge.has_no_met_goal_armed(self) -> Bool {
 }
 
 spec fn Cartridge.are_challenges_followed(self) -> Bool {
-  every index in 0..@statuses.size { @is_recorded(index) and @can_skip(index) }
+  every index in 0..@statuses.size {
+    @is_recorded(index) and (@can_skip(index) or @circuit.is_due(index))
+  }
 }
 
 // How the challenges stand once the circuit has moved.

@@ -13,6 +13,8 @@ pub fn Flags.new(size: Size) -> Flags {
 }
 
 pub fn Flags.from_list(values: [Bool]) -> Flags {
+  claim every index, value in values { result.has(index) == value }
+
   var flags = Flags.new(values.size)
   for index, value in values { flags.set(index, value) }
   flags
@@ -46,6 +48,8 @@ pub fn Flags.differences(self, other: Flags) -> List<u32> {
     @has(at) == other.has(at) or any found in result { found == at }
   }
 
+  claim every found in result { @has(found) != other.has(found) }
+
   var positions = List<u32>()
   for index, word in @words {
     var left = word ^ other.words[index]
@@ -54,6 +58,10 @@ pub fn Flags.differences(self, other: Flags) -> List<u32> {
         @has(at) == other.has(at)
           or is_set(left, at - 64 * index)
           or any found in positions { found == at }
+      }
+
+      invariant every bit in 0..64 {
+        if is_set(left, bit) { @has(64 * index + bit) != other.has(64 * index + bit) }
       }
 
       prove every bit in 0..64 {

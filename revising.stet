@@ -41,7 +41,7 @@ fn Cartridge.take_over(
   claim result or @has_dropped_runs()
 
   restored = transfer.restore(edit @circuit, memory, mark, listed, revision, @has_counts)
-  prove if (old self).are_challenges_followed() { @are_challenges_ready() }
+  prove if (old self).are_challenges_followed() { @is_ready_for(restored) }
   @follow_or_load(memory, restored)
 }
 
@@ -117,11 +117,23 @@ spec fn is_like(found: Identity?, removed: Identity) -> Bool {
 fn Cartridge.keep_armed(edit self, origins: [Origin], last: Cartridge) {
   claim same_awards(old @statuses, @statuses)
   claim if (old self).are_challenges_followed() { @are_challenges_followed() }
+  claim if (old self).has_no_met_goal_armed() { @arms_only_kept_goals(last, origins) }
 
   for index, origin in origins {
     :kept(position) = origin else continue
     if last.statuses[position] != :armed or @statuses[index] != :waiting { continue }
     is_banked = last.is_banked.get(position)
     if is_banked or status_after(:armed, @circuit.facts(index)) == :armed { @arm(index, is_banked) }
+  }
+}
+
+// A goal that's met is only armed if it's kept and was armed, and only banked if it was banked.
+spec fn Cartridge.arms_only_kept_goals(self, last: Cartridge, origins: [Origin]) -> Bool {
+  every index, origin in origins {
+    if @is_met_and_armed(index) {
+      origin is :kept(position)
+        and last.statuses.get(position) == :armed
+        and @is_banked.has(index) == last.is_banked.has(position)
+    }
   }
 }

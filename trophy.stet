@@ -82,6 +82,8 @@ pub unique type Cartridge {
   // Nobody loses an award. `revise` moves them to new positions, so it has claims of its own.
   claim every pub method except [revise] { keeps_awards(old @statuses, @statuses) }
 
+  claim every pub method except [revise] { @is_retroactive == old @is_retroactive }
+
   // `new` starts this off, so it's true of every cartridge.
   claim every pub method {
     if (old self).are_runs_followed() { @are_runs_followed() }
@@ -99,6 +101,12 @@ pub fn Cartridge.new(memory: [u8], challenges: [Challenge], runs: [Run] = []) ->
 
   claim if succeeds {
     result.are_runs_followed() and result.are_challenges_followed()
+  }
+
+  claim if succeeds {
+    result.are_switched_on() and every index, source in challenges {
+      result.is_retroactive.has(index) == source.is_retroactive
+    }
   }
 
   var wired = wiring.wire_up(memory.size, challenges, runs) catch refusal {
@@ -151,7 +159,29 @@ pub fn Cartridge.frame(edit self, memory: [u8]) -> List<Event> {
   }
 
   // Every status takes one step of the rule, whether or not its challenge was woken.
-  claim if (old self).are_challenges_followed() { @have_stepped_from(old @statuses) }
+  claim if (old self).are_challenges_followed() {
+    @have_stepped_from(old @statuses, old @is_banked)
+  }
+
+  // A banked goal that's still met is awarded, or stays banked through a pause or a reset. A reset
+  // disarms any other goal that's met.
+  claim if (old self).are_challenges_followed() {
+    every index, before in old @statuses {
+      if before == :armed
+          and not @circuit.is_pulse(index)
+          and @circuit.says_of_challenge(index) is some(facts)
+          and facts.is_goal_met
+          and not facts.is_in_doubt {
+        if not facts.is_paused and not facts.is_reset {
+          @statuses[index] == :awarded
+        } else if (old @is_banked).has(index) {
+          @statuses[index] == :armed and @is_banked.has(index)
+        } else {
+          (@statuses[index] == :waiting) == facts.is_reset
+        }
+      }
+    }
+  }
 
   // Every timer takes one step of the rule, whether or not its run was woken, and there's one event
   // for each that changes.
@@ -179,10 +209,7 @@ pub fn Cartridge.restart(edit self, memory: [u8]) {
   require memory.size == @memory_size
 
   claim same_awards(old @statuses, @statuses)
-  claim if (old self).are_challenges_followed() {
-    every index in 0..@statuses.size { @is_rearmed(index, is_locked: false) }
-  }
-
+  claim if (old self).are_challenges_followed() { @are_switched_on() }
   claim @circuit.has_no_locked_runs()
 
   @circuit.restart(memory)
@@ -221,7 +248,7 @@ pub fn Cartridge.resume(edit self, memory: [u8], saved: [u8]) -> Resumption {
   if edit restored is some(contents) { contents.splice_runs() }
 
   // This step makes the proof quicker and steadier.
-  prove if (old self).are_challenges_followed() { @are_challenges_ready() }
+  prove if (old self).are_challenges_followed() { @is_ready_for(restored) }
   if @follow_or_load(memory, restored) { return :resumed }
   if own is none { @resume_from_other_set(memory, saved) } else { :history_lost }
 }
@@ -233,7 +260,7 @@ pub fn Cartridge.load(edit self, memory: [u8]) {
   require memory.size == @memory_size
 
   claim same_awards(old @statuses, @statuses)
-  claim if (old self).are_challenges_ready() {
+  claim if (old self).are_challenges_ready() or (old self).are_challenges_followed() {
     @are_challenges_followed() and @are_rearmed(@has_counts)
   }
 
@@ -264,6 +291,8 @@ pub fn Cartridge.revise(
     result.challenges.size == challenges.size
       and are_awards_moved(old @statuses, @statuses, result.challenges)
   }
+
+  claim if succeeds { @arms_only_kept_goals(old self, result.challenges) }
 
   var revised = Cartridge.new(memory, challenges, runs)
   mark = bookmark.read(@bookmark()) else panic("a cartridge can read its own bookmark")
@@ -315,8 +344,7 @@ pub fn Cartridge.mark_awarded(edit self, challenge_index: Size) {
 // Follows the circuit back to a bookmark, and returns true. If there's none that fits, it does a
 // load.
 fn Cartridge.follow_or_load(edit self, memory: [u8], take restored: Contents?) -> Bool {
-  spec was_ready = (old self).are_challenges_ready()
-    and ((old restored) is none or (old @circuit).holds_nobody_back())
+  spec was_ready = (old self).is_ready_for(old restored)
 
   claim same_awards(old @statuses, @statuses) and @are_runs_followed()
   claim if was_ready { @are_challenges_followed() and @has_no_met_goal_armed() }
@@ -330,6 +358,12 @@ fn Cartridge.follow_or_load(edit self, memory: [u8], take restored: Contents?) -
 
   @load(memory)
   false
+}
+
+// The circuit has only moved if a bookmark was restored.
+spec fn Cartridge.is_ready_for(self, restored: Contents?) -> Bool {
+  if restored is none { return @are_challenges_ready() or @are_challenges_followed() }
+  @are_challenges_ready() and @circuit.holds_nobody_back()
 }
 
 fn Cartridge.fits(self, mark: Contents) -> Bool {

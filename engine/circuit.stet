@@ -221,7 +221,7 @@ inline fn add_taps(edit taps: List<Tap>, signals: [Signal], listener: Listener, 
 pub fn Circuit.advance(edit self, memory: [u8]) {
   require memory.size == @fields.memory_size
 
-  claim @has_woken_all_changes(old self)
+  claim @has_woken_all_changes(old self) and @has_woken_those_due(old self)
   claim @keeps_run_locks_of(old self)
 
   // A run is only left asleep if nobody asked to follow it, and all its facts are as they were.
@@ -538,6 +538,7 @@ fn Circuit.begin_jump(edit self, memory: [u8]) {
 
 fn Circuit.end_jump(edit self, take remaining: Waits) {
   claim @keeps_waiters_of(old self) and @has_woken_doubts_since(old self)
+  claim @has_woken_those_due(old self)
   claim every rule in 0..@rules.size { @has_no_waiters(:pause_or_reset, rule) }
   claim every wire: u32 { @logic.is_high(wire) == (old @logic).is_high(wire) }
 

@@ -169,6 +169,12 @@ pub spec fn Circuit.waits_for(self, cue: Cue, index: Int) -> Bool {
   @goals.get(index) is some(goal) and is_listed(@waiters, goal.rule, cue, index)
 }
 
+pub spec fn Circuit.is_due(self, index: Int) -> Bool { is_among(@due_next, index) }
+
+pub spec fn Circuit.has_woken_those_due(self, before: Circuit) -> Bool {
+  every id: Size { is_among(@woken_challenges, id) or not before.is_due(id) }
+}
+
 // That a pulse is woken depends on what the gates mean, which isn't proved.
 pub spec fn Circuit.is_pulse(self, index: Int) -> Bool {
   @goals.get(index) is some(goal) and goal.pulse is not none
@@ -246,7 +252,10 @@ pub spec fn Circuit.has_woken_all_changes(self, before: Circuit) -> Bool {
 
 // A jump also wakes those that a pause was holding back, and puts none to sleep.
 pub spec fn Circuit.has_jumped_from(self, before: Circuit) -> Bool {
-  @has_woken_all_changes(before) and @keeps_waiters_of(before) and @holds_nobody_back()
+  @has_woken_all_changes(before)
+    and @has_woken_those_due(before)
+    and @keeps_waiters_of(before)
+    and @holds_nobody_back()
 }
 
 pub spec fn Circuit.holds_nobody_back(self) -> Bool {
@@ -267,6 +276,7 @@ pub spec fn Circuit.differs_only_in(self, index: Int, before: Circuit) -> Bool {
   every other: Size {
     if other != index {
       @is_in_play(other) == before.is_in_play(other)
+        and @is_due(other) == before.is_due(other)
         and every cue: Cue { @waits_for(cue, other) == before.waits_for(cue, other) }
     }
   }
