@@ -134,13 +134,18 @@ fn Cartridge.update_challenge(edit self, index: Size) -> Bool {
   was_banked = @is_banked.get(index)
   after = status_after(before, facts, was_banked)
   is_held_back = after == :armed and facts.is_goal_met
+  is_banked = is_held_back and (was_banked or @is_retroactive.get(index))
   @statuses[index] = after
-  @is_banked.set(index, is_held_back and (was_banked or @is_retroactive.get(index)))
+  @is_banked.set(index, is_banked)
   @is_spent.set(index, after == :locked or (after == :awarded and @has_counts.get(index)))
   match after {
     :awarded => @circuit.retire(index)
     :locked => @circuit.wake_on(:sure_reset, index)
-    :armed => if is_held_back { @circuit.wake_on(:pause_or_reset, index) }
+    :armed => if is_held_back {
+      // A banked goal only waits for one thing that's holding it back, however the other flickers.
+      if not facts.is_reset { @circuit.wake_on(:pause, index) }
+      if facts.is_reset or not is_banked { @circuit.wake_on(:reset, index) }
+    }
     :waiting => {}
   }
 
@@ -191,7 +196,12 @@ spec fn Cartridge.can_skip(self, index: Int) -> Bool {
   @has_stepped_from(index, status, @is_banked.has(index))
     and (status != :locked or @circuit.waits_for(:sure_reset, index))
     and if status == :armed and facts.is_goal_met and not @circuit.is_pulse(index) {
-      @circuit.waits_for(:pause_or_reset, index)
+      (on_pause, on_reset) = (@circuit.waits_for(:pause, index), @circuit.waits_for(:reset, index))
+      if @is_banked.has(index) {
+        (facts.is_paused and on_pause) or (facts.is_reset and on_reset)
+      } else {
+        on_pause and on_reset
+      }
     }
 }
 

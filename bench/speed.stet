@@ -1,5 +1,6 @@
 // Times Coin Hop and a cartridge side by side, for ten minutes of clumsy play. It fails unless
-// 20,000 challenges cost less than the game, and so do 5,000 whose level keeps changing.
+// 20,000 challenges cost less than the game, and so do 5,000 whose level keeps changing, and 5,000
+// whose awards are held back.
 import random
 import trophy { Cartridge, Challenge }
 import trophy/coin_hop { autopilot }
@@ -48,6 +49,32 @@ fn measure_poses(poses: Int, stay: Int) -> F64 {
     goal: all_of([byte(0).equals(index % poses), flag(u32(1 + index / 8), index % 8)]),
   })
 
+  Console.print(
+    "5000 challenges in {poses} poses, which each last for {stay.with_noun("frame", "frames")}:"
+  )
+  measure_cycle(challenges, poses, stay)
+}
+
+// Each goal is met from the start. One of the pause and the reset holds throughout, and the other
+// flickers.
+fn measure_held_back(is_paused: Bool) -> F64 {
+  (steady, flickering) = (byte(1).equals(0), flag(0, 0))
+  challenges = List.filled_by(5_000, index => Challenge {
+    title: "Generated",
+    goal: byte(2).at_most(index),
+    pause_if: if is_paused { steady } else { flickering },
+    reset_if: if is_paused { flickering } else { steady },
+    is_retroactive: true,
+  })
+
+  Console.print(
+    "5000 retroactive challenges in a long {if is_paused { "pause" } else { "reset" }}:"
+  )
+  measure_cycle(challenges, 2, 1)
+}
+
+// The first byte goes through the poses, and the rest of memory stays at zero.
+fn measure_cycle(challenges: [Challenge], poses: Int, stay: Int) -> F64 {
   var memory = List.filled(console.memory_size, u8(0)), machine = Machine.new()
   var cartridge = Cartridge.new(memory, challenges)
   rom = coin_hop.rom()
@@ -60,9 +87,6 @@ fn measure_poses(poses: Int, stay: Int) -> F64 {
   }
 
   (game_time, cartridge_time) = (between - start, Clock.monotonic() - between)
-  Console.print(
-    "5000 challenges in {poses} poses, which each last for {stay.with_noun("frame", "frames")}:"
-  )
   Console.print("  game {per_frame(game_time)}, cartridge {per_frame(cartridge_time)}")
   cartridge_time.float_seconds() / game_time.float_seconds()
 }
@@ -84,6 +108,10 @@ fn main() -> u8 {
     for stay in [1, 4, 60] {
       if not is_cheaper(() => measure_poses(poses, stay)) { is_too_slow = true }
     }
+  }
+
+  for is_paused in [false, true] {
+    if not is_cheaper(() => measure_held_back(is_paused)) { is_too_slow = true }
   }
 
   if is_too_slow { 1 } else { 0 }

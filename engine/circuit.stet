@@ -58,7 +58,7 @@ data Goal {
   pulse: u32? = none,
   rule: u32,
   is_retired: Bool = false,
-  is_waiting: [Bool; 2] = [false; 2],
+  is_waiting: [Bool; 3] = [false; 3],
 }
 
 // What moves one of the counters' groups. The counts in a `run`'s start are also kept at zero while
@@ -72,12 +72,12 @@ data Gauge { reading: Reading, total: Int }
 type Reading = goal | wire(Signal) | count(u32) | number(u32)
 
 // A challenge is woken when its goal changes, and can ask to be woken by these too.
-pub type Cue = pause_or_reset | sure_reset
+pub type Cue = pause | reset | sure_reset
 
-type Waiters = [List<u32>; 2]
+type Waiters = [List<u32>; 3]
 
 // What a wire's flip has to be passed on to. A notice is a kind and an id.
-type Listener = goal | pulse | echo | scope | run | pause_or_reset | sure_reset
+type Listener = goal | pulse | echo | scope | run | pause | reset | sure_reset
 
 inline fn notice_for(listener: Listener, id: Int) -> u32 { u32(8 * id + Int(listener)) }
 
@@ -132,7 +132,7 @@ pub fn Circuit.new(edit wired: Wired, memory: [u8]) -> (Circuit, List<Home>) {
     pulses: take found.pulses,
     checks: take found.checks,
     gauges,
-    waiters: List.filled(rules.size, [List<u32>(), List<u32>()]),
+    waiters: List.filled(rules.size, [List<u32>(), List<u32>(), List<u32>()]),
     rules,
     locked_runs: Flags.new(runs.size),
     runs,
@@ -195,7 +195,8 @@ fn taps_for(
   for id, rule in rules {
     invariant has_taps_for_goals(taps, goals) and has_taps_for_rules(taps, rules[..id])
 
-    add_taps(edit taps, [rule.scope.is_paused, rule.is_reset], :pause_or_reset, id)
+    add_taps(edit taps, [rule.scope.is_paused], :pause, id)
+    add_taps(edit taps, [rule.is_reset], :reset, id)
     add_taps(edit taps, [rule.is_surely_reset], :sure_reset, id)
   }
 
@@ -539,7 +540,10 @@ fn Circuit.begin_jump(edit self, memory: [u8]) {
 fn Circuit.end_jump(edit self, take remaining: Waits) {
   claim @keeps_waiters_of(old self) and @has_woken_doubts_since(old self)
   claim @has_woken_those_due(old self)
-  claim every rule in 0..@rules.size { @has_no_waiters(:pause_or_reset, rule) }
+  claim every rule in 0..@rules.size {
+    @has_no_waiters(:pause, rule) and @has_no_waiters(:reset, rule)
+  }
+
   claim every wire: u32 { @logic.is_high(wire) == (old @logic).is_high(wire) }
 
   @logic.next_frame()
@@ -549,11 +553,12 @@ fn Circuit.end_jump(edit self, take remaining: Waits) {
   for id in 0..@echoes.size { @schedule_echo(id) }
   for id in 0..@groups.size { @logic.add_notice(notice_for(:scope, id)) }
 
-  // An award that a pause was holding back doesn't survive a jump.
+  // An award that a pause or a reset was holding back doesn't survive a jump.
   for id in 0..@rules.size {
     invariant @keeps_waiters_of(old self)
 
-    @wake_waiters(:pause_or_reset, u32(id))
+    @wake_waiters(:pause, u32(id))
+    @wake_waiters(:reset, u32(id))
   }
 
   @set_waits(remaining)
@@ -615,7 +620,8 @@ inline fn Circuit.pass_notices_on(edit self, is_played: Bool) {
       :echo => @schedule_echo(id)
       :scope => if is_played { @follow_scope(id) }
       :run => @woken_runs.push(id)
-      :pause_or_reset => @wake_waiters(:pause_or_reset, id)
+      :pause => @wake_waiters(:pause, id)
+      :reset => @wake_waiters(:reset, id)
       :sure_reset => @wake_waiters(:sure_reset, id)
     }
   }

@@ -99,8 +99,8 @@ spec fn has_taps_for_goals(taps: [Tap], goals: [Goal]) -> Bool {
 
 spec fn has_taps_for_rules(taps: [Tap], rules: [Rule]) -> Bool {
   every id, rule in rules {
-    has_tap(taps, rule.scope.is_paused, :pause_or_reset, id)
-      and has_tap(taps, rule.is_reset, :pause_or_reset, id)
+    has_tap(taps, rule.scope.is_paused, :pause, id)
+      and has_tap(taps, rule.is_reset, :reset, id)
       and has_tap(taps, rule.is_surely_reset, :sure_reset, id)
   }
 }
@@ -147,8 +147,8 @@ spec fn are_challenges_tapped(goals: [Goal], rules: [Rule], gates: Logic) -> Boo
     goal.pulse is not none or gates.has_tap(goal.signal.node(), notice_of(:goal, id))
   })
     and every id, rule in rules {
-      gates.has_tap(rule.scope.is_paused.node(), notice_of(:pause_or_reset, id))
-        and gates.has_tap(rule.is_reset.node(), notice_of(:pause_or_reset, id))
+      gates.has_tap(rule.scope.is_paused.node(), notice_of(:pause, id))
+        and gates.has_tap(rule.is_reset.node(), notice_of(:reset, id))
         and gates.has_tap(rule.is_surely_reset.node(), notice_of(:sure_reset, id))
     }
 }
@@ -204,9 +204,8 @@ spec fn Circuit.has_woken_challenges_since(self, before: Circuit) -> Bool {
     if not is_among(@woken_challenges, id) and @rules.get(goal.rule) is some(rule) {
       (goal.is_retired or goal.pulse is not none or @has_not_heard(before, goal.signal))
         and (not @waits_for(:sure_reset, id) or @has_not_heard(before, rule.is_surely_reset))
-        and if @waits_for(:pause_or_reset, id) {
-          @has_not_heard(before, rule.scope.is_paused) and @has_not_heard(before, rule.is_reset)
-        }
+        and (not @waits_for(:pause, id) or @has_not_heard(before, rule.scope.is_paused))
+        and (not @waits_for(:reset, id) or @has_not_heard(before, rule.is_reset))
     }
   }
 }
@@ -224,7 +223,8 @@ spec fn Circuit.has_acted_on(self, notice: u32) -> Bool {
   match listener {
     :goal => not @is_in_play(id) or is_among(@woken_challenges, id)
     :run => is_among(@woken_runs, id)
-    :pause_or_reset => @has_no_waiters(:pause_or_reset, id)
+    :pause => @has_no_waiters(:pause, id)
+    :reset => @has_no_waiters(:reset, id)
     :sure_reset => @has_no_waiters(:sure_reset, id)
     :pulse | :echo | :scope => true
   }
@@ -243,14 +243,13 @@ pub spec fn Circuit.has_woken_all_changes(self, before: Circuit) -> Bool {
         and (now.is_goal_met == was.is_goal_met or @is_pulse(index) or not @is_in_play(index))
         and (every cue: Cue { @waits_for(cue, index) == before.waits_for(cue, index) })
         and (now.is_surely_reset == was.is_surely_reset or not @waits_for(:sure_reset, index))
-        and if @waits_for(:pause_or_reset, index) {
-          now.is_paused == was.is_paused and now.is_reset == was.is_reset
-        }
+        and (now.is_paused == was.is_paused or not @waits_for(:pause, index))
+        and (now.is_reset == was.is_reset or not @waits_for(:reset, index))
     }
   }
 }
 
-// A jump also wakes those that a pause was holding back, and puts none to sleep.
+// A jump also wakes those that a pause or a reset was holding back, and puts none to sleep.
 pub spec fn Circuit.has_jumped_from(self, before: Circuit) -> Bool {
   @has_woken_all_changes(before)
     and @has_woken_those_due(before)
@@ -260,7 +259,7 @@ pub spec fn Circuit.has_jumped_from(self, before: Circuit) -> Bool {
 
 pub spec fn Circuit.holds_nobody_back(self) -> Bool {
   every index, goal in @goals {
-    goal.rule >= @rules.size or not @waits_for(:pause_or_reset, index)
+    goal.rule >= @rules.size or not (@waits_for(:pause, index) or @waits_for(:reset, index))
   }
 }
 
