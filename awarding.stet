@@ -249,6 +249,11 @@ spec fn Cartridge.is_met_and_armed(self, index: Int) -> Bool {
     and facts.is_goal_met
 }
 
+spec fn Cartridge.is_plainly_unmet(self, index: Int) -> Bool {
+  facts = @circuit.says_of_challenge(index) else return false
+  not (facts.is_goal_met or facts.is_in_doubt or @circuit.is_pulse(index))
+}
+
 spec fn Cartridge.has_no_met_goal_armed(self) -> Bool {
   every index, status in @statuses {
     if status == :armed and not @circuit.is_pulse(index) {
@@ -259,7 +264,8 @@ spec fn Cartridge.has_no_met_goal_armed(self) -> Bool {
 
 spec fn Cartridge.are_challenges_followed(self) -> Bool {
   every index in 0..@statuses.size {
-    @is_recorded(index) and (@can_skip(index) or @circuit.is_due(index))
+    @is_recorded(index)
+      and (@can_skip(index) or (@circuit.is_due(index) and not @is_plainly_unmet(index)))
   }
 }
 

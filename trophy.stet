@@ -183,6 +183,15 @@ pub fn Cartridge.frame(edit self, memory: [u8]) -> List<Event> {
     }
   }
 
+  // Breaking the rule on the frame that finishes a challenge disarms it, with or without the mark.
+  claim if (old self).are_challenges_followed() {
+    every index in 0..@statuses.size {
+      if (old self).is_plainly_unmet(index) and @is_met_and_armed(index) {
+        @circuit.says_of_challenge(index) is some(facts) and not facts.is_reset
+      }
+    }
+  }
+
   // Every timer takes one step of the rule, whether or not its run was woken, and there's one event
   // for each that changes.
   claim if (old self).are_runs_followed() { @has_timed_runs(old @timers, result) }
