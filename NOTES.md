@@ -1,7 +1,7 @@
 # Notes
 
 ## Open questions
-- Should a retroactive challenge be awarded after a reset, if its goal became met on a frame of that reset? The ticket's words say yes, but rule 2 says no, so it waits until its goal is unmet or the next restart. A game that only copies its battery into memory during its title screen looks just the same, so there the title screen mustn't be the reset.
+- Should a retroactive challenge be awarded after a reset, if its goal became met on a frame of that reset? The ticket's words say yes, but rule 2 says no, so it waits until its goal is unmet or the next restart. A game that only reads its battery during that reset looks just the same. So does a goal that a count had spoiled, if the reset clears the count and then lasts for another frame.
 - Should a retroactive challenge be awarded for a goal that's met as a state loads, or as `revise` adds, mends or marks it? Rules 3 and 12 say no, so it waits in the same way. A host that resumes a state as soon as it starts has to let the player restart.
 
 ## Rules that must always hold

@@ -42,11 +42,34 @@ That prints `Frame 296: Cross level 1 without jumping`. For a longer tour, with 
 | Logic | `all_of([…])`, `any_of([…])`, `c.negated()`, `always()`, `at_no_time()` |
 | A count of frames in this attempt | `c.once()`, `c.times(10)`, `c.in_a_row(60)`. A time limit is `always().times(600).negated()` |
 
-A **Challenge** is awarded on the first frame that meets its `goal` with no pause and no reset. `pause_if` holds its counts still. `reset_if` ends the attempt and clears them, even during a pause. A goal that's met as the cartridge starts, as a state loads, or during a reset is `:waiting`, and has to be unmet before it can be earned. Playing on from a loaded state can earn an award, whoever saved it, even if that was one frame short of the goal.
+A **Challenge** is awarded on the first frame that meets its `goal` with no pause and no reset. `pause_if` holds its counts still. `reset_if` ends the attempt and clears them, even during a pause. A goal that's met as the cartridge starts, as a state loads, or during a reset is `:waiting`, and has to be unmet before it can be earned, though a retroactive challenge can skip that at switch-on. Playing on from a loaded state can earn an award, whoever saved it, even if that was one frame short of the goal.
 
 A **Run** starts when `start_if` becomes true, reaches its `splits` in order, and has a pause too, and a reset that works during it. Its times are in frames. The counts in its start are zero on every frame of its reset, whether or not it's running, so each attempt needs its own. It can't count what happens during that reset, but it can count the reset's `ends()`.
 
 A `load` loses those counts, so it locks a run whose start has any. The timer stays idle, and there are no events, until a restart, or a reset that would hold whatever the counts were and whatever previous values the load had to guess. The loaded state can itself meet that reset, as on a title screen. A bookmark keeps the lock.
+
+## Rewarding what's already done
+A game that keeps its progress on a battery may meet a goal as it's switched on. Mark a challenge with `is_retroactive: true`, and the player needn't start over:
+
+```stet
+gems = Challenge {
+  title: "Find all eight gems",
+  goal: byte(0, :ones).equals(8),
+  reset_if: byte(1).equals(0),  // The title screen.
+  is_retroactive: true,
+}
+
+var cartridge = Cartridge.new([0xff, 0], [gems])
+Console.print("{cartridge.statuses}")          // [armed]
+Console.print("{cartridge.frame([0xff, 0])}")  // []
+Console.print("{cartridge.frame([0xff, 1])}")  // [awarded(0)]
+```
+
+It's `:armed` after `new` or `restart`, whatever the memory, and is awarded on the first frame that meets its goal with no pause and no reset. Its counts, previous values and progress are as usual. In two cases it's still `:waiting`, until its goal is unmet or the next `restart`:
+- Its goal becomes met on a frame of its reset, since a reset beats a success. So if a game only reads its battery during the title screen, make that screen the pause, and not the reset.
+- Its goal is met as a state loads, or as `revise` adds, mends or marks it, since neither gives an award by itself.
+
+The mark isn't one of its conditions. A challenge that only gains or loses it is kept, and the same bookmarks fit. Runs have no such mark.
 
 ## The cartridge
 | Call | When |
@@ -120,11 +143,12 @@ Proved of the cartridge, for calls that return:
 - `frame` reports each new award exactly once, and never one that's already held. No call takes an award away, though `revise` moves them.
 - `frame` only awards a challenge that was armed, and only if the circuit says that its goal is met, and that it's neither reset nor paused on that frame.
 - `new`, `load`, `resume` and `restart` award nothing.
+- After `new` or `restart`, a retroactive challenge is armed or already awarded.
 - After `revise`, a kept or mended challenge is awarded just if it was before, and no old challenge or run is paired twice. A `revise` that fails changes nothing. Its step that moves the awards only gives one to a new challenge if a removed award has the digest of its title or its conditions. That step remembers each award that it removes, and only forgets one once such a challenge holds an award. **Giving it the right digests, choosing among the possible pairs and giving each removed award back just once are only tested.**
 - `mark_awarded` awards that one challenge. It changes no other status and no timer, and retires no other challenge.
 - Skipping a run changes nothing. On each frame, every timer takes one step of the rule, and each start, split, finish or abandoned run is reported once, with the right time. A pause adds no time and no split, and a reset beats a start, a split and a finish.
 - `load`, and a `resume` that returns `:history_lost`, leave every timer idle. They lock each run that was compiled as having a count in its start, unless the circuit says that it's reset, and they lock no other. A locked run that's idle gets no event and no time. `frame` locks no run, and only lifts a lock on a frame of its reset. `restart` lifts them all. **Which resets lift a lock is only tested,** and so is finding the counts in a start.
-- Skipping a challenge changes no status. After `frame`, `load` or `restart`, its status is the one that looking at it would give. After any load, a goal that's already met isn't armed. **This leaves out the goals that are only looked up as something begins,** which are most of those that are a `begins()` or an `ends()`, or an `all_of` with one as a part. Of those it's only proved that they're locked exactly when the rule says so.
+- Skipping a challenge changes no status. After `frame`, `load` or `restart`, its status is the one that looking at it would give, except that `restart` arms a retroactive one. After any load, a goal that's already met isn't armed, with or without the mark. After `revise`, it's only armed if it's kept and was armed before. A retroactive goal that has been met since switch-on stays armed through pauses and resets, and is awarded on the first frame with neither. A reset disarms a goal that becomes met on its frame. **This leaves out the goals that are only looked up as something begins,** which are most of those that are a `begins()` or an `ends()`, or an `all_of` with one as a part. Of those it's only proved that they're locked exactly when the rule says so. **That switching on starts none of a load's waits, and that `revise` keeps a retroactive goal armed, are only tested.**
 
 Proved of the engine's parts, for calls that return:
 - Every count takes one step of the rule on each frame, through any sleep or spill, and keeps its place among its targets. So it gains nothing during a pause. Telling it the right condition, pause and reset is only tested.
@@ -138,6 +162,7 @@ Only tested:
 - That a reset clears the counts in a run's start. After one, random starts have to do what they would on a new cartridge.
 - That a bookmark brings back the counts, locks and timers, and that earlier versions' bookmarks still work. The tests keep each version's bookmark of a small set and of a large one with levels, and pin the layout of sets of 5,000 and 20,000 challenges.
 - That a kept challenge or run goes on as if the set had never changed, and a new one starts as after a load. Random packs of them come and go, through `revise` and bookmarks, and each is compared with a model of its own. What a new challenge shares has to be what really happened, or the load's guess, however the fields sleep. A script checks a change to 20,000 challenges, and its speed.
+- That a mark changes nothing about the other challenges, and that the same bookmarks fit. Random sets are played with and without their marks.
 - That a `load` knows which challenges have counts, and that nothing is awarded on the frames after it while memory stands still.
 - That nothing is awarded, unlocked or timed because of the previous values that a `load` has to guess. Random conditions without counts, and runs whose starts count them, are held against what really happened.
 - The speed, the console, the assembler and the game.
