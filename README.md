@@ -137,27 +137,42 @@ Thousands of ordinary challenges cost less than the game. But the cost follows w
 | circuit | Runs them all, and says which challenges and runs need a look |
 
 ## What's proved and what's tested
-The circuit says whether each goal, pause, reset and split holds. Most of the proofs start from those answers. That they're the right answers for the console's memory is only tested.
+The engine works out from memory whether each goal, pause, reset, start and split holds. **That its answers are right is only tested.** The proofs take them as given, and cover the calls that return.
 
-Proved of the cartridge, for calls that return:
-- `frame` reports each new award exactly once, and never one that's already held. No call takes an award away, though `revise` moves them.
-- `frame` only awards a challenge that was armed, and only if the circuit says that its goal is met, and that it's neither reset nor paused on that frame.
+Proved of awards:
+- `frame` reports each new award exactly once, and never one that's already held.
+- It only awards a challenge that was armed, on a frame that meets its goal with no pause and no reset.
 - `new`, `load`, `resume` and `restart` award nothing.
+- `mark_awarded` awards that one challenge, and changes no other status and no timer.
+- No call takes an award from a challenge that stays in the set.
 - After `new` or `restart`, a retroactive challenge is armed or already awarded.
-- After `revise`, a kept or mended challenge is awarded just if it was before, and no old challenge or run is paired twice. A `revise` that fails changes nothing. Its step that moves the awards only gives one to a new challenge if a removed award has the digest of its title or its conditions. That step remembers each award that it removes, and only forgets one once such a challenge holds an award. **Giving it the right digests, choosing among the possible pairs and giving each removed award back just once are only tested.**
-- `mark_awarded` awards that one challenge. It changes no other status and no timer, and retires no other challenge.
-- Skipping a run changes nothing. On each frame, every timer takes one step of the rule, and each start, split, finish or abandoned run is reported once, with the right time. A pause adds no time and no split, and a reset beats a start, a split and a finish.
-- `load`, and a `resume` that returns `:history_lost`, leave every timer idle. They lock each run that was compiled as having a count in its start, unless the circuit says that it's reset, and they lock no other. A locked run that's idle gets no event and no time. `frame` locks no run, and only lifts a lock on a frame of its reset. `restart` lifts them all. **Which resets lift a lock is only tested,** and so is finding the counts in a start.
-- Skipping a challenge changes no status. After `frame`, `load` or `restart`, its status is the one that looking at it would give, except that `restart` arms a retroactive one. After any load, a goal that's already met isn't armed, with or without the mark. After `revise`, it's only armed if it's kept and was armed before. A retroactive goal that has been met since switch-on stays armed through pauses and resets, and is awarded on the first frame with neither. A reset disarms a goal that becomes met on its frame. **This leaves out the goals that are only looked up as something begins,** which are most of those that are a `begins()` or an `ends()`, or an `all_of` with one as a part. Of those it's only proved that they're locked exactly when the rule says so. **That switching on starts none of a load's waits, and that `revise` keeps a retroactive goal armed, are only tested.**
 
-Proved of the engine's parts, for calls that return:
-- Every count takes one step of the rule on each frame, through any sleep or spill, and keeps its place among its targets. So it gains nothing during a pause. Telling it the right condition, pause and reset is only tested.
-- No condition is ruled out of a level in which it can hold. Choosing from that which fields may sleep is only tested.
+Proved of when a challenge can be earned:
+- Skipping a challenge changes nothing. After `frame`, `load` or `restart`, it has the status that checking it would give, except that `restart` arms a retroactive one. So one that's armed does get its award.
+- A goal that becomes met on a frame of its reset isn't armed, with or without the mark.
+- Nor is one that's met as a state loads. One that's met at a `revise` is only armed if it's kept and was armed before.
+- If a retroactive goal is met at switch-on and stays met, pauses and resets only delay its award, to the first frame with neither. A load ends that. **It's only tested that a `revise` doesn't, and that the wait for previous values only follows a load or a `revise`.**
 
-It's also proved that no bytes can make the check of the set's own bookmark panic. Playing on from a forged one is only tested, and so is reading another set's, or the first version's format.
+**Those four are only tested for most goals that are a `begins()` or an `ends()`, or an `all_of` with one as a part,** such as the first example above. For such a goal, they only prove whether it's `:locked`. The proofs of awards cover every goal.
+
+Proved of `revise`:
+- If it fails, it changes nothing.
+- No old challenge or run is paired twice, and a kept or mended challenge is awarded just if it was before. **That it chooses the right pairs, and takes up the new list's marks, is only tested.**
+- The step that moves the awards remembers each one that it removes. It only gives one to a new challenge with the same title or conditions, and only forgets it once such a challenge has an award. **The rest is only tested: that titles and conditions are told apart, that removed awards last through other calls, and that each comes back just once.**
+
+Proved of runs:
+- Skipping a run changes nothing. Each start, split, finish or abandoned run is reported once, with the right time.
+- A pause adds no time and no split, and a reset beats a start, a split and a finish.
+- `load`, and a `resume` that returns `:history_lost`, leave every timer idle. They lock each run whose start has a count, unless its reset holds, and no other. **Finding those counts is only tested.**
+- A run that's been dropped and locked gets no event and no time. `frame` locks no run, and only lifts a lock on a frame of its reset. `restart` lifts them all. **Which resets lift a lock is only tested.**
+
+Proved of the engine's parts:
+- A count of any real size moves on each frame just as if it were never skipped, and gains nothing during a pause. **Giving it the right condition, pause and reset is only tested.**
+- No condition is ruled out of a level in which it can hold. **Choosing from that which fields may sleep is only tested.**
+- No bytes can cause a panic while the checksum, fields and counts of this set's own bookmark are checked. **The rest of `resume` is only tested:** restoring a forged bookmark, playing on from it, and reading the first version's or another set's. A damaged one may be read in those ways too.
 
 Only tested:
-- That the circuit's answers and the progress are right, and that a goal is looked up when its beginning happens. Tests compare every public call with a plain model: on random conditions and play with levels, loads and friends' bookmarks, on Coin Hop, and on every four-frame play of a few small challenges. A script checks that the long spells give the first version's answers.
+- That the engine's answers and the progress are right, and that no `begins()` or `ends()` goal is missed. Tests compare every public call with a plain model: on random conditions and play with levels, loads and friends' bookmarks, on Coin Hop, and on every four-frame play of a few small challenges. A script checks that the long spells give the first version's answers.
 - That sleeping fields change no answer. Beside the model, about 800 small goals are each played with and without sleep, under nine pairs of a pause and a reset.
 - That a reset clears the counts in a run's start. After one, random starts have to do what they would on a new cartridge.
 - That a bookmark brings back the counts, locks and timers, and that earlier versions' bookmarks still work. The tests keep each version's bookmark of a small set and of a large one with levels, and pin the layout of sets of 5,000 and 20,000 challenges.
