@@ -1,6 +1,8 @@
 // Goals that a count has spoiled, and that a reset would meet by clearing it.
 import codec
-import ../trophy { Cartridge }
+import ../condition { Condition, all_of, any_of, flag }
+import ../trophy { Cartridge, Challenge }
+import ./dice { Dice }
 import ./opening { clean, marked, memory, play, switched_on }
 
 test "a reset doesn't award a goal that I'd spoiled" {
@@ -37,4 +39,56 @@ test "a bookmark of the reset's frame doesn't award it either" {
   saved = each(cartridge.bookmark(), codec.from_hex(on_the_reset) else panic("it's hex"))
   expect cartridge.resume(memory("011"), saved) == :resumed
   expect cartridge.statuses == [:waiting] and play(edit cartridge, "001") == ""
+}
+
+// Any mix of where the player is, which is the third byte, and counts of their deeds in the first.
+fn any_state(edit dice: Dice, depth: Int) -> Condition {
+  (deed, frames) = (flag(0, dice.below(2)), 1 + dice.below(3))
+  state = match dice.below(if depth == 0 { 3 } else { 6 }) {
+    0 => flag(2, dice.below(2))
+    1 => deed.times(frames)
+    2 => deed.in_a_row(frames)
+    else => all_of(List.filled_by(2, _ => any_state(edit dice, depth - 1)))
+  }
+
+  if dice.one_in(2) { state } else { state.negated() }
+}
+
+fn any_goal(edit dice: Dice) -> Condition {
+  parts = List.filled_by(1 + dice.below(3), _ => {
+    state = any_state(edit dice, dice.below(3))
+    if dice.one_in(3) { state.begins() } else { state }
+  })
+
+  if dice.one_in(3) { any_of(parts) } else { all_of(parts) }
+}
+
+// This doesn't use the model.
+test "whatever was counted, a player who does nothing after a reset earns nothing" (seed: u32) {
+  var dice = Dice.new(seed)
+  challenges = List.filled_by(20, index => Challenge {
+    title: "{index}",
+    goal: any_goal(edit dice),
+    pause_if: flag(1, 1),
+    reset_if: flag(1, 0),
+  })
+
+  for _ in 0..10 {
+    var cartridge = switched_on(challenges), now = memory("000")
+    for frames_to_reset in reverse 0..=dice.below(5) {
+      mode = 2 * Int(dice.one_in(2)) + Int(frames_to_reset == 0)
+      now = [u8(dice.below(4)), u8(mode), u8(dice.below(4))]
+      _ = cartridge.frame(now)
+    }
+
+    match dice.below(4) {
+      0 => expect cartridge.resume(now, cartridge.bookmark()) == :resumed
+      1 => _ = cartridge.revise(now, challenges.reversed())
+      else => {}
+    }
+
+    for _ in 0..3 {
+      expect cartridge.frame([0, u8(2 * Int(dice.one_in(3))), now[2]]) == []
+    }
+  }
 }
