@@ -1,8 +1,9 @@
 # Notes
 
 ## Open questions
-- Should a retroactive challenge be awarded after a reset, if its goal became met on a frame of that reset? The ticket's words say yes, but rule 2 says no, so it waits until its goal is unmet or the next restart. A game that only reads its battery during that reset looks just the same. So does a goal that a count had spoiled, if the reset clears the count and then lasts for another frame.
+- Should a retroactive challenge be awarded after a reset, if its goal became met on a frame of that reset? The ticket's words say yes, but rule 2 says no, so it waits until its goal is unmet or the next restart. A game that only reads its battery during that reset looks just the same.
 - Should a retroactive challenge be awarded for a goal that's met as a state loads, or as `revise` adds, mends or marks it? Rules 3 and 12 say no, so it waits in the same way. A host that resumes a state as soon as it starts has to let the player restart.
+- Is rule 15 meant to reach past the frame of the reset? A goal is only tried there with its counts at zero, and whatever the new attempt counts is taken as earned. So `all_of([place.once(), jump.once().negated()])` is awarded to a player who's still in the place after a one-frame reset. The clearing also makes a count's `ends()` hold for a frame. That earns nothing then, but a goal that counts it or looks back on it, as `streak.ends().once()` does, still sees it.
 
 ## Rules that must always hold
 1. Nobody gets the same award twice, and nobody loses one.
@@ -19,11 +20,13 @@
 12. Changing the set never gives me an award by itself, never loses one, and never lets me earn one twice.
 13. If my game already meets a retroactive challenge's goal when I switch on, I don't have to undo anything to earn it.
 14. A challenge without the mark behaves just the same, whatever is marked beside it.
+15. Clearing a goal's counts never earns me its award by itself.
 
 ## Other rules
 - Nothing is counted on the memory that's passed to `new`, `restart`, `load` or `resume`. Except with a bookmark, previous values start equal to the current ones, so nothing "changes" or "begins" there, and a run whose start already holds doesn't start.
 - After a `load` those previous values are only a guess. So a challenge whose conditions look back n frames isn't armed or unlocked until n frames have been played, and such a run doesn't start. A challenge that looks back just one frame doesn't wait, unless the guess could fake its reset, or hide a goal that can stay met.
 - Counts inside `pause_if` go on during the pause, so `pause_if: c.once()` lasts until the next reset. A reset clears them, and its own counts too.
+- When a goal is tried with its counts at zero, a `begins()` in it holds if its condition then would, unless that really held on both this frame and the last. So a count that's only reached on the reset's own frame doesn't earn its `ends()` either.
 - Previous values keep moving during a pause, so a change that happens then is never counted.
 - A lock is only lifted by a reset that would hold whatever the counts were, so a time limit running out doesn't lift it.
 - For a run's lock, a comparison or a `begins()` that reads a count or a guess is unknown, even if every value would give the same answer. The rest of the reset has to decide it, as `title` can in `any_of([title, time_limit])`.

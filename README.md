@@ -42,7 +42,7 @@ That prints `Frame 296: Cross level 1 without jumping`. For a longer tour, with 
 | Logic | `all_of([…])`, `any_of([…])`, `c.negated()`, `always()`, `at_no_time()` |
 | A count of frames in this attempt | `c.once()`, `c.times(10)`, `c.in_a_row(60)`. A time limit is `always().times(600).negated()` |
 
-A **Challenge** is awarded on the first frame that meets its `goal` with no pause and no reset. `pause_if` holds its counts still. `reset_if` ends the attempt and clears them, even during a pause. A goal that's met as the cartridge starts, as a state loads, or during a reset is `:waiting`, and has to be unmet before it can be earned, though a retroactive challenge can skip that at switch-on. Playing on from a loaded state can earn an award, whoever saved it, even if that was one frame short of the goal.
+A **Challenge** is awarded on the first frame that meets its `goal` with no pause and no reset. `pause_if` holds its counts still. `reset_if` ends the attempt and clears them, even during a pause. A goal that's met as the cartridge starts, as a state loads, or during a reset is `:waiting`, and has to be unmet before it can be earned, though a retroactive challenge can skip that at switch-on. On a frame of its reset, a goal also counts as met if it would be with all its counts at zero, so clearing a jump doesn't earn "get there without jumping" for a player who's already there. Playing on from a loaded state can earn an award, whoever saved it, even if that was one frame short of the goal.
 
 A **Run** starts when `start_if` becomes true, reaches its `splits` in order, and has a pause too, and a reset that works during it. Its times are in frames. The counts in its start are zero on every frame of its reset, whether or not it's running, so each attempt needs its own. It can't count what happens during that reset, but it can count the reset's `ends()`.
 
@@ -131,6 +131,7 @@ Thousands of ordinary challenges cost less than the game. But the cost follows w
 | evidence | Says whether a locked run's reset is sure to hold |
 | pulses, scenes | Find the goals that can only be met as something begins, and the fields that can sleep |
 | layout | Shares the nodes out among the next three |
+| clearing | Adds the gates that say whether a reset's clearing would meet a goal |
 | mirror, fields, numbers | Find the bytes that changed, and the comparisons that they flip |
 | logic | Spreads those flips through AND gates |
 | counters | Keeps counts in rows of 32, which sleep until something changes |
@@ -173,6 +174,7 @@ Proved of the engine's parts:
 
 Only tested:
 - That the engine's answers and the progress are right, and that no `begins()` or `ends()` goal is missed. Tests compare every public call with a plain model: on random conditions and play with levels, loads and friends' bookmarks, on Coin Hop, and on every four-frame play of a few small challenges. A script checks that the long spells give the first version's answers.
+- That a goal which only its counts keep unmet counts as met during a reset. Beside the model, random mixes of places, counts and their beginnings have to award nothing to a player who stands still after one.
 - That sleeping fields change no answer. Beside the model, about 800 small goals are each played with and without sleep, under nine pairs of a pause and a reset.
 - That a reset clears the counts in a run's start. After one, random starts have to do what they would on a new cartridge.
 - That a bookmark brings back the counts, locks and timers, and that earlier versions' bookmarks still work. The tests keep each version's bookmark of a small set and of a large one with levels, and pin the layout of sets of 5,000 and 20,000 challenges.

@@ -10,7 +10,8 @@ pub data Challenge {
   pause_if: Condition = at_no_time(),
 
   // Ends the attempt, even on the frame that meets the goal, and even during a pause. When the
-  // frame is over, all the challenge's counts go back to zero.
+  // frame is over, all the challenge's counts go back to zero. So on that frame the goal also
+  // counts as met if it would be with no counts.
   reset_if: Condition = at_no_time(),
 
   // What `progress` reports, if that isn't the goal. A condition that ends in `times(n)`,

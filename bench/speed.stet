@@ -1,10 +1,10 @@
 // Times Coin Hop and a cartridge side by side, for ten minutes of clumsy play. It fails unless
-// 20,000 challenges cost less than the game, and so do 5,000 whose level keeps changing, and 5,000
-// whose awards are held back.
+// 20,000 challenges cost less than the game, and so do 5,000 whose level keeps changing, 5,000
+// whose awards are held back, and 5,000 whose counts a reset keeps clearing.
 import random
 import trophy { Cartridge, Challenge }
 import trophy/coin_hop { autopilot }
-import trophy/condition { all_of, byte, flag }
+import trophy/condition { all_of, byte, flag, word }
 import trophy/console { Machine, left_button }
 import ./hop_fans { challenge, run }
 
@@ -73,6 +73,20 @@ fn measure_held_back(is_paused: Bool) -> F64 {
   measure_cycle(challenges, 2, 1)
 }
 
+// Each goal is to reach a place of its own without a jump, and the player never gets there.
+fn measure_cleared(is_flickering: Bool) -> F64 {
+  challenges = List.filled_by(5_000, index => Challenge {
+    title: "Generated",
+    goal: all_of([word(2).equals(1 + index), flag(0, 0).once().negated()]),
+    reset_if: if is_flickering { flag(0, 0) } else { byte(1).equals(0) },
+  })
+
+  Console.print(
+    "5000 spoiled challenges in a {if is_flickering { "flickering" } else { "long" }} reset:"
+  )
+  measure_cycle(challenges, 2, 1)
+}
+
 // The first byte goes through the poses, and the rest of memory stays at zero.
 fn measure_cycle(challenges: [Challenge], poses: Int, stay: Int) -> F64 {
   var memory = List.filled(console.memory_size, u8(0)), machine = Machine.new()
@@ -112,6 +126,10 @@ fn main() -> u8 {
 
   for is_paused in [false, true] {
     if not is_cheaper(() => measure_held_back(is_paused)) { is_too_slow = true }
+  }
+
+  for is_flickering in [false, true] {
+    if not is_cheaper(() => measure_cleared(is_flickering)) { is_too_slow = true }
   }
 
   if is_too_slow { 1 } else { 0 }

@@ -3,6 +3,7 @@
 import ../challenge
 import ../flags { Flags }
 import ../run
+import ./clearing
 import ./compiler { Meter }
 import ./counters { Counters }
 import ./evidence { Evidence }
@@ -55,6 +56,7 @@ pub type Circuit {
 
 data Goal {
   signal: Signal,
+  if_cleared: Signal,  // It also counts as met while this is on, which is only during a reset.
   pulse: u32? = none,
   rule: u32,
   is_retired: Bool = false,
@@ -94,11 +96,17 @@ pub fn Circuit.new(edit wired: Wired, memory: [u8]) -> (Circuit, List<Home>) {
   var found = pulses.take_from(edit wired)
   levels = scenes.find(wired, found.pulses)
   var parts = Layout.new(wired.program, wired.roots())
-  var goals =
-    wired.challenges.map(each => Goal { signal: parts.wire_of(each.goal), rule: each.rule })
+  (cleared_goals, cleared_pulses) = clearing.add_gates(edit wired, found, edit parts)
+  var goals = List.filled_by(wired.challenges.size, id => Goal {
+    signal: parts.wire_of(wired.challenges[id].goal),
+    if_cleared: cleared_goals[id],
+    rule: wired.challenges[id].rule,
+  })
+
   gauges = wired.challenges.map(each => gauge_for(each.meter, parts))
   for id, edit pulse in found.pulses {
     (pulse.rest, pulse.begun) = (parts.wire_of(pulse.rest), parts.wire_of(pulse.begun))
+    pulse.if_cleared = cleared_pulses[id]
     goals[pulse.challenge].pulse = u32(id)
   }
 
@@ -111,7 +119,7 @@ pub fn Circuit.new(edit wired: Wired, memory: [u8]) -> (Circuit, List<Home>) {
   runs = wired.runs.map(each => each.map(signal => parts.wire_of(signal)))
   resets = evidence.of_resets(wired.runs, wired.program, parts)
   groups = groups_for(parts.scopes, runs)
-  parts.netlist.taps = taps_for(parts, goals, groups, rules, runs)
+  parts.netlist.taps = taps_for(parts, goals, found.pulses, groups, rules, runs)
 
   doubts = Waits {
     challenges: wired.challenges.map(each => each.doubt),
@@ -170,6 +178,7 @@ fn groups_for(scopes: [Scope], runs: [WiredRun]) -> List<Group> {
 fn taps_for(
   parts: Layout,
   goals: [Goal],
+  beginnings: [Pulse],
   groups: [Group],
   rules: [Rule],
   runs: [WiredRun],
@@ -178,12 +187,14 @@ fn taps_for(
   claim has_taps_for_goals(result, goals) and has_taps_for_rules(result, rules)
 
   var taps = List<Tap>()
+  for id, pulse in beginnings {
+    add_taps(edit taps, [pulse.rest], :pulse, id)
+    if pulse.if_cleared != pulse.rest { add_taps(edit taps, [pulse.if_cleared], :pulse, id) }
+  }
+
   for id, goal in goals {
-    if goal.pulse is some(pulse) {
-      add_taps(edit taps, [goal.signal], :pulse, pulse)
-    } else {
-      add_taps(edit taps, [goal.signal], :goal, id)
-    }
+    if goal.pulse is none { add_taps(edit taps, [goal.signal], :goal, id) }
+    add_taps(edit taps, [goal.if_cleared], :goal, id)
   }
 
   for id, echo in parts.echoes { add_taps(edit taps, [echo.source], :echo, id) }
@@ -472,7 +483,8 @@ pub fn Circuit.facts(self, challenge_index: Size) -> challenge.Facts {
 }
 
 fn Circuit.is_goal_met(self, goal: Goal) -> Bool {
-  @logic.is_on(goal.signal) and if goal.pulse is some(id) { @is_met(@pulses[id]) } else { true }
+  @logic.is_on(goal.if_cleared)
+    or if goal.pulse is some(id) { @is_met(@pulses[id]) } else { @logic.is_on(goal.signal) }
 }
 
 pub fn Circuit.is_reset(self, challenge_index: Size) -> Bool {
@@ -596,10 +608,15 @@ fn Circuit.check_pulses(edit self) {
 }
 
 inline fn Circuit.is_met(self, pulse: Pulse) -> Bool {
+  if not @logic.has_flipped(pulse.begun.node()) { return false }
+  if @logic.is_on(pulse.if_cleared) and @is_reset(pulse.challenge) { return true }
   @logic.is_on(pulse.rest)
     and pulse.checks.of(@checks)
       .all(check => (@counters.value(check.count) >= check.number) == check.is_reached)
-    and @logic.has_flipped(pulse.begun.node())
+}
+
+inline fn Circuit.may_be_met(self, pulse: Pulse) -> Bool {
+  @logic.is_on(pulse.rest) | @logic.is_on(pulse.if_cleared)
 }
 
 inline fn Circuit.pass_notices_on(edit self, is_played: Bool) {
@@ -616,7 +633,7 @@ inline fn Circuit.pass_notices_on(edit self, is_played: Bool) {
     id = notice / 8
     match Listener.all[notice % 8] {
       :goal => if not @goals[id].is_retired { @woken_challenges.push(id) }
-      :pulse => @pulses_to_check.add_if(@logic.is_on(@pulses[id].rest), id)
+      :pulse => @pulses_to_check.add_if(@may_be_met(@pulses[id]), id)
       :echo => @schedule_echo(id)
       :scope => if is_played { @follow_scope(id) }
       :run => @woken_runs.push(id)

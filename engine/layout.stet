@@ -48,6 +48,23 @@ pub fn Layout.new(source: Program, roots: [Signal]) -> Layout {
   layout
 }
 
+// Lays out the conjunctions that have been added to the program since, and returns the roots'
+// wires. Bookmarks depend on the homes, so these gates come after every other wire, and keep none.
+pub fn Layout.add_gates(edit self, source: Program, roots: [Signal]) -> List<Signal> {
+  first_node = @homes.size
+  if roots.any(root => root.node() >= first_node) {
+    @homes.grow_to(source.nodes.size, :unused)
+    @netlist.skip_other_wires()
+    readers = count_readers(source, roots)
+    gates = @place_gates(source, readers, areas_of(source, readers))
+    @connect_gates(source, gates)
+  }
+
+  wires = roots.map(root => @wire_of(root))
+  @homes.truncate(first_node)
+  wires
+}
+
 // Turns a node's signal into its wire's.
 pub inline fn Layout.wire_of(self, signal: Signal) -> Signal {
   :wire(wire) = @homes[signal.node()] else panic("every condition that's read has a wire")
@@ -154,8 +171,8 @@ fn Layout.place_gates(
 
   gates.sort_by_int(gate => areas[gate.node])
   gates.sort_by_int(gate => gate.order)
-  for index, gate in gates { @homes[gate.node] = :wire(u32(first_gate + index)) }
-  @netlist.wire_count = first_gate + gates.size + helpers
+  for index, gate in gates { @homes[gate.node] = :wire(u32(@netlist.wire_count + index)) }
+  @netlist.wire_count += gates.size + helpers
   gates
 }
 
@@ -250,7 +267,8 @@ fn Layout.connect_counts(edit self, source: Program, counts: [PlacedCount]) {
 
 // A gate with too many inputs hands some to a helper gate, which becomes its last input.
 fn Layout.connect_gates(edit self, source: Program, gates: [PlacedGate]) {
-  @netlist.gates = List.filled(gates.size, Span {})
+  first = @netlist.gates.size
+  @netlist.gates.grow_by(gates.size, Span {})
   for index, gate in gates {
     var inputs = @add_inputs(gate.parts.of(source.inputs))
     while inputs.end - inputs.start > max_inputs {
@@ -259,7 +277,7 @@ fn Layout.connect_gates(edit self, source: Program, gates: [PlacedGate]) {
       inputs = Span { start: inputs.start + max_inputs, end: inputs.end + 1 }
     }
 
-    @netlist.gates[index] = inputs
+    @netlist.gates[first + index] = inputs
   }
 }
 

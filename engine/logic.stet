@@ -21,6 +21,14 @@ pub data Netlist {
   taps: List<Tap> = [],
 }
 
+// Lets more gates follow the wires that aren't gates', by giving each of those one that never
+// switches.
+pub fn Netlist.skip_other_wires(edit self) {
+  start = u32(@inputs.size)
+  @inputs.push(program.off)
+  @gates.grow_to(@wire_count - first_gate, Span { start, end: start + 1 })
+}
+
 // Asks for a notice whenever a wire flips.
 pub data Tap { wire: u32, notice: u32 }
 

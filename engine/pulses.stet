@@ -1,12 +1,18 @@
 // A goal such as "reach the pole within ten seconds" can only be met on the frame when something
 // begins. So its counts needn't be followed as they pass their targets. They're only looked up on
 // that frame, and only if the rest of the goal holds.
-import ./program { Program, Signal, Span }
+import ./program { Program, Signal, Span, off }
 import ./wiring { Wired }
 
 // The goal is met when `rest` is on, `begun` has come on in this frame, and all its checks pass.
-// `rest` includes `begun`.
-pub data Pulse { challenge: u32, rest: Signal, begun: Signal, checks: Span }
+// `rest` includes `begun`. During a reset, `if_cleared` can stand in for `rest` and the checks.
+pub data Pulse {
+  challenge: u32,
+  rest: Signal,
+  begun: Signal,
+  checks: Span,
+  if_cleared: Signal = off,
+}
 
 // Whether a count has to have reached a number, or mustn't have.
 pub data Check { count: u32, number: Int, is_reached: Bool }

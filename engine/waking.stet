@@ -10,7 +10,8 @@ pub spec fn Circuit.says_of_challenge(self, index: Int) -> challenge.Facts? {
   goal = try @goals.get(index)
   rule = try @rules.get(goal.rule)
   challenge.Facts {
-    is_goal_met: @is_signal_on(goal.signal) and if goal.pulse is some(id) { @says_of_pulse(id) },
+    is_goal_met: @is_signal_on(goal.if_cleared)
+      or if goal.pulse is some(id) { @says_of_pulse(id) } else { @is_signal_on(goal.signal) },
     is_paused: @is_signal_on(rule.scope.is_paused),
     is_reset: @is_signal_on(rule.is_reset),
     is_surely_reset: @is_signal_on(rule.is_surely_reset),
@@ -19,13 +20,19 @@ pub spec fn Circuit.says_of_challenge(self, index: Int) -> challenge.Facts? {
 }
 
 spec fn Circuit.says_of_pulse(self, id: u32) -> Bool {
-  @pulses.get(id) is some(pulse)
-    and @is_signal_on(pulse.rest)
-    and @logic.is_flipped(pulse.begun.node())
-    and every at in Int(pulse.checks.start)..pulse.checks.end {
-      @checks.get(at) is some(check)
-        and (@counters.count(check.count) >= check.number) == check.is_reached
-    }
+  pulse = @pulses.get(id) else return false
+  if not @logic.is_flipped(pulse.begun.node()) { return false }
+  if @is_signal_on(pulse.if_cleared)
+      and @goals.get(pulse.challenge) is some(goal)
+      and @rules.get(goal.rule) is some(rule)
+      and @is_signal_on(rule.is_reset) {
+    return true
+  }
+
+  @is_signal_on(pulse.rest) and every at in Int(pulse.checks.start)..pulse.checks.end {
+    @checks.get(at) is some(check)
+      and (@counters.count(check.count) >= check.number) == check.is_reached
+  }
 }
 
 // What `run_facts` returns.
@@ -93,7 +100,8 @@ spec fn has_taps_for_run(taps: [Tap], signals: WiredRun, id: Int) -> Bool {
 
 spec fn has_taps_for_goals(taps: [Tap], goals: [Goal]) -> Bool {
   every id, goal in goals {
-    goal.pulse is not none or has_tap(taps, goal.signal, :goal, id)
+    goal.pulse is not none
+      or (has_tap(taps, goal.signal, :goal, id) and has_tap(taps, goal.if_cleared, :goal, id))
   }
 }
 
@@ -144,7 +152,9 @@ spec fn Circuit.has_woken_runs_since(self, before: Circuit) -> Bool {
 
 spec fn are_challenges_tapped(goals: [Goal], rules: [Rule], gates: Logic) -> Bool {
   (every id, goal in goals {
-    goal.pulse is not none or gates.has_tap(goal.signal.node(), notice_of(:goal, id))
+    goal.pulse is not none
+      or (gates.has_tap(goal.signal.node(), notice_of(:goal, id))
+        and gates.has_tap(goal.if_cleared.node(), notice_of(:goal, id)))
   })
     and every id, rule in rules {
       gates.has_tap(rule.scope.is_paused.node(), notice_of(:pause, id))
@@ -202,7 +212,9 @@ spec fn Circuit.keeps_waiters_of(self, before: Circuit) -> Bool {
 spec fn Circuit.has_woken_challenges_since(self, before: Circuit) -> Bool {
   @keeps_waiters_of(before) and every id, goal in @goals {
     if not is_among(@woken_challenges, id) and @rules.get(goal.rule) is some(rule) {
-      (goal.is_retired or goal.pulse is not none or @has_not_heard(before, goal.signal))
+      (goal.is_retired
+          or goal.pulse is not none
+          or (@has_not_heard(before, goal.signal) and @has_not_heard(before, goal.if_cleared)))
         and (not @waits_for(:sure_reset, id) or @has_not_heard(before, rule.is_surely_reset))
         and (not @waits_for(:pause, id) or @has_not_heard(before, rule.scope.is_paused))
         and (not @waits_for(:reset, id) or @has_not_heard(before, rule.is_reset))

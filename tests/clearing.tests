@@ -1,9 +1,10 @@
 // Goals that a count has spoiled, and that a reset would meet by clearing it.
 import codec
-import ../condition { Condition, all_of, any_of, flag }
+import ../condition { Condition, all_of, any_of, byte, flag }
 import ../trophy { Cartridge, Challenge }
 import ./dice { Dice }
-import ./opening { clean, marked, memory, play, switched_on }
+import ./opening { clean, is_set, marked, memory, play, switched_on }
+import ./pair { Pair }
 
 test "a reset doesn't award a goal that I'd spoiled" {
   var cartridge = switched_on([clean(), marked(clean())])
@@ -23,6 +24,26 @@ test "but I can get there on the frame after it" {
 test "a banked goal stays banked" {
   var cartridge = Cartridge.new(memory("001"), [marked(clean())])
   expect play(edit cartridge, "111 001") == "award 0 on 2"
+}
+
+test "the clearing doesn't make a goal begin, even if it was spoiled on the reset's own frame" {
+  goal = each(clean().goal.begins(), is_set(0).once().ends())
+  var cartridge = switched_on([Challenge { ..clean(), goal }])
+  expect play(edit cartridge, each("101 011 001 001", "000 111 001 001")) == ""
+}
+
+test "what the new attempt counts is earned, even on its first frame" {
+  goal = all_of([is_set(2).once(), is_set(0).once().negated()])
+  var cartridge = switched_on([Challenge { ..clean(), goal }])
+  expect play(edit cartridge, "101 011 001") == "award 0 on 3"
+}
+
+test "a goal can have more parts than a gate has inputs" {
+  places = List.filled_by(each(253, 254, 600), index => byte(2).below(2 + index))
+  goal = all_of(places + [is_set(0).once().negated()])
+  var cartridge = switched_on([Challenge { ..clean(), goal }])
+  expect play(edit cartridge, "100 010 000") == ""
+  expect play(edit cartridge, "100 012 000") == "award 0 on 3"
 }
 
 // The last version that didn't look past the counts made this, after Clean had played "101 011".
@@ -63,16 +84,19 @@ fn any_goal(edit dice: Dice) -> Condition {
   if dice.one_in(3) { any_of(parts) } else { all_of(parts) }
 }
 
-// This doesn't use the model.
-test "whatever was counted, a player who does nothing after a reset earns nothing" (seed: u32) {
-  var dice = Dice.new(seed)
-  challenges = List.filled_by(20, index => Challenge {
+fn any_challenges(edit dice: Dice) -> List<Challenge> {
+  List.filled_by(20, index => Challenge {
     title: "{index}",
     goal: any_goal(edit dice),
     pause_if: flag(1, 1),
     reset_if: flag(1, 0),
   })
+}
 
+// This doesn't use the model.
+test "whatever was counted, a player who does nothing after a reset earns nothing" (seed: u32) {
+  var dice = Dice.new(seed)
+  challenges = any_challenges(edit dice)
   for _ in 0..10 {
     var cartridge = switched_on(challenges), now = memory("000")
     for frames_to_reset in reverse 0..=dice.below(5) {
@@ -89,6 +113,20 @@ test "whatever was counted, a player who does nothing after a reset earns nothin
 
     for _ in 0..3 {
       expect cartridge.frame([0, u8(2 * Int(dice.one_in(3))), now[2]]) == []
+    }
+  }
+}
+
+test "such goals give the same results as checking everything, however often they're reset" (
+  seed: u32,
+) {
+  set_time_limit(120s)
+  var dice = Dice.new(seed), pair = Pair.new(memory("000"), any_challenges(edit dice))
+  for _ in 0..40 {
+    match dice.below(10) {
+      0 => pair.save()
+      1 => _ = pair.resume()
+      else => pair.frame(List.filled_by(3, _ => u8(dice.below(4))))
     }
   }
 }

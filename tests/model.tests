@@ -139,6 +139,7 @@ fn Entry.frame(edit self, history: [List<u8>]) -> Bool {
   is_paused = @attempt.pause.check(history)
   is_reset = @attempt.reset.check(history, is_paused)
   is_met = @attempt.goal.check(history, is_paused)
+    or (is_reset and holds_at_zero(@attempt.goal.condition, @attempt.goal))
   was_met = replace(edit @is_met, is_met)
   @progress = measure(edit @attempt.measure, history, is_paused)
   is_known = history.size > @doubt
@@ -158,6 +159,19 @@ fn Entry.frame(edit self, history: [List<u8>]) -> Bool {
   }
 
   is_won
+}
+
+// What a condition that has just been checked would say if all its counts were zero. A beginning
+// can be compared with the last frame, or with this one, as it will be once the counts are cleared.
+fn holds_at_zero(condition: Condition, checker: Checker) -> Bool {
+  match condition {
+    :equal(_, _) | :minimum(_, _) => checker.answers[condition]
+    :opposite(inner) => not holds_at_zero(inner, checker)
+    :conjunction(parts) => parts.all(part => holds_at_zero(part, checker))
+    :beginning(inner) =>
+      holds_at_zero(inner, checker) and (checker.answers[condition] or not checker.answers[inner])
+    :tally(_, frames) | :streak(_, frames) => frames == 0
+  }
 }
 
 fn Attempt.has_counts(self) -> Bool {
