@@ -1,0 +1,98 @@
+// Times that a loaded state had a part in.
+import codec
+import ../coin_hop { autopilot, is_in }
+import ../console { Machine, start_button }
+import ../trophy { Cartridge, Event, Run, Split, SplitTime }
+import ./opening { dash, flag, memory, play, switched_on }
+
+const unspliced = "start 0 on 1, finish 0 in 1 on 2"
+const spliced = "start 0 on 1, finish 0 in 1 spliced on 2"
+
+fn after_load(digits: Str) -> Cartridge {
+  var cartridge = switched_on([], [dash()])
+  cartridge.load(memory(digits))
+  cartridge
+}
+
+fn autoplay(edit machine: Machine, edit cartridge: Cartridge, frames: Int) -> List<Event> {
+  rom = coin_hop.rom()
+  var events = List<Event>()
+  for _ in 0..frames {
+    machine.play_frame(rom, autopilot(machine))
+    events.append(cartridge.frame(machine.memory))
+  }
+
+  events
+}
+
+fn finish(frames: Size, is_spliced: Bool) -> Event {
+  :finished(SplitTime { run: 0, split: 0, frames, is_spliced })
+}
+
+test "a paused state near the end of Coin Hop doesn't give a record" {
+  run = Run {
+    title: "Any%",
+    start_if: is_in(:playing),
+    splits: [Split { title: "Won", reached_if: is_in(:won) }],
+    pause_if: is_in(:paused),
+    reset_if: is_in(:title),
+  }
+
+  var machine = Machine.new()
+  var honest = Cartridge.new(machine.memory, [], [run])
+  var other = Cartridge.new(machine.memory, [], [run])
+  expect autoplay(edit machine, edit honest, 850) == [:started(0)]
+  machine.play_frame(coin_hop.rom(), start_button)
+  expect honest.frame(machine.memory) == []
+
+  var paused = copy machine
+  other.load(paused.memory)
+  expect autoplay(edit machine, edit honest, 53) == [finish(901, false)]
+  expect autoplay(edit paused, edit other, 53) == [:started(0), finish(51, true)]
+}
+
+test "after a load, each start is spliced until a reset" {
+  var cartridge = after_load("000")
+  expect play(edit cartridge, "100 101") == spliced
+  expect play(edit cartridge, "000") == "" and play(edit cartridge, "100 101") == spliced
+  expect play(edit cartridge, "010") == "" and play(edit cartridge, "100 101") == unspliced
+}
+
+test "the loaded state can meet that reset, and a restart does as well" {
+  var on_title = after_load("010"), restarted = after_load("000")
+  restarted.restart(memory("000"))
+  expect play(edit on_title, "100 101") == unspliced
+    and play(edit restarted, "100 101") == unspliced
+}
+
+test "a bookmark says whether starts are spliced, to its own set or another" {
+  var maker = switched_on([], [dash()])
+  before = maker.bookmark()
+  maker.load(memory("000"))
+  var cartridge = switched_on(if each(false, true) { [flag()] } else { [] }, [dash()])
+  for (saved, due) in [(before, unspliced), (maker.bookmark(), spliced), (before, unspliced)] {
+    expect cartridge.resume(memory("000"), saved) != :history_lost
+    expect play(edit cartridge, "100 101") == due
+  }
+}
+
+// The last version that only locked runs with counts made this for Dash, just after a load of
+// "000".
+const just_loaded =
+  "852e633c63bf9009f7f7fe03a30439050b6f199f98fb00c0727b000801c0727b000802c0727b000860a1036c2d"
+    + "5750d8f41feae1f0bd7c0934b81fa37d307977eea52a41221fe14e3f24e2585bfdfffac18c138b9ba982ed82ae"
+    + "cb82b956ae5c823df6fcfa4000a1043e4927825f8f78e8000040c0920c899b18cb3625425f781aa572ae3ac9dd"
+    + "c956ce6082bf9009f7404101406040604040e0000000000000000000000000"
+
+test "an earlier version's bookmark doesn't" {
+  var cartridge = after_load("000")
+  saved = codec.from_hex(just_loaded) else panic("it's hex")
+  expect cartridge.resume(memory("000"), saved) == :resumed
+  expect play(edit cartridge, "100 101") == unspliced
+}
+
+test "a run that a change of set adds is spliced too" {
+  var cartridge = switched_on([])
+  _ = cartridge.revise(memory("000"), [], [dash()])
+  expect play(edit cartridge, "100 101") == spliced
+}
