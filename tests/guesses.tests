@@ -115,3 +115,61 @@ test "after a load, a start needs a reset that really happens, and then all its 
   var dice = Dice.new(seed)
   for _ in 0..20 { expect_every_start_is_played(edit dice) }
 }
+
+// The ways in which a run can find itself in a state whose past it doesn't know.
+type Arrival = load | damaged_bookmark | other_set | added | mended
+
+fn arrive(arrival: Arrival, run: Run, memory: [u8]) -> Cartridge {
+  other = Run { ..run, start_if: all_of([run.start_if]) }
+  first_runs: List<Run> = match arrival {
+    :added => []
+    :mended => [other]
+    else => [run]
+  }
+
+  var cartridge = Cartridge.new(memory, [], first_runs)
+  match arrival {
+    :load => cartridge.load(memory)
+    :damaged_bookmark => _ = cartridge.resume(memory, [])
+    :other_set => _ = cartridge.resume(memory, Cartridge.new(memory, [], [other]).bookmark())
+    :added | :mended => _ = cartridge.revise(memory, [], [run])
+  }
+
+  cartridge
+}
+
+fn expect_every_record_is_played(edit dice: Dice) {
+  play = List.filled_by(20, _ => List.filled_by(memory_size, _ => u8(dice.below(3))))
+  quit = all_of([without_counts(edit dice), without_counts(edit dice)])
+  is_quit = truth_of(quit, play)
+  run = Run {
+    title: "Run",
+    start_if: dice.condition(dice.below(3)),
+    splits: [Split { title: "End", reached_if: always() }],
+    reset_if: any_of([quit, all_of([dice.condition(0), always().times(5).negated()])]),
+  }
+
+  var cartridge = arrive(Arrival.all[dice.below(Arrival.all.size)], run, play[loaded_frame])
+  for frame in loaded_frame + 1..play.size {
+    match dice.below(8) {
+      0 => expect cartridge.resume(play[frame - 1], cartridge.bookmark()) == :resumed
+      1 => _ = cartridge.revise(play[frame - 1], [], [Run { ..run, title: "{frame}" }])
+      else => {}
+    }
+
+    if cartridge.frame(play[frame]) == [:started(0)] and not cartridge.timers[0].is_spliced {
+      expect is_quit[loaded_frame..frame].has(true)
+    }
+  }
+
+  cartridge.restart(play[0])
+  for memory in play[1..] {
+    _ = cartridge.frame(memory)
+    expect not cartridge.timers[0].is_spliced
+  }
+}
+
+test "however I come by a state, any start is spliced until a reset really happens" (seed: u32) {
+  var dice = Dice.new(seed)
+  for _ in 0..10 { expect_every_record_is_played(edit dice) }
+}
