@@ -46,7 +46,7 @@ A **Challenge** is awarded on the first frame that meets its `goal` with no paus
 
 A **Run** starts when `start_if` becomes true, reaches its `splits` in order, and has a pause too, and a reset that works during it. Its times are in frames. The counts in its start are zero on every frame of its reset, whether or not it's running, so each attempt needs its own. It can't count what happens during that reset, but it can count the reset's `ends()`.
 
-A `load` loses those counts, so it locks a run whose start has any. The timer stays idle, and there are no events, until a restart, or a reset that would hold whatever the counts were and whatever previous values the load had to guess. The loaded state can itself meet that reset, as on a title screen. A bookmark keeps the lock.
+A `load` may land in the middle of an attempt, so it locks every run. If the start has counts, they're lost, so the timer stays idle and there are no events. Any other run still starts, but is marked `is_spliced` from each start. The lock lasts until a restart, or a reset that would hold whatever the counts were and whatever previous values the load had to guess. The loaded state can itself meet that reset, as on a title screen. A bookmark keeps the lock.
 
 ## Rewarding what's already done
 A game that keeps its progress on a battery may meet a goal as it's switched on. Mark a challenge with `is_retroactive: true`, and the player needn't start over:
@@ -80,7 +80,7 @@ The mark isn't one of its conditions. A challenge that only gains or loses it is
 | `mark_awarded(index)` | For an award from an earlier session. Keeping those is up to you |
 | `bookmark()` | When the console saves a state. Keep these bytes with it |
 | `resume(memory, bookmark)` | When the console loads that state. Counts, locks and timers go back to what they were, and a run under way is marked `is_spliced` |
-| `load(memory)` | When it loads a state with no bookmark. Runs are dropped, and a challenge that has counts is `:locked` until its next reset, as is a run whose start has them. With no reset, that lasts until a restart, or until a bookmark without the lock is resumed. Whatever needs previous values waits for real ones, usually for a frame |
+| `load(memory)` | When it loads a state with no bookmark. Runs are dropped. A challenge that has counts is `:locked` until its next reset, and so is every run, as above. With no reset, that lasts until a restart, or until a bookmark without the lock is resumed. Whatever needs previous values waits for real ones, usually for a frame |
 | `restart(memory)` | When it's switched off and on |
 | `revise(memory, challenges, runs)` | Between frames, to change the set |
 
@@ -164,8 +164,9 @@ Proved of `revise`:
 Proved of runs:
 - Skipping a run changes nothing. Each start, split, finish or abandoned run is reported once, with the right time.
 - A pause adds no time and no split, and a reset beats a start, a split and a finish.
-- `load`, and a `resume` that returns `:history_lost`, leave every timer idle. They lock each run whose start has a count, unless its reset holds, and no other. **Finding those counts is only tested.**
-- A run that's been dropped and locked gets no event and no time. `frame` locks no run, and only lifts a lock on a frame of its reset. `restart` lifts them all. **Which resets lift a lock is only tested.**
+- `load`, and a `resume` that returns `:history_lost`, leave every timer idle. They lock each run, unless its reset holds.
+- A run that's been dropped and locked gets no event and no time if its start has a count. **Finding those counts is only tested.** A start is spliced just if its run was locked, and no later frame of that attempt takes the mark away.
+- `frame` locks no run, and only lifts a lock on a frame of its reset. `restart` lifts them all. **Which resets lift a lock is only tested.**
 
 Proved of the engine's parts:
 - A count of any real size moves on each frame just as if it were never skipped, and gains nothing during a pause. **Giving it the right condition, pause and reset is only tested.**
@@ -182,6 +183,7 @@ Only tested:
 - That a mark changes nothing about the other challenges, and that the same bookmarks fit. Random sets are played with and without their marks.
 - That a `load` knows which challenges have counts, and that nothing is awarded on the frames after it while memory stands still.
 - That nothing is awarded, unlocked or timed because of the previous values that a `load` has to guess. Random conditions without counts, and runs whose starts count them, are held against what really happened.
+- That a run which is added, mended or missing from a bookmark is locked too. Random starts that come by a state in each way have to be spliced until a reset really happens.
 - The speed, the console, the assembler and the game.
 
 Checked at run time, with a panic:

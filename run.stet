@@ -30,7 +30,7 @@ pub data Timer {
   frames: Size = 0,
   splits: List<Size> = [],
 
-  // Whether the run went on from a saved state, and so wasn't played in one piece.
+  // Whether the run started or went on from a saved state, and so wasn't played in one piece.
   is_spliced: Bool = false,
 }
 
@@ -41,8 +41,15 @@ pub fn Timer.is_possible(self, split_count: Size) -> Bool {
     and if @phase == :finished { @splits.size == split_count } else { @splits.size < split_count }
 }
 
-// What a run's conditions say on one frame.
-pub data Facts { is_starting: Bool, is_paused: Bool, is_reset: Bool, is_at_next_split: Bool }
+// What a run's conditions say on one frame. With `is_locked`, there's been no reset since a load,
+// so a start may be the middle of an attempt.
+pub data Facts {
+  is_starting: Bool,
+  is_locked: Bool,
+  is_paused: Bool,
+  is_reset: Bool,
+  is_at_next_split: Bool,
+}
 
 pub type Change = started | split | finished | abandoned
 
@@ -66,7 +73,10 @@ pub spec fn change_for(timer: Timer, facts: Facts, split_count: Int) -> Change? 
 
 pub spec fn is_step(before: Timer, after: Timer, facts: Facts, split_count: Int) -> Bool {
   change = change_for(before, facts, split_count)
-  if change == :started { return after == Timer { phase: :running } }
+  if change == :started {
+    return after == Timer { phase: :running, is_spliced: facts.is_locked }
+  }
+
   is_timed = before.phase == :running and not facts.is_reset and not facts.is_paused
   is_split = change == :split or change == :finished
   phase: Phase = if change == :abandoned {
@@ -105,7 +115,7 @@ pub fn tick(edit timer: Timer, facts: Facts, split_count: Size) -> Change? {
 
   if timer.phase != :running {
     if not facts.is_starting or facts.is_reset { return none }
-    timer = Timer { phase: :running }
+    timer = Timer { phase: :running, is_spliced: facts.is_locked }
     return :started
   }
 

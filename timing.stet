@@ -122,6 +122,7 @@ fn Cartridge.update_run(edit self, index: Size) -> Event? {
 spec fn Cartridge.run_facts(self, index: Int, timer: Timer) -> run.Facts {
   @circuit.says_of_run(index, timer.next_split()) else run.Facts {
     is_starting: false,
+    is_locked: false,
     is_paused: false,
     is_reset: false,
     is_at_next_split: false,
@@ -149,7 +150,7 @@ spec fn Cartridge.are_runs_followed(self) -> Bool {
 
 // How a load leaves the runs.
 spec fn Cartridge.has_dropped_runs(self) -> Bool {
-  @circuit.has_locked_counted_starts() and every timer in @timers { timer == Timer {} }
+  @circuit.has_locked_all_runs() and every timer in @timers { timer == Timer {} }
 }
 
 // How the runs stand once the circuit has advanced.

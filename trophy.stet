@@ -196,14 +196,26 @@ pub fn Cartridge.frame(edit self, memory: [u8]) -> List<Event> {
   // for each that changes.
   claim if (old self).are_runs_followed() { @has_timed_runs(old @timers, result) }
 
-  // A run that a load has dropped and locked gets no event and no time, up to and including the
-  // frame of its reset.
+  // A run that a load has dropped and locked gets no event and no time if its start has a count, up
+  // to and including the frame of its reset.
   claim @circuit.keeps_run_locks_of(old @circuit)
   claim if (old self).are_runs_followed() {
     every index, before in old @timers {
-      if (old @circuit).is_run_locked(index) and before.phase == :idle {
+      if (old @circuit).is_run_barred(index) and before.phase == :idle {
         @timers[index] == before and result.count(event => run_of(event) == index) == 0
       }
+    }
+  }
+
+  // A start is spliced just if its run was locked, and nothing else changes the mark.
+  claim if (old self).are_runs_followed() {
+    every index, before in old @timers {
+      @timers[index].is_spliced
+        == if before.phase != :running and @timers[index].phase == :running {
+          (old @circuit).is_run_locked(index)
+        } else {
+          before.is_spliced
+        }
     }
   }
 
@@ -264,7 +276,8 @@ pub fn Cartridge.resume(edit self, memory: [u8], saved: [u8]) -> Resumption {
 
 // Call this when the console has loaded a state that has no bookmark. Every run is dropped. Each
 // challenge that has a count, and each run whose start has one, is locked until its next reset.
-// Those that need previous values wait until they have real ones.
+// Until then any other run is spliced from each start. Those that need previous values wait until
+// they have real ones.
 pub fn Cartridge.load(edit self, memory: [u8]) {
   require memory.size == @memory_size
 

@@ -42,7 +42,10 @@ pub type Circuit {
   waiters: List<Waiters>,  // For each rule.
   runs: List<WiredRun>,
   resets: List<Evidence>,  // For each run.
-  locked_runs: Flags,      // A load lost the counts in their starts, so they can't start.
+
+  // A load lost the beginnings of their attempts. Those whose starts have counts can't start, and
+  // the others are spliced as they do.
+  locked_runs: Flags,
 
   doubts: Waits,  // The waits that a load starts, since it has to guess the previous values.
   waits: Waits = Waits {},
@@ -369,7 +372,7 @@ pub fn Circuit.could_have(self, history: History) -> Bool {
     and history.echoes_on.all(id => id < @echoes.size)
     and history.newly_on.all(signal => Signal(signal).node() < @logic.wire_count())
     and history.other_counts.all(((id, value)) => @counters.could_have(id, value))
-    and history.locked_runs.all(id => @runs.get(id)?.has_counted_start == true)
+    and history.locked_runs.all(id => id < @runs.size)
     and history.waits.is_within(@doubts)
 }
 
@@ -425,12 +428,12 @@ pub fn Circuit.restore(edit self, memory: [u8], history: History, counts: [u8]) 
 }
 
 // Starts again with no history: nothing has changed, and nothing has been counted. For a load,
-// that's only a guess, so it locks the runs whose starts have counts.
+// that's only a guess, so it locks the runs.
 pub fn Circuit.restart(edit self, memory: [u8], is_load: Bool = false) {
   require memory.size == @fields.memory_size
 
   claim @has_jumped_from(old self)
-  claim if is_load { @has_locked_counted_starts() } else { @has_no_locked_runs() }
+  claim if is_load { @has_locked_all_runs() } else { @has_no_locked_runs() }
 
   @begin_jump(memory)
   spec start = self
@@ -453,17 +456,17 @@ pub fn Circuit.restart(edit self, memory: [u8], is_load: Bool = false) {
   prove @has_woken_all_changes(old self) and @keeps_waiters_of(old self)
   @end_jump(if is_load { @doubts.after(0) } else { Waits {} })
   @locked_runs = Flags.new(@runs.size)
-  if is_load { @lock_counted_starts() }
+  if is_load { @lock_runs() }
 }
 
-fn Circuit.lock_counted_starts(edit self) {
-  claim @has_locked_counted_starts()
+fn Circuit.lock_runs(edit self) {
+  claim @has_locked_all_runs()
   claim every wire: u32 { @logic.is_high(wire) == (old @logic).is_high(wire) }
 
   for id in 0..@runs.size {
     invariant every done in 0..id { @is_locked_by_load(done) }
 
-    @locked_runs.set(id, @runs[id].has_counted_start)
+    @locked_runs.set(id, true)
     @check_lock(u32(id))
   }
 }
@@ -523,10 +526,12 @@ pub fn Circuit.run_facts(self, run_index: Size, next_split: Size) -> run.Facts {
   claim @says_of_run(run_index, next_split) == result
 
   signals = @runs[run_index]
+  is_locked = @locked_runs.get(run_index)
   run.Facts {
     is_starting: @logic.is_on(signals.is_starting)
       and @waits.of_run(run_index) == 0
-      and not @locked_runs.get(run_index),
+      and not (is_locked and signals.has_counted_start),
+    is_locked,
     is_paused: @logic.is_on(signals.is_paused),
     is_reset: @logic.is_on(signals.is_reset),
     is_at_next_split: @logic.is_on(signals.splits[next_split]),

@@ -31,16 +31,11 @@ fn do_all_hold(answers: [Bool?]) -> Bool? {
   if answers.has(false) { false } else if answers.has(none) { none } else { true }
 }
 
-// For each run. Only one whose start has a count can be locked, so the others have no parts.
+// For each run.
 pub fn of_resets(runs: [WiredRun], source: Program, layout: Layout) -> List<Evidence> {
-  doubts = if runs.any(each => each.has_counted_start) { doubts_of(source) } else { [] }
-  runs.map(each => Evidence {
-    parts: if each.has_counted_start {
-      parts_of(each.is_reset, source, doubts, layout)
-    } else {
-      []
-    },
-  })
+  if runs.is_empty() { return [] }
+  doubts = doubts_of(source)
+  runs.map(each => Evidence { parts: parts_of(each.is_reset, source, doubts, layout) })
 }
 
 fn parts_of(whole: Signal, source: Program, doubts: [u32?], layout: Layout) -> List<Part> {

@@ -41,7 +41,8 @@ pub spec fn Circuit.says_of_run(self, index: Int, next_split: Int) -> run.Facts?
   run.Facts {
     is_starting: @is_signal_on(signals.is_starting)
       and @waits.of_run(index) == 0
-      and not @locked_runs.has(index),
+      and not @is_run_barred(index),
+    is_locked: @is_run_locked(index),
     is_paused: @is_signal_on(signals.is_paused),
     is_reset: @is_signal_on(signals.is_reset),
     is_at_next_split: signals.splits.get(next_split) is some(split) and @is_signal_on(split),
@@ -49,6 +50,11 @@ pub spec fn Circuit.says_of_run(self, index: Int, next_split: Int) -> run.Facts?
 }
 
 pub spec fn Circuit.is_run_locked(self, index: Int) -> Bool { @locked_runs.has(index) }
+
+// It's locked, and its start has a count.
+pub spec fn Circuit.is_run_barred(self, index: Int) -> Bool {
+  @is_run_locked(index) and @runs.get(index)?.has_counted_start == true
+}
 
 spec fn Circuit.is_run_reset(self, index: Int) -> Bool {
   @runs.get(index) is some(signals) and @is_signal_on(signals.is_reset)
@@ -58,15 +64,12 @@ pub spec fn Circuit.has_no_locked_runs(self) -> Bool {
   every index in 0..@runs.size { not @is_run_locked(index) }
 }
 
-pub spec fn Circuit.has_locked_counted_starts(self) -> Bool {
+pub spec fn Circuit.has_locked_all_runs(self) -> Bool {
   every index in 0..@runs.size { @is_locked_by_load(index) }
 }
 
-// A run is locked just if its start has a count, though it may not be if its reset holds.
 spec fn Circuit.is_locked_by_load(self, index: Int) -> Bool {
-  signals = @runs.get(index) else return false
-  @is_run_locked(index) == signals.has_counted_start
-    or (signals.has_counted_start and @is_run_reset(index))
+  @is_run_locked(index) or @is_run_reset(index)
 }
 
 // No lock is new, and none has been lifted without its run's reset.

@@ -25,6 +25,7 @@ data Race {
   doubt: Int = 0,
   counting_doubt: Int = 0,  // Its start counts nothing on this many frames of the history.
   is_locked: Bool = false,
+  is_splicing: Bool = false,
 }
 
 pub data Model { history: List<List<u8>> = [], entries: List<Entry>, races: List<Race> }
@@ -51,6 +52,7 @@ pub fn Model.restart(edit self, memory: [u8], challenges: [Challenge], runs: [Ru
         deepest(([race.start, race.pause, race.reset] + race.splits).map(each => each.condition))
       race.counting_doubt = deepest(counts_in(race.start.condition))
       race.is_locked = counts_anything(race.start.condition)
+      race.is_splicing = not race.is_locked
     }
   }
 
@@ -317,7 +319,10 @@ fn Race.frame(edit self, run: Size, history: [List<u8>]) -> Event? {
 
   is_paused = @pause.check(history, not is_running)
   is_reset = @reset.check(history, is_paused or not is_running)
-  if sure_answer(@reset.condition, @reset, history.size) == true { @is_locked = false }
+  if sure_answer(@reset.condition, @reset, history.size) == true {
+    (@is_locked, @is_splicing) = (false, false)
+  }
+
   is_at_zero = is_running or is_reset or history.size <= @counting_doubt
   if is_at_zero { @start.counts.clear() }
   is_starting = @start.check(history, is_at_zero) and history.size > @doubt and not @is_locked
@@ -327,7 +332,7 @@ fn Race.frame(edit self, run: Size, history: [List<u8>]) -> Event? {
   }
 
   if not is_running and is_starting and not is_reset {
-    @timer = Timer { phase: :running }
+    @timer = Timer { phase: :running, is_spliced: @is_splicing }
     return :started(run)
   }
 

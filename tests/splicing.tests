@@ -3,7 +3,7 @@ import codec
 import ../coin_hop { autopilot, is_in }
 import ../console { Machine, start_button }
 import ../trophy { Cartridge, Event, Run, Split, SplitTime }
-import ./opening { dash, flag, memory, play, switched_on }
+import ./opening { dash, memory, play, switched_on, three }
 
 const unspliced = "start 0 on 1, finish 0 in 1 on 2"
 const spliced = "start 0 on 1, finish 0 in 1 spliced on 2"
@@ -69,7 +69,7 @@ test "a bookmark says whether starts are spliced, to its own set or another" {
   var maker = switched_on([], [dash()])
   before = maker.bookmark()
   maker.load(memory("000"))
-  var cartridge = switched_on(if each(false, true) { [flag()] } else { [] }, [dash()])
+  var cartridge = switched_on(if each(false, true) { [three()] } else { [] }, [dash()])
   for (saved, due) in [(before, unspliced), (maker.bookmark(), spliced), (before, unspliced)] {
     expect cartridge.resume(memory("000"), saved) != :history_lost
     expect play(edit cartridge, "100 101") == due
