@@ -151,3 +151,36 @@ test "however titles and goals are shuffled, each award that was won can be held
   _ = cartridge.revise(now, kinds.flat_map(kind => List.filled(won + 4, kind)))
   expect cartridge.statuses.count(status => status == :awarded) == won
 }
+
+fn tiers(bronze: Int, silver: Int) -> List<Challenge> {
+  [
+    Challenge { title: "Bronze", goal: byte(0).at_least(bronze) },
+    Challenge { title: "Silver", goal: byte(0).at_least(silver) },
+  ]
+}
+
+test "when tiers are made easier or harder, Bronze keeps its award" {
+  (first, then) = each((4, 2), (2, 4))
+  var cartridge = switched_on(tiers(first, 2 * first))
+  expect play(edit cartridge, "{first}00 000") == "award 0 on 1"
+  expect cartridge.revise(memory("000"), tiers(then, 2 * then)).challenges
+    == [:mended(0), :mended(1)]
+  expect cartridge.statuses == [:awarded, :armed]
+  expect play(edit cartridge, "{then}00 {2 * then}00") == "award 1 on 2"
+}
+
+test "even if they were removed in between" {
+  var cartridge = switched_on(tiers(4, 8))
+  expect play(edit cartridge, "400 000") == "award 0 on 1"
+  for set in [[], tiers(2, 4)] { _ = cartridge.revise(memory("000"), set) }
+  expect cartridge.statuses == [:awarded, :armed]
+}
+
+test "runs and bookmarks go by their titles first too" {
+  slow = Run { ..dash(), title: "Slow", pause_if: is_set(2) }
+  traded = [Run { ..slow, title: "Dash" }, Run { ..dash(), title: "Slow" }]
+  var cartridge = switched_on([], [dash(), slow])
+  saved = cartridge.bookmark()
+  expect cartridge.revise(memory("000"), [], traded).runs == [:mended(0), :mended(1)]
+  expect cartridge.resume(memory("000"), saved) == :history_lost
+}
