@@ -45,7 +45,21 @@ pub spec fn is_paired_in(origins: [Origin], position: Int) -> Bool {
   any origin in origins { origin.old_position() is some(paired) and paired == position }
 }
 
+spec fn has_own_title(identities: [Identity], at: Int) -> Bool {
+  identities.get(at) is some(own)
+    and every other, identity in identities { other == at or identity.title != own.title }
+}
+
 pub fn pair(before: [Identity], after: [Identity]) -> List<Origin> {
+  // A title that's in each list once is paired with itself, whatever becomes of any conditions.
+  claim every index, now in after {
+    every position, was in before {
+      if was.title == now.title and has_own_title(before, position) and has_own_title(after, index) {
+        result[index].old_position() == position
+      }
+    }
+  }
+
   pair_some(before, after, List.filled(after.size, true))
 }
 

@@ -184,3 +184,27 @@ test "runs and bookmarks go by their titles first too" {
   expect cartridge.revise(memory("000"), [], traded).runs == [:mended(0), :mended(1)]
   expect cartridge.resume(memory("000"), saved) == :history_lost
 }
+
+test "a title that's in my set once, before and after a change, is awarded just if it was" (
+  seed: u32,
+) {
+  var rng = random.new(seed), cartridge = switched_on([]), before = List<Challenge>()
+  for _ in 0..20 {
+    after = List.filled_by(rng.below(5), _ => Challenge {
+      title: "{rng.below(5)}",
+      goal: byte(0).equals(rng.below(4)),
+    })
+
+    statuses = copy cartridge.statuses
+    _ = cartridge.revise([u8(rng.below(4)), 0, 0], after)
+    for index, now in after {
+      if [before[..], after[..]].all(set => set.count(each => each.title == now.title) == 1) {
+        position = before.find_where(each => each.title == now.title) else panic("it's there once")
+        expect (cartridge.statuses[index] == :awarded) == (statuses[position] == :awarded)
+      }
+    }
+
+    _ = cartridge.frame([u8(rng.below(4)), 0, 0])
+    before = after
+  }
+}
