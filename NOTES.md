@@ -21,6 +21,7 @@
 13. If my game already meets a retroactive challenge's goal when I switch on, I don't have to undo anything to earn it.
 14. A challenge without the mark behaves just the same, whatever is marked beside it.
 15. Clearing a goal's counts never earns me its award by itself.
+16. If a title is in my set once, before and after a change, its award stays with it.
 
 ## Other rules
 - Nothing is counted on the memory that's passed to `new`, `restart`, `load` or `resume`. Except with a bookmark, previous values start equal to the current ones, so nothing "changes" or "begins" there, and a run whose start already holds doesn't start.

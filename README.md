@@ -96,7 +96,7 @@ revision = cartridge.revise(machine.memory, [added, renamed])
 Console.print("{revision.challenges}")  // [new, kept(0)]
 ```
 
-Each challenge is paired with at most one of the old set: first those with the same title and conditions, then the same conditions, and then the same title, each time in list order. Conditions are the same if the goal, pause, reset and measure are all equal as data, so reordering an `all_of` changes them. Runs pair likewise, ignoring their splits' titles. Titles and conditions are compared by 64-bit digests, so someone who set out to could make two pass for the same.
+Each challenge is paired with at most one of the old set: first those with the same title and conditions, then the same title, and then the same conditions, each time in list order. **So a title that you reuse takes its award along,** even to a goal that has nothing to do with the old one, and even if it was removed in between. Give a different challenge a title that you haven't used. Conditions are the same if the goal, pause, reset and measure are all equal as data, so reordering an `all_of` changes them. Runs pair likewise, ignoring their splits' titles. Titles and conditions are compared by 64-bit digests, so someone who set out to could make two pass for the same.
 
 | It returns | If it's paired | A challenge | A run |
 |-|-|-|-|
@@ -158,7 +158,7 @@ Proved of when a challenge can be earned:
 
 Proved of `revise`:
 - If it fails, it changes nothing.
-- No old challenge or run is paired twice, and a kept or mended challenge is awarded just if it was before. **That it chooses the right pairs, and takes up the new list's marks, is only tested.**
+- No old challenge or run is paired twice, and a kept or mended challenge is awarded just if it was before. The step that pairs them always pairs a title with itself if it's in each list once. **It's only tested that this step is given the right titles and chooses the other pairs well, and that `revise` takes up the new list's marks.**
 - The step that moves the awards remembers each one that it removes. It only gives one to a new challenge with the same title or conditions, and only forgets it once such a challenge has an award. **The rest is only tested: that titles and conditions are told apart, that removed awards last through other calls, and that each comes back just once.**
 
 Proved of runs:

@@ -5,10 +5,10 @@ fn identities(words: Str) -> List<Identity> {
 
 fn origins(before: Str, after: Str) -> List<Origin> { pair(identities(before), identities(after)) }
 
-test "the same title and conditions come first, then the conditions, and then the title" {
+test "the same title and conditions come first, then the title, and then the conditions" {
   expect origins("a1 b1", "c1 a1") == [:kept(1), :kept(0)]
-  expect origins("a1", "a2 b1") == [:new, :kept(0)]
-  expect origins("a1 b2", "a2 b1") == [:kept(1), :kept(0)]
+  expect origins("a1", "a2 b1") == [:mended(0), :new]
+  expect origins("a1 b2", "a2 b1") == [:mended(0), :mended(1)]
   expect origins("a1 b2", "b3 c4") == [:mended(1), :new]
 }
 
@@ -27,7 +27,7 @@ fn pair_slowly(before: [Identity], after: [Identity]) -> List<Origin> {
         is_free = not found.has(:kept(position)) and not found.has(:mended(position))
         if found[index] == :new
             and is_free
-            and [is_namesake and is_same, is_same, is_namesake][step] {
+            and [is_namesake and is_same, is_namesake, is_same][step] {
           found[index] = if is_same { :kept(position) } else { :mended(position) }
         }
       }

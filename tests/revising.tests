@@ -112,9 +112,9 @@ test "a removed award outlasts restarts and other sets, and goes to just its clo
   _ = cartridge.revise(memory("000"), [three()])
   cartridge.restart(memory("000"))
   _ = cartridge.revise(memory("100"), [clean()])
-  _ = cartridge.revise(memory("100"), [namesake, renamed])
+  _ = cartridge.revise(memory("100"), [renamed, namesake])
   expect cartridge.statuses == [:armed, :awarded]
-  _ = cartridge.revise(memory("100"), [namesake, renamed, Challenge { ..flag(), title: "Mast" }])
+  _ = cartridge.revise(memory("100"), [renamed, namesake, Challenge { ..flag(), title: "Mast" }])
   expect cartridge.statuses == [:armed, :awarded, :armed]
 }
 
