@@ -1,6 +1,8 @@
 // Retroactive challenges in a game that switches on during their reset, as at a title screen.
 import ../trophy { Cartridge, Challenge }
+import ./dice { Dice, memory_size }
 import ./opening { guarded, is_set, marked, memory, play }
+import ./plain { Checker }
 
 fn set() -> List<Challenge> {
   seen = Challenge { ..guarded(), title: "Seen", goal: is_set(2).once() }
@@ -51,4 +53,37 @@ test "or for a challenge that a change of set adds, mends, marks or takes the ma
   var cartridge = Cartridge.new(memory("010"), [before])
   _ = cartridge.revise(memory("010"), [after])
   expect play(edit cartridge, "011 001") == ""
+}
+
+// This doesn't use the model.
+test "whatever a goal does on the title screen, it's earned if the first frame after meets it" (
+  seed: u32,
+) {
+  var dice = Dice.new(seed), now = List.filled(memory_size, u8(0))
+  challenges = List.filled_by(10, index => {
+    marked(Challenge { ..guarded(), title: "{index}", goal: dice.condition(2) })
+  })
+
+  var goals = challenges.map(each => Checker { condition: each.goal }), history = List<List<u8>>()
+  var cartridge = Cartridge.new(now, challenges)
+  for frame in 0..=dice.below(6) {
+    for _ in 0..3 { dice.play(edit now) }
+    now[1] = 1
+    history.push(now)
+    if frame == 0 { cartridge.restart(now) } else { expect cartridge.frame(now) == [] }
+    if dice.one_in(4) { _ = cartridge.revise(now, challenges) }
+    expect cartridge.statuses.all(status => status == :armed)
+    for edit goal in goals {
+      _ = goal.check(history)
+      goal.counts.clear()
+    }
+  }
+
+  dice.play(edit now)
+  now[1] = 0
+  history.push(now)
+  _ = cartridge.frame(now)
+  for index, edit goal in goals {
+    expect (cartridge.statuses[index] == :awarded) == goal.check(history)
+  }
 }
