@@ -1,13 +1,11 @@
 # Notes
 
 ## Open questions
-- Should a retroactive challenge be awarded after a reset, if its goal became met on a frame of that reset? The ticket's words say yes, but rule 2 says no, so it waits until its goal is unmet or the next restart. A game that only reads its battery during that reset looks just the same.
-- Should a retroactive challenge be awarded for a goal that's met as a state loads, or as `revise` adds, mends or marks it? Rules 3 and 12 say no, so it waits in the same way. A host that resumes a state as soon as it starts has to let the player restart.
 - Is rule 15 meant to reach past the frame of the reset? A goal is only tried there with its counts at zero, and whatever the new attempt counts is taken as earned. So `all_of([place.once(), jump.once().negated()])` is awarded to a player who's still in the place after a one-frame reset. The clearing also makes a count's `ends()` hold for a frame. That earns nothing then, but a goal that counts it or looks back on it, as `streak.ends().once()` does, still sees it.
 
 ## Rules that must always hold
 1. Nobody gets the same award twice, and nobody loses one.
-2. If I break a challenge's rule on the frame that I finish it, I don't get the award.
+2. If I break a challenge's rule on the frame that I finish it, I don't get the award. For a retroactive one, the reset that I switched on with breaks no rule.
 3. Loading a saved state never gives me an award by itself.
 4. I get exactly the awards, progress and split times that I'd get if every condition were checked on every frame.
 5. While a challenge or a run is paused, nothing counts toward it.
@@ -43,8 +41,8 @@
 - A cartridge with no challenges and no runs gets `:resumed` from any bookmark that fits.
 - A removed challenge's award only goes to a new one. One that's renamed or mended into a copy of it is still another challenge, with an award of its own to earn.
 - A bookmark fits its own conditions on another size of memory. Any other set needs the same size.
-- An armed retroactive challenge banks its goal if that's met at switch-on, or on a paused frame with no reset. A reset then only holds the award back. The goal stays banked until it's unmet, or a state is loaded, even the player's own.
-- A kept challenge that gains or loses the mark keeps its status, and any goal that it has banked. The change counts from the next frame.
+- An armed retroactive challenge banks its goal if that's met at switch-on, during a reset that has held since then, or on a paused frame with no reset. A reset then only holds the award back. The goal stays banked until it's unmet, or a state is loaded, even the player's own.
+- A kept challenge that gains or loses the mark keeps its status, and any goal that it has banked. The change counts from the next frame. Only one that has been marked ever since switch-on is safe from the reset that held then.
 - Progress is 0 during a reset and while a challenge is locked, and is full once it's awarded.
 - A run reaches at most one split on a frame, and none on the frame that starts it. Its start is ignored while it's running.
 - A reset clears the counts in a run's start, and not its previous values. So `begins()` and `changed()` still compare each frame with the one before.

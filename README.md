@@ -65,9 +65,13 @@ Console.print("{cartridge.frame([0xff, 0])}")  // []
 Console.print("{cartridge.frame([0xff, 1])}")  // [awarded(0)]
 ```
 
-It's `:armed` after `new` or `restart`, whatever the memory, and is awarded on the first frame that meets its goal with no pause and no reset. Its counts, previous values and progress are as usual. In two cases it's still `:waiting`, until its goal is unmet or the next `restart`:
-- Its goal becomes met on a frame of its reset, since a reset beats a success. So if a game only reads its battery during the title screen, make that screen the pause, and not the reset.
-- Its goal is met as a state loads, or as `revise` adds, mends or marks it, since neither gives an award by itself.
+It's `:armed` after `new` or `restart`, whatever the memory, and is awarded on the first frame that meets its goal with no pause and no reset. Its counts, previous values and progress are as usual.
+
+If its reset holds in the memory that you pass to `new` or `restart`, no attempt has begun. So it stays `:armed` for as long as that reset holds without a break, whatever its goal does, and the game can read its battery on the title screen. A `load` or a `resume` ends this, and a `revise` doesn't if the challenge is kept and still marked.
+
+In two cases it's still `:waiting`, until its goal is unmet:
+- Its goal becomes met on a frame of any later reset, since a reset beats a success. **If the game does that each time it's switched on, a restart won't help,** as when it shows a logo first, and then reads its battery on the title screen. Make the logo part of the reset, or make the title screen the pause.
+- Its goal is met as a state loads, or as `revise` adds, mends or marks it, since neither gives an award by itself. A `restart` arms it again, but not for long if you then load a state straight away.
 
 The mark isn't one of its conditions. A challenge that only gains or loses it is kept, and the same bookmarks fit. Runs have no such mark.
 
@@ -146,13 +150,13 @@ Proved of awards:
 - `new`, `load`, `resume` and `restart` award nothing.
 - `mark_awarded` awards that one challenge, and changes no other status and no timer.
 - No call takes an award from a challenge that stays in the set.
-- After `new` or `restart`, a retroactive challenge is armed or already awarded.
+- After `new` or `restart`, a retroactive challenge is armed or already awarded. If its reset holds then, frames leave it armed for as long as that reset does.
 
 Proved of when a challenge can be earned:
 - Skipping a challenge changes nothing. After `frame`, `load` or `restart`, it has the status that checking it would give, except that `restart` arms a retroactive one. So one that's armed does get its award.
-- A goal that becomes met on a frame of its reset isn't armed, with or without the mark.
+- A goal that becomes met on a frame of its reset isn't armed, with or without the mark, unless the challenge is marked and that reset has held since switch-on.
 - Nor is one that's met as a state loads. One that's met at a `revise` is only armed if it's kept and was armed before.
-- If a retroactive goal is met at switch-on and stays met, pauses and resets only delay its award, to the first frame with neither. A load ends that. **It's only tested that a `revise` doesn't, and that the wait for previous values only follows a load or a `revise`.**
+- If a retroactive goal is met at switch-on and stays met, pauses and resets only delay its award, to the first frame with neither. A load or a resume ends that, and so it does the protection from the first reset. **It's only tested that a `revise` ends neither for a kept challenge and gives that protection to no other, and that the wait for previous values only follows a load or a `revise`.**
 
 **Those four are only tested for most goals that are a `begins()` or an `ends()`, or an `all_of` with one as a part,** such as the first example above. For such a goal, they only prove whether it's `:locked`. The proofs of awards cover every goal.
 

@@ -7,7 +7,8 @@ inline fn Cartridge.give_awards(edit self) -> List<Event> {
   claim reports_awards(result, old @statuses, @statuses)
   claim @circuit.says_the_same_as(old @circuit)
   claim if (old self).are_challenges_ready() {
-    @are_challenges_followed() and @have_stepped_from(old @statuses, old @is_banked)
+    @are_challenges_followed()
+      and @have_stepped_from(old @statuses, old @is_banked, old @is_opening)
   }
 
   var events = List<Event>()
@@ -16,10 +17,17 @@ inline fn Cartridge.give_awards(edit self) -> List<Event> {
     invariant if (old self).are_challenges_ready() {
       every i in 0..@statuses.size {
         @is_recorded(i)
-          and ((@can_skip(i) and @has_stepped_from(i, old @statuses[i], (old @is_banked).has(i)))
+          and ((@can_skip(i)
+              and @has_stepped_from(
+                i,
+                old @statuses[i],
+                (old @is_banked).has(i),
+                (old @is_opening).has(i),
+              ))
             or (is_among(@circuit.woken_challenges[position..], i)
               and @statuses[i] == old @statuses[i]
-              and @is_banked.has(i) == (old @is_banked).has(i)))
+              and @is_banked.has(i) == (old @is_banked).has(i)
+              and @is_opening.has(i) == (old @is_opening).has(i)))
       }
     }
 
@@ -55,7 +63,29 @@ fn Cartridge.switch_on(edit self) {
     }
 
     if @statuses[index] == :waiting { @arm(index, is_banked: true) }
+    @open(index)
   }
+}
+
+// If a challenge is armed and its reset holds, this keeps it armed until that ends.
+fn Cartridge.open(edit self, index: Size) {
+  claim every other: Size {
+    @is_opening.has(other)
+      == ((old @is_opening).has(other) or (other == index and @can_open(index)))
+  }
+
+  claim @circuit.says_the_same_as(old @circuit)
+  claim if (old self).are_challenges_followed() { @are_challenges_followed() }
+
+  facts = @circuit.facts(index)
+  if @statuses[index] != :armed or not facts.is_reset or facts.is_in_doubt { return }
+  @is_opening.set(index, true)
+  @circuit.wake_on(:reset, index)
+}
+
+spec fn Cartridge.can_open(self, index: Int) -> Bool {
+  facts = @circuit.says_of_challenge(index) else return false
+  @statuses.get(index) == :armed and facts.is_reset and not facts.is_in_doubt
 }
 
 // Arms a challenge whose goal is met. Only a frame can award it, so this leaves it for the next.
@@ -109,19 +139,21 @@ fn Cartridge.rearm(edit self, is_locked: Flags) {
 // Returns true if this awarded the challenge.
 fn Cartridge.update_challenge(edit self, index: Size) -> Bool {
   spec had_banked = (old @is_banked).has(index)
+  spec had_opened = (old @is_opening).has(index)
 
   claim result == (@statuses[index] == :awarded and old @statuses[index] != :awarded)
   claim if result { old @statuses[index] == :armed }
   claim keeps_awards(old @statuses, @statuses)
   claim every i in 0..@statuses.size { i == index or @statuses[i] == old @statuses[i] }
   claim @circuit.says_of_challenge(index) is some(said)
-    and @statuses[index] == status_after(old @statuses[index], said, had_banked)
-  claim @has_stepped_from(index, old @statuses[index], had_banked)
+    and @statuses[index] == status_after(old @statuses[index], said, had_banked or had_opened)
+  claim @has_stepped_from(index, old @statuses[index], had_banked, had_opened)
   claim @circuit.says_the_same_as(old @circuit) and @circuit.differs_only_in(index, old @circuit)
   claim every other: Size {
     other == index
       or (@is_spent.has(other) == (old @is_spent).has(other)
-        and @is_banked.has(other) == (old @is_banked).has(other))
+        and @is_banked.has(other) == (old @is_banked).has(other)
+        and @is_opening.has(other) == (old @is_opening).has(other))
   }
 
   claim @can_skip(index)
@@ -131,12 +163,15 @@ fn Cartridge.update_challenge(edit self, index: Size) -> Bool {
 
   facts = @circuit.facts(index)
   before = @statuses[index]
-  was_banked = @is_banked.get(index)
+  was_opening = @is_opening.get(index)
+  was_banked = @is_banked.get(index) or was_opening
   after = status_after(before, facts, was_banked)
+  is_opening = was_opening and facts.is_reset and before == :armed and after == :armed
   is_held_back = after == :armed and facts.is_goal_met
   is_banked = is_held_back and (was_banked or @is_retroactive.get(index))
   @statuses[index] = after
   @is_banked.set(index, is_banked)
+  @is_opening.set(index, is_opening)
   @is_spent.set(index, after == :locked or (after == :awarded and @has_counts.get(index)))
   match after {
     :awarded => @circuit.retire(index)
@@ -145,6 +180,8 @@ fn Cartridge.update_challenge(edit self, index: Size) -> Bool {
       // A banked goal only waits for one thing that's holding it back, however the other flickers.
       if not facts.is_reset { @circuit.wake_on(:pause, index) }
       if facts.is_reset or not is_banked { @circuit.wake_on(:reset, index) }
+    } else if is_opening {
+      @circuit.wake_on(:reset, index)
     }
     :waiting => {}
   }
@@ -193,7 +230,8 @@ spec fn Cartridge.is_recorded(self, index: Int) -> Bool {
 spec fn Cartridge.can_skip(self, index: Int) -> Bool {
   status = @statuses.get(index) else return false
   facts = @circuit.says_of_challenge(index) else return false
-  @has_stepped_from(index, status, @is_banked.has(index))
+  @has_stepped_from(index, status, @is_banked.has(index), @is_opening.has(index))
+    and (not @is_opening.has(index) or @circuit.waits_for(:reset, index))
     and (status != :locked or @circuit.waits_for(:sure_reset, index))
     and if status == :armed and facts.is_goal_met and not @circuit.is_pulse(index) {
       (on_pause, on_reset) = (@circuit.waits_for(:pause, index), @circuit.waits_for(:reset, index))
@@ -205,18 +243,33 @@ spec fn Cartridge.can_skip(self, index: Int) -> Bool {
     }
 }
 
-// For a pulse, this only says whether it's locked.
-spec fn Cartridge.has_stepped_from(self, index: Int, before: Status, was_banked: Bool) -> Bool {
+// For a pulse, this only says whether it's locked, and whether it's opening.
+spec fn Cartridge.has_stepped_from(
+  self,
+  index: Int,
+  before: Status,
+  was_banked: Bool,
+  was_opening: Bool,
+) -> Bool {
   status = @statuses.get(index) else return false
   facts = @circuit.says_of_challenge(index) else return false
-  due = status_after(before, facts, was_banked)
+  due = status_after(before, facts, was_banked or was_opening)
+  is_opening = was_opening and facts.is_reset and before == :armed and due == :armed
+  if @is_opening.has(index) != is_opening or (is_opening and status != :armed) { return false }
   if @circuit.is_pulse(index) { return (status == :locked) == (due == :locked) }
-  may_bank = was_banked or @is_retroactive.has(index)
+  may_bank = was_banked or was_opening or @is_retroactive.has(index)
   status == due and @is_banked.has(index) == (may_bank and due == :armed and facts.is_goal_met)
 }
 
-spec fn Cartridge.have_stepped_from(self, before: [Status], was_banked: Flags) -> Bool {
-  every index, status in before { @has_stepped_from(index, status, was_banked.has(index)) }
+spec fn Cartridge.have_stepped_from(
+  self,
+  before: [Status],
+  was_banked: Flags,
+  was_opening: Flags,
+) -> Bool {
+  every index, status in before {
+    @has_stepped_from(index, status, was_banked.has(index), was_opening.has(index))
+  }
 }
 
 // The statuses are those that looking at every challenge afresh would give.
@@ -226,19 +279,27 @@ spec fn Cartridge.are_rearmed(self, is_locked: Flags) -> Bool {
 
 spec fn Cartridge.is_rearmed(self, index: Int, is_locked: Bool) -> Bool {
   @statuses.get(index) == :awarded
-    or @has_stepped_from(index, if is_locked { :locked } else { :waiting }, was_banked: false)
+    or @has_stepped_from(
+      index,
+      if is_locked { :locked } else { :waiting },
+      was_banked: false,
+      was_opening: false,
+    )
 }
 
 spec fn Cartridge.are_switched_on(self) -> Bool {
   every index in 0..@statuses.size { @is_switched_on(index) }
 }
 
-// A retroactive challenge is awarded or armed, and if its goal is met, that's banked.
+// A retroactive challenge is awarded or armed, and if its goal is met, that's banked. It's
+// opening just if its reset holds.
 spec fn Cartridge.is_switched_on(self, index: Int) -> Bool {
   if not @is_retroactive.has(index) { return @is_rearmed(index, is_locked: false) }
   status = @statuses.get(index) else return false
   status == :awarded
-    or (status == :armed and (@is_banked.has(index) or not @is_met_and_armed(index)))
+    or (status == :armed
+      and (@is_banked.has(index) or not @is_met_and_armed(index))
+      and @is_opening.has(index) == @can_open(index))
 }
 
 // This leaves out the pulses.
@@ -254,10 +315,13 @@ spec fn Cartridge.is_plainly_unmet(self, index: Int) -> Bool {
   not (facts.is_goal_met or facts.is_in_doubt or @circuit.is_pulse(index))
 }
 
-spec fn Cartridge.has_no_met_goal_armed(self) -> Bool {
+// No armed challenge has its goal met, or is safe from its reset.
+spec fn Cartridge.gives_no_head_start(self) -> Bool {
   every index, status in @statuses {
     if status == :armed and not @circuit.is_pulse(index) {
-      @circuit.says_of_challenge(index) is some(facts) and not facts.is_goal_met
+      @circuit.says_of_challenge(index) is some(facts)
+        and not facts.is_goal_met
+        and not @is_opening.has(index)
     }
   }
 }

@@ -18,8 +18,8 @@ pub data Challenge {
   // `in_a_row(n)` or `at_least(n)` is measured out of n, and any other out of 1.
   measure: Condition? = none,
 
-  // Lets it be earned by a goal that's already met when the console is switched on. This isn't one
-  // of its conditions.
+  // Lets it be earned by a goal that's already met when the console is switched on, or that becomes
+  // met during a reset which has held since then. This isn't one of its conditions.
   is_retroactive: Bool = false,
 }
 
@@ -61,7 +61,8 @@ pub data Facts {
 }
 
 // A retroactive challenge's goal is banked if it was already met before this frame, and no reset
-// beat it as it was. So a reset now only holds the award back.
+// beat it as it was. So a reset now only holds the award back. Whatever the goal does during the
+// reset that the console was switched on with is taken as banked too.
 pub fn status_after(status: Status, facts: Facts, is_banked: Bool = false) -> Status {
   claim (result == :awarded)
     == (status == :awarded

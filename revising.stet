@@ -5,8 +5,8 @@ part of trophy
 fn Cartridge.resume_from_other_set(edit self, memory: [u8], saved: [u8]) -> Resumption {
   claim same_awards(old @statuses, @statuses)
   claim if (old self).are_runs_followed() { @are_runs_followed() }
-  claim if (old self).are_challenges_followed() and (old self).has_no_met_goal_armed() {
-    @are_challenges_followed() and @has_no_met_goal_armed()
+  claim if (old self).are_challenges_followed() and (old self).gives_no_head_start() {
+    @are_challenges_followed() and @gives_no_head_start()
   }
 
   claim if result == :history_lost and (old self).has_dropped_runs() { @has_dropped_runs() }
@@ -35,7 +35,7 @@ fn Cartridge.take_over(
 ) -> Bool {
   claim same_awards(old @statuses, @statuses) and @are_runs_followed()
   claim if (old self).are_challenges_followed() {
-    @are_challenges_followed() and @has_no_met_goal_armed()
+    @are_challenges_followed() and @gives_no_head_start()
   }
 
   claim result or @has_dropped_runs()
@@ -113,17 +113,22 @@ spec fn is_like(found: Identity?, removed: Identity) -> Bool {
 }
 
 // A jump disarms a challenge whose goal is banked, or whose award a pause was holding back. A
-// change of set mustn't, even if it takes the mark away.
+// change of set mustn't, even if it takes the mark away. Nor does it end the opening of one that's
+// still marked.
 fn Cartridge.keep_armed(edit self, origins: [Origin], last: Cartridge) {
   claim same_awards(old @statuses, @statuses)
   claim if (old self).are_challenges_followed() { @are_challenges_followed() }
-  claim if (old self).has_no_met_goal_armed() { @arms_only_kept_goals(last, origins) }
+  claim if (old self).gives_no_head_start() { @arms_only_kept_goals(last, origins) }
 
   for index, origin in origins {
     :kept(position) = origin else continue
-    if last.statuses[position] != :armed or @statuses[index] != :waiting { continue }
-    is_banked = last.is_banked.get(position)
-    if is_banked or status_after(:armed, @circuit.facts(index)) == :armed { @arm(index, is_banked) }
+    if last.statuses[position] != :armed { continue }
+    (facts, is_banked) = (@circuit.facts(index), last.is_banked.get(position))
+    if @statuses[index] == :waiting and (is_banked or status_after(:armed, facts) == :armed) {
+      @arm(index, is_banked)
+    }
+
+    if last.is_opening.get(position) and @is_retroactive.get(index) { @open(index) }
   }
 }
 

@@ -78,6 +78,10 @@ pub unique type Cartridge {
   // The armed challenges whose goals are met, and which a reset won't disarm. A bookmark doesn't
   // have these, since loading one mustn't give an award.
   is_banked: Flags,
+
+  // The retroactive challenges whose reset has held ever since switch-on. No attempt has begun, so
+  // it won't disarm them, whatever their goals do. A bookmark doesn't have these either.
+  is_opening: Flags,
 } where circuit.fields.memory_size == memory_size
   // Nobody loses an award. `revise` moves them to new positions, so it has claims of its own.
   claim every pub method except [revise] { keeps_awards(old @statuses, @statuses) }
@@ -129,6 +133,7 @@ pub fn Cartridge.new(memory: [u8], challenges: [Challenge], runs: [Run] = []) ->
     old_bookmarks: old_bookmark.Reader.new(listed, wired.program, homes),
     is_spent: Flags.new(challenges.size),
     is_banked: Flags.new(challenges.size),
+    is_opening: Flags.new(challenges.size),
   }
 
   cartridge.switch_on()
@@ -160,11 +165,11 @@ pub fn Cartridge.frame(edit self, memory: [u8]) -> List<Event> {
 
   // Every status takes one step of the rule, whether or not its challenge was woken.
   claim if (old self).are_challenges_followed() {
-    @have_stepped_from(old @statuses, old @is_banked)
+    @have_stepped_from(old @statuses, old @is_banked, old @is_opening)
   }
 
   // A banked goal that's still met is awarded, or stays banked through a pause or a reset. A reset
-  // disarms any other goal that's met.
+  // disarms any other goal that's met, unless it has held since switch-on.
   claim if (old self).are_challenges_followed() {
     every index, before in old @statuses {
       if before == :armed
@@ -177,16 +182,29 @@ pub fn Cartridge.frame(edit self, memory: [u8]) -> List<Event> {
         } else if (old @is_banked).has(index) {
           @statuses[index] == :armed and @is_banked.has(index)
         } else {
-          (@statuses[index] == :waiting) == facts.is_reset
+          (@statuses[index] == :waiting) == (facts.is_reset and not (old @is_opening).has(index))
         }
       }
     }
   }
 
-  // Breaking the rule on the frame that finishes a challenge disarms it, with or without the mark.
+  // The reset that the console was switched on with leaves it armed, for just as long as it holds.
+  claim if (old self).are_challenges_followed() {
+    every index, before in old @statuses {
+      if @circuit.says_of_challenge(index) is some(facts) and not facts.is_in_doubt {
+        is_still_opening = before == :armed and (old @is_opening).has(index) and facts.is_reset
+        @is_opening.has(index) == is_still_opening
+          and (@statuses[index] == :armed or not is_still_opening)
+      }
+    }
+  }
+
+  // Breaking the rule on the frame that finishes an attempt disarms it, with or without the mark.
   claim if (old self).are_challenges_followed() {
     every index in 0..@statuses.size {
-      if (old self).is_plainly_unmet(index) and @is_met_and_armed(index) {
+      if (old self).is_plainly_unmet(index)
+          and not (old @is_opening).has(index)
+          and @is_met_and_armed(index) {
         @circuit.says_of_challenge(index) is some(facts) and not facts.is_reset
       }
     }
@@ -254,7 +272,7 @@ pub fn Cartridge.resume(edit self, memory: [u8], saved: [u8]) -> Resumption {
   claim same_awards(old @statuses, @statuses)
 
   // A goal that the loaded state meets has to be unmet before it can be earned.
-  claim if (old self).are_challenges_followed() { @has_no_met_goal_armed() }
+  claim if (old self).are_challenges_followed() { @gives_no_head_start() }
 
   claim if result == :history_lost { @has_dropped_runs() }
 
@@ -369,7 +387,7 @@ fn Cartridge.follow_or_load(edit self, memory: [u8], take restored: Contents?) -
   spec was_ready = (old self).is_ready_for(old restored)
 
   claim same_awards(old @statuses, @statuses) and @are_runs_followed()
-  claim if was_ready { @are_challenges_followed() and @has_no_met_goal_armed() }
+  claim if was_ready { @are_challenges_followed() and @gives_no_head_start() }
   claim result or @has_dropped_runs()
 
   if take restored is some(mark) and @fits(mark) {

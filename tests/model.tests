@@ -11,7 +11,9 @@ data Entry {
   is_retroactive: Bool,
   status: Status = :waiting,
   is_met: Bool = false,
+  is_reset: Bool = false,
   is_surely_reset: Bool = false,
+  is_before_first_attempt: Bool = false,
   doubt: Int = 0,  // It can't be armed or unlocked on this many frames at the start of the history.
   progress: Progress,
 }
@@ -63,6 +65,7 @@ pub fn Model.restart(edit self, memory: [u8], challenges: [Challenge], runs: [Ru
 fn Model.arm_retroactive(edit self) {
   for edit entry in @entries {
     if entry.is_retroactive and entry.status != :awarded { entry.status = :armed }
+    entry.is_before_first_attempt = entry.is_retroactive and entry.is_reset
   }
 }
 
@@ -74,6 +77,7 @@ pub fn Model.resume(edit self, saved: Model) {
   }
 
   for index, edit entry in @entries {
+    entry.is_before_first_attempt = false
     is_known = @history.size > entry.doubt
     if before.entries[index].status == :awarded {
       entry.status = :awarded
@@ -143,6 +147,8 @@ fn Entry.frame(edit self, history: [List<u8>]) -> Bool {
   is_met = @attempt.goal.check(history, is_paused)
     or (is_reset and holds_at_zero(@attempt.goal.condition, @attempt.goal))
   was_met = replace(edit @is_met, is_met)
+  @is_reset = is_reset
+  if not is_reset { @is_before_first_attempt = false }
   @progress = measure(edit @attempt.measure, history, is_paused)
   is_known = history.size > @doubt
   @is_surely_reset =
@@ -152,7 +158,7 @@ fn Entry.frame(edit self, history: [List<u8>]) -> Bool {
   is_won = @status == :armed and is_met and not is_paused and not is_reset
   if is_won { @status = :awarded }
   if @status == :waiting and is_known and not is_met { @status = :armed }
-  was_done_before = @is_retroactive and was_met
+  was_done_before = (@is_retroactive and was_met) or @is_before_first_attempt
   if @status == :armed and is_met and is_reset and not was_done_before { @status = :waiting }
 
   if is_reset {
