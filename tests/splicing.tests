@@ -2,7 +2,7 @@
 import codec
 import ../coin_hop { autopilot, is_in }
 import ../console { Machine, start_button }
-import ../trophy { Cartridge, Event, Run, Split, SplitTime }
+import ../trophy { Cartridge, Event, Run, Split, SplitTime, Timer }
 import ./opening { dash, memory, play, switched_on, three }
 
 const unspliced = "start 0 on 1, finish 0 in 1 on 2"
@@ -95,4 +95,37 @@ test "a run that a change of set adds is spliced too" {
   var cartridge = switched_on([])
   _ = cartridge.revise(memory("000"), [], [dash()])
   expect play(edit cartridge, "100 101") == spliced
+}
+
+// The last version that only spliced a running timer made this for Dash, after "100 100 101".
+const after_a_win =
+  "852e633c63bf9009f7f7fe03a30439050b6f199f98fb00c0727b000801c0727b000802c0727b000860a1036c2d"
+    + "5750d8f41feae1f0bd7c0934b81fa37d307977eea52a41221fe14e3f24e2585bfdf9c07845c52481a182ed82ae"
+    + "cb82b956ae5c823df6fcfa4000a1043e4927825f8f78e802004102c042db899b18cb3625425f781aa572ae3ac9"
+    + "ddc956ce6162020082bf9009f74040410c60420001604040e0010000000000000001000000"
+
+test "a friend's finished time is spliced, though a change of set leaves it theirs" {
+  var friend = switched_on([], [dash()])
+  expect play(edit friend, "100 100 101") == "start 0 on 1, finish 0 in 2 on 3"
+  _ = friend.revise(memory("101"), [], [dash()])
+  won = Timer { phase: :finished, frames: 2, splits: [2] }
+  expect friend.timers == [won]
+
+  var mine = switched_on(if each(false, true) { [three()] } else { [] }, [dash()])
+  saved = each(friend.bookmark(), codec.from_hex(after_a_win) else panic("it's hex"))
+  expect mine.resume(memory("101"), saved) != :history_lost
+  expect mine.timers == [Timer { ..won, is_spliced: true }]
+  expect play(edit mine, "000") == "" and play(edit mine, "100 101") == unspliced
+}
+
+test "so is my own abandoned time, but not a timer that shows none" {
+  (frames, due) = each(
+    ("100 100 010", Timer { frames: 1, is_spliced: true }),
+    ("100 010", Timer {}),
+    ("010", Timer {}),
+  )
+  var cartridge = switched_on([], [dash()])
+  _ = play(edit cartridge, frames)
+  expect cartridge.resume(memory("010"), cartridge.bookmark()) == :resumed
+  expect cartridge.timers == [due]
 }
