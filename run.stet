@@ -41,6 +41,13 @@ pub fn Timer.is_possible(self, split_count: Size) -> Bool {
     and if @phase == :finished { @splits.size == split_count } else { @splits.size < split_count }
 }
 
+// None of them shows an unspliced time, or is on its way to one.
+pub spec fn show_no_record(timers: [Timer]) -> Bool {
+  every timer in timers {
+    timer.is_spliced or (timer.phase != :running and timer.frames == 0)
+  }
+}
+
 // What a run's conditions say on one frame. With `is_locked`, there's been no reset since a load,
 // so a start may be the middle of an attempt.
 pub data Facts {

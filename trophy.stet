@@ -276,6 +276,9 @@ pub fn Cartridge.resume(edit self, memory: [u8], saved: [u8]) -> Resumption {
 
   claim if result == :history_lost { @has_dropped_runs() }
 
+  // Whatever the bytes, no time that comes back can pass for one that was played in one piece.
+  claim run.show_no_record(@timers)
+
   own = saved.strip_prefix(@label.bytes)
   var restored = if own is some(rest) {
     bookmark.restore(edit @circuit, memory, rest, @label.checksum)
