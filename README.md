@@ -83,7 +83,7 @@ The mark isn't one of its conditions. A challenge that only gains or loses it is
 | `progress(index)`, `statuses`, `timers` | At any time |
 | `mark_awarded(index)` | For an award from an earlier session. Keeping those is up to you |
 | `bookmark()` | When the console saves a state. Keep these bytes with it |
-| `resume(memory, bookmark)` | When the console loads that state. Counts, locks and timers go back to what they were, and a run under way is marked `is_spliced` |
+| `resume(memory, bookmark)` | When the console loads that state. Counts, locks and timers go back to what they were, and each timer that's running or shows any frames is marked `is_spliced`, whoever saved it |
 | `load(memory)` | When it loads a state with no bookmark. Runs are dropped. A challenge that has counts is `:locked` until its next reset, and so is every run, as above. With no reset, that lasts until a restart, or until a bookmark without the lock is resumed. Whatever needs previous values waits for real ones, usually for a frame |
 | `restart(memory)` | When it's switched off and on |
 | `revise(memory, challenges, runs)` | Between frames, to change the set |
@@ -170,6 +170,7 @@ Proved of runs:
 - A pause adds no time and no split, and a reset beats a start, a split and a finish.
 - `load`, and a `resume` that returns `:history_lost`, leave every timer idle. They lock each run, unless its reset holds.
 - A run that's been dropped and locked gets no event and no time if its start has a count. **Finding those counts is only tested.** A start is spliced just if its run was locked, and no later frame of that attempt takes the mark away.
+- After any `resume`, whatever the bytes, each timer that's running or shows any frames is spliced.
 - `frame` locks no run, and only lifts a lock on a frame of its reset. `restart` lifts them all. **Which resets lift a lock is only tested.**
 
 Proved of the engine's parts:
@@ -178,7 +179,7 @@ Proved of the engine's parts:
 - No bytes can cause a panic while the checksum, fields and counts of this set's own bookmark are checked. **The rest of `resume` is only tested:** restoring a forged bookmark, playing on from it, and reading the first version's or another set's. A damaged one may be read in those ways too.
 
 Only tested:
-- That the engine's answers and the progress are right, and that no `begins()` or `ends()` goal is missed. Tests compare every public call with a plain model: on random conditions and play with levels, loads and friends' bookmarks, on Coin Hop, and on every four-frame play of a few small challenges. A script checks that the long spells give the first version's answers.
+- That the engine's answers and the progress are right, and that no `begins()` or `ends()` goal is missed. Tests compare every public call with a plain model: on random conditions and play with levels, loads and friends' bookmarks, on Coin Hop, and on every four-frame play of a few small challenges. A script checks that the long spells give the first version's answers, apart from the times that a `resume` now splices.
 - That a goal which only its counts keep unmet counts as met during a reset. Beside the model, random mixes of places, counts and their beginnings have to award nothing to a player who stands still after one.
 - That sleeping fields change no answer. Beside the model, about 800 small goals are each played with and without sleep, under nine pairs of a pause and a reset.
 - That a reset clears the counts in a run's start. After one, random starts have to do what they would on a new cartridge.

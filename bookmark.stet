@@ -19,12 +19,6 @@ import ./run { Timer }
 // The part that isn't the circuit's.
 pub data Contents { is_locked: Flags, timers: List<Timer> }
 
-pub fn Contents.splice_runs(edit self) {
-  for edit timer in @timers {
-    timer.is_spliced = timer.is_spliced or timer.phase == :running
-  }
-}
-
 data Head { contents: Contents, history: History }
 
 Head is Bytes

@@ -11,8 +11,7 @@ fn Cartridge.resume_from_other_set(edit self, memory: [u8], saved: [u8]) -> Resu
 
   claim if result == :history_lost and (old self).has_dropped_runs() { @has_dropped_runs() }
 
-  var mark = bookmark.read(saved) else return :history_lost
-  mark.contents.splice_runs()
+  mark = bookmark.read(saved) else return :history_lost
   listed = @label.roster()
   revision = listed.revision_of(mark.roster)
   outcome = resumption_for(revision.challenges + revision.runs)

@@ -44,7 +44,7 @@ pub fn Timer.is_possible(self, split_count: Size) -> Bool {
 // None of them shows an unspliced time, or is on its way to one.
 pub spec fn show_no_record(timers: [Timer]) -> Bool {
   every timer in timers {
-    timer.is_spliced or (timer.phase != :running and timer.frames == 0)
+    timer.is_spliced or (timer.phase != :running and timer.frames == 0 and timer.splits.size == 0)
   }
 }
 

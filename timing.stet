@@ -118,6 +118,18 @@ fn Cartridge.update_run(edit self, index: Size) -> Event? {
   }
 }
 
+// Marks each timer that has a time, or is on its way to one.
+fn Cartridge.splice_timers(edit self) {
+  claim run.show_no_record(@timers)
+  claim if (old self).are_runs_followed() { @are_runs_followed() }
+  claim if (old self).has_dropped_runs() { @has_dropped_runs() }
+
+  for edit timer in @timers {
+    shows_frames = timer.frames > 0 or not timer.splits.is_empty()
+    timer.is_spliced = timer.is_spliced or timer.phase == :running or shows_frames
+  }
+}
+
 // What the circuit says about a run that had this timer.
 spec fn Cartridge.run_facts(self, index: Int, timer: Timer) -> run.Facts {
   @circuit.says_of_run(index, timer.next_split()) else run.Facts {

@@ -280,19 +280,25 @@ pub fn Cartridge.resume(edit self, memory: [u8], saved: [u8]) -> Resumption {
   claim run.show_no_record(@timers)
 
   own = saved.strip_prefix(@label.bytes)
-  var restored = if own is some(rest) {
+  restored = if own is some(rest) {
     bookmark.restore(edit @circuit, memory, rest, @label.checksum)
   } else {
     bookmark.restore(edit @circuit, memory, saved, @fingerprint)
       else @old_bookmarks.restore(edit @circuit, memory, saved)
   }
 
-  if edit restored is some(contents) { contents.splice_runs() }
-
   // This step makes the proof quicker and steadier.
   prove if (old self).are_challenges_followed() { @is_ready_for(restored) }
-  if @follow_or_load(memory, restored) { return :resumed }
-  if own is none { @resume_from_other_set(memory, saved) } else { :history_lost }
+  outcome: Resumption = if @follow_or_load(memory, restored) {
+    :resumed
+  } else if own is none {
+    @resume_from_other_set(memory, saved)
+  } else {
+    :history_lost
+  }
+
+  @splice_timers()
+  outcome
 }
 
 // Call this when the console has loaded a state that has no bookmark. Every run is dropped. Each

@@ -73,7 +73,7 @@ fn Model.arm_retroactive(edit self) {
 pub fn Model.resume(edit self, saved: Model) {
   before = replace(edit self, saved)
   for edit race in @races {
-    race.timer.is_spliced = race.timer.is_spliced or race.timer.phase == :running
+    if race.timer.phase == :running or race.timer.frames != 0 { race.timer.is_spliced = true }
   }
 
   for index, edit entry in @entries {
