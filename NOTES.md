@@ -12,7 +12,7 @@
 6. Thousands of ordinary challenges take less time than the game does.
 7. A bookmark that an earlier version made still works.
 8. Nothing in the console's memory or in a bookmark can make the cartridge stop the game.
-9. Nothing from before a run's reset counts toward its next start.
+9. Nothing from before a run's reset counts toward its next start. But counts inside a reset stand still during a pause and while a run isn't running, so one that needs them doesn't happen then.
 10. Loading a state never gives me an unspliced time for a start that I didn't play.
 11. A kept challenge or run gives me the same awards, progress and times as if the set had never changed.
 12. Changing the set never gives me an award by itself, never loses one, and never lets me earn one twice.

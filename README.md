@@ -46,6 +46,12 @@ A **Challenge** is awarded on the first frame that meets its `goal` with no paus
 
 A **Run** starts when `start_if` becomes true, reaches its `splits` in order, and has a pause too, and a reset that works during it. Its times are in frames. The counts in its start are zero on every frame of its reset, whether or not it's running, so each attempt needs its own. It can't count what happens during that reset, but it can count the reset's `ends()`.
 
+**Counts inside a reset stand still** during a pause, and while a run isn't running, as a time limit needs. So the reset `byte(1).equals(1).in_a_row(2)` can't come to hold then. For a two-frame reset that can, use `previous()`:
+
+```stet
+reset_if: all_of([byte(1).equals(1), byte(1).previous().equals(1)])
+```
+
 A `load` may land in the middle of an attempt, so it locks every run. If the start has counts, they're lost, so the timer stays idle and there are no events. Any other run still starts, but is marked `is_spliced` from each start. The lock lasts until a restart, or a reset that would hold whatever the counts were and whatever previous values the load had to guess. The loaded state can itself meet that reset, as on a title screen. A bookmark keeps the lock.
 
 ## Rewarding what's already done

@@ -17,7 +17,8 @@ pub data Run {
   // While this holds, the time and the counts stand still, and no split is reached.
   pause_if: Condition = at_no_time(),
 
-  // Abandons the run, even on the frame that would finish it, and even during a pause.
+  // Abandons the run, even on the frame that would finish it, and even during a pause. Its own
+  // counts stand still then, and while the run isn't running.
   reset_if: Condition = at_no_time(),
 } where not splits.is_empty()
 
