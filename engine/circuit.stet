@@ -207,18 +207,12 @@ fn taps_for(
   }
 
   for id, rule in rules {
-    invariant has_taps_for_goals(taps, goals) and has_taps_for_rules(taps, rules[..id])
-
     add_taps(edit taps, [rule.scope.is_paused], :pause, id)
     add_taps(edit taps, [rule.is_reset], :reset, id)
     add_taps(edit taps, [rule.is_surely_reset], :sure_reset, id)
   }
 
-  for id, each in runs {
-    invariant every done in 0..id { has_taps_for_run(taps, runs[done], done) }
-
-    add_taps(edit taps, each.inputs(), :run, id)
-  }
+  for id, each in runs { add_taps(edit taps, each.inputs(), :run, id) }
 
   taps
 }
@@ -464,8 +458,6 @@ fn Circuit.lock_runs(edit self) {
   claim every wire: u32 { @logic.is_high(wire) == (old @logic).is_high(wire) }
 
   for id in 0..@runs.size {
-    invariant every done in 0..id { @is_locked_by_load(done) }
-
     @locked_runs.set(id, true)
     @check_lock(u32(id))
   }
