@@ -1,7 +1,7 @@
 # Notes
 
 ## Open questions
-- Is rule 15 meant to reach past the frame of the reset? A goal is only tried there with its counts at zero, and whatever the new attempt counts is taken as earned. So `all_of([place.once(), jump.once().negated()])` is awarded to a player who's still in the place after a one-frame reset. The clearing also makes a count's `ends()` hold for a frame. That earns nothing then, but a goal that counts it or looks back on it, as `streak.ends().once()` does, still sees it.
+- Is rule 15 meant to reach past the frame of the reset? A goal is only tried there with its counts at zero, and whatever the new attempt counts is taken as earned. So `all_of([place.once(), jump.once().negated()])` is awarded to a player who's still in the place after a one-frame reset. The clearing also makes a count's `ends()` hold for a frame. That earns nothing then, but a goal that counts it or looks back on it, as `streak.ends().once()` does, still sees it. So does a retroactive goal as the reset that it switched on with ends, since that stays armed whatever it does.
 
 ## Rules that must always hold
 1. Nobody gets the same award twice, and nobody loses one.

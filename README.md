@@ -77,7 +77,7 @@ If its reset holds in the memory that you pass to `new` or `restart`, no attempt
 
 In two cases it's still `:waiting`, until its goal is unmet:
 - Its goal becomes met on a frame of any later reset, since a reset beats a success. **If the game does that each time it's switched on, a restart won't help,** as when it shows a logo first, and then reads its battery on the title screen. Make the logo part of the reset, or make the title screen the pause.
-- Its goal is met as a state loads, or as `revise` adds, mends or marks it, since neither gives an award by itself. A `restart` arms it again, but not for long if you then load a state straight away.
+- Its goal is met as a state loads, or as `revise` adds, mends or marks it, since neither gives an award by itself. A `restart` arms it again, but that won't help if you always load a state straight after one.
 
 The mark isn't one of its conditions. A challenge that only gains or loses it is kept, and the same bookmarks fit. Runs have no such mark.
 
@@ -156,13 +156,13 @@ Proved of awards:
 - `new`, `load`, `resume` and `restart` award nothing.
 - `mark_awarded` awards that one challenge, and changes no other status and no timer.
 - No call takes an award from a challenge that stays in the set.
-- After `new` or `restart`, a retroactive challenge is armed or already awarded. If its reset holds then, frames leave it armed for as long as that reset does.
+- After `new` or `restart`, a retroactive challenge is armed or already awarded.
 
 Proved of when a challenge can be earned:
 - Skipping a challenge changes nothing. After `frame`, `load` or `restart`, it has the status that checking it would give, except that `restart` arms a retroactive one. So one that's armed does get its award.
-- A goal that becomes met on a frame of its reset isn't armed, with or without the mark, unless the challenge is marked and that reset has held since switch-on.
-- Nor is one that's met as a state loads. One that's met at a `revise` is only armed if it's kept and was armed before.
-- If a retroactive goal is met at switch-on and stays met, pauses and resets only delay its award, to the first frame with neither. A load or a resume ends that, and so it does the protection from the first reset. **It's only tested that a `revise` ends neither for a kept challenge and gives that protection to no other, and that the wait for previous values only follows a load or a `revise`.**
+- A goal that becomes met on a frame of its reset isn't armed, unless the challenge is marked and that reset has held since switch-on.
+- A goal that's met as a state loads isn't armed. One that's met at a `revise` is only armed if it's kept and was armed before.
+- If a retroactive goal is met at switch-on and stays met, pauses and resets only delay its award, to the first frame with neither. If its reset holds at switch-on, it stays armed for as long as that does. A load or a resume ends both. **It's only tested that a `revise` keeps them, and only for a kept challenge, and that the wait for previous values only follows a load or a `revise`.**
 
 **Those four are only tested for most goals that are a `begins()` or an `ends()`, or an `all_of` with one as a part,** such as the first example above. For such a goal, they only prove whether it's `:locked`. The proofs of awards cover every goal.
 
@@ -202,4 +202,4 @@ Checked at run time, with a panic:
 - That `coin_hop.autopilot` is given a machine whose player is on the map, which another ROM's may not be.
 - How deeply a condition is nested. `new` sets no limit. Tens of thousands of levels compile, though that can take seconds, but it runs out of stack on a million.
 - That each wire is laid out to notify its challenges and runs. `new` checks this once, and the proofs about skipping rely on it.
-- About 440 indexes, sums and conversions inside the package, most of them on ids that the engine made itself. No input is known to fail one. Tests try the largest numbers, the ends of memory and each kind of forged number.
+- About 450 indexes, sums and conversions inside the package, most of them on ids that the engine made itself. No input is known to fail one. Tests try the largest numbers, the ends of memory and each kind of forged number.
