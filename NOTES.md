@@ -1,34 +1,24 @@
 # Notes
 
-## Open questions
-- Is rule 15 meant to reach past the frame of the reset? A goal is only tried there with its counts at zero, and whatever the new attempt counts is taken as earned. So `all_of([place.once(), jump.once().negated()])` is awarded to a player who's still in the place after a one-frame reset. The clearing also makes a count's `ends()` hold for a frame. That earns nothing then, but a goal that counts it or looks back on it, as `streak.ends().once()` does, still sees it. So does a retroactive goal as the reset that it switched on with ends, since that stays armed whatever it does.
-
 ## Rules that must always hold
-1. Nobody gets the same award twice, and nobody loses one.
-2. If I break a challenge's rule on the frame that I finish it, I don't get the award. For a retroactive one, the reset that I switched on with breaks no rule.
-3. Loading a saved state never gives me an award by itself.
-4. I get exactly the awards, progress and split times that I'd get if every condition were checked on every frame.
-5. While a challenge or a run is paused, nothing counts toward it.
-6. Thousands of ordinary challenges take less time than the game does.
-7. A bookmark that an earlier version made still works.
-8. Nothing in the console's memory or in a bookmark can make the cartridge stop the game.
-9. Nothing from before a run's reset counts toward its next start. But counts inside a reset stand still during a pause and while a run isn't running, so one that needs them doesn't happen then.
-10. Loading a state never gives me an unspliced time for a start that I didn't play.
-11. A kept challenge or run gives me the same awards, progress and times as if the set had never changed.
-12. Changing the set never gives me an award by itself, never loses one, and never lets me earn one twice.
-13. If my game already meets a retroactive challenge's goal when I switch on, I don't have to undo anything to earn it.
-14. A challenge without the mark behaves just the same, whatever is marked beside it.
-15. Clearing a goal's counts never earns me its award by itself.
-16. If a title is in my set once, before and after a change, its award stays with it.
+1. Nobody gets the same award twice, and nobody loses one, even when the set changes. If a title is in my set once, before and after a change, its award stays with it.
+2. Neither loading a saved state nor changing the set gives me an award by itself, and a load never gives me an unspliced time for a start that I didn't play.
+3. If I break a challenge's rule on the frame that I finish it, I don't get the award. On a frame of its reset, a goal also counts as met if it would be with its counts at zero, so clearing them doesn't earn it. This reaches only the frame of the reset, and whatever the new attempt counts is earned.
+4. If my game already meets a retroactive challenge's goal when I switch on, I don't have to undo anything to earn it, and the reset that I switched on with breaks no rule.
+5. While a challenge or a run is paused, nothing counts toward it, and nothing from before a run's reset counts toward its next start. But counts inside a reset stand still during a pause and while a run isn't running, so one that needs them doesn't happen then.
+6. I get exactly the awards, progress and split times that I'd get if every condition were checked on every frame. A kept challenge or run gives the same ones as if the set had never changed.
+7. Thousands of ordinary challenges take less time than the game does.
+8. A bookmark that an earlier version made still works.
+9. Nothing in the console's memory or in a bookmark can make the cartridge stop the game.
 
 ## Other rules
 - Nothing is counted on the memory that's passed to `new`, `restart`, `load` or `resume`. Except with a bookmark, previous values start equal to the current ones, so nothing "changes" or "begins" there, and a run whose start already holds doesn't start.
 - After a `load` those previous values are only a guess. So a challenge whose conditions look back n frames isn't armed or unlocked until n frames have been played, and such a run doesn't start. A challenge that looks back just one frame doesn't wait, unless the guess could fake its reset, or hide a goal that can stay met.
 - Counts inside `pause_if` go on during the pause, so `pause_if: c.once()` lasts until the next reset. A reset clears them, and its own counts too.
 - When a goal is tried with its counts at zero, a `begins()` in it holds if its condition then would, unless that really held on both this frame and the last. So a count that's only reached on the reset's own frame doesn't earn its `ends()` either.
-- Previous values keep moving during a pause, so a change that happens then is never counted.
+- Neither a pause nor a reset stops or clears previous values, so a change that happens during a pause is never counted.
 - A lock is only lifted by a reset that would hold whatever the counts were, so a time limit running out doesn't lift it.
-- For a run's lock, a comparison or a `begins()` that reads a count or a guess is unknown, even if every value would give the same answer. The rest of the reset has to decide it, as `title` can in `any_of([title, time_limit])`.
+- For a run's lock, a comparison that reads a count or a guess is unknown, even if every value would give the same answer. So is a `begins()` that reads one, except that it's known to be false if its condition is known to be false now. The rest of the reset has to decide it, as `title` can in `any_of([title, time_limit])`.
 - If a run's start counts something that looks back n frames, its counts stay at zero until the nth frame after a `load`, even if the lock has been lifted. Otherwise they could count the guess.
 - A good `resume` brings back the counts in a run's start, so they count toward it. The time isn't spliced unless the run had already started, or was locked.
 - The first versions never locked a run, and later ones only locked those whose starts have counts. Their bookmarks lock no others, even one that was made just after a `load`. Such a bookmark keeps the counts that it has for a start, unless the reset holds in its state.
@@ -45,6 +35,5 @@
 - A kept challenge that gains or loses the mark keeps its status, and any goal that it has banked. The change counts from the next frame. Only one that has been marked ever since switch-on is safe from the reset that held then.
 - Progress is 0 during a reset and while a challenge is locked, and is full once it's awarded.
 - A run reaches at most one split on a frame, and none on the frame that starts it. Its start is ignored while it's running.
-- A reset clears the counts in a run's start, and not its previous values. So `begins()` and `changed()` still compare each frame with the one before.
 - A load or a restart drops a run with no `abandoned` event.
 - In a `:decimal` field, a digit from 10 to 15 counts at its face value.
