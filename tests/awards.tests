@@ -58,6 +58,11 @@ test "a challenge that can't be compiled is named" {
   }
 }
 
+test "a comparison that always holds reads no field, so its field can be outside memory" {
+  anything = Challenge { title: "Anything", goal: byte(99).at_most(Int.max_value()) }
+  expect Cartridge.new([0, 0, 0], [anything]).statuses == [:waiting]
+}
+
 test "a cartridge can be empty" {
   var cartridge = Cartridge.new([], [])
   expect cartridge.frame([]) == []

@@ -38,6 +38,21 @@ test "what the new attempt counts is earned, even on its first frame" {
   expect play(edit cartridge, "101 011 001") == "award 0 on 3"
 }
 
+test "a count's end that the clearing causes only earns a goal that counts it" {
+  ending = is_set(0).in_a_row(2).ends()
+  var cartridge = switched_on([ending, ending.once()].map(goal => Challenge { ..clean(), goal }))
+  expect play(edit cartridge, "100 100 110 100") == "award 1 on 4"
+  expect cartridge.statuses[0] == :waiting
+}
+
+test "a count's end earns a retroactive goal as the opening reset ends, but not as a later one does" {
+  plain = Challenge { ..clean(), goal: is_set(0).once().ends() }
+  var opening = Cartridge.new(memory("010"), [plain, marked(plain)])
+  var later = switched_on([plain, marked(plain)])
+  expect play(edit opening, "110 000") == "award 1 on 2"
+  expect play(edit later, "110 000") == "" and later.statuses == [:waiting, :waiting]
+}
+
 test "a goal can have more parts than a gate has inputs" {
   places = List.filled_by(each(253, 254, 600), index => byte(2).below(2 + index))
   goal = all_of(places + [is_set(0).once().negated()])

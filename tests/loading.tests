@@ -1,6 +1,7 @@
-import ../condition { all_of, always, any_of, byte, flag }
+import ../condition { all_of, always, any_of, at_no_time, byte, flag }
 import ../trophy { Cartridge, Challenge, Progress, Run, Split, SplitTime, Timer }
 import ./dice { Dice, memory_size }
+import ./opening { clean, held, memory, play, switched_on, three }
 
 // Memory is a number of coins, and then a byte with these bits.
 const jumping = 1
@@ -51,6 +52,18 @@ test "a restart lifts the lock, and keeps the awards" {
   expect cartridge.frame([0, at_flag]) == [] and cartridge.statuses == [:awarded]
 }
 
+test "a load locks a challenge that has a count and no reset until a restart" {
+  var cartridge = switched_on([Challenge { ..three(), reset_if: at_no_time() }])
+  cartridge.load(memory("000"))
+  for frames in ["", "100", "100", "100", "010"] {
+    expect play(edit cartridge, frames) == "" and cartridge.statuses == [:locked]
+    expect cartridge.progress(0) == Progress { done: 0, total: 3 }
+  }
+
+  cartridge.restart(memory("000"))
+  expect play(edit cartridge, "100 100 100") == "award 0 on 3"
+}
+
 test "a load drops a run" {
   var cartridge = Cartridge.new([0, 0], [], [any_percent()])
   expect cartridge.frame([0, jumping]) == [:started(0)]
@@ -68,6 +81,22 @@ test "a bookmark brings back the counts, good and bad" {
   expect cartridge.resume([0, 0], clean) == :resumed
   expect cartridge.frame([0, at_flag]) == [:awarded(0)]
   expect cartridge.resume([0, 0], clean) == :resumed and cartridge.frame([0, at_flag]) == []
+}
+
+test "a bookmark from another moment fits if its fields have the same values" {
+  var cartridge = switched_on([clean()])
+  saved = cartridge.bookmark()
+  expect play(edit cartridge, "100 000") == ""
+  expect cartridge.resume(memory("000"), saved) == :resumed
+  expect play(edit cartridge, "001") == "award 0 on 1"
+}
+
+test "a resume drops an award that a pause was holding back" {
+  var cartridge = switched_on([held()])
+  expect play(edit cartridge, "101") == "" and cartridge.statuses == [:armed]
+  expect cartridge.resume(memory("101"), cartridge.bookmark()) == :resumed
+  expect cartridge.statuses == [:waiting]
+  expect play(edit cartridge, "001 001 000 001") == "award 0 on 4"
 }
 
 test "a bookmark brings back a count that needs more than two bytes" {
@@ -124,17 +153,17 @@ test "a bookmark that's damaged, or from other memory or other conditions, isn't
 }
 
 test "whatever is loaded, nothing is awarded while the game stands still" (seed: u32) {
-  var dice = Dice.new(seed), memory = List.filled(memory_size, u8(0))
-  var cartridge = Cartridge.new(memory, dice.challenges(30))
+  var dice = Dice.new(seed), now = List.filled(memory_size, u8(0))
+  var cartridge = Cartridge.new(now, dice.challenges(30))
   for _ in 0..dice.below(10) {
-    dice.play(edit memory)
-    _ = cartridge.frame(memory)
+    dice.play(edit now)
+    _ = cartridge.frame(now)
   }
 
-  for _ in 0..10 { dice.play(edit memory) }
+  for _ in 0..10 { dice.play(edit now) }
   awarded = cartridge.statuses.map(status => status == :awarded)
-  cartridge.load(memory)
-  for _ in 0..250 { expect cartridge.frame(memory) == [] }
+  cartridge.load(now)
+  for _ in 0..250 { expect cartridge.frame(now) == [] }
   expect cartridge.statuses.map(status => status == :awarded) == awarded
 }
 
@@ -158,7 +187,7 @@ test "a load doesn't arm a goal that the state meets by something that keeps cha
 test "a load isn't mistaken for a reset that waits for something to stop changing" {
   challenge = Challenge { ..no_jumping(), reset_if: byte(0).changed().negated() }
   var cartridge = Cartridge.new([0, 0], [challenge])
-  for memory in [[u8(1), jumping], [2, 0]] { _ = cartridge.frame(memory) }
+  for state in [[u8(1), jumping], [2, 0]] { _ = cartridge.frame(state) }
   cartridge.load([2, 0])
   expect cartridge.frame([3, at_flag]) == [] and cartridge.statuses == [:locked]
   expect cartridge.frame([3, 0]) == [] and cartridge.frame([4, at_flag]) == [:awarded(0)]

@@ -48,9 +48,10 @@ pub fn play(edit cartridge: Cartridge, frames: Str) -> Text {
       what = match event {
         :awarded(challenge) => "award {challenge}"
         :started(run) => "start {run}"
+        :split(time) => "split {time.split} of {time.run} at {time.frames}"
         :finished(time) =>
           "finish {time.run} in {time.frames}{if time.is_spliced { " spliced" } else { "" }}"
-        else => "{event}"
+        :abandoned(run) => "abandon {run}"
       }
 
       lines.push("{what} on {index + 1}")

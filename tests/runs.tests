@@ -1,5 +1,6 @@
 import ../condition { Condition, always, bits, flag }
 import ../trophy { Cartridge, Run, Split, Timer }
+import ./opening { is_set, play, switched_on }
 
 // Memory is one byte, which has these bits, and the level in its top half.
 const start = 1
@@ -19,9 +20,9 @@ fn run_through(goals: [Condition]) -> Run {
 
 fn two_levels() -> Run { run_through(List.filled(2, bits(0, 4, 4).increased())) }
 
-fn story(run: Run, play: [u8]) -> Text {
+fn story(run: Run, frames: [u8]) -> Text {
   var cartridge = Cartridge.new([0], [], [run])
-  lines = play.flat_map(memory => cartridge.frame([memory])).map(event => match event {
+  lines = frames.flat_map(memory => cartridge.frame([memory])).map(event => match event {
     :started(_) => "start"
     :split(time) => "split {time.split} at {time.frames}"
     :finished(time) => "finish at {time.frames}"
@@ -37,6 +38,13 @@ test "splits are timed from the start, one on a frame" {
     == "start, split 0 at 2, finish at 5"
   expect story(run_through([always(), always()]), [start, start, start, start])
     == "start, split 0 at 1, finish at 2"
+}
+
+test "a split that begins on the same frame as the one before is missed" {
+  splits = [is_set(1), is_set(2)].map(each => Split { title: "Split", reached_if: each.begins() })
+  var cartridge = switched_on([], [Run { title: "Run", start_if: is_set(0), splits }])
+  expect play(edit cartridge, "100 111 111 110 111")
+    == "start 0 on 1, split 0 of 0 at 1 on 2, finish 0 in 4 on 5"
 }
 
 test "paused frames aren't timed" {

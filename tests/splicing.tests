@@ -1,9 +1,10 @@
 // Times that a loaded state had a part in.
 import codec
 import ../coin_hop { autopilot, is_in }
+import ../condition { all_of }
 import ../console { Machine, start_button }
 import ../trophy { Cartridge, Event, Run, Split, SplitTime, Timer }
-import ./opening { dash, memory, play, switched_on, three }
+import ./opening { dash, is_set, memory, play, switched_on, three }
 
 const unspliced = "start 0 on 1, finish 0 in 1 on 2"
 const spliced = "start 0 on 1, finish 0 in 1 spliced on 2"
@@ -63,6 +64,14 @@ test "the loaded state can meet that reset, and a restart does as well" {
   restarted.restart(memory("000"))
   expect play(edit on_title, "100 101") == unspliced
     and play(edit restarted, "100 101") == unspliced
+}
+
+test "a beginning in a reset is known to be false after a load, if its condition is false" {
+  (loaded, due) = each(("010", unspliced), ("011", spliced))
+  reset_if = all_of([is_set(1), is_set(2).begins().negated()])
+  var cartridge = switched_on([], [Run { ..dash(), reset_if }])
+  cartridge.load(memory(loaded))
+  expect play(edit cartridge, "100 101") == due
 }
 
 test "a bookmark says whether starts are spliced, to its own set or another" {
