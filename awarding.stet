@@ -7,8 +7,7 @@ inline fn Cartridge.give_awards(edit self) -> List<Event> {
   claim reports_awards(result, old @statuses, @statuses)
   claim @circuit.says_the_same_as(old @circuit)
   claim if (old self).are_challenges_ready() {
-    @are_challenges_followed()
-      and @have_stepped_from(old @statuses, old @is_banked, old @is_opening)
+    @are_challenges_followed() and @have_stepped_from(old self)
   }
 
   var events = List<Event>()
@@ -17,17 +16,9 @@ inline fn Cartridge.give_awards(edit self) -> List<Event> {
     invariant if (old self).are_challenges_ready() {
       every i in 0..@statuses.size {
         @is_recorded(i)
-          and ((@can_skip(i)
-              and @has_stepped_from(
-                i,
-                old @statuses[i],
-                (old @is_banked).has(i),
-                (old @is_opening).has(i),
-              ))
+          and ((@can_skip(i) and @has_stepped_from(i, (old self).standing(i)))
             or (is_among(@circuit.woken_challenges[position..], i)
-              and @statuses[i] == old @statuses[i]
-              and @is_banked.has(i) == (old @is_banked).has(i)
-              and @is_opening.has(i) == (old @is_opening).has(i)))
+              and @standing(i) == (old self).standing(i)))
       }
     }
 
@@ -70,8 +61,9 @@ fn Cartridge.switch_on(edit self) {
 // If a challenge is armed and its reset holds, this keeps it armed until that ends.
 fn Cartridge.open(edit self, index: Size) {
   claim every other: Size {
-    @is_opening.has(other)
-      == ((old @is_opening).has(other) or (other == index and @can_open(index)))
+    was = (old self).protection(other)
+    @protection(other)
+      == Protection { ..was, is_opening: was.is_opening or (other == index and @can_open(index)) }
   }
 
   claim @circuit.says_the_same_as(old @circuit)
@@ -79,7 +71,7 @@ fn Cartridge.open(edit self, index: Size) {
 
   facts = @circuit.facts(index)
   if @statuses[index] != :armed or not facts.is_reset or facts.is_in_doubt { return }
-  @is_opening.set(index, true)
+  @protections[index].is_opening = true
   @circuit.wake_on(:reset, index)
 }
 
@@ -94,14 +86,15 @@ fn Cartridge.arm(edit self, index: Size, is_banked: Bool) {
 
   claim @statuses == (old @statuses).with_item_at(index, :armed)
   claim every other: Size {
-    @is_banked.has(other) == if other == index { is_banked } else { (old @is_banked).has(other) }
+    was = (old self).protection(other)
+    @protection(other) == if other == index { Protection { ..was, is_banked } } else { was }
   }
 
   claim @circuit.says_the_same_as(old @circuit)
   claim if (old self).are_challenges_followed() { @are_challenges_followed() }
 
   @statuses[index] = :armed
-  @is_banked.set(index, is_banked)
+  @protections[index].is_banked = is_banked
   @circuit.wake_next(index)
 }
 
@@ -136,24 +129,22 @@ fn Cartridge.rearm(edit self, is_locked: Flags) {
   for index, timer in @timers { @circuit.follow_run(index, timer.phase == :running) }
 }
 
-// Returns true if this awarded the challenge.
+// Takes one step of the rule, and returns true if that awarded the challenge.
 fn Cartridge.update_challenge(edit self, index: Size) -> Bool {
-  spec had_banked = (old @is_banked).has(index)
-  spec had_opened = (old @is_opening).has(index)
+  spec was = (old self).standing(index)
 
   claim result == (@statuses[index] == :awarded and old @statuses[index] != :awarded)
   claim if result { old @statuses[index] == :armed }
   claim keeps_awards(old @statuses, @statuses)
   claim every i in 0..@statuses.size { i == index or @statuses[i] == old @statuses[i] }
   claim @circuit.says_of_challenge(index) is some(said)
-    and @statuses[index] == status_after(old @statuses[index], said, had_banked or had_opened)
-  claim @has_stepped_from(index, old @statuses[index], had_banked, had_opened)
+    and @standing(index) == step(was, said, @is_retroactive.has(index))
+  claim @has_stepped_from(index, was)
   claim @circuit.says_the_same_as(old @circuit) and @circuit.differs_only_in(index, old @circuit)
   claim every other: Size {
     other == index
       or (@is_spent.has(other) == (old @is_spent).has(other)
-        and @is_banked.has(other) == (old @is_banked).has(other)
-        and @is_opening.has(other) == (old @is_opening).has(other))
+        and @protection(other) == (old self).protection(other))
   }
 
   claim @can_skip(index)
@@ -162,31 +153,41 @@ fn Cartridge.update_challenge(edit self, index: Size) -> Bool {
   }
 
   facts = @circuit.facts(index)
-  before = @statuses[index]
-  was_opening = @is_opening.get(index)
-  was_banked = @is_banked.get(index) or was_opening
-  after = status_after(before, facts, was_banked)
-  is_opening = was_opening and facts.is_reset and before == :armed and after == :armed
-  is_held_back = after == :armed and facts.is_goal_met
-  is_banked = is_held_back and (was_banked or @is_retroactive.get(index))
-  @statuses[index] = after
-  @is_banked.set(index, is_banked)
-  @is_opening.set(index, is_opening)
-  @is_spent.set(index, after == :locked or (after == :awarded and @has_counts.get(index)))
-  match after {
+  before = Standing { status: @statuses[index], protection: @protections[index] }
+  after = step(before, facts, @is_retroactive.get(index))
+  @record(index, after)
+  @arrange_waking(index, after, facts)
+  after.status == :awarded and before.status != :awarded
+}
+
+inline fn Cartridge.record(edit self, index: Size, now: Standing) {
+  Standing { status, protection } = now
+  (@statuses[index], @protections[index]) = (status, protection)
+  @is_spent.set(index, status == :locked or (status == :awarded and @has_counts.get(index)))
+}
+
+// Its goal always wakes a challenge. This asks for whatever else could change its standing.
+inline fn Cartridge.arrange_waking(edit self, index: Size, now: Standing, facts: Facts) {
+  match now.status {
     :awarded => @circuit.retire(index)
     :locked => @circuit.wake_on(:sure_reset, index)
-    :armed => if is_held_back {
+    :armed => if facts.is_goal_met {
       // A banked goal only waits for one thing that's holding it back, however the other flickers.
       if not facts.is_reset { @circuit.wake_on(:pause, index) }
-      if facts.is_reset or not is_banked { @circuit.wake_on(:reset, index) }
-    } else if is_opening {
+      if facts.is_reset or not now.protection.is_banked { @circuit.wake_on(:reset, index) }
+    } else if now.protection.is_opening {
       @circuit.wake_on(:reset, index)
     }
     :waiting => {}
   }
+}
 
-  after == :awarded and before != :awarded
+spec fn Cartridge.protection(self, index: Int) -> Protection {
+  @protections.get(index) else Protection {}
+}
+
+spec fn Cartridge.standing(self, index: Int) -> Standing {
+  Standing { status: @statuses.get(index) else :waiting, protection: @protection(index) }
 }
 
 spec fn keeps_awards(before: [Status], after: [Status]) -> Bool {
@@ -230,12 +231,12 @@ spec fn Cartridge.is_recorded(self, index: Int) -> Bool {
 spec fn Cartridge.can_skip(self, index: Int) -> Bool {
   status = @statuses.get(index) else return false
   facts = @circuit.says_of_challenge(index) else return false
-  @has_stepped_from(index, status, @is_banked.has(index), @is_opening.has(index))
-    and (not @is_opening.has(index) or @circuit.waits_for(:reset, index))
+  @has_stepped_from(index, @standing(index))
+    and (not @protection(index).is_opening or @circuit.waits_for(:reset, index))
     and (status != :locked or @circuit.waits_for(:sure_reset, index))
     and if status == :armed and facts.is_goal_met and not @circuit.is_pulse(index) {
       (on_pause, on_reset) = (@circuit.waits_for(:pause, index), @circuit.waits_for(:reset, index))
-      if @is_banked.has(index) {
+      if @protection(index).is_banked {
         (facts.is_paused and on_pause) or (facts.is_reset and on_reset)
       } else {
         on_pause and on_reset
@@ -244,32 +245,19 @@ spec fn Cartridge.can_skip(self, index: Int) -> Bool {
 }
 
 // For a pulse, this only says whether it's locked, and whether it's opening.
-spec fn Cartridge.has_stepped_from(
-  self,
-  index: Int,
-  before: Status,
-  was_banked: Bool,
-  was_opening: Bool,
-) -> Bool {
+spec fn Cartridge.has_stepped_from(self, index: Int, before: Standing) -> Bool {
   status = @statuses.get(index) else return false
   facts = @circuit.says_of_challenge(index) else return false
-  due = status_after(before, facts, was_banked or was_opening)
-  is_opening = was_opening and facts.is_reset and before == :armed and due == :armed
-  if @is_opening.has(index) != is_opening or (is_opening and status != :armed) { return false }
-  if @circuit.is_pulse(index) { return (status == :locked) == (due == :locked) }
-  may_bank = was_banked or was_opening or @is_retroactive.has(index)
-  status == due and @is_banked.has(index) == (may_bank and due == :armed and facts.is_goal_met)
+  due = step(before, facts, @is_retroactive.has(index)).status
+  owed = protection_due(before, due, facts, @is_retroactive.has(index))
+  if not @circuit.is_pulse(index) { return status == due and @protection(index) == owed }
+  (status == :locked) == (due == :locked)
+    and @protection(index).is_opening == owed.is_opening
+    and (status == :armed or not owed.is_opening)
 }
 
-spec fn Cartridge.have_stepped_from(
-  self,
-  before: [Status],
-  was_banked: Flags,
-  was_opening: Flags,
-) -> Bool {
-  every index, status in before {
-    @has_stepped_from(index, status, was_banked.has(index), was_opening.has(index))
-  }
+spec fn Cartridge.have_stepped_from(self, before: Cartridge) -> Bool {
+  every index in 0..before.statuses.size { @has_stepped_from(index, before.standing(index)) }
 }
 
 // The statuses are those that looking at every challenge afresh would give.
@@ -279,12 +267,7 @@ spec fn Cartridge.are_rearmed(self, is_locked: Flags) -> Bool {
 
 spec fn Cartridge.is_rearmed(self, index: Int, is_locked: Bool) -> Bool {
   @statuses.get(index) == :awarded
-    or @has_stepped_from(
-      index,
-      if is_locked { :locked } else { :waiting },
-      was_banked: false,
-      was_opening: false,
-    )
+    or @has_stepped_from(index, Standing { status: if is_locked { :locked } else { :waiting } })
 }
 
 spec fn Cartridge.are_switched_on(self) -> Bool {
@@ -298,8 +281,8 @@ spec fn Cartridge.is_switched_on(self, index: Int) -> Bool {
   status = @statuses.get(index) else return false
   status == :awarded
     or (status == :armed
-      and (@is_banked.has(index) or not @is_met_and_armed(index))
-      and @is_opening.has(index) == @can_open(index))
+      and (@protection(index).is_banked or not @is_met_and_armed(index))
+      and @protection(index).is_opening == @can_open(index))
 }
 
 // This leaves out the pulses.
@@ -321,7 +304,7 @@ spec fn Cartridge.gives_no_head_start(self) -> Bool {
     if status == :armed and not @circuit.is_pulse(index) {
       @circuit.says_of_challenge(index) is some(facts)
         and not facts.is_goal_met
-        and not @is_opening.has(index)
+        and not @protection(index).is_opening
     }
   }
 }

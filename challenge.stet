@@ -60,42 +60,78 @@ pub data Facts {
   is_in_doubt: Bool,
 }
 
-// A retroactive challenge's goal is banked if it was already met before this frame, and no reset
-// beat it as it was. So a reset now only holds the award back. Whatever the goal does during the
-// reset that the console was switched on with is taken as banked too.
-pub fn status_after(status: Status, facts: Facts, is_banked: Bool = false) -> Status {
-  claim (result == :awarded)
-    == (status == :awarded
-      or (status == :armed
+// What keeps a reset from disarming an armed challenge, so that it only holds the award back. Only
+// a retroactive challenge can gain either of these.
+pub data Protection {
+  // Its goal is met, and no reset beat it as it became so. This lasts until the goal is unmet.
+  is_banked: Bool = false,
+
+  // Its reset has held ever since switch-on, so no attempt has begun, whatever its goal does.
+  is_opening: Bool = false,
+}
+
+// All that the rule remembers about a challenge from one frame to the next.
+pub data Standing { status: Status, protection: Protection = Protection {} }
+
+// The protection that a challenge should have, once a step has given it this status.
+pub spec fn protection_due(
+  before: Standing,
+  status: Status,
+  facts: Facts,
+  is_retroactive: Bool,
+) -> Protection {
+  if status != :armed { return Protection {} }
+  was = before.protection
+  Protection {
+    is_banked: facts.is_goal_met and (was.is_banked or was.is_opening or is_retroactive),
+    is_opening: was.is_opening and facts.is_reset and before.status == :armed,
+  }
+}
+
+// The whole rule for one frame.
+pub fn step(before: Standing, facts: Facts, is_retroactive: Bool) -> Standing {
+  spec was_protected = before.protection.is_banked or before.protection.is_opening
+
+  claim (result.status == :awarded)
+    == (before.status == :awarded
+      or (before.status == :armed
         and facts.is_goal_met
         and not facts.is_paused
         and not facts.is_reset
         and not facts.is_in_doubt))
 
   // A success that a reset has beaten doesn't come back on the next frame.
-  claim if facts.is_goal_met and facts.is_reset and not is_banked { result != :armed }
+  claim if facts.is_goal_met and facts.is_reset and not was_protected { result.status != :armed }
 
-  // Nothing has to be undone to earn a goal that's banked.
-  claim if status == :armed and is_banked and not facts.is_in_doubt {
-    result == :armed or result == :awarded
+  // Nothing has to be undone to earn a goal that's protected.
+  claim if before.status == :armed and was_protected and not facts.is_in_doubt {
+    result.status == :armed or result.status == :awarded
   }
 
   // An unearned goal stays that way for as long as it's met or in doubt, and no longer.
-  claim if status == :waiting {
-    (result == :armed) == not (facts.is_goal_met or facts.is_in_doubt)
+  claim if before.status == :waiting {
+    (result.status == :armed) == not (facts.is_goal_met or facts.is_in_doubt)
   }
 
-  claim if status == :locked and facts.is_goal_met { result != :armed }
-  claim (result == :locked)
-    == (status == :locked and (facts.is_in_doubt or not facts.is_surely_reset))
+  claim if before.status == :locked and facts.is_goal_met { result.status != :armed }
+  claim (result.status == :locked)
+    == (before.status == :locked and (facts.is_in_doubt or not facts.is_surely_reset))
 
-  match status {
+  claim result.protection == protection_due(before, result.status, facts, is_retroactive)
+
+  is_protected = before.protection.is_banked or before.protection.is_opening
+  status: Status = match before.status {
     :awarded => :awarded
     :locked if facts.is_in_doubt or not facts.is_surely_reset => :locked
     :waiting | :armed if facts.is_in_doubt => :waiting
     :locked | :waiting | :armed if not facts.is_goal_met => :armed
     :locked | :waiting => :waiting
-    :armed if facts.is_reset and not is_banked => :waiting
+    :armed if facts.is_reset and not is_protected => :waiting
     :armed => if facts.is_reset or facts.is_paused { :armed } else { :awarded }
   }
+
+  if status != :armed { return Standing { status } }
+  is_banked = facts.is_goal_met and (is_protected or is_retroactive)
+  is_opening = before.status == :armed and before.protection.is_opening and facts.is_reset
+  Standing { status, protection: Protection { is_banked, is_opening } }
 }

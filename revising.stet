@@ -122,13 +122,18 @@ fn Cartridge.keep_armed(edit self, origins: [Origin], last: Cartridge) {
   for index, origin in origins {
     :kept(position) = origin else continue
     if last.statuses[position] != :armed { continue }
-    (facts, is_banked) = (@circuit.facts(index), last.is_banked.get(position))
-    if @statuses[index] == :waiting and (is_banked or status_after(:armed, facts) == :armed) {
-      @arm(index, is_banked)
+    was = last.protections[position]
+    if @statuses[index] == :waiting and (was.is_banked or @would_stay_armed(index)) {
+      @arm(index, was.is_banked)
     }
 
-    if last.is_opening.get(position) and @is_retroactive.get(index) { @open(index) }
+    if was.is_opening and @is_retroactive.get(index) { @open(index) }
   }
+}
+
+// Whether the rule would leave it armed on this frame, with no protection.
+fn Cartridge.would_stay_armed(self, index: Size) -> Bool {
+  step(Standing { status: :armed }, @circuit.facts(index), is_retroactive: false).status == :armed
 }
 
 // A goal that's met is only armed if it's kept and was armed, and only banked if it was banked.
@@ -137,7 +142,7 @@ spec fn Cartridge.arms_only_kept_goals(self, last: Cartridge, origins: [Origin])
     if @is_met_and_armed(index) {
       origin is :kept(position)
         and last.statuses.get(position) == :armed
-        and @is_banked.has(index) == last.is_banked.has(position)
+        and @protection(index).is_banked == last.protection(position).is_banked
     }
   }
 }

@@ -3,7 +3,7 @@
 pub module
 
 import ./bookmark { Contents, Mark }
-import ./challenge { status_after }
+import ./challenge { Facts, Protection, Standing, protection_due, step }
 import ./condition { Field }
 import ./engine/circuit { Circuit, is_among, is_rising }
 import ./engine/listing { Listing }
@@ -75,13 +75,8 @@ pub unique type Cartridge {
   // counts. Someone who doesn't have an award mustn't get it from the counts that won it.
   is_spent: Flags,
 
-  // The armed challenges whose goals are met, and which a reset won't disarm. A bookmark doesn't
-  // have these, since loading one mustn't give an award.
-  is_banked: Flags,
-
-  // The retroactive challenges whose reset has held ever since switch-on. No attempt has begun, so
-  // it won't disarm them, whatever their goals do. A bookmark doesn't have these either.
-  is_opening: Flags,
+  // For each challenge. A bookmark doesn't have these, since loading one mustn't give an award.
+  protections: List<Protection>,
 } where circuit.fields.memory_size == memory_size
   // Nobody loses an award. `revise` moves them to new positions, so it has claims of its own.
   claim every pub method except [revise] { keeps_awards(old @statuses, @statuses) }
@@ -132,8 +127,7 @@ pub fn Cartridge.new(memory: [u8], challenges: [Challenge], runs: [Run] = []) ->
     fingerprint,
     old_bookmarks: old_bookmark.Reader.new(listed, wired.program, homes),
     is_spent: Flags.new(challenges.size),
-    is_banked: Flags.new(challenges.size),
-    is_opening: Flags.new(challenges.size),
+    protections: List.filled(challenges.size, Protection {}),
   }
 
   cartridge.switch_on()
@@ -164,9 +158,7 @@ pub fn Cartridge.frame(edit self, memory: [u8]) -> List<Event> {
   }
 
   // Every status takes one step of the rule, whether or not its challenge was woken.
-  claim if (old self).are_challenges_followed() {
-    @have_stepped_from(old @statuses, old @is_banked, old @is_opening)
-  }
+  claim if (old self).are_challenges_followed() { @have_stepped_from(old self) }
 
   // A banked goal that's still met is awarded, or stays banked through a pause or a reset. A reset
   // disarms any other goal that's met, unless it has held since switch-on.
@@ -179,10 +171,11 @@ pub fn Cartridge.frame(edit self, memory: [u8]) -> List<Event> {
           and not facts.is_in_doubt {
         if not facts.is_paused and not facts.is_reset {
           @statuses[index] == :awarded
-        } else if (old @is_banked).has(index) {
-          @statuses[index] == :armed and @is_banked.has(index)
+        } else if (old self).protection(index).is_banked {
+          @statuses[index] == :armed and @protection(index).is_banked
         } else {
-          (@statuses[index] == :waiting) == (facts.is_reset and not (old @is_opening).has(index))
+          (@statuses[index] == :waiting)
+            == (facts.is_reset and not (old self).protection(index).is_opening)
         }
       }
     }
@@ -192,8 +185,9 @@ pub fn Cartridge.frame(edit self, memory: [u8]) -> List<Event> {
   claim if (old self).are_challenges_followed() {
     every index, before in old @statuses {
       if @circuit.says_of_challenge(index) is some(facts) and not facts.is_in_doubt {
-        is_still_opening = before == :armed and (old @is_opening).has(index) and facts.is_reset
-        @is_opening.has(index) == is_still_opening
+        is_still_opening =
+          before == :armed and (old self).protection(index).is_opening and facts.is_reset
+        @protection(index).is_opening == is_still_opening
           and (@statuses[index] == :armed or not is_still_opening)
       }
     }
@@ -203,7 +197,7 @@ pub fn Cartridge.frame(edit self, memory: [u8]) -> List<Event> {
   claim if (old self).are_challenges_followed() {
     every index in 0..@statuses.size {
       if (old self).is_plainly_unmet(index)
-          and not (old @is_opening).has(index)
+          and not (old self).protection(index).is_opening
           and @is_met_and_armed(index) {
         @circuit.says_of_challenge(index) is some(facts) and not facts.is_reset
       }
