@@ -17,11 +17,12 @@
 - Counts inside `pause_if` go on during the pause, so `pause_if: c.once()` lasts until the next reset. A reset clears them, and its own counts too.
 - When a goal is tried with its counts at zero, a `begins()` in it holds if its condition then would, unless that really held on both this frame and the last. So a count that's only reached on the reset's own frame doesn't earn its `ends()` either.
 - Neither a pause nor a reset stops or clears previous values, so a change that happens during a pause is never counted.
-- A lock is only lifted by a reset that would hold whatever the counts were, so a time limit running out doesn't lift it.
-- For a run's lock, a comparison that reads a count or a guess is unknown, even if every value would give the same answer. So is a `begins()` that reads one, except that it's known to be false if its condition is known to be false now. The rest of the reset has to decide it, as `title` can in `any_of([title, time_limit])`.
-- If a run's start counts something that looks back n frames, its counts stay at zero until the nth frame after a `load`, even if the lock has been lifted. Otherwise they could count the guess.
-- A good `resume` brings back the counts in a run's start, so they count toward it. The time isn't spliced unless the run had already started, or was locked.
-- The first versions never locked a run, and later ones only locked those whose starts have counts. Their bookmarks lock no others, even one that was made just after a `load`. Such a bookmark keeps the counts that it has for a start, unless the reset holds in its state.
+- A load taints every run. A tainted run is locked if its start has a count, and is otherwise spliced from each start.
+- A lock or a taint is only lifted by a reset that would hold whatever the counts were, so a time limit running out doesn't lift it.
+- For a run's taint, a comparison that reads a count or a guess is unknown, even if every value would give the same answer. So is a `begins()` that reads one, except that it's known to be false if its condition is known to be false now. The rest of the reset has to decide it, as `title` can in `any_of([title, time_limit])`.
+- If a run's start counts something that looks back n frames, its counts stay at zero until the nth frame after a `load`, even if the taint has been lifted. Otherwise they could count the guess.
+- A good `resume` brings back the counts in a run's start, so they count toward it. The time isn't spliced unless the run had already started, or was tainted.
+- The first versions never tainted a run, and later ones only tainted those whose starts have counts. Their bookmarks taint no others, even one that was made just after a `load`. Such a bookmark keeps the counts that it has for a start, unless the reset holds in its state.
 - A challenge with counts that was already awarded when a bookmark was made is locked for anyone who resumes it without that award.
 - A bookmark's checksum catches damage. It doesn't stop someone from forging counts or times.
 - After a `revise`, or a `resume` from another set, a mended or new one uses the counts and previous values that it shares with a kept one. So a challenge can show progress at once, and be armed or unlocked by something that has really just happened. It waits as long as after a `load`, and takes nothing from one that was mended or removed.

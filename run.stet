@@ -49,11 +49,12 @@ pub spec fn show_no_record(timers: [Timer]) -> Bool {
   }
 }
 
-// What a run's conditions say on one frame. With `is_locked`, there's been no reset since a load,
-// so a start may be the middle of an attempt.
+// What a run's conditions say on one frame. With `is_tainted`, there's been no sure reset since a
+// load, so a start may be the middle of an attempt. A tainted run whose start has a count is also
+// locked, and is never starting.
 pub data Facts {
   is_starting: Bool,
-  is_locked: Bool,
+  is_tainted: Bool,
   is_paused: Bool,
   is_reset: Bool,
   is_at_next_split: Bool,
@@ -82,7 +83,7 @@ pub spec fn change_for(timer: Timer, facts: Facts, split_count: Int) -> Change? 
 pub spec fn is_step(before: Timer, after: Timer, facts: Facts, split_count: Int) -> Bool {
   change = change_for(before, facts, split_count)
   if change == :started {
-    return after == Timer { phase: :running, is_spliced: facts.is_locked }
+    return after == Timer { phase: :running, is_spliced: facts.is_tainted }
   }
 
   is_timed = before.phase == :running and not facts.is_reset and not facts.is_paused
@@ -123,7 +124,7 @@ pub fn tick(edit timer: Timer, facts: Facts, split_count: Size) -> Change? {
 
   if timer.phase != :running {
     if not facts.is_starting or facts.is_reset { return none }
-    timer = Timer { phase: :running, is_spliced: facts.is_locked }
+    timer = Timer { phase: :running, is_spliced: facts.is_tainted }
     return :started
   }
 

@@ -134,7 +134,7 @@ fn Cartridge.splice_timers(edit self) {
 spec fn Cartridge.run_facts(self, index: Int, timer: Timer) -> run.Facts {
   @circuit.says_of_run(index, timer.next_split()) else run.Facts {
     is_starting: false,
-    is_locked: false,
+    is_tainted: false,
     is_paused: false,
     is_reset: false,
     is_at_next_split: false,
@@ -162,7 +162,7 @@ spec fn Cartridge.are_runs_followed(self) -> Bool {
 
 // How a load leaves the runs.
 spec fn Cartridge.has_dropped_runs(self) -> Bool {
-  @circuit.has_locked_all_runs() and every timer in @timers { timer == Timer {} }
+  @circuit.has_tainted_all_runs() and every timer in @timers { timer == Timer {} }
 }
 
 // How the runs stand once the circuit has advanced.

@@ -37,13 +37,13 @@ pub fn restore(
     history.waits.set_challenge(index, mark.history.waits.of_challenge(position))
   }
 
-  locked_runs = Set.of(mark.history.locked_runs)
-  history.locked_runs.retain(index => revision.runs[index] is not :kept(_))
+  tainted_runs = Set.of(mark.history.tainted_runs)
+  history.tainted_runs.retain(index => revision.runs[index] is not :kept(_))
   for index, origin in revision.runs {
     :kept(position) = origin else continue
     contents.timers[index] = mark.contents.timers[position]
     history.waits.set_run(index, mark.history.waits.of_run(position))
-    if locked_runs.has(u32(position)) { history.locked_runs.push(u32(index)) }
+    if tainted_runs.has(u32(position)) { history.tainted_runs.push(u32(index)) }
   }
 
   if not circuit.could_have(history) { return none }

@@ -208,23 +208,24 @@ pub fn Cartridge.frame(edit self, memory: [u8]) -> List<Event> {
   // for each that changes.
   claim if (old self).are_runs_followed() { @has_timed_runs(old @timers, result) }
 
-  // A run that a load has dropped and locked gets no event and no time if its start has a count, up
-  // to and including the frame of its reset.
-  claim @circuit.keeps_run_locks_of(old @circuit)
+  claim @circuit.keeps_taints_of(old @circuit)
+
+  // A run that a load has dropped and locked gets no event and no time, up to and including the
+  // frame of its reset.
   claim if (old self).are_runs_followed() {
     every index, before in old @timers {
-      if (old @circuit).is_run_barred(index) and before.phase == :idle {
+      if (old @circuit).is_run_locked(index) and before.phase == :idle {
         @timers[index] == before and result.count(event => run_of(event) == index) == 0
       }
     }
   }
 
-  // A start is spliced just if its run was locked, and nothing else changes the mark.
+  // A start is spliced just if its run was tainted, and nothing else changes `is_spliced`.
   claim if (old self).are_runs_followed() {
     every index, before in old @timers {
       @timers[index].is_spliced
         == if before.phase != :running and @timers[index].phase == :running {
-          (old @circuit).is_run_locked(index)
+          (old @circuit).is_run_tainted(index)
         } else {
           before.is_spliced
         }
@@ -243,7 +244,7 @@ pub fn Cartridge.restart(edit self, memory: [u8]) {
 
   claim same_awards(old @statuses, @statuses)
   claim if (old self).are_challenges_followed() { @are_switched_on() }
-  claim @circuit.has_no_locked_runs()
+  claim @circuit.has_no_tainted_runs()
 
   @circuit.restart(memory)
   @timers.fill(Timer {})
@@ -251,7 +252,7 @@ pub fn Cartridge.restart(edit self, memory: [u8]) {
 }
 
 // Call this when the console saves a state after a frame, and keep the bytes with it. They hold the
-// counts, the previous values, the locks and the timers.
+// counts, the previous values, the locks, the taints and the timers.
 pub fn Cartridge.bookmark(self) -> List<u8> {
   concat([@label.bytes, bookmark.write(@circuit, @is_spent, @timers, @label.checksum)])
 }
@@ -295,10 +296,10 @@ pub fn Cartridge.resume(edit self, memory: [u8], saved: [u8]) -> Resumption {
   outcome
 }
 
-// Call this when the console has loaded a state that has no bookmark. Every run is dropped. Each
-// challenge that has a count, and each run whose start has one, is locked until its next reset.
-// Until then any other run is spliced from each start. Those that need previous values wait until
-// they have real ones.
+// Call this when the console has loaded a state that has no bookmark. Each challenge that has a
+// count is locked until its next reset. Every run is dropped, and is tainted until its next reset,
+// which locks it if its start has a count, and otherwise splices it from each start. Those that
+// need previous values wait until they have real ones.
 pub fn Cartridge.load(edit self, memory: [u8]) {
   require memory.size == @memory_size
 

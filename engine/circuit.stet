@@ -1,5 +1,6 @@
 // Keeps every condition up to date as memory changes, and says which challenges and runs need a
 // look.
+import bytes { Bytes }
 import ../challenge
 import ../flags { Flags }
 import ../run
@@ -43,9 +44,9 @@ pub type Circuit {
   runs: List<WiredRun>,
   resets: List<Evidence>,  // For each run.
 
-  // A load lost the beginnings of their attempts. Those whose starts have counts can't start, and
-  // the others are spliced as they do.
-  locked_runs: Flags,
+  // A load lost the beginnings of their attempts. Those whose starts have counts are locked, so
+  // they can't start, and the others are spliced as they do.
+  tainted_runs: Flags,
 
   doubts: Waits,  // The waits that a load starts, since it has to guess the previous values.
   waits: Waits = Waits {},
@@ -145,7 +146,7 @@ pub fn Circuit.new(edit wired: Wired, memory: [u8]) -> (Circuit, List<Home>) {
     gauges,
     waiters: List.filled(rules.size, [List<u32>(), List<u32>(), List<u32>()]),
     rules,
-    locked_runs: Flags.new(runs.size),
+    tainted_runs: Flags.new(runs.size),
     runs,
     resets,
     doubts,
@@ -231,7 +232,7 @@ pub fn Circuit.advance(edit self, memory: [u8]) {
   require memory.size == @fields.memory_size
 
   claim @has_woken_all_changes(old self) and @has_woken_those_due(old self)
-  claim @keeps_run_locks_of(old self)
+  claim @keeps_taints_of(old self)
 
   // A run is only left asleep if nobody asked to follow it, and all its facts are as they were.
   claim is_rising(@woken_runs)
@@ -267,15 +268,15 @@ pub fn Circuit.advance(edit self, memory: [u8]) {
   if not @waits.is_empty() { @set_waits(@waits.after(1)) }
   put_in_order(edit @woken_challenges)
   put_in_order(edit @woken_runs)
-  for position in 0..@woken_runs.size { @check_lock(@woken_runs[position]) }
+  for position in 0..@woken_runs.size { @check_taint(@woken_runs[position]) }
 }
 
-// Lifts a run's lock if its reset is sure to hold. A reset can become sure while it stays on, so
+// Lifts a run's taint if its reset is sure to hold. A reset can become sure while it stays on, so
 // until then the run is woken on each of its frames.
-inline fn Circuit.check_lock(edit self, id: u32) {
-  if not @locked_runs.get(id) or not @logic.is_on(@runs[id].is_reset) { return }
+inline fn Circuit.check_taint(edit self, id: u32) {
+  if not @tainted_runs.get(id) or not @logic.is_on(@runs[id].is_reset) { return }
   if @resets[id].is_sure_to_hold(@logic, @known_frames(id)) {
-    @locked_runs.set(id, false)
+    @tainted_runs.set(id, false)
   } else {
     @logic.add_notice(notice_for(:run, id))
   }
@@ -337,10 +338,13 @@ pub data History {
   newly_on: List<u32> = [],  // The signals that were off on the frame before.
   other_counts: List<(u32, Int)> = [],
   frames_since_load: u32? = none,  // Earlier versions wrote this in place of the waits.
-  locked_runs: List<u32> = [],
+  tainted_runs: List<u32> = [],
   waits: Waits = Waits {},
   stale: List<Slot> = [],  // Nothing in this circuit depends on these, and they may be wrong.
 }
+
+// Bookmarks spell the field by its first name.
+pub History is Bytes { tainted_runs as "locked_runs" }
 
 pub fn Circuit.history(self) -> History {
   var echoes_on = List<u32>()
@@ -354,7 +358,7 @@ pub fn Circuit.history(self) -> History {
     echoes_on,
     newly_on: @logic.newly_on(),
     other_counts: @counters.large_counts(),
-    locked_runs: @locked_runs.differences(Flags.new(@runs.size)),
+    tainted_runs: @tainted_runs.differences(Flags.new(@runs.size)),
     waits: @waits,
     stale: @stale_slots(),
   }
@@ -366,7 +370,7 @@ pub fn Circuit.could_have(self, history: History) -> Bool {
     and history.echoes_on.all(id => id < @echoes.size)
     and history.newly_on.all(signal => Signal(signal).node() < @logic.wire_count())
     and history.other_counts.all(((id, value)) => @counters.could_have(id, value))
-    and history.locked_runs.all(id => id < @runs.size)
+    and history.tainted_runs.all(id => id < @runs.size)
     and history.waits.is_within(@doubts)
 }
 
@@ -386,8 +390,8 @@ pub fn Circuit.restore(edit self, memory: [u8], history: History, counts: [u8]) 
     history.waits
   }
 
-  @locked_runs = Flags.new(@runs.size)
-  for id in history.locked_runs { @locked_runs.set(id, true) }
+  @tainted_runs = Flags.new(@runs.size)
+  for id in history.tainted_runs { @tainted_runs.set(id, true) }
   @begin_jump(memory)
   for (id, value) in history.previous_fields { @fields.set_previous(id, value, edit @logic) }
   for (id, value) in history.previous_numbers { @numbers.set(id, value, edit @logic) }
@@ -422,12 +426,12 @@ pub fn Circuit.restore(edit self, memory: [u8], history: History, counts: [u8]) 
 }
 
 // Starts again with no history: nothing has changed, and nothing has been counted. For a load,
-// that's only a guess, so it locks the runs.
+// that's only a guess, so it taints the runs.
 pub fn Circuit.restart(edit self, memory: [u8], is_load: Bool = false) {
   require memory.size == @fields.memory_size
 
   claim @has_jumped_from(old self)
-  claim if is_load { @has_locked_all_runs() } else { @has_no_locked_runs() }
+  claim if is_load { @has_tainted_all_runs() } else { @has_no_tainted_runs() }
 
   @begin_jump(memory)
   spec start = self
@@ -449,17 +453,17 @@ pub fn Circuit.restart(edit self, memory: [u8], is_load: Bool = false) {
 
   prove @has_woken_all_changes(old self) and @keeps_waiters_of(old self)
   @end_jump(if is_load { @doubts.after(0) } else { Waits {} })
-  @locked_runs = Flags.new(@runs.size)
-  if is_load { @lock_runs() }
+  @tainted_runs = Flags.new(@runs.size)
+  if is_load { @taint_runs() }
 }
 
-fn Circuit.lock_runs(edit self) {
-  claim @has_locked_all_runs()
+fn Circuit.taint_runs(edit self) {
+  claim @has_tainted_all_runs()
   claim every wire: u32 { @logic.is_high(wire) == (old @logic).is_high(wire) }
 
   for id in 0..@runs.size {
-    @locked_runs.set(id, true)
-    @check_lock(u32(id))
+    @tainted_runs.set(id, true)
+    @check_taint(u32(id))
   }
 }
 
@@ -518,12 +522,13 @@ pub fn Circuit.run_facts(self, run_index: Size, next_split: Size) -> run.Facts {
   claim @says_of_run(run_index, next_split) == result
 
   signals = @runs[run_index]
-  is_locked = @locked_runs.get(run_index)
+  is_tainted = @tainted_runs.get(run_index)
+  is_locked = is_tainted and signals.has_counted_start
   run.Facts {
     is_starting: @logic.is_on(signals.is_starting)
       and @waits.of_run(run_index) == 0
-      and not (is_locked and signals.has_counted_start),
-    is_locked,
+      and not is_locked,
+    is_tainted,
     is_paused: @logic.is_on(signals.is_paused),
     is_reset: @logic.is_on(signals.is_reset),
     is_at_next_split: @logic.is_on(signals.splits[next_split]),

@@ -41,42 +41,42 @@ pub spec fn Circuit.says_of_run(self, index: Int, next_split: Int) -> run.Facts?
   run.Facts {
     is_starting: @is_signal_on(signals.is_starting)
       and @waits.of_run(index) == 0
-      and not @is_run_barred(index),
-    is_locked: @is_run_locked(index),
+      and not @is_run_locked(index),
+    is_tainted: @is_run_tainted(index),
     is_paused: @is_signal_on(signals.is_paused),
     is_reset: @is_signal_on(signals.is_reset),
     is_at_next_split: signals.splits.get(next_split) is some(split) and @is_signal_on(split),
   }
 }
 
-pub spec fn Circuit.is_run_locked(self, index: Int) -> Bool { @locked_runs.has(index) }
+pub spec fn Circuit.is_run_tainted(self, index: Int) -> Bool { @tainted_runs.has(index) }
 
-// It's locked, and its start has a count.
-pub spec fn Circuit.is_run_barred(self, index: Int) -> Bool {
-  @is_run_locked(index) and @runs.get(index)?.has_counted_start == true
+// It can't start, since a load lost its start's counts.
+pub spec fn Circuit.is_run_locked(self, index: Int) -> Bool {
+  @is_run_tainted(index) and @runs.get(index)?.has_counted_start == true
 }
 
 spec fn Circuit.is_run_reset(self, index: Int) -> Bool {
   @runs.get(index) is some(signals) and @is_signal_on(signals.is_reset)
 }
 
-pub spec fn Circuit.has_no_locked_runs(self) -> Bool {
-  every index in 0..@runs.size { not @is_run_locked(index) }
+pub spec fn Circuit.has_no_tainted_runs(self) -> Bool {
+  every index in 0..@runs.size { not @is_run_tainted(index) }
 }
 
-pub spec fn Circuit.has_locked_all_runs(self) -> Bool {
-  every index in 0..@runs.size { @is_locked_by_load(index) }
+pub spec fn Circuit.has_tainted_all_runs(self) -> Bool {
+  every index in 0..@runs.size { @is_tainted_by_load(index) }
 }
 
-spec fn Circuit.is_locked_by_load(self, index: Int) -> Bool {
-  @is_run_locked(index) or @is_run_reset(index)
+spec fn Circuit.is_tainted_by_load(self, index: Int) -> Bool {
+  @is_run_tainted(index) or @is_run_reset(index)
 }
 
-// No lock is new, and none has been lifted without its run's reset.
-pub spec fn Circuit.keeps_run_locks_of(self, before: Circuit) -> Bool {
+// No taint is new, and none has been lifted without its run's reset.
+pub spec fn Circuit.keeps_taints_of(self, before: Circuit) -> Bool {
   every index: Size {
-    @is_run_locked(index) == before.is_run_locked(index)
-      or (before.is_run_locked(index) and @is_run_reset(index))
+    @is_run_tainted(index) == before.is_run_tainted(index)
+      or (before.is_run_tainted(index) and @is_run_reset(index))
   }
 }
 

@@ -120,9 +120,9 @@ test "each number in a forged history is either refused or harmless" {
         History { newly_on: [id, id] },
         History { other_counts: [(id, 1 << 20), (id, value)] },
         History { frames_since_load: u32.of(value) },
-        History { locked_runs: [id, id] },
+        History { tainted_runs: [id, id] },
         History { waits: Waits { challenges: [id, u32.wrap(value)] } },
-        History { waits: Waits { runs: [id, u32.wrap(value)] }, locked_runs: [1] },
+        History { waits: Waits { runs: [id, u32.wrap(value)] }, tainted_runs: [1] },
       ] {
         circuit.play_on_from(history, circuit.zero_counts())
       }

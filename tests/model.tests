@@ -27,7 +27,7 @@ data Race {
   doubt: Int = 0,
   counting_doubt: Int = 0,  // Its start counts nothing on this many frames of the history.
   is_locked: Bool = false,
-  is_splicing: Bool = false,
+  is_tainted: Bool = false,
 }
 
 pub data Model { history: List<List<u8>> = [], entries: List<Entry>, races: List<Race> }
@@ -54,7 +54,7 @@ pub fn Model.restart(edit self, memory: [u8], challenges: [Challenge], runs: [Ru
         deepest(([race.start, race.pause, race.reset] + race.splits).map(each => each.condition))
       race.counting_doubt = deepest(counts_in(race.start.condition))
       race.is_locked = counts_anything(race.start.condition)
-      race.is_splicing = not race.is_locked
+      race.is_tainted = true
     }
   }
 
@@ -326,7 +326,7 @@ fn Race.frame(edit self, run: Size, history: [List<u8>]) -> Event? {
   is_paused = @pause.check(history, not is_running)
   is_reset = @reset.check(history, is_paused or not is_running)
   if sure_answer(@reset.condition, @reset, history.size) == true {
-    (@is_locked, @is_splicing) = (false, false)
+    (@is_locked, @is_tainted) = (false, false)
   }
 
   is_at_zero = is_running or is_reset or history.size <= @counting_doubt
@@ -338,7 +338,7 @@ fn Race.frame(edit self, run: Size, history: [List<u8>]) -> Event? {
   }
 
   if not is_running and is_starting and not is_reset {
-    @timer = Timer { phase: :running, is_spliced: @is_splicing }
+    @timer = Timer { phase: :running, is_spliced: @is_tainted }
     return :started(run)
   }
 

@@ -151,7 +151,7 @@ test "a bookmark says whether the run is locked, and losing one locks it" {
   expect cartridge.resume(memory("000"), []) == :history_lost and cartridge.play("100") == ""
 }
 
-test "with no reset it stays locked, but a start with no count is never locked" {
+test "with no reset, a start with a count stays locked after a load, and one with none still starts" {
   expect story_after_load(Run { ..once(), reset_if: at_no_time() }, "000", "010 100") == ""
   plain = Run { ..run_from(is_set(0)), reset_if: at_no_time() }
   expect story_after_load(plain, "000", "010 100") == "start on 2"
