@@ -138,7 +138,7 @@ Thousands of ordinary challenges cost less than the game. But the cost follows w
 |-|-|
 | compiler, wiring | Turn conditions into one list of shared nodes |
 | doubt | Says how long each challenge and run has to wait after a `load` |
-| evidence | Says whether a locked run's reset is sure to hold |
+| sure_reset | Says whether a reset is sure to hold after a `load` |
 | pulses, scenes | Find the goals that can only be met as something begins, and the fields that can sleep |
 | layout | Shares the nodes out among the next three |
 | clearing | Adds the gates that say whether a reset's clearing would meet a goal |

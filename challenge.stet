@@ -1,5 +1,5 @@
 // A challenge, and the rule that decides when it's awarded.
-import ./condition { Condition, all_of, any_of, at_no_time }
+import ./condition { Condition, at_no_time }
 
 pub data Challenge {
   title: Text,
@@ -27,31 +27,15 @@ pub fn Challenge.has_counts(self) -> Bool {
   @goal.has_counts() or @pause_if.has_counts() or @reset_if.has_counts()
 }
 
-// Returns a condition with no counts, which holds when this one has this answer whatever its counts
-// say. It's the part of a reset that can be trusted when the counts can't.
-pub fn surely(condition: Condition, answer: Bool) -> Condition {
-  if not condition.has_counts() {
-    return if answer { condition } else { condition.negated() }
-  }
-
-  match condition {
-    :opposite(inner) => surely(inner, not answer)
-    :conjunction(parts) => {
-      sure_parts = parts.map(part => surely(part, answer))
-      if answer { all_of(sure_parts) } else { any_of(sure_parts) }
-    }
-    else => at_no_time()
-  }
-}
-
 pub type Status =
   | locked   // A state was loaded without its counts, so this attempt can't be judged.
   | waiting  // The goal has to be seen to be unmet before it can be earned.
   | armed
   | awarded
 
-// What a challenge's conditions say on one frame. With `is_in_doubt`, they may be reading previous
-// values that a load had to guess.
+// What a challenge's conditions say on one frame. With `is_surely_reset`, the reset would hold
+// whatever its counts were. With `is_in_doubt`, they may be reading previous values that a load had
+// to guess.
 pub data Facts {
   is_goal_met: Bool,
   is_paused: Bool,

@@ -7,7 +7,6 @@ import ../run
 import ./clearing
 import ./compiler { Meter }
 import ./counters { Counters }
-import ./evidence { Evidence }
 import ./fields { Fields }
 import ./layout { Echo, Home, Layout }
 import ./logic { Logic, Tap }
@@ -17,6 +16,7 @@ import ./pulses { Check, Pulse }
 import ./queue { Queue }
 import ./scenes { Scenes }
 import ./slot { Slot }
+import ./sure_reset { Evidence }
 import ./waits { Waits }
 import ./wiring { Rule, Wired, WiredRun }
 
@@ -121,7 +121,7 @@ pub fn Circuit.new(edit wired: Wired, memory: [u8]) -> (Circuit, List<Home>) {
 
   rules = wired.rules.map(rule => rule.map(signal => parts.wire_of(signal)))
   runs = wired.runs.map(each => each.map(signal => parts.wire_of(signal)))
-  resets = evidence.of_resets(wired.runs, wired.program, parts)
+  resets = sure_reset.for_runs(wired.runs.map(each => each.is_reset), wired.program, parts)
   groups = groups_for(parts.scopes, runs)
   parts.netlist.taps = taps_for(parts, goals, found.pulses, groups, rules, runs)
 

@@ -1,20 +1,22 @@
 // A load with no bookmark has to guess that nothing had changed. A doubt is the number of frames,
-// counting the load's own, on which that guess could mislead.
+// counting the load's own, on which that guess could mislead a challenge or a run. It waits
+// them out, and waits.stet counts them down.
 import ../condition { Condition, Value }
 import ../run { Run }
+import ./lookback
 
 // What a pause and a reset add to the doubt about each challenge that has them.
 pub data RuleDoubt { lookback: Size, can_fake_reset: Bool }
 
 pub fn about_rule(pause_if: Condition, reset_if: Condition) -> RuleDoubt {
   RuleDoubt {
-    lookback: max(lookback(pause_if), lookback(reset_if)),
+    lookback: max(lookback.of_condition(pause_if), lookback.of_condition(reset_if)),
     can_fake_reset: can_fake(reset_if, true),
   }
 }
 
 pub fn about_challenge(goal: Condition, rule: RuleDoubt) -> Size {
-  frames = max(lookback(goal), rule.lookback)
+  frames = max(lookback.of_condition(goal), rule.lookback)
   if frames != 1 { return frames }
 
   // Nothing is counted or awarded on the load's own frame. So a guess there only matters if it
@@ -23,9 +25,15 @@ pub fn about_challenge(goal: Condition, rule: RuleDoubt) -> Size {
 }
 
 pub fn about_run(source: Run) -> Size {
-  var frames = lookback(source.start_if) + 1
-  for condition in [source.pause_if, source.reset_if] { frames = max(frames, lookback(condition)) }
-  for split in source.splits { frames = max(frames, lookback(split.reached_if)) }
+  var frames = lookback.of_condition(source.start_if) + 1
+  for condition in [source.pause_if, source.reset_if] {
+    frames = max(frames, lookback.of_condition(condition))
+  }
+
+  for split in source.splits {
+    frames = max(frames, lookback.of_condition(split.reached_if))
+  }
+
   frames
 }
 
@@ -35,30 +43,7 @@ pub fn about_counts(condition: Condition) -> Size {
     :equal(_, _) | :minimum(_, _) => 0
     :opposite(inner) | :beginning(inner) => about_counts(inner)
     :conjunction(parts) => parts.map(about_counts).max() else 0
-    :tally(inner, _) | :streak(inner, _) => lookback(inner)
-  }
-}
-
-// How many earlier frames a condition reads, apart from what it has counted.
-fn lookback(condition: Condition) -> Size {
-  match condition {
-    :equal(value, _) | :minimum(value, _) => lookback_of_value(value)
-    :opposite(inner) | :tally(inner, _) | :streak(inner, _) => lookback(inner)
-    :beginning(inner) => lookback(inner) + 1
-    :conjunction(parts) => {
-      var frames: Size = 0
-      for part in parts { frames = max(frames, lookback(part)) }
-      frames
-    }
-  }
-}
-
-fn lookback_of_value(value: Value) -> Size {
-  match value {
-    :field(_) => 0
-    :sum(a, b) | :difference(a, b) => max(lookback_of_value(a), lookback_of_value(b))
-    :product(a, _) => lookback_of_value(a)
-    :earlier(a) => lookback_of_value(a) + 1
+    :tally(inner, _) | :streak(inner, _) => lookback.of_condition(inner)
   }
 }
 
@@ -68,7 +53,7 @@ fn can_fake(condition: Condition, answer: Bool) -> Bool {
   match condition {
     :equal(value, number) if is_change(value) => answer == (0 == number)
     :minimum(value, number) if is_change(value) => answer == (0 >= number)
-    :equal(value, _) | :minimum(value, _) => lookback_of_value(value) > 0
+    :equal(value, _) | :minimum(value, _) => lookback.of_value(value) > 0
     :opposite(inner) => can_fake(inner, not answer)
     :conjunction(parts) => parts.any(part => can_fake(part, answer))
     :beginning(_) => not answer

@@ -1,12 +1,13 @@
 // Compiles the conditions of a challenge or a run, with each count tied to the right pause and
 // reset.
-import ../challenge { Challenge, surely }
+import ../challenge { Challenge }
 import ../condition { Condition, Value }
 import ../run { Run }
 import ./compiler { Compiler, Fault, Meter }
 import ./doubt { RuleDoubt }
 import ./id_table { IdTable, mix }
 import ./program { Bits, Node, Program, Scope, Signal, off }
+import ./sure_reset
 
 // A pause and a reset, for all the challenges that have the same two. `is_surely_reset` is the part
 // of the reset that lifts a lock.
@@ -188,7 +189,7 @@ fn Wiring.compile_rule(edit self, id: u32, source: Challenge, needs_feedback: Bo
   is_reset = @compiler.condition(source.reset_if, scope)
   if needs_feedback { @compiler.latch(scope.is_fresh, is_reset) }
   @rule_sources[id].remembered = @compiler.remembered.take()
-  is_surely_reset = @compiler.condition(surely(source.reset_if, true))
+  is_surely_reset = @compiler.condition(sure_reset.for_challenge(source.reset_if))
   @compiler.remembered.clear()  // The reset has all of those.
   Rule { scope, is_reset, is_surely_reset }
 }
