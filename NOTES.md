@@ -33,7 +33,7 @@
 - A removed challenge's award only goes to a new one. One that's renamed or mended into a copy of it is still another challenge, with an award of its own to earn.
 - A bookmark fits its own conditions on another size of memory. Any other set needs the same size.
 - An armed retroactive challenge banks its goal if that's met at switch-on, during a reset that has held since then, or on a paused frame with no reset. A reset then only holds the award back. The goal stays banked until it's unmet, or a state is loaded, even the player's own.
-- A kept challenge that gains or loses the mark keeps its status, and any goal that it has banked. The change counts from the next frame. Only one that has been marked ever since switch-on is safe from the reset that held then.
+- A kept challenge that becomes retroactive, or stops being so, keeps its status, and any goal that it has banked. The change counts from the next frame. Only one that has been retroactive ever since switch-on is safe from the reset that held then.
 - Progress is 0 during a reset and while a challenge is locked, and is full once it's awarded.
 - A run reaches at most one split on a frame, and none on the frame that starts it. Its start is ignored while it's running.
 - A load or a restart drops a run with no `abandoned` event.

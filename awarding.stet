@@ -45,11 +45,12 @@ fn Cartridge.switch_on(edit self) {
 
   nobody = Flags.new(@statuses.size)
   @rearm(nobody)
-  marked = @is_retroactive.differences(nobody)
-  for position, index in marked {
+  retroactive = @is_retroactive.differences(nobody)
+  for position, index in retroactive {
     invariant if was_ready {
       @are_challenges_followed() and every i in 0..@statuses.size {
-        @is_switched_on(i) or (is_among(marked[position..], i) and @is_rearmed(i, is_locked: false))
+        @is_switched_on(i)
+          or (is_among(retroactive[position..], i) and @is_rearmed(i, is_locked: false))
       }
     }
 

@@ -100,7 +100,7 @@ fn unseal(saved: [u8], seed: u64, fields_size: Size) -> (Head, [u8], [u8])? {
 }
 
 // A bookmark as any set can read it. Its positions and its slots are those of its own roster.
-pub data Mark {
+pub data Portable {
   roster: Roster,
   contents: Contents,
   history: History,
@@ -109,7 +109,7 @@ pub data Mark {
 }
 
 // Returns none if it's damaged, or has no label.
-pub fn read(saved: [u8]) -> Mark? {
+pub fn read(saved: [u8]) -> Portable? {
   (listed, seed, rest) = try roster.cut_label(saved)
   (head, field_values, counts) = try unseal(rest, seed, 4 * listed.fields.size)
   Head { contents, history } = take head
@@ -117,12 +117,12 @@ pub fn read(saved: [u8]) -> Mark? {
     return none
   }
 
-  Mark { roster: listed, contents, values: history.by_slot(counts), history, field_values }
+  Portable { roster: listed, contents, values: history.by_slot(counts), history, field_values }
 }
 
 // Whether each field that both sets read has the value that was saved. Only the very same
 // conditions can do with another size of memory.
-pub fn Mark.fits(self, other: Roster, memory: [u8]) -> Bool {
+pub fn Portable.fits(self, other: Roster, memory: [u8]) -> Bool {
   if @roster.memory_size != memory.size and @roster.fingerprint != other.fingerprint {
     return false
   }

@@ -15,11 +15,11 @@ pub data Bookmark { snapshot: List<Int>, is_locked: List<Bool>, timers: List<Tim
 
 pub Bookmark is Bytes
 
-pub type Reader { listing: Listing, slots: List<Slot>, format: Format? = none }
+pub type Reader { listing: Listing, placements: List<Placement>, format: Format? = none }
 
 // What the node for one of a snapshot's numbers became. A delayed node may have become nothing, and
 // then its `input` keeps track of how it has changed.
-data Slot { home: Home, input: Home = :unused, inversion: u32 = 0 }
+data Placement { home: Home, input: Home = :unused, inversion: u32 = 0 }
 
 // Working this out takes longer than compiling, so it waits until an old bookmark turns up.
 data Format { fingerprint: u64, allowed: List<Allowed> }
@@ -28,20 +28,20 @@ data Format { fingerprint: u64, allowed: List<Allowed> }
 type Allowed = value_of(Bits) | between(Int, Int)
 
 pub fn Reader.new(take listed: Listing, source: Program, homes: [Home]) -> Reader {
-  var slots = List<Slot>()
+  var placements = List<Placement>()
   for index, node in source.nodes {
     if node is :delayed(input, _) {
-      slots.push(Slot {
+      placements.push(Placement {
         home: homes[index],
         input: homes[input.node()],
         inversion: input.inversion(),
       })
     } else if node is :field(_) | :count(_, _, _) {
-      slots.push(Slot { home: homes[index] })
+      placements.push(Placement { home: homes[index] })
     }
   }
 
-  Reader { listing: listed, slots }
+  Reader { listing: listed, placements }
 }
 
 pub fn Reader.fingerprint(edit self) -> u64 { @format_now().fingerprint }
@@ -57,26 +57,29 @@ pub fn Reader.restore(edit self, edit circuit: Circuit, memory: [u8], saved: [u8
   }
 
   checksum = try saved.le64(0)
-  mark = try bytes.try_decode<Bookmark>(saved[8..])
+  decoded = try bytes.try_decode<Bookmark>(saved[8..])
   format = @format_now()
   if checksum != xxh.xxh64(saved[8..], format.fingerprint)
-      or not format.allows(mark.snapshot, memory) {
+      or not format.allows(decoded.snapshot, memory) {
     return none
   }
 
-  history = @history_in(mark.snapshot, circuit)
+  history = @history_in(decoded.snapshot, circuit)
   if not circuit.could_have(history) { return none }
   circuit.restore(memory, history, circuit.zero_counts())
-  Contents { is_locked: Flags.from_list(mark.is_locked), timers: mark.timers }
+  Contents { is_locked: Flags.from_list(decoded.is_locked), timers: decoded.timers }
 }
 
 fn Reader.history_in(self, snapshot: [Int], circuit: Circuit) -> History {
   var history = History {}
-  for index, slot in @slots {
+  for index, placement in @placements {
     value = snapshot[index]
-    if slot.input is :field(id) { history.previous_fields.push((id, value)) }
-    if slot.input is :wire(wire) and value == 0 { history.newly_on.push(2 * wire + slot.inversion) }
-    match slot.home {
+    if placement.input is :field(id) { history.previous_fields.push((id, value)) }
+    if placement.input is :wire(wire) and value == 0 {
+      history.newly_on.push(2 * wire + placement.inversion)
+    }
+
+    match placement.home {
       :count(id) => history.other_counts.push((id, value))
       :number(id) => history.previous_numbers.push((id, value))
       :wire(wire) => if value != 0 {

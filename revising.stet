@@ -11,12 +11,16 @@ fn Cartridge.resume_from_other_set(edit self, memory: [u8], saved: [u8]) -> Resu
 
   claim if result == :history_lost and (old self).has_dropped_runs() { @has_dropped_runs() }
 
-  mark = bookmark.read(saved) else return :history_lost
+  portable = bookmark.read(saved) else return :history_lost
   listed = @label.roster()
-  revision = listed.revision_of(mark.roster)
+  revision = listed.revision_of(portable.roster)
   outcome = resumption_for(revision.challenges + revision.runs)
   is_any_kept = outcome != :history_lost
-  if is_any_kept and @take_over(memory, mark, listed, revision) { outcome } else { :history_lost }
+  if is_any_kept and @take_over(memory, portable, listed, revision) {
+    outcome
+  } else {
+    :history_lost
+  }
 }
 
 fn resumption_for(origins: [Origin]) -> Resumption {
@@ -28,7 +32,7 @@ fn resumption_for(origins: [Origin]) -> Resumption {
 fn Cartridge.take_over(
   edit self,
   memory: [u8],
-  mark: Mark,
+  portable: Portable,
   listed: Roster,
   revision: Revision,
 ) -> Bool {
@@ -39,7 +43,7 @@ fn Cartridge.take_over(
 
   claim result or @has_dropped_runs()
 
-  restored = transfer.restore(edit @circuit, memory, mark, listed, revision, @has_counts)
+  restored = transfer.restore(edit @circuit, memory, portable, listed, revision, @has_counts)
   prove if (old self).are_challenges_followed() { @is_ready_for(restored) }
   @follow_or_load(memory, restored)
 }
@@ -112,8 +116,8 @@ spec fn is_like(found: Identity?, removed: Identity) -> Bool {
 }
 
 // A jump disarms a challenge whose goal is banked, or whose award a pause was holding back. A
-// change of set mustn't, even if it takes the mark away. Nor does it end the opening of one that's
-// still marked.
+// change of set mustn't, even if it's no longer retroactive. Nor does it end the opening of one
+// that still is.
 fn Cartridge.keep_armed(edit self, origins: [Origin], last: Cartridge) {
   claim same_awards(old @statuses, @statuses)
   claim if (old self).are_challenges_followed() { @are_challenges_followed() }

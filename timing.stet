@@ -118,7 +118,7 @@ fn Cartridge.update_run(edit self, index: Size) -> Event? {
   }
 }
 
-// Marks each timer that has a time, or is on its way to one.
+// Splices each timer that has a time, or is on its way to one.
 fn Cartridge.splice_timers(edit self) {
   claim run.show_no_record(@timers)
   claim if (old self).are_runs_followed() { @are_runs_followed() }

@@ -1,5 +1,5 @@
 // Carries the kept challenges and runs over from another set's bookmark.
-import ./bookmark { Contents, Mark }
+import ./bookmark { Contents, Portable }
 import ./engine/circuit { Circuit, History }
 import ./engine/slot { Slot }
 import ./flags { Flags }
@@ -11,7 +11,7 @@ import ./run { Timer }
 pub fn restore(
   edit circuit: Circuit,
   memory: [u8],
-  mark: Mark,
+  portable: Portable,
   listed: Roster,
   revision: Revision,
   locked_by_load: Flags,
@@ -24,8 +24,8 @@ pub fn restore(
     circuit.has_jumped_from(old circuit)
   }
 
-  if not mark.fits(listed, memory) { return none }
-  var history = circuit.history_with(try kept_values(mark, listed, revision))
+  if not portable.fits(listed, memory) { return none }
+  var history = circuit.history_with(try kept_values(portable, listed, revision))
   var contents = Contents {
     is_locked: locked_by_load,
     timers: List.filled(listed.runs.size, Timer {}),
@@ -33,16 +33,16 @@ pub fn restore(
 
   for index, origin in revision.challenges {
     :kept(position) = origin else continue
-    contents.is_locked.set(index, mark.contents.is_locked.get(position))
-    history.waits.set_challenge(index, mark.history.waits.of_challenge(position))
+    contents.is_locked.set(index, portable.contents.is_locked.get(position))
+    history.waits.set_challenge(index, portable.history.waits.of_challenge(position))
   }
 
-  tainted_runs = Set.of(mark.history.tainted_runs)
+  tainted_runs = Set.of(portable.history.tainted_runs)
   history.tainted_runs.retain(index => revision.runs[index] is not :kept(_))
   for index, origin in revision.runs {
     :kept(position) = origin else continue
-    contents.timers[index] = mark.contents.timers[position]
-    history.waits.set_run(index, mark.history.waits.of_run(position))
+    contents.timers[index] = portable.contents.timers[position]
+    history.waits.set_run(index, portable.history.waits.of_run(position))
     if tainted_runs.has(u32(position)) { history.tainted_runs.push(u32(index)) }
   }
 
@@ -55,17 +55,17 @@ pub fn restore(
 
 // The kept ones' counts and previous values, by their new slots. Returns none if a pair's slots
 // don't line up, as in a forgery.
-fn kept_values(mark: Mark, listed: Roster, revision: Revision) -> Map<Slot, Int>? {
+fn kept_values(portable: Portable, listed: Roster, revision: Revision) -> Map<Slot, Int>? {
   var values = Map<Slot, Int>()
   for (origins, before, after) in [
-    (revision.challenges[..], mark.roster.challenges[..], listed.challenges[..]),
-    (revision.runs[..], mark.roster.runs[..], listed.runs[..]),
+    (revision.challenges[..], portable.roster.challenges[..], listed.challenges[..]),
+    (revision.runs[..], portable.roster.runs[..], listed.runs[..]),
   ] {
     for index, origin in origins {
       :kept(position) = origin else continue
       if before[position].slots.size != after[index].slots.size { return none }
       for at, place in before[position].slots {
-        if mark.values.get(place) is some(value) { values[after[index].slots[at]] = value }
+        if portable.values.get(place) is some(value) { values[after[index].slots[at]] = value }
       }
     }
   }

@@ -2,7 +2,7 @@
 
 pub module
 
-import ./bookmark { Contents, Mark }
+import ./bookmark { Contents, Portable }
 import ./challenge { Facts, Protection, Standing, protection_due, step }
 import ./condition { Field }
 import ./engine/circuit { Circuit, is_among, is_rising }
@@ -193,7 +193,7 @@ pub fn Cartridge.frame(edit self, memory: [u8]) -> List<Event> {
     }
   }
 
-  // Breaking the rule on the frame that finishes an attempt disarms it, with or without the mark.
+  // Breaking the rule on the frame that finishes an attempt disarms it, retroactive or not.
   claim if (old self).are_challenges_followed() {
     every index in 0..@statuses.size {
       if (old self).is_plainly_unmet(index)
@@ -339,13 +339,13 @@ pub fn Cartridge.revise(
   claim if succeeds { @arms_only_kept_goals(old self, result.challenges) }
 
   var revised = Cartridge.new(memory, challenges, runs)
-  mark = bookmark.read(@bookmark()) else panic("a cartridge can read its own bookmark")
+  portable = bookmark.read(@bookmark()) else panic("a cartridge can read its own bookmark")
   listed = revised.label.roster()
-  revision = listed.revision_of(mark.roster)
-  (before, after) = (identities_of(mark.roster.challenges), identities_of(listed.challenges))
+  revision = listed.revision_of(portable.roster)
+  (before, after) = (identities_of(portable.roster.challenges), identities_of(listed.challenges))
   revised.inherit_awards(self, before, after, revision.challenges)
   revised.load(memory)
-  if revised.take_over(memory, mark, listed, revision) {
+  if revised.take_over(memory, portable, listed, revision) {
     revised.keep_armed(revision.challenges, self)
   }
 
@@ -394,9 +394,9 @@ fn Cartridge.follow_or_load(edit self, memory: [u8], take restored: Contents?) -
   claim if was_ready { @are_challenges_followed() and @gives_no_head_start() }
   claim result or @has_dropped_runs()
 
-  if take restored is some(mark) and @fits(mark) {
-    @timers = take mark.timers
-    @rearm(mark.is_locked)
+  if take restored is some(contents) and @fits(contents) {
+    @timers = take contents.timers
+    @rearm(contents.is_locked)
     return true
   }
 
@@ -410,9 +410,12 @@ spec fn Cartridge.is_ready_for(self, restored: Contents?) -> Bool {
   @are_challenges_ready() and @circuit.holds_nobody_back()
 }
 
-fn Cartridge.fits(self, mark: Contents) -> Bool {
-  if mark.is_locked.size != @statuses.size or mark.timers.size != @timers.size { return false }
-  for index, timer in mark.timers {
+fn Cartridge.fits(self, contents: Contents) -> Bool {
+  if contents.is_locked.size != @statuses.size or contents.timers.size != @timers.size {
+    return false
+  }
+
+  for index, timer in contents.timers {
     if not timer.is_possible(@split_counts[index]) { return false }
   }
 

@@ -94,7 +94,7 @@ test "nor can a forged bookmark in the first version's format" (
   (challenges, runs) = (dice.challenges(4), dice.runs(1))
   var cartridge = Cartridge.new([0; memory_size], challenges, runs)
   nodes: List<Node> = wiring.wire_up(memory_size, challenges, runs).program.nodes
-  var mark = Bookmark {
+  var forged = Bookmark {
     snapshot: List.filled(
       nodes.count(node => node is :field(_) | :delayed(_, _) | :count(_, _, _)),
       0,
@@ -104,17 +104,17 @@ test "nor can a forged bookmark in the first version's format" (
   }
 
   fingerprint = cartridge.old_bookmarks.fingerprint()
-  expect cartridge.resume([0; memory_size], mark.encode(fingerprint)) == :resumed
+  expect cartridge.resume([0; memory_size], forged.encode(fingerprint)) == :resumed
   match dice.below(5) {
-    0 => mark.timers[0] = timer
-    1 => mark.is_locked.push(false)
-    2 => mark.snapshot.push(number)
-    else => if not mark.snapshot.is_empty() {
-      mark.snapshot[dice.below(mark.snapshot.size)] = number
+    0 => forged.timers[0] = timer
+    1 => forged.is_locked.push(false)
+    2 => forged.snapshot.push(number)
+    else => if not forged.snapshot.is_empty() {
+      forged.snapshot[dice.below(forged.snapshot.size)] = number
     }
   }
 
-  cartridge.expect_no_harm_from(mark.encode(fingerprint), edit dice)
+  cartridge.expect_no_harm_from(forged.encode(fingerprint), edit dice)
 }
 
 test "a forged bookmark can't lock a challenge that doesn't exist" {

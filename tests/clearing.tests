@@ -3,11 +3,11 @@ import codec
 import ../condition { Condition, all_of, any_of, byte, flag }
 import ../trophy { Cartridge, Challenge }
 import ./dice { Dice }
-import ./opening { clean, is_set, marked, memory, play, switched_on }
+import ./story { clean, is_set, retroactive, memory, play, switched_on }
 import ./pair { Pair }
 
 test "a reset doesn't award a goal that I'd spoiled" {
-  var cartridge = switched_on([clean(), marked(clean())])
+  var cartridge = switched_on([clean(), retroactive(clean())])
   expect play(edit cartridge, "101") == ""
   for frame in [each("011", "111"), "001"] {
     expect play(edit cartridge, frame) == "" and cartridge.statuses == [:waiting, :waiting]
@@ -22,7 +22,7 @@ test "but I can get there on the frame after it" {
 }
 
 test "a banked goal stays banked" {
-  var cartridge = Cartridge.new(memory("001"), [marked(clean())])
+  var cartridge = Cartridge.new(memory("001"), [retroactive(clean())])
   expect play(edit cartridge, "111 001") == "award 0 on 2"
 }
 
@@ -47,8 +47,8 @@ test "a count's end that the clearing causes only earns a goal that counts it" {
 
 test "a count's end earns a retroactive goal as the opening reset ends, but not as a later one does" {
   plain = Challenge { ..clean(), goal: is_set(0).once().ends() }
-  var opening = Cartridge.new(memory("010"), [plain, marked(plain)])
-  var later = switched_on([plain, marked(plain)])
+  var opening = Cartridge.new(memory("010"), [plain, retroactive(plain)])
+  var later = switched_on([plain, retroactive(plain)])
   expect play(edit opening, "110 000") == "award 1 on 2"
   expect play(edit later, "110 000") == "" and later.statuses == [:waiting, :waiting]
 }

@@ -1,7 +1,7 @@
 import ../condition { all_of, always, any_of, at_no_time, byte, flag }
 import ../trophy { Cartridge, Challenge, Progress, Run, Split, SplitTime, Timer }
 import ./dice { Dice, memory_size }
-import ./opening { clean, held, memory, play, switched_on, three }
+import ./story { clean, held, memory, play, switched_on, three }
 
 // Memory is a number of coins, and then a byte with these bits.
 const jumping = 1
@@ -126,7 +126,7 @@ test "a friend's bookmark doesn't pass on the friend's award" {
   expect mine.frame([0, at_flag]) == [] and mine.statuses == [:locked]
 }
 
-test "a run that goes on from a bookmark is marked as spliced" {
+test "a run that goes on from a bookmark is spliced" {
   var cartridge = Cartridge.new([0, 0], [], [any_percent()])
   for state in [jumping, 0] { _ = cartridge.frame([0, u8(state)]) }
   saved = cartridge.bookmark()

@@ -1,7 +1,7 @@
 // A reset that needs two frames of the title screen, so that a flicker isn't one.
 import ../condition { Condition, all_of, byte }
 import ../trophy { Challenge, Run }
-import ./opening { dash, is_set, play, switched_on, three }
+import ./story { dash, is_set, play, switched_on, three }
 
 fn by_count() -> Condition { is_set(1).in_a_row(2) }
 fn by_previous() -> Condition { all_of([is_set(1), byte(1).previous().equals(1)]) }

@@ -2,11 +2,11 @@
 import codec
 import ../condition { always }
 import ../trophy { Cartridge, Challenge, Progress }
-import ./opening { after_opening, clean, dash, flag, is_set, memory, play, switched_on, three }
+import ./story { under_way, clean, dash, flag, is_set, memory, play, switched_on, three }
 
 test "the kept challenges come back, and the others start as after a load" {
   var cartridge = switched_on([flag(), clean(), three()])
-  expect cartridge.resume(memory("100"), after_opening().bookmark()) == :partly_resumed
+  expect cartridge.resume(memory("100"), under_way().bookmark()) == :partly_resumed
   expect cartridge.statuses == [:armed, :locked, :armed]
   expect cartridge.progress(2) == Progress { done: 2, total: 3 }
   expect play(edit cartridge, "101") == "award 0 on 1, award 2 on 1"
@@ -15,13 +15,13 @@ test "the kept challenges come back, and the others start as after a load" {
 
 test "a bookmark is fully resumed by a set that has renamed a challenge" {
   var cartridge = switched_on([Challenge { ..three(), title: "Thrice" }], [dash()])
-  expect cartridge.resume(memory("100"), after_opening().bookmark()) == :resumed
+  expect cartridge.resume(memory("100"), under_way().bookmark()) == :resumed
   expect play(edit cartridge, "101") == "award 0 on 1, finish 0 in 2 spliced on 1"
 }
 
 test "or has removed something, unless a field that both sets read has another value" {
   var cartridge = switched_on([three()]), empty = switched_on([])
-  saved = after_opening().bookmark()
+  saved = under_way().bookmark()
   expect cartridge.resume(memory("100"), saved) == :resumed
   expect cartridge.resume(memory("107"), saved) == :resumed
   expect cartridge.resume(memory("000"), saved) == :history_lost and cartridge.statuses == [:locked]
@@ -30,13 +30,13 @@ test "or has removed something, unless a field that both sets read has another v
 
 test "the history is lost if nothing is kept" {
   var cartridge = switched_on([each(clean(), Challenge { ..three(), goal: is_set(0).times(4) })])
-  expect cartridge.resume(memory("100"), after_opening().bookmark()) == :history_lost
+  expect cartridge.resume(memory("100"), under_way().bookmark()) == :history_lost
   expect cartridge.statuses == [:locked]
 }
 
 test "or if the bookmark is damaged anywhere" {
   var cartridge = switched_on([flag(), three()])
-  saved = after_opening().bookmark()
+  saved = under_way().bookmark()
   expect cartridge.resume(memory("100"), saved + [0]) == :history_lost
   for at in 0..saved.size {
     var damaged = copy saved
@@ -50,8 +50,8 @@ test "or if the bookmark is damaged anywhere" {
 test "only the same conditions can resume a bookmark in another size of memory" {
   var same = Cartridge.new(memory("0000"), [three()], [dash()])
   var other = Cartridge.new(memory("0000"), [three()])
-  expect same.resume(memory("1000"), after_opening().bookmark()) == :resumed
-  expect other.resume(memory("1000"), after_opening().bookmark()) == :history_lost
+  expect same.resume(memory("1000"), under_way().bookmark()) == :resumed
+  expect other.resume(memory("1000"), under_way().bookmark()) == :history_lost
 }
 
 test "a count that needs more than two bytes comes over too" {
@@ -63,13 +63,13 @@ test "a count that needs more than two bytes comes over too" {
 }
 
 test "a friend's award locks the kept challenge, and isn't passed on" {
-  var friend = after_opening(), mine = switched_on([flag(), three()])
+  var friend = under_way(), mine = switched_on([flag(), three()])
   expect play(edit friend, "100") == "award 0 on 1"
   expect mine.resume(memory("100"), friend.bookmark()) == :partly_resumed
   expect mine.statuses == [:armed, :locked]
 }
 
-// The fourth version, which was the last without a label, made this after the opening.
+// The fourth version, which was the last without a label, made this for `under_way`.
 const unlabeled =
   "351cddcf4526e86782ed82aecb82b956ae5c823df6fcfa410001a1043e4927825f8f78e8010040c032a3879b18"
     + "25425f781aa572aeddc956ce60430e0c03604201026040e0000000000100000000000000020000000000000000"

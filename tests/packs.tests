@@ -137,7 +137,7 @@ fn Session.save(edit self) {
   }
 }
 
-// Each challenge and run, without its title or its mark.
+// Each challenge and run, without its title or `is_retroactive`.
 fn Session.untitled(self) -> List<Text> {
   @challenges.map(each => "{Challenge { ..each, title: "", is_retroactive: false }}")
     + @runs.map(each => "{Run { ..each, title: "" }}")

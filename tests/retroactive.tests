@@ -2,7 +2,7 @@
 import codec
 import ../trophy { Cartridge, Challenge, Progress }
 import ./dice { Dice }
-import ./opening { clean, flag, guarded, held, is_set, marked, memory, play, switched_on, three }
+import ./story { clean, flag, guarded, held, is_set, retroactive, memory, play, switched_on, three }
 
 fn new_on(digits: Str, challenges: [Challenge]) -> Cartridge {
   Cartridge.new(memory(digits), challenges)
@@ -14,8 +14,8 @@ fn events_of(challenge: Challenge, first: Str, frames: Str) -> Text {
   play(edit cartridge, frames)
 }
 
-test "a goal that's met from the start is earned just once, and only with the mark" {
-  var cartridge = new_on("001", [flag(), marked(flag())])
+test "a goal that's met from the start is earned just once, and only if it's retroactive" {
+  var cartridge = new_on("001", [flag(), retroactive(flag())])
   expect cartridge.statuses == [:waiting, :armed]
   expect play(edit cartridge, "001") == "award 1 on 1"
   expect play(edit cartridge, "000 001") == "award 0 on 2"
@@ -24,7 +24,7 @@ test "a goal that's met from the start is earned just once, and only with the ma
 }
 
 test "a restart arms it too, and an award from an earlier session still comes first" {
-  var cartridge = switched_on([marked(flag())])
+  var cartridge = switched_on([retroactive(flag())])
   expect play(edit cartridge, "000") == ""
   cartridge.restart(memory("001"))
   expect cartridge.statuses == [:armed]
@@ -34,49 +34,49 @@ test "a restart arms it too, and an award from an earlier session still comes fi
 }
 
 test "the award needs a frame that meets the goal" {
-  expect events_of(marked(flag()), "001", "000 001") == "award 0 on 2"
+  expect events_of(retroactive(flag()), "001", "000 001") == "award 0 on 2"
 }
 
 test "a pause holds it back" {
-  expect events_of(marked(held()), "101", "101 101 001") == "award 0 on 3"
+  expect events_of(retroactive(held()), "101", "101 101 001") == "award 0 on 3"
 }
 
 test "so does a title screen's reset" {
-  var cartridge = new_on("011", [guarded(), marked(guarded())])
+  var cartridge = new_on("011", [guarded(), retroactive(guarded())])
   expect play(edit cartridge, "011 011 001") == "award 1 on 3"
   expect cartridge.statuses == [:waiting, :awarded]
 }
 
 test "or a reset that only comes on the first frame" {
-  expect events_of(marked(guarded()), "001", "011 001") == "award 0 on 2"
+  expect events_of(retroactive(guarded()), "001", "011 001") == "award 0 on 2"
 }
 
 test "a count can still spoil it, until a reset" {
-  expect events_of(marked(clean()), "001", "001") == "award 0 on 1"
-  expect events_of(marked(clean()), "001", "101 001 010 001") == "award 0 on 4"
+  expect events_of(retroactive(clean()), "001", "001") == "award 0 on 1"
+  expect events_of(retroactive(clean()), "001", "101 001 010 001") == "award 0 on 4"
 }
 
 test "nothing begins or is counted as the console is switched on" {
   edge = Challenge { title: "Edge", goal: is_set(2).begins() }
-  expect events_of(marked(edge), "001", "001 000 001") == "award 0 on 3"
-  var cartridge = new_on("100", [marked(three())])
+  expect events_of(retroactive(edge), "001", "001 000 001") == "award 0 on 3"
+  var cartridge = new_on("100", [retroactive(three())])
   expect cartridge.progress(0) == Progress { done: 0, total: 3 }
   expect play(edit cartridge, "100 100 100") == "award 0 on 3"
 }
 
 test "a reset still beats a success on the same frame" {
-  expect events_of(marked(guarded()), "000", "011 001 001 000 001") == "award 0 on 5"
-  expect events_of(marked(guarded()), "011", "000 011 001 000 001") == "award 0 on 5"
+  expect events_of(retroactive(guarded()), "000", "011 001 001 000 001") == "award 0 on 5"
+  expect events_of(retroactive(guarded()), "011", "000 011 001 000 001") == "award 0 on 5"
 }
 
 test "but not one that a pause was already holding back" {
-  both = marked(Challenge { ..held(), reset_if: is_set(1) })
+  both = retroactive(Challenge { ..held(), reset_if: is_set(1) })
   expect events_of(both, "000", "101 111 011 001") == "award 0 on 4"
   expect events_of(both, "000", "111 101 001") == ""
 }
 
 test "a goal that a loaded state meets isn't earned until a restart" {
-  challenges = [marked(guarded())]
+  challenges = [retroactive(guarded())]
   state = each("001", "011")
   var cartridge = new_on(each("000", "001", "011"), challenges)
   match each(0..3) {
@@ -91,34 +91,34 @@ test "a goal that a loaded state meets isn't earned until a restart" {
 }
 
 test "a load still locks one that has counts" {
-  var cartridge = new_on("001", [marked(clean())])
+  var cartridge = new_on("001", [retroactive(clean())])
   cartridge.load(memory("001"))
   expect play(edit cartridge, "001") == "" and cartridge.statuses == [:locked]
   expect play(edit cartridge, "010 001") == "award 0 on 2"
 }
 
-// The last version without the mark made this, after Three had played "100 100".
-const before_marks =
+// The last version without retroactive challenges made this, after Three had played "100 100".
+const before_retroactive =
   "852e633c63bf9009f7f7fe03a20439050b6f199f98fb01c0727b000800c0727b0008a1036c2d5750d8f41f7962"
     + "4a427e63bbe81fd56c325c2892cf534101601fcace94357b36c050af2c99f1814b814f82ed82aecb82b956ae5c"
     + "823df6fcfa41000160899b18cb3625425f781aa572ae3ac9ddc956ce6082bf9009f74040406040604040e00000"
     + "000001000000020000000000000000000000000000000000000000000000000000000000000000000000000000"
     + "00000000000000000000000000000000000000000000000000"
 
-test "one that gains the mark is kept, and the same bookmarks fit" {
-  var first = switched_on([three()]), second = switched_on([marked(three())])
+test "a challenge that becomes retroactive is kept, and the same bookmarks fit" {
+  var first = switched_on([three()]), second = switched_on([retroactive(three())])
   expect play(edit first, "100 100") == ""
-  saved = each(first.bookmark(), codec.from_hex(before_marks) else panic("it's hex"))
+  saved = each(first.bookmark(), codec.from_hex(before_retroactive) else panic("it's hex"))
   expect second.resume(memory("100"), saved) == :resumed
-  expect first.revise(memory("100"), [marked(three())]).challenges == [:kept(0)]
+  expect first.revise(memory("100"), [retroactive(three())]).challenges == [:kept(0)]
   expect [first.progress(0), second.progress(0)] == [Progress { done: 2, total: 3 }; 2]
   expect play(edit first, "100") == "award 0 on 1" and play(edit second, "100") == "award 0 on 1"
 }
 
-test "a change of set keeps a banked goal, even if it takes the mark away" {
+test "a change of set keeps a banked goal, even if it's no longer retroactive" {
   (first, frames, due) = each(("001", "001", "award 1 on 1"), ("011", "011 001", "award 1 on 2"))
-  var cartridge = new_on(first, [marked(guarded())])
-  kept = each(marked(guarded()), guarded())
+  var cartridge = new_on(first, [retroactive(guarded())])
+  kept = each(retroactive(guarded()), guarded())
   for position in 0..2 {
     expect cartridge.revise(memory(first), [three(), kept]).challenges[1] == :kept(position)
     expect cartridge.statuses[1] == :armed
@@ -128,22 +128,22 @@ test "a change of set keeps a banked goal, even if it takes the mark away" {
 }
 
 test "but not if a field has changed, which makes it a load" {
-  var cartridge = new_on("011", [marked(guarded())])
-  _ = cartridge.revise(memory("001"), [marked(guarded())])
+  var cartridge = new_on("011", [retroactive(guarded())])
+  _ = cartridge.revise(memory("001"), [retroactive(guarded())])
   expect play(edit cartridge, "001") == ""
 }
 
-test "a goal that's met as a change of set adds, mends or marks it waits for a restart" {
-  mendable = Challenge { ..marked(flag()), goal: is_set(0) }
+test "a goal that's met as a change of set adds it, mends it or makes it retroactive waits for a restart" {
+  mendable = Challenge { ..retroactive(flag()), goal: is_set(0) }
   var cartridge = new_on("001", [each(three(), mendable, flag())])
-  _ = cartridge.revise(memory("001"), [marked(flag())])
+  _ = cartridge.revise(memory("001"), [retroactive(flag())])
   expect cartridge.statuses == [:waiting] and play(edit cartridge, "001") == ""
   cartridge.restart(memory("001"))
   expect play(edit cartridge, "001") == "award 0 on 1"
 }
 
-test "one that has lost the mark waits after a restart" {
-  var cartridge = new_on("011", [marked(guarded())])
+test "a challenge that's no longer retroactive waits after a restart" {
+  var cartridge = new_on("011", [retroactive(guarded())])
   _ = cartridge.revise(memory("011"), [guarded()])
   cartridge.restart(memory("011"))
   expect cartridge.statuses == [:waiting] and play(edit cartridge, "001") == ""
@@ -153,12 +153,12 @@ test "a change of set doesn't bank a goal that a pause is holding back" {
   both = Challenge { ..held(), reset_if: is_set(1) }
   var cartridge = switched_on([both])
   expect play(edit cartridge, "101") == ""
-  _ = cartridge.revise(memory("101"), [each(both, marked(both))])
+  _ = cartridge.revise(memory("101"), [each(both, retroactive(both))])
   expect play(edit cartridge, "111 001") == ""
 }
 
 // This doesn't use the model.
-test "marks change no bookmark, nothing about the others, and only bring awards sooner" (
+test "being retroactive changes no bookmark and no other challenge, and only brings awards sooner" (
   seed: u32,
 ) {
   var dice = Dice.wide(seed), now = List.filled(dice.memory_size, u8(0))

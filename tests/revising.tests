@@ -2,10 +2,10 @@
 import random
 import ../condition { all_of, byte }
 import ../trophy { Challenge, Progress, Revision, Run, Split, Timer }
-import ./opening { after_opening, clean, dash, flag, is_set, memory, play, switched_on, three }
+import ./story { under_way, clean, dash, flag, is_set, memory, play, switched_on, three }
 
 test "what's kept goes on at its new position, and its old bookmarks still work" {
-  var cartridge = after_opening()
+  var cartridge = under_way()
   saved = cartridge.bookmark()
   expect cartridge.revise(memory("100"), [clean(), three()], [dash()])
     == Revision { challenges: [:new, :kept(0)], runs: [:kept(0)] }
@@ -16,7 +16,7 @@ test "what's kept goes on at its new position, and its old bookmarks still work"
 }
 
 test "what's mended starts as after a load" {
-  var cartridge = after_opening()
+  var cartridge = under_way()
   two = Challenge { ..three(), goal: is_set(0).times(2) }
   longer = Run { ..dash(), splits: [Split { title: "End", reached_if: byte(2).equals(2) }] }
   expect cartridge.revise(memory("100"), [two], [longer])
@@ -27,7 +27,7 @@ test "what's mended starts as after a load" {
 }
 
 test "so a mended run whose start has a count is locked" {
-  var cartridge = after_opening()
+  var cartridge = under_way()
   _ = cartridge.revise(memory("100"), [], [Run { ..dash(), start_if: is_set(0).once() }])
   expect play(edit cartridge, "000 100 010 100") == "start 0 on 4"
 }
@@ -43,14 +43,14 @@ test "an award that a pause is holding back survives, but a new goal that's met 
 }
 
 test "a set that can't be compiled changes nothing" {
-  var cartridge = after_opening()
+  var cartridge = under_way()
   outside = Challenge { title: "Outside", goal: is_set(3) }
   expect cartridge.revise(memory("100"), [three(), outside], [dash()]) fails :outside_memory(_, _)
   expect play(edit cartridge, "100") == "award 0 on 1"
 }
 
 test "if a field that both sets read has changed, only the awards carry over" {
-  var cartridge = after_opening()
+  var cartridge = under_way()
   expect cartridge.revise(memory("000"), [three()], [dash()])
     == Revision { challenges: [:kept(0)], runs: [:kept(0)] }
   expect cartridge.statuses == [:locked] and cartridge.timers == [Timer {}]
@@ -60,7 +60,7 @@ test "if a field that both sets read has changed, only the awards carry over" {
 }
 
 test "a field that only one of the sets reads may change" {
-  var cartridge = after_opening()
+  var cartridge = under_way()
   _ = cartridge.revise(memory("107"), [three()])
   _ = cartridge.revise(memory("101"), [three(), flag()])
   expect play(edit cartridge, "101") == "award 0 on 1"

@@ -3,10 +3,10 @@
 import random
 import ../condition { Condition, all_of, any_of, at_no_time, byte }
 import ../trophy { Cartridge, Challenge }
-import ./opening { after_opening, flag, is_set, memory, play, switched_on, three }
+import ./story { under_way, flag, is_set, memory, play, switched_on, three }
 
 test "it shows a count that it shares with a kept challenge, and not one that was removed" {
-  var cartridge = after_opening()
+  var cartridge = under_way()
   measured = Challenge { ..flag(), reset_if: is_set(1), measure: is_set(0).times(9) }
   is_kept = each(true, false)
   _ = cartridge.revise(memory("100"), if is_kept { [measured, three()] } else { [measured] })
@@ -26,7 +26,7 @@ test "a reset that a kept challenge has just seen lifts its lock" {
 }
 
 test "a shared count doesn't seem to have just begun" {
-  var cartridge = after_opening()
+  var cartridge = under_way()
   added = Challenge { ..flag(), reset_if: is_set(1), measure: is_set(0).once().begins() }
   _ = cartridge.revise(memory("100"), [added, three()])
   expect cartridge.progress(0).done == 0

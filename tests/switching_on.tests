@@ -1,17 +1,17 @@
 // Retroactive challenges in a game that switches on during their reset, as at a title screen.
 import ../trophy { Cartridge, Challenge }
 import ./dice { Dice, memory_size }
-import ./opening { guarded, is_set, marked, memory, play }
+import ./story { guarded, is_set, retroactive, memory, play }
 import ./plain { Checker }
 
 fn set() -> List<Challenge> {
   seen = Challenge { ..guarded(), title: "Seen", goal: is_set(2).once() }
-  [guarded(), marked(guarded()), marked(seen)]
+  [guarded(), retroactive(guarded()), retroactive(seen)]
 }
 
 fn new_on(digits: Str) -> Cartridge { Cartridge.new(memory(digits), set()) }
 
-test "a battery that's read on the title screen earns the marked challenges" {
+test "a battery that's read on the title screen earns the retroactive challenges" {
   first = each("010", "011")
   var cartridge = new_on(first)
   match each(0..3) {
@@ -43,12 +43,12 @@ test "so does the first, after a load or a resume" {
   expect play(edit cartridge, "011 001") == ""
 }
 
-test "or for a challenge that a change of set adds, mends, marks or takes the mark from" {
+test "a change of set only keeps the opening of a kept challenge that's retroactive in both sets" {
   (before, after) = each(
-    (set()[2], marked(guarded())),
-    (Challenge { ..marked(guarded()), goal: is_set(0) }, marked(guarded())),
-    (guarded(), marked(guarded())),
-    (marked(guarded()), guarded()),
+    (set()[2], retroactive(guarded())),
+    (Challenge { ..retroactive(guarded()), goal: is_set(0) }, retroactive(guarded())),
+    (guarded(), retroactive(guarded())),
+    (retroactive(guarded()), guarded()),
   )
   var cartridge = Cartridge.new(memory("010"), [before])
   _ = cartridge.revise(memory("010"), [after])
@@ -61,7 +61,7 @@ test "whatever a goal does on the title screen, it's earned if the first frame a
 ) {
   var dice = Dice.new(seed), now = List.filled(memory_size, u8(0))
   challenges = List.filled_by(10, index => {
-    marked(Challenge { ..guarded(), title: "{index}", goal: dice.condition(2) })
+    retroactive(Challenge { ..guarded(), title: "{index}", goal: dice.condition(2) })
   })
 
   var goals = challenges.map(each => Checker { condition: each.goal }), history = List<List<u8>>()

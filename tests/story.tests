@@ -21,7 +21,7 @@ pub fn guarded() -> Challenge {
   Challenge { ..flag(), title: "Guarded", reset_if: is_set(1) }
 }
 
-pub fn marked(plain: Challenge) -> Challenge {
+pub fn retroactive(plain: Challenge) -> Challenge {
   Challenge { ..plain, title: "{plain.title}+", is_retroactive: true }
 }
 
@@ -34,7 +34,8 @@ pub fn switched_on(challenges: [Challenge], runs: [Run] = []) -> Cartridge {
   Cartridge.new(memory("000"), challenges, runs)
 }
 
-pub fn after_opening() -> Cartridge {
+// Three has counted two frames, and Dash is running.
+pub fn under_way() -> Cartridge {
   var cartridge = switched_on([three()], [dash()])
   expect play(edit cartridge, "100 100") == "start 0 on 1"
   cartridge
