@@ -12,7 +12,8 @@ import ./layout { Echo, Home, Layout }
 import ./logic { Logic, Tap }
 import ./numbers { Numbers }
 import ./program { Program, Scope, Signal, off }
-import ./pulses { Check, Pulse }
+import ./pulse_table { Lookup, PulseTable }
+import ./pulses
 import ./queue { Queue }
 import ./scenes { Scenes }
 import ./slot { Slot }
@@ -34,9 +35,7 @@ pub type Circuit {
   sleepy_slots: List<SleepySlot>,
 
   goals: List<Goal>,
-  pulses: List<Pulse>,
-  checks: List<Check>,
-  pulses_to_check: Queue = Queue.new(),
+  pulses: PulseTable,
   due_next: List<u32> = [],  // The next frame or jump wakes these challenges, whatever changes.
   gauges: List<Gauge>,
   rules: List<Rule>,
@@ -97,7 +96,7 @@ pub fn Circuit.new(edit wired: Wired, memory: [u8]) -> (Circuit, List<Home>) {
 
   claim result.0.holds_nobody_back()
 
-  var found = pulses.take_from(edit wired)
+  found = pulses.take_from(edit wired)
   levels = scenes.find(wired, found.pulses)
   var parts = Layout.new(wired.program, wired.roots())
   (cleared_goals, cleared_pulses) = clearing.add_gates(edit wired, found, edit parts)
@@ -108,22 +107,13 @@ pub fn Circuit.new(edit wired: Wired, memory: [u8]) -> (Circuit, List<Home>) {
   })
 
   gauges = wired.challenges.map(each => gauge_for(each.meter, parts))
-  for id, edit pulse in found.pulses {
-    (pulse.rest, pulse.begun) = (parts.wire_of(pulse.rest), parts.wire_of(pulse.begun))
-    pulse.if_cleared = cleared_pulses[id]
-    goals[pulse.challenge].pulse = u32(id)
-  }
-
-  for edit check in found.checks {
-    :count(id) = parts.homes[check.count] else panic("every count has a home")
-    check.count = id
-  }
-
+  pulse_lookups = PulseTable.new(found, cleared_pulses, wired, parts)
+  for id, pulse in found.pulses { goals[pulse.challenge].pulse = u32(id) }
   rules = wired.rules.map(rule => rule.map(signal => parts.wire_of(signal)))
   runs = wired.runs.map(each => each.map(signal => parts.wire_of(signal)))
   resets = sure_reset.for_runs(wired.runs.map(each => each.is_reset), wired.program, parts)
   groups = groups_for(parts.scopes, runs)
-  parts.netlist.taps = taps_for(parts, goals, found.pulses, groups, rules, runs)
+  parts.netlist.taps = taps_for(parts, goals, pulse_lookups.lookups, groups, rules, runs)
 
   doubts = Waits {
     challenges: wired.challenges.map(each => each.doubt),
@@ -141,8 +131,7 @@ pub fn Circuit.new(edit wired: Wired, memory: [u8]) -> (Circuit, List<Home>) {
     echoes: take parts.echoes,
     sleepy_slots,
     goals,
-    pulses: take found.pulses,
-    checks: take found.checks,
+    pulses: pulse_lookups,
     gauges,
     waiters: List.filled(rules.size, [List<u32>(), List<u32>(), List<u32>()]),
     rules,
@@ -182,7 +171,7 @@ fn groups_for(scopes: [Scope], runs: [WiredRun]) -> List<Group> {
 fn taps_for(
   parts: Layout,
   goals: [Goal],
-  beginnings: [Pulse],
+  lookups: [Lookup],
   groups: [Group],
   rules: [Rule],
   runs: [WiredRun],
@@ -191,7 +180,7 @@ fn taps_for(
   claim has_taps_for_goals(result, goals) and has_taps_for_rules(result, rules)
 
   var taps = List<Tap>()
-  for id, pulse in beginnings {
+  for id, pulse in lookups {
     add_taps(edit taps, [pulse.rest], :pulse, id)
     if pulse.if_cleared != pulse.rest { add_taps(edit taps, [pulse.if_cleared], :pulse, id) }
   }
@@ -261,7 +250,7 @@ pub fn Circuit.advance(edit self, memory: [u8]) {
 
   prove every id in 0..@runs.size, signal: Signal {
     if is_input(@runs[id], signal) and not is_among(@woken_runs, id) {
-      @is_signal_on(signal) == (old self).is_signal_on(signal)
+      @logic.is_signal_on(signal) == (old @logic).is_signal_on(signal)
     }
   }
 
@@ -418,10 +407,7 @@ pub fn Circuit.restore(edit self, memory: [u8], history: History, counts: [u8]) 
     @logic.mark_newly_on(Signal(signal))
   }
 
-  for id, pulse in @pulses {
-    if @logic.has_flipped(pulse.begun.node()) { @pulses_to_check.add(u32(id)) }
-  }
-
+  @pulses.notice_all_begun(@logic)
   @check_pulses()
 }
 
@@ -483,7 +469,11 @@ pub fn Circuit.facts(self, challenge_index: Size) -> challenge.Facts {
 
 fn Circuit.is_goal_met(self, goal: Goal) -> Bool {
   @logic.is_on(goal.if_cleared)
-    or if goal.pulse is some(id) { @is_met(@pulses[id]) } else { @logic.is_on(goal.signal) }
+    or if goal.pulse is some(id) {
+      @pulses.is_met(id, @logic, @counters)
+    } else {
+      @logic.is_on(goal.signal)
+    }
 }
 
 pub fn Circuit.is_reset(self, challenge_index: Size) -> Bool {
@@ -561,7 +551,7 @@ fn Circuit.end_jump(edit self, take remaining: Waits) {
   claim every wire: u32 { @logic.is_high(wire) == (old @logic).is_high(wire) }
 
   @logic.next_frame()
-  @pulses_to_check.clear()
+  @pulses.clear_pending()
   @numbers.reschedule()
   @upcoming.clear()
   for id in 0..@echoes.size { @schedule_echo(id) }
@@ -598,27 +588,15 @@ fn Circuit.settle(edit self, is_played: Bool) {
 fn Circuit.check_pulses(edit self) {
   claim @keeps_waiters_of(old self)
 
-  for id in @pulses_to_check.items() {
-    pulse = @pulses[id]
-    if @is_met(pulse) and not @goals[pulse.challenge].is_retired {
-      @woken_challenges.push(pulse.challenge)
-      @due_next.push(pulse.challenge)  // Its goal will be unmet again.
+  for id in @pulses.pending.items() {
+    index = @pulses.lookups[id].challenge
+    if @pulses.is_met(id, @logic, @counters) and not @goals[index].is_retired {
+      @woken_challenges.push(index)
+      @due_next.push(index)  // Its goal will be unmet again.
     }
   }
 
-  @pulses_to_check.clear()
-}
-
-inline fn Circuit.is_met(self, pulse: Pulse) -> Bool {
-  if not @logic.has_flipped(pulse.begun.node()) { return false }
-  if @logic.is_on(pulse.if_cleared) and @is_reset(pulse.challenge) { return true }
-  @logic.is_on(pulse.rest)
-    and pulse.checks.of(@checks)
-      .all(check => (@counters.value(check.count) >= check.number) == check.is_reached)
-}
-
-inline fn Circuit.may_be_met(self, pulse: Pulse) -> Bool {
-  @logic.is_on(pulse.rest) | @logic.is_on(pulse.if_cleared)
+  @pulses.clear_pending()
 }
 
 inline fn Circuit.pass_notices_on(edit self, is_played: Bool) {
@@ -635,7 +613,7 @@ inline fn Circuit.pass_notices_on(edit self, is_played: Bool) {
     id = notice / 8
     match Listener.all[notice % 8] {
       :goal => if not @goals[id].is_retired { @woken_challenges.push(id) }
-      :pulse => @pulses_to_check.add_if(@may_be_met(@pulses[id]), id)
+      :pulse => @pulses.notice(id, @logic)
       :echo => @schedule_echo(id)
       :scope => if is_played { @follow_scope(id) }
       :run => @woken_runs.push(id)

@@ -163,6 +163,10 @@ pub spec fn Logic.is_high(self, wire: Int) -> Bool { is_high(@states, wire) }
 
 spec fn is_high(states: [u8], wire: Int) -> Bool { ((states.get(wire) else 0) & is_on_bit) != 0 }
 
+pub spec fn Logic.is_signal_on(self, signal: Signal) -> Bool {
+  @is_high(signal.node()) == (signal.inversion() == 0)
+}
+
 pub inline fn Logic.is_on(self, signal: Signal) -> Bool {
   claim result == (@is_high(signal.node()) == (signal.inversion() == 0))
 

@@ -1,21 +1,15 @@
 // A goal such as "reach the pole within ten seconds" can only be met on the frame when something
 // begins. So its counts needn't be followed as they pass their targets. They're only looked up on
 // that frame, and only if the rest of the goal holds.
-import ./program { Program, Signal, Span, off }
+import ./program { Program, Signal, Span }
 import ./wiring { Wired }
 
 // The goal is met when `rest` is on, `begun` has come on in this frame, and all its checks pass.
-// `rest` includes `begun`. During a reset, `if_cleared` can stand in for `rest` and the checks.
-pub data Pulse {
-  challenge: u32,
-  rest: Signal,
-  begun: Signal,
-  checks: Span,
-  if_cleared: Signal = off,
-}
+// `rest` includes `begun`. These signals are of nodes.
+pub data Pulse { challenge: u32, rest: Signal, begun: Signal, checks: Span }
 
 // Whether a count has to have reached a number, or mustn't have.
-pub data Check { count: u32, number: Int, is_reached: Bool }
+pub data Check { count_node: u32, number: Int, is_reached: Bool }
 
 pub data Pulses { pulses: List<Pulse> = [], checks: List<Check> = [] }
 
@@ -55,7 +49,7 @@ fn Pulses.add(
     part = source.inputs[at]
     if source.nodes[part.node()] is :minimum(count, number)
         and source.nodes[count.node()] is :count(_, _, _) {
-      @checks.push(Check { count: count.node(), number, is_reached: part.inversion() == 0 })
+      @checks.push(Check { count_node: count.node(), number, is_reached: part.inversion() == 0 })
     } else if part != beginning {
       source.inputs.push(part)
     }

@@ -1,37 +1,21 @@
 // The words for the circuit's claims: what it says, and whom it may leave asleep.
 part of circuit
 
-spec fn Circuit.is_signal_on(self, signal: Signal) -> Bool {
-  @logic.is_high(signal.node()) == (signal.inversion() == 0)
-}
-
 // What `facts` returns.
 pub spec fn Circuit.says_of_challenge(self, index: Int) -> challenge.Facts? {
   goal = try @goals.get(index)
   rule = try @rules.get(goal.rule)
   challenge.Facts {
-    is_goal_met: @is_signal_on(goal.if_cleared)
-      or if goal.pulse is some(id) { @says_of_pulse(id) } else { @is_signal_on(goal.signal) },
-    is_paused: @is_signal_on(rule.scope.is_paused),
-    is_reset: @is_signal_on(rule.is_reset),
-    is_surely_reset: @is_signal_on(rule.is_surely_reset),
+    is_goal_met: @logic.is_signal_on(goal.if_cleared)
+      or if goal.pulse is some(id) {
+        @pulses.says(id, @logic, @counters)
+      } else {
+        @logic.is_signal_on(goal.signal)
+      },
+    is_paused: @logic.is_signal_on(rule.scope.is_paused),
+    is_reset: @logic.is_signal_on(rule.is_reset),
+    is_surely_reset: @logic.is_signal_on(rule.is_surely_reset),
     is_in_doubt: @waits.of_challenge(index) > 0,
-  }
-}
-
-spec fn Circuit.says_of_pulse(self, id: u32) -> Bool {
-  pulse = @pulses.get(id) else return false
-  if not @logic.is_flipped(pulse.begun.node()) { return false }
-  if @is_signal_on(pulse.if_cleared)
-      and @goals.get(pulse.challenge) is some(goal)
-      and @rules.get(goal.rule) is some(rule)
-      and @is_signal_on(rule.is_reset) {
-    return true
-  }
-
-  @is_signal_on(pulse.rest) and every at in Int(pulse.checks.start)..pulse.checks.end {
-    @checks.get(at) is some(check)
-      and (@counters.count(check.count) >= check.number) == check.is_reached
   }
 }
 
@@ -39,13 +23,13 @@ spec fn Circuit.says_of_pulse(self, id: u32) -> Bool {
 pub spec fn Circuit.says_of_run(self, index: Int, next_split: Int) -> run.Facts? {
   signals = try @runs.get(index)
   run.Facts {
-    is_starting: @is_signal_on(signals.is_starting)
+    is_starting: @logic.is_signal_on(signals.is_starting)
       and @waits.of_run(index) == 0
       and not @is_run_locked(index),
     is_tainted: @is_run_tainted(index),
-    is_paused: @is_signal_on(signals.is_paused),
-    is_reset: @is_signal_on(signals.is_reset),
-    is_at_next_split: signals.splits.get(next_split) is some(split) and @is_signal_on(split),
+    is_paused: @logic.is_signal_on(signals.is_paused),
+    is_reset: @logic.is_signal_on(signals.is_reset),
+    is_at_next_split: signals.splits.get(next_split) is some(split) and @logic.is_signal_on(split),
   }
 }
 
@@ -57,7 +41,7 @@ pub spec fn Circuit.is_run_locked(self, index: Int) -> Bool {
 }
 
 spec fn Circuit.is_run_reset(self, index: Int) -> Bool {
-  @runs.get(index) is some(signals) and @is_signal_on(signals.is_reset)
+  @runs.get(index) is some(signals) and @logic.is_signal_on(signals.is_reset)
 }
 
 pub spec fn Circuit.has_no_tainted_runs(self) -> Bool {
