@@ -310,7 +310,7 @@ pub fn Cartridge.load(edit self, memory: [u8]) {
 
   claim @has_dropped_runs()
 
-  @circuit.restart(memory, is_load: true)
+  @circuit.load(memory)
   @timers.fill(Timer {})
   @rearm(@has_counts)
 }

@@ -411,13 +411,32 @@ pub fn Circuit.restore(edit self, memory: [u8], history: History, counts: [u8]) 
   @check_pulses()
 }
 
-// Starts again with no history: nothing has changed, and nothing has been counted. For a load,
-// that's only a guess, so it taints the runs.
-pub fn Circuit.restart(edit self, memory: [u8], is_load: Bool = false) {
+// Follows a console that has been switched on, and so really has no history.
+pub fn Circuit.restart(edit self, memory: [u8]) {
+  require memory.size == @fields.memory_size
+
+  claim @has_jumped_from(old self) and @has_no_tainted_runs()
+
+  @forget_history(memory, Waits {})
+  @tainted_runs = Flags.new(@runs.size)
+}
+
+// Follows a state whose history is unknown. That it has none is only a guess, so this starts the
+// waits and taints the runs.
+pub fn Circuit.load(edit self, memory: [u8]) {
+  require memory.size == @fields.memory_size
+
+  claim @has_jumped_from(old self) and @has_tainted_all_runs()
+
+  @forget_history(memory, @doubts.after(0))
+  @taint_runs()
+}
+
+// Jumps to this memory as if nothing had changed, and nothing had been counted.
+fn Circuit.forget_history(edit self, memory: [u8], take remaining: Waits) {
   require memory.size == @fields.memory_size
 
   claim @has_jumped_from(old self)
-  claim if is_load { @has_tainted_all_runs() } else { @has_no_tainted_runs() }
 
   @begin_jump(memory)
   spec start = self
@@ -438,9 +457,7 @@ pub fn Circuit.restart(edit self, memory: [u8], is_load: Bool = false) {
   }
 
   prove @has_woken_all_changes(old self) and @keeps_waiters_of(old self)
-  @end_jump(if is_load { @doubts.after(0) } else { Waits {} })
-  @tainted_runs = Flags.new(@runs.size)
-  if is_load { @taint_runs() }
+  @end_jump(remaining)
 }
 
 fn Circuit.taint_runs(edit self) {

@@ -39,27 +39,35 @@ pub fn Model.new(memory: [u8], challenges: [Challenge], runs: [Run]) -> Model {
   model
 }
 
-// Starts again with no history, and keeps the awards.
-pub fn Model.restart(edit self, memory: [u8], challenges: [Challenge], runs: [Run], is_load: Bool) {
-  before = replace(edit self, blank(challenges, runs))
-  for index, edit entry in @entries {
-    if is_load and entry.attempt.has_counts() { entry.status = :locked }
-    if before.entries[index].status == :awarded { entry.status = :awarded }
+pub fn Model.restart(edit self, memory: [u8], challenges: [Challenge], runs: [Run]) {
+  @keep_only_awards(challenges, runs)
+  _ = @frame(memory)
+  @arm_retroactive()
+}
+
+pub fn Model.load(edit self, memory: [u8], challenges: [Challenge], runs: [Run]) {
+  @keep_only_awards(challenges, runs)
+  for edit entry in @entries {
+    if entry.status != :awarded and entry.attempt.has_counts() { entry.status = :locked }
+    entry.doubt = entry.attempt.doubt()
   }
 
-  if is_load {
-    for edit entry in @entries { entry.doubt = entry.attempt.doubt() }
-    for edit race in @races {
-      race.doubt =
-        deepest(([race.start, race.pause, race.reset] + race.splits).map(each => each.condition))
-      race.counting_doubt = deepest(counts_in(race.start.condition))
-      race.is_locked = counts_anything(race.start.condition)
-      race.is_tainted = true
-    }
+  for edit race in @races {
+    race.doubt =
+      deepest(([race.start, race.pause, race.reset] + race.splits).map(each => each.condition))
+    race.counting_doubt = deepest(counts_in(race.start.condition))
+    race.is_locked = counts_anything(race.start.condition)
+    race.is_tainted = true
   }
 
   _ = @frame(memory)
-  if not is_load { @arm_retroactive() }
+}
+
+fn Model.keep_only_awards(edit self, challenges: [Challenge], runs: [Run]) {
+  before = replace(edit self, blank(challenges, runs))
+  for index, edit entry in @entries {
+    if before.entries[index].status == :awarded { entry.status = :awarded }
+  }
 }
 
 fn Model.arm_retroactive(edit self) {

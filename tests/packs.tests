@@ -86,7 +86,7 @@ fn Pack.new(edit dice: Dice, memory: [u8], offset: u32) -> Pack {
   }
 }
 
-fn Pack.load(edit self, memory: [u8]) { @model.restart(memory, @challenges, @runs, true) }
+fn Pack.load(edit self, memory: [u8]) { @model.load(memory, @challenges, @runs) }
 
 type Session {
   dice: Dice,
@@ -165,9 +165,7 @@ fn Session.load(edit self) {
 
 fn Session.restart(edit self) {
   @cartridge.restart(@memory)
-  for edit pack in @packs {
-    pack.model.restart(@memory, pack.challenges, pack.runs, false)
-  }
+  for edit pack in @packs { pack.model.restart(@memory, pack.challenges, pack.runs) }
 }
 
 fn Session.frame(edit self) {

@@ -32,13 +32,13 @@ pub fn Pair.take_turn(edit self, edit dice: Dice, edit memory: List<u8>, odds: I
   match dice.below(odds) {
     0 => {
       @cartridge.restart(memory)
-      @model.restart(memory, @challenges, @runs, false)
+      @model.restart(memory, @challenges, @runs)
     }
     1 => {
       for _ in 0..5 { dice.play(edit memory) }
       dice.change_level(edit memory)
       @cartridge.load(memory)
-      @model.restart(memory, @challenges, @runs, true)
+      @model.load(memory, @challenges, @runs)
     }
     2 => @save()
     3 => memory = @resume()
