@@ -1,6 +1,52 @@
-// Takes a history apart into a number for each slot, and puts one together for another circuit. A
-// slot with no number has a load's zero or guess.
+// What a circuit remembers of earlier frames, as a bookmark keeps it.
 part of circuit
+
+// This leaves out the counts that fit in two bytes. A field
+// that isn't listed hasn't changed, and an echo that isn't is off.
+pub data History {
+  previous_fields: List<(u32, Int)> = [],
+  previous_numbers: List<(u32, Int)> = [],
+  echoes_on: List<u32> = [],
+  newly_on: List<u32> = [],  // The signals that were off on the frame before.
+  other_counts: List<(u32, Int)> = [],
+  frames_since_load: u32? = none,  // Earlier versions wrote this in place of the waits.
+  tainted_runs: List<u32> = [],
+  waits: Waits = Waits {},
+  stale: List<Slot> = [],  // Nothing in this circuit depends on these, and they may be wrong.
+}
+
+// Bookmarks spell the field by its first name.
+pub History is Bytes { tainted_runs as "locked_runs" }
+
+pub fn Circuit.history(self) -> History {
+  var echoes_on = List<u32>()
+  for id, echo in @echoes {
+    if @logic.is_on(Signal.from_node(echo.wire)) { echoes_on.push(u32(id)) }
+  }
+
+  History {
+    previous_fields: @fields.previous_values(),
+    previous_numbers: @numbers.previous_values(),
+    echoes_on,
+    newly_on: @logic.newly_on(),
+    other_counts: @counters.large_counts(),
+    tainted_runs: @tainted_runs.differences(Flags.new(@runs.size)),
+    waits: @waits,
+    stale: @stale_slots(),
+  }
+}
+
+pub fn Circuit.could_have(self, history: History) -> Bool {
+  history.previous_fields.all(((id, value)) => @fields.could_have(id, value))
+    and history.previous_numbers.all(((id, value)) => @numbers.could_have_previous(id, value))
+    and history.echoes_on.all(id => id < @echoes.size)
+    and history.newly_on.all(signal => Signal(signal).node() < @logic.wire_count())
+    and history.other_counts.all(((id, value)) => @counters.could_have(id, value))
+    and history.tainted_runs.all(id => id < @runs.size)
+    and history.waits.is_within(@doubts)
+}
+
+pub fn Circuit.zero_counts(self) -> List<u8> { List.filled(@counters.saved_size(), u8(0)) }
 
 // It's only sure to be right in these scenes, since its fields may sleep through the others.
 data SleepySlot { place: Slot, scenes: u64 }
@@ -18,7 +64,8 @@ fn Circuit.stale_slots(self) -> List<Slot> {
   @sleepy_slots.filter(each => @fields.is_outside(each.scenes)).map(each => each.place)
 }
 
-// `counts` is what the counters saved.
+// Takes a history apart into a number for each slot, so that another circuit can use it. A slot
+// with no number has a load's zero or guess. `counts` is what the counters saved.
 pub fn History.by_slot(self, counts: [u8]) -> Map<Slot, Int> {
   var values = Map<Slot, Int>()
   for id in 0..counts.size / 2 { values[Slot.new(:count, u32(id))] = counts.load_le16(2 * id) }
