@@ -2,12 +2,12 @@
 //
 // After its set's label, it has a checksum, the locks, the timers, the circuit's history, each
 // field's value and then the counts. It has no awards, so loading one can neither give an award nor
-// take one away.
+// take one away. resuming.stet lists the earlier formats.
 import bytes { Bytes }
 import crc
+import ./checkpoint { Checkpoint }
 import ./engine/circuit { Circuit, History }
-import ./engine/counters
-import ./engine/fields { read_from }
+import ./engine/fields { Fields }
 import ./engine/id_table { mix }
 import ./engine/layout { Home }
 import ./engine/listing { Listing }
@@ -58,46 +58,32 @@ pub fn write(circuit: Circuit, is_locked: Flags, timers: [Timer], seed: u64) -> 
   saved
 }
 
-// Takes the circuit back to a bookmark, and returns the rest of it. Returns none and changes
-// nothing if it's damaged, or is from other conditions or other values of their fields.
-pub fn restore(edit circuit: Circuit, memory: [u8], saved: [u8], seed: u64) -> Contents? {
-  require memory.size == circuit.fields.memory_size
-
-  claim if result is none {
-    identical(circuit, old circuit)
-  } else {
-    circuit.has_jumped_from(old circuit)
-  }
-
-  (head, counts) = try unpack(circuit, memory, saved, seed)
-  circuit.restore(memory, head.history, counts)
-  take head.contents
-}
-
-// Returns the head and the counts, if the bookmark fits.
-fn unpack(circuit: Circuit, memory: [u8], saved: [u8], seed: u64) -> (Head, [u8])? {
+// Reads all but the label, for the conditions that wrote it. Returns none if it's damaged, or is
+// from other conditions or other values of their fields.
+pub fn read_body(saved: [u8], seed: u64, own: Fields, memory: [u8]) -> Checkpoint? {
   from saved
-  require memory.size == circuit.fields.memory_size
+  require memory.size == own.memory_size
 
   claim never panics
-  claim if result is some((_, counts)) { counters.has_no_full_lane(counts) }
 
-  (head, field_values, counts) = try unseal(saved, seed, circuit.fields.saved_size())
-  fits = circuit.fields.were_saved_with(memory, field_values)
-    and circuit.could_have(head.history)
-    and circuit.counters.could_have_saved(counts)
-  if fits { (head, counts) } else { none }
+  (head, field_values, counts) = try unseal(saved, seed, own.saved_size())
+  if not own.were_saved_with(memory, field_values) { return none }
+  Head { contents, history } = take head
+  Checkpoint { is_locked: take contents.is_locked, timers: take contents.timers, history, counts }
 }
 
 // Returns the head, the fields' values and the counts, unless the bookmark is damaged.
 fn unseal(saved: [u8], seed: u64, fields_size: Size) -> (Head, [u8], [u8])? {
-  checksum = try saved.le64(0)
-  if checksum != crc.crc64(seed, saved[checksum_size..]) { return none }
-  var at = checksum_size
-  head = try bytes.try_decode_at<Head>(saved, edit at)
-  field_values = try saved.slice(at, at + fields_size)
-  (head, field_values, saved[at + fields_size..])
+  (checksum, rest) = try cut_checksum(saved)
+  if checksum != crc.crc64(seed, rest) { return none }
+  var at = 0
+  head = try bytes.try_decode_at<Head>(rest, edit at)
+  field_values = try rest.slice(at, at + fields_size)
+  (head, field_values, rest[at + fields_size..])
 }
+
+// In every format, a checksum comes before the bytes that it covers.
+pub fn cut_checksum(saved: [u8]) -> (u64, [u8])? { (try saved.le64(0), saved[checksum_size..]) }
 
 // A bookmark as any set can read it. Its positions and its slots are those of its own roster.
 pub data Portable {
@@ -109,9 +95,9 @@ pub data Portable {
 }
 
 // Returns none if it's damaged, or has no label.
-pub fn read(saved: [u8]) -> Portable? {
+pub fn read_portable(saved: [u8]) -> Portable? {
   (listed, seed, rest) = try roster.cut_label(saved)
-  (head, field_values, counts) = try unseal(rest, seed, 4 * listed.fields.size)
+  (head, field_values, counts) = try unseal(rest, seed, fields.saved_size_for(listed.fields.size))
   Head { contents, history } = take head
   if contents.is_locked.size != listed.challenges.size or contents.timers.size != listed.runs.size {
     return none
@@ -122,15 +108,14 @@ pub fn read(saved: [u8]) -> Portable? {
 
 // Whether each field that both sets read has the value that was saved. Only the very same
 // conditions can do with another size of memory.
-pub fn Portable.fits(self, other: Roster, memory: [u8]) -> Bool {
+pub fn Portable.was_saved_with(self, other: Roster, memory: [u8]) -> Bool {
   if @roster.memory_size != memory.size and @roster.fingerprint != other.fingerprint {
     return false
   }
 
   still_read = Set.of(other.fields)
   for id, bits in @roster.fields {
-    if still_read.has(bits)
-        and @field_values.load_le32(4 * id) != u32.wrap(read_from(memory, bits)) {
+    if still_read.has(bits) and not fields.is_as_saved(memory, bits, @field_values, id) {
       return false
     }
   }

@@ -1,7 +1,8 @@
 // Reads the bookmarks that the first version of this package wrote.
 import bytes { Bytes }
 import xxh
-import ./bookmark { Contents }
+import ./bookmark
+import ./checkpoint { Checkpoint }
 import ./engine/circuit { Circuit, History }
 import ./engine/fields
 import ./engine/layout { Home }
@@ -46,28 +47,22 @@ pub fn Reader.new(take listed: Listing, source: Program, homes: [Home]) -> Reade
 
 pub fn Reader.fingerprint(edit self) -> u64 { @format_now().fingerprint }
 
-// Like `bookmark.restore`.
-pub fn Reader.restore(edit self, edit circuit: Circuit, memory: [u8], saved: [u8]) -> Contents? {
-  require memory.size == circuit.fields.memory_size
+// Returns none if it's damaged, or is from other conditions or other values of their fields.
+pub fn Reader.read(edit self, saved: [u8], circuit: Circuit, memory: [u8]) -> Checkpoint? {
+  from constants
 
-  claim if result is none {
-    identical(circuit, old circuit)
-  } else {
-    circuit.has_jumped_from(old circuit)
-  }
-
-  checksum = try saved.le64(0)
-  decoded = try bytes.try_decode<Bookmark>(saved[8..])
+  (checksum, rest) = try bookmark.cut_checksum(saved)
+  Bookmark { snapshot, is_locked, timers } = try bytes.try_decode<Bookmark>(rest)
   format = @format_now()
-  if checksum != xxh.xxh64(saved[8..], format.fingerprint)
-      or not format.allows(decoded.snapshot, memory) {
+  if checksum != xxh.xxh64(rest, format.fingerprint) or not format.allows(snapshot, memory) {
     return none
   }
 
-  history = @history_in(decoded.snapshot, circuit)
-  if not circuit.could_have(history) { return none }
-  circuit.restore(memory, history, circuit.zero_counts())
-  Contents { is_locked: Flags.from_list(decoded.is_locked), timers: decoded.timers }
+  Checkpoint {
+    is_locked: Flags.from_list(is_locked),
+    timers,
+    history: @history_in(snapshot, circuit),
+  }
 }
 
 fn Reader.history_in(self, snapshot: [Int], circuit: Circuit) -> History {

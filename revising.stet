@@ -1,52 +1,6 @@
-// Takes over what another set's cartridge knew.
+// What `revise` takes from the cartridge that it replaces, besides a bookmark: the awards, and the
+// goals that were armed.
 part of trophy
-
-// Call this just after a load, which is all that's left if the bookmark doesn't fit.
-fn Cartridge.resume_from_other_set(edit self, memory: [u8], saved: [u8]) -> Resumption {
-  claim same_awards(old @statuses, @statuses)
-  claim if (old self).are_runs_followed() { @are_runs_followed() }
-  claim if (old self).are_challenges_followed() and (old self).gives_no_head_start() {
-    @are_challenges_followed() and @gives_no_head_start()
-  }
-
-  claim if result == :history_lost and (old self).has_dropped_runs() { @has_dropped_runs() }
-
-  portable = bookmark.read(saved) else return :history_lost
-  listed = @label.roster()
-  revision = listed.revision_of(portable.roster)
-  outcome = resumption_for(revision.challenges + revision.runs)
-  is_any_kept = outcome != :history_lost
-  if is_any_kept and @take_over(memory, portable, listed, revision) {
-    outcome
-  } else {
-    :history_lost
-  }
-}
-
-fn resumption_for(origins: [Origin]) -> Resumption {
-  kept = origins.count(origin => origin is :kept(_))
-  if kept == origins.size { :resumed } else if kept > 0 { :partly_resumed } else { :history_lost }
-}
-
-// Call this just after a load. It brings back the kept challenges and runs, if the bookmark fits.
-fn Cartridge.take_over(
-  edit self,
-  memory: [u8],
-  portable: Portable,
-  listed: Roster,
-  revision: Revision,
-) -> Bool {
-  claim same_awards(old @statuses, @statuses) and @are_runs_followed()
-  claim if (old self).are_challenges_followed() {
-    @are_challenges_followed() and @gives_no_head_start()
-  }
-
-  claim result or @has_dropped_runs()
-
-  restored = transfer.restore(edit @circuit, memory, portable, listed, revision, @has_counts)
-  prove if (old self).are_challenges_followed() { @is_ready_for(restored) }
-  @follow_or_load(memory, restored)
-}
 
 // Takes the awards from the cartridge that this one replaces, whose challenges are in `before`.
 fn Cartridge.inherit_awards(

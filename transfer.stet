@@ -1,39 +1,31 @@
 // Carries the kept challenges and runs over from another set's bookmark.
-import ./bookmark { Contents, Portable }
-import ./engine/circuit { Circuit, History }
+import ./bookmark { Portable }
+import ./checkpoint { Checkpoint }
+import ./engine/circuit { Circuit }
 import ./engine/slot { Slot }
 import ./flags { Flags }
-import ./roster { Entry, Revision, Roster }
+import ./roster { Revision, Roster }
 import ./run { Timer }
 
-// Like `bookmark.restore`, for the set in `listed`. The circuit has just loaded this memory, which
-// locks `locked_by_load`. Whatever isn't kept stays as that left it.
-pub fn restore(
-  edit circuit: Circuit,
-  memory: [u8],
+// A checkpoint for the set in `listed`, or none if the bookmark is from another state. The circuit
+// has just loaded this memory, which locks `locked_by_load`. Whatever isn't kept stays as that left
+// it.
+pub fn carry_over(
   portable: Portable,
   listed: Roster,
   revision: Revision,
+  circuit: Circuit,
+  memory: [u8],
   locked_by_load: Flags,
-) -> Contents? {
-  require memory.size == circuit.fields.memory_size
+) -> Checkpoint? {
+  from constants
 
-  claim if result is none {
-    identical(circuit, old circuit)
-  } else {
-    circuit.has_jumped_from(old circuit)
-  }
-
-  if not portable.fits(listed, memory) { return none }
+  if not portable.was_saved_with(listed, memory) { return none }
   var history = circuit.history_with(try kept_values(portable, listed, revision))
-  var contents = Contents {
-    is_locked: locked_by_load,
-    timers: List.filled(listed.runs.size, Timer {}),
-  }
-
+  var is_locked = locked_by_load, timers = List.filled(listed.runs.size, Timer {})
   for index, origin in revision.challenges {
     :kept(position) = origin else continue
-    contents.is_locked.set(index, portable.contents.is_locked.get(position))
+    is_locked.set(index, portable.contents.is_locked.get(position))
     history.waits.set_challenge(index, portable.history.waits.of_challenge(position))
   }
 
@@ -41,16 +33,18 @@ pub fn restore(
   history.tainted_runs.retain(index => revision.runs[index] is not :kept(_))
   for index, origin in revision.runs {
     :kept(position) = origin else continue
-    contents.timers[index] = portable.contents.timers[position]
+    timers[index] = portable.contents.timers[position]
     history.waits.set_run(index, portable.history.waits.of_run(position))
     if tainted_runs.has(u32(position)) { history.tainted_runs.push(u32(index)) }
   }
 
-  if not circuit.could_have(history) { return none }
+  is_partial = kept_count(revision) < listed.challenges.size + listed.runs.size
+  Checkpoint { is_locked, timers, history, is_partial }
+}
 
-  // allow(slow-guard): it's one pass over the counts, once in a resume.
-  circuit.restore(memory, history, circuit.zero_counts())
-  contents
+pub fn kept_count(revision: Revision) -> Int {
+  revision.challenges.count(origin => origin is :kept(_))
+    + revision.runs.count(origin => origin is :kept(_))
 }
 
 // The kept ones' counts and previous values, by their new slots. Returns none if a pair's slots

@@ -2,8 +2,9 @@
 
 pub module
 
-import ./bookmark { Contents, Portable }
+import ./bookmark { Portable }
 import ./challenge { Facts, Protection, Standing, protection_due, step }
+import ./checkpoint { Checkpoint }
 import ./condition { Field }
 import ./engine/circuit { Circuit, is_among, is_rising }
 import ./engine/listing { Listing }
@@ -16,7 +17,7 @@ import ./roster { Label, Roster, identities_of }
 import ./run
 import ./transfer
 
-part awarding, revising, timing
+part awarding, resuming, revising, timing
 
 pub type Challenge = challenge.Challenge
 pub type Status = challenge.Status
@@ -274,24 +275,8 @@ pub fn Cartridge.resume(edit self, memory: [u8], saved: [u8]) -> Resumption {
   // Whatever the bytes, no time that comes back can pass for one that was played in one piece.
   claim run.show_no_record(@timers)
 
-  own = saved.strip_prefix(@label.bytes)
-  restored = if own is some(rest) {
-    bookmark.restore(edit @circuit, memory, rest, @label.checksum)
-  } else {
-    bookmark.restore(edit @circuit, memory, saved, @fingerprint)
-      else @old_bookmarks.restore(edit @circuit, memory, saved)
-  }
-
-  // This step makes the proof quicker and steadier.
-  prove if (old self).are_challenges_followed() { @is_ready_for(restored) }
-  outcome: Resumption = if @follow_or_load(memory, restored) {
-    :resumed
-  } else if own is none {
-    @resume_from_other_set(memory, saved)
-  } else {
-    :history_lost
-  }
-
+  found = @read_bookmark(memory, saved)
+  outcome = @go_back_or_load(memory, found)
   @splice_timers()
   outcome
 }
@@ -339,13 +324,13 @@ pub fn Cartridge.revise(
   claim if succeeds { @arms_only_kept_goals(old self, result.challenges) }
 
   var revised = Cartridge.new(memory, challenges, runs)
-  portable = bookmark.read(@bookmark()) else panic("a cartridge can read its own bookmark")
+  portable = bookmark.read_portable(@bookmark()) else panic("a cartridge can read its own bookmark")
   listed = revised.label.roster()
   revision = listed.revision_of(portable.roster)
   (before, after) = (identities_of(portable.roster.challenges), identities_of(listed.challenges))
   revised.inherit_awards(self, before, after, revision.challenges)
-  revised.load(memory)
-  if revised.take_over(memory, portable, listed, revision) {
+  found = revised.read_kept(memory, portable, listed, revision)
+  if revised.go_back_or_load(memory, found) != :history_lost {
     revised.keep_armed(revision.challenges, self)
   }
 
@@ -383,43 +368,6 @@ pub fn Cartridge.mark_awarded(edit self, challenge_index: Size) {
 
   @statuses[challenge_index] = :awarded
   _ = @update_challenge(challenge_index)
-}
-
-// Follows the circuit back to a bookmark, and returns true. If there's none that fits, it does a
-// load.
-fn Cartridge.follow_or_load(edit self, memory: [u8], take restored: Contents?) -> Bool {
-  spec was_ready = (old self).is_ready_for(old restored)
-
-  claim same_awards(old @statuses, @statuses) and @are_runs_followed()
-  claim if was_ready { @are_challenges_followed() and @gives_no_head_start() }
-  claim result or @has_dropped_runs()
-
-  if take restored is some(contents) and @fits(contents) {
-    @timers = take contents.timers
-    @rearm(contents.is_locked)
-    return true
-  }
-
-  @load(memory)
-  false
-}
-
-// The circuit has only moved if a bookmark was restored.
-spec fn Cartridge.is_ready_for(self, restored: Contents?) -> Bool {
-  if restored is none { return @are_challenges_ready() or @are_challenges_followed() }
-  @are_challenges_ready() and @circuit.holds_nobody_back()
-}
-
-fn Cartridge.fits(self, contents: Contents) -> Bool {
-  if contents.is_locked.size != @statuses.size or contents.timers.size != @timers.size {
-    return false
-  }
-
-  for index, timer in contents.timers {
-    if not timer.is_possible(@split_counts[index]) { return false }
-  }
-
-  true
 }
 
 fn problem_with(refusal: Refusal) -> Problem {

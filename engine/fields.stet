@@ -112,13 +112,18 @@ pub fn Fields.could_have(self, id: u32, value: Int) -> Bool {
   -magnitude <= value <= magnitude
 }
 
-pub fn Fields.saved_size(self) -> Int { 4 * @fields.size }
+// A field saves its low 32 bits, which are enough to tell any two of its values apart.
+const saved_field_size = 4
 
-// The low 32 bits are enough to tell any two values of a field apart.
+pub fn saved_size_for(field_count: Size) -> Int { saved_field_size * field_count }
+pub fn Fields.saved_size(self) -> Int { saved_size_for(@fields.size) }
+
 pub fn Fields.save(self, edit out: [u8]) {
   require out.size == @saved_size()
 
-  for id, field in @fields { out.store_le32(4 * id, u32.wrap(field.read(@mirror))) }
+  for id, field in @fields {
+    out.store_le32(saved_field_size * id, u32.wrap(field.read(@mirror)))
+  }
 }
 
 // Whether every field has the value in this memory that `save` wrote.
@@ -126,10 +131,15 @@ pub fn Fields.were_saved_with(self, memory: [u8], saved: [u8]) -> Bool {
   require memory.size == @memory_size and saved.size == @saved_size()
 
   for id, field in @fields {
-    if saved.load_le32(4 * id) != u32.wrap(read_from(memory, field.source.bits)) { return false }
+    if not is_as_saved(memory, field.source.bits, saved, id) { return false }
   }
 
   true
+}
+
+// Whether these bits have the value in memory that `save` wrote for the field with this id.
+pub inline fn is_as_saved(memory: [u8], bits: Bits, saved: [u8], id: Int) -> Bool {
+  saved.load_le32(saved_field_size * id) == u32.wrap(read_from(memory, bits))
 }
 
 // Call this before `advance`. Any fields that wake are given the values that they had on the last

@@ -56,7 +56,11 @@ fn Player.take_turn(edit self, turn: Turn, memory: [u8]) {
     :frame => @circuit.advance(memory)
     :restart => @circuit.restart(memory)
     :save => @saved = bookmark.write(@circuit, Flags.new(0), [], 0)
-    :resume => expect bookmark.restore(edit @circuit, memory, @saved, 0) is not none
+    :resume => {
+      point = bookmark.read_body(@saved, 0, @circuit.fields, memory) else panic("it's undamaged")
+      expect point.fits(@circuit, 0, [])
+      @circuit.restore(memory, point.history, point.counts else panic("it has counts"))
+    }
   }
 }
 
