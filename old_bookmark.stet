@@ -7,7 +7,7 @@ import ./engine/circuit { Circuit, History }
 import ./engine/fields
 import ./engine/layout { Home }
 import ./engine/listing { Listing, Node }
-import ./engine/program { Bits, Program }
+import ./engine/program { Bits, Program, Signal, off }
 import ./flags { Flags }
 import ./run { Timer }
 
@@ -19,8 +19,8 @@ pub Bookmark is Bytes
 pub type Reader { listing: Listing, placements: List<Placement>, format: Format? = none }
 
 // What the node for one of a snapshot's numbers became. A delayed node may have become nothing, and
-// then its `input` keeps track of how it has changed.
-data Placement { home: Home, input: Home = :unused, inversion: u32 = 0 }
+// then `input` keeps track of how it has changed. That's the home of the `signal` that it delays.
+data Placement { home: Home, input: Home = :unused, signal: Signal = off }
 
 // Working this out takes longer than compiling, so it waits until an old bookmark turns up.
 data Format { fingerprint: u64, allowed: List<Allowed> }
@@ -32,11 +32,7 @@ pub fn Reader.new(take listed: Listing, source: Program, homes: [Home]) -> Reade
   var placements = List<Placement>()
   for index, node in source.nodes {
     if node is :delayed(input, _) {
-      placements.push(Placement {
-        home: homes[index],
-        input: homes[input.node()],
-        inversion: input.inversion(),
-      })
+      placements.push(Placement { home: homes[index], input: homes[input.node()], signal: input })
     } else if node is :field(_) | :count(_, _, _) {
       placements.push(Placement { home: homes[index] })
     }
@@ -71,7 +67,7 @@ fn Reader.history_in(self, snapshot: [Int], circuit: Circuit) -> History {
     value = snapshot[index]
     if placement.input is :field(id) { history.previous_fields.push((id, value)) }
     if placement.input is :wire(wire) and value == 0 {
-      history.newly_on.push(2 * wire + placement.inversion)
+      history.newly_on.push(u32(placement.signal.moved_to(wire)))
     }
 
     match placement.home {

@@ -164,6 +164,6 @@ pub fn Circuit.run_facts(self, run_index: Size, next_split: Size) -> run.Facts {
 
 // Tells the run's counts whether it's running, and wakes it on the next frame.
 pub fn Circuit.follow_run(edit self, run_index: Size, is_running: Bool) {
-  @upcoming.add(u32(@runs[run_index].was_running) + u32(Int(not is_running)))
+  @upcoming.add(u32(Signal.showing(@runs[run_index].was_running.node(), is_running)))
   @logic.add_notice(notice_for(:run, run_index))
 }

@@ -2,7 +2,7 @@
 // goal also counts as met if it would be with all its counts at zero. Gates work that out, so that
 // a long reset costs nothing.
 import ./layout { Layout }
-import ./program { Program, Signal, Span, off, on }
+import ./program { Program, Signal, off, on }
 import ./pulses { Pulse, Pulses }
 import ./wiring { Wired }
 
@@ -64,7 +64,8 @@ fn Cleared.new(edit source: Program) -> Cleared {
 }
 
 fn Cleared.of(self, signal: Signal) -> Signal {
-  Signal(u32(@signals[signal.node()]) ^ signal.inversion())
+  cleared = @signals[signal.node()]
+  if signal.inversion() == 0 { cleared } else { cleared.negated() }
 }
 
 fn Cleared.reads_a_count(self, signal: Signal) -> Bool { @of(signal) != signal }
@@ -90,8 +91,5 @@ fn all_of(edit source: Program, parts: [Signal]) -> Signal {
   if parts.has(off) { return off }
   needed = parts.filter(part => part != on)
   if needed.size < 2 { return needed.first() else on }
-  start = u32(source.inputs.size)
-  source.inputs.extend(needed)
-  source.nodes.push(:conjunction(Span { start, end: u32(source.inputs.size) }))
-  Signal.from_node(source.nodes.size - 1)
+  source.add_conjunction(needed)
 }

@@ -68,7 +68,7 @@ pub fn Layout.add_gates(edit self, source: Program, roots: [Signal]) -> List<Sig
 // Turns a node's signal into its wire's.
 pub inline fn Layout.wire_of(self, signal: Signal) -> Signal {
   :wire(wire) = @homes[signal.node()] else panic("every condition that's read has a wire")
-  Signal(2 * wire + signal.inversion())
+  signal.moved_to(wire)
 }
 
 pub fn Layout.number_of(self, signal: Signal) -> u32 {

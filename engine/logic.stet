@@ -268,7 +268,7 @@ inline fn set_state(edit states: [u8], wire: u32, is_on: Bool) -> (Bool, u32) {
   state = states[wire]
   flip = (state ^ u8(Int(is_on))) & is_on_bit
   states[wire] = state ^ (flip * (is_on_bit | has_flipped_bit))
-  (flip != 0, wire * 2 + u32(Int(not is_on)))
+  (flip != 0, u32(Signal.showing(wire, is_on)))
 }
 
 inline fn Logic.spread_flips(edit self, first: Size) {

@@ -23,7 +23,7 @@ pub fn Circuit.advance(edit self, memory: [u8]) {
   swap(edit @woken_challenges, edit @due_next)
   @logic.next_frame()
   @counters.next_frame()
-  @logic.set_each(@upcoming.items(), signal => (signal >> 1, (signal & 1) == 0))
+  @logic.set_each(@upcoming.items(), item => (Signal(item).node(), Signal(item).inversion() == 0))
   @upcoming.clear()
   @numbers.next_frame(edit @logic)
   @fields.advance(memory, edit @numbers, edit @logic)
@@ -128,7 +128,7 @@ inline fn Circuit.follow_scope(edit self, id: u32) {
 
 inline fn Circuit.schedule_echo(edit self, id: Int) {
   Echo { wire, source, .. } = @echoes[id]
-  @upcoming.add(2 * wire + u32(Int(not @logic.is_on(source))))
+  @upcoming.add(u32(Signal.showing(wire, @logic.is_on(source))))
 }
 
 inline fn Circuit.wake_waiters(edit self, cue: Cue, rule: u32) {

@@ -12,6 +12,14 @@ pub fn Signal.node(self) -> u32 { u32(self) >> 1 }
 pub fn Signal.inversion(self) -> u32 { u32(self) & 1 }
 pub fn Signal.negated(self) -> Signal { Signal(u32(self) ^ 1) }
 
+// The same signal of another node, or of the wire that its node became.
+pub inline fn Signal.moved_to(self, node: u32) -> Signal { Signal(2 * node + @inversion()) }
+
+// Whichever of a node's two signals is on while the node has this value.
+pub inline fn Signal.showing(node: u32, value: Bool) -> Signal {
+  Signal(2 * node + u32(Int(not value)))
+}
+
 // Node 0 is always the constant 0.
 pub const off = Signal(0)
 pub const on = Signal(1)
@@ -85,3 +93,11 @@ inline fn hash_of(kind: u8, first: u32, second: Int) -> u64 {
 
 // A node's Span is in `inputs`.
 pub data Program { nodes: List<Node> = [:zero], inputs: List<Signal> = [] }
+
+// This makes a new node, even if there's already one like it.
+pub fn Program.add_conjunction(edit self, parts: [Signal]) -> Signal {
+  start = u32(@inputs.size)
+  @inputs.extend(parts)
+  @nodes.push(:conjunction(Span { start, end: u32(@inputs.size) }))
+  Signal.from_node(@nodes.size - 1)
+}

@@ -43,25 +43,19 @@ fn Pulses.add(
   beginning: Signal,
 ) -> Signal {
   begun = what_begins(source, beginning) else panic("it was found by this test")
-  (first_check, first_input) = (u32(@checks.size), u32(source.inputs.size))
+  first_check = u32(@checks.size)
+  var others = List<Signal>()
   parts = if goal == beginning { Span {} } else { parts_of(source, goal) }
-  for at in parts.start..parts.end {
-    part = source.inputs[at]
+  for part in parts.of(source.inputs) {
     if source.nodes[part.node()] is :minimum(count, number)
         and source.nodes[count.node()] is :count(_, _, _) {
       @checks.push(Check { count_node: count.node(), number, is_reached: part.inversion() == 0 })
     } else if part != beginning {
-      source.inputs.push(part)
+      others.push(part)
     }
   }
 
-  var rest = begun
-  if source.inputs.size > first_input {
-    source.inputs.push(begun)
-    rest = Signal.from_node(source.nodes.size)
-    source.nodes.push(:conjunction(Span { start: first_input, end: u32(source.inputs.size) }))
-  }
-
+  rest = if others.is_empty() { begun } else { source.add_conjunction(others + [begun]) }
   @pulses.push(Pulse {
     challenge,
     rest,

@@ -18,9 +18,7 @@ pub fn Slot.id(self) -> u32 { u32(u64(self) / u64(Kind.all.size)) }
 pub fn of_node(node: u32, source: Program, homes: [Home]) -> Slot {
   if source.nodes[node] is :delayed(input, _) {
     if homes[input.node()] is :field(id) { return Slot.new(:field, id) }
-    if homes[input.node()] is :wire(wire) {
-      return Slot.new(:beginning, 2 * wire + input.inversion())
-    }
+    if homes[input.node()] is :wire(wire) { return Slot.new(:beginning, u32(input.moved_to(wire))) }
   }
 
   match homes[node] {
