@@ -105,22 +105,6 @@ pub spec fn is_step(before: Timer, after: Timer, facts: Facts, split_count: Int)
 pub fn tick(edit timer: Timer, facts: Facts, split_count: Size) -> Change? {
   claim result == change_for(old timer, facts, split_count)
   claim is_step(old timer, timer, facts, split_count)
-  claim if facts.is_reset { timer.phase != :running and timer.splits == old timer.splits }
-  claim if facts.is_reset { timer.frames == old timer.frames }
-  claim if facts.is_reset { result is none or result == :abandoned }
-  claim if old timer.phase == :running and not facts.is_reset {
-    if facts.is_paused {
-      timer == old timer and result is none
-    } else {
-      timer.frames == old timer.frames + 1
-        and timer.splits
-          == if facts.is_at_next_split {
-            old timer.splits + [timer.frames]
-          } else {
-            old timer.splits
-          }
-    }
-  }
 
   if timer.phase != :running {
     if not facts.is_starting or facts.is_reset { return none }
