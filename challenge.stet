@@ -23,6 +23,7 @@ pub data Challenge {
   is_retroactive: Bool = false,
 }
 
+// Whether any count decides its award. One that's only in its measure doesn't.
 pub fn Challenge.has_counts(self) -> Bool {
   @goal.has_counts() or @pause_if.has_counts() or @reset_if.has_counts()
 }

@@ -121,14 +121,14 @@ type Wiring {
   remembered: List<List<u32>> = [],
 }
 
-// The first challenge that had a rule, and whether the rule has counts of its own.
-data RuleSource { challenge: Size, has_counts: Bool, doubt: RuleDoubt, remembered: List<u32> = [] }
+// `challenge` is the first one that had the rule.
+data RuleSource { challenge: Size, doubt: RuleDoubt, remembered: List<u32> = [] }
 
 // Call this for each challenge in turn.
 fn Wiring.challenge(edit self, challenges: [Challenge], index: Size) -> WiredChallenge {
   source = challenges[index]
   rule = @rule_id(challenges, index)
-  has_counts = @rule_sources[rule].has_counts or source.goal.has_counts()
+  has_counts = source.has_counts()
 
   // A rule only needs to remember the last frame's reset once it has a count to clear.
   needs_feedback = has_counts or (source.measure is some(measure) and measure.has_counts())
@@ -171,12 +171,7 @@ fn Wiring.rule_id(edit self, challenges: [Challenge], index: Size) -> u32 {
   )
 
   if id == new_id {
-    has_counts = pause_if.has_counts() or reset_if.has_counts()
-    @rule_sources.push(RuleSource {
-      challenge: index,
-      has_counts,
-      doubt: doubt.about_rule(pause_if, reset_if),
-    })
+    @rule_sources.push(RuleSource { challenge: index, doubt: doubt.about_rule(pause_if, reset_if) })
   }
 
   id
