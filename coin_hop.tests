@@ -1,5 +1,5 @@
 import ./console { left_button }
-import ./tests/plain { value_of }
+import ./tests/helpers/plain { value_of }
 
 fn Machine.read(self, value: Value) -> Int { value_of(value, [copy @memory[..]]) }
 fn Machine.mode(self) -> Mode { Mode.all[@memory[mode_address]] }

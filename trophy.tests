@@ -9,7 +9,7 @@ import ./engine/program { Node }
 import ./engine/slot { Slot }
 import ./old_bookmark { Bookmark }
 import ./roster { Entry }
-import ./tests/dice { Dice, memory_size }
+import ./tests/helpers/dice { Dice, memory_size }
 
 fn Cartridge.expect_no_harm_from(edit self, forged: [u8], edit dice: Dice) {
   var memory = List.filled(@memory_size, u8(0))

@@ -1,6 +1,6 @@
 import random
 import ../condition { Encoding }
-import ../tests/plain { value_of }
+import ../tests/helpers/plain { value_of }
 import ./logic { Netlist }
 import ./program { Signal }
 

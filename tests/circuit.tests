@@ -1,15 +1,9 @@
-import ../condition { Condition, all_of, always, any_of, byte, flag }
+import ../condition { all_of, always, any_of, byte, flag }
 import ../engine/circuit { Circuit }
-import ../engine/wiring
 import ../trophy { Challenge }
-import ./dice { Dice, memory_size }
-import ./plain { Checker }
-
-fn circuit_for(conditions: [Condition], memory: [u8]) -> Circuit {
-  challenges = conditions.map(goal => Challenge { title: "Condition", goal })
-  var wired = wiring.wire_up(memory.size, challenges, [])
-  Circuit.new(edit wired, memory).0
-}
+import ./helpers/bare { bare_circuit, with_goals }
+import ./helpers/dice { Dice, memory_size }
+import ./helpers/plain { Checker }
 
 fn Circuit.holds(self, index: Size) -> Bool { @facts(index).is_goal_met }
 
@@ -17,7 +11,7 @@ test "every condition has the answer that checking it afresh gives" (seed: u32) 
   var dice = Dice.new(seed)
   conditions = List.filled_by(40, _ => dice.condition(3))
   var memory = List.filled_by(memory_size, _ => u8(dice.below(4)))
-  var circuit = circuit_for(conditions, memory)
+  var circuit = bare_circuit(memory, with_goals(conditions))
   var checkers = conditions.map(condition => Checker { condition }), history = List<List<u8>>()
   for _ in 0..40 {
     history.push(memory)
@@ -34,7 +28,7 @@ test "so does every condition whose fields sleep, and its challenge is woken whe
   set_time_limit(120s)
   var dice = Dice.wide(seed), memory = List.filled(dice.memory_size, u8(0))
   conditions = List.filled_by(10, _ => dice.tangle(1 + dice.below(4)))
-  var circuit = circuit_for(conditions, memory), before = List<Bool>()
+  var circuit = bare_circuit(memory, with_goals(conditions)), before = List<Bool>()
   var checkers = conditions.map(condition => Checker { condition }), history = List<List<u8>>()
   for _ in 0..60 {
     history.push(memory)
@@ -52,7 +46,7 @@ test "so does every condition whose fields sleep, and its challenge is woken whe
 
 test "a busy field doesn't get past conditions that are waiting on something else" {
   conditions = List.filled_by(200, i => all_of([flag(0, 0), byte(1).equals(i + 1)]))
-  var circuit = circuit_for(conditions, [0, 0])
+  var circuit = bare_circuit([0, 0], with_goals(conditions))
   circuit.advance([1, 0])
   for frame in 0..10 {
     circuit.advance([u8(frame % 2), 0])
@@ -67,7 +61,7 @@ test "a busy field doesn't get past conditions that are waiting on something els
 }
 
 test "a running count changes nothing until it reaches its target" {
-  var circuit = circuit_for([always().times(6300)], []), flips = 0
+  var circuit = bare_circuit([], with_goals([always().times(6300)])), flips = 0
   for _ in 0..6300 {
     circuit.advance([])
     flips += circuit.logic.flip_count()
@@ -80,7 +74,7 @@ test "a conjunction can have more parts than a gate has inputs" {
   size = each(255, 256, 509, 510, 700)
   flags = List.filled_by(size, address => flag(u32(address), 0))
   var memory = List.filled(size, u8(0))
-  var circuit = circuit_for([all_of(flags).in_a_row(1), any_of(flags)], memory)
+  var circuit = bare_circuit(memory, with_goals([all_of(flags).in_a_row(1), any_of(flags)]))
   for step in 0..2 * size {
     memory[step % size] ^= 1
     circuit.advance(memory)
@@ -91,7 +85,7 @@ test "a conjunction can have more parts than a gate has inputs" {
 test "a time limit on a beginning is only looked up when that begins" {
   conditions =
     List.filled_by(20, i => all_of([flag(0, 0).begins(), always().times(i + 1).negated()]))
-  var circuit = circuit_for(conditions, [0])
+  var circuit = bare_circuit([0], with_goals(conditions))
   for _ in 0..17 {
     circuit.advance([0])
     expect circuit.logic.flip_count() == 0
@@ -105,7 +99,7 @@ test "a time limit on a beginning is only looked up when that begins" {
 
 test "a field sleeps outside its level, and knows its previous value when it wakes" {
   conditions = [1, 2].map(level => all_of([byte(0).equals(level), byte(u32(level)).increased()]))
-  var circuit = circuit_for(conditions, [1, 0, 0])
+  var circuit = bare_circuit([1, 0, 0], with_goals(conditions))
   for value in [9, 3, 8, 5] {
     circuit.advance([1, 0, u8(value)])
     expect circuit.logic.flip_count() == 0
@@ -128,8 +122,7 @@ test "a count's fields also sleep if only its pause or its reset names the level
     }
   })
 
-  var wired = wiring.wire_up(3, challenges, [])
-  var circuit = Circuit.new(edit wired, [1, 0, 0]).0
+  var circuit = bare_circuit([1, 0, 0], challenges)
   circuit.advance([1, 0, 0])
   circuit.advance([1, 0, 1])
   expect circuit.logic.flip_count() == 0
@@ -139,7 +132,7 @@ test "a count's fields also sleep if only its pause or its reset names the level
 
 test "many fields stay awake while the level keeps changing, and sleep again once it has settled" {
   conditions = List.filled_by(400, i => all_of([byte(0).equals(i % 4), flag(u32(1 + i), 0)]))
-  var memory = List.filled(401, u8(0)), circuit = circuit_for(conditions, memory)
+  var memory = List.filled(401, u8(0)), circuit = bare_circuit(memory, with_goals(conditions))
   for frame in 0..200 {
     memory[0] = u8(if frame < 20 { frame % 4 } else { 3 })
     memory[1] = u8(frame % 2)  // Only level 0 needs this.

@@ -2,9 +2,9 @@
 import codec
 import ../condition { Condition, all_of, any_of, byte, flag }
 import ../trophy { Cartridge, Challenge }
-import ./dice { Dice }
-import ./story { clean, is_set, retroactive, memory, play, switched_on }
-import ./pair { Pair }
+import ./helpers/dice { Dice }
+import ./helpers/story { clean, is_set, retroactive, memory, play, switched_on }
+import ./helpers/pair { Pair }
 
 test "a reset doesn't award a goal that I'd spoiled" {
   var cartridge = switched_on([clean(), retroactive(clean())])

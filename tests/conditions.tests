@@ -1,5 +1,5 @@
 import ../condition { Condition, Value, all_of, always, any_of, at_no_time, bits, byte, flag, word }
-import ./plain { Checker }
+import ./helpers/plain { Checker }
 
 fn value_of(value: Value, memory: [u8]) -> Int { plain.value_of(value, [copy memory]) }
 

@@ -2,8 +2,8 @@
 // guesses too.
 import ../condition { Condition, all_of, always, any_of, byte }
 import ../trophy { Cartridge, Challenge, Run, Split }
-import ./dice { Dice, memory_size }
-import ./plain { Checker }
+import ./helpers/dice { Dice, memory_size }
+import ./helpers/plain { Checker }
 
 fn without_counts(edit dice: Dice) -> Condition {
   condition = match dice.below(6) {

@@ -3,9 +3,9 @@ import random { Rng }
 import ../condition { Condition, Encoding, Value, all_of, always, bits, byte, flag, word }
 import ../engine/circuit { Circuit, History }
 import ../engine/waits { Waits }
-import ../engine/wiring
 import ../trophy { Cartridge, Challenge, Run, Split }
-import ./pair { Pair }
+import ./helpers/bare { bare_circuit, with_goals }
+import ./helpers/pair { Pair }
 
 const extremes: List<Int> = [
   Int.min_value(),
@@ -96,8 +96,7 @@ fn circuit_to_forge_for() -> Circuit {
     reset_if: flag(0, 0).negated(),
   })
 
-  var wired = wiring.wire_up(2, goals.map(goal => Challenge { title: "Forged", goal }), runs)
-  Circuit.new(edit wired, [255, 255]).0
+  bare_circuit([255, 255], with_goals(goals), runs)
 }
 
 fn Circuit.play_on_from(edit self, history: History, counts: [u8]) {

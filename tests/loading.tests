@@ -1,7 +1,7 @@
 import ../condition { all_of, always, any_of, at_no_time, byte, flag }
 import ../trophy { Cartridge, Challenge, Progress, Run, Split, SplitTime, Timer }
-import ./dice { Dice, memory_size }
-import ./story { clean, held, memory, play, switched_on, three }
+import ./helpers/dice { Dice, memory_size }
+import ./helpers/story { clean, held, memory, play, switched_on, three }
 
 // Memory is a number of coins, and then a byte with these bits.
 const jumping = 1

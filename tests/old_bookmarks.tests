@@ -2,7 +2,7 @@
 import codec
 import ../condition { all_of, always, any_of, at_no_time, bits, byte, flag }
 import ../trophy { Cartridge, Challenge, Run, Split }
-import ./model { Model }
+import ./helpers/model { Model }
 
 // Between them, these have every kind of node.
 fn challenges() -> List<Challenge> {

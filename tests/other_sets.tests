@@ -2,7 +2,7 @@
 import codec
 import ../condition { always }
 import ../trophy { Cartridge, Challenge, Progress }
-import ./story { under_way, clean, dash, flag, is_set, memory, play, switched_on, three }
+import ./helpers/story { under_way, clean, dash, flag, is_set, memory, play, switched_on, three }
 
 test "the kept challenges come back, and the others start as after a load" {
   var cartridge = switched_on([flag(), clean(), three()])

@@ -3,8 +3,8 @@
 // Its extras do share its parts, and are only there to disturb it and its layout.
 import ../condition { Condition, Field, Value, all_of, any_of, byte }
 import ../trophy { Cartridge, Challenge, Event, Resumption, Run, Split, SplitTime }
-import ./dice { Dice }
-import ./model { Model }
+import ./helpers/dice { Dice }
+import ./helpers/model { Model }
 
 fn moved_value(value: Value, offset: u32) -> Value {
   match value {

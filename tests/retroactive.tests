@@ -1,17 +1,10 @@
 // Challenges that reward what a player has already done.
 import codec
 import ../trophy { Cartridge, Challenge, Progress }
-import ./dice { Dice }
-import ./story { clean, flag, guarded, held, is_set, retroactive, memory, play, switched_on, three }
-
-fn new_on(digits: Str, challenges: [Challenge]) -> Cartridge {
-  Cartridge.new(memory(digits), challenges)
-}
-
-// Switches on with just this challenge, and tells the events of the frames.
-fn events_of(challenge: Challenge, first: Str, frames: Str) -> Text {
-  var cartridge = new_on(first, [challenge])
-  play(edit cartridge, frames)
+import ./helpers/dice { Dice }
+import ./helpers/story {
+  challenge_story, new_on, clean, flag, guarded, held, is_set, retroactive, memory, play,
+  switched_on, three,
 }
 
 test "a goal that's met from the start is earned just once, and only if it's retroactive" {
@@ -34,11 +27,11 @@ test "a restart arms it too, and an award from an earlier session still comes fi
 }
 
 test "the award needs a frame that meets the goal" {
-  expect events_of(retroactive(flag()), "001", "000 001") == "award 0 on 2"
+  expect challenge_story(retroactive(flag()), "001", "000 001") == "award 0 on 2"
 }
 
 test "a pause holds it back" {
-  expect events_of(retroactive(held()), "101", "101 101 001") == "award 0 on 3"
+  expect challenge_story(retroactive(held()), "101", "101 101 001") == "award 0 on 3"
 }
 
 test "so does a title screen's reset" {
@@ -48,31 +41,31 @@ test "so does a title screen's reset" {
 }
 
 test "or a reset that only comes on the first frame" {
-  expect events_of(retroactive(guarded()), "001", "011 001") == "award 0 on 2"
+  expect challenge_story(retroactive(guarded()), "001", "011 001") == "award 0 on 2"
 }
 
 test "a count can still spoil it, until a reset" {
-  expect events_of(retroactive(clean()), "001", "001") == "award 0 on 1"
-  expect events_of(retroactive(clean()), "001", "101 001 010 001") == "award 0 on 4"
+  expect challenge_story(retroactive(clean()), "001", "001") == "award 0 on 1"
+  expect challenge_story(retroactive(clean()), "001", "101 001 010 001") == "award 0 on 4"
 }
 
 test "nothing begins or is counted as the console is switched on" {
   edge = Challenge { title: "Edge", goal: is_set(2).begins() }
-  expect events_of(retroactive(edge), "001", "001 000 001") == "award 0 on 3"
+  expect challenge_story(retroactive(edge), "001", "001 000 001") == "award 0 on 3"
   var cartridge = new_on("100", [retroactive(three())])
   expect cartridge.progress(0) == Progress { done: 0, total: 3 }
   expect play(edit cartridge, "100 100 100") == "award 0 on 3"
 }
 
 test "a reset still beats a success on the same frame" {
-  expect events_of(retroactive(guarded()), "000", "011 001 001 000 001") == "award 0 on 5"
-  expect events_of(retroactive(guarded()), "011", "000 011 001 000 001") == "award 0 on 5"
+  expect challenge_story(retroactive(guarded()), "000", "011 001 001 000 001") == "award 0 on 5"
+  expect challenge_story(retroactive(guarded()), "011", "000 011 001 000 001") == "award 0 on 5"
 }
 
 test "but not one that a pause was already holding back" {
   both = retroactive(Challenge { ..held(), reset_if: is_set(1) })
-  expect events_of(both, "000", "101 111 011 001") == "award 0 on 4"
-  expect events_of(both, "000", "111 101 001") == ""
+  expect challenge_story(both, "000", "101 111 011 001") == "award 0 on 4"
+  expect challenge_story(both, "000", "111 101 001") == ""
 }
 
 test "a goal that a loaded state meets isn't earned until a restart" {

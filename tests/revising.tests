@@ -2,7 +2,7 @@
 import random
 import ../condition { all_of, byte }
 import ../trophy { Challenge, Progress, Revision, Run, Split, Timer }
-import ./story { under_way, clean, dash, flag, is_set, memory, play, switched_on, three }
+import ./helpers/story { under_way, clean, dash, flag, is_set, memory, play, switched_on, three }
 
 test "what's kept goes on at its new position, and its old bookmarks still work" {
   var cartridge = under_way()

@@ -1,6 +1,6 @@
 import ../condition { Condition, always, bits, flag }
 import ../trophy { Cartridge, Run, Split, Timer }
-import ./story { is_set, play, switched_on }
+import ./helpers/story { is_set, play, switched_on }
 
 // Memory is one byte, which has these bits, and the level in its top half.
 const start = 1

@@ -3,7 +3,9 @@
 import random
 import ../condition { Condition, all_of, any_of, at_no_time, byte }
 import ../trophy { Cartridge, Challenge }
-import ./story { under_way, flag, is_set, memory, play, switched_on, three }
+import ./helpers/story {
+  under_way, flag, in_level, is_set, levels, memory, play, switched_on, three,
+}
 
 test "it shows a count that it shares with a kept challenge, and not one that was removed" {
   var cartridge = under_way()
@@ -33,12 +35,6 @@ test "a shared count doesn't seem to have just begun" {
 }
 
 // In the rest, the first byte is the level, so the others can sleep.
-fn in_level(number: Int) -> Condition { byte(0).equals(number) }
-
-fn levels() -> Challenge {
-  Challenge { title: "Levels", goal: any_of([in_level(0), in_level(1), in_level(2)]) }
-}
-
 test "a previous value that went stale in its sleep doesn't lift a lock" {
   slip = byte(1).plus(byte(2)).increased()
   kept: List<Challenge> = [

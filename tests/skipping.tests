@@ -3,9 +3,9 @@ import ../coin_hop { autopilot, coins, is_in, is_jumping, level, lives, x }
 import ../condition { all_of, always, any_of, flag }
 import ../console { Machine, left_button, start_button }
 import ../trophy { Cartridge, Challenge }
-import ./dice { Dice, memory_size }
-import ./model { Model }
-import ./pair { Pair }
+import ./helpers/dice { Dice, memory_size }
+import ./helpers/model { Model }
+import ./helpers/pair { Pair }
 
 test "skipping unchanged conditions gives the same results as checking them all" (seed: u32) {
   set_time_limit(120s)

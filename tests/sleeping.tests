@@ -4,17 +4,16 @@ import random
 import ../bookmark
 import ../condition { Condition, all_of, any_of, at_no_time, bits, byte, flag }
 import ../engine/circuit { Circuit }
-import ../engine/wiring
 import ../flags { Flags }
 import ../trophy { Challenge }
-import ./pair { Pair }
+import ./helpers/bare { bare_circuit, with_goals }
+import ./helpers/pair { Pair }
+import ./helpers/story { in_level, levels }
 
 // Memory is the level, and then a flag for each of these.
 const deed = 1
 const other_deed = 2
 const interruption = 3
-
-fn in_level(number: Int) -> Condition { byte(0).equals(number) }
 
 fn wrappings(inner: Condition) -> List<Condition> {
   [
@@ -42,9 +41,10 @@ fn small_goals() -> List<Condition> {
 type Player { circuit: Circuit, saved: List<u8> = [] }
 
 fn Player.new(challenge: Challenge, other_goals: [Condition]) -> Player {
-  others = other_goals.map(goal => Challenge { title: "Other", goal })
-  var wired = wiring.wire_up(4, [challenge] + others, [])
-  var player = Player { circuit: Circuit.new(edit wired, [0; 4]).0 }
+  var player = Player {
+    circuit: bare_circuit([0; 4], [challenge, levels()] + with_goals(other_goals)),
+  }
+
   player.take_turn(:save, [0; 4])
   player
 }
@@ -74,12 +74,10 @@ fn Player.answers(self) -> (Bool, Bool, Bool, Bool, Int) {
 
 fn expect_sleep_changes_nothing(pause_if: Condition, reset_if: Condition) {
   var rng = random.new(1)
-  levels = any_of([in_level(0), in_level(1), in_level(2)])
   for goal in small_goals() {
     challenge = Challenge { title: "Small", goal, pause_if, reset_if }
-    var sleepy = Player.new(challenge, [levels])
-    var awake =
-      Player.new(challenge, [levels, flag(deed, 0), flag(other_deed, 0), flag(interruption, 0)])
+    var sleepy = Player.new(challenge, [])
+    var awake = Player.new(challenge, [flag(deed, 0), flag(other_deed, 0), flag(interruption, 0)])
     var memory = [u8(0); 4], saved_memory = memory
     for _ in 0..120 {
       turn = if rng.below(4) == 0 { Turn.all[rng.below(4)] } else { :frame }
@@ -118,8 +116,7 @@ test "nor of one whose reset has a count" {
 
 // The next two plays are too unlikely to leave to chance.
 fn expect_model_agrees(challenge: Challenge, play: [[u8; 4]]) {
-  levels = Challenge { title: "Levels", goal: any_of([in_level(0), in_level(1), in_level(2)]) }
-  var pair = Pair.new([0; 4], [challenge, levels])
+  var pair = Pair.new([0; 4], [challenge, levels()])
   for memory in play { pair.frame(memory) }
 }
 

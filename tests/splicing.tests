@@ -4,7 +4,7 @@ import ../coin_hop { autopilot, is_in }
 import ../condition { all_of }
 import ../console { Machine, start_button }
 import ../trophy { Cartridge, Event, Run, Split, SplitTime, Timer }
-import ./story { dash, is_set, memory, play, switched_on, three }
+import ./helpers/story { dash, is_set, memory, play, switched_on, three }
 
 const unspliced = "start 0 on 1, finish 0 in 1 on 2"
 const spliced = "start 0 on 1, finish 0 in 1 spliced on 2"

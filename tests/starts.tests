@@ -5,59 +5,23 @@ import ../coin_hop { autopilot, is_in }
 import ../condition { Condition, all_of, always, any_of, at_no_time, byte, flag }
 import ../console { Machine }
 import ../trophy { Cartridge, Event, Run, Split, SplitTime, Timer }
-import ./dice { Dice }
-
-fn is_set(address: u32) -> Condition { byte(address).equals(1) }
-fn once() -> Run { run_from(is_set(0).once()) }
-fn twice() -> Run { run_from(is_set(0).times(2)) }
-
-fn run_from(start_if: Condition) -> Run {
-  Run {
-    title: "Run",
-    start_if,
-    splits: [Split { title: "End", reached_if: is_set(2) }],
-    reset_if: is_set(1),
-  }
-}
-
-fn memory(digits: Str) -> List<u8> { digits.bytes.map(digit => digit - '0') }
-fn cartridge_for(run: Run) -> Cartridge { Cartridge.new(memory("000"), [], [run]) }
-
-// Plays the frames and tells their events. The first frame is 1.
-fn Cartridge.play(edit self, frames: Str) -> Text {
-  var lines = List<Text>()
-  for index, digits in frames.words().list() {
-    for event in @frame(memory(digits)) {
-      what = match event {
-        :started(_) => "start"
-        :finished(time) => "{if time.is_spliced { "spliced " } else { "" }}time of {time.frames}"
-        else => "{event}"
-      }
-
-      lines.push("{what} on {index + 1}")
-    }
-  }
-
-  lines.join(", ")
-}
-
-fn story(run: Run, frames: Str) -> Text {
-  var cartridge = cartridge_for(run)
-  cartridge.play(frames)
+import ./helpers/dice { Dice }
+import ./helpers/story {
+  dash_from, dash_once, dash_twice, is_set, memory, new_on, play, run_story, switched_on,
 }
 
 test "a count that a reset beats doesn't stop the next attempt from starting" {
-  expect story(twice(), "100 110 000 100 100") == "start on 5"
+  expect run_story(dash_twice(), "100 110 000 100 100") == "start 0 on 5"
 }
 
 test "each attempt needs its own counts" {
-  expect story(twice(), "100 010 100 100") == "start on 4"
+  expect run_story(dash_twice(), "100 010 100 100") == "start 0 on 4"
 }
 
 test "a start counts nothing during its reset, but can count the reset's end" {
-  expect story(once(), "110 110 100") == "start on 3"
-  expect story(run_from(is_set(1).once()), "010 010 000 000") == ""
-  expect story(run_from(is_set(1).ends().once()), "010 010 000 000") == "start on 3"
+  expect run_story(dash_once(), "110 110 100") == "start 0 on 3"
+  expect run_story(dash_from(is_set(1).once()), "010 010 000 000") == ""
+  expect run_story(dash_from(is_set(1).ends().once()), "010 010 000 000") == "start 0 on 3"
 }
 
 // Any mix of counts that reads no previous values. It may count the reset or the finish.
@@ -84,16 +48,16 @@ test "after a reset, a run does what it would on a new cartridge, whatever came 
 ) {
   var dice = Dice.new(seed)
   for _ in 0..20 {
-    run = run_from(any_start(edit dice, 3))
+    run = dash_from(any_start(edit dice, 3))
     reset = "{dice.below(4)}1{dice.below(2)}"
-    var used = cartridge_for(run), fresh = Cartridge.new(memory(reset), [], [run])
-    _ = used.play("{any_frames(edit dice, dice.below(10))} {reset}")
+    var used = switched_on([], [run]), fresh = new_on(reset, [], [run])
+    _ = play(edit used, "{any_frames(edit dice, dice.below(10))} {reset}")
     if dice.one_in(3) {
       expect used.resume(memory(reset), used.bookmark()) == :resumed
     }
 
     attempt = any_frames(edit dice, 10)
-    expect used.play(attempt) == fresh.play(attempt)
+    expect play(edit used, attempt) == play(edit fresh, attempt)
   }
 }
 
@@ -122,85 +86,86 @@ test "a state near the end of Coin Hop doesn't give a record" {
 }
 
 fn story_after_load(run: Run, loaded: Str, frames: Str) -> Text {
-  var cartridge = cartridge_for(run)
+  var cartridge = switched_on([], [run])
   cartridge.load(memory(loaded))
-  cartridge.play(frames)
+  play(edit cartridge, frames)
 }
 
 test "a load locks the run until its reset" {
-  expect story_after_load(once(), "100", "100 001 010 100 001") == "start on 4, time of 1 on 5"
+  expect story_after_load(dash_once(), "100", "100 001 010 100 001")
+    == "start 0 on 4, finish 0 in 1 on 5"
 }
 
 test "the loaded state can meet the reset, and a restart lifts the lock too" {
-  expect story_after_load(once(), "010", "100") == "start on 1"
-  var cartridge = cartridge_for(once())
+  expect story_after_load(dash_once(), "010", "100") == "start 0 on 1"
+  var cartridge = switched_on([], [dash_once()])
   cartridge.load(memory("100"))
   cartridge.restart(memory("000"))
-  expect cartridge.play("100") == "start on 1"
+  expect play(edit cartridge, "100") == "start 0 on 1"
 }
 
 test "a bookmark says whether the run is locked, and losing one locks it" {
-  var cartridge = cartridge_for(once())
+  var cartridge = switched_on([], [dash_once()])
   unlocked = cartridge.bookmark()
   cartridge.load(memory("000"))
   locked = cartridge.bookmark()
   expect cartridge.resume(memory("000"), unlocked) == :resumed
-  expect cartridge.play("100") == "start on 1"
-  expect cartridge.resume(memory("000"), locked) == :resumed and cartridge.play("100") == ""
+  expect play(edit cartridge, "100") == "start 0 on 1"
+  expect cartridge.resume(memory("000"), locked) == :resumed and play(edit cartridge, "100") == ""
   expect cartridge.resume(memory("000"), unlocked) == :resumed
-  expect cartridge.resume(memory("000"), []) == :history_lost and cartridge.play("100") == ""
+  expect cartridge.resume(memory("000"), []) == :history_lost and play(edit cartridge, "100") == ""
 }
 
 test "with no reset, a start with a count stays locked after a load, and one with none still starts" {
-  expect story_after_load(Run { ..once(), reset_if: at_no_time() }, "000", "010 100") == ""
-  plain = Run { ..run_from(is_set(0)), reset_if: at_no_time() }
-  expect story_after_load(plain, "000", "010 100") == "start on 2"
+  expect story_after_load(Run { ..dash_once(), reset_if: at_no_time() }, "000", "010 100") == ""
+  plain = Run { ..dash_from(is_set(0)), reset_if: at_no_time() }
+  expect story_after_load(plain, "000", "010 100") == "start 0 on 2"
 }
 
 test "a reset only lifts the lock if it would hold whatever its counts were" {
   early = all_of([is_set(2), always().times(9).negated()])
-  run = Run { ..once(), reset_if: any_of([is_set(1), early]) }
+  run = Run { ..dash_once(), reset_if: any_of([is_set(1), early]) }
   expect story_after_load(run, "001", "001 100") == ""
-  expect story_after_load(run, "001", "001 011 100") == "start on 3"
-  expect story_after_load(run, "010", "100") == "start on 1"
+  expect story_after_load(run, "001", "001 011 100") == "start 0 on 3"
+  expect story_after_load(run, "010", "100") == "start 0 on 1"
 }
 
 // In these, the third byte is a clock that ticks on every frame of play.
 test "and whatever previous values the load had to guess" {
-  run = Run { ..once(), reset_if: any_of([is_set(1), byte(2).changed().negated()]) }
+  run = Run { ..dash_once(), reset_if: any_of([is_set(1), byte(2).changed().negated()]) }
   expect story_after_load(run, "002", "103 104") == ""
-  expect story_after_load(run, "002", "002 103") == "start on 2"
-  expect story_after_load(run, "012", "103") == "start on 1"
+  expect story_after_load(run, "002", "002 103") == "start 0 on 2"
+  expect story_after_load(run, "012", "103") == "start 0 on 1"
 }
 
 test "a reset that looks further back has to wait for longer" {
   (now, earlier) = (byte(2), byte(2).previous().previous())
-  run = Run { ..once(), reset_if: each(now.matches(earlier), earlier.matches(now)) }
+  run = Run { ..dash_once(), reset_if: each(now.matches(earlier), earlier.matches(now)) }
   expect story_after_load(run, "002", "002 103 104") == ""
-  expect story_after_load(run, "002", "002 002 103") == "start on 3"
+  expect story_after_load(run, "002", "002 002 103") == "start 0 on 3"
 }
 
 test "a start or a split that looks back doesn't stop the loaded state from lifting the lock" {
   stop = byte(2).changed().ends()
-  run = each(run_from(stop.once()), Run {
-    ..run_from(is_set(0).once()),
+  run = each(dash_from(stop.once()), Run {
+    ..dash_from(is_set(0).once()),
     splits: [Split { title: "End", reached_if: stop }],
   })
 
-  expect story_after_load(run, "012", "003 004 104") == "start on 3"
+  expect story_after_load(run, "012", "003 004 104") == "start 0 on 3"
 }
 
 test "a start doesn't count what only the load's guess says has happened" {
-  run = run_from(all_of([is_set(0), byte(2).changed().begins().once()]))
+  run = dash_from(all_of([is_set(0), byte(2).changed().begins().once()]))
   expect story_after_load(run, "012", "003 004 105") == ""
-  expect story_after_load(run, "012", "003 003 104") == "start on 3"
-  expect story_after_load(run, "012", "002 003 104") == "start on 3"
-  expect story_after_load(run_from(run.start_if.begins()), "012", "003 004 005 106") == ""
+  expect story_after_load(run, "012", "003 003 104") == "start 0 on 3"
+  expect story_after_load(run, "012", "002 003 104") == "start 0 on 3"
+  expect story_after_load(dash_from(run.start_if.begins()), "012", "003 004 005 106") == ""
 }
 
 test "but it counts from the first frame if what it counts is real" {
-  run = run_from(all_of([is_set(0).begins().once(), byte(2).changed().ends()]))
-  expect story_after_load(run, "012", "103 004 004") == "start on 3"
+  run = dash_from(all_of([is_set(0).begins().once(), byte(2).changed().ends()]))
+  expect story_after_load(run, "012", "103 004 004") == "start 0 on 3"
 }
 
 // Each of the first three versions made these for `twice`, after "100", and then after "110".
@@ -231,15 +196,15 @@ const during_a_reset: List<Text> = [
 fn unhex(text: Str) -> List<u8> { codec.from_hex(text) else panic("it's hex") }
 
 test "an earlier version's bookmark keeps a start's count" {
-  var cartridge = cartridge_for(twice())
+  var cartridge = switched_on([], [dash_twice()])
   expect cartridge.resume(memory("100"), unhex(after_one_count[each(0..3)])) == :resumed
-  expect cartridge.play("100") == "start on 1"
+  expect play(edit cartridge, "100") == "start 0 on 1"
 }
 
 test "but not a count that it held during a reset" {
-  var cartridge = cartridge_for(twice())
+  var cartridge = switched_on([], [dash_twice()])
   expect cartridge.resume(memory("110"), unhex(during_a_reset[each(0..3)])) == :resumed
-  expect cartridge.play("100 100") == "start on 2"
+  expect play(edit cartridge, "100 100") == "start 0 on 2"
 }
 
 // The fourth version made this for `once`, just after a load of "000".
@@ -250,7 +215,7 @@ const while_locked =
     + "0000000000"
 
 test "a bookmark that was kept while the run was locked still locks it" {
-  var cartridge = cartridge_for(once())
+  var cartridge = switched_on([], [dash_once()])
   expect cartridge.resume(memory("000"), unhex(while_locked)) == :resumed
-  expect cartridge.play("100 010 100") == "start on 3"
+  expect play(edit cartridge, "100 010 100") == "start 0 on 3"
 }

@@ -1,19 +1,17 @@
 // Retroactive challenges in a game that switches on during their reset, as at a title screen.
 import ../trophy { Cartridge, Challenge }
-import ./dice { Dice, memory_size }
-import ./story { guarded, is_set, retroactive, memory, play }
-import ./plain { Checker }
+import ./helpers/dice { Dice, memory_size }
+import ./helpers/story { guarded, is_set, retroactive, memory, new_on, play }
+import ./helpers/plain { Checker }
 
 fn set() -> List<Challenge> {
   seen = Challenge { ..guarded(), title: "Seen", goal: is_set(2).once() }
   [guarded(), retroactive(guarded()), retroactive(seen)]
 }
 
-fn new_on(digits: Str) -> Cartridge { Cartridge.new(memory(digits), set()) }
-
 test "a battery that's read on the title screen earns the retroactive challenges" {
   first = each("010", "011")
-  var cartridge = new_on(first)
+  var cartridge = new_on(first, set())
   match each(0..3) {
     0 => _ = cartridge.revise(memory(first), set())
     1 => {
@@ -28,12 +26,12 @@ test "a battery that's read on the title screen earns the retroactive challenges
 }
 
 test "a later reset still beats a success" {
-  var cartridge = new_on("010")
+  var cartridge = new_on("010", set())
   expect play(edit cartridge, "000 011 001") == ""
 }
 
 test "so does the first, after a load or a resume" {
-  var cartridge = new_on("010")
+  var cartridge = new_on("010", set())
   match each(0..3) {
     0 => cartridge.load(memory("010"))
     1 => expect cartridge.resume(memory("010"), cartridge.bookmark()) == :resumed
@@ -50,7 +48,7 @@ test "a change of set only keeps the opening of a kept challenge that's retroact
     (guarded(), retroactive(guarded())),
     (retroactive(guarded()), guarded()),
   )
-  var cartridge = Cartridge.new(memory("010"), [before])
+  var cartridge = new_on("010", [before])
   _ = cartridge.revise(memory("010"), [after])
   expect play(edit cartridge, "011 001") == ""
 }

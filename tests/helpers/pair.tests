@@ -1,5 +1,5 @@
 // A cartridge and the model, which are given the same calls and have to give the same answers.
-import ../trophy { Cartridge, Challenge, Run }
+import ../../trophy { Cartridge, Challenge, Run }
 import ./dice { Dice }
 import ./model { Model }
 

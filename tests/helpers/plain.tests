@@ -1,6 +1,6 @@
 // What conditions mean, written in the slowest and plainest way. It shares no code with the
 // cartridge, which other tests compare with it.
-import ../condition { Condition, Field, Value }
+import ../../condition { Condition, Field, Value }
 
 fn read_field(field: Field, memory: [u8]) -> Int {
   bits = List.filled_by(field.width, i => {

@@ -1,7 +1,7 @@
 // A cartridge that checks every condition on every frame. It's written from the rules in README.md,
 // and uses only the real one's data types.
-import ../condition { Condition, Value }
-import ../trophy { Challenge, Event, Progress, Run, SplitTime, Status, Timer }
+import ../../condition { Condition, Value }
+import ../../trophy { Challenge, Event, Progress, Run, SplitTime, Status, Timer }
 import ./plain { Checker, value_of }
 
 data Attempt { goal: Checker, pause: Checker, reset: Checker, measure: Checker }

@@ -1,6 +1,6 @@
 // A small set for the tests that tell a story. Memory is three bytes, written like "100".
-import ../condition { Condition, all_of, byte }
-import ../trophy { Cartridge, Challenge, Run, Split }
+import ../../condition { Condition, all_of, any_of, byte }
+import ../../trophy { Cartridge, Challenge, Run, Split }
 
 pub fn memory(digits: Str) -> List<u8> { digits.bytes.map(digit => digit - '0') }
 pub fn is_set(address: u32) -> Condition { byte(address).equals(1) }
@@ -25,13 +25,29 @@ pub fn retroactive(plain: Challenge) -> Challenge {
   Challenge { ..plain, title: "{plain.title}+", is_retroactive: true }
 }
 
+// Beside this challenge, the first byte is taken for the level, so the others can sleep.
+pub fn levels() -> Challenge {
+  Challenge { title: "Levels", goal: any_of([in_level(0), in_level(1), in_level(2)]) }
+}
+
+pub fn in_level(number: Int) -> Condition { byte(0).equals(number) }
+
 pub fn dash() -> Run {
   splits = [Split { title: "End", reached_if: is_set(2) }]
   Run { title: "Dash", start_if: is_set(0), splits, reset_if: is_set(1) }
 }
 
+// Dash, with a count in its start.
+pub fn dash_once() -> Run { dash_from(is_set(0).once()) }
+pub fn dash_twice() -> Run { dash_from(is_set(0).times(2)) }
+pub fn dash_from(start_if: Condition) -> Run { Run { ..dash(), start_if } }
+
+pub fn new_on(digits: Str, challenges: [Challenge], runs: [Run] = []) -> Cartridge {
+  Cartridge.new(memory(digits), challenges, runs)
+}
+
 pub fn switched_on(challenges: [Challenge], runs: [Run] = []) -> Cartridge {
-  Cartridge.new(memory("000"), challenges, runs)
+  new_on("000", challenges, runs)
 }
 
 // Three has counted two frames, and Dash is running.
@@ -60,4 +76,16 @@ pub fn play(edit cartridge: Cartridge, frames: Str) -> Text {
   }
 
   lines.join(", ")
+}
+
+// Switches on with just this challenge, and tells the events of the frames.
+pub fn challenge_story(challenge: Challenge, first: Str, frames: Str) -> Text {
+  var cartridge = new_on(first, [challenge])
+  play(edit cartridge, frames)
+}
+
+// Switches on at "000" with just this run, and tells the events of the frames.
+pub fn run_story(run: Run, frames: Str) -> Text {
+  var cartridge = switched_on([], [run])
+  play(edit cartridge, frames)
 }

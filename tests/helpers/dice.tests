@@ -1,8 +1,8 @@
 // Makes random conditions and random play. It keeps to a few addresses and small numbers, so that
 // conditions share parts and often change their answers.
 import random
-import ../condition { Condition, Encoding, Value, all_of, any_of, at_no_time, bits, flag }
-import ../trophy { Challenge, Run, Split }
+import ../../condition { Condition, Encoding, Value, all_of, any_of, at_no_time, bits, flag }
+import ../../trophy { Challenge, Run, Split }
 
 // This isn't a multiple of eight, so the last block is a short one.
 pub const memory_size = 11
