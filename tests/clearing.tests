@@ -1,8 +1,8 @@
 // Goals that a count has spoiled, and that a reset would meet by clearing it.
-import codec
 import ../condition { Condition, all_of, any_of, byte, flag }
 import ../trophy { Cartridge, Challenge }
 import ./helpers/dice { Dice }
+import ./helpers/earlier
 import ./helpers/story { clean, is_set, retroactive, memory, play, switched_on }
 import ./helpers/pair { Pair }
 
@@ -61,18 +61,10 @@ test "a goal can have more parts than a gate has inputs" {
   expect play(edit cartridge, "100 012 000") == "award 0 on 3"
 }
 
-// The last version that didn't look past the counts made this, after Clean had played "101 011".
-const on_the_reset =
-  "852e633c63bf9009f7f7fe03a30439050b6f199f98fb01c0727b000802c0727b000800c0727b0008a1036c2d57"
-    + "50d8f41faf3f50bdc02f75761fd461929edd06df944101601f9ca2ac91ff7878941101d6a241f2e8a482ed82ae"
-    + "cb82b956ae5c823df6fcfa41000160899b18cb3625425f781aa572ae3ac9ddc956ce6262020162000082bf9009"
-    + "f74040420b066040604040e0010000000100000000000000010000000000000000000000000000000000000000"
-    + "00000000000000000000000000000000000000000000000000000000000000000000000000000000000000"
-
 test "a bookmark of the reset's frame doesn't award it either" {
   var cartridge = switched_on([clean()])
   expect play(edit cartridge, "101 011") == ""
-  saved = each(cartridge.bookmark(), codec.from_hex(on_the_reset) else panic("it's hex"))
+  saved = each(cartridge.bookmark(), earlier.on_the_reset.bytes())
   expect cartridge.resume(memory("011"), saved) == :resumed
   expect cartridge.statuses == [:waiting] and play(edit cartridge, "001") == ""
 }

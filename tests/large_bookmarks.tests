@@ -1,5 +1,6 @@
 // Today's bookmarks depend on how the engine lays a program out, and a small set has few choices of
 // layout. Each file in bookmarks/ was written by an earlier version, and mustn't be written again.
+// It's named for its format, as resuming.stet lists them.
 import random { Rng }
 import ../condition { Condition, Value, all_of, always, any_of, at_no_time, bits, byte, flag, word }
 import ../trophy { Cartridge, Challenge, Run, Split }

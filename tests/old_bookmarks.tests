@@ -1,8 +1,9 @@
 // Bookmarks that earlier builds of this package wrote still have to work.
-import codec
 import ../condition { all_of, always, any_of, at_no_time, bits, byte, flag }
-import ../trophy { Cartridge, Challenge, Run, Split }
+import ../trophy { Cartridge, Challenge, Progress, Run, Split }
+import ./helpers/earlier
 import ./helpers/model { Model }
+import ./helpers/story { dash, dash_once, dash_twice, memory, play, switched_on, three }
 
 // Between them, these have every kind of node.
 fn challenges() -> List<Challenge> {
@@ -35,36 +36,7 @@ fn memory_on(frame: Int) -> List<u8> {
   [u8(3 * frame), u8.wrap(frame * frame * 5 / 3), u8(5 * frame)]
 }
 
-// The first version made this after frame 8.
-const saved = "3eaf97be1aeb803e83b956ae5c2ea15000000000000001010000010001000000a1043e4927825f8f"
-  + "78e804004103c032a3ec182100000004120f040007010100000000fa33df000001000208f40000000001000102"
-
-// The same moment in the second version's format, which depends on how the engine lays a program
-// out.
-const saved_in_rows =
-  "4f77c6c9932bc5c182ed82aecb82b956ae5c823df6fcfae901c01410a1043e4927825f8f78e804004103c032a3"
-    + "859b1825425f781aa572ae6662020f62070162030162042b6205006206034d4620383a45253203080c0e230a62"
-    + "6204183362053820430204056000000000000000001200000000000000faffffff010000000200000000000000"
-    + "040004000700000008000000000000000100000000000200000000000000000000000000000000000000000000"
-    + "00000000000000000000000000000000000000"
-
-// The third version's format adds the frames since a load.
-const saved_with_doubts =
-  "28a6dba4944021e582ed82aecb82b956ae5c823df6fcfae901c01410a1043e4927825f8f78e804004103c032a3"
-    + "869b1825425f781aa572ae56ce6662020f62070162030162042b6205006206034d4620383a45253203080c0e23"
-    + "0a6262041833620538204302040560e000000000000000001200000000000000faffffff010000000200000000"
-    + "000000040004000700000008000000000000000100000000000200000000000000000000000000000000000000"
-    + "00000000000000000000000000000000000000000000"
-
-// The fourth's adds the runs that are locked.
-const saved_with_locks =
-  "cb2f23b5c31f5e1482ed82aecb82b956ae5c823df6fcfae901c01410a1043e4927825f8f78e804004103c032a3"
-    + "879b1825425f781aa572aeddc956ce6662020f62070162030162042b6205006206034d4620383a45253203080c"
-    + "0e230a626204183362053820430204056040e000000000000000001200000000000000faffffff010000000200"
-    + "000000000000040004000700000008000000000000000100000000000200000000000000000000000000000000"
-    + "00000000000000000000000000000000000000000000000000"
-
-test "a bookmark in each format is resumed" {
+test "a bookmark in each format that has no label is resumed" {
   var model = Model.new(memory_on(0), challenges(), runs())
   var cartridge = Cartridge.new(memory_on(0), challenges(), runs())
   for frame in 1..=8 { _ = model.frame(memory_on(frame)) }
@@ -73,8 +45,7 @@ test "a bookmark in each format is resumed" {
   }
 
   model.resume(copy model)
-  bookmark = codec.from_hex(each(saved, saved_in_rows, saved_with_doubts, saved_with_locks))
-    else panic("it's hex")
+  bookmark = each(earlier.every_node).bytes()
   expect cartridge.resume(memory_on(9), bookmark) == :history_lost
   expect cartridge.resume(memory_on(8), bookmark) == :resumed
   for frame in 9..50 {
@@ -86,7 +57,8 @@ test "a bookmark in each format is resumed" {
 
 test "a damaged bookmark from the first version isn't used" {
   var cartridge = Cartridge.new(memory_on(0), challenges(), runs())
-  bookmark = codec.from_hex(saved) else panic("it's hex")
+  first = earlier.every_node.first_where(sample => sample.format == :first) else panic("it has one")
+  bookmark = first.bytes()
   for at in 0..bookmark.size {
     var damaged = copy bookmark
     damaged[at] ^= 1
@@ -94,15 +66,52 @@ test "a damaged bookmark from the first version isn't used" {
   }
 }
 
-// The fourth version made this one frame after a load.
-const while_waiting =
-  "5db7e38f438b9b3d82ed82aecb82b956ae5c823df6fcfa41000160879b1825425f781aa572aeddc956ce604063"
-    + "6201006202006203004060400100000000"
-
 test "an earlier version's bookmark keeps the rest of a load's wait" {
   goal = byte(0).previous().previous().previous().equals(1)
   var cartridge = Cartridge.new([0], [Challenge { title: "Late", goal }])
-  expect cartridge.resume([0], codec.from_hex(while_waiting) else panic("it's hex")) == :resumed
+  expect cartridge.resume([0], earlier.while_waiting.bytes()) == :resumed
   expect cartridge.frame([0]) == [] and cartridge.statuses == [:waiting]
   expect cartridge.frame([0]) == [] and cartridge.statuses == [:armed]
+}
+
+test "an earlier version's bookmark keeps a start's count" {
+  var cartridge = switched_on([], [dash_twice()])
+  expect cartridge.resume(memory("100"), each(earlier.after_one_count).bytes()) == :resumed
+  expect play(edit cartridge, "100") == "start 0 on 1"
+}
+
+test "an earlier version's bookmark doesn't keep a start's count that it held during a reset" {
+  var cartridge = switched_on([], [dash_twice()])
+  expect cartridge.resume(memory("110"), each(earlier.during_a_reset).bytes()) == :resumed
+  expect play(edit cartridge, "100 100") == "start 0 on 2"
+}
+
+test "a bookmark that was kept while the run was locked still locks it" {
+  var cartridge = switched_on([], [dash_once()])
+  expect cartridge.resume(memory("000"), earlier.while_locked.bytes()) == :resumed
+  expect play(edit cartridge, "100 010 100") == "start 0 on 3"
+}
+
+test "an earlier version's bookmark doesn't taint a run whose start has no count" {
+  var cartridge = switched_on([], [dash()])
+  cartridge.load(memory("000"))
+  saved = earlier.just_loaded.bytes()
+  expect cartridge.resume(memory("000"), saved) == :resumed
+  expect play(edit cartridge, "100 101") == "start 0 on 1, finish 0 in 1 on 2"
+}
+
+test "a bookmark with no label only fits the conditions that made it" {
+  saved = earlier.while_under_way.bytes()
+  var same = switched_on([three()], [dash()])
+  var other = switched_on([story.flag(), three()], [dash()])
+  expect same.resume(memory("100"), saved) == :resumed
+  expect same.progress(0) == Progress { done: 2, total: 3 }
+  expect other.resume(memory("100"), saved) == :history_lost
+}
+
+test "today's version writes the same bytes as those that came before it in the labeled format" {
+  var counting = switched_on([three()]), racing = switched_on([], [dash()])
+  _ = (play(edit counting, "100 100"), play(edit racing, "100 100 101"))
+  expect counting.bookmark() == earlier.after_two_counts.bytes()
+  expect racing.bookmark() == earlier.after_a_win.bytes()
 }

@@ -1,5 +1,4 @@
 // Bookmarks that are resumed by another set than the one that made them.
-import codec
 import ../condition { always }
 import ../trophy { Cartridge, Challenge, Progress }
 import ./helpers/story { under_way, clean, dash, flag, is_set, memory, play, switched_on, three }
@@ -67,19 +66,4 @@ test "a friend's award locks the kept challenge, and isn't passed on" {
   expect play(edit friend, "100") == "award 0 on 1"
   expect mine.resume(memory("100"), friend.bookmark()) == :partly_resumed
   expect mine.statuses == [:armed, :locked]
-}
-
-// The fourth version, which was the last without a label, made this for `under_way`.
-const unlabeled =
-  "351cddcf4526e86782ed82aecb82b956ae5c823df6fcfa410001a1043e4927825f8f78e8010040c032a3879b18"
-    + "25425f781aa572aeddc956ce60430e0c03604201026040e0000000000100000000000000020000000000000000"
-    + "000000000000000000000000000000000000000000000000000000000000000000000000000000000000000000"
-    + "00000000000000000000"
-
-test "an earlier version's bookmark only fits the conditions that made it" {
-  saved = codec.from_hex(unlabeled) else panic("it's hex")
-  var same = switched_on([three()], [dash()]), other = switched_on([flag(), three()], [dash()])
-  expect same.resume(memory("100"), saved) == :resumed
-  expect same.progress(0) == Progress { done: 2, total: 3 }
-  expect other.resume(memory("100"), saved) == :history_lost
 }

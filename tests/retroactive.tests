@@ -1,7 +1,7 @@
 // Challenges that reward what a player has already done.
-import codec
 import ../trophy { Cartridge, Challenge, Progress }
 import ./helpers/dice { Dice }
+import ./helpers/earlier
 import ./helpers/story {
   challenge_story, new_on, clean, flag, guarded, held, is_set, retroactive, memory, play,
   switched_on, three,
@@ -90,18 +90,10 @@ test "a load still locks one that has counts" {
   expect play(edit cartridge, "010 001") == "award 0 on 2"
 }
 
-// The last version without retroactive challenges made this, after Three had played "100 100".
-const before_retroactive =
-  "852e633c63bf9009f7f7fe03a20439050b6f199f98fb01c0727b000800c0727b0008a1036c2d5750d8f41f7962"
-    + "4a427e63bbe81fd56c325c2892cf534101601fcace94357b36c050af2c99f1814b814f82ed82aecb82b956ae5c"
-    + "823df6fcfa41000160899b18cb3625425f781aa572ae3ac9ddc956ce6082bf9009f74040406040604040e00000"
-    + "000001000000020000000000000000000000000000000000000000000000000000000000000000000000000000"
-    + "00000000000000000000000000000000000000000000000000"
-
 test "a challenge that becomes retroactive is kept, and the same bookmarks fit" {
   var first = switched_on([three()]), second = switched_on([retroactive(three())])
   expect play(edit first, "100 100") == ""
-  saved = each(first.bookmark(), codec.from_hex(before_retroactive) else panic("it's hex"))
+  saved = each(first.bookmark(), earlier.after_two_counts.bytes())
   expect second.resume(memory("100"), saved) == :resumed
   expect first.revise(memory("100"), [retroactive(three())]).challenges == [:kept(0)]
   expect [first.progress(0), second.progress(0)] == [Progress { done: 2, total: 3 }; 2]

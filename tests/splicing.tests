@@ -1,9 +1,9 @@
 // Times that a loaded state had a part in.
-import codec
 import ../coin_hop { autopilot, is_in }
 import ../condition { all_of }
 import ../console { Machine, start_button }
 import ../trophy { Cartridge, Event, Run, Split, SplitTime, Timer }
+import ./helpers/earlier
 import ./helpers/story { dash, is_set, memory, play, switched_on, three }
 
 const unspliced = "start 0 on 1, finish 0 in 1 on 2"
@@ -85,33 +85,11 @@ test "a bookmark says whether starts are spliced, to its own set or another" {
   }
 }
 
-// The last version that only locked runs with counts made this for Dash, just after a load of
-// "000".
-const just_loaded =
-  "852e633c63bf9009f7f7fe03a30439050b6f199f98fb00c0727b000801c0727b000802c0727b000860a1036c2d"
-    + "5750d8f41feae1f0bd7c0934b81fa37d307977eea52a41221fe14e3f24e2585bfdfffac18c138b9ba982ed82ae"
-    + "cb82b956ae5c823df6fcfa4000a1043e4927825f8f78e8000040c0920c899b18cb3625425f781aa572ae3ac9dd"
-    + "c956ce6082bf9009f7404101406040604040e0000000000000000000000000"
-
-test "an earlier version's bookmark doesn't" {
-  var cartridge = after_load("000")
-  saved = codec.from_hex(just_loaded) else panic("it's hex")
-  expect cartridge.resume(memory("000"), saved) == :resumed
-  expect play(edit cartridge, "100 101") == unspliced
-}
-
 test "a run that a change of set adds is spliced too" {
   var cartridge = switched_on([])
   _ = cartridge.revise(memory("000"), [], [dash()])
   expect play(edit cartridge, "100 101") == spliced
 }
-
-// The last version that only spliced a running timer made this for Dash, after "100 100 101".
-const after_a_win =
-  "852e633c63bf9009f7f7fe03a30439050b6f199f98fb00c0727b000801c0727b000802c0727b000860a1036c2d"
-    + "5750d8f41feae1f0bd7c0934b81fa37d307977eea52a41221fe14e3f24e2585bfdf9c07845c52481a182ed82ae"
-    + "cb82b956ae5c823df6fcfa4000a1043e4927825f8f78e802004102c042db899b18cb3625425f781aa572ae3ac9"
-    + "ddc956ce6162020082bf9009f74040410c60420001604040e0010000000000000001000000"
 
 test "a friend's finished time is spliced, though a change of set leaves it theirs" {
   var friend = switched_on([], [dash()])
@@ -121,7 +99,7 @@ test "a friend's finished time is spliced, though a change of set leaves it thei
   expect friend.timers == [won]
 
   var mine = switched_on(if each(false, true) { [three()] } else { [] }, [dash()])
-  saved = each(friend.bookmark(), codec.from_hex(after_a_win) else panic("it's hex"))
+  saved = each(friend.bookmark(), earlier.after_a_win.bytes())
   expect mine.resume(memory("101"), saved) != :history_lost
   expect mine.timers == [Timer { ..won, is_spliced: true }]
   expect play(edit mine, "000") == "" and play(edit mine, "100 101") == unspliced

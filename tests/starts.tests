@@ -1,6 +1,5 @@
 // Runs whose start has a count. Memory is three bytes, written like "100". The first is what the
 // start counts, the second is the reset, and the third is the finish.
-import codec
 import ../coin_hop { autopilot, is_in }
 import ../condition { Condition, all_of, always, any_of, at_no_time, byte, flag }
 import ../console { Machine }
@@ -166,56 +165,4 @@ test "a start doesn't count what only the load's guess says has happened" {
 test "but it counts from the first frame if what it counts is real" {
   run = dash_from(all_of([is_set(0).begins().once(), byte(2).changed().ends()]))
   expect story_after_load(run, "012", "103 004 004") == "start 0 on 3"
-}
-
-// Each of the first three versions made these for `twice`, after "100", and then after "110".
-const after_one_count: List<Text> = [
-  "2a1de76c3f7e125083b956ae5c2ea140a1043e4927825f8f78e8000040c0920c46000101000000",
-  "6ee8a5e3d29b4e9582ed82aecb82b956ae5c823df6fcfa4000a1043e4927825f8f78e8000040c0920c859b1825"
-    + "425f781aa572ae6162000041066040600100000000000000000000000100000000000000000000000000000000"
-    + "000000000000000000000000000000000000000000000000000000000000000000000000000000000000000000"
-    + "0000",
-  "bfe84adf7c9452f182ed82aecb82b956ae5c823df6fcfa4000a1043e4927825f8f78e8000040c0920c869b1825"
-    + "425f781aa572ae56ce616200004106604060e00100000000000000000000000100000000000000000000000000"
-    + "000000000000000000000000000000000000000000000000000000000000000000000000000000000000000000"
-    + "0000000000",
-]
-
-const during_a_reset: List<Text> = [
-  "f2292e65b400a2a583b956ae5c2ea140a1043e4927825f8f78e8000040c0920c46000102000100",
-  "bc0b9bdb577fbc1882ed82aecb82b956ae5c823df6fcfa4000a1043e4927825f8f78e8000040c0920c859b1825"
-    + "425f781aa572ae61620100430c0802604060010000000100000000000000020000000000000000000000000000"
-    + "000000000000000000000000000000000000000000000000000000000000000000000000000000000000000000"
-    + "00000000",
-  "ce84eaf23ccb85e382ed82aecb82b956ae5c823df6fcfa4000a1043e4927825f8f78e8000040c0920c869b1825"
-    + "425f781aa572ae56ce61620100430c0802604060e0010000000100000000000000020000000000000000000000"
-    + "000000000000000000000000000000000000000000000000000000000000000000000000000000000000000000"
-    + "00000000000000",
-]
-
-fn unhex(text: Str) -> List<u8> { codec.from_hex(text) else panic("it's hex") }
-
-test "an earlier version's bookmark keeps a start's count" {
-  var cartridge = switched_on([], [dash_twice()])
-  expect cartridge.resume(memory("100"), unhex(after_one_count[each(0..3)])) == :resumed
-  expect play(edit cartridge, "100") == "start 0 on 1"
-}
-
-test "but not a count that it held during a reset" {
-  var cartridge = switched_on([], [dash_twice()])
-  expect cartridge.resume(memory("110"), unhex(during_a_reset[each(0..3)])) == :resumed
-  expect play(edit cartridge, "100 100") == "start 0 on 2"
-}
-
-// The fourth version made this for `once`, just after a load of "000".
-const while_locked =
-  "e843edf25d60cb9482ed82aecb82b956ae5c823df6fcfa4000a1043e4927825f8f78e8000040c0920c879b1825"
-    + "425f781aa572aeddc956ce60406040604100000000000000000000000000000000000000000000000000000000"
-    + "000000000000000000000000000000000000000000000000000000000000000000000000000000000000000000"
-    + "0000000000"
-
-test "a bookmark that was kept while the run was locked still locks it" {
-  var cartridge = switched_on([], [dash_once()])
-  expect cartridge.resume(memory("000"), unhex(while_locked)) == :resumed
-  expect play(edit cartridge, "100 010 100") == "start 0 on 3"
 }
