@@ -1,9 +1,10 @@
-// Challenges that reward what a player has already done.
+// Challenges that reward what a player has already done, at switch-on and after it.
 import ../trophy { Cartridge, Challenge, Progress }
-import ./helpers/dice { Dice }
+import ./helpers/dice { Dice, memory_size }
 import ./helpers/earlier
+import ./helpers/plain { Checker }
 import ./helpers/story {
-  challenge_story, new_on, clean, flag, guarded, held, is_set, retroactive, memory, play,
+  challenge_story, clean, flag, guarded, held, is_set, memory, new_on, play, retroactive,
   switched_on, three,
 }
 
@@ -66,6 +67,89 @@ test "but not one that a pause was already holding back" {
   both = retroactive(Challenge { ..held(), reset_if: is_set(1) })
   expect challenge_story(both, "000", "101 111 011 001") == "award 0 on 4"
   expect challenge_story(both, "000", "111 101 001") == ""
+}
+
+// In the next few, the game switches on during the reset, as at a title screen.
+fn title_screen_set() -> List<Challenge> {
+  seen = Challenge { ..guarded(), title: "Seen", goal: is_set(2).once() }
+  [guarded(), retroactive(guarded()), retroactive(seen)]
+}
+
+test "a battery that's read on the title screen earns the retroactive challenges" {
+  first = each("010", "011")
+  var cartridge = new_on(first, title_screen_set())
+  match each(0..3) {
+    0 => _ = cartridge.revise(memory(first), title_screen_set())
+    1 => {
+      cartridge.load(memory("000"))
+      cartridge.restart(memory(first))
+    }
+    else => {}
+  }
+
+  expect play(edit cartridge, "011 011 001") == "award 1 on 3, award 2 on 3"
+  expect cartridge.statuses[0] == :waiting
+}
+
+test "a later reset still beats a success" {
+  var cartridge = new_on("010", title_screen_set())
+  expect play(edit cartridge, "000 011 001") == ""
+}
+
+test "so does the first, after a load or a resume" {
+  var cartridge = new_on("010", title_screen_set())
+  match each(0..3) {
+    0 => cartridge.load(memory("010"))
+    1 => expect cartridge.resume(memory("010"), cartridge.bookmark()) == :resumed
+    else => expect cartridge.resume(memory("010"), []) == :history_lost
+  }
+
+  expect play(edit cartridge, "011 001") == ""
+}
+
+test "a change of set only keeps the opening of a kept challenge that's retroactive in both sets" {
+  (before, after) = each(
+    (title_screen_set()[2], retroactive(guarded())),
+    (Challenge { ..retroactive(guarded()), goal: is_set(0) }, retroactive(guarded())),
+    (guarded(), retroactive(guarded())),
+    (retroactive(guarded()), guarded()),
+  )
+  var cartridge = new_on("010", [before])
+  _ = cartridge.revise(memory("010"), [after])
+  expect play(edit cartridge, "011 001") == ""
+}
+
+// This doesn't use the model.
+test "whatever a goal does on the title screen, it's earned if the first frame after meets it" (
+  seed: u32,
+) {
+  var dice = Dice.new(seed), now = List.filled(memory_size, u8(0))
+  challenges = List.filled_by(10, index => {
+    retroactive(Challenge { ..guarded(), title: "{index}", goal: dice.condition(2) })
+  })
+
+  var goals = challenges.map(each => Checker { condition: each.goal }), history = List<List<u8>>()
+  var cartridge = Cartridge.new(now, challenges)
+  for frame in 0..=dice.below(6) {
+    for _ in 0..3 { dice.play(edit now) }
+    now[1] = 1
+    history.push(now)
+    if frame == 0 { cartridge.restart(now) } else { expect cartridge.frame(now) == [] }
+    if dice.one_in(4) { _ = cartridge.revise(now, challenges) }
+    expect cartridge.statuses.all(status => status == :armed)
+    for edit goal in goals {
+      _ = goal.check(history)
+      goal.counts.clear()
+    }
+  }
+
+  dice.play(edit now)
+  now[1] = 0
+  history.push(now)
+  _ = cartridge.frame(now)
+  for index, edit goal in goals {
+    expect (cartridge.statuses[index] == :awarded) == goal.check(history)
+  }
 }
 
 test "a goal that a loaded state meets isn't earned until a restart" {
@@ -149,21 +233,21 @@ test "being retroactive changes no bookmark and no other challenge, and only bri
   var dice = Dice.wide(seed), now = List.filled(dice.memory_size, u8(0))
   mixed = dice.challenges(8) + dice.level_challenges(8)
   var cartridge = Cartridge.new(now, mixed)
-  var plain = Cartridge.new(now, mixed.map(each => Challenge { ..each, is_retroactive: false }))
-  expect cartridge.bookmark() == plain.bookmark()
+  var ordinary = Cartridge.new(now, mixed.map(each => Challenge { ..each, is_retroactive: false }))
+  expect cartridge.bookmark() == ordinary.bookmark()
   for _ in 0..100 {
     if dice.one_in(5) { dice.change_level(edit now) }
     dice.play(edit now)
     match dice.below(15) {
-      0 => _ = (cartridge.restart(now), plain.restart(now))
-      1 => _ = (cartridge.load(now), plain.load(now))
-      else => _ = (cartridge.frame(now), plain.frame(now))
+      0 => _ = (cartridge.restart(now), ordinary.restart(now))
+      1 => _ = (cartridge.load(now), ordinary.load(now))
+      else => _ = (cartridge.frame(now), ordinary.frame(now))
     }
 
-    for index, status in plain.statuses {
+    for index, status in ordinary.statuses {
       if mixed[index].is_retroactive and status != :awarded { continue }
       expect cartridge.statuses[index] == status
-      expect cartridge.progress(index) == plain.progress(index)
+      expect cartridge.progress(index) == ordinary.progress(index)
     }
   }
 }

@@ -1,10 +1,14 @@
-// Goals that a count has spoiled, and that a reset would meet by clearing it.
+// Resets and counts: the goals that a reset would meet by clearing their counts, and the resets
+// that have counts of their own.
 import ../condition { Condition, all_of, any_of, byte, flag }
-import ../trophy { Cartridge, Challenge }
+import ../trophy { Challenge, Run }
 import ./helpers/dice { Dice }
 import ./helpers/earlier
-import ./helpers/story { clean, is_set, retroactive, memory, play, switched_on }
 import ./helpers/pair { Pair }
+import ./helpers/story {
+  challenge_story, clean, dash_twice, is_set, memory, new_on, play, retroactive, run_story,
+  switched_on, three,
+}
 
 test "a reset doesn't award a goal that I'd spoiled" {
   var cartridge = switched_on([clean(), retroactive(clean())])
@@ -22,7 +26,7 @@ test "but I can get there on the frame after it" {
 }
 
 test "a banked goal stays banked" {
-  var cartridge = Cartridge.new(memory("001"), [retroactive(clean())])
+  var cartridge = new_on("001", [retroactive(clean())])
   expect play(edit cartridge, "111 001") == "award 0 on 2"
 }
 
@@ -47,7 +51,7 @@ test "a count's end that the clearing causes only earns a goal that counts it" {
 
 test "a count's end earns a retroactive goal as the opening reset ends, but not as a later one does" {
   plain = Challenge { ..clean(), goal: is_set(0).once().ends() }
-  var opening = Cartridge.new(memory("010"), [plain, retroactive(plain)])
+  var opening = new_on("010", [plain, retroactive(plain)])
   var later = switched_on([plain, retroactive(plain)])
   expect play(edit opening, "110 000") == "award 1 on 2"
   expect play(edit later, "110 000") == "" and later.statuses == [:waiting, :waiting]
@@ -136,4 +140,33 @@ test "such goals give the same results as checking everything, however often the
       else => pair.frame(List.filled_by(3, _ => u8(dice.below(4))))
     }
   }
+}
+
+// The rest have a reset that needs two frames of the title screen, so that a flicker isn't one.
+fn by_count() -> Condition { is_set(1).in_a_row(2) }
+fn by_previous() -> Condition { all_of([is_set(1), byte(1).previous().equals(1)]) }
+
+// The third byte is the pause.
+fn three_with(reset_if: Condition) -> Challenge {
+  Challenge { ..three(), pause_if: is_set(2), reset_if }
+}
+
+fn dash_with(reset_if: Condition) -> Run { Run { ..dash_twice(), reset_if } }
+
+test "during play, a count and a previous value give the same reset" {
+  reset_if = each(by_count(), by_previous())
+  expect challenge_story(three_with(reset_if), "000", "100 100 010 100") == "award 0 on 4"
+  expect challenge_story(three_with(reset_if), "000", "100 100 010 010 100") == ""
+}
+
+test "during a pause, only the previous value does" {
+  expect challenge_story(three_with(by_count()), "000", "100 100 011 011 100") == "award 0 on 5"
+  expect challenge_story(three_with(by_previous()), "000", "100 100 011 011 100") == ""
+  expect challenge_story(three_with(by_previous()), "000", "100 100 011 100") == "award 0 on 4"
+}
+
+test "and so it is while a run isn't running" {
+  expect run_story(dash_with(by_count()), "100 010 010 100 100") == "start 0 on 4"
+  expect run_story(dash_with(by_previous()), "100 010 010 100 100") == "start 0 on 5"
+  expect run_story(dash_with(by_previous()), "100 010 100") == "start 0 on 3"
 }
