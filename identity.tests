@@ -31,7 +31,7 @@ test "challenges have the same conditions just if they're equal as data" {
   expect of_challenge(Challenge { ..plain, is_retroactive: true }) == of_challenge(plain)
 }
 
-test "so do runs, whatever their splits are called" {
+test "runs have the same conditions just if they're equal as data, whatever their splits are called" {
   end = Split { title: "End", reached_if: always() }
   plain = Run { title: "Plain", start_if: always(), splits: [end] }
   runs = near_misses().flat_map(part => [

@@ -41,7 +41,7 @@ test "a forged bookmark can't award anything as it loads, or cause a panic" (see
   }
 }
 
-test "nor can one from another set, even if its label is forged and the set changes again" (
+test "a bookmark with another set's forged label can't award anything or cause a panic" (
   seed: u32,
 ) {
   var dice = Dice.new(seed), memory = List.filled(memory_size, u8(0))
@@ -85,7 +85,7 @@ fn Bookmark.encode(self, fingerprint: u64) -> List<u8> {
   concat([xxh.xxh64(body, fingerprint).le_bytes(), body])
 }
 
-test "nor can a forged bookmark in the first version's format" (
+test "a forged bookmark in the first format can't award anything or cause a panic" (
   seed: u32,
   number: Int,
   timer: Timer,

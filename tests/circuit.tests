@@ -22,7 +22,7 @@ test "every condition has the answer that checking it afresh gives" (seed: u32) 
 }
 
 // A cartridge stops looking at a challenge once it's awarded, so this sees more than one would.
-test "so does every condition whose fields sleep, and its challenge is woken when it changes" (
+test "a condition whose fields sleep has the right answer, and wakes its challenge as it changes" (
   seed: u32,
 ) {
   set_time_limit(120s)

@@ -120,7 +120,7 @@ const labeled: [u8] = embed "bookmarks/labeled.bin"
 
 // If this fails, the digests or the order of the slots have changed, and players' bookmarks no
 // longer fit other sets.
-test "one with a label is resumed by a set that has dropped its first challenges" {
+test "a large labeled bookmark is resumed by a set that has dropped its first challenges" {
   set_time_limit(120s)
   dropped = 300
   var played = played_to_saved_frame()

@@ -129,7 +129,7 @@ test "each number in a forged history is either refused or harmless" {
   }
 }
 
-test "so is each forged count" {
+test "each forged count is either refused or harmless" {
   var circuit = circuit_to_forge_for()
   for lane in 0..circuit.zero_counts().size / 2 {
     for value in extremes.filter_map(number => u16.of(number)) {

@@ -35,7 +35,7 @@ fn finish(frames: Size, is_spliced: Bool) -> Event {
   :finished(SplitTime { run: 0, split: 0, frames, is_spliced })
 }
 
-test "a paused state near the end of Coin Hop doesn't give a record" {
+test "a paused state near the end of Coin Hop only gives a spliced time to a plain start" {
   run = Run {
     title: "Any%",
     start_if: is_in(:playing),
@@ -57,7 +57,7 @@ test "a paused state near the end of Coin Hop doesn't give a record" {
   expect autoplay(edit paused, edit other, 53) == [:started(0), finish(51, true)]
 }
 
-test "a state near the end of Coin Hop doesn't give a record" {
+test "a state near the end of Coin Hop gives no time to a start that has a count" {
   run = Run {
     title: "Any%",
     start_if: is_in(:playing).once(),
@@ -88,7 +88,7 @@ test "after a load, each start is spliced until a reset" {
   expect play(edit cartridge, "010") == "" and play(edit cartridge, "100 101") == unspliced
 }
 
-test "the loaded state can meet that reset, and a restart does as well" {
+test "starts aren't spliced if the loaded state meets the reset, or after a restart" {
   var on_title = after_load(dash(), "010"), restarted = after_load(dash(), "000")
   restarted.restart(memory("000"))
   expect play(edit on_title, "100 101") == unspliced
@@ -112,18 +112,18 @@ test "a bookmark says whether starts are spliced, to its own set or another" {
   }
 }
 
-test "a run that a change of set adds is spliced too" {
+test "a run that a change of set adds is spliced" {
   var cartridge = switched_on([])
   _ = cartridge.revise(memory("000"), [], [dash()])
   expect play(edit cartridge, "100 101") == spliced
 }
 
-test "a load locks the run until its reset" {
+test "a load locks a run whose start has a count until its reset" {
   expect story_after_load(dash_once(), "100", "100 001 010 100 001")
     == "start 0 on 4, finish 0 in 1 on 5"
 }
 
-test "the loaded state can meet the reset, and a restart lifts the lock too" {
+test "a run isn't locked if the loaded state meets its reset, or after a restart" {
   expect story_after_load(dash_once(), "010", "100") == "start 0 on 1"
   var cartridge = switched_on([], [dash_once()])
   cartridge.load(memory("100"))
@@ -149,7 +149,7 @@ test "with no reset, a start with a count stays locked after a load, and one wit
   expect story_after_load(plain, "000", "010 100") == "start 0 on 2"
 }
 
-test "a reset only lifts the lock if it would hold whatever its counts were" {
+test "a reset only lifts a run's lock if it would hold whatever its counts were" {
   early = all_of([is_set(2), always().times(9).negated()])
   run = Run { ..dash_once(), reset_if: any_of([is_set(1), early]) }
   expect story_after_load(run, "001", "001 100") == ""
@@ -158,14 +158,14 @@ test "a reset only lifts the lock if it would hold whatever its counts were" {
 }
 
 // In these, the third byte is a clock that ticks on every frame of play.
-test "and whatever previous values the load had to guess" {
+test "a reset only lifts a run's lock if it would hold whatever the load had to guess" {
   run = Run { ..dash_once(), reset_if: any_of([is_set(1), byte(2).changed().negated()]) }
   expect story_after_load(run, "002", "103 104") == ""
   expect story_after_load(run, "002", "002 103") == "start 0 on 2"
   expect story_after_load(run, "012", "103") == "start 0 on 1"
 }
 
-test "a reset that looks further back has to wait for longer" {
+test "a reset that looks back two frames waits for both before it lifts a run's lock" {
   (now, earlier) = (byte(2), byte(2).previous().previous())
   run = Run { ..dash_once(), reset_if: each(now.matches(earlier), earlier.matches(now)) }
   expect story_after_load(run, "002", "002 103 104") == ""
@@ -190,7 +190,7 @@ test "a start doesn't count what only the load's guess says has happened" {
   expect story_after_load(dash_from(run.start_if.begins()), "012", "003 004 005 106") == ""
 }
 
-test "but it counts from the first frame if what it counts is real" {
+test "a start counts from the first frame after a load if what it counts is real" {
   run = dash_from(all_of([is_set(0).begins().once(), byte(2).changed().ends()]))
   expect story_after_load(run, "012", "103 004 004") == "start 0 on 3"
 }
@@ -209,7 +209,7 @@ test "a friend's finished time is spliced, though a change of set leaves it thei
   expect play(edit mine, "000") == "" and play(edit mine, "100 101") == unspliced
 }
 
-test "so is my own abandoned time, but not a timer that shows none" {
+test "a resume splices my own abandoned time, but not a timer that shows none" {
   (frames, due) = each(
     ("100 100 010", Timer { frames: 1, is_spliced: true }),
     ("100 010", Timer {}),

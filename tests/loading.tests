@@ -43,7 +43,7 @@ test "a load can't hide a jump, and only a reset from the game lifts the lock" {
   expect cartridge.frame([0, at_title]) == [] and cartridge.frame([0, at_flag]) == [:awarded(0)]
 }
 
-test "a restart lifts the lock, and keeps the awards" {
+test "a restart lifts a challenge's lock, and keeps the awards" {
   var cartridge = Cartridge.new([0, 0], [no_jumping()])
   cartridge.load([0, 0])
   cartridge.restart([0, 0])

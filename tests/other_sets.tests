@@ -3,7 +3,7 @@ import ../condition { always }
 import ../trophy { Cartridge, Challenge, Progress }
 import ./helpers/story { under_way, clean, dash, flag, is_set, memory, play, switched_on, three }
 
-test "the kept challenges come back, and the others start as after a load" {
+test "another set's bookmark brings back the kept challenges, and the others start as after a load" {
   var cartridge = switched_on([flag(), clean(), three()])
   expect cartridge.resume(memory("100"), under_way().bookmark()) == :partly_resumed
   expect cartridge.statuses == [:armed, :locked, :armed]
@@ -18,7 +18,7 @@ test "a bookmark is fully resumed by a set that has renamed a challenge" {
   expect play(edit cartridge, "101") == "award 0 on 1, finish 0 in 2 spliced on 1"
 }
 
-test "or has removed something, unless a field that both sets read has another value" {
+test "a smaller set fully resumes a bookmark, unless a field that both read has another value" {
   var cartridge = switched_on([three()]), empty = switched_on([])
   saved = under_way().bookmark()
   expect cartridge.resume(memory("100"), saved) == :resumed
@@ -27,13 +27,13 @@ test "or has removed something, unless a field that both sets read has another v
   expect empty.resume(memory("000"), saved) == :resumed
 }
 
-test "the history is lost if nothing is kept" {
+test "another set's history is lost if nothing is kept" {
   var cartridge = switched_on([each(clean(), Challenge { ..three(), goal: is_set(0).times(4) })])
   expect cartridge.resume(memory("100"), under_way().bookmark()) == :history_lost
   expect cartridge.statuses == [:locked]
 }
 
-test "or if the bookmark is damaged anywhere" {
+test "another set's history is lost if its bookmark is damaged anywhere" {
   var cartridge = switched_on([flag(), three()])
   saved = under_way().bookmark()
   expect cartridge.resume(memory("100"), saved + [0]) == :history_lost
@@ -53,7 +53,7 @@ test "only the same conditions can resume a bookmark in another size of memory" 
   expect other.resume(memory("1000"), under_way().bookmark()) == :history_lost
 }
 
-test "a count that needs more than two bytes comes over too" {
+test "a count that needs more than two bytes comes over from another set" {
   patient = Challenge { title: "Patient", goal: always().times(66_002) }
   var first = switched_on([patient]), second = switched_on([three(), patient])
   for _ in 0..66_000 { _ = first.frame([0, 0, 0]) }

@@ -28,7 +28,7 @@ test "a value's progress stays between zero and the total" {
   expect progress_during(challenge, [4, 0xfe, 20, 6]) == ["4/10", "0/10", "10/10", "6/10"]
 }
 
-test "any other goal is out of one" {
+test "a goal that's neither a count nor a minimum has its progress out of one" {
   challenge = Challenge { title: "Seven", goal: byte(0).equals(7) }
   expect progress_during(challenge, [6, 7, 8]) == ["0/1", "1/1", "1/1"]
 }

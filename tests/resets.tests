@@ -20,12 +20,12 @@ test "a reset doesn't award a goal that I'd spoiled" {
   expect play(edit cartridge, "000 001") == "award 0 on 2, award 1 on 2"
 }
 
-test "but I can get there on the frame after it" {
+test "a goal that I'd spoiled can be earned on the frame after a reset" {
   var cartridge = switched_on([clean()])
   expect play(edit cartridge, "101 010 001") == "award 0 on 3"
 }
 
-test "a banked goal stays banked" {
+test "a banked goal stays banked through a reset that clears its counts" {
   var cartridge = new_on("001", [retroactive(clean())])
   expect play(edit cartridge, "111 001") == "award 0 on 2"
 }
@@ -57,7 +57,7 @@ test "a count's end earns a retroactive goal as the opening reset ends, but not 
   expect play(edit later, "110 000") == "" and later.statuses == [:waiting, :waiting]
 }
 
-test "a goal can have more parts than a gate has inputs" {
+test "a goal that a reset clears can have more parts than a gate has inputs" {
   places = List.filled_by(each(253, 254, 600), index => byte(2).below(2 + index))
   goal = all_of(places + [is_set(0).once().negated()])
   var cartridge = switched_on([Challenge { ..clean(), goal }])
@@ -65,7 +65,7 @@ test "a goal can have more parts than a gate has inputs" {
   expect play(edit cartridge, "100 012 000") == "award 0 on 3"
 }
 
-test "a bookmark of the reset's frame doesn't award it either" {
+test "a bookmark of a reset's frame doesn't award a goal that I'd spoiled" {
   var cartridge = switched_on([clean()])
   expect play(edit cartridge, "101 011") == ""
   saved = each(cartridge.bookmark(), earlier.on_the_reset.bytes())
@@ -128,7 +128,7 @@ test "whatever was counted, a player who does nothing after a reset earns nothin
   }
 }
 
-test "such goals give the same results as checking everything, however often they're reset" (
+test "goals that counts can spoil give the model's results, however often they're reset" (
   seed: u32,
 ) {
   set_time_limit(120s)
@@ -159,13 +159,13 @@ test "during play, a count and a previous value give the same reset" {
   expect challenge_story(three_with(reset_if), "000", "100 100 010 010 100") == ""
 }
 
-test "during a pause, only the previous value does" {
+test "during a pause, a two-frame reset works by a previous value, and not by a count" {
   expect challenge_story(three_with(by_count()), "000", "100 100 011 011 100") == "award 0 on 5"
   expect challenge_story(three_with(by_previous()), "000", "100 100 011 011 100") == ""
   expect challenge_story(three_with(by_previous()), "000", "100 100 011 100") == "award 0 on 4"
 }
 
-test "and so it is while a run isn't running" {
+test "while a run is idle, a two-frame reset works by a previous value, and not by a count" {
   expect run_story(dash_with(by_count()), "100 010 010 100 100") == "start 0 on 4"
   expect run_story(dash_with(by_previous()), "100 010 010 100 100") == "start 0 on 5"
   expect run_story(dash_with(by_previous()), "100 010 100") == "start 0 on 3"

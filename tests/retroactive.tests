@@ -17,7 +17,7 @@ test "a goal that's met from the start is earned just once, and only if it's ret
   expect play(edit cartridge, "001") == ""
 }
 
-test "a restart arms it too, and an award from an earlier session still comes first" {
+test "a restart arms a retroactive challenge, unless it has an award from an earlier session" {
   var cartridge = switched_on([retroactive(flag())])
   expect play(edit cartridge, "000") == ""
   cartridge.restart(memory("001"))
@@ -27,25 +27,25 @@ test "a restart arms it too, and an award from an earlier session still comes fi
   expect play(edit cartridge, "001") == if was_awarded { "" } else { "award 0 on 1" }
 }
 
-test "the award needs a frame that meets the goal" {
+test "a retroactive award needs a frame that meets the goal" {
   expect challenge_story(retroactive(flag()), "001", "000 001") == "award 0 on 2"
 }
 
-test "a pause holds it back" {
+test "a pause holds a retroactive award back" {
   expect challenge_story(retroactive(held()), "101", "101 101 001") == "award 0 on 3"
 }
 
-test "so does a title screen's reset" {
+test "a reset that holds at switch-on only holds a retroactive award back" {
   var cartridge = new_on("011", [guarded(), retroactive(guarded())])
   expect play(edit cartridge, "011 011 001") == "award 1 on 3"
   expect cartridge.statuses == [:waiting, :awarded]
 }
 
-test "or a reset that only comes on the first frame" {
+test "a reset that comes on the first frame only holds a retroactive award back" {
   expect challenge_story(retroactive(guarded()), "001", "011 001") == "award 0 on 2"
 }
 
-test "a count can still spoil it, until a reset" {
+test "a count can spoil a retroactive goal, until a reset" {
   expect challenge_story(retroactive(clean()), "001", "001") == "award 0 on 1"
   expect challenge_story(retroactive(clean()), "001", "101 001 010 001") == "award 0 on 4"
 }
@@ -58,12 +58,12 @@ test "nothing begins or is counted as the console is switched on" {
   expect play(edit cartridge, "100 100 100") == "award 0 on 3"
 }
 
-test "a reset still beats a success on the same frame" {
+test "a reset beats a retroactive goal that becomes met on the same frame" {
   expect challenge_story(retroactive(guarded()), "000", "011 001 001 000 001") == "award 0 on 5"
   expect challenge_story(retroactive(guarded()), "011", "000 011 001 000 001") == "award 0 on 5"
 }
 
-test "but not one that a pause was already holding back" {
+test "a reset doesn't beat a retroactive goal that a pause was already holding back" {
   both = retroactive(Challenge { ..held(), reset_if: is_set(1) })
   expect challenge_story(both, "000", "101 111 011 001") == "award 0 on 4"
   expect challenge_story(both, "000", "111 101 001") == ""
@@ -91,12 +91,12 @@ test "a battery that's read on the title screen earns the retroactive challenges
   expect cartridge.statuses[0] == :waiting
 }
 
-test "a later reset still beats a success" {
+test "a reset that comes after the opening one beats a retroactive success" {
   var cartridge = new_on("010", title_screen_set())
   expect play(edit cartridge, "000 011 001") == ""
 }
 
-test "so does the first, after a load or a resume" {
+test "the opening reset beats a retroactive success after a load or a resume" {
   var cartridge = new_on("010", title_screen_set())
   match each(0..3) {
     0 => cartridge.load(memory("010"))
@@ -120,7 +120,7 @@ test "a change of set only keeps the opening of a kept challenge that's retroact
 }
 
 // This doesn't use the model.
-test "whatever a goal does on the title screen, it's earned if the first frame after meets it" (
+test "whatever a retroactive goal does on the title screen, it's earned if the next frame meets it" (
   seed: u32,
 ) {
   var dice = Dice.new(seed), now = List.filled(memory_size, u8(0))
@@ -152,7 +152,7 @@ test "whatever a goal does on the title screen, it's earned if the first frame a
   }
 }
 
-test "a goal that a loaded state meets isn't earned until a restart" {
+test "a retroactive goal that a loaded state meets isn't earned until a restart" {
   challenges = [retroactive(guarded())]
   state = each("001", "011")
   var cartridge = new_on(each("000", "001", "011"), challenges)
@@ -167,7 +167,7 @@ test "a goal that a loaded state meets isn't earned until a restart" {
   expect play(edit cartridge, "001") == "award 0 on 1"
 }
 
-test "a load still locks one that has counts" {
+test "a load locks a retroactive challenge that has counts" {
   var cartridge = new_on("001", [retroactive(clean())])
   cartridge.load(memory("001"))
   expect play(edit cartridge, "001") == "" and cartridge.statuses == [:locked]
@@ -196,7 +196,7 @@ test "a change of set keeps a banked goal, even if it's no longer retroactive" {
   expect play(edit cartridge, frames) == due
 }
 
-test "but not if a field has changed, which makes it a load" {
+test "a change of set drops a banked goal if a field has changed, which makes it a load" {
   var cartridge = new_on("011", [retroactive(guarded())])
   _ = cartridge.revise(memory("001"), [retroactive(guarded())])
   expect play(edit cartridge, "001") == ""

@@ -26,7 +26,7 @@ test "what's mended starts as after a load" {
   expect play(edit cartridge, "100 010 100 100") == "start 0 on 3, award 0 on 4"
 }
 
-test "so a mended run whose start has a count is locked" {
+test "a mended run whose start has a count is locked" {
   var cartridge = under_way()
   _ = cartridge.revise(memory("100"), [], [Run { ..dash(), start_if: is_set(0).once() }])
   expect play(edit cartridge, "000 100 010 100") == "start 0 on 4"
@@ -118,7 +118,7 @@ test "a removed award outlasts restarts and other sets, and goes to just its clo
   expect cartridge.statuses == [:armed, :awarded, :armed]
 }
 
-test "it doesn't go to a challenge that was there all along" {
+test "a removed award doesn't go to a challenge that was there all along" {
   twin = Challenge { ..flag(), title: "Twin" }
   var cartridge = switched_on([flag(), twin])
   cartridge.mark_awarded(0)
@@ -128,7 +128,7 @@ test "it doesn't go to a challenge that was there all along" {
   expect cartridge.statuses == [:armed, :awarded]
 }
 
-test "nor to one that's renamed or mended into a copy of it" {
+test "a removed award doesn't go to a challenge that's renamed or mended into a copy" {
   other = each(Challenge { ..flag(), title: "Twin" }, Challenge { ..flag(), goal: is_set(0) })
   var cartridge = switched_on([flag(), other])
   cartridge.mark_awarded(0)
@@ -169,14 +169,14 @@ test "when tiers are made easier or harder, Bronze keeps its award" {
   expect play(edit cartridge, "{then}00 {2 * then}00") == "award 1 on 2"
 }
 
-test "even if they were removed in between" {
+test "Bronze keeps its award even if the tiers are removed before they're made easier" {
   var cartridge = switched_on(tiers(4, 8))
   expect play(edit cartridge, "400 000") == "award 0 on 1"
   for set in [[], tiers(2, 4)] { _ = cartridge.revise(memory("000"), set) }
   expect cartridge.statuses == [:awarded, :armed]
 }
 
-test "runs and bookmarks go by their titles first too" {
+test "runs and bookmarks are paired by their titles before their conditions" {
   slow = Run { ..dash(), title: "Slow", pause_if: is_set(2) }
   traded = [Run { ..slow, title: "Dash" }, Run { ..dash(), title: "Slow" }]
   var cartridge = switched_on([], [dash(), slow])

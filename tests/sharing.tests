@@ -7,7 +7,7 @@ import ./helpers/story {
   under_way, flag, in_level, is_set, levels, memory, play, switched_on, three,
 }
 
-test "it shows a count that it shares with a kept challenge, and not one that was removed" {
+test "a new challenge shows a count that it shares with a kept one, and not with a removed one" {
   var cartridge = under_way()
   measured = Challenge { ..flag(), reset_if: is_set(1), measure: is_set(0).times(9) }
   is_kept = each(true, false)
@@ -15,7 +15,7 @@ test "it shows a count that it shares with a kept challenge, and not one that wa
   expect cartridge.progress(0).done == if is_kept { 2 } else { 0 }
 }
 
-test "a reset that a kept challenge has just seen lifts its lock" {
+test "a reset that a kept challenge has just seen lifts a new one's lock" {
   sum = byte(1).plus(byte(2))
   slip = each(byte(1).increased(), is_set(1).begins(), sum.increased())
   watcher = Challenge { ..flag(), reset_if: slip }

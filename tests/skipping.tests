@@ -32,7 +32,7 @@ test "challenges that belong to levels give the same results as checking everyth
   }
 }
 
-test "wherever the level is named, and however many there are, the results are the same" (
+test "wherever the level is named, and however many there are, the results are the model's" (
   seed: u32,
 ) {
   set_time_limit(120s)
@@ -158,7 +158,7 @@ test "every short play gives the same results as checking everything" {
   }
 }
 
-test "so does every short play of a retroactive challenge, whatever it's switched on with" {
+test "every short play of a retroactive challenge gives the model's results, from any switch-on" {
   set_time_limit(120s)
   bit = flag(0, 0)
   goal = each(bit, bit.begins(), bit.times(2), bit.once().negated())

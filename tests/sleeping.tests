@@ -103,12 +103,12 @@ test "sleeping fields change no answer of a small goal that a level resets" {
   for pause in pauses() { expect_sleep_changes_nothing(pause, in_level(1)) }
 }
 
-test "nor of one that only lasts through one level" {
+test "sleeping fields change no answer of a small goal that only lasts through one level" {
   set_time_limit(120s)
   for pause in pauses() { expect_sleep_changes_nothing(pause, in_level(2).negated()) }
 }
 
-test "nor of one whose reset has a count" {
+test "sleeping fields change no answer of a small goal whose reset has a count" {
   set_time_limit(120s)
   reset = all_of([in_level(0), any_of([flag(interruption, 0), in_level(2).times(3)])])
   for pause in pauses() { expect_sleep_changes_nothing(pause, reset) }

@@ -10,7 +10,7 @@ test "a count that a reset beats doesn't stop the next attempt from starting" {
   expect run_story(dash_twice(), "100 110 000 100 100") == "start 0 on 5"
 }
 
-test "each attempt needs its own counts" {
+test "each attempt at a run needs its own counts for its start" {
   expect run_story(dash_twice(), "100 010 100 100") == "start 0 on 4"
 }
 
